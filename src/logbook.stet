@@ -1,0 +1,78 @@
+// The record of every voyage, and the changes that can be made to it.
+import time { Date }
+import unicode
+import ./amounts { Amount, Bounded }
+
+pub type Goal = Amount where 0 < it <= amounts.most
+pub type EntryNumber = Int where 1 <= it <= 1 << 48
+
+// A dated amount. One below zero is a setback.
+pub data Draft { date: Date, amount: Bounded, note: Text = "" }
+
+pub data Entry { number: EntryNumber, date: Date, amount: Bounded, note: Text = "" }
+
+pub data Voyage {
+  name: Text,
+  goal: Goal,
+  unit: Text,
+  abandoned: Date? = none,
+  entries: List<Entry> = [],  // These are in the order that they were logged.
+}
+
+pub data Logbook { voyages: List<Voyage> = [] }
+
+// Why a command wasn't carried out, as a sentence for the person who typed it.
+pub data Refusal { reason: Text }
+
+pub fn Entry.gain(self) -> Amount { max(@amount, 0) }
+pub fn Entry.loss(self) -> Amount { max(-@amount, 0) }
+pub fn Entry.day(self) -> time.DayNumber { @date.day_number() }
+
+pub fn Voyage.total(self) -> Amount { @entries.sum(entry => entry.amount) }
+
+// Adds the drafts as new entries, numbered on from the highest.
+pub fn Voyage.log(edit self, drafts: [Draft]) {
+  claim if succeeds {
+    @entries.sum(entry => entry.amount)
+      == (old @entries).sum(entry => entry.amount) + drafts.sum(draft => draft.amount)
+  }
+
+  if @abandoned is not none {
+    fail Refusal { reason: "{@name} rests on the seabed. Type `raise` to sail it again." }
+  }
+
+  var number = @entries.map(entry => Int(entry.number)).max() else 0
+  for draft in drafts {
+    number = EntryNumber.of(number + 1)
+      else fail Refusal { reason: "{@name} has run out of entry numbers." }
+    @entries.push(Entry { number, date: draft.date, amount: draft.amount, note: draft.note })
+  }
+}
+
+pub fn is_same_name(a: Str, b: Str) -> Bool { unicode.name_key(a) == unicode.name_key(b) }
+
+pub fn Logbook.find(self, name: Str) -> Size? {
+  @voyages.find_where(voyage => is_same_name(voyage.name, name))
+}
+
+pub fn Logbook.launch(edit self, name: Str, goal: Goal, unit: Str) {
+  if @find(name) is not none {
+    fail Refusal { reason: "There's already a voyage called {name}." }
+  }
+
+  @voyages.push(Voyage { name, goal, unit })
+}
+
+// Refuses a logbook whose sums could overflow. Every sum in the program is of some of these
+// entries, so this one check keeps them all exact.
+pub fn Logbook.check_size(self) {
+  var room = amounts.most
+  for voyage in @voyages {
+    for entry in voyage.entries {
+      room -= entry.amount.abs()
+      if room < 0 {
+        fail Refusal { reason: "A logbook's amounts can't come to more than a quadrillion." }
+      }
+    }
+  }
+}

@@ -1,0 +1,24 @@
+import ./helpers { day }
+
+fn novel() -> Voyage { Voyage { name: "Novel", goal: 100, unit: "pages" } }
+
+test "entries are numbered as they're logged, whatever their dates" {
+  var voyage = novel()
+  voyage.log([Draft { date: day(5), amount: 10 }, Draft { date: day(1), amount: -2.5 }])
+  expect voyage.entries.map(entry => entry.number) == [1, 2]
+  expect voyage.total() == 7.5
+}
+
+test "a name can't be used twice, however it's capitalized" {
+  var book = Logbook { voyages: [novel()] }
+  expect book.launch("NOVEL", 5, "km") fails Refusal { .. }
+  expect book.voyages == [novel()]
+}
+
+test "amounts that cancel out still count toward the limit" {
+  var book = Logbook { voyages: [novel()] }
+  book.voyages[0].log([Draft { date: day(0), amount: amounts.most }])
+  book.check_size()
+  book.voyages[0].log([Draft { date: day(0), amount: -0.001 }])
+  expect book.check_size() fails Refusal { .. }
+}
