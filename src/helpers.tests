@@ -1,7 +1,36 @@
 // Helpers that the tests share.
 import time { Date }
+import ./amounts { Amount }
+import ./calendar { Span }
+import ./logbook { Entry, Goal, Voyage }
+import ./survey { Survey }
 
 // Returns the date this many days after Monday, January 5, 2026.
 pub fn day(offset: Int) -> Date {
   Date.of(2026, 1, 5)?.plus_days(offset) else panic("the tests stay inside the calendar")
+}
+
+pub fn days(first: Int, last: Int) -> Span {
+  Span { first: day(first).day_number(), last: day(last).day_number() }
+}
+
+// Returns a voyage with an entry for each pair of a day and an amount.
+pub fn voyage_of(log: [(Int, Amount)], goal: Goal = 100) -> Voyage {
+  var voyage = Voyage { name: "Novel", goal, unit: "pages" }
+  for index, (offset, amount) in log {
+    voyage.entries.push(Entry { number: index + 1, date: day(offset), amount })
+  }
+
+  voyage
+}
+
+pub fn survey_of(log: [(Int, Amount)], goal: Goal = 100, today: Int = 0) -> Survey {
+  survey.of(voyage_of(log, goal), day(today).day_number())
+}
+
+// A generated entry. Its days are few enough for entries to share a week.
+pub data Sample { offset: u8, amount: i16 }
+
+pub fn log_of(samples: [Sample]) -> List<(Int, Amount)> {
+  samples.map(sample => (Int(sample.offset), Amount(Int(sample.amount))))
 }

@@ -1,0 +1,30 @@
+// Days as numbers, weeks from Monday to Sunday, and dates as captions write them.
+import time { Date }
+
+pub type Day = time.DayNumber
+
+// A run of days, including both ends.
+pub data Span { first: Day, last: Day } where first <= last
+
+pub fn Span.days(self) -> Int { @last - @first + 1 }
+pub fn Span.has(self, day: Int) -> Bool { @first <= day <= @last }
+
+// Counts every week that the span touches.
+pub fn Span.weeks(self) -> Int { (monday(@last) - monday(@first)) / 7 + 1 }
+
+pub fn Span.text(self) -> Text {
+  if @first == @last { iso(@first) } else { "{iso(@first)} to {iso(@last)}" }
+}
+
+// Returns the Monday on or before the day. Day 0 was a Thursday.
+pub fn monday(day: Day) -> Int {
+  claim day - 7 < result <= day
+
+  day - (day + 3).floor_mod(7)
+}
+
+pub fn iso(day: Day) -> Text { "{Date.from_day_number(day)}" }
+
+test "a week starts on Monday" (day: Day) {
+  if Day.of(monday(day)) is some(start) { expect Date.from_day_number(start).weekday() == 1 }
+}

@@ -1,0 +1,140 @@
+// What a voyage's entries come to: its sums, its storms, its calms and its fate. Nothing here knows
+// how wide the terminal is.
+import ./amounts { Amount }
+import ./calendar { Day, Span, monday }
+import ./logbook { Entry, Goal, Voyage }
+
+// Setbacks that are at most this many days apart belong to one storm.
+const storm_gap = 7
+
+// Storms are numbered from 1, in order of time. Gains made meanwhile don't reduce the loss.
+pub data Storm { number: Int, span: Span, loss: Amount }
+
+pub type Fate = at_sea | arrived(Day) | abandoned(Day)
+
+pub data Survey {
+  name: Text,
+  goal: Goal,
+  unit: Text,
+  entries: List<Entry>,  // These are in order of date.
+  span: Span,
+  total: Amount,
+  storms: List<Storm>,
+  calms: List<Span>,
+  fate: Fate,
+}
+
+pub fn of(voyage: Voyage, today: Day) -> Survey {
+  claim result.total == voyage.entries.sum(entry => entry.amount)
+  claim is_permutation(result.entries, voyage.entries)
+
+  entries = voyage.entries.sorted_by(entry => entry.day())
+  fate = fate_of(voyage, entries)
+  span = span_of(entries, fate, today)
+  Survey {
+    name: voyage.name,
+    goal: voyage.goal,
+    unit: voyage.unit,
+    entries,
+    span,
+    total: voyage.total(),
+    storms: find_storms(entries),
+    calms: find_calms(entries, span),
+    fate,
+  }
+}
+
+fn fate_of(voyage: Voyage, entries: [Entry]) -> Fate {
+  if voyage.abandoned is some(date) { return :abandoned(date.day_number()) }
+
+  var total: Amount = 0, fate = Fate.at_sea
+  for entry in entries {
+    total += entry.amount
+    if total < voyage.goal {
+      fate = :at_sea
+    } else if fate is :at_sea {
+      fate = :arrived(entry.day())
+    }
+  }
+
+  fate
+}
+
+// A voyage at sea runs on to today, so that silence shows as flat water.
+fn span_of(entries: [Entry], fate: Fate, today: Day) -> Span {
+  end = match fate {
+    :at_sea => today
+    :arrived(day) | :abandoned(day) => day
+  }
+
+  first = entries.first() else return Span { first: end, last: end }
+  Span { first: first.day(), last: max(end, entries[entries.size - 1].day()) }
+}
+
+fn find_storms(entries: [Entry]) -> List<Storm> {
+  claim result.sum(storm => storm.loss) == entries.sum(entry => entry.loss())
+
+  var storms = List<Storm>()
+  for entry in entries {
+    if entry.amount >= 0 { continue }
+
+    var storm = Storm {
+      number: storms.size + 1,
+      span: Span { first: entry.day(), last: entry.day() },
+      loss: entry.loss(),
+    }
+
+    if storms.last() is some(latest) and entry.day() - latest.span.last <= storm_gap {
+      span = Span { first: latest.span.first, last: entry.day() }
+      storm = Storm { number: latest.number, span, loss: latest.loss + storm.loss }
+      _ = storms.pop()
+    }
+
+    storms.push(storm)
+  }
+
+  storms
+}
+
+// A calm is one or more whole weeks, from Monday to Sunday, in which nothing moved.
+fn find_calms(entries: [Entry], span: Span) -> List<Span> {
+  var calms = List<Span>(), idle_from = monday(span.first)
+  if idle_from < span.first { idle_from += 7 }
+
+  for entry in entries {
+    if entry.amount == 0 { continue }
+    week = monday(entry.day())
+    if idle_from < week { calms.push(Span { first: idle_from, last: week - 1 }) }
+    idle_from = week + 7
+  }
+
+  unfinished_week = monday(span.last) + if span.last == monday(span.last) + 6 { 7 } else { 0 }
+  if idle_from < unfinished_week {
+    calms.push(Span { first: idle_from, last: unfinished_week - 1 })
+  }
+
+  calms
+}
+
+// The worst setback is the storm that lost the most, or the earliest of those that tie.
+pub fn Survey.worst(self) -> Storm? {
+  claim (result is none) == @storms.is_empty()
+  claim if result is some(worst) {
+    @storms.has(worst) and every storm in @storms { storm.loss <= worst.loss }
+  }
+
+  @storms.min_by(storm => -storm.loss.units)
+}
+
+pub fn Survey.longest_calm(self) -> Span? { @calms.min_by(calm => -calm.days()) }
+pub fn Survey.idle_weeks(self) -> Int { @calms.sum(calm => calm.weeks()) }
+pub fn Survey.gained(self) -> Amount { @entries.sum(entry => entry.gain()) }
+pub fn Survey.lost(self) -> Amount { @entries.sum(entry => entry.loss()) }
+
+// Returns the total as it stood when this day began.
+pub fn Survey.total_before(self, day: Int) -> Amount {
+  @entries.sum(entry => if entry.day() < day { entry.amount } else { 0 })
+}
+
+// Writes an amount with the voyage's unit.
+pub fn Survey.measure(self, amount: Amount) -> Text { "{amounts.exact(amount)} {@unit}" }

@@ -1,0 +1,48 @@
+import ./helpers { Sample, day, days, log_of, survey_of }
+
+test "setbacks within a week of each other are one storm, whatever order they were logged in" {
+  found = survey_of([(17, -9), (0, 50), (9, -4), (2, -3), (5, 20)])
+  expect found.storms == [
+    Storm { number: 1, span: days(2, 9), loss: 7 },
+    Storm { number: 2, span: days(17, 17), loss: 9 },
+  ]
+  expect found.worst()?.number == 2
+}
+
+test "of two equal storms, the earlier is the worst" {
+  expect survey_of([(0, -5), (30, -5)]).worst()?.number == 1
+}
+
+test "a calm is made of whole weeks, and runs on to today" {
+  expect survey_of([(6, 1), (15, 0), (21, 1)], today: 40).calms == [days(7, 20), days(28, 34)]
+  expect survey_of([(0, 1), (13, 1)], today: 19).calms == []
+  expect survey_of([(0, 1)], today: 13).calms == [days(7, 13)]
+}
+
+test "a voyage arrives on the day that it last reached its goal" {
+  expect survey_of([(0, 99.999)]).fate == :at_sea
+  expect survey_of([(0, 100), (3, -1)]).fate == :at_sea
+
+  found = survey_of([(0, 100), (3, -1), (4, 1), (9, 5)], today: 300)
+  expect found.fate == :arrived(day(4).day_number())
+  expect found.span == days(0, 9)
+}
+
+test "an empty voyage, or one that's dated ahead, still has a span" {
+  expect survey_of([], today: 3).span == days(3, 3)
+  expect survey_of([(50, 1)], today: 3).span == days(50, 50)
+}
+
+test "storms and calms match the entries, day by day" (samples: List<Sample>) {
+  found = survey_of(log_of(samples), today: 260)
+  for storm in found.storms {
+    expect storm.loss == found.entries.filter(e => storm.span.has(e.day())).sum(e => e.loss())
+  }
+
+  for week in 0..38 {
+    span = days(week * 7, week * 7 + 6)
+    is_inside = found.span.has(span.first) and found.span.has(span.last)
+    has_moved = found.entries.any(entry => span.has(entry.day()) and entry.amount != 0)
+    expect found.calms.any(calm => calm.has(span.first)) == (is_inside and not has_moved)
+  }
+}
