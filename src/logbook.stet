@@ -49,6 +49,25 @@ pub fn Voyage.log(edit self, drafts: [Draft]) {
   }
 }
 
+pub type Change = log(List<Draft>) | strike(first: Int, last: Int) | goal(Goal)
+
+pub fn Voyage.apply(edit self, change: Change) {
+  match change {
+    :log(drafts) => @log(drafts)
+    :strike(first, last) => @strike(first, last)
+    :goal(goal) => @goal = goal
+  }
+}
+
+// Takes out the entries with these numbers, as if they had never been logged.
+fn Voyage.strike(edit self, first: Int, last: Int) {
+  if not @entries.any(entry => first <= entry.number <= last) {
+    fail Refusal { reason: "{@name} has no such entry. Type `entries` to see their numbers." }
+  }
+
+  @entries.retain(entry => not (first <= entry.number <= last))
+}
+
 pub fn is_same_name(a: Str, b: Str) -> Bool { unicode.name_key(a) == unicode.name_key(b) }
 
 pub fn Logbook.find(self, name: Str) -> Size? {

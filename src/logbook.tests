@@ -22,3 +22,11 @@ test "amounts that cancel out still count toward the limit" {
   book.voyages[0].log([Draft { date: day(0), amount: -0.001 }])
   expect book.check_size() fails Refusal { .. }
 }
+
+test "striking entries leaves the others and their numbers alone" {
+  var voyage = novel()
+  voyage.apply(:log(List.filled(4, Draft { date: day(0), amount: 1 })))
+  voyage.apply(:strike(2, 3))
+  expect voyage.entries.map(entry => entry.number) == [1, 4]
+  expect voyage.apply(:strike(2, 3)) fails Refusal { .. }
+}

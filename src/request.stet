@@ -1,0 +1,130 @@
+// Reads a typed line. Most have the form COMMAND [NAME] [VALUES], where the name is all the words
+// before the first number or date, and an empty name means the voyage that's open.
+import time { Date }
+import unicode
+import ./amounts { Bounded }
+import ./logbook { Change, Draft, Goal, Refusal }
+import ./page { Columns }
+
+pub type View = entries
+
+pub type Request =
+  | nothing
+  | help
+  | quit
+  | list
+  | width(Columns?)
+  | launch(name: Text, goal: Goal, unit: Text)
+  | change(name: Text, change: Change)
+  | view(name: Text, view: View)
+
+pub fn parse(line: Str, today: Date) -> Request {
+  text = unicode.trim(line)
+  if text.is_empty() or text.starts_with("#") { return :nothing }
+
+  words = unicode.words(text)
+  if is_value(words[0]) { return :change("", :log([parse_draft(words, today)])) }
+
+  name_end = 1 + (words[1..].find_where(word => is_value(word)) else (words.size - 1))
+  name = words[1..name_end].join(" ").replace("\"", "")
+  values = words[name_end..]
+  match words[0].lower_ascii() {
+    "help" | "?" => :help
+    "quit" | "exit" | "q" => :quit
+    "list" | "voyages" => :list
+    "width" => :width(parse_width(words[1..]))
+    "new" => parse_launch(name, values)
+    "log" | "add" => :change(name, :log([parse_draft(values, today)]))
+    "strike" => :change(name, parse_strike(values))
+    "goal" => {
+      [goal] = values else fail usage("goal 500")
+      :change(name, :goal(parse_goal(goal)))
+    }
+    "entries" => :view(name, :entries)
+    else => fail Refusal { reason: "There's no command `{words[0]}`. Type `help` to see them all." }
+  }
+}
+
+fn usage(example: Str) -> Refusal { Refusal { reason: "Write that as in `{example}`." } }
+
+// A word is a value if it's meant as a number or a date, even a malformed one.
+fn is_value(word: Str) -> Bool {
+  if word.lower_ascii() is "today" | "yesterday" { return true }
+
+  word.chars.any(char => char.is_digit()) and not word.chars.any(char => unicode.is_letter(char))
+}
+
+fn is_date(word: Str) -> Bool {
+  is_value(word)
+    and (unicode.is_letter(word.char_list()[0]) or word.count("-") + word.count("/") >= 2)
+}
+
+pub fn parse_date(word: Str, today: Date) -> Date {
+  date = match word.lower_ascii() {
+    "today" => some(today)
+    "yesterday" => today.plus_days(-1)
+    else => Date.parse(word)
+  }
+
+  date else fail Refusal { reason: "`{word}` isn't a date. Write one as in {today}." }
+}
+
+pub fn parse_amount(word: Str) -> Bounded {
+  amounts.read(word) else fail Refusal {
+    reason: "`{word}` isn't an amount. Write one as in 12, -3.5 or 1,200, with up to three places.",
+  }
+}
+
+fn parse_goal(word: Str) -> Goal {
+  Goal.of(parse_amount(word)) else fail Refusal { reason: "A goal has to be above zero." }
+}
+
+// The date may come before the amount or after it, and is today if it's left out.
+fn parse_draft(words: [Str], today: Date) -> Draft {
+  (date, amount, used) = match words {
+    [first, second, ..] if is_date(first) => (parse_date(first, today), second, 2)
+    [first, second, ..] if is_date(second) => (parse_date(second, today), first, 2)
+    [first, ..] if not is_date(first) => (today, first, 1)
+    else => fail usage("log {today} 12 a note")
+  }
+
+  Draft { date, amount: parse_amount(amount), note: words[used..].join(" ") }
+}
+
+fn parse_launch(name: Str, values: [Str]) -> Request {
+  if name.is_blank() or values.is_empty() { fail usage("new Novel 400 pages") }
+  if values[1..].any(word => is_value(word)) {
+    fail Refusal {
+      reason: "Only the goal can be a number. Join one to the name, as in `new Run-2027 500 km`.",
+    }
+  }
+
+  unit = if values.size > 1 { values[1..].join(" ") } else { Text(implied_unit(values[0])) }
+  :launch(name.trim(), parse_goal(values[0]), unit)
+}
+
+fn implied_unit(goal: Str) -> Str {
+  match goal.char_list().first() {
+    some('$') => "dollars"
+    some('€') => "euros"
+    some('£') => "pounds"
+    else => "units"
+  }
+}
+
+fn parse_strike(values: [Str]) -> Change {
+  [range] = values else fail usage("strike 7")
+  (from, to) = range.trim_prefix("#").cut('-')
+  first = from.to_int() else fail usage("strike 7")
+  last = (to else from).to_int() else fail usage("strike 7-12")
+  :strike(first, last)
+}
+
+fn parse_width(words: [Str]) -> Columns? {
+  if words is ["auto"] { return none }
+  if words is [word] and word.to_int() is some(number) and Columns.of(number) is some(columns) {
+    return columns
+  }
+
+  fail Refusal { reason: "Give a width from 20 to 1000, or `auto` to follow the terminal." }
+}

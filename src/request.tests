@@ -1,0 +1,49 @@
+import ./helpers { day }
+
+fn typed(line: Str) -> Request { parse(line, day(9)) }
+
+fn logged(name: Str, offset: Int, amount: Bounded, note: Str = "") -> Request {
+  :change(name, :log([Draft { date: day(offset), amount, note }]))
+}
+
+test "an entry can be typed in several ways" {
+  expect typed("log 12") == logged("", 9, 12)
+  expect typed("2026-01-05 -3 cut Ann's scene") == logged("", 0, -3, "cut Ann's scene")
+  expect typed("LOG my novel 1,200 2026-01-06") == logged("my novel", 1, 1200)
+  expect typed("add 5k yesterday 2.5 wet") == logged("5k", 8, 2.5, "wet")
+}
+
+test "a name is the words before the goal" {
+  expect typed("new \"Car loan\" $9,000") == :launch("Car loan", 9000, "dollars")
+  expect typed("new Walk 80 nautical miles") == :launch("Walk", 80, "nautical miles")
+}
+
+test "the other commands are read" {
+  expect typed("  # a comment") == :nothing
+  expect typed("strike novel #3-5") == :change("novel", :strike(3, 5))
+  expect typed("goal 9") == :change("", :goal(9))
+  expect typed("width 40") == :width(40)
+  expect typed("width auto") == :width(none)
+}
+
+test "a doubtful line is refused" {
+  line = each(
+    "log",
+    "log 2026-01-05",
+    "log 2026-02-30 1",
+    "log 1 5/1/2026",
+    "log 1,5",
+    "new 400",
+    "new X 0",
+    "new Run 2027 500 km",
+    "strike",
+    "strike 1.5",
+    "goal -1",
+    "width 19",
+  )
+  expect typed(line) fails Refusal { .. }
+}
+
+test "no line makes the reader panic" (line: Text) {
+  _ = typed(line) catch _ { return }
+}
