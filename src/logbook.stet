@@ -1,4 +1,5 @@
 // The record of every voyage, and the changes that can be made to it.
+import json { Json }
 import time { Date }
 import unicode
 import ./amounts { Amount, Bounded }
@@ -20,6 +21,7 @@ pub data Voyage {
 }
 
 pub data Logbook { voyages: List<Voyage> = [] }
+pub Logbook is Json { is_saved = true }
 
 // Why a command wasn't carried out, as a sentence for the person who typed it.
 pub data Refusal { reason: Text }
@@ -31,7 +33,7 @@ pub fn Entry.day(self) -> time.DayNumber { @date.day_number() }
 pub fn Voyage.total(self) -> Amount { @entries.sum(entry => entry.amount) }
 
 // Adds the drafts as new entries, numbered on from the highest.
-pub fn Voyage.log(edit self, drafts: [Draft]) {
+fn Voyage.log(edit self, drafts: [Draft]) {
   claim if succeeds {
     @entries.sum(entry => entry.amount)
       == (old @entries).sum(entry => entry.amount) + drafts.sum(draft => draft.amount)
@@ -51,7 +53,7 @@ pub fn Voyage.log(edit self, drafts: [Draft]) {
 
 pub type Change = log(List<Draft>) | strike(first: Int, last: Int) | goal(Goal)
 
-pub fn Voyage.apply(edit self, change: Change) {
+fn Voyage.apply(edit self, change: Change) {
   match change {
     :log(drafts) => @log(drafts)
     :strike(first, last) => @strike(first, last)
@@ -80,6 +82,15 @@ pub fn Logbook.launch(edit self, name: Str, goal: Goal, unit: Str) {
   }
 
   @voyages.push(Voyage { name, goal, unit })
+}
+
+pub fn Logbook.apply(edit self, name: Str, change: Change) {
+  index = @find(name) else fail no_voyage(name)
+  @voyages[index].apply(change)
+}
+
+pub fn no_voyage(name: Str) -> Refusal {
+  Refusal { reason: "There's no voyage called {name}. Type `list` to see them all." }
 }
 
 // Refuses a logbook whose sums could overflow. Every sum in the program is of some of these

@@ -42,13 +42,13 @@ pub fn Page.heading(edit self, title: Str, aside: Str) {
   rule = @width - unicode.display_width(capitals) - unicode.display_width(aside) - 2
   if rule < 2 {
     @say(capitals, :bright)
-    @say(aside)
+    if not aside.is_empty() { @say(aside) }
     return
   }
 
   @lines.push([
     Run { text: capitals, ink: :bright },
-    Run { text: " {"─".repeat(rule)} ", ink: :faint },
+    Run { text: " {"─".repeat(rule)}{if aside.is_empty() { "─" } else { " " }}", ink: :faint },
     Run { text: aside, ink: :chalk },
   ])
 }

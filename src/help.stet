@@ -1,0 +1,38 @@
+import ./page { Page, Run }
+
+const commands: List<(Text, Text)> = [
+  ("new NAME GOAL UNIT", "begin a voyage, as in `new Novel 400 pages`"),
+  ("log [DATE] AMOUNT [NOTE]", "add an entry; an amount below zero is a setback"),
+  ("strike N", "take out a mistaken entry, or several by `strike 7-12`"),
+  ("goal AMOUNT", "move the goal"),
+  ("entries", "list the entries, with their running total"),
+  ("list", "list the voyages"),
+  ("width N", "draw N columns wide; `width auto` follows the terminal"),
+  ("quit", "leave; each entry was saved as you made it"),
+]
+
+const usage_width = 26
+
+pub fn write(edit page: Page) {
+  page.heading("Commands", "")
+  for (usage, meaning) in commands {
+    var beside = Page { width: page.width - usage_width }
+    if beside.width < 30 {
+      page.say(usage, :bright)
+      page.say(meaning, indent: 2)
+      continue
+    }
+
+    beside.say(meaning)
+    for index, runs in beside.lines {
+      left = if index == 0 { usage[..] } else { "" }
+      page.lines.push([Run { text: left.pad_end(usage_width), ink: :bright }] + runs)
+    }
+  }
+
+  page.blank()
+  page.say(
+    "A command acts on the open voyage, unless you name another right after it, as in `log Novel 3`. Dates are written 2027-01-31, today or yesterday.",
+    :faint,
+  )
+}

@@ -1,0 +1,39 @@
+// The logbook's file. Each command reads it afresh, so several terminals can share one.
+import io
+import json
+import ./logbook { Logbook, Refusal }
+
+pub fn load(path: Path) -> Logbook {
+  saved = io.read(path) catch e {
+    if e.reason is :missing { return Logbook {} }
+    fail Refusal { reason: "The logbook can't be read: {e}" }
+  }
+
+  decode(saved)
+}
+
+// Saves what `change` makes of the logbook, and returns it. If `change` fails, nothing is saved.
+pub fn update(path: Path, change: readonly fn(edit Logbook) fails Refusal) -> Logbook {
+  var book = Logbook {}
+  io.update(path, contents => {
+    book = if contents is some(saved) { decode(saved) } else { Logbook {} }
+    change(edit book)
+    book.check_size()
+    "{json.pretty(json.encode(book))}\n".into_bytes()
+  }) catch io.Error(e) {
+    fail Refusal { reason: "The logbook can't be saved: {e}" }
+  }
+
+  book
+}
+
+fn decode(saved: [u8]) -> Logbook {
+  if saved.is_empty() { return Logbook {} }
+
+  book = json.decode_saved<Logbook>(saved) catch e {
+    fail Refusal { reason: "The logbook is damaged, and has been left as it is: {e}" }
+  }
+
+  book.check_size()
+  book
+}
