@@ -7,6 +7,7 @@ const commands: List<(Text, Text)> = [
   ("goal AMOUNT", "move the goal"),
   ("entries", "list the entries, with their running total"),
   ("list", "list the voyages"),
+  ("examples", "list the made-up voyages, which you can look at and play with"),
   ("width N", "draw N columns wide; `width auto` follows the terminal"),
   ("quit", "leave; each entry was saved as you made it"),
 ]

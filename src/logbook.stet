@@ -76,6 +76,8 @@ pub fn Logbook.find(self, name: Str) -> Size? {
   @voyages.find_where(voyage => is_same_name(voyage.name, name))
 }
 
+pub fn Logbook.voyage(self, name: Str) -> Voyage { @voyages[@find(name) else fail no_voyage(name)] }
+
 pub fn Logbook.launch(edit self, name: Str, goal: Goal, unit: Str) {
   if @find(name) is not none {
     fail Refusal { reason: "There's already a voyage called {name}." }

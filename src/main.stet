@@ -7,6 +7,7 @@ import terminal
 import time { Date }
 import unix { Stream }
 import zone
+import ./examples
 import ./logbook { Refusal }
 import ./page { Columns, Page }
 import ./request
@@ -94,10 +95,12 @@ fn main() -> u8 {
   options = cli.read<Options>("stone") catch e { return cli.report(e) }
   is_typed = Terminal.is_terminal(:input)
   refusals = {
+    today = options.today else local_today()
     var session = Session {
       path: options.logbook?.path() else "stone-logbook.json",
-      today: options.today else local_today(),
+      today,
       columns: options.width,
+      examples: examples.made_up(today),
     }
 
     converse(edit session, options, is_typed)

@@ -85,3 +85,18 @@ test "a reader that goes away ends the tool with 141" with scenarios {
     expect process.wait_for_exit(1m) == 141
   })
 }
+
+test "an example can be played with, but isn't saved" with scenarios {
+  with_tool(() => {
+    expect reply("log 5").contains("Saga stands at 250 of 400 pages. Saga is made up")
+    expect read_file("stone-logbook.json") is none
+    expect reply("list").contains("Saga 245 400 pages")
+  })
+}
+
+test "a voyage of the user's own hides an example of the same name" with scenarios {
+  with_tool(() => {
+    expect reply("new Saga 9 km\nlog saga 1").ends_with("Saga stands at 1 of 9 km.")
+    expect not reply("list").contains("Odyssey")
+  })
+}

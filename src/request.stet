@@ -13,6 +13,7 @@ pub type Request =
   | help
   | quit
   | list
+  | examples
   | width(Columns?)
   | launch(name: Text, goal: Goal, unit: Text)
   | change(name: Text, change: Change)
@@ -32,6 +33,7 @@ pub fn parse(line: Str, today: Date) -> Request {
     "help" | "?" => :help
     "quit" | "exit" | "q" => :quit
     "list" | "voyages" => :list
+    "examples" | "example" | "demo" => :examples
     "width" => :width(parse_width(words[1..]))
     "new" => parse_launch(name, values)
     "log" | "add" => :change(name, :log([parse_draft(values, today)]))

@@ -2,6 +2,7 @@
 import time { Date }
 import unicode
 import ./amounts
+import ./examples
 import ./help
 import ./ledger
 import ./logbook { Change, Goal, Logbook, Refusal, Voyage }
@@ -14,8 +15,11 @@ pub data Session {
   path: Path,
   today: Date,
   columns: Columns?,  // This is none to follow the terminal.
-  open: Text? = none,
+  examples: Logbook,  // These can be changed, but aren't saved.
+  open: Text = examples.first_shown,
 }
+
+data Found { voyage: Voyage, is_example: Bool }
 
 pub fn Session.greet(edit self, edit page: Page) {
   book = storage.load(@path)
@@ -38,6 +42,7 @@ pub fn Session.obey(edit self, request: Request, edit page: Page) {
     :nothing | :quit => {}
     :help => help.write(edit page)
     :list => @list(edit page)
+    :examples => @list_examples(edit page)
     :width(columns) => @columns = columns
     :launch(name, goal, unit) => @launch(name, goal, unit, edit page)
     :change(name, change) => @change(name, change, edit page)
@@ -47,35 +52,50 @@ pub fn Session.obey(edit self, request: Request, edit page: Page) {
 
 fn Session.survey(self, voyage: Voyage) -> Survey { survey.of(voyage, @today.day_number()) }
 
-// Finds a voyage by its name or the start of it. No name means the voyage that's open.
-fn Session.find(self, book: Logbook, name: Str) -> Voyage {
-  wanted = if name.is_empty() {
-    @open else fail Refusal { reason: "No voyage is open. Begin one, as in `new Novel 400 pages`." }
-  } else {
-    Text(name)
+// Finds a voyage by its name or the start of it. No name means the voyage that's open. The user's
+// own come before the examples.
+fn Session.find(self, own: Logbook, name: Str) -> Found {
+  wanted = if name.is_empty() { @open[..] } else { name }
+  if own.find(wanted) is not none {
+    return Found { voyage: own.voyage(wanted), is_example: false }
   }
 
-  if book.find(wanted) is some(index) { return book.voyages[index] }
+  if @examples.find(wanted) is not none {
+    return Found { voyage: @examples.voyage(wanted), is_example: true }
+  }
 
+  if by_start(own, name) is some(voyage) { return Found { voyage, is_example: false } }
+  voyage = by_start(@examples, name) else fail logbook.no_voyage(wanted)
+  Found { voyage, is_example: true }
+}
+
+fn by_start(book: Logbook, name: Str) -> Voyage? {
   start = unicode.name_key(name)
+  if start.is_empty() { return none }
+
   matches = book.voyages.filter(voyage => unicode.name_key(voyage.name).starts_with(start))
-  if start.is_empty() or matches.is_empty() { fail logbook.no_voyage(wanted) }
-  [only] = matches else fail Refusal {
-    reason: "`{name}` could be {matches.map(voyage => voyage.name).join(" or ")}.",
+  if matches.size > 1 {
+    fail Refusal { reason: "`{name}` could be {matches.map(voyage => voyage.name).join(" or ")}." }
   }
 
-  only
+  matches.first()
 }
 
 fn Session.list(self, edit page: Page) {
   book = storage.load(@path)
   if book.voyages.is_empty() {
-    page.say("You have no voyages yet. Begin one, as in `new Novel 400 pages`.")
+    @list_examples(edit page)
+    page.say("You have none of your own yet. Begin one, as in `new Novel 400 pages`.", :faint)
     return
   }
 
   page.heading("Your voyages", "")
   ledger.list_voyages(edit page, book.voyages.map(voyage => @survey(voyage)))
+}
+
+fn Session.list_examples(self, edit page: Page) {
+  page.heading("Made-up voyages", "")
+  ledger.list_voyages(edit page, @examples.voyages.map(voyage => @survey(voyage)))
 }
 
 fn Session.launch(edit self, name: Str, goal: Goal, unit: Str, edit page: Page) {
@@ -87,12 +107,25 @@ fn Session.launch(edit self, name: Str, goal: Goal, unit: Str, edit page: Page) 
 
 fn Session.change(edit self, name: Str, change: Change, edit page: Page) {
   before = @find(storage.load(@path), name)
-  book = storage.update(@path, (edit book) => book.apply(before.name, change))
-  after = @find(book, before.name)
+  after = if before.is_example {
+    var changed = @examples
+    changed.apply(before.voyage.name, change)
+    changed.check_size()
+    @examples = changed
+    @examples.voyage(before.voyage.name)
+  } else {
+    book = storage.update(@path, (edit book) => book.apply(before.voyage.name, change))
+    book.voyage(before.voyage.name)
+  }
+
   @open = after.name
 
   voyage = @survey(after)
   page.say("{receipt(change, after)} {voyage.name} stands at {ledger.progress(voyage)}.")
+  if before.is_example {
+    page.say("{voyage.name} is made up, so this isn't saved. `new` begins your own.", :storm)
+  }
+
   if change is :log(drafts) and drafts.any(draft => draft.date > @today) {
     page.say("That's dated after today, {@today}. If it's a slip, `strike` takes it out.", :storm)
   }
@@ -110,7 +143,7 @@ fn receipt(change: Change, after: Voyage) -> Text {
 }
 
 fn Session.view(edit self, name: Str, view: View, edit page: Page) {
-  voyage = @survey(@find(storage.load(@path), name))
+  voyage = @survey(@find(storage.load(@path), name).voyage)
   match view {
     :entries => {
       page.heading(voyage.name, ledger.progress(voyage))
