@@ -25,6 +25,17 @@ pub fn monday(day: Day) -> Int {
 
 pub fn iso(day: Day) -> Text { "{Date.from_day_number(day)}" }
 
+// Writes a day as in "5 Mar".
+pub fn day_and_month(day: Day) -> Text {
+  date = Date.from_day_number(day)
+  "{date.day} {time.month_names[date.month - 1].first_bytes(3)}"
+}
+
+// Writes a day as in "5 Mar 2026".
+pub fn in_words(day: Day) -> Text { "{day_and_month(day)} {Date.from_day_number(day).year}" }
+
+expect in_words(0) == "1 Jan 1970"
+
 test "a week starts on Monday" (day: Day) {
   if Day.of(monday(day)) is some(start) { expect Date.from_day_number(start).weekday() == 1 }
 }

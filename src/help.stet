@@ -5,6 +5,7 @@ const commands: List<(Text, Text)> = [
   ("log [DATE] AMOUNT [NOTE]", "add an entry; an amount below zero is a setback"),
   ("strike N", "take out a mistaken entry, or several by `strike 7-12`"),
   ("goal AMOUNT", "move the goal"),
+  ("chart", "draw the crossing"),
   ("entries", "list the entries, with their running total"),
   ("list", "list the voyages"),
   ("examples", "list the made-up voyages, which you can look at and play with"),

@@ -1,8 +1,10 @@
 // Helpers that the tests share.
 import time { Date }
+import unicode
 import ./amounts { Amount }
 import ./calendar { Span }
 import ./logbook { Entry, Goal, Voyage }
+import ./page { Page }
 import ./survey { Survey }
 
 // Returns the date this many days after Monday, January 5, 2026.
@@ -33,4 +35,27 @@ pub data Sample { offset: u8, amount: i16 }
 
 pub fn log_of(samples: [Sample]) -> List<(Int, Amount)> {
   samples.map(sample => (Int(sample.offset), Amount(Int(sample.amount))))
+}
+
+// Returns the page's words, with one space between each and the next.
+pub fn words_of(page: Page) -> Text { page.render(:plain).words().list().join(" ") }
+
+pub fn fits(page: Page) -> Bool {
+  page.render(:plain).lines().all(line => unicode.display_width(line) <= page.width + 1)
+}
+
+// Reads the Braille dots back from printed lines, as (x, y).
+pub fn dots_of(lines: [Str]) -> List<(Int, Int)> {
+  places = [(0, 0), (0, 1), (0, 2), (1, 0), (1, 1), (1, 2), (0, 3), (1, 3)]
+  var dots = List<(Int, Int)>()
+  for row, line in lines {
+    for column, char in line.char_list() {
+      if not (0x2800 <= Int(char) <= 0x28ff) { continue }
+      for bit, (x, y) in places {
+        if ((Int(char) >> bit) & 1) == 1 { dots.push((column * 2 + x, row * 4 + y)) }
+      }
+    }
+  }
+
+  dots
 }

@@ -6,7 +6,7 @@ import ./amounts { Bounded }
 import ./logbook { Change, Draft, Goal, Refusal }
 import ./page { Columns }
 
-pub type View = entries
+pub type View = chart | entries
 
 pub type Request =
   | nothing
@@ -42,6 +42,7 @@ pub fn parse(line: Str, today: Date) -> Request {
       [goal] = values else fail usage("goal 500")
       :change(name, :goal(parse_goal(goal)))
     }
+    "chart" | "crossing" => :view(name, :chart)
     "entries" => :view(name, :entries)
     else => fail Refusal { reason: "There's no command `{words[0]}`. Type `help` to see them all." }
   }

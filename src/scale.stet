@@ -24,9 +24,10 @@ pub fn position(value: Amount, low: Amount, high: Amount, steps: Int) -> Int {
 // A vertical scale, on which each row of text stands for `step`, both above zero and below it.
 pub data Axis { step: Amount, rows_up: Int, rows_down: Int }
 
-// Returns the finest axis with round steps that holds both amounts in this many rows.
-pub fn Axis.new(highest: Amount, deepest: Amount, rows: Int) -> Axis {
-  require highest >= 0, deepest >= 0, rows >= 2
+// Returns the finest axis with round steps that holds both amounts in this many rows, with at most
+// `most_up` of them above zero.
+pub fn Axis.new(highest: Amount, deepest: Amount, rows: Int, most_up: Int) -> Axis {
+  require highest >= 0, deepest >= 0, rows >= 2, most_up >= 1
 
   if highest == 0 and deepest == 0 { return Axis { step: 1, rows_up: 1, rows_down: 0 } }
 
@@ -37,7 +38,7 @@ pub fn Axis.new(highest: Amount, deepest: Amount, rows: Int) -> Axis {
       step = if power == 1 { tenths / 10 } else { power / 10 * tenths }
       rows_up = highest.units.ceil_div(step)
       rows_down = deepest.units.ceil_div(step)
-      if rows_up + rows_down <= rows {
+      if rows_up + rows_down <= rows and rows_up <= most_up {
         return Axis { step: Amount.units(step), rows_up, rows_down }
       }
     }
@@ -60,12 +61,12 @@ pub fn label(amount: Amount) -> Text {
 
 expect length(0.001, 1_000_000, 4) == 1
 expect position(99.999, 0, 100, 60) == 59
-expect Axis(61, 95, 8) == Axis { step: 25, rows_up: 3, rows_down: 4 }
+expect Axis(61, 95, 8, 5) == Axis { step: 25, rows_up: 3, rows_down: 4 }
 expect label(-1500) == "-1.5k"
 expect label(0.025) == "0.025"
 
 test "an axis holds its amounts, with short labels" (a: amounts.Bounded, b: amounts.Bounded) {
-  axis = Axis(a.abs(), b.abs(), 8)
+  axis = Axis(a.abs(), b.abs(), 10, 5)
   expect axis.step * axis.rows_up >= a.abs() and axis.step * axis.rows_down >= b.abs()
   for row in -axis.rows_down..=axis.rows_up { expect label(axis.step * row).size <= 6 }
 }

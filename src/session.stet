@@ -2,6 +2,7 @@
 import time { Date }
 import unicode
 import ./amounts
+import ./crossing
 import ./examples
 import ./help
 import ./ledger
@@ -35,6 +36,15 @@ pub fn Session.greet(edit self, edit page: Page) {
   })
 
   if latest is some(voyage) { @open = voyage.name }
+
+  page.blank()
+  @view("", :chart, edit page)
+  if latest is none {
+    page.blank()
+    page.say(
+      "That voyage is made up, and `examples` lists more. To begin your own, type something like `new Novel 400 pages`."
+    )
+  }
 }
 
 pub fn Session.obey(edit self, request: Request, edit page: Page) {
@@ -145,6 +155,7 @@ fn receipt(change: Change, after: Voyage) -> Text {
 fn Session.view(edit self, name: Str, view: View, edit page: Page) {
   voyage = @survey(@find(storage.load(@path), name).voyage)
   match view {
+    :chart => crossing.draw(edit page, voyage)
     :entries => {
       page.heading(voyage.name, ledger.progress(voyage))
       ledger.list_entries(edit page, voyage, voyage.span)

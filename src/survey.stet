@@ -8,7 +8,12 @@ import ./logbook { Entry, Goal, Voyage }
 const storm_gap = 7
 
 // Storms are numbered from 1, in order of time. Gains made meanwhile don't reduce the loss.
-pub data Storm { number: Int, span: Span, loss: Amount }
+pub data Storm {
+  number: Int,
+  span: Span,
+  loss: Amount,
+  eye: Entry,  // This is its heaviest setback.
+}
 
 pub type Fate = at_sea | arrived(Day) | abandoned(Day)
 
@@ -82,11 +87,13 @@ fn find_storms(entries: [Entry]) -> List<Storm> {
       number: storms.size + 1,
       span: Span { first: entry.day(), last: entry.day() },
       loss: entry.loss(),
+      eye: entry,
     }
 
     if storms.last() is some(latest) and entry.day() - latest.span.last <= storm_gap {
       span = Span { first: latest.span.first, last: entry.day() }
-      storm = Storm { number: latest.number, span, loss: latest.loss + storm.loss }
+      eye = if entry.amount < latest.eye.amount { entry } else { latest.eye }
+      storm = Storm { number: latest.number, span, loss: latest.loss + storm.loss, eye }
       _ = storms.pop()
     }
 
@@ -134,6 +141,17 @@ pub fn Survey.lost(self) -> Amount { @entries.sum(entry => entry.loss()) }
 // Returns the total as it stood when this day began.
 pub fn Survey.total_before(self, day: Int) -> Amount {
   @entries.sum(entry => if entry.day() < day { entry.amount } else { 0 })
+}
+
+// Returns the highest that the total has ever been.
+pub fn Survey.farthest(self) -> Amount {
+  var total: Amount = 0, farthest: Amount = 0
+  for entry in @entries {
+    total += entry.amount
+    farthest = max(farthest, total)
+  }
+
+  farthest
 }
 
 // Writes an amount with the voyage's unit.

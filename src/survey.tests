@@ -2,10 +2,8 @@ import ./helpers { Sample, day, days, log_of, survey_of }
 
 test "setbacks within a week of each other are one storm, whatever order they were logged in" {
   found = survey_of([(17, -9), (0, 50), (9, -4), (2, -3), (5, 20)])
-  expect found.storms == [
-    Storm { number: 1, span: days(2, 9), loss: 7 },
-    Storm { number: 2, span: days(17, 17), loss: 9 },
-  ]
+  expect found.storms.map(storm => (storm.number, storm.span, storm.loss, storm.eye.amount))
+    == [(1, days(2, 9), 7, -4), (2, days(17, 17), 9, -9)]
   expect found.worst()?.number == 2
 }
 

@@ -1,0 +1,65 @@
+// The chart of a whole voyage, and its captions.
+import ./amounts
+import ./calendar
+import ./horizon
+import ./ledger
+import ./page { Page }
+import ./sea { Frame }
+import ./survey { Storm, Survey }
+import ./swell { Grain, Swell }
+
+// Returns the waves that the chart shows on this page.
+pub fn waves(page: Page, voyage: Survey) -> Swell {
+  stride = Grain.weekly.stride(voyage.span, sea.room(page))
+  swell.of(voyage.entries, voyage.span, :weekly, stride)
+}
+
+pub fn draw(edit page: Page, voyage: Survey) {
+  page.heading(voyage.name, "{ledger.progress(voyage)} · {ledger.standing(voyage)}")
+  horizon.draw(edit page, voyage)
+  page.blank()
+  if voyage.entries.is_empty() {
+    page.say("The stone is lashed down and the sea is unwritten. `log 12` makes the first wave.")
+    return
+  }
+
+  weeks = waves(page, voyage)
+  sea.draw(edit page, voyage, weeks, Frame(page, [weeks]))
+  page.blank()
+  tell(edit page, voyage)
+  ground = if voyage.farthest() > voyage.total {
+    " × is distance that a storm took back."
+  } else {
+    ""
+  }
+
+  page.say("{sea.legend(weeks, voyage.unit)}{ground}", :faint)
+}
+
+// Tells the voyage's story. The words don't depend on the page's width.
+pub fn tell(edit page: Page, voyage: Survey) {
+  sums = "{voyage.measure(voyage.gained())} won and {amounts.exact(voyage.lost())} lost"
+  weeks = voyage.span.weeks().with_noun("week", "weeks")
+  left = amounts.exact(voyage.goal - voyage.total)
+  page.say(match voyage.fate {
+    :at_sea => "Out of harbor {weeks}, with {sums}. Yap lies {left} ahead."
+    :arrived(day) => "Landed on {calendar.in_words(day)}. In {weeks} there were {sums}."
+    :abandoned(_) => "Given to the sea after {weeks}, with {sums}. It is counted still."
+  })
+
+  if voyage.worst() is some(worst) {
+    page.say("▲ The worst setback was {describe(voyage, worst)}.", :storm)
+  } else {
+    page.say("No storm has touched it.")
+  }
+
+  if voyage.longest_calm() is some(calm) {
+    idle = voyage.idle_weeks().with_noun("week", "weeks")
+    page.say("The water lay flat for {idle} in all. The longest calm was {calm.text()}.", :water)
+  }
+}
+
+fn describe(voyage: Survey, storm: Storm) -> Text {
+  note = if storm.eye.note.is_empty() { "" } else { ": “{storm.eye.note}”" }
+  "storm {storm.number}, which took {voyage.measure(storm.loss)} ({storm.span.text()}){note}"
+}

@@ -1,0 +1,78 @@
+// These tests read the printed picture back, as a person would.
+import ./amounts { Amount }
+import ./helpers { Sample, dots_of, fits, log_of, survey_of, words_of }
+import ./page { Columns }
+
+fn chart(voyage: Survey, columns: Columns) -> Page {
+  var page = Page.new(columns)
+  draw(edit page, voyage)
+  page
+}
+
+// The sea's dots, as (x, height above the waterline), and the column of the worst storm's mark.
+data Reading { dots: List<(Int, Int)>, step: Amount, worst_column: Int? }
+
+fn read(page: Page) -> Reading {
+  text = page.render(:plain)
+  lines = text.lines().filter(line => line.contains("┤"))
+  zero = lines.find_where(line => line.contains(" 0┤")) else panic("the axis has a zero")
+  label = lines[if zero > 0 { zero - 1 } else { 1 }].cut_text("┤").0.trim()
+  (digits, times) = if label.ends_with("k") { (label.trim_suffix("k"), 1000) } else { (label, 1) }
+  below = text.cut_text(lines[lines.size - 1]).1 else panic("that line came from the text")
+  Reading {
+    dots: dots_of(lines).map(((x, y)) => (x, zero * 4 + 1 - y)),
+    step: (amounts.read(digits) else panic("a label is a number")).abs() * times,
+    worst_column: below.lines()[1].char_list().find('▲'),
+  }
+}
+
+test "at any width, the worst setback is drawn, marked and told" (
+  samples: List<Sample>,
+  extra: u8,
+) {
+  voyage = survey_of(log_of(samples))
+  worst = voyage.worst() else return
+  page = chart(voyage, 20 + Int(extra) / 2)
+  expect fits(page)
+  expect words_of(page).contains("which took {amounts.exact(worst.loss)} pages")
+  expect words_of(page).contains("{amounts.exact(voyage.total)} of 100 pages")
+
+  reading = read(page)
+  column = reading.worst_column else panic("the worst storm has no mark")
+  depth = -(reading.dots.filter(((x, _)) => x / 2 == column).map(((_, up)) => up).min() else 0)
+  expect reading.step * depth >= worst.eye.loss() * 4
+}
+
+test "a tiny setback shows beside a huge gain in the same week" {
+  reading = read(chart(survey_of([(0, 90_000), (1, -0.001), (900, 1)]), each(20, 21, 80)))
+  expect reading.worst_column is not none
+  expect reading.dots.any(((_, up)) => up < 0)
+}
+
+test "waves are as tall as the axis says, and an idle week is flat" {
+  // Each of the four weeks gets 10 columns, after the margin and the gutter.
+  reading = read(chart(survey_of([(0, 50), (7, 10), (9, 10), (21, 40)]), 49))
+  expect reading.step == 10
+  for week, height in [20, 8, 0, 16] {
+    expect reading.dots.filter(((x, _)) => (x - 16) / 20 == week).map(((_, up)) => up).max()
+      == height
+  }
+}
+
+test "the raft stands at the total" {
+  text = chart(survey_of([(0, 75), (1, -25)]), 32).render(:plain)
+  expect text.contains("┬≈≈≈≈≈≈≈≈≈◆×××××····┬")
+}
+
+test "the story is the same at every width" {
+  voyage = survey_of([(0, 1234.5), (30, -77), (33, -1), (200, 9)], goal: 5000, today: 300)
+  var narrow = Page.new(each(20..60)), wide = Page.new(1000)
+  tell(edit narrow, voyage)
+  tell(edit wide, voyage)
+  expect words_of(narrow) == words_of(wide)
+}
+
+test "a voyage with nothing to show is still charted" {
+  expect words_of(chart(survey_of([]), 80)).contains("the sea is unwritten")
+  expect words_of(chart(survey_of([(0, 0)]), 80)).contains("0 pages won and 0 lost")
+}
