@@ -14,7 +14,8 @@ pub fn waves(page: Page, voyage: Survey) -> Swell {
   swell.of(voyage.entries, voyage.span, :weekly, stride)
 }
 
-pub fn draw(edit page: Page, voyage: Survey) {
+// The story can be left out, for a stone that follows to tell.
+pub fn draw(edit page: Page, voyage: Survey, is_told: Bool = true) {
   page.heading(voyage.name, "{ledger.progress(voyage)} · {ledger.standing(voyage)}")
   horizon.draw(edit page, voyage)
   page.blank()
@@ -26,7 +27,7 @@ pub fn draw(edit page: Page, voyage: Survey) {
   weeks = waves(page, voyage)
   sea.draw(edit page, voyage, weeks, Frame(page, [weeks]))
   page.blank()
-  tell(edit page, voyage)
+  if is_told { tell(edit page, voyage) }
   ground = if voyage.farthest() > voyage.total {
     " × is distance that a storm took back."
   } else {

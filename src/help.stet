@@ -5,7 +5,9 @@ const commands: List<(Text, Text)> = [
   ("log [DATE] AMOUNT [NOTE]", "add an entry; an amount below zero is a setback"),
   ("strike N", "take out a mistaken entry, or several by `strike 7-12`"),
   ("goal AMOUNT", "move the goal"),
+  ("show NAME", "open a voyage and show all of it; its name alone does too"),
   ("chart", "draw the crossing"),
+  ("stone", "show the disc of a voyage that has ended"),
   ("entries", "list the entries, with their running total"),
   ("list", "list the voyages"),
   ("examples", "list the made-up voyages, which you can look at and play with"),

@@ -100,3 +100,12 @@ test "a voyage of the user's own hides an example of the same name" with scenari
     expect not reply("list").contains("Odyssey")
   })
 }
+
+test "on arrival the record curls into a stone" with scenarios {
+  with_tool(() => {
+    expect reply("new Novel 10 pages\nlog 9\nstone").contains("no stone yet")
+    expect reply("log 1").contains("THE STONE OF NOVEL")
+    expect not reply("log 1").contains("THE STONE OF NOVEL")
+    expect reply("novel").contains("THE STONE OF NOVEL")
+  })
+}

@@ -6,10 +6,11 @@ import ./amounts { Bounded }
 import ./logbook { Change, Draft, Goal, Refusal }
 import ./page { Columns }
 
-pub type View = chart | entries
+pub type View = whole | chart | stone | entries
 
 pub type Request =
   | nothing
+  | other(Text)  // This isn't a command, but it may be a voyage's name.
   | help
   | quit
   | list
@@ -42,9 +43,11 @@ pub fn parse(line: Str, today: Date) -> Request {
       [goal] = values else fail usage("goal 500")
       :change(name, :goal(parse_goal(goal)))
     }
+    "show" | "open" => :view(name, :whole)
     "chart" | "crossing" => :view(name, :chart)
+    "stone" | "disc" => :view(name, :stone)
     "entries" => :view(name, :entries)
-    else => fail Refusal { reason: "There's no command `{words[0]}`. Type `help` to see them all." }
+    else => :other(words.join(" "))
   }
 }
 

@@ -9,6 +9,7 @@ import ./ledger
 import ./logbook { Change, Goal, Logbook, Refusal, Voyage }
 import ./page { Columns, Page }
 import ./request { Request, View }
+import ./stone
 import ./storage
 import ./survey { Survey }
 
@@ -50,6 +51,7 @@ pub fn Session.greet(edit self, edit page: Page) {
 pub fn Session.obey(edit self, request: Request, edit page: Page) {
   match request {
     :nothing | :quit => {}
+    :other(words) => @open_by_name(words, edit page)
     :help => help.write(edit page)
     :list => @list(edit page)
     :examples => @list_examples(edit page)
@@ -139,6 +141,11 @@ fn Session.change(edit self, name: Str, change: Change, edit page: Page) {
   if change is :log(drafts) and drafts.any(draft => draft.date > @today) {
     page.say("That's dated after today, {@today}. If it's a slip, `strike` takes it out.", :storm)
   }
+
+  if voyage.has_stone() and not @survey(before.voyage).has_stone() {
+    page.blank()
+    @view("", :whole, edit page)
+  }
 }
 
 fn receipt(change: Change, after: Voyage) -> Text {
@@ -152,10 +159,26 @@ fn receipt(change: Change, after: Voyage) -> Text {
   }
 }
 
+fn Session.open_by_name(edit self, words: Str, edit page: Page) {
+  own = storage.load(@path)
+  _ = @find(own, words) catch _ {
+    fail Refusal {
+      reason: "`{words}` isn't a command, or one voyage's name. Try `help` or `list`.",
+    }
+  }
+
+  @view(words, :whole, edit page)
+}
+
 fn Session.view(edit self, name: Str, view: View, edit page: Page) {
-  voyage = @survey(@find(storage.load(@path), name).voyage)
+  own = storage.load(@path)
+  found = @find(own, name)
+  voyage = @survey(found.voyage)
+  book = if found.is_example { @examples } else { own }
   match view {
+    :whole => @show_whole(voyage, book, edit page)
     :chart => crossing.draw(edit page, voyage)
+    :stone => @show_stone(voyage, book, edit page)
     :entries => {
       page.heading(voyage.name, ledger.progress(voyage))
       ledger.list_entries(edit page, voyage, voyage.span)
@@ -163,4 +186,28 @@ fn Session.view(edit self, name: Str, view: View, edit page: Page) {
   }
 
   @open = voyage.name
+}
+
+fn Session.show_whole(self, voyage: Survey, book: Logbook, edit page: Page) {
+  crossing.draw(edit page, voyage, is_told: not voyage.has_stone())
+  if not voyage.has_stone() { return }
+
+  page.blank()
+  page.say("The crossing is over. Its record curls, end to beginning, and hardens.", :bright)
+  page.blank()
+  @show_stone(voyage, book, edit page)
+}
+
+// A stone is drawn to the scale of the others in its book that have the same unit.
+fn Session.show_stone(self, voyage: Survey, book: Logbook, edit page: Page) {
+  if not voyage.has_stone() {
+    fail Refusal {
+      reason: "{voyage.name} has no stone yet: it stands at {ledger.progress(voyage)}. For a made-up one, try `stone Odyssey`.",
+    }
+  }
+
+  peers = book.voyages.filter(other => logbook.is_same_name(other.unit, voyage.unit))
+  totals =
+    peers.map(other => @survey(other)).filter(other => other.has_stone()).map(other => other.total)
+  stone.draw(edit page, voyage, totals.max() else panic("a stone is among its own peers"))
 }

@@ -133,6 +133,9 @@ pub fn Survey.worst(self) -> Storm? {
   @storms.min_by(storm => -storm.loss.units)
 }
 
+// A voyage leaves a stone, ashore or on the seabed, if it ends with anything to show.
+pub fn Survey.has_stone(self) -> Bool { @fate is not :at_sea and @total > 0 }
+
 pub fn Survey.longest_calm(self) -> Span? { @calms.min_by(calm => -calm.days()) }
 pub fn Survey.idle_weeks(self) -> Int { @calms.sum(calm => calm.weeks()) }
 pub fn Survey.gained(self) -> Amount { @entries.sum(entry => entry.gain()) }

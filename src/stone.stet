@@ -1,0 +1,107 @@
+// One stone, as large as the page allows, with dates around its rim.
+import math { tau }
+import ./amounts { Amount }
+import ./calendar
+import ./canvas { Canvas }
+import ./carving
+import ./crossing
+import ./disc { Disc }
+import ./ledger
+import ./page { Ink, Page }
+import ./survey { Survey }
+
+const largest_radius = 56
+
+// `largest` is the greatest total of any stone in this unit, and would fill the page.
+pub fn draw(edit page: Page, voyage: Survey, largest: Amount) {
+  margin = if page.width >= 56 { 12 } else { 2 }
+  frame = min(page.width - 2 * margin, largest_radius)
+
+  // A stone that would be too small to read is enlarged, and the caption says by how much.
+  var times = 1
+  while voyage.total.units <= largest.units / (times * times) / 9 { times *= 2 }
+  radius = disc.radius_for(voyage.total * (times * times), largest, frame)
+
+  var canvas = Canvas(page.width, frame / 2 + 5)
+  stone = Disc { x: F64(page.width), y: F64(canvas.rows * 2), radius }
+  disc.draw(edit canvas, voyage, stone, if voyage.fate is :abandoned(_) { :deep } else { :chalk })
+  label_rim(edit canvas, voyage, stone)
+
+  page.heading(
+    "The stone of {voyage.name}",
+    "{voyage.measure(voyage.total)} · {ledger.standing(voyage)}",
+  )
+  page.blank()
+  canvas.show(edit page)
+  page.blank()
+  crossing.tell(edit page, voyage)
+  page.blank()
+  enlarged = if times > 1 {
+    " This one is enlarged to {times.with_commas()} times its width."
+  } else {
+    ""
+  }
+
+  page.say(
+    "Area follows the total: {voyage.measure(largest)} would be {frame} columns across.{enlarged}",
+    :faint,
+  )
+  explain(edit page, voyage, radius)
+}
+
+fn explain(edit page: Page, voyage: Survey, radius: F64) {
+  waves = disc.waves(voyage, radius)
+  page.say(
+    "Time runs clockwise from the top, {voyage.span.text()}. The waves curl around the hole, one to each {waves.period()}, and the tallest is {voyage.measure(waves.highest())}.",
+    :faint,
+  )
+
+  if not voyage.calms.is_empty() {
+    page.say(
+      "Each calm is a flat notch, {carving.calm_depth / 10}% of the way to the hole.",
+      :faint,
+    )
+  }
+
+  if not voyage.storms.is_empty() {
+    page.say(
+      "Each storm is a gash, {carving.storm_depth / 10}% of the way for the least loss, and all the way for {voyage.measure(carving.full_loss(voyage))}.",
+      :faint,
+    )
+  }
+}
+
+// The worst storm is labeled first, and then whatever else has room.
+fn label_rim(edit canvas: Canvas, voyage: Survey, stone: Disc) {
+  for cut in carving.cuts(voyage).sorted_by(cut => -(cut.storm?.loss else 0).units) {
+    storm = cut.storm else continue
+    mark = if storm.number == voyage.worst()?.number { "▲" } else { "△" }
+    texts = ["{mark} {storm.number}: {amounts.exact(-storm.loss)}", "{mark} {storm.number}", mark]
+    _ = texts.any(text => label_at(edit canvas, stone, cut.deepest, text, :storm))
+  }
+
+  _ = label_at(edit canvas, stone, 0.0, "{calendar.in_words(voyage.span.first)} →", :bright)
+  start = calendar.monday(voyage.span.first)
+  for eighth in 1..8 {
+    day = start + voyage.span.weeks() * 7 * eighth / 8
+    if not voyage.span.has(day) { continue }
+    text = if voyage.span.days() > 365 {
+      calendar.in_words(day)
+    } else {
+      calendar.day_and_month(day)
+    }
+
+    _ = label_at(edit canvas, stone, F64(eighth) / 8.0, text, :faint)
+  }
+}
+
+// Writes the text just outside the rim, running away from the stone.
+fn label_at(edit canvas: Canvas, stone: Disc, turn: F64, text: Str, ink: Ink) -> Bool {
+  size = text.char_count()
+  across = (turn * tau).sin()
+  [3.0, 5.0, 7.0].any(gap => {
+    (x, y) = stone.point(turn, stone.radius + gap)
+    shift = if across > 0.15 { 0 } else if across < -0.15 { size - 1 } else { size / 2 }
+    canvas.label(x.floor_div(2) - shift, y.floor_div(4), text, ink)
+  })
+}
