@@ -8,7 +8,9 @@ const commands: List<(Text, Text)> = [
   ("show NAME", "open a voyage and show all of it; its name alone does too"),
   ("chart", "draw the crossing"),
   ("stone", "show the disc of a voyage that has ended"),
-  ("entries", "list the entries, with their running total"),
+  ("zoom [N]", "look into the worst storm, or storm N, day by day"),
+  ("zoom DATE DATE", "look into any run of days"),
+  ("storms, waves, entries", "list what stands behind the chart's marks"),
   ("list", "list the voyages"),
   ("examples", "list the made-up voyages, which you can look at and play with"),
   ("width N", "draw N columns wide; `width auto` follows the terminal"),

@@ -3,6 +3,7 @@ import ./amounts
 import ./calendar { Span, iso }
 import ./page { Column, Page }
 import ./survey { Survey }
+import ./swell { Swell }
 
 pub fn standing(voyage: Survey) -> Text {
   match voyage.fate {
@@ -68,3 +69,70 @@ pub fn list_entries(edit page: Page, voyage: Survey, span: Span) {
     rows,
   )
 }
+
+pub fn list_storms(edit page: Page, voyage: Survey) {
+  page.heading("The storms of {voyage.name}", "{voyage.measure(voyage.lost())} lost")
+  worst = voyage.worst() else {
+    page.say("No storm has touched it.")
+    return
+  }
+
+  page.tabulate(
+    [
+      Column { title: "Storm" },
+      Column { title: "Days" },
+      Column { title: "Lost", align: :right },
+      Column { title: "Heaviest" },
+    ],
+    voyage.storms.map(storm => [
+      "{if storm.number == worst.number { "▲" } else { "△" }} {storm.number}",
+      storm.span.text(),
+      amounts.exact(storm.loss),
+      "#{storm.eye.number} {storm.eye.note}".trim(),
+    ]),
+  )
+}
+
+// Lists each wave of the chart, with the numbers of the entries that made it.
+pub fn list_waves(edit page: Page, voyage: Survey, swell: Swell) {
+  var numbers = List.filled(swell.waves.size, List<Int>())
+  for entry in voyage.entries { numbers[swell.index_of(entry.day())].push(entry.number) }
+
+  var total: amounts.Amount = 0, rows = List<List<Text>>()
+  for index, wave in swell.waves {
+    total += wave.gain - wave.loss
+    rows.push([
+      swell.span_of(index).text(),
+      amounts.exact(wave.gain),
+      amounts.exact(wave.loss),
+      amounts.exact(total),
+      ranges(numbers[index].sorted()),
+    ])
+  }
+
+  page.heading("The waves of {voyage.name}", progress(voyage))
+  page.tabulate(
+    [
+      Column { title: "Days" },
+      Column { title: "Won", align: :right },
+      Column { title: "Lost", align: :right },
+      Column { title: "Total", align: :right },
+      Column { title: "Entries" },
+    ],
+    rows,
+  )
+}
+
+// Writes rising numbers briefly, as in "#1-3 #7".
+fn ranges(numbers: [Int]) -> Text {
+  var parts = List<Text>(), start = 0
+  for index, number in numbers {
+    if numbers.get(index + 1) == number + 1 { continue }
+    parts.push(if start == index { "#{number}" } else { "#{numbers[start]}-{number}" })
+    start = index + 1
+  }
+
+  parts.join(" ")
+}
+
+expect ranges([1, 2, 3, 7, 9, 10]) == "#1-3 #7 #9-10"

@@ -109,3 +109,13 @@ test "on arrival the record curls into a stone" with scenarios {
     expect reply("novel").contains("THE STONE OF NOVEL")
   })
 }
+
+test "waves and storms trace back to their entries" with scenarios {
+  with_tool(() => {
+    _ = run("new Novel 99 pages\n2026-02-10 20\n2026-02-24 5\n2026-02-12 -3 a fire")
+    expect reply("storms").ends_with("▲ 1 2026-02-12 3 #3 a fire")
+    expect reply("waves").ends_with(
+      "2026-02-10 to 2026-02-15 20 3 17 #1 #3 2026-02-16 to 2026-02-22 0 0 17 2026-02-23 to 2026-03-01 5 0 22 #2"
+    )
+  })
+}

@@ -3,10 +3,12 @@
 import time { Date }
 import unicode
 import ./amounts { Bounded }
+import ./calendar { Span }
 import ./logbook { Change, Draft, Goal, Refusal }
 import ./page { Columns }
+import ./zoom { Target }
 
-pub type View = whole | chart | stone | entries
+pub type View = whole | chart | stone | entries | storms | waves | zoom(Target)
 
 pub type Request =
   | nothing
@@ -46,6 +48,9 @@ pub fn parse(line: Str, today: Date) -> Request {
     "show" | "open" => :view(name, :whole)
     "chart" | "crossing" => :view(name, :chart)
     "stone" | "disc" => :view(name, :stone)
+    "storms" => :view(name, :storms)
+    "waves" | "weeks" => :view(name, :waves)
+    "zoom" | "storm" => :view(without_storm(name), :zoom(parse_target(values, today)))
     "entries" => :view(name, :entries)
     else => :other(words.join(" "))
   }
@@ -124,6 +129,23 @@ fn parse_strike(values: [Str]) -> Change {
   first = from.to_int() else fail usage("strike 7")
   last = (to else from).to_int() else fail usage("strike 7-12")
   :strike(first, last)
+}
+
+// `zoom Novel storm 2` means the same as `zoom Novel 2`.
+fn without_storm(name: Str) -> Str {
+  if name == "storm" { "" } else { name.trim_suffix(" storm") }
+}
+
+fn parse_target(values: [Str], today: Date) -> Target {
+  match values.filter(word => word != "to")[..] {
+    [] => :worst
+    [word] if word.to_int() is some(number) => :storm(number)
+    [first, last] => {
+      (from, to) = (parse_date(first, today).day_number(), parse_date(last, today).day_number())
+      :days(Span { first: min(from, to), last: max(from, to) })
+    }
+    else => fail Refusal { reason: "Give a storm's number, as in `zoom 2`, or two dates." }
+  }
 }
 
 fn parse_width(words: [Str]) -> Columns? {

@@ -1,4 +1,4 @@
-import ./helpers { day }
+import ./helpers { day, days }
 
 fn typed(line: Str) -> Request { parse(line, day(9)) }
 
@@ -22,6 +22,8 @@ test "the other commands are read" {
   expect typed("  # a comment") == :nothing
   expect typed("strike novel #3-5") == :change("novel", :strike(3, 5))
   expect typed("goal 9") == :change("", :goal(9))
+  expect typed("zoom Novel storm 2") == :view("Novel", :zoom(:storm(2)))
+  expect typed("zoom today to 2026-01-05") == :view("", :zoom(:days(days(0, 9))))
   expect typed("width 40") == :width(40)
   expect typed("width auto") == :width(none)
 }

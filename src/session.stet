@@ -12,6 +12,7 @@ import ./request { Request, View }
 import ./stone
 import ./storage
 import ./survey { Survey }
+import ./zoom
 
 pub data Session {
   path: Path,
@@ -179,6 +180,9 @@ fn Session.view(edit self, name: Str, view: View, edit page: Page) {
     :whole => @show_whole(voyage, book, edit page)
     :chart => crossing.draw(edit page, voyage)
     :stone => @show_stone(voyage, book, edit page)
+    :zoom(target) => zoom.draw(edit page, voyage, target)
+    :storms => ledger.list_storms(edit page, voyage)
+    :waves => ledger.list_waves(edit page, voyage, crossing.waves(page, voyage))
     :entries => {
       page.heading(voyage.name, ledger.progress(voyage))
       ledger.list_entries(edit page, voyage, voyage.span)

@@ -1,0 +1,27 @@
+import ./helpers { days, survey_of, words_of }
+
+fn zoomed(target: Target) -> Text {
+  var page = Page.new(80)
+  voyage =
+    survey_of([(0, 30), (20, 10), (20, -15), (22, 1), (23, -5), (28, 25), (60, -2)], today: 70)
+  draw(edit page, voyage, target)
+  words_of(page)
+}
+
+test "the worst storm is shown by the day, with its entries and its recovery" {
+  text = zoomed(:worst)
+  expect text.contains("STORM 1 OF 2") and text.contains("Each wave is one day")
+  expect text.contains("Note #2 2026-01-25 +10 40 #3 2026-01-25 -15 25 #4")
+  expect text.ends_with(
+    "found the raft at 40, and took 20 pages in 4 days. That ground was regained on 2 Feb 2026."
+  )
+}
+
+test "a storm may not be over" { expect zoomed(:storm(2)).ends_with("has not been regained.") }
+
+test "any days can be shown, as far as the voyage has them" {
+  expect zoomed(:days(days(-9, 3))).contains("2026-01-05 to 2026-01-08")
+  expect zoomed(:days(days(1, 3))).contains("Nothing is logged")
+  expect zoomed(:days(days(80, 90))) fails Refusal { .. }
+  expect zoomed(:storm(each(0, 3))) fails Refusal { .. }
+}
