@@ -46,6 +46,10 @@ pub fn Canvas.is_blank(self, column: Int, row: Int) -> Bool {
   cell.dots == 0 and cell.letter is none
 }
 
+pub fn Canvas.has_letter(self, column: Int, row: Int) -> Bool {
+  @cells[@index(column, row) else return false].letter is not none
+}
+
 // Writes the text only if all of it fits with a space on each side, since a label that's cut
 // would lie. Returns whether it did.
 pub fn Canvas.label(edit self, column: Int, row: Int, text: Str, ink: Ink) -> Bool {

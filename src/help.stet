@@ -10,6 +10,7 @@ const commands: List<(Text, Text)> = [
   ("stone", "show the disc of a voyage that has ended"),
   ("zoom [N]", "look into the worst storm, or storm N, day by day"),
   ("zoom DATE DATE", "look into any run of days"),
+  ("forecast", "reckon the day of landfall"),
   ("storms, waves, entries", "list what stands behind the chart's marks"),
   ("list", "list the voyages"),
   ("examples", "list the made-up voyages, which you can look at and play with"),

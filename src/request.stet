@@ -8,7 +8,7 @@ import ./logbook { Change, Draft, Goal, Refusal }
 import ./page { Columns }
 import ./zoom { Target }
 
-pub type View = whole | chart | stone | entries | storms | waves | zoom(Target)
+pub type View = whole | chart | stone | entries | storms | waves | forecast | zoom(Target)
 
 pub type Request =
   | nothing
@@ -48,6 +48,7 @@ pub fn parse(line: Str, today: Date) -> Request {
     "show" | "open" => :view(name, :whole)
     "chart" | "crossing" => :view(name, :chart)
     "stone" | "disc" => :view(name, :stone)
+    "forecast" | "landfall" => :view(name, :forecast)
     "storms" => :view(name, :storms)
     "waves" | "weeks" => :view(name, :waves)
     "zoom" | "storm" => :view(without_storm(name), :zoom(parse_target(values, today)))

@@ -42,7 +42,7 @@ pub fn draw(edit page: Page, voyage: Survey, swell: Swell, frame: Frame) {
   storms = voyage.storms.filter(storm => swell.span.has(storm.eye.day()))
   date_row = frame.storm_row() + if storms.is_empty() { 0 } else { 1 }
   var canvas = Canvas(page.width, date_row + 1)
-  draw_axis(edit canvas, frame)
+  draw_axis(edit canvas, frame.axis, frame.water_row())
   draw_water(edit canvas, swell, frame)
   draw_weather(edit canvas, swell, frame)
   mark_storms(edit canvas, storms, voyage.worst(), swell, frame)
@@ -50,10 +50,9 @@ pub fn draw(edit page: Page, voyage: Survey, swell: Swell, frame: Frame) {
   canvas.show(edit page)
 }
 
-fn draw_axis(edit canvas: Canvas, frame: Frame) {
-  for row in -frame.axis.rows_down..=frame.axis.rows_up {
-    label = scale.label(frame.axis.step * row).pad_start(gutter - 1)
-    canvas.write(0, frame.water_row() - row, "{label}┤", :faint)
+pub fn draw_axis(edit canvas: Canvas, axis: Axis, zero_row: Int) {
+  for row in -axis.rows_down..=axis.rows_up {
+    canvas.write(0, zero_row - row, "{scale.label(axis.step * row).pad_start(gutter - 1)}┤", :faint)
   }
 }
 

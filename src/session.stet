@@ -4,6 +4,7 @@ import unicode
 import ./amounts
 import ./crossing
 import ./examples
+import ./forecast
 import ./help
 import ./ledger
 import ./logbook { Change, Goal, Logbook, Refusal, Voyage }
@@ -181,6 +182,7 @@ fn Session.view(edit self, name: Str, view: View, edit page: Page) {
     :chart => crossing.draw(edit page, voyage)
     :stone => @show_stone(voyage, book, edit page)
     :zoom(target) => zoom.draw(edit page, voyage, target)
+    :forecast => forecast.draw(edit page, voyage)
     :storms => ledger.list_storms(edit page, voyage)
     :waves => ledger.list_waves(edit page, voyage, crossing.waves(page, voyage))
     :entries => {

@@ -146,15 +146,19 @@ pub fn Survey.total_before(self, day: Int) -> Amount {
   @entries.sum(entry => if entry.day() < day { entry.amount } else { 0 })
 }
 
-// Returns the highest that the total has ever been.
-pub fn Survey.farthest(self) -> Amount {
-  var total: Amount = 0, farthest: Amount = 0
+// Return the highest and the lowest that the total has ever been.
+pub fn Survey.farthest(self) -> Amount { @extremes().1 }
+pub fn Survey.lowest(self) -> Amount { @extremes().0 }
+
+fn Survey.extremes(self) -> (Amount, Amount) {
+  var total: Amount = 0, low: Amount = 0, high: Amount = 0
   for entry in @entries {
     total += entry.amount
-    farthest = max(farthest, total)
+    low = min(low, total)
+    high = max(high, total)
   }
 
-  farthest
+  (low, high)
 }
 
 // Writes an amount with the voyage's unit.

@@ -1,0 +1,57 @@
+// When a voyage would land, if it kept up a pace that it has really made.
+import ./amounts { Amount }
+import ./calendar { Day }
+import ./survey { Survey }
+
+const recent_days = 28
+
+pub data Pace { title: Text, distance: Amount, days: Int } where days >= 1
+
+pub type Landfall = on(Day) | past_the_calendar | no_headway
+
+// Idle days count, up to the voyage's last.
+pub fn paces(voyage: Survey) -> List<Pace> {
+  days = voyage.span.days()
+  var found: List<Pace> = [Pace { title: "the whole voyage", distance: voyage.total, days }]
+  if days > recent_days {
+    distance = voyage.total - voyage.total_before(voyage.span.last - recent_days + 1)
+    found.push(Pace { title: "the last 4 weeks", distance, days: recent_days })
+  }
+
+  if not voyage.storms.is_empty() {
+    found.push(Pace { title: "with no more storms", distance: voyage.gained(), days })
+  }
+
+  found
+}
+
+pub fn Pace.landfall(self, from: Day, remaining: Amount) -> Landfall {
+  require remaining > 0
+  claim (result is :no_headway) == (@distance <= 0)
+
+  // By that day the pace has covered what remains, and the day before it hadn't.
+  claim if result is :on(day) {
+    (day - from) * @distance.units >= remaining.units * @days
+      and (day - from - 1) * @distance.units < remaining.units * @days
+  }
+
+  // Nobody is told that they've already landed.
+  claim if result is :on(day) { day > from }
+
+  if @distance <= 0 { return :no_headway }
+  days = remaining.units.mul_div(@days, @distance.units, :ceiling) else return :past_the_calendar
+  day = from.checked_add(days) else return :past_the_calendar
+  :on(Day.of(day) else return :past_the_calendar)
+}
+
+// Writes the distance that's made in a week, to two places unless it's small.
+pub fn Pace.weekly(self) -> Text {
+  distance = @distance.mul_div(7, @days, :half_even) else panic("seven times any sum fits")
+  rounded = distance.round(2, :half_even) else panic("seven times any sum fits")
+  amounts.exact(if distance.abs() < 1 { distance } else { rounded })
+}
+
+expect Pace { title: "", distance: 10, days: 7 }.landfall(100, 20) == :on(114)
+expect Pace { title: "", distance: 10, days: 7 }.landfall(100, 20.001) == :on(115)
+expect Pace { title: "", distance: 0.001, days: 28 }.landfall(0, amounts.most) == :past_the_calendar
+expect Pace { title: "", distance: 10, days: 3 }.weekly() == "23.33"
