@@ -5,6 +5,8 @@ const commands: List<(Text, Text)> = [
   ("log [DATE] AMOUNT [NOTE]", "add an entry; an amount below zero is a setback"),
   ("strike N", "take out a mistaken entry, or several by `strike 7-12`"),
   ("goal AMOUNT", "move the goal"),
+  ("abandon [DATE]", "let a voyage sink, still counted; `raise` sails it again"),
+  ("erase NAME", "remove a voyage that has no entries"),
   ("show NAME", "open a voyage and show all of it; its name alone does too"),
   ("chart", "draw the crossing"),
   ("stone", "show the disc of a voyage that has ended"),

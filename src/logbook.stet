@@ -51,14 +51,36 @@ fn Voyage.log(edit self, drafts: [Draft]) {
   }
 }
 
-pub type Change = log(List<Draft>) | strike(first: Int, last: Int) | goal(Goal)
+pub type Change =
+  | log(List<Draft>)
+  | strike(first: Int, last: Int)
+  | goal(Goal)
+  | abandon(Date)
+  | raise
 
 fn Voyage.apply(edit self, change: Change) {
+  // Only logging and striking touch the entries, so abandoning a voyage loses none.
+  claim if change is not :log(_) and change is not :strike(_, _) { @entries == old @entries }
+
   match change {
     :log(drafts) => @log(drafts)
     :strike(first, last) => @strike(first, last)
     :goal(goal) => @goal = goal
+    :abandon(date) => @abandon(date)
+    :raise => {
+      if @abandoned is none { fail Refusal { reason: "{@name} isn't on the seabed." } }
+      @abandoned = none
+    }
   }
+}
+
+fn Voyage.abandon(edit self, date: Date) {
+  if @abandoned is not none { fail Refusal { reason: "{@name} is on the seabed already." } }
+  if @total() >= @goal {
+    fail Refusal { reason: "{@name} has arrived, and can't be lost now." }
+  }
+
+  @abandoned = date
 }
 
 // Takes out the entries with these numbers, as if they had never been logged.
@@ -89,6 +111,16 @@ pub fn Logbook.launch(edit self, name: Str, goal: Goal, unit: Str) {
 pub fn Logbook.apply(edit self, name: Str, change: Change) {
   index = @find(name) else fail no_voyage(name)
   @voyages[index].apply(change)
+}
+
+// Removes a voyage that was begun by mistake. One with entries can only be abandoned.
+pub fn Logbook.erase(edit self, name: Str) {
+  index = @find(name) else fail Refusal { reason: "You have no voyage called exactly {name}." }
+  if not @voyages[index].entries.is_empty() {
+    fail Refusal { reason: "{name} has entries, so it can't be erased. It can be abandoned." }
+  }
+
+  _ = @voyages.remove(index)
 }
 
 pub fn no_voyage(name: Str) -> Refusal {

@@ -119,3 +119,20 @@ test "waves and storms trace back to their entries" with scenarios {
     )
   })
 }
+
+test "an abandoned voyage keeps its entries, and can be raised" with scenarios {
+  with_tool(() => {
+    expect reply("new Novel 99 pages\nlog 40\nabandon").ends_with("stands at 40 of 99 pages.")
+    expect run(each("log 1", "abandon", "erase Novel", "forecast")).exit_code == 1
+    expect reply("stone").contains("40 pages · abandoned 2026-03-01")
+    expect reply("raise\nlog 1").ends_with("stands at 41 of 99 pages.")
+  })
+}
+
+test "only an empty voyage can be erased, and an arrived one can't be abandoned" with scenarios {
+  with_tool(() => {
+    expect run("new Nvoel 9\nerase Nvoel\nnew Novel 9\nlog 9").exit_code == 0
+    expect not reply("list").contains("Nvoel")
+    expect reply("abandon").contains("has arrived")
+  })
+}

@@ -19,6 +19,7 @@ pub type Request =
   | examples
   | width(Columns?)
   | launch(name: Text, goal: Goal, unit: Text)
+  | erase(name: Text)
   | change(name: Text, change: Change)
   | view(name: Text, view: View)
 
@@ -45,6 +46,13 @@ pub fn parse(line: Str, today: Date) -> Request {
       [goal] = values else fail usage("goal 500")
       :change(name, :goal(parse_goal(goal)))
     }
+    "abandon" => match values {
+      [] => :change(name, :abandon(today))
+      [date] => :change(name, :abandon(parse_date(date, today)))
+      else => fail usage("abandon Novel {today}")
+    }
+    "raise" | "resume" => :change(name, :raise)
+    "erase" => if name.is_empty() { fail usage("erase Novel") } else { :erase(name) }
     "show" | "open" => :view(name, :whole)
     "chart" | "crossing" => :view(name, :chart)
     "stone" | "disc" => :view(name, :stone)

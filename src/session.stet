@@ -59,6 +59,7 @@ pub fn Session.obey(edit self, request: Request, edit page: Page) {
     :examples => @list_examples(edit page)
     :width(columns) => @columns = columns
     :launch(name, goal, unit) => @launch(name, goal, unit, edit page)
+    :erase(name) => @erase(name, edit page)
     :change(name, change) => @change(name, change, edit page)
     :view(name, view) => @view(name, view, edit page)
   }
@@ -119,6 +120,11 @@ fn Session.launch(edit self, name: Str, goal: Goal, unit: Str, edit page: Page) 
   page.say("Log its entries as in `log 12` or `log {@today} -3 a bad day`.", :faint)
 }
 
+fn Session.erase(self, name: Str, edit page: Page) {
+  _ = storage.update(@path, (edit book) => book.erase(name))
+  page.say("{name} never sailed, and is forgotten.")
+}
+
 fn Session.change(edit self, name: Str, change: Change, edit page: Page) {
   before = @find(storage.load(@path), name)
   after = if before.is_example {
@@ -144,7 +150,7 @@ fn Session.change(edit self, name: Str, change: Change, edit page: Page) {
     page.say("That's dated after today, {@today}. If it's a slip, `strike` takes it out.", :storm)
   }
 
-  if voyage.has_stone() and not @survey(before.voyage).has_stone() {
+  if voyage.fate is :arrived(_) and @survey(before.voyage).fate is not :arrived(_) {
     page.blank()
     @view("", :whole, edit page)
   }
@@ -158,6 +164,8 @@ fn receipt(change: Change, after: Voyage) -> Text {
     }
     :strike(_, _) => "Struck from the log."
     :goal(_) => "The goal has moved."
+    :abandon(_) => "The lashings are cut, and the stone goes down. On Yap, it would still count."
+    :raise => "The stone is raised, and the raft sails on."
   }
 }
 
