@@ -16,6 +16,9 @@ const highest_wave = 0.74
 // A disc with a smaller radius than this, in dots, can't show its hole or its true size.
 pub const least_radius = 3.0
 
+// Below this radius, ticks and pits in the chalk would blur the cuts.
+const fine_radius = 34.0
+
 // The center and the radius are in dots.
 pub data Disc { x: F64, y: F64, radius: F64 }
 
@@ -30,7 +33,7 @@ pub fn Disc.point(self, turn: F64, distance: F64) -> (Int, Int) {
   (whole(@x + distance * (turn * tau).sin()), whole(@y - distance * (turn * tau).cos()))
 }
 
-fn whole(number: F64) -> Int { number.floor().to_int() else panic("a disc fits on a page") }
+pub fn whole(number: F64) -> Int { number.floor().to_int() else panic("a disc fits on a page") }
 
 // Returns the waves around the hole, each of which needs a few dots of room.
 pub fn waves(voyage: Survey, radius: F64) -> Swell {
@@ -43,7 +46,8 @@ data Face { radius: F64, cuts: List<Cut>, heights: List<Int>, waves_per_turn: F6
 
 type Mark = empty | solid | chalky | hatched | scar
 
-pub fn draw(edit canvas: Canvas, voyage: Survey, disc: Disc, ink: Ink) {
+pub fn draw(edit canvas: Canvas, voyage: Survey, disc: Disc) {
+  ink: Ink = if voyage.fate is :abandoned(_) { :deep } else { :chalk }
   radius = max(disc.radius, 1.5)
   curled = waves(voyage, radius)
   highest = max(curled.highest(), 0.001)
@@ -62,7 +66,7 @@ pub fn draw(edit canvas: Canvas, voyage: Survey, disc: Disc, ink: Ink) {
       match face.mark(turn - turn.floor(), (across * across + down * down).sqrt()) {
         :empty => {}
         :solid => canvas.dot(x, y, ink)
-        :chalky => if grain(x, y) < 99 or radius < 24.0 { canvas.dot(x, y, ink) }
+        :chalky => if grain(x, y) < 99 or radius < fine_radius { canvas.dot(x, y, ink) }
         :hatched => if (x + y) % 2 == 0 { canvas.dot(x, y, ink) }
         :scar => scars.push((x, y))
       }
@@ -100,7 +104,7 @@ fn Face.mark(self, turn: F64, distance: F64) -> Mark {
 // A rim with room for them has a tick where each wave starts.
 fn Face.is_on_tick(self, turn: F64, distance: F64) -> Bool {
   place = turn * @waves_per_turn
-  @radius >= 24.0 and (place - place.round()).abs() / @waves_per_turn * tau * distance < 0.6
+  @radius >= fine_radius and (place - place.round()).abs() / @waves_per_turn * tau * distance < 0.6
 }
 
 // Returns about how many dots lie between a place and the cut, or no more than 0 inside it. A calm

@@ -4,7 +4,7 @@ import ./page { Page }
 // Returns the disc's dots, as offsets from its center.
 fn carve(voyage: Survey, radius: F64) -> Set<(Int, Int)> {
   var canvas = Canvas(64, 32), page = Page.new(80)
-  draw(edit canvas, voyage, Disc { x: 64.0, y: 64.0, radius }, :chalk)
+  draw(edit canvas, voyage, Disc { x: 64.0, y: 64.0, radius })
   canvas.write(0, 0, "+", :chalk)  // This keeps the blank rows at the top.
   canvas.show(edit page)
   text = page.render(:plain)

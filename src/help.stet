@@ -13,9 +13,10 @@ const commands: List<(Text, Text)> = [
   ("zoom [N]", "look into the worst storm, or storm N, day by day"),
   ("zoom DATE DATE", "look into any run of days"),
   ("forecast", "reckon the day of landfall"),
+  ("shore", "line up every stone, with the seabed below"),
   ("storms, waves, entries", "list what stands behind the chart's marks"),
   ("list", "list the voyages"),
-  ("examples", "list the made-up voyages, which you can look at and play with"),
+  ("examples", "line up the made-up voyages, which you can look at and play with"),
   ("width N", "draw N columns wide; `width auto` follows the terminal"),
   ("quit", "leave; each entry was saved as you made it"),
 ]

@@ -136,3 +136,11 @@ test "only an empty voyage can be erased, and an arrived one can't be abandoned"
     expect reply("abandon").contains("has arrived")
   })
 }
+
+test "made-up stones aren't counted with the user's own" with scenarios {
+  with_tool(() => {
+    expect reply("shore").contains("900 ashore + 130 on the seabed + 245 at sea = 1,275 pages.")
+    expect reply("new Novel 9 pages\nlog 4\nabandon\nshore").contains("0 at sea = 4 pages.")
+    expect reply("examples").contains("= 1,275 pages.")
+  })
+}

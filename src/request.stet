@@ -17,6 +17,7 @@ pub type Request =
   | quit
   | list
   | examples
+  | shore
   | width(Columns?)
   | launch(name: Text, goal: Goal, unit: Text)
   | erase(name: Text)
@@ -38,6 +39,11 @@ pub fn parse(line: Str, today: Date) -> Request {
     "quit" | "exit" | "q" => :quit
     "list" | "voyages" => :list
     "examples" | "example" | "demo" => :examples
+    "shore" | "seabed" | "stones" => if name.lower_ascii() == "examples" {
+      :examples
+    } else {
+      :shore
+    }
     "width" => :width(parse_width(words[1..]))
     "new" => parse_launch(name, values)
     "log" | "add" => :change(name, :log([parse_draft(values, today)]))

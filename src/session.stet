@@ -10,6 +10,7 @@ import ./ledger
 import ./logbook { Change, Goal, Logbook, Refusal, Voyage }
 import ./page { Columns, Page }
 import ./request { Request, View }
+import ./shore
 import ./stone
 import ./storage
 import ./survey { Survey }
@@ -56,7 +57,8 @@ pub fn Session.obey(edit self, request: Request, edit page: Page) {
     :other(words) => @open_by_name(words, edit page)
     :help => help.write(edit page)
     :list => @list(edit page)
-    :examples => @list_examples(edit page)
+    :examples => @show_examples(edit page)
+    :shore => @show_shore(edit page)
     :width(columns) => @columns = columns
     :launch(name, goal, unit) => @launch(name, goal, unit, edit page)
     :erase(name) => @erase(name, edit page)
@@ -66,6 +68,10 @@ pub fn Session.obey(edit self, request: Request, edit page: Page) {
 }
 
 fn Session.survey(self, voyage: Voyage) -> Survey { survey.of(voyage, @today.day_number()) }
+
+fn Session.surveys(self, book: Logbook) -> List<Survey> {
+  book.voyages.map(voyage => @survey(voyage))
+}
 
 // Finds a voyage by its name or the start of it. No name means the voyage that's open. The user's
 // own come before the examples.
@@ -105,12 +111,30 @@ fn Session.list(self, edit page: Page) {
   }
 
   page.heading("Your voyages", "")
-  ledger.list_voyages(edit page, book.voyages.map(voyage => @survey(voyage)))
+  ledger.list_voyages(edit page, @surveys(book))
 }
 
 fn Session.list_examples(self, edit page: Page) {
   page.heading("Made-up voyages", "")
-  ledger.list_voyages(edit page, @examples.voyages.map(voyage => @survey(voyage)))
+  ledger.list_voyages(edit page, @surveys(@examples))
+}
+
+fn Session.show_examples(self, edit page: Page) {
+  shore.draw(edit page, @surveys(@examples))
+  page.blank()
+  @list_examples(edit page)
+  page.say("Type a name to see its story, or try `zoom Odyssey` or `forecast Saga`.", :faint)
+}
+
+// Made-up stones only stand on the shore until the user has a voyage, so the sums are never mixed.
+fn Session.show_shore(self, edit page: Page) {
+  own = storage.load(@path)
+  if own.voyages.is_empty() {
+    shore.draw(edit page, @surveys(@examples))
+    page.say("These are all made up. Your own will take their place.", :faint)
+  } else {
+    shore.draw(edit page, @surveys(own))
+  }
 }
 
 fn Session.launch(edit self, name: Str, goal: Goal, unit: Str, edit page: Page) {
@@ -220,8 +244,6 @@ fn Session.show_stone(self, voyage: Survey, book: Logbook, edit page: Page) {
     }
   }
 
-  peers = book.voyages.filter(other => logbook.is_same_name(other.unit, voyage.unit))
-  totals =
-    peers.map(other => @survey(other)).filter(other => other.has_stone()).map(other => other.total)
-  stone.draw(edit page, voyage, totals.max() else panic("a stone is among its own peers"))
+  peers = @surveys(book).filter(other => logbook.is_same_name(other.unit, voyage.unit))
+  stone.draw(edit page, voyage, survey.largest_stone(peers))
 }

@@ -24,7 +24,7 @@ pub fn draw(edit page: Page, voyage: Survey, largest: Amount) {
 
   var canvas = Canvas(page.width, frame / 2 + 5)
   stone = Disc { x: F64(page.width), y: F64(canvas.rows * 2), radius }
-  disc.draw(edit canvas, voyage, stone, if voyage.fate is :abandoned(_) { :deep } else { :chalk })
+  disc.draw(edit canvas, voyage, stone)
   label_rim(edit canvas, voyage, stone)
 
   page.heading(

@@ -136,6 +136,11 @@ pub fn Survey.worst(self) -> Storm? {
 // A voyage leaves a stone, ashore or on the seabed, if it ends with anything to show.
 pub fn Survey.has_stone(self) -> Bool { @fate is not :at_sea and @total > 0 }
 
+// Returns the greatest total that has left a stone, or 0 if none has.
+pub fn largest_stone(voyages: [Survey]) -> Amount {
+  voyages.map(voyage => if voyage.has_stone() { voyage.total } else { 0 }).max() else 0
+}
+
 pub fn Survey.longest_calm(self) -> Span? { @calms.min_by(calm => -calm.days()) }
 pub fn Survey.idle_weeks(self) -> Int { @calms.sum(calm => calm.weeks()) }
 pub fn Survey.gained(self) -> Amount { @entries.sum(entry => entry.gain()) }
