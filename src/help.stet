@@ -13,6 +13,7 @@ const commands: List<(Text, Text)> = [
   ("zoom [N]", "look into the worst storm, or storm N, day by day"),
   ("zoom DATE DATE", "look into any run of days"),
   ("forecast", "reckon the day of landfall"),
+  ("compare NAME NAME", "set two voyages side by side"),
   ("shore", "line up every stone, with the seabed below"),
   ("storms, waves, entries", "list what stands behind the chart's marks"),
   ("list", "list the voyages"),

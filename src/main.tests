@@ -144,3 +144,13 @@ test "made-up stones aren't counted with the user's own" with scenarios {
     expect reply("examples").contains("= 1,275 pages.")
   })
 }
+
+test "names of several words can be compared" with scenarios {
+  with_tool(() => {
+    _ = run("new Car loan 9\nnew Long walk home 9")
+    line = each("compare car loan long walk home", "compare car and long", "compare Car loan, Long")
+    expect reply(line).starts_with("CAR LOAN AND LONG WALK HOME")
+    expect reply("car\ncompare Odyssey").starts_with("CAR LOAN AND ODYSSEY")
+    expect run(each("compare", "compare car car", "compare car boat")).exit_code == 1
+  })
+}

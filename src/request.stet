@@ -18,6 +18,7 @@ pub type Request =
   | list
   | examples
   | shore
+  | compare(words: List<Text>)  // Only the logbook can tell where one name ends.
   | width(Columns?)
   | launch(name: Text, goal: Goal, unit: Text)
   | erase(name: Text)
@@ -44,6 +45,7 @@ pub fn parse(line: Str, today: Date) -> Request {
     } else {
       :shore
     }
+    "compare" => :compare(name.words().map(word => Text(word)))
     "width" => :width(parse_width(words[1..]))
     "new" => parse_launch(name, values)
     "log" | "add" => :change(name, :log([parse_draft(values, today)]))

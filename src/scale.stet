@@ -36,14 +36,19 @@ pub fn Axis.new(highest: Amount, deepest: Amount, rows: Int, most_up: Int) -> Ax
     for tenths in [10, 15, 20, 25, 30, 40, 50, 60, 80] {
       if power == 1 and tenths % 10 != 0 { continue }
       step = if power == 1 { tenths / 10 } else { power / 10 * tenths }
-      rows_up = highest.units.ceil_div(step)
-      rows_down = deepest.units.ceil_div(step)
-      if rows_up + rows_down <= rows and rows_up <= most_up {
-        return Axis { step: Amount.units(step), rows_up, rows_down }
-      }
+      axis = Axis.with_step(Amount.units(step), highest, deepest)
+      if axis.rows_up + axis.rows_down <= rows and axis.rows_up <= most_up { return axis }
     }
 
     power *= 10
+  }
+}
+
+pub fn Axis.with_step(step: Amount, highest: Amount, deepest: Amount) -> Axis {
+  Axis {
+    step,
+    rows_up: highest.units.ceil_div(step.units),
+    rows_down: deepest.units.ceil_div(step.units),
   }
 }
 

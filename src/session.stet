@@ -2,6 +2,7 @@
 import time { Date }
 import unicode
 import ./amounts
+import ./compare
 import ./crossing
 import ./examples
 import ./forecast
@@ -58,6 +59,7 @@ pub fn Session.obey(edit self, request: Request, edit page: Page) {
     :help => help.write(edit page)
     :list => @list(edit page)
     :examples => @show_examples(edit page)
+    :compare(words) => @compare(words, edit page)
     :shore => @show_shore(edit page)
     :width(columns) => @columns = columns
     :launch(name, goal, unit) => @launch(name, goal, unit, edit page)
@@ -123,7 +125,7 @@ fn Session.show_examples(self, edit page: Page) {
   shore.draw(edit page, @surveys(@examples))
   page.blank()
   @list_examples(edit page)
-  page.say("Type a name to see its story, or try `zoom Odyssey` or `forecast Saga`.", :faint)
+  page.say("Type a name to see its story, or try `compare Almanac Odyssey`.", :faint)
 }
 
 // Made-up stones only stand on the shore until the user has a voyage, so the sums are never mixed.
@@ -135,6 +137,29 @@ fn Session.show_shore(self, edit page: Page) {
   } else {
     shore.draw(edit page, @surveys(own))
   }
+}
+
+fn Session.compare(self, words: [Text], edit page: Page) {
+  (first, second) = @find_pair(storage.load(@path), words) else fail Refusal {
+    reason: "Name two different voyages, as in `compare Almanac Odyssey`. `list` shows yours.",
+  }
+
+  compare.draw(edit page, @survey(first), @survey(second))
+}
+
+// Tries each place where the first name could end. A single name is compared with the open voyage.
+fn Session.find_pair(self, own: Logbook, words: [Text]) -> (Voyage, Voyage)? {
+  for split in reverse 0..words.size {
+    has_joiner = words[split] is "and" | "with" | "vs" and split + 1 < words.size
+    first = @find(own, words[..split].join(" ").trim_suffix(",")) catch _ { continue }
+    second = @find(own, words[split + if has_joiner { 1 } else { 0 }..].join(" ")) catch _ {
+      continue
+    }
+
+    if first.voyage.name != second.voyage.name { return (first.voyage, second.voyage) }
+  }
+
+  none
 }
 
 fn Session.launch(edit self, name: Str, goal: Goal, unit: Str, edit page: Page) {

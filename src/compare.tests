@@ -1,0 +1,26 @@
+import ./helpers { Sample, fits, log_of, survey_of, words_of }
+
+fn compared(first: Survey, second: Survey, columns: Int = 80) -> Page {
+  var page = Page.new(columns)
+  draw(edit page, first, second)
+  page
+}
+
+test "voyages in one unit share an axis, and others don't" {
+  (large, small) = (survey_of([(0, 300)]), survey_of([(0, 30)]))
+  expect words_of(compared(large, small)).count("100┤") == 2
+
+  text = words_of(compared(large, Survey { ..small, unit: "km" }))
+  expect text.count("100┤") == 1 and text.contains("heights can't be compared")
+}
+
+test "at any width, both worst setbacks are given" (a: List<Sample>, b: List<Sample>, extra: u8) {
+  (first, second) = (survey_of(log_of(a)), survey_of(log_of(b)))
+  page = compared(first, second, 20 + Int(extra) / 3)
+  expect fits(page)
+  for voyage in [first, second] {
+    worst = voyage.worst() else continue
+    row = words_of(page).cut_text("Worst setback").1 else panic("that row is missing")
+    expect row.cut_text("Idle").0.words().has(amounts.exact(worst.loss))
+  }
+}
