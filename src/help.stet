@@ -3,6 +3,7 @@ import ./page { Page, Run }
 const commands: List<(Text, Text)> = [
   ("new NAME GOAL UNIT", "begin a voyage, as in `new Novel 400 pages`"),
   ("log [DATE] AMOUNT [NOTE]", "add an entry; an amount below zero is a setback"),
+  ("import FILE", "log a CSV file's rows of date, amount and note"),
   ("strike N", "take out a mistaken entry, or several by `strike 7-12`"),
   ("goal AMOUNT", "move the goal"),
   ("abandon [DATE]", "let a voyage sink, still counted; `raise` sails it again"),

@@ -53,17 +53,19 @@ fn Voyage.log(edit self, drafts: [Draft]) {
 
 pub type Change =
   | log(List<Draft>)
+  | merge(List<Draft>)
   | strike(first: Int, last: Int)
   | goal(Goal)
   | abandon(Date)
   | raise
 
 fn Voyage.apply(edit self, change: Change) {
-  // Only logging and striking touch the entries, so abandoning a voyage loses none.
-  claim if change is not :log(_) and change is not :strike(_, _) { @entries == old @entries }
+  // Abandoning a voyage loses none of its entries.
+  claim if change is :goal(_) | :abandon(_) | :raise { @entries == old @entries }
 
   match change {
     :log(drafts) => @log(drafts)
+    :merge(drafts) => @log(@not_yet_logged(drafts))
     :strike(first, last) => @strike(first, last)
     :goal(goal) => @goal = goal
     :abandon(date) => @abandon(date)
@@ -72,6 +74,22 @@ fn Voyage.apply(edit self, change: Change) {
       @abandoned = none
     }
   }
+}
+
+// Leaves out one draft for each entry that's just like it, so that a file can be imported again
+// after it has grown.
+fn Voyage.not_yet_logged(self, drafts: [Draft]) -> List<Draft> {
+  var logged = Map<(Int, Int, Text), Int>(), fresh = List<Draft>()
+  for entry in @entries {
+    logged.increment((entry.day(), entry.amount.units, entry.note))
+  }
+
+  for draft in drafts {
+    edit left = logged.get_or_insert((draft.date.day_number(), draft.amount.units, draft.note), 0)
+    if left > 0 { left -= 1 } else { fresh.push(draft) }
+  }
+
+  fresh
 }
 
 fn Voyage.abandon(edit self, date: Date) {

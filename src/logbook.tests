@@ -30,3 +30,13 @@ test "striking entries leaves the others and their numbers alone" {
   expect voyage.entries.map(entry => entry.number) == [1, 4]
   expect voyage.apply(:strike(2, 3)) fails Refusal { .. }
 }
+
+test "merging skips what's there, but keeps a true repeat" {
+  var voyage = novel()
+  same = Draft { date: day(0), amount: 5 }
+  voyage.apply(:merge([same, same]))
+  voyage.apply(:merge([same, same]))
+  expect voyage.total() == 10
+  voyage.apply(:merge([same, same, same, Draft { ..same, note: "again" }]))
+  expect voyage.total() == 20
+}

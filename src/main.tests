@@ -25,7 +25,7 @@ test "entries are kept from one run to the next" with scenarios {
     expect reply("log 2026-02-01 -2")
       == "Entry #2: -2 on 2026-02-01. Novel stands at 10.50 of 400 pages."
     expect reply("entries nov").ends_with("#2 2026-02-01 -2 -2 #1 2026-02-02 +12.50 10.50 a start")
-    expect reply("strike 2") == "Struck from the log. Novel stands at 12.50 of 400 pages."
+    expect reply("strike 2") == "Struck 1 entry from the log. Novel stands at 12.50 of 400 pages."
     expect reply("goal 50\nlist").ends_with("Novel 12.50 50 pages 4 0 at sea")
   })
 }
@@ -152,5 +152,16 @@ test "names of several words can be compared" with scenarios {
     expect reply(line).starts_with("CAR LOAN AND LONG WALK HOME")
     expect reply("car\ncompare Odyssey").starts_with("CAR LOAN AND ODYSSEY")
     expect run(each("compare", "compare car car", "compare car boat")).exit_code == 1
+  })
+}
+
+test "a file is imported whole, and only once" with scenarios {
+  with_tool(() => {
+    write_file("my pages.csv", "date,pages\n2026-01-05,7\n2026-01-09,-2\n")
+    write_file("bad.csv", "2026-01-10,1\n2026-01-11,many\n")
+    expect reply("new Novel 99 pages\nimport my pages.csv").starts_with("Imported 2 entries")
+    expect run(each("import bad.csv", "import missing.csv", "import")).exit_code == 1
+    expect reply("import 'my pages.csv'")
+      == "Imported 0 entries, and skipped 2 that the log already had. Novel stands at 5 of 99 pages."
   })
 }

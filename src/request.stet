@@ -6,7 +6,10 @@ import ./amounts { Bounded }
 import ./calendar { Span }
 import ./logbook { Change, Draft, Goal, Refusal }
 import ./page { Columns }
+import ./sheet
 import ./zoom { Target }
+
+const quotes = ascii_set("\"'")
 
 pub type View = whole | chart | stone | entries | storms | waves | forecast | zoom(Target)
 
@@ -21,6 +24,7 @@ pub type Request =
   | compare(words: List<Text>)  // Only the logbook can tell where one name ends.
   | width(Columns?)
   | launch(name: Text, goal: Goal, unit: Text)
+  | import_file(Text)
   | erase(name: Text)
   | change(name: Text, change: Change)
   | view(name: Text, view: View)
@@ -28,6 +32,11 @@ pub type Request =
 pub fn parse(line: Str, today: Date) -> Request {
   text = unicode.trim(line)
   if text.is_empty() or text.starts_with("#") { return :nothing }
+
+  // A row that's pasted from a sheet is an entry too.
+  if text.cut(',') is (first, some(_)) and Date.parse(first) is not none {
+    return :change("", :log(sheet.parse(text)))
+  }
 
   words = unicode.words(text)
   if is_value(words[0]) { return :change("", :log([parse_draft(words, today)])) }
@@ -49,6 +58,11 @@ pub fn parse(line: Str, today: Date) -> Request {
     "width" => :width(parse_width(words[1..]))
     "new" => parse_launch(name, values)
     "log" | "add" => :change(name, :log([parse_draft(values, today)]))
+    "import" => {
+      file = unicode.trim(text[words[0].size..]).trim_chars(quotes)
+      if file.is_empty() { fail usage("import pages.csv") }
+      :import_file(file)
+    }
     "strike" => :change(name, parse_strike(values))
     "goal" => {
       [goal] = values else fail usage("goal 500")

@@ -10,6 +10,7 @@ test "an entry can be typed in several ways" {
   expect typed("log 12") == logged("", 9, 12)
   expect typed("2026-01-05 -3 cut Ann's scene") == logged("", 0, -3, "cut Ann's scene")
   expect typed("LOG my novel 1,200 2026-01-06") == logged("my novel", 1, 1200)
+  expect typed("2026-01-06,4,a note") == logged("", 1, 4, "a note")
   expect typed("add 5k yesterday 2.5 wet") == logged("5k", 8, 2.5, "wet")
 }
 

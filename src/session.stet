@@ -11,6 +11,7 @@ import ./ledger
 import ./logbook { Change, Goal, Logbook, Refusal, Voyage }
 import ./page { Columns, Page }
 import ./request { Request, View }
+import ./sheet
 import ./shore
 import ./stone
 import ./storage
@@ -63,6 +64,7 @@ pub fn Session.obey(edit self, request: Request, edit page: Page) {
     :shore => @show_shore(edit page)
     :width(columns) => @columns = columns
     :launch(name, goal, unit) => @launch(name, goal, unit, edit page)
+    :import_file(file) => @change("", :merge(sheet.read_file(file)), edit page)
     :erase(name) => @erase(name, edit page)
     :change(name, change) => @change(name, change, edit page)
     :view(name, view) => @view(name, view, edit page)
@@ -175,43 +177,54 @@ fn Session.erase(self, name: Str, edit page: Page) {
 }
 
 fn Session.change(edit self, name: Str, change: Change, edit page: Page) {
-  before = @find(storage.load(@path), name)
-  after = if before.is_example {
-    var changed = @examples
-    changed.apply(before.voyage.name, change)
-    changed.check_size()
-    @examples = changed
-    @examples.voyage(before.voyage.name)
-  } else {
-    book = storage.update(@path, (edit book) => book.apply(before.voyage.name, change))
-    book.voyage(before.voyage.name)
-  }
-
+  found = @find(storage.load(@path), name)
+  (before, after) = @apply(found, change)
   @open = after.name
 
   voyage = @survey(after)
-  page.say("{receipt(change, after)} {voyage.name} stands at {ledger.progress(voyage)}.")
-  if before.is_example {
+  page.say("{receipt(change, before, after)} {voyage.name} stands at {ledger.progress(voyage)}.")
+  if found.is_example {
     page.say("{voyage.name} is made up, so this isn't saved. `new` begins your own.", :storm)
   }
 
-  if change is :log(drafts) and drafts.any(draft => draft.date > @today) {
-    page.say("That's dated after today, {@today}. If it's a slip, `strike` takes it out.", :storm)
+  added = after.entries.last_items(max(after.entries.size - before.entries.size, 0))
+  if added.first_where(entry => entry.date > @today) is some(entry) {
+    page.say("Entry #{entry.number} is dated after today. If it's a slip, `strike` it out.", :storm)
   }
 
-  if voyage.fate is :arrived(_) and @survey(before.voyage).fate is not :arrived(_) {
+  if voyage.fate is :arrived(_) and @survey(before).fate is not :arrived(_) {
     page.blank()
     @view("", :whole, edit page)
   }
 }
 
-fn receipt(change: Change, after: Voyage) -> Text {
+// Returns the voyage as it was just before the change, and just after.
+fn Session.apply(edit self, found: Found, change: Change) -> (Voyage, Voyage) {
+  name = found.voyage.name
+  if not found.is_example {
+    (before, after) = storage.update(@path, (edit book) => book.apply(name, change))
+    return (before.voyage(name), after.voyage(name))
+  }
+
+  var changed = @examples
+  changed.apply(name, change)
+  changed.check_size()
+  @examples = changed
+  (found.voyage, @examples.voyage(name))
+}
+
+fn receipt(change: Change, before: Voyage, after: Voyage) -> Text {
+  added = after.entries.size - before.entries.size
   match change {
     :log(_) => {
       entry = after.entries.last() else panic("an entry was just logged")
       "Entry #{entry.number}: {amounts.signed(entry.amount)} on {entry.date}."
     }
-    :strike(_, _) => "Struck from the log."
+    :merge(drafts) => {
+      skipped = drafts.size - added
+      "Imported {added.with_noun("entry", "entries")}, and skipped {skipped} that the log already had."
+    }
+    :strike(_, _) => "Struck {(-added).with_noun("entry", "entries")} from the log."
     :goal(_) => "The goal has moved."
     :abandon(_) => "The lashings are cut, and the stone goes down. On Yap, it would still count."
     :raise => "The stone is raised, and the raft sails on."

@@ -12,11 +12,13 @@ pub fn load(path: Path) -> Logbook {
   decode(saved)
 }
 
-// Saves what `change` makes of the logbook, and returns it. If `change` fails, nothing is saved.
-pub fn update(path: Path, change: readonly fn(edit Logbook) fails Refusal) -> Logbook {
-  var book = Logbook {}
+// Saves what `change` makes of the logbook, and returns it as it was before and after. If
+// `change` fails, nothing is saved.
+pub fn update(path: Path, change: readonly fn(edit Logbook) fails Refusal) -> (Logbook, Logbook) {
+  var before = Logbook {}, book = Logbook {}
   io.update(path, contents => {
-    book = if contents is some(saved) { decode(saved) } else { Logbook {} }
+    before = if contents is some(saved) { decode(saved) } else { Logbook {} }
+    book = before
     change(edit book)
     book.check_size()
     "{json.pretty(json.encode(book))}\n".into_bytes()
@@ -24,7 +26,7 @@ pub fn update(path: Path, change: readonly fn(edit Logbook) fails Refusal) -> Lo
     fail Refusal { reason: "The logbook can't be saved: {e}" }
   }
 
-  book
+  (before, book)
 }
 
 fn decode(saved: [u8]) -> Logbook {
