@@ -10,7 +10,6 @@ import zone
 import ./examples
 import ./logbook { Refusal }
 import ./page { Columns, Page }
-import ./request
 import ./session { Session }
 
 // Draws a long effort as a sea crossing, and carves its history into a stone disc. It reads
@@ -55,9 +54,7 @@ fn print(page: Page, support: ColorSupport) { io.write_stdout(page.render(suppor
 // Returns false if the line asks to quit.
 fn answer(edit session: Session, line: [u8], edit page: Page) -> Bool {
   text = line.utf8() else fail Refusal { reason: "That line isn't UTF-8." }
-  asked = request.parse(text, session.today)
-  session.obey(asked, edit page)
-  asked is not :quit
+  session.answer(text, edit page)
 }
 
 // Returns how many lines were refused.

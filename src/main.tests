@@ -165,3 +165,13 @@ test "a file is imported whole, and only once" with scenarios {
       == "Imported 0 entries, and skipped 2 that the log already had. Novel stands at 5 of 99 pages."
   })
 }
+
+test "entries that were meant for one voyage never land in another" with scenarios {
+  switch = each("new Walk 2027 80 km", "new Novel 5", "show Wlak", "stone Odyssey")
+  with_tool(() => {
+    _ = run("new Novel 99 pages")
+    result = run("{switch}\nlog 7")
+    expect result.exit_code == 1 and not result.stdout.contains("Entry #")
+    expect reply("list").contains("Novel 0 99 pages")
+  })
+}

@@ -87,6 +87,11 @@ pub fn parse(line: Str, today: Date) -> Request {
   }
 }
 
+// Says whether the line means to open another voyage, even if it's malformed.
+pub fn switches_voyage(line: Str) -> Bool {
+  unicode.words(line) is [verb, _, ..] and verb.lower_ascii() is "new" | "show" | "open"
+}
+
 fn usage(example: Str) -> Refusal { Refusal { reason: "Write that as in `{example}`." } }
 
 // A word is a value if it's meant as a number or a date, even a malformed one.

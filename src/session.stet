@@ -23,7 +23,7 @@ pub data Session {
   today: Date,
   columns: Columns?,  // This is none to follow the terminal.
   examples: Logbook,  // These can be changed, but aren't saved.
-  open: Text = examples.first_shown,
+  open: Text? = examples.first_shown,
 }
 
 data Found { voyage: Voyage, is_example: Bool }
@@ -53,8 +53,18 @@ pub fn Session.greet(edit self, edit page: Page) {
   }
 }
 
-pub fn Session.obey(edit self, request: Request, edit page: Page) {
-  match request {
+// Carries out a typed line, and returns false if it asks to quit.
+pub fn Session.answer(edit self, line: Str, edit page: Page) -> Bool {
+  // If this line is refused, the entries that follow it mustn't land in the voyage before it.
+  if request.switches_voyage(line) { @open = none }
+
+  asked = request.parse(line, @today)
+  @obey(asked, edit page)
+  asked is not :quit
+}
+
+fn Session.obey(edit self, asked: Request, edit page: Page) {
+  match asked {
     :nothing | :quit => {}
     :other(words) => @open_by_name(words, edit page)
     :help => help.write(edit page)
@@ -80,7 +90,12 @@ fn Session.surveys(self, book: Logbook) -> List<Survey> {
 // Finds a voyage by its name or the start of it. No name means the voyage that's open. The user's
 // own come before the examples.
 fn Session.find(self, own: Logbook, name: Str) -> Found {
-  wanted = if name.is_empty() { @open[..] } else { name }
+  wanted = if not name.is_empty() {
+    Text(name)
+  } else {
+    @open else fail Refusal { reason: "No voyage is open. Type one's name, or `list` to see them." }
+  }
+
   if own.find(wanted) is not none {
     return Found { voyage: own.voyage(wanted), is_example: false }
   }
@@ -177,7 +192,14 @@ fn Session.erase(self, name: Str, edit page: Page) {
 }
 
 fn Session.change(edit self, name: Str, change: Change, edit page: Page) {
-  found = @find(storage.load(@path), name)
+  own = storage.load(@path)
+  found = @find(own, name)
+  if found.is_example and name.is_empty() and not own.voyages.is_empty() {
+    fail Refusal {
+      reason: "The open voyage, {found.voyage.name}, is made up. Open one of your own first, as in `show {own.voyages[0].name}`.",
+    }
+  }
+
   (before, after) = @apply(found, change)
   @open = after.name
 
