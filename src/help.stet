@@ -28,17 +28,11 @@ const usage_width = 26
 pub fn write(edit page: Page) {
   page.heading("Commands", "")
   for (usage, meaning) in commands {
-    var beside = Page { width: page.width - usage_width }
-    if beside.width < 30 {
+    if page.width - usage_width >= 30 {
+      page.hang(Run { text: usage.pad_end(usage_width), ink: :bright }, meaning)
+    } else {
       page.say(usage, :bright)
       page.say(meaning, indent: 2)
-      continue
-    }
-
-    beside.say(meaning)
-    for index, runs in beside.lines {
-      left = if index == 0 { usage[..] } else { "" }
-      page.lines.push([Run { text: left.pad_end(usage_width), ink: :bright }] + runs)
     }
   }
 

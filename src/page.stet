@@ -55,20 +55,50 @@ pub fn Page.heading(edit self, title: Str, aside: Str) {
 
 pub data Column { title: Text, align: unicode.Align = :left }
 
-// Writes a table. If that's too wide, each row becomes a short paragraph, so no cell is lost.
+const least_wrapped_width = 16
+
+// Writes a table, and wraps its last column if need be. If the others leave too little room for
+// that, each row becomes a short paragraph, so no cell is lost.
 pub fn Page.tabulate(edit self, columns: [Column], take rows: List<List<Text>>) {
   rows.insert(0, columns.map(column => column.title))
-  lines =
-    unicode.format_table(rows, columns.map(column => column.align)).lines().map(line => Text(line))
-  if lines.all(line => unicode.display_width(line) <= @width) {
-    for index, line in lines {
-      @line(line, if index == 0 { :faint } else { :chalk })
-    }
+  widths = List.filled_by(columns.size, index => {
+    rows.map(row => unicode.display_width(row[index])).max() else 0
+  })
 
+  last = columns.size - 1
+  room = @width - widths[..last].sum(width => width + 2)
+  if room < min(widths[last], least_wrapped_width) {
+    @write_paragraphs(columns, rows[1..])
     return
   }
 
-  for row in rows[1..] {
+  for number, row in rows {
+    var lead = ""
+    for index in 0..last {
+      lead += match columns[index].align {
+        :left => unicode.pad_end(row[index], widths[index] + 2)
+        :right => unicode.pad_start("{row[index]}  ", widths[index] + 2)
+      }
+    }
+
+    ink: Ink = if number == 0 { :faint } else { :chalk }
+    @hang(Run { text: lead, ink }, row[last], ink)
+  }
+}
+
+// Writes the lead, and wraps the text in the room to its right.
+pub fn Page.hang(edit self, lead: Run, text: Str, ink: Ink = :chalk) {
+  indent = unicode.display_width(lead.text)
+  var beside = Page { width: @width - indent }
+  beside.say(text, ink)
+  @lines.push([lead] + (beside.lines.first() else []))
+  for runs in beside.lines.last_items(max(beside.lines.size - 1, 0)) {
+    @lines.push([Run { text: " ".repeat(indent), ink }] + runs)
+  }
+}
+
+fn Page.write_paragraphs(edit self, columns: [Column], rows: [List<Text>]) {
+  for row in rows {
     var parts = List<Text>()
     for index in 1..row.size {
       if not row[index].is_empty() { parts.push("{columns[index].title} {row[index]}") }

@@ -34,3 +34,12 @@ test "a note can't send the terminal an escape sequence" {
   page.say("a\u{1b}[2Jb")
   expect not page.render(:plain).has('\u{1b}')
 }
+
+test "a long note wraps in its column" {
+  var page = Page.new(26)
+  page.tabulate(
+    [Column { title: "Day" }, Column { title: "Note" }],
+    [["5", "a long note that has to wrap"]],
+  )
+  expect page.render(:plain) == " Day  Note\n 5    a long note that\n      has to wrap\n"
+}
