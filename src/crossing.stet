@@ -50,6 +50,13 @@ pub fn tell(edit page: Page, voyage: Survey) {
 
   if voyage.worst() is some(worst) {
     page.say("▲ The worst setback was {describe(voyage, worst)}.", :storm)
+
+    // Many small setbacks can make a worse storm than one large one, which is then told too.
+    heaviest = voyage.storms.min_by(storm => storm.eye.amount.units) else worst
+    if heaviest.eye.amount < worst.eye.amount {
+      blow = "{voyage.measure(heaviest.eye.loss())} on {heaviest.eye.date}"
+      page.say("The heaviest single blow was {blow}, in storm {heaviest.number}.", :storm)
+    }
   } else {
     page.say("No storm has touched it.")
   }

@@ -76,3 +76,15 @@ test "a voyage with nothing to show is still charted" {
   expect words_of(chart(survey_of([]), 80)).contains("the sea is unwritten")
   expect words_of(chart(survey_of([(0, 0)]), 80)).contains("0 pages won and 0 lost")
 }
+
+test "the heaviest entry is told even if it's outside the worst storm" {
+  text = words_of(chart(survey_of([(0, -9), (30, -6), (31, -6)]), 20))
+  expect text.contains("storm 2, which took 12 pages")
+  expect text.contains("single blow was 9 pages on 2026-01-05, in storm 1.")
+}
+
+test "merged weeks are labeled, and so is a shorter last wave" {
+  expect words_of(chart(survey_of([(0, 1)], today: 83), 20)).contains("Each wave is 2 weeks:")
+  expect words_of(chart(survey_of([(0, 1)], today: 84), 20))
+    .contains("2 weeks, apart from a shorter")
+}

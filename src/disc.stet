@@ -124,7 +124,8 @@ fn Face.dots_outside(self, cut: Cut, turn: F64, distance: F64, inward: F64) -> F
 fn Face.wave_height(self, turn: F64) -> F64 {
   place = turn * @waves_per_turn
   index = min(whole(place), @heights.size - 1)
-  along = (place - F64(index)) * 2.0 - 1.0
+  width = min(@waves_per_turn - F64(index), 1.0)  // The last wave may be shorter.
+  along = min((place - F64(index)) / width, 1.0) * 2.0 - 1.0
   neighbor = @heights.get(if along < 0.0 { index - 1 } else { index + 1 }) else 0
   foot = F64(min(@heights[index], neighbor)) * 0.72
   (F64(@heights[index]) - (F64(@heights[index]) - foot) * along * along) / 1000.0

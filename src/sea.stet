@@ -180,5 +180,6 @@ fn write_dates(edit canvas: Canvas, swell: Swell, frame: Frame, row: Int) {
 // Says how to read the sea.
 pub fn legend(swell: Swell, unit: Str) -> Text {
   period = if swell.stride is 1 | 7 { "one {swell.period()}" } else { swell.period() }
-  "Each wave is {period}: {unit} won rise above the line, and {unit} lost sink below it."
+  is_cut_short = swell.stride > 7 and swell.span_of(swell.waves.size - 1).days() <= swell.stride - 7
+  "Each wave is {period}{if is_cut_short { ", apart from a shorter last one" } else { "" }}: {unit} won rise above the line, and {unit} lost sink below it."
 }
