@@ -1,0 +1,37 @@
+#!/bin/sh
+# Puts a long log, the ends of the calendar and the largest amounts through every view.
+set -eu
+
+expect_text() {
+  tr -s ' \n' '  ' < "$1" | grep -qF -- "$2" || { echo "expected '$2' in $1"; exit 1; }
+}
+
+# There are 100,000 entries over 50 years. Each ten come to 25, and one of them is a setback.
+awk 'BEGIN {
+  for (i = 0; i < 100000; i++) {
+    day = int(i / 6)
+    printf "%d-%02d-%02d,%d\n", 1970 + int(day / 336), int(day / 28) % 12 + 1, day % 28 + 1,
+      i % 10 == 9 ? -2 : 3
+  }
+}' > long.csv
+
+"$PROGRAM" --today 2027-01-06 > out <<'END'
+new Long 300000 steps
+import long.csv
+new Vast 1,000,000,000,000,000 steps
+log 0000-01-01 499,999,999,000,000.001
+log 5000-06-15 -499,999,999,000,000
+log 9999-12-31 0.001
+END
+
+for width in 20 1000; do
+  for name in Long Vast; do
+    printf '%s\n' "show $name" forecast zoom 'zoom 0000-01-01 9999-12-31' waves storms entries \
+      abandon stone shore 'compare Saga' raise |
+      "$PROGRAM" --today 2027-01-06 --width "$width" > "$name"
+  done
+
+  expect_text Long '250,000 of 300,000 steps'
+  expect_text Vast 'which took 499,999,999,000,000 steps'
+  expect_text Vast '= 250,000.002 steps'
+done
