@@ -51,6 +51,13 @@ fn local_today() -> Date { zone.local(system.time_zone()).to_local(Clock.now()).
 
 fn print(page: Page, support: ColorSupport) { io.write_stdout(page.render(support)) }
 
+// The prompt is a whole line, so that pasting several commands can't push a picture out of line.
+fn prompt(session: Session) -> Page {
+  var page = new_page(session)
+  page.say("{session.open else "No voyage"} is open. What next?", :faint)
+  page
+}
+
 // Returns false if the line asks to quit.
 fn answer(edit session: Session, line: [u8], edit page: Page) -> Bool {
   text = line.utf8() else fail Refusal { reason: "That line isn't UTF-8." }
@@ -67,7 +74,7 @@ fn converse(edit session: Session, options: Options, is_typed: Bool) -> Int {
 
   var input = io.stdin(), refusals = 0
   loop {
-    if is_typed { io.write_stdout("> ") }
+    if is_typed { print(prompt(session), support) }
     line = input.read_line() else return refusals
     if line.trim().is_empty() { continue }
 

@@ -175,3 +175,13 @@ test "entries that were meant for one voyage never land in another" with scenari
     expect reply("list").contains("Novel 0 99 pages")
   })
 }
+
+test "at a terminal, every line is whole, and the prompt names the open voyage" with scenarios {
+  with_tool(() => {
+    process = start_command(options, has_terminal: true)
+    process.type_text("new Novel 9\nfly\nquit\n")
+    expect process.wait_for_exit(1m) == 0
+    expect process.terminal_output().contains("Novel is open. What next?")
+    expect process.terminal_output().ends_with("\n")
+  })
+}
