@@ -29,6 +29,9 @@ pub fn depth(loss: Amount, full: Amount) -> Int {
   require 0 <= loss <= full, full > 0
   claim calm_depth < result <= full_depth
 
+  // The caption's scale is true: 30% for the least loss, rising evenly to 100%.
+  claim (result - 300) * full.units <= 700 * loss.units < (result - 299) * full.units
+
   share =
     (full_depth - storm_depth).mul_div(loss.units, full.units, :floor) else panic("a share fits")
   storm_depth + share

@@ -3,6 +3,7 @@ import server/scenarios {
   CommandResult, check_all_or_nothing, check_concurrent, read_file, run_command, start_command,
   write_file,
 }
+import ./helpers
 
 const options = "--today 2026-03-01"
 
@@ -183,5 +184,42 @@ test "at a terminal, every line is whole, and the prompt names the open voyage" 
     expect process.wait_for_exit(1m) == 0
     expect process.terminal_output().contains("Novel is open. What next?")
     expect process.terminal_output().ends_with("\n")
+  })
+}
+
+type Step = log(offset: u8, amount: i8) | strike_newest | abandon | raise | narrow(u8) | nonsense
+type Steps = List<Step> where it.size <= 12
+
+test "after any commands, the next run's total matches a plain model" (steps: Steps)
+    with scenarios {
+  var lines: List<Text> = ["new Novel 100 pages"], logged = List<Int>(), is_sunk = false
+  for step in steps {
+    match step {
+      :log(offset, amount) => {
+        lines.push("log {helpers.day(offset)} {amount}")
+        if not is_sunk { logged.push(amount) }
+      }
+      :strike_newest => {
+        lines.push("strike {logged.size}")
+        _ = logged.pop()
+      }
+      :abandon => {
+        lines.push("abandon")
+        if logged.sum() < 100 { is_sunk = true }
+      }
+      :raise => {
+        lines.push("raise")
+        is_sunk = false
+      }
+      :narrow(extra) => lines.push("width {20 + Int(extra) / 4}\nshow")
+      :nonsense => lines.push("log 1,5")
+    }
+  }
+
+  with_tool(() => {
+    _ = run(lines.join("\n"))
+    total = logged.sum().with_commas()
+    expect reply("shore").contains("+ {if is_sunk { total[..] } else { "0" }} on the seabed")
+    expect reply("shore").contains("= {total} pages.")
   })
 }
