@@ -18,7 +18,7 @@ pub fn Span.text(self) -> Text {
 
 // Returns the Monday on or before the day. Day 0 was a Thursday.
 pub fn monday(day: Day) -> Int {
-  claim day - 7 < result <= day
+  claim day - 7 < result <= day, (result - 4) % 7 == 0
 
   day - (day + 3).floor_mod(7)
 }

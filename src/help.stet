@@ -4,11 +4,11 @@ const commands: List<(Text, Text)> = [
   ("new NAME GOAL UNIT", "begin a voyage, as in `new Novel 400 pages`"),
   ("log [DATE] AMOUNT [NOTE]", "add an entry; an amount below zero is a setback"),
   ("import FILE", "log a CSV file's rows of date, amount and note"),
-  ("strike N", "take out a mistaken entry, or several by `strike 7-12`"),
+  ("strike N", "take out a mistaken entry, or a range such as 7-12"),
   ("goal AMOUNT", "move the goal"),
-  ("abandon [DATE]", "let a voyage sink, still counted; `raise` sails it again"),
+  ("abandon [DATE]", "let a voyage sink, still counted; `raise` undoes it"),
   ("erase NAME", "remove a voyage that has no entries"),
-  ("show NAME", "open a voyage and show all of it; its name alone does too"),
+  ("show NAME", "open a voyage and show it; so does its name alone"),
   ("chart", "draw the crossing"),
   ("stone", "show the disc of a voyage that has ended"),
   ("zoom [N]", "look into the worst storm, or storm N, day by day"),
@@ -18,8 +18,8 @@ const commands: List<(Text, Text)> = [
   ("shore", "line up every stone, with the seabed below"),
   ("storms, waves, entries", "list what stands behind the chart's marks"),
   ("list", "list the voyages"),
-  ("examples", "line up the made-up voyages, which you can look at and play with"),
-  ("width N", "draw N columns wide; `width auto` follows the terminal"),
+  ("examples", "line up the made-up voyages"),
+  ("width N", "draw N columns wide; `auto` follows the terminal"),
   ("quit", "leave; each entry was saved as you made it"),
 ]
 

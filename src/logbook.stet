@@ -28,6 +28,12 @@ pub data Refusal { reason: Text }
 
 pub fn Entry.gain(self) -> Amount { max(@amount, 0) }
 pub fn Entry.loss(self) -> Amount { max(-@amount, 0) }
+
+// The other claims speak of gains and losses, so this ties those to the amount that was logged.
+claim every entry: Entry {
+  entry.gain() - entry.loss() == entry.amount and min(entry.gain(), entry.loss()) == 0
+}
+
 pub fn Entry.day(self) -> time.DayNumber { @date.day_number() }
 
 pub fn Voyage.total(self) -> Amount { @entries.sum(entry => entry.amount) }
