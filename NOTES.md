@@ -18,3 +18,31 @@
 5. A disc's area follows its total, and my hardest stretch is cut deepest.
 6. What I abandoned is still counted.
 7. A forecast never promises landfall sooner than the pace that it names would bring it.
+
+## Other rules
+- An amount has at most three decimal places, and is never rounded. A goal, or all of a logbook's
+  amounts together with their signs ignored, can be at most a quadrillion.
+- An entry's amount is a change, and not a running total. One that's dated after today is logged and
+  counted, with a warning.
+- Weeks run from Monday to Sunday. A calm is one or more whole weeks in which nothing moved, and a
+  voyage at sea runs on to today.
+- Setbacks at most seven days apart are one storm, whose loss isn't reduced by gains made meanwhile.
+  The worst setback is the storm that lost most, or the earliest of those that tie. If the heaviest
+  single entry is in another storm, the caption tells that too.
+- When weeks don't fit, each wave covers several, and the legend says how many. Pictures are 20 to
+  1000 columns wide. Without a terminal, the width is COLUMNS, or else 80.
+- A disc's area is that of its outline, which cuts never break. Its waves and cuts are on its own
+  scale: a storm reaches the hole if it's the worst and took at least a tenth of the total.
+- Shown alone, a stone with a ninth of the largest one's total or less is enlarged, and says so. On
+  the shore, one too small to draw is labeled a pebble. A wreck with a total of zero or less has no
+  disc, but is listed and counted.
+- An abandoned voyage takes no entries until it's raised, and an arrived one can't be abandoned.
+  Only a voyage with no entries can be erased.
+- An import is all or nothing, and skips rows that match entries already logged in date, amount and
+  note.
+- A name is one or more words that aren't numbers or dates. Case doesn't matter, and its start will
+  do, except for `erase`.
+- The voyage with the latest entry is open at the start, with abandoned ones last. After a refused
+  `new` or `show`, none is open, so that later entries can't land in the wrong one.
+- Examples are never saved, or counted with the user's own, and a voyage of the same name hides one.
+  Once the user has a voyage, a command only changes an example if it names it.
