@@ -17,7 +17,8 @@ fn read(page: Page) -> Reading {
   lines = text.lines().filter(line => line.contains("┤"))
   zero = lines.find_where(line => line.contains(" 0┤")) else panic("the axis has a zero")
   label = lines[if zero > 0 { zero - 1 } else { 1 }].cut_text("┤").0.trim()
-  (digits, times) = if label.ends_with("k") { (label.trim_suffix("k"), 1000) } else { (label, 1) }
+  digits = label.trim_suffix("k").trim_suffix("M")
+  times = if label.ends_with("M") { 1_000_000 } else if label.ends_with("k") { 1000 } else { 1 }
   below = text.cut_text(lines[lines.size - 1]).1 else panic("that line came from the text")
   Reading {
     dots: dots_of(lines).map(((x, y)) => (x, zero * 4 + 1 - y)),
@@ -87,4 +88,9 @@ test "merged weeks are labeled, and so is a shorter last wave" {
   expect words_of(chart(survey_of([(0, 1)], today: 83), 20)).contains("Each wave is 2 weeks:")
   expect words_of(chart(survey_of([(0, 1)], today: 84), 20))
     .contains("2 weeks, apart from a shorter")
+}
+
+test "a loss of millions has an axis in millions" {
+  reading = read(chart(survey_of([(35, -8_000_001)]), 20))
+  expect reading.step == 1_000_000 and reading.dots.map(((_, up)) => up).min() == -33
 }
