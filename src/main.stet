@@ -16,7 +16,7 @@ import ./session { Session }
 // commands from standard input, and `help` lists them.
 data Options {
   logbook: cli.File?,       // keep voyages in this file, and not in stone-logbook.json
-  width: Columns?,          // draw this many columns wide, from 20 to 1000
+  width: Columns?,          // draw this many columns wide
   today: Date?,             // take this as today's date
   color: Coloring = :auto,  // draw in chalk on slate
 }
