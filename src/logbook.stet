@@ -38,6 +38,17 @@ pub fn Entry.day(self) -> time.DayNumber { @date.day_number() }
 
 pub fn Voyage.total(self) -> Amount { @entries.sum(entry => entry.amount) }
 
+spec fn Entry.is_like(self, draft: Draft) -> Bool {
+  @date == draft.date and @amount == draft.amount and @note == draft.note
+}
+
+// Says that `after` is `before`, untouched, and then an entry for each draft.
+spec fn is_logged(before: [Entry], drafts: [Draft], after: [Entry]) -> Bool {
+  after.size == before.size + drafts.size
+    and after[..before.size] == before
+    and every index, draft in drafts { after[before.size + index].is_like(draft) }
+}
+
 // Adds the drafts as new entries, numbered on from the highest.
 fn Voyage.log(edit self, drafts: [Draft]) {
   claim if succeeds {
@@ -45,16 +56,36 @@ fn Voyage.log(edit self, drafts: [Draft]) {
       == (old @entries).sum(entry => entry.amount) + drafts.sum(draft => draft.amount)
   }
 
+  claim if succeeds { is_logged(old @entries, drafts, @entries) }
+  claim self == Voyage { ..old self, entries: @entries }
+  claim if fails { self == old self }
+  claim fails == (@abandoned is not none or (old self).last_number() + drafts.size > 1 << 48)
+
+  // A new entry never shares a number with another, so `strike` can't take the wrong one.
+  claim every later in (old @entries).size..@entries.size {
+    every earlier in 0..later { @entries[earlier].number < @entries[later].number }
+  }
+
   if @abandoned is not none {
     fail Refusal { reason: "{@name} rests on the seabed. Type `raise` to sail it again." }
   }
 
-  var number = @entries.map(entry => Int(entry.number)).max() else 0
-  for draft in drafts {
-    number = EntryNumber.of(number + 1)
-      else fail Refusal { reason: "{@name} has run out of entry numbers." }
+  last = @last_number()
+  if last + drafts.size > 1 << 48 {
+    fail Refusal { reason: "{@name} has run out of entry numbers." }
+  }
+
+  for index, draft in drafts {
+    number = last + index + 1
     @entries.push(Entry { number, date: draft.date, amount: draft.amount, note: draft.note })
   }
+}
+
+fn Voyage.last_number(self) -> Int {
+  claim every entry in @entries { entry.number <= result }
+  claim result == 0 or any entry in @entries { entry.number == result }
+
+  @entries.map(entry => Int(entry.number)).max() else 0
 }
 
 pub type Change =
@@ -85,13 +116,27 @@ fn Voyage.apply(edit self, change: Change) {
 // Leaves out one draft for each entry that's just like it, so that a file can be imported again
 // after it has grown.
 fn Voyage.not_yet_logged(self, drafts: [Draft]) -> List<Draft> {
-  var logged = Map<(Int, Int, Text), Int>(), fresh = List<Draft>()
-  for entry in @entries {
-    logged.increment((entry.day(), entry.amount.units, entry.note))
+  claim every draft: Draft {
+    result.count_of(draft)
+      == max(drafts.count_of(draft) - @entries.count(entry => entry.is_like(draft)), 0)
   }
 
-  for draft in drafts {
-    edit left = logged.get_or_insert((draft.date.day_number(), draft.amount.units, draft.note), 0)
+  var logged = Map<Draft, Int>(), fresh = List<Draft>()
+  for index, entry in @entries {
+    invariant every draft: Draft {
+      (logged.get(draft) else 0) == @entries[..index].count(each => each.is_like(draft))
+    }
+
+    logged.increment(Draft { date: entry.date, amount: entry.amount, note: entry.note })
+  }
+
+  for index, draft in drafts {
+    invariant every other: Draft {
+      surplus = drafts[..index].count_of(other) - @entries.count(entry => entry.is_like(other))
+      fresh.count_of(other) == max(surplus, 0) and (logged.get(other) else 0) == max(-surplus, 0)
+    }
+
+    edit left = logged.get_or_insert(draft, 0)
     if left > 0 { left -= 1 } else { fresh.push(draft) }
   }
 
@@ -109,6 +154,10 @@ fn Voyage.abandon(edit self, date: Date) {
 
 // Takes out the entries with these numbers, as if they had never been logged.
 fn Voyage.strike(edit self, first: Int, last: Int) {
+  claim @entries == (old @entries).filter(entry => entry.number < first or entry.number > last)
+  claim self == Voyage { ..old self, entries: @entries }
+  claim fails == every entry in old @entries { entry.number < first or entry.number > last }
+
   if not @entries.any(entry => first <= entry.number <= last) {
     fail Refusal { reason: "{@name} has no such entry. Type `entries` to see their numbers." }
   }
