@@ -57,6 +57,13 @@ fn Voyage.log(edit self, drafts: [Draft]) {
   }
 
   claim if succeeds { is_logged(old @entries, drafts, @entries) }
+  claim if succeeds {
+    every draft: Draft {
+      @entries.count(entry => entry.is_like(draft))
+        == (old @entries).count(entry => entry.is_like(draft)) + drafts.count_of(draft)
+    }
+  }
+
   claim self == Voyage { ..old self, entries: @entries }
   claim if fails { self == old self }
   claim fails == (@abandoned is not none or (old self).last_number() + drafts.size > 1 << 48)
@@ -96,7 +103,56 @@ pub type Change =
   | abandon(Date)
   | raise
 
+// Says that the change, and nothing else, makes `after` of `before`.
+spec fn is_changed(before: Voyage, change: Change, after: Voyage) -> Bool {
+  (had, has) = (before.entries, after.entries)
+  match change {
+    :log(drafts) => after == Voyage { ..before, entries: has } and is_logged(had, drafts, has)
+    :merge(drafts) => after == Voyage { ..before, entries: has } and is_merged(had, drafts, has)
+    :strike(first, last) => {
+      after == Voyage { ..before, entries: has }
+        and has == had.filter(entry => entry.number < first or entry.number > last)
+    }
+    :goal(goal) => after == Voyage { ..before, goal }
+    :abandon(date) => after == Voyage { ..before, abandoned: date }
+    :raise => after == Voyage { ..before, abandoned: none }
+  }
+}
+
+// Says that `after` is `before`, untouched, and then what it lacked: each row ends up there as
+// often as it's in the drafts, or as often as it was already, whichever is more.
+spec fn is_merged(before: [Entry], drafts: [Draft], after: [Entry]) -> Bool {
+  before.is_prefix_of(after) and every draft: Draft {
+    after.count(entry => entry.is_like(draft))
+      == max(before.count(entry => entry.is_like(draft)), drafts.count_of(draft))
+  }
+}
+
+// Says whether the voyage has to accept the change. Only entry numbers running out can stop it
+// then.
+spec fn is_allowed(voyage: Voyage, change: Change) -> Bool {
+  match change {
+    :log(_) | :merge(_) => voyage.abandoned is none
+    :strike(first, last) => any entry in voyage.entries { first <= entry.number <= last }
+    :goal(_) => true
+    :abandon(_) => voyage.abandoned is none and voyage.entries.sum(e => e.amount) < voyage.goal
+    :raise => voyage.abandoned is not none
+  }
+}
+
+spec fn has_numbers_for(voyage: Voyage, change: Change) -> Bool {
+  :log(drafts) | :merge(drafts) = change else return true
+  drafts.size <= 1 << 48 and every entry in voyage.entries { entry.number + drafts.size <= 1 << 48 }
+}
+
 fn Voyage.apply(edit self, change: Change) {
+  claim if succeeds {
+    is_allowed(old self, change) and is_changed(old self, change, self)
+  }
+
+  claim if is_allowed(old self, change) and has_numbers_for(old self, change) { succeeds }
+  claim if fails { self == old self }
+
   // Abandoning a voyage loses none of its entries.
   claim if change is :goal(_) | :abandon(_) | :raise { @entries == old @entries }
 
@@ -116,6 +172,7 @@ fn Voyage.apply(edit self, change: Change) {
 // Leaves out one draft for each entry that's just like it, so that a file can be imported again
 // after it has grown.
 fn Voyage.not_yet_logged(self, drafts: [Draft]) -> List<Draft> {
+  claim result.size <= drafts.size
   claim every draft: Draft {
     result.count_of(draft)
       == max(drafts.count_of(draft) - @entries.count(entry => entry.is_like(draft)), 0)
@@ -168,12 +225,20 @@ fn Voyage.strike(edit self, first: Int, last: Int) {
 pub fn is_same_name(a: Str, b: Str) -> Bool { unicode.name_key(a) == unicode.name_key(b) }
 
 pub fn Logbook.find(self, name: Str) -> Size? {
+  claim (result is none) == every voyage in @voyages { not is_same_name(voyage.name, name) }
+  claim if result is some(index) {
+    index < @voyages.size and is_same_name(@voyages[index].name, name)
+  }
+
   @voyages.find_where(voyage => is_same_name(voyage.name, name))
 }
 
 pub fn Logbook.voyage(self, name: Str) -> Voyage { @voyages[@find(name) else fail no_voyage(name)] }
 
 pub fn Logbook.launch(edit self, name: Str, goal: Goal, unit: Str) {
+  claim fails == any voyage in old @voyages { is_same_name(voyage.name, name) }
+  claim @voyages == if fails { old @voyages } else { old @voyages + [Voyage { name, goal, unit }] }
+
   if @find(name) is not none {
     fail Refusal { reason: "There's already a voyage called {name}." }
   }
@@ -182,12 +247,32 @@ pub fn Logbook.launch(edit self, name: Str, goal: Goal, unit: Str) {
 }
 
 pub fn Logbook.apply(edit self, name: Str, change: Change) {
+  claim if fails { self == old self }
+  claim if (old self).find(name) is some(index) {
+    before = (old @voyages)[index]
+    @voyages.size == (old @voyages).size
+      and @voyages == (old @voyages).with_item_at(index, @voyages[index])
+      and if succeeds {
+        is_allowed(before, change) and is_changed(before, change, @voyages[index])
+      } else {
+        not (is_allowed(before, change) and has_numbers_for(before, change))
+      }
+  } else {
+    fails
+  }
+
   index = @find(name) else fail no_voyage(name)
   @voyages[index].apply(change)
 }
 
 // Removes a voyage that was begun by mistake. One with entries can only be abandoned.
 pub fn Logbook.erase(edit self, name: Str) {
+  claim if (old self).find(name) is some(index) and (old @voyages)[index].entries.is_empty() {
+    succeeds and @voyages == (old @voyages).without(index)
+  } else {
+    fails and self == old self
+  }
+
   index = @find(name) else fail Refusal { reason: "You have no voyage called exactly {name}." }
   if not @voyages[index].entries.is_empty() {
     fail Refusal { reason: "{name} has entries, so it can't be erased. It can be abandoned." }
@@ -200,12 +285,26 @@ pub fn no_voyage(name: Str) -> Refusal {
   Refusal { reason: "There's no voyage called {name}. Type `list` to see them all." }
 }
 
+// The entries' amounts in thousandths, with their signs ignored.
+spec fn bulk(entries: [Entry]) -> Int {
+  claim result >= 0
+
+  entries.sum(entry => entry.amount.units.abs())
+}
+
 // Refuses a logbook whose sums could overflow. Every sum in the program is of some of these
 // entries, so this one check keeps them all exact.
 pub fn Logbook.check_size(self) {
+  claim fails == (@voyages.sum(voyage => bulk(voyage.entries)) > amounts.most.units)
+
   var room = amounts.most
-  for voyage in @voyages {
-    for entry in voyage.entries {
+  for done, voyage in @voyages {
+    invariant 0 <= room.units == amounts.most.units - @voyages[..done].sum(v => bulk(v.entries))
+
+    spec at_start = room.units
+    for index, entry in voyage.entries {
+      invariant 0 <= room.units == at_start - bulk(voyage.entries[..index])
+
       room -= entry.amount.abs()
       if room < 0 {
         fail Refusal { reason: "A logbook's amounts can't come to more than a quadrillion." }
