@@ -1,4 +1,5 @@
-import ./helpers { Sample, fits, log_of, survey_of, words_of }
+import ./helpers { Sample, fits, log_of, survey_of, voyage_of, words_of }
+import ./logbook { Voyage }
 
 fn compared(first: Survey, second: Survey, columns: Int = 80) -> Page {
   var page = Page.new(columns)
@@ -10,7 +11,9 @@ test "voyages in one unit share an axis, and others don't" {
   (large, small) = (survey_of([(0, 300)]), survey_of([(0, 30)]))
   expect words_of(compared(large, small)).count("100┤") == 2
 
-  text = words_of(compared(large, Survey { ..small, unit: "km" }))
+  text = words_of(
+    compared(large, survey.of(Voyage { ..voyage_of([(0, 30)]), unit: "km" }, small.span.last))
+  )
   expect text.count("100┤") == 1 and text.contains("heights can't be compared")
 }
 

@@ -30,6 +30,12 @@ pub fn survey_of(log: [(Int, Amount)], goal: Goal = 100, today: Int = 0) -> Surv
   survey.of(voyage_of(log, goal), day(today).day_number())
 }
 
+// Returns a voyage that ended with its last entry, whatever its total above zero.
+pub fn landed(name: Str, log: [(Int, Amount)], unit: Str = "pages") -> Survey {
+  goal = Goal.of(log.sum(((_, amount)) => amount)) else panic("a stone's total is above zero")
+  survey.of(Voyage { ..voyage_of(log, goal), name, unit }, day(0).day_number())
+}
+
 // A generated entry. Its days are few enough for entries to share a week.
 pub data Sample { offset: u8, amount: i16 }
 

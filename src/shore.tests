@@ -3,7 +3,7 @@ import ./logbook
 import ./survey
 
 fn landed(name: Str, total: logbook.Goal, unit: Str = "pages") -> Survey {
-  Survey { ..survey_of([(0, total)], goal: total), name, unit }
+  helpers.landed(name, [(0, total)], unit)
 }
 
 fn sunk(name: Str, log: [(Int, Amount)]) -> Survey {

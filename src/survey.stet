@@ -17,21 +17,37 @@ pub data Storm {
 
 pub type Fate = at_sea | arrived(Day) | abandoned(Day)
 
-pub data Survey {
-  name: Text,
-  goal: Goal,
-  unit: Text,
-  entries: List<Entry>,  // These are in order of date.
-  span: Span,
-  total: Amount,
-  storms: List<Storm>,
-  calms: List<Span>,
-  fate: Fate,
+// Only `of` makes one, so every picture can rely on these claims.
+pub type Survey {
+  pub readonly name: Text,
+  pub readonly goal: Goal,
+  pub readonly unit: Text,
+  pub readonly entries: List<Entry>,
+  pub readonly span: Span,
+  pub readonly total: Amount,
+  pub readonly storms: List<Storm>,
+  pub readonly calms: List<Span>,
+  pub readonly fate: Fate,
+}
+  claim is_by_date(@entries)
+  claim every entry in @entries { @span.first <= entry.day() <= @span.last }
+  claim @total == @entries.sum(entry => entry.amount)
+  claim if @fate is not :abandoned(_) { (@fate is :arrived(_)) == (@total >= @goal) }
+
+spec fn is_by_date(entries: [Entry]) -> Bool {
+  every later in 0..entries.size {
+    every earlier in 0..later { entries[earlier].day() <= entries[later].day() }
+  }
 }
 
 pub fn of(voyage: Voyage, today: Day) -> Survey {
   claim result.total == voyage.entries.sum(entry => entry.amount)
   claim is_permutation(result.entries, voyage.entries)
+  claim result.name == voyage.name, result.goal == voyage.goal, result.unit == voyage.unit
+  claim (result.fate is :abandoned(_)) == (voyage.abandoned is not none)
+
+  // Silence counts: a voyage at sea runs on to today.
+  claim if result.fate is :at_sea { result.span.last >= today }
 
   entries = voyage.entries.sorted_by(entry => entry.day())
   fate = fate_of(voyage, entries)
@@ -50,6 +66,11 @@ pub fn of(voyage: Voyage, today: Day) -> Survey {
 }
 
 fn fate_of(voyage: Voyage, entries: [Entry]) -> Fate {
+  claim (result is :abandoned(_)) == (voyage.abandoned is not none)
+  claim if voyage.abandoned is none {
+    (result is :arrived(_)) == (entries.sum(entry => entry.amount) >= voyage.goal)
+  }
+
   if voyage.abandoned is some(date) { return :abandoned(date.day_number()) }
 
   var total: Amount = 0, fate = Fate.at_sea
