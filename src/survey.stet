@@ -33,10 +33,51 @@ pub type Survey {
   claim every entry in @entries { @span.first <= entry.day() <= @span.last }
   claim @total == @entries.sum(entry => entry.amount)
   claim if @fate is not :abandoned(_) { (@fate is :arrived(_)) == (@total >= @goal) }
+  claim @storms.sum(storm => storm.loss) == @entries.sum(entry => entry.loss())
+  claim every storm in @storms {
+    is_true_to(storm, @entries) and is_unbroken(storm.span, @entries)
+  }
+  claim are_apart(@storms)
+  claim every calm in @calms { is_idle(calm, @entries) }
 
 spec fn is_by_date(entries: [Entry]) -> Bool {
   every later in 0..entries.size {
     every earlier in 0..later { entries[earlier].day() <= entries[later].day() }
+  }
+}
+
+// Says that the storm took just what its days lost, and that its eye is their heaviest setback.
+spec fn is_true_to(storm: Storm, entries: [Entry]) -> Bool {
+  storm.loss == entries.sum(entry => if storm.span.has(entry.day()) { entry.loss() } else { 0 })
+    and entries.has(storm.eye)
+    and storm.span.has(storm.eye.day())
+    and 0 < storm.eye.loss() <= storm.loss
+    and every entry in entries {
+      if storm.span.has(entry.day()) { entry.loss() <= storm.eye.loss() }
+    }
+}
+
+// Says that the days begin and end with a setback, and never go a whole week without one.
+spec fn is_unbroken(span: Span, entries: [Entry]) -> Bool {
+  has_setback(entries, span.last, span.last)
+    and every day in span.first..=span.last { has_setback(entries, max(day - 6, span.first), day) }
+}
+
+spec fn has_setback(entries: [Entry], first: Int, last: Int) -> Bool {
+  any entry in entries { entry.amount < 0 and first <= entry.day() <= last }
+}
+
+// Says that the storms are numbered in order of time, with more than a week between them.
+spec fn are_apart(storms: [Storm]) -> Bool {
+  every later, storm in storms {
+    storm.number == later + 1
+      and every earlier in 0..later { storms[earlier].span.last + 7 < storm.span.first }
+  }
+}
+
+spec fn is_idle(calm: Span, entries: [Entry]) -> Bool {
+  every entry in entries {
+    if calm.has(entry.day()) { entry.amount == 0 }
   }
 }
 
@@ -98,10 +139,27 @@ fn span_of(entries: [Entry], fate: Fate, today: Day) -> Span {
 }
 
 fn find_storms(entries: [Entry]) -> List<Storm> {
+  proved require is_by_date(entries)
   claim result.sum(storm => storm.loss) == entries.sum(entry => entry.loss())
+  claim every storm in result { is_true_to(storm, entries) }
+  claim every storm in result { is_unbroken(storm.span, entries) }
+  claim are_apart(result)
 
   var storms = List<Storm>()
-  for entry in entries {
+  for done, entry in entries {
+    invariant are_apart(storms)
+    invariant every storm in storms { is_true_to(storm, entries[..done]) }
+    invariant every storm in storms { is_unbroken(storm.span, entries) }
+    invariant every each in entries[..done] {
+      if each.amount < 0 {
+        storms.last() is some(latest) and each.day() <= latest.span.last
+      }
+    }
+
+    invariant every each in entries[done..] {
+      if storms.last() is some(latest) { latest.span.last <= each.day() }
+    }
+
     if entry.amount >= 0 { continue }
 
     var storm = Storm {
@@ -126,10 +184,16 @@ fn find_storms(entries: [Entry]) -> List<Storm> {
 
 // A calm is one or more whole weeks, from Monday to Sunday, in which nothing moved.
 fn find_calms(entries: [Entry], span: Span) -> List<Span> {
+  proved require is_by_date(entries)
+  claim every calm in result { is_idle(calm, entries) }
+
   var calms = List<Span>(), idle_from = monday(span.first)
   if idle_from < span.first { idle_from += 7 }
 
-  for entry in entries {
+  for done, entry in entries {
+    invariant every calm in calms { is_idle(calm, entries) }
+    invariant every each in entries[..done] { each.amount == 0 or each.day() < idle_from }
+
     if entry.amount == 0 { continue }
     week = monday(entry.day())
     if idle_from < week { calms.push(Span { first: idle_from, last: week - 1 }) }
@@ -149,6 +213,12 @@ pub fn Survey.worst(self) -> Storm? {
   claim (result is none) == @storms.is_empty()
   claim if result is some(worst) {
     @storms.has(worst) and every storm in @storms { storm.loss <= worst.loss }
+  }
+
+  claim if result is some(worst) {
+    every storm in @storms {
+      if storm.loss == worst.loss { worst.number <= storm.number }
+    }
   }
 
   @storms.min_by(storm => -storm.loss.units)
