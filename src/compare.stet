@@ -7,7 +7,7 @@ import ./scale { Axis }
 import ./sea { Frame }
 import ./shore { Gauge }
 import ./survey { Survey }
-import ./swell { Grain }
+import ./swell
 
 const wave_rows = 3
 
@@ -38,9 +38,8 @@ pub fn draw(edit page: Page, first: Survey, second: Survey) {
 
 // Both seas start at the left, and a week is as wide in one as in the other.
 fn draw_seas(edit page: Page, pair: [Survey], is_one_unit: Bool) {
-  stride = pair.map(voyage => Grain.weekly.stride(voyage.span, sea.room(page))).max()
-    else panic("there are two voyages")
-  swells = pair.map(voyage => swell.of(voyage.entries, voyage.span, :weekly, stride))
+  (first, second) = swell.of_pair(pair[0], pair[1], sea.room(page))
+  swells = [first, second]
   shared = Frame(page, swells, wave_rows)
   for index, voyage in pair {
     own = swells[index]

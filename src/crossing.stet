@@ -6,12 +6,13 @@ import ./ledger
 import ./page { Page }
 import ./sea { Frame }
 import ./survey { Storm, Survey }
-import ./swell { Grain, Swell }
+import ./swell { Swell }
 
 // Returns the waves that the chart shows on this page.
 pub fn waves(page: Page, voyage: Survey) -> Swell {
-  stride = Grain.weekly.stride(voyage.span, sea.room(page))
-  swell.of(voyage.entries, voyage.span, :weekly, stride)
+  claim result.shows_all(voyage), sea.gutter + result.waves.size <= page.width
+
+  swell.of_voyage(voyage, sea.room(page))
 }
 
 // The story can be left out, for a stone that follows to tell.

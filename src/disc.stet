@@ -7,7 +7,7 @@ import ./carving { Cut }
 import ./page { Ink }
 import ./scale
 import ./survey { Survey }
-import ./swell { Grain, Swell }
+import ./swell { Swell }
 
 // These are shares of the radius.
 const hole = 0.2
@@ -37,8 +37,9 @@ pub fn whole(number: F64) -> Int { number.floor().to_int() else panic("a disc fi
 
 // Returns the waves around the hole, each of which needs a few dots of room.
 pub fn waves(voyage: Survey, radius: F64) -> Swell {
-  stride = Grain.weekly.stride(voyage.span, max(whole(radius), 4))
-  swell.of(voyage.entries, voyage.span, :weekly, stride)
+  claim result.shows_all(voyage)
+
+  swell.of_voyage(voyage, max(whole(radius), 4))
 }
 
 // What a disc's face is drawn from. The waves' heights are in thousandths of the highest.

@@ -6,7 +6,7 @@ import ./logbook { Refusal }
 import ./page { Page }
 import ./sea { Frame }
 import ./survey { Storm, Survey }
-import ./swell { Grain }
+import ./swell
 
 pub type Target = worst | storm(Int) | days(Span)
 
@@ -62,7 +62,7 @@ fn draw_storm(edit page: Page, voyage: Survey, storm: Storm) {
 }
 
 fn draw_days(edit page: Page, voyage: Survey, span: Span) {
-  days = swell.of(voyage.entries, span, :daily, Grain.daily.stride(span, sea.room(page)))
+  days = swell.of_days(voyage.entries, span, sea.room(page))
   sea.draw(edit page, voyage, days, Frame(page, [days], rows_up: 6))
   page.say(sea.legend(days, voyage.unit), :faint)
   page.blank()
