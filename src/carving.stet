@@ -21,6 +21,12 @@ pub const full_depth = 1000
 // trifling storm doesn't look like a disaster for being the only one.
 pub fn full_loss(voyage: Survey) -> Amount {
   claim result > 0 and every storm in voyage.storms { storm.loss <= result }
+  claim 10 * result.units >= voyage.total.units
+
+  // It's no more than that, so a worst storm that took a tenth of the total reaches the hole.
+  claim result == 0.001
+    or 10 * (result.units - 1) < voyage.total.units
+    or any storm in voyage.storms { storm.loss == result }
 
   max(voyage.worst()?.loss else 0, max(voyage.total.div(10, :ceiling), 0.001))
 }
@@ -50,7 +56,36 @@ pub fn turn(span: Span, day: Int) -> F64 {
   F64(day - calendar.monday(span.first)) / F64(span.weeks() * 7)
 }
 
+// Says that the cut runs from the start of the first of these days to the end of the last.
+spec fn Cut.spans(self, days: Span, voyage: Survey) -> Bool {
+  identical(@from, turn(voyage.span, days.first))
+    and identical(@to, turn(voyage.span, days.last + 1))
+}
+
 pub fn cuts(voyage: Survey) -> List<Cut> {
+  // There's one cut for each calm and each storm, on its own days, and there are no others.
+  claim result.size == voyage.calms.size + voyage.storms.size
+  claim every index, calm in voyage.calms {
+    cut = result[index]
+    cut.storm is none and cut.spans(calm, voyage) and cut.depth == 200
+  }
+
+  claim every index, storm in voyage.storms {
+    cut = result[voyage.calms.size + index]
+    cut.storm == storm
+      and cut.spans(storm.span, voyage)
+      and cut.depth == depth(storm.loss, full_loss(voyage))
+  }
+
+  // Nothing is cut deeper than the worst storm, which reaches the hole if it took a tenth.
+  claim if voyage.worst() is some(worst) {
+    any deepest in result {
+      deepest.storm == worst
+        and (every cut in result { cut.depth <= deepest.depth })
+        and (deepest.depth == 1000) == (10 * worst.loss.units >= voyage.total.units)
+    }
+  }
+
   (span, full) = (voyage.span, full_loss(voyage))
   calms = voyage.calms.map(calm => {
     (from, to) = (turn(span, calm.first), turn(span, calm.last + 1))
