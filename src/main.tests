@@ -146,6 +146,17 @@ test "made-up stones aren't counted with the user's own" with scenarios {
   })
 }
 
+test "a stone is sized against the others of its own unit and its own book" with scenarios {
+  with_tool(() => {
+    _ = run("new Loan 9000 dollars\nlog 9000\nnew Epic 9000 pages\nlog 5000\nnew Tale 10 pages\n10")
+    expect reply("stone Tale").contains("10 pages would be 54 columns across. Time")
+    expect reply("stone Sonnets").contains("400 pages would be 54 columns across. Time")
+
+    _ = run("new Memoir 999 Pages\nlog 90\nabandon")
+    expect reply("stone Tale").contains("90 pages would be 54 columns across. This one is enlarged")
+  })
+}
+
 test "names of several words can be compared" with scenarios {
   with_tool(() => {
     _ = run("new Car loan 9\nnew Long walk home 9")

@@ -304,6 +304,5 @@ fn Session.show_stone(self, voyage: Survey, book: Logbook, edit page: Page) {
     }
   }
 
-  peers = @surveys(book).filter(other => logbook.is_same_name(other.unit, voyage.unit))
-  stone.draw(edit page, voyage, survey.largest_stone(peers))
+  stone.draw(edit page, voyage, survey.largest_stone(@surveys(book), voyage.unit))
 }

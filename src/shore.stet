@@ -13,6 +13,8 @@ fn tally(voyages: [Survey]) -> Tally {
   // Every voyage is counted once, and the abandoned ones are counted on the seabed.
   claim result.ashore + result.seabed + result.at_sea == voyages.sum(voyage => voyage.total)
   claim result.seabed == voyages.sum(v => if v.fate is :abandoned(_) { v.total } else { 0 })
+  claim result.ashore == voyages.sum(v => if v.fate is :arrived(_) { v.total } else { 0 })
+  claim result.at_sea == voyages.sum(v => if v.fate is :at_sea { v.total } else { 0 })
 
   var sums = Tally {}
   for voyage in voyages {
@@ -26,13 +28,18 @@ fn tally(voyages: [Survey]) -> Tally {
   sums
 }
 
-pub fn draw(edit page: Page, voyages: [Survey]) {
-  var beaches = Map<Text, List<Survey>>()
-  for voyage in voyages {
-    beaches.get_or_insert(unicode.name_key(voyage.unit), []).push(voyage)
+fn beaches(voyages: [Survey]) -> Map<Text, List<Survey>> {
+  // Every voyage has a beach, which holds all the voyages in its unit and no others.
+  claim every voyage in voyages { result.has(unicode.name_key(voyage.unit)) }
+  claim every unit, beach in result {
+    not beach.is_empty() and beach == voyages.filter(v => unicode.name_key(v.unit) == unit)
   }
 
-  for index, beach in beaches.values() {
+  voyages.group_by(voyage => unicode.name_key(voyage.unit))
+}
+
+pub fn draw(edit page: Page, voyages: [Survey]) {
+  for index, beach in beaches(voyages).values() {
     if index > 0 { page.blank() }
     draw_beach(edit page, beach)
   }
@@ -74,7 +81,7 @@ fn draw_beach(edit page: Page, voyages: [Survey]) {
 pub data Gauge { largest: Amount, columns: Int }
 
 pub fn Gauge.new(voyages: [Survey], columns: Int) -> Gauge {
-  Gauge { largest: survey.largest_stone(voyages), columns }
+  Gauge { largest: survey.largest_stone(voyages, voyages[0].unit), columns }
 }
 
 fn Gauge.radius(self, voyage: Survey) -> F64 {

@@ -17,10 +17,8 @@ pub fn draw(edit page: Page, voyage: Survey, largest: Amount) {
   margin = if page.width >= 56 { 12 } else { 2 }
   frame = min(page.width - 2 * margin, largest_radius)
 
-  // A stone that would be too small to read is enlarged, and the caption says by how much.
-  var times = 1
-  while voyage.total.units <= largest.units / (times * times) / 9 { times *= 2 }
-  radius = disc.radius_for(voyage.total * (times * times), largest, frame)
+  (times, shown) = enlarge(voyage.total, largest)
+  radius = disc.radius_for(shown, largest, frame)
 
   var canvas = Canvas(page.width, frame / 2 + 5)
   stone = Disc { x: F64(page.width), y: F64(canvas.rows * 2), radius }
@@ -47,6 +45,25 @@ pub fn draw(edit page: Page, voyage: Survey, largest: Amount) {
     :faint,
   )
   explain(edit page, voyage, radius)
+}
+
+// A stone that would be too small to read is enlarged, and the caption says by how much. Returns
+// how many times its width it's drawn, and the total that would have that area.
+fn enlarge(total: Amount, largest: Amount) -> (Int, Amount) {
+  require 0 < total <= largest
+  claim result.0 >= 1, result.1.units == total.units * result.0 * result.0
+  claim (result.0 > 1) == (9 * total.units <= largest.units)
+
+  // It ends up large enough to read, and never outgrows the page.
+  claim result.1 <= largest, 9 * result.1.units > largest.units
+
+  var times = 1, shown = total
+  while shown.units <= largest.units / 9 {
+    times *= 2
+    shown *= 4
+  }
+
+  (times, shown)
 }
 
 fn explain(edit page: Page, voyage: Survey, radius: F64) {

@@ -2,7 +2,7 @@
 // how wide the terminal is.
 import ./amounts { Amount }
 import ./calendar { Day, Span, monday }
-import ./logbook { Entry, Goal, Voyage }
+import ./logbook { Entry, Goal, Voyage, is_same_name }
 
 // Setbacks that are at most this many days apart belong to one storm.
 const storm_gap = 7
@@ -227,9 +227,19 @@ pub fn Survey.worst(self) -> Storm? {
 // A voyage leaves a stone, ashore or on the seabed, if it ends with anything to show.
 pub fn Survey.has_stone(self) -> Bool { @fate is not :at_sea and @total > 0 }
 
-// Returns the greatest total that has left a stone, or 0 if none has.
-pub fn largest_stone(voyages: [Survey]) -> Amount {
-  voyages.map(voyage => if voyage.has_stone() { voyage.total } else { 0 }).max() else 0
+// Returns the greatest total in this unit that has left a stone, or 0 if none has.
+pub fn largest_stone(voyages: [Survey], unit: Str) -> Amount {
+  claim result >= 0
+  claim every voyage in voyages {
+    if voyage.fate is not :at_sea and is_same_name(voyage.unit, unit) { voyage.total <= result }
+  }
+
+  claim result == 0 or any voyage in voyages {
+    voyage.fate is not :at_sea and is_same_name(voyage.unit, unit) and voyage.total == result
+  }
+
+  stones = voyages.filter(voyage => voyage.has_stone() and is_same_name(voyage.unit, unit))
+  stones.map(voyage => voyage.total).max() else 0
 }
 
 pub fn Survey.longest_calm(self) -> Span? { @calms.min_by(calm => -calm.days()) }
