@@ -1,7 +1,7 @@
 // One stone, as large as the page allows, with dates around its rim.
 import math { tau }
 import ./amounts { Amount }
-import ./calendar
+import ./calendar { Day }
 import ./canvas { Canvas }
 import ./carving
 import ./crossing
@@ -69,7 +69,7 @@ fn enlarge(total: Amount, largest: Amount) -> (Int, Amount) {
 fn explain(edit page: Page, voyage: Survey, radius: F64) {
   waves = disc.waves(voyage, radius)
   page.say(
-    "Time runs clockwise from the top, {voyage.span.text()}. The waves curl around the hole, one to each {waves.period()}, and the tallest is {voyage.measure(waves.highest())}.",
+    "Time runs clockwise from the top, through the weeks of {voyage.span.text()}. The waves curl around the hole, one to each {waves.period()}, and the tallest is {voyage.measure(waves.highest())}.",
     :faint,
   )
 
@@ -97,8 +97,12 @@ fn label_rim(edit canvas: Canvas, voyage: Survey, stone: Disc) {
     _ = texts.any(text => label_at(edit canvas, stone, cut.deepest, text, :storm))
   }
 
-  _ = label_at(edit canvas, stone, 0.0, "{calendar.in_words(voyage.span.first)} →", :bright)
+  // The top of the rim is a Monday, which may be before the first entry.
   start = calendar.monday(voyage.span.first)
+  if Day.of(start) is some(top) {
+    _ = label_at(edit canvas, stone, 0.0, "{calendar.in_words(top)} →", :bright)
+  }
+
   for eighth in 1..8 {
     day = start + voyage.span.weeks() * 7 * eighth / 8
     if not voyage.span.has(day) { continue }

@@ -41,3 +41,49 @@ test "a stone is as wide as its caption says" (a: Total, b: Total, extra: u8) {
   promised = F64(2 * columns * times) * (F64(total) / F64(largest)).sqrt()
   expect (F64(across) - promised).abs() <= 2.0
 }
+
+// Returns the turn, clockwise from the top, at which these words come nearest to the stone.
+fn turn_of(page: Page, words: Str) -> F64? {
+  text = page.render(:plain)
+  lines = text.cut_text("Landed on").0.lines()
+  dots = dots_of(lines)
+  (center_x, center_y) = (middle(dots.map(dot => dot.0)), middle(dots.map(dot => dot.1)))
+  row = try lines.find_where(line => line.contains(" {words}"))
+  first = lines[row].cut_text(" {words}").0.char_count() + 1
+  right = (center_x.clamp(F64(first * 2), F64((first + words.char_count()) * 2))) - center_x
+  turn = right.atan2(center_y - F64(row * 4 + 2)) / tau
+  turn - turn.floor()
+}
+
+fn middle(places: [Int]) -> F64 {
+  (some(low), some(high)) = (places.min(), places.max()) else panic("there's a stone")
+  F64(low + high + 1) / 2.0
+}
+
+// Says whether the turn falls on that day, or near enough for a label, on a rim of so many weeks.
+fn is_on_day(turn: F64, offset: Int, weeks: Int) -> Bool {
+  day = 1.0 / F64(weeks * 7)
+  apart = turn - (F64(offset) + 0.5) * day
+  (apart - apart.round()).abs() <= day / 2.0 + 0.02
+}
+
+test "each date on the rim stands where the carving puts that day" {
+  (first, last) = (each(0..7), each(6, 20, 53, 300))
+  var page = Page.new(80), labeled = 0
+  draw(edit page, helpers.landed("Novel", [(first, 1), (last, 99)]), 100)
+  for offset in 0..=last {
+    turn = turn_of(page, calendar.day_and_month(helpers.day(offset).day_number())) else continue
+    expect is_on_day(turn, offset, weeks: last / 7 + 1)
+    labeled += 1
+  }
+
+  expect labeled >= 1 and (labeled == 8 or last < 300)
+}
+
+test "each storm's label stands at its eye" {
+  log: List<(Int, Amount)> = [(0, 90), (9, -5), (45, -2), (50, -30), (55, -1), (76, 48)]
+  var page = Page.new(80)
+  draw(edit page, helpers.landed("Novel", log), 100)
+  expect turn_of(page, "△ 1: -5") is some(turn) and is_on_day(turn, 9, weeks: 11)
+  expect turn_of(page, "▲ 2: -33") is some(turn) and is_on_day(turn, 50, weeks: 11)
+}
