@@ -1,30 +1,12 @@
 // These tests read the printed picture back, as a person would.
-import ./amounts { Amount }
-import ./helpers { Sample, dots_of, fits, log_of, survey_of, words_of }
+import ./amounts
+import ./helpers { Sample, fits, log_of, read_sea, survey_of, words_of }
 import ./page { Columns }
 
 fn chart(voyage: Survey, columns: Columns) -> Page {
   var page = Page.new(columns)
   draw(edit page, voyage)
   page
-}
-
-// The sea's dots, as (x, height above the waterline), and the column of the worst storm's mark.
-data Reading { dots: List<(Int, Int)>, step: Amount, worst_column: Int? }
-
-fn read(page: Page) -> Reading {
-  text = page.render(:plain)
-  lines = text.lines().filter(line => line.contains("┤"))
-  zero = lines.find_where(line => line.contains(" 0┤")) else panic("the axis has a zero")
-  label = lines[if zero > 0 { zero - 1 } else { 1 }].cut_text("┤").0.trim()
-  digits = label.trim_suffix("k").trim_suffix("M")
-  times = if label.ends_with("M") { 1_000_000 } else if label.ends_with("k") { 1000 } else { 1 }
-  below = text.cut_text(lines[lines.size - 1]).1 else panic("that line came from the text")
-  Reading {
-    dots: dots_of(lines).map(((x, y)) => (x, zero * 4 + 1 - y)),
-    step: (amounts.read(digits) else panic("a label is a number")).abs() * times,
-    worst_column: below.lines()[1].char_list().find('▲'),
-  }
 }
 
 test "at any width, the worst setback is drawn, marked and told" (
@@ -38,21 +20,23 @@ test "at any width, the worst setback is drawn, marked and told" (
   expect words_of(page).contains("which took {amounts.exact(worst.loss)} pages")
   expect words_of(page).contains("{amounts.exact(voyage.total)} of 100 pages")
 
-  reading = read(page)
+  reading = read_sea(page.render(:plain))
   column = reading.worst_column else panic("the worst storm has no mark")
   depth = -(reading.dots.filter(((x, _)) => x / 2 == column).map(((_, up)) => up).min() else 0)
   expect reading.step * depth >= worst.eye.loss() * 4
 }
 
 test "a tiny setback shows beside a huge gain in the same week" {
-  reading = read(chart(survey_of([(0, 90_000), (1, -0.001), (900, 1)]), each(20, 21, 80)))
+  reading = read_sea(
+    chart(survey_of([(0, 90_000), (1, -0.001), (900, 1)]), each(20, 21, 80)).render(:plain)
+  )
   expect reading.worst_column is not none
   expect reading.dots.any(((_, up)) => up < 0)
 }
 
 test "waves are as tall as the axis says, and an idle week is flat" {
   // Each of the four weeks gets 10 columns, after the margin and the gutter.
-  reading = read(chart(survey_of([(0, 50), (7, 10), (9, 10), (21, 40)]), 49))
+  reading = read_sea(chart(survey_of([(0, 50), (7, 10), (9, 10), (21, 40)]), 49).render(:plain))
   expect reading.step == 10
   for week, height in [20, 8, 0, 16] {
     expect reading.dots.filter(((x, _)) => (x - 16) / 20 == week).map(((_, up)) => up).max()
@@ -91,6 +75,6 @@ test "merged weeks are labeled, and so is a shorter last wave" {
 }
 
 test "a loss of millions has an axis in millions" {
-  reading = read(chart(survey_of([(35, -8_000_001)]), 20))
+  reading = read_sea(chart(survey_of([(35, -8_000_001)]), 20).render(:plain))
   expect reading.step == 1_000_000 and reading.dots.map(((_, up)) => up).min() == -33
 }
