@@ -29,8 +29,9 @@
 - Setbacks at most seven days apart are one storm, whose loss isn't reduced by gains made meanwhile.
   The worst setback is the storm that lost most, or the earliest of those that tie. If the heaviest
   single entry is in another storm, the caption tells that too.
-- When weeks don't fit, each wave covers several, and the legend says how many. Pictures are 20 to
-  1000 columns wide. Without a terminal, the width is COLUMNS, or else 80.
+- When weeks don't fit, each wave covers several, and the legend says how many, and whether a
+  last one is shorter. Pictures are 20 to 1000 columns wide. Without a terminal, the width is
+  COLUMNS, or else 80.
 - A disc's area is that of its outline, which cuts never break. Its waves and cuts are on its own
   scale: a storm reaches the hole if it's the worst and took at least a tenth of the total.
 - A disc's rim holds whole weeks, so the date at its top is the Monday of the first one.

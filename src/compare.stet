@@ -57,9 +57,9 @@ fn draw_seas(edit page: Page, pair: [Survey], is_one_unit: Bool) {
   page.blank()
   page.say(
     if is_one_unit {
-      "Both seas have the same scales. {sea.legend(swells[0], pair[0].unit)}"
+      "Both seas have the same scales. {sea.legend(swells, pair[0].unit)}"
     } else {
-      "Time has the same scale in both seas, but the units differ, so heights can't be compared. {sea.legend(swells[0], "amounts")}"
+      "Time has the same scale in both seas, but the units differ, so heights can't be compared. {sea.legend(swells, "amounts")}"
     },
     :faint,
   )

@@ -27,3 +27,10 @@ test "at any width, both worst setbacks are given" (a: List<Sample>, b: List<Sam
     expect row.cut_text("Idle").0.words().has(amounts.exact(worst.loss))
   }
 }
+
+test "a shorter last wave is owned up to, in whichever sea it is" {
+  (even, odd) = (survey_of([(0, 1)], today: 83), survey_of([(0, 1)], today: 90))
+  expect words_of(compared(even, even, 20)).contains("Each wave is 2 weeks:")
+  expect words_of(compared(odd, even, 20)).contains("2 weeks, apart from a shorter last one")
+  expect words_of(compared(even, odd, 20)).contains("2 weeks, apart from a shorter last one")
+}

@@ -35,7 +35,7 @@ pub fn draw(edit page: Page, voyage: Survey, is_told: Bool = true) {
     ""
   }
 
-  page.say("{sea.legend(weeks, voyage.unit)}{ground}", :faint)
+  page.say("{sea.legend([weeks], voyage.unit)}{ground}", :faint)
 }
 
 // Tells the voyage's story. The words don't depend on the page's width.

@@ -10,7 +10,7 @@ pub data Wave { gain: Amount = 0, loss: Amount = 0 }
 pub type Stride = Int where 1 <= it <= 10_000_000
 
 // Each wave covers `stride` days, counted from `start`, and only the days in `span`.
-pub data Swell { span: Span, start: Int, stride: Stride, waves: List<Wave> }
+pub data Swell { span: Span, grain: Grain, start: Int, stride: Stride, waves: List<Wave> }
 
 // Says that the waves cover these days, that each holds just the gains and losses of its own, and
 // that together they hold them all.
@@ -70,6 +70,7 @@ fn of(entries: [Entry], span: Span, grain: Grain, stride: Stride) -> Swell {
   inside = entries.filter(entry => span.has(entry.day()))
   Swell {
     span,
+    grain,
     start,
     stride,
     waves: gather(inside, start, stride, (span.last - start) / stride + 1),
@@ -160,6 +161,11 @@ pub fn Swell.span_of(self, index: Int) -> Span {
 
 pub fn Swell.highest(self) -> Amount { @waves.map(wave => wave.gain).max() else 0 }
 pub fn Swell.deepest(self) -> Amount { @waves.map(wave => wave.loss).max() else 0 }
+
+// Says whether the last wave lacks a whole day or week that the others have.
+pub fn Swell.is_cut_short(self) -> Bool {
+  @span_of(@waves.size - 1).days() <= @stride - @grain.days
+}
 
 // Says how long each wave is, as in "week" or "3 days".
 pub fn Swell.period(self) -> Text {

@@ -64,7 +64,7 @@ fn draw_storm(edit page: Page, voyage: Survey, storm: Storm) {
 fn draw_days(edit page: Page, voyage: Survey, span: Span) {
   days = swell.of_days(voyage.entries, span, sea.room(page))
   sea.draw(edit page, voyage, days, Frame(page, [days], rows_up: 6))
-  page.say(sea.legend(days, voyage.unit), :faint)
+  page.say(sea.legend([days], voyage.unit), :faint)
   page.blank()
   ledger.list_entries(edit page, voyage, span)
 }

@@ -25,3 +25,12 @@ test "any days can be shown, as far as the voyage has them" {
   expect zoomed(:days(days(80, 90))) fails Refusal { .. }
   expect zoomed(:storm(each(0, 3))) fails Refusal { .. }
 }
+
+test "merged days are labeled, and so is a shorter last wave" {
+  var even = Page.new(20), odd = Page.new(20)
+  voyage = survey_of([(0, 1)], today: 70)
+  draw(edit even, voyage, :days(days(0, 29)))
+  draw(edit odd, voyage, :days(days(0, 30)))
+  expect words_of(even).contains("Each wave is 3 days:")
+  expect words_of(odd).contains("Each wave is 3 days, apart from a shorter last one")
+}
