@@ -22,13 +22,7 @@ pub fn draw(edit page: Page, voyage: Survey) {
   }
 
   remaining = voyage.goal - voyage.total
-  paces = pace.paces(voyage)
-  outlooks = List.filled_by(paces.size, index => Outlook {
-    letter: ["A", "B", "C"][index],
-    pace: paces[index],
-    landfall: paces[index].landfall(voyage.span.last, remaining),
-  })
-
+  outlooks = reckon(voyage)
   page.heading("Landfall for {voyage.name}", ledger.progress(voyage))
   page.blank()
   draw_courses(edit page, voyage, outlooks)
@@ -57,6 +51,27 @@ pub fn draw(edit page: Page, voyage: Survey) {
       :faint,
     )
   }
+}
+
+fn reckon(voyage: Survey) -> List<Outlook> {
+  require voyage.fate is :at_sea
+  claim not result.is_empty()
+  claim every outlook in result { outlook.pace.was_made_by(voyage) }
+
+  // Kept up from the voyage's last day, the pace reaches the goal by the day that's promised.
+  claim every outlook in result {
+    if outlook.landfall is :on(day) {
+      (day - voyage.span.last) * outlook.pace.distance.units
+        >= (voyage.goal.units - voyage.total.units) * outlook.pace.days
+    }
+  }
+
+  paces = pace.paces(voyage)
+  List.filled_by(paces.size, index => Outlook {
+    letter: ["A", "B", "C"][index],
+    pace: paces[index],
+    landfall: paces[index].landfall(voyage.span.last, voyage.goal - voyage.total),
+  })
 }
 
 fn describe(landfall: Landfall, from: Day) -> Text {

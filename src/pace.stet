@@ -9,8 +9,28 @@ pub data Pace { title: Text, distance: Amount, days: Int } where days >= 1
 
 pub type Landfall = on(Day) | past_the_calendar | no_headway
 
+// Says that the voyage really made the pace that its title names.
+pub spec fn Pace.was_made_by(self, voyage: Survey) -> Bool {
+  (entries, last) = (voyage.entries, voyage.span.last)
+  all_days = last - voyage.span.first + 1
+  if @title == "the whole voyage" {
+    @days == all_days and @distance == entries.sum(entry => entry.amount)
+  } else if @title == "the last 4 weeks" {
+    @days == 28
+      and all_days > 28
+      and @distance == entries.sum(entry => if entry.day() > last - 28 { entry.amount } else { 0 })
+  } else {
+    @title == "with no more storms"
+      and @days == all_days
+      and @distance == entries.sum(entry => entry.gain())
+  }
+}
+
 // Idle days count, up to the voyage's last.
 pub fn paces(voyage: Survey) -> List<Pace> {
+  claim 1 <= result.size <= 3
+  claim every pace in result { pace.was_made_by(voyage) }
+
   days = voyage.span.days()
   var found: List<Pace> = [Pace { title: "the whole voyage", distance: voyage.total, days }]
   if days > recent_days {
@@ -33,6 +53,11 @@ pub fn Pace.landfall(self, from: Day, remaining: Amount) -> Landfall {
   claim if result is :on(day) {
     (day - from) * @distance.units >= remaining.units * @days
       and (day - from - 1) * @distance.units < remaining.units * @days
+  }
+
+  // A date is only withheld if the pace falls short on the last day of 9999.
+  claim if result is :past_the_calendar {
+    (2_932_896 - from) * @distance.units < remaining.units * @days
   }
 
   // Nobody is told that they've already landed.

@@ -17,6 +17,8 @@ pub fn position(value: Amount, low: Amount, high: Amount, steps: Int) -> Int {
   require low <= value <= high, low < high, steps >= 1
   claim 0 <= result <= steps
   claim (result == steps) == (value == high)
+  claim result * (high.units - low.units) <= steps * (value.units - low.units)
+  claim steps * (value.units - low.units) < (result + 1) * (high.units - low.units)
 
   (value - low).units.mul_div(steps, (high - low).units, :floor) else panic("a share fits")
 }
@@ -24,10 +26,19 @@ pub fn position(value: Amount, low: Amount, high: Amount, steps: Int) -> Int {
 // A vertical scale, on which each row of text stands for `step`, both above zero and below it.
 pub data Axis { step: Amount, rows_up: Int, rows_down: Int }
 
+// Says that neither amount runs off the axis.
+pub spec fn Axis.holds(self, highest: Amount, deepest: Amount) -> Bool {
+  @step > 0
+    and highest.units <= @step.units * @rows_up
+    and deepest.units <= @step.units * @rows_down
+}
+
 // Returns the finest axis with round steps that holds both amounts in this many rows, with at most
 // `most_up` of them above zero.
 pub fn Axis.new(highest: Amount, deepest: Amount, rows: Int, most_up: Int) -> Axis {
   require highest >= 0, deepest >= 0, rows >= 2, most_up >= 1
+  claim result.holds(highest, deepest)
+  claim result.rows_up + result.rows_down <= rows, result.rows_up <= most_up
 
   if highest == 0 and deepest == 0 { return Axis { step: 1, rows_up: 1, rows_down: 0 } }
 
@@ -45,6 +56,8 @@ pub fn Axis.new(highest: Amount, deepest: Amount, rows: Int, most_up: Int) -> Ax
 }
 
 pub fn Axis.with_step(step: Amount, highest: Amount, deepest: Amount) -> Axis {
+  claim result.step == step, if step > 0 { result.holds(highest, deepest) }
+
   Axis {
     step,
     rows_up: highest.units.ceil_div(step.units),
