@@ -34,3 +34,25 @@ test "a shorter last wave is owned up to, in whichever sea it is" {
   expect words_of(compared(odd, even, 20)).contains("2 weeks, apart from a shorter last one")
   expect words_of(compared(even, odd, 20)).contains("2 weeks, apart from a shorter last one")
 }
+
+test "the table gives each voyage its own sums, at any width" {
+  (first, second) = (survey_of(helpers.eventful, goal: 150), survey_of([(0, 60)], goal: 150))
+  expect words_of(compared(first, second)).ends_with(
+    [
+      "Total 112 of 150 pages 60 of 150 pages Now at sea at sea Weeks 10 1 Won 140 60 Lost 28 0",
+      "Storms 2 0 Worst setback 17 none Idle weeks 3 0",
+    ].join(" ")
+  )
+  expect words_of(compared(first, second, 20))
+    .contains("Won Novel 140 · Novel 60 Lost Novel 28 · Novel 0")
+}
+
+test "stones are only set side by side, or called equal, in one unit" {
+  (small, large) = (helpers.landed("Tale", [(0, 30)]), helpers.landed("Epic", helpers.eventful))
+  text = words_of(compared(small, large))
+  expect text.contains("112 pages is 36 columns across") and not text.contains("are equal")
+  expect words_of(compared(survey_of([(0, 112)]), large)).contains("The totals are equal.")
+
+  apart = words_of(compared(helpers.landed("Walk", [(0, 112)], "km"), large))
+  expect not apart.contains("columns across") and not apart.contains("are equal")
+}

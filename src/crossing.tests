@@ -78,3 +78,30 @@ test "a loss of millions has an axis in millions" {
   reading = read_sea(chart(survey_of([(35, -8_000_001)]), 20).render(:plain))
   expect reading.step == 1_000_000 and reading.dots.map(((_, up)) => up).min() == -33
 }
+
+test "the story gives each sum its own name" {
+  var page = Page.new(80)
+  tell(edit page, survey_of(helpers.eventful, goal: 150))
+  expect words_of(page)
+    == [
+      "Out of harbor 10 weeks, with 140 pages won and 28 lost. Yap lies 38 ahead.",
+      "▲ The worst setback was storm 2, which took 17 pages (2026-02-11 to 2026-02-18).",
+      "The heaviest single blow was 9 pages on 2026-01-13, in storm 1.",
+      "The water lay flat for 3 weeks in all. The longest calm was 2026-02-23 to 2026-03-08.",
+    ].join(" ")
+}
+
+test "a storm's label gives its whole loss, and only the first of two equals is the worst" {
+  expect words_of(chart(survey_of(helpers.eventful), 80)).contains("△ storm 1: -11 ▲ storm 2: -17")
+  expect words_of(chart(survey_of([(0, -5), (30, -5)], today: 60), 80))
+    .contains("▲ storm 1: -5 △ storm 2: -5")
+}
+
+test "a cloud stands over each week that lost anything, and no other" {
+  // Each of the four weeks gets 10 columns, as above.
+  text = chart(survey_of([(0, 50), (7, 30), (8, -1), (21, -9)]), 49).render(:plain)
+  lines = text.lines()
+  top = lines.find_where(line => line.contains("┤")) else panic("there's an axis")
+  clouds = helpers.dots_of(lines[top - 2..top])
+  expect Set.of(clouds.map(((x, _)) => (x - 16) / 20)) == Set.of([1, 3])
+}

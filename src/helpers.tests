@@ -36,6 +36,22 @@ pub fn landed(name: Str, log: [(Int, Amount)], unit: Str = "pages") -> Survey {
   survey.of(Voyage { ..voyage_of(log, goal), name, unit }, day(0).day_number())
 }
 
+// A log in which no two sums agree, so that a caption can't give the wrong one unnoticed. In 10
+// weeks it wins 140 and loses 28. Its storms take 11 and 17, though the first has the heavier
+// blow, and its calms last one week and two.
+pub const eventful: List<(Int, Amount)> = [
+  (2, 40),
+  (8, -9),
+  (10, -2),
+  (15, 25),
+  (30, 30),
+  (37, -6),
+  (38, -7),
+  (44, -4),
+  (46, 12),
+  (66, 33),
+]
+
 // A generated entry. Its days are few enough for entries to share a week.
 pub data Sample { offset: u8, amount: i16 }
 

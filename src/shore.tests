@@ -83,3 +83,8 @@ test "a stone stands over its own name, however many rows there are" {
     expect (height - 48 * (total * 400).isqrt() / 400).abs() <= 1
   }
 }
+
+test "a stone is labeled with its total and the whole of its worst storm" {
+  text = words_of(shore_at(each(20, 80), [helpers.landed("Epic", helpers.eventful)]))
+  expect text.contains("Epic 112 pages ▲ -17 ≈")
+}

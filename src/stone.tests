@@ -87,3 +87,23 @@ test "each storm's label stands at its eye" {
   expect turn_of(page, "△ 1: -5") is some(turn) and is_on_day(turn, 9, weeks: 11)
   expect turn_of(page, "▲ 2: -33") is some(turn) and is_on_day(turn, 50, weeks: 11)
 }
+
+test "the caption gives the scales of the waves and the cuts" {
+  var page = Page.new(80)
+  draw(edit page, helpers.landed("Novel", helpers.eventful), 112)
+  expect words_of(page).ends_with(
+    [
+      "through the weeks of 2026-01-07 to 2026-03-12.",
+      "The waves curl around the hole, one to each week, and the tallest is 40 pages.",
+      "Each calm is a flat notch, 20% of the way to the hole.",
+      "Each storm is a gash, 30% of the way for the least loss, and all the way for 17 pages.",
+    ].join(" ")
+  )
+}
+
+test "the caption says when the disc's weeks are merged" {
+  // A radius of 14 dots has room for 14 waves, and this voyage lasts 15 weeks.
+  var page = Page.new(20)
+  draw(edit page, helpers.landed("Novel", [(0, 30), (7, 30), (98, 40)]), 100)
+  expect words_of(page).contains("one to each 2 weeks, and the tallest is 60 pages.")
+}

@@ -34,3 +34,14 @@ test "merged days are labeled, and so is a shorter last wave" {
   expect words_of(even).contains("Each wave is 3 days:")
   expect words_of(odd).contains("Each wave is 3 days, apart from a shorter last one")
 }
+
+test "a long storm is shown whole, with a week on each side" {
+  var page = Page.new(80)
+  draw(
+    edit page,
+    survey_of([(2, 1), (3, 1), (10, -1), (17, -1), (24, -1), (31, 1), (32, 1)]),
+    :worst,
+  )
+  numbers = words_of(page).words().filter(word => word.starts_with("#")).join(" ")
+  expect numbers == "#2 #3 #4 #5 #6"
+}
