@@ -1,4 +1,4 @@
-import ./helpers { Sample, fits, log_of, survey_of, words_of }
+import ./helpers { Sample, fits, log_of, read_sea, survey_of, words_of }
 
 fn forecast(voyage: Survey) -> Text {
   var page = Page.new(80)
@@ -28,4 +28,40 @@ test "any voyage at sea has a forecast that fits" (samples: List<Sample>, extra:
   var page = Page.new(20 + Int(extra))
   draw(edit page, voyage)
   expect fits(page)
+}
+
+// It falls from 60 to -20 on day 14, climbs to 50 on day 28, and is still there on day 49. At its
+// whole pace, it lands on day 149.
+fn wayward() -> Survey {
+  survey_of([(0, 60), (14, -50), (14, -30), (28, 70)], goal: 150, today: 49)
+}
+
+test "the forecast's lines are true to its axis, at any width" {
+  var page = Page.new(each(50, 80, 200))
+  draw(edit page, wayward())
+  text = page.render(:plain)
+  reading = read_sea(text)
+  expect reading.step == 20
+
+  // Each dot upward is then 5 pages, and 149 days take up all but a margin.
+  xs = [7, 14, 21, 40, 49, 119].map(day => 16 + day * (page.width * 2 - 19) / 149)
+  totals = xs.map(x => reading.dots.filter(dot => dot.0 == x).map(dot => dot.1 * 5).sorted())
+  wake = totals.map(column => column.filter(total => total != 150))
+  expect wake[0] == [60]
+  expect wake[1] == List.filled_by(17, index => index * 5 - 20)
+  expect wake[2] == [-20] and wake[3] == [50]
+  expect reading.dots.count(dot => dot.1 * 5 == 150) >= page.width / 2
+
+  raft = text.lines().first_where(line => line.contains("◆")) else panic("the raft is marked")
+  expect raft.contains(" 60┤") and raft.char_list().find('◆') == xs[4] / 2
+
+  // By day 119 the other paces have landed, and the whole voyage's has made 70 more.
+  ahead = reading.dots.filter(dot => (dot.0 - xs[5]).abs() <= 1 and dot.1 * 5 != 150)
+  expect not ahead.is_empty() and ahead.all(dot => (dot.1 * 5 - 120).abs() <= 5)
+}
+
+test "the forecast gives its dates, and what remains" {
+  text = forecast(wayward())
+  expect text.contains("╵5 Jan 2026 ╵now 3 Jun 2026╵")
+  expect text.contains("From 23 Feb 2026, there are 100 pages to go.")
 }

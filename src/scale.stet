@@ -82,6 +82,10 @@ expect position(99.999, 0, 100, 60) == 59
 expect Axis(61, 95, 8, 5) == Axis { step: 25, rows_up: 3, rows_down: 4 }
 expect label(-1500) == "-1.5k"
 expect label(0.025) == "0.025"
+expect label(2_500_000) == "2.5M"
+expect label(3_000_000_000) == "3B"
+expect label(-40_000_000_000_000) == "-40T"
+expect label(amounts.most) == "1Q"
 
 test "an axis holds its amounts, with short labels" (a: amounts.Bounded, b: amounts.Bounded) {
   axis = Axis(a.abs(), b.abs(), 10, 5)

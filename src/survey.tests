@@ -44,3 +44,9 @@ test "storms and calms match the entries, day by day" (samples: List<Sample>) {
     expect found.calms.any(calm => calm.has(span.first)) == (is_inside and not has_moved)
   }
 }
+
+test "the lowest and the farthest are running totals, from zero" {
+  found = survey_of([(0, 30), (1, -50), (2, 65), (3, -4)])
+  expect found.lowest() == -20 and found.farthest() == 45
+  expect survey_of([(0, -3)]).farthest() == 0 and survey_of([(0, 3)]).lowest() == 0
+}
