@@ -11,6 +11,10 @@ import ./examples
 import ./logbook { Refusal }
 import ./page { Columns, Page }
 import ./session { Session }
+import ./storage
+
+// Whatever a command does, the only way to change a file is to update the logbook.
+claim never uses files except [files.read, storage.update]
 
 // Draws a long effort as a sea crossing, and carves its history into a stone disc. It reads
 // commands from standard input, and `help` lists them.

@@ -3,7 +3,10 @@ import server/scenarios {
   CommandResult, check_all_or_nothing, check_concurrent, read_file, run_command, start_command,
   write_file,
 }
+import json
+import ./amounts
 import ./helpers
+import ./logbook { Logbook }
 
 const options = "--today 2026-03-01"
 
@@ -232,5 +235,144 @@ test "after any commands, the next run's total matches a plain model" (steps: St
     total = logged.sum().with_commas()
     expect reply("shore").contains("+ {if is_sunk { total[..] } else { "0" }} on the seabed")
     expect reply("shore").contains("= {total} pages.")
+  })
+}
+
+// There are few names, days and amounts, so that steps often meet.
+type Name = ant | bee
+type Few = Int where 0 <= it <= 2
+data Row { offset: Few, size: Few, has_note: Bool }
+type Rows = List<Row> where 1 <= it.size <= 4
+
+type Command =
+  | launch(Name)
+  | show(Name)
+  | erase(Name)
+  | import_rows(Rows)
+  | log(Name?, Row)
+  | strike(Name?, Few, Few)
+  | goal(Name?, Few)
+  | abandon(Name?, Few)
+  | raise(Name?)
+
+type Commands = List<Command> where it.size <= 20
+
+fn Row.amount(self) -> Int { [-2, 3, 7][@size] }
+
+fn Row.note(self) -> Str {
+  if @has_note { "a note" } else { "" }
+}
+
+data Ship { name: Name, goal: Int, sunk_on: Few? = none, log: List<(Int, Row)> = [] }
+data Fleet { ships: List<Ship> = [], open: Name? = none }
+
+// Returns false if the command has to be refused.
+fn Fleet.obey(edit self, command: Command) -> Bool {
+  named = match command {
+    :launch(name) | :show(name) | :erase(name) => some(name)
+    :log(name, _) | :strike(name, _, _) | :goal(name, _) | :abandon(name, _) | :raise(name) => name
+    :import_rows(_) => none
+  }
+
+  name = named else @open else return false
+  if command is :launch(_) | :show(_) { @open = none }
+  if @ships.find_where(ship => ship.name == name) is some(index) {
+    if not @ships[index].obey(command) { return false }
+    if command is :erase(_) {
+      _ = @ships.remove(index)
+      return true
+    }
+  } else {
+    if command is not :launch(_) { return false }
+    @ships.push(Ship { name, goal: 10 })
+  }
+
+  @open = name
+  true
+}
+
+fn Ship.obey(edit self, command: Command) -> Bool {
+  is_sunk = @sunk_on is not none
+  match command {
+    :launch(_) => return false
+    :show(_) => {}
+    :erase(_) => return @log.is_empty()
+    :log(_, row) => if is_sunk { return false } else { @add(row) }
+    :import_rows(rows) => {
+      if is_sunk { return false }
+      for index, row in rows {
+        if rows[..index + 1].count(each => each == row) > @log.count(each => each.1 == row) {
+          @add(row)
+        }
+      }
+    }
+    :strike(_, from, to) => {
+      kept = @log.filter(((number, _)) => number < from + 1 or number > to + 1)
+      if kept.size == @log.size { return false }
+      @log = kept
+    }
+    :goal(_, tens) => if tens == 0 { return false } else { @goal = tens * 10 }
+    :abandon(_, offset) => {
+      if is_sunk or @log.sum(((_, row)) => row.amount()) >= @goal { return false }
+      @sunk_on = offset
+    }
+    :raise(_) => if is_sunk { @sunk_on = none } else { return false }
+  }
+
+  true
+}
+
+fn Ship.add(edit self, row: Row) { @log.push(((@log.last()?.0 else 0) + 1, row)) }
+
+fn Ship.saved(self) -> logbook.Voyage {
+  logbook.Voyage {
+    name: @name.name,
+    goal: amounts.Amount(@goal),
+    unit: "km",
+    abandoned: @sunk_on.map(offset => helpers.day(offset)),
+    entries: @log.map(((number, row)) => logbook.Entry {
+      number,
+      date: helpers.day(row.offset),
+      amount: amounts.Amount(row.amount()),
+      note: row.note(),
+    }),
+  }
+}
+
+fn typed(name: Name?) -> Str {
+  if name is some(named) { named.name } else { "" }
+}
+
+// An import's rows are first written to this file.
+fn Command.line(self, file: Str) -> Text {
+  match self {
+    :launch(name) => "new {name.name} 10 km"
+    :show(name) => "show {name.name}"
+    :erase(name) => "erase {name.name}"
+    :import_rows(rows) => {
+      lines = rows.map(row => "{helpers.day(row.offset)},{row.amount()},{row.note()}")
+      write_file(file, lines.join("\n"))
+      "import {file}"
+    }
+    :log(name, row) => "log {typed(name)} {helpers.day(row.offset)} {row.amount()} {row.note()}"
+    :strike(name, from, to) => "strike {typed(name)} {from + 1}-{to + 1}"
+    :goal(name, tens) => "goal {typed(name)} {tens * 10}"
+    :abandon(name, offset) => "abandon {typed(name)} {helpers.day(offset)}"
+    :raise(name) => "raise {typed(name)}"
+  }
+}
+
+test "after any commands, every saved entry matches a plain model" (commands: Commands)
+    with scenarios {
+  with_tool(() => {
+    var fleet = Fleet {}, lines = List<Text>(), exit_code = 0
+    for index, command in [Command.launch(:ant), :launch(:bee)] + commands {
+      lines.push(command.line("{index}.csv"))
+      if not fleet.obey(command) { exit_code = 1 }
+    }
+
+    expect run_command("{options} --width 20", input: lines.join("\n")).exit_code == exit_code
+    saved = read_file("stone-logbook.json") else panic("the logbook was saved")
+    expect json.decode_saved<Logbook>(saved).voyages == fleet.ships.map(ship => ship.saved())
   })
 }

@@ -64,6 +64,12 @@ pub fn Session.answer(edit self, line: Str, edit page: Page) -> Bool {
 }
 
 fn Session.obey(edit self, asked: Request, edit page: Page) {
+  // A command never saves twice, and one that only looks never saves.
+  claim storage.update.calls.size <= 1
+  claim if asked is not :launch(_, _, _) | :import_file(_) | :erase(_) | :change(_, _) {
+    storage.update never called
+  }
+
   match asked {
     :nothing | :quit => {}
     :other(words) => @open_by_name(words, edit page)
@@ -222,6 +228,9 @@ fn Session.change(edit self, name: Str, change: Change, edit page: Page) {
 
 // Returns the voyage as it was just before the change, and just after.
 fn Session.apply(edit self, found: Found, change: Change) -> (Voyage, Voyage) {
+  claim if found.is_example { storage.update never called }
+  claim if succeeds and not found.is_example { storage.update returned _ }
+
   name = found.voyage.name
   if not found.is_example {
     (before, after) = storage.update(@path, (edit book) => book.apply(name, change))
