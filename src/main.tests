@@ -1,7 +1,7 @@
 // These tests run the real main on a simulated machine.
 import server/scenarios {
   CommandResult, check_all_or_nothing, check_concurrent, read_file, run_command, start_command,
-  write_file,
+  wait, write_file,
 }
 import json
 import ./amounts
@@ -198,6 +198,81 @@ test "at a terminal, every line is whole, and the prompt names the open voyage" 
     expect process.wait_for_exit(1m) == 0
     expect process.terminal_output().contains("Novel is open. What next?")
     expect process.terminal_output().ends_with("\n")
+  })
+}
+
+test "the voyage with the latest entry is open at the start, unless it's abandoned" with scenarios {
+  with_tool(() => {
+    _ = run("new Ant 99\n2026-01-01 1\nnew Bee 99\n2026-02-01 2\nnew Cat 99\n2026-01-15 3")
+    expect reply("entries").starts_with("BEE")
+    _ = run("abandon Bee")
+    expect reply("entries").starts_with("CAT")
+  })
+}
+
+test "a logbook that can't be read, or is too large to add up, isn't taken for empty"
+    with scenarios {
+  with_tool(() => {
+    _ = run("new Novel 400 pages\nlog 777\nlog 777")
+    saved = read_file("stone-logbook.json") else panic("the logbook was saved")
+    write_file("stone-logbook.json", saved.replace("777", "777000000000000"))
+    oversized = run("shore")
+    expect oversized.exit_code == 2 and oversized.stderr.contains("quadrillion")
+
+    write_file("folder/file", "")
+    unreadable = run_command("--logbook folder", input: "shore")
+    expect unreadable.exit_code == 2 and unreadable.stderr.contains("can't be read")
+  })
+}
+
+test "a refusal leaves an example as it was too" with scenarios {
+  with_tool(() => {
+    expect reply("log 1000000000000000").contains("quadrillion")
+    expect reply("log 1000000000000000\nlist").contains("Saga 245 400 pages")
+  })
+}
+
+// Returns how many columns the last waterline takes, with a margin on each side.
+fn shore_width(output: Str) -> Int? {
+  output.lines().last_where(line => line.starts_with(" ≈")).map(line => line.count("≈") + 2)
+}
+
+test "the width is the one that was asked for, or else COLUMNS, or else 80" with scenarios {
+  (arguments, input, columns) = each(
+    ("", "shore", 80),
+    ("COLUMNS=44", "shore", 44),
+    ("COLUMNS=3", "shore", 20),
+    ("COLUMNS=44 --width 33", "shore", 33),
+    ("--width 33", "width 57\nshore", 57),
+    ("COLUMNS=44 --width 33", "width auto\nshore", 44),
+  )
+  with_tool(() => {
+    expect shore_width(run_command(arguments, input: input).stdout) == columns
+  })
+}
+
+test "a terminal that's narrowed gets narrower pictures of the same sums" with scenarios {
+  with_tool(() => {
+    process = start_command("{options} --color off", has_terminal: true)
+    wait(1s)
+    process.resize(30, 24)
+    process.type_text("shore\nquit\n")
+    expect process.wait_for_exit(1m) == 0
+    output = process.terminal_output()
+    expect shore_width(output) == 30
+    expect output.words().list().join(" ").contains("245 at sea = 1,275 pages.")
+  })
+}
+
+test "an entry gets the day that it's typed on, in a session that's left open" with scenarios {
+  with_tool(() => {
+    process = start_command("")
+    process.type_text("new Novel 9\nlog 1\n")
+    wait(24h)
+    process.type_text("log 2\nquit\n")
+    expect process.wait_for_exit(1m) == 0
+    expect process.stdout().contains("+1 on 2027-03-01")
+    expect process.stdout().contains("+2 on 2027-03-02")
   })
 }
 
