@@ -30,10 +30,10 @@ test "any voyage at sea has a forecast that fits" (samples: List<Sample>, extra:
   expect fits(page)
 }
 
-// It falls from 60 to -20 on day 14, climbs to 50 on day 28, and is still there on day 49. At its
+// It falls from 80 to -20 on day 14, climbs to 50 on day 28, and is still there on day 49. At its
 // whole pace, it lands on day 149.
 fn wayward() -> Survey {
-  survey_of([(0, 60), (14, -50), (14, -30), (28, 70)], goal: 150, today: 49)
+  survey_of([(0, 80), (14, -70), (14, -30), (28, 70)], goal: 150, today: 49)
 }
 
 test "the forecast's lines are true to its axis, at any width" {
@@ -47,8 +47,8 @@ test "the forecast's lines are true to its axis, at any width" {
   xs = [7, 14, 21, 40, 49, 119].map(day => 16 + day * (page.width * 2 - 19) / 149)
   totals = xs.map(x => reading.dots.filter(dot => dot.0 == x).map(dot => dot.1 * 5).sorted())
   wake = totals.map(column => column.filter(total => total != 150))
-  expect wake[0] == [60]
-  expect wake[1] == List.filled_by(17, index => index * 5 - 20)
+  expect wake[0] == [80]
+  expect wake[1] == List.filled_by(21, index => index * 5 - 20)
   expect wake[2] == [-20] and wake[3] == [50]
   expect reading.dots.count(dot => dot.1 * 5 == 150) >= page.width / 2
 
