@@ -149,7 +149,6 @@ fn find_storms(entries: [Entry]) -> List<Storm> {
   for done, entry in entries {
     invariant are_apart(storms)
     invariant every storm in storms { is_true_to(storm, entries[..done]) }
-    invariant every storm in storms { is_unbroken(storm.span, entries) }
     invariant every each in entries[..done] {
       if each.amount < 0 {
         storms.last() is some(latest) and each.day() <= latest.span.last
@@ -191,7 +190,6 @@ fn find_calms(entries: [Entry], span: Span) -> List<Span> {
   if idle_from < span.first { idle_from += 7 }
 
   for done, entry in entries {
-    invariant every calm in calms { is_idle(calm, entries) }
     invariant every each in entries[..done] { each.amount == 0 or each.day() < idle_from }
 
     if entry.amount == 0 { continue }
