@@ -80,23 +80,61 @@ Each entry is saved at once in stone-logbook.json, in the current folder, or in 
 The exit code is then 1 if any was refused. It's 2 if the program can't start.
 
 ## What's proved
-These are about the arithmetic behind the pictures.
-- Logging changes the total by exactly what was logged, and abandoning a voyage keeps its entries.
-- However many days a wave covers, it holds just those days' gains and losses, kept apart, and the
-  waves add up to the entries that they were given.
-- The storms' losses add up to all the setbacks, and no storm lost more than the one called worst.
-- A wave's height or a trough's depth is true to its scale within a dot, and no loss rounds to
-  nothing.
-- A disc's squared radius is in proportion to its total, rounded down. A storm's depth follows the
-  stated scale, so it's deeper than a calm, and never shallower than a lesser storm.
-- A beach's tally counts each of its voyages once, with the abandoned ones on the seabed.
-- A date that a forecast gives is the first day on which that pace covers what remains.
+The proofs cover the logbook's changes and the numbers behind the pictures. They start once a
+command has been read, and stop before anything is drawn or written out.
+
+**The logbook**
+- Logging adds just the entries that it's given, and leaves the old ones as they were. Striking
+  takes out just the numbers named. After an import, each row is there as often as it's in the file,
+  or as often as it was already, whichever is more.
+- A change touches only the voyage that's named, and is accepted whenever the rules allow it, unless
+  entry numbers run out. If it's refused, the logbook in memory is as it was. Abandoning keeps every
+  entry, and only an empty voyage can be erased.
+- No file is changed except by updating the logbook, which a command does at most once. One that
+  only looks, or that changes an example, never does.
+
+**A voyage**
+- Its total is the sum of its entries. Unless it's abandoned, it has arrived just when that total is
+  at or above its goal.
+- Setbacks at most a week apart are one storm, and each storm's loss is that of its own days.
+  Together they hold every setback. The worst lost most, and is the earliest of any that tie.
+- Nothing moved during a calm.
+
+**Waves**
+- At any width, the waves of a chart, a disc or a comparison take in all of the voyage's entries,
+  and a zoom's take in all of its days'. Each holds just its own days' gains and losses, kept apart,
+  so the wave that holds a setback has lost at least that much.
+- A chart's waves fit the page, and a comparison's two seas get waves of the same length.
+- An axis holds the amounts that it's made for. An amount's length on it is true within a dot, and
+  no loss rounds to nothing. The raft's place on its course is true within a column.
+
+**Stones**
+- A disc's squared radius is in proportion to the total that it's given, rounded down. An enlarged
+  stone's total is multiplied by the square of its enlargement, and the largest stone is found among
+  those of the same unit.
+- Each calm and each storm has one cut. A storm's depth follows its whole loss on the stated scale,
+  and is deeper than a calm's. Nothing is deeper than the worst storm, which reaches the hole if it
+  took a tenth of the total.
+- Each unit's beach has all of its voyages and no others, and its tally counts each once: ashore, on
+  the seabed or at sea.
+
+**Forecasts**
+- Each pace is one that the voyage made, over the days that its title names. Its landfall is the
+  first day on which that pace covers what remains, and is never before the goal would be reached.
 
 ## What's only tested
-- That the printed pictures and captions show those numbers. The tests read the dots back to find
-  the worst setback at many widths, and to measure waves, discs and cuts.
-- Reading commands, amounts and CSV; grouping setbacks into storms; finding calms, arrivals and
-  paces; and sorting voyages onto beaches.
-- Saving, with crashes and with several terminals at once, and that a refusal changes nothing.
+- That the pictures show those numbers. The tests read the dots and labels back: every wave, trough
+  and date of a chart, a zoom and a comparison at many widths; a disc's area, waves, cuts and dates,
+  and where on the rim a day falls; the raft's course; and the forecast's lines.
+- That the captions and tables give the right sums.
+- Reading commands, amounts and CSV, and choosing the voyage and the book that a command means.
+  Whole sessions are compared with a plain model, down to each saved entry.
+- That every idle week is found, which day a voyage arrived on, and which names or units count as
+  the same.
+- Saving and loading, with crashes and with several terminals at once, and that a refusal leaves the
+  file as it was.
 
-The limit that keeps sums from overflowing is checked whenever the logbook is read or changed.
+## What's checked as it runs
+The limit that keeps sums from overflowing is checked whenever the logbook is read or changed. The
+check is proved to refuse just the logbooks that are over it. It isn't proved that nothing panics,
+but a script puts 100,000 entries and amounts near that limit through every view.
