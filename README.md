@@ -106,7 +106,7 @@ command has been read, and stop before anything is drawn or written out.
   so the wave that holds a setback has lost at least that much.
 - A chart's waves fit the page, and a comparison's two seas get waves of the same length.
 - An axis holds the amounts that it's made for. An amount's length on it is true within a dot, and
-  no loss rounds to nothing. The raft's place on its course is true within a column.
+  no loss rounds to nothing. A total's place on a given course is true within a column.
 
 **Stones**
 - A disc's squared radius is in proportion to the total that it's given, rounded down. An enlarged

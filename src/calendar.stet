@@ -9,6 +9,14 @@ pub data Span { first: Day, last: Day } where first <= last
 pub fn Span.days(self) -> Int { @last - @first + 1 }
 pub fn Span.has(self, day: Int) -> Bool { @first <= day <= @last }
 
+// The claims about storms, calms and waves rest on `has`, so this pins it to the span's ends.
+claim every span: Span {
+  span.has(span.first)
+    and span.has(span.last)
+    and not span.has(span.first - 1)
+    and not span.has(span.last + 1)
+}
+
 // Counts every week that the span touches.
 pub fn Span.weeks(self) -> Int { (monday(@last) - monday(@first)) / 7 + 1 }
 

@@ -66,6 +66,14 @@ fn reckon(voyage: Survey) -> List<Outlook> {
     }
   }
 
+  // And it hasn't on the day before.
+  claim every outlook in result {
+    if outlook.landfall is :on(day) {
+      (day - 1 - voyage.span.last) * outlook.pace.distance.units
+        < (voyage.goal.units - voyage.total.units) * outlook.pace.days
+    }
+  }
+
   paces = pace.paces(voyage)
   List.filled_by(paces.size, index => Outlook {
     letter: ["A", "B", "C"][index],
