@@ -23,3 +23,13 @@ test "a doubtful row refuses the sheet, and is named by its line" {
 
   panic("it was read as {drafts}")
 }
+
+test "an amount isn't cut at its comma, or taken for a thousand times more or less" {
+  text = each(
+    "2026-01-05,1,200 car repair",
+    "date,amount,note\n2026-01-04,5\n2026-01-05,1,200",
+    "Datum;km\n2026-01-05;42,195",
+    "Datum;Euro\n2026-01-05;1.500",
+  )
+  expect parse(text) fails Refusal { .. }
+}
