@@ -1,3 +1,4 @@
+import ./amounts { Amount }
 import ./helpers { day }
 
 test "a sheet may have a header, quotes, notes and blank rows" {
@@ -32,4 +33,52 @@ test "an amount isn't cut at its comma, or taken for a thousand times more or le
     "Datum;Euro\n2026-01-05;1.500",
   )
   expect parse(text) fails Refusal { .. }
+}
+
+// The ways in which people and their spreadsheets write a row.
+type Dialect = quoted | tabs | unquoted | decimal_comma
+type Header = absent | two_columns | three_columns
+type Thousandths = Int where -2_000_000_000 <= it <= 2_000_000_000
+
+fn Dialect.row(self, cells: [Text]) -> Text {
+  match self {
+    :quoted => cells.map(cell => "\"{cell}\"").join(",")
+    :tabs => cells.join("\t")
+    :unquoted => cells.join(",")
+    :decimal_comma => cells.join(";")
+  }
+}
+
+test "however it's written, an amount is read as it was meant or else refused" (
+  size: Thousandths,
+  is_whole: Bool,
+  is_grouped: Bool,
+  note: Bool,
+) {
+  (dialect, header) = (each(Dialect.all), each(Header.all))
+  meant = Amount.units(if is_whole { size / 1000 * 1000 } else { size })
+  var written = amounts.exact(meant)
+  if not is_grouped { written = written.replace(",", "") }
+  if dialect is :decimal_comma {
+    written = written.replace(",", "_").replace(".", ",").replace("_", ".")
+  }
+
+  var rows: List<List<Text>> = [["2026-01-04", "5"], ["2026-01-05", written]]
+  if note { rows[1].push("car repair") }
+  if note and dialect is :unquoted { rows[1] = ["2026-01-05", "{written} car repair"] }
+  if header is :two_columns { rows.insert(0, ["date", "amount"]) }
+  if header is :three_columns { rows.insert(0, ["date", "amount", "note"]) }
+
+  drafts = parse(rows.map(row => dialect.row(row)).join("\n")) catch _ {
+    // Only a sheet that leaves room for doubt may be refused.
+    expect match dialect {
+      :quoted | :tabs => false
+      :unquoted => note or written.has(',')
+      :decimal_comma => written.has(',') or written.has('.')
+    }
+
+    return
+  }
+
+  expect drafts.map(draft => draft.amount) == [5, meant]
 }
