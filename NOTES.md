@@ -42,6 +42,9 @@
   Only a voyage with no entries can be erased.
 - An import is all or nothing, and skips rows that match entries already logged in date, amount and
   note.
+- A row is refused if its amount could be read in two ways: 42,195 or 1.500 between semicolons, or
+  `1,200 words` between commas. But if there's a header, and it and every row have a third cell,
+  that cell is always a note.
 - A name is one or more words that aren't numbers or dates. Case doesn't matter, and its start will
   do, except for `erase`.
 - The voyage with the latest entry is open at the start, with abandoned ones last. After a refused

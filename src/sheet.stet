@@ -1,5 +1,5 @@
 // Reads entries from CSV, whose columns are a date, an amount and an optional note.
-import csv
+import csv { Separator }
 import io
 import system
 import time { Date }
@@ -21,43 +21,76 @@ pub fn read_file(name: Str) -> List<Draft> {
   drafts
 }
 
+data Row { line: Int, cells: List<Text> }
+
 // One bad row refuses them all, so that a file is never half logged.
 pub fn parse(text: Str) -> List<Draft> {
-  var reader = csv.reader(text, csv.guess_separator(text)), drafts = List<Draft>()
-  var is_first = true, has_note_column = false
+  separator = csv.guess_separator(text)
+  var rows = read_rows(text, separator)
+  has_header = rows.first() is some(first) and not first.cells.any(cell => has_digit(cell))
+
+  // If rows may leave off their notes, a third cell could be the rest of an amount.
+  has_note_column = has_header and rows.all(row => row.cells.size > 2)
+  if has_header { _ = rows.remove(0) }
+
+  rows.map(row => parse_row(row.cells, separator, has_note_column) catch problem {
+    fail Refusal { reason: "Nothing was logged: line {row.line} {problem.reason}" }
+  })
+}
+
+fn has_digit(text: Str) -> Bool { text.bytes.any(byte => byte.is_digit()) }
+
+// Returns the rows that aren't blank.
+fn read_rows(text: Str, separator: Separator) -> List<Row> {
+  var reader = csv.reader(text, separator), rows = List<Row>()
   loop {
     has_row = reader.next() catch e { fail Refusal { reason: "Nothing was logged: {e}" } }
-    if not has_row { return drafts }
-
-    cells = reader.row.map(cell => unicode.trim(cell))
-    if cells.all(cell => cell.is_empty()) { continue }
-    if is_first and not cells.any(cell => cell.bytes.any(byte => byte.is_digit())) {
-      has_note_column = cells.size > 2
-    } else {
-      drafts.push(parse_row(cells, has_note_column) catch problem {
-        fail Refusal { reason: "Nothing was logged: line {reader.line} {problem.reason}" }
-      })
+    if not has_row { return rows }
+    if reader.row.any(cell => not unicode.trim(cell).is_empty()) {
+      rows.push(Row { line: reader.line, cells: reader.row })
     }
-
-    is_first = false
   }
 }
 
-fn parse_row(cells: [Str], has_note_column: Bool) -> Draft {
+fn parse_row(cells: [Text], separator: Separator, has_note_column: Bool) -> Draft {
   if not (2 <= cells.size <= 3) {
     fail Refusal { reason: "should have a date, an amount and perhaps a note." }
   }
 
-  date = Date.parse(cells[0])
-    else fail Refusal { reason: "has `{cells[0]}` where a date such as 2027-01-31 should be." }
-  amount = amounts.read(cells[1])
-    else fail Refusal { reason: "has `{cells[1]}` where an amount such as 12.5 should be." }
+  (day, written, note) = (unicode.trim(cells[0]), unicode.trim(cells[1]), cells.get(2) else "")
+  date = Date.parse(day)
+    else fail Refusal { reason: "has `{day}` where a date such as 2027-01-31 should be." }
+  amount = amounts.read(written)
+    else fail Refusal { reason: "has `{written}` where an amount such as 12.5 should be." }
 
-  // Without this, an unquoted 1,200 would be logged as 1, with a note.
-  note = cells.get(2) else ""
-  if not has_note_column and amounts.read(note) is not none {
+  // Sheets use semicolons where the comma is the decimal mark.
+  if separator == ';'
+      and amounts.read(with_marks_swapped(written)) is some(other)
+      and other != amount {
+    fail Refusal {
+      reason: "has `{written}`, whose mark could set off thousands or decimals. Save the sheet with commas between its cells, and a decimal point.",
+    }
+  }
+
+  if not has_note_column and amounts.read(unicode.trim(note)) is not none {
     fail Refusal { reason: "has a number for a note. If it's part of the amount, drop the comma." }
   }
 
+  if not has_note_column and separator == ',' and could_continue(written, note) {
+    fail Refusal {
+      reason: "could have an amount that's cut at its comma. Drop that comma, or put a space before the note.",
+    }
+  }
+
   Draft { date, amount, note: unicode.words(note).join(" ") }
+}
+
+fn with_marks_swapped(amount: Str) -> Text {
+  amount.split(',').map(part => part.replace(".", ",")).join(".")
+}
+
+// Says whether the note's first digits would make one amount with this, as in `1,200 car repair`.
+fn could_continue(amount: Str, note: Str) -> Bool {
+  digits = note.bytes.find_where(byte => not byte.is_digit()) else note.size
+  amounts.read("{amount},{note.first_bytes(digits)}") is not none
 }
