@@ -82,3 +82,8 @@ test "however it's written, an amount is read as it was meant or else refused" (
 
   expect drafts.map(draft => draft.amount) == [5, meant]
 }
+
+test "a note may hold another sheet's separator" {
+  note = each("cut a; kept b", "a|b")
+  expect parse("2026-01-05,4,{note}") == [Draft { date: day(0), amount: 4, note }]
+}
