@@ -87,3 +87,26 @@ test "a note may hold another sheet's separator" {
   note = each("cut a; kept b", "a|b")
   expect parse("2026-01-05,4,{note}") == [Draft { date: day(0), amount: 4, note }]
 }
+
+type Mark = Int where 0 <= it <= 5
+type Marks = List<Mark> where it.size <= 6
+
+test "whatever its notes hold, a well-formed sheet is read in full" (
+  first: Marks,
+  others: List<Marks>,
+  has_header: Bool,
+) {
+  var sheet = csv.Writer.for_programs(each(',', ';', '\t', '|')), meant = List<Draft>()
+  if has_header { sheet.write_row(["date", "amount", "note"]) }
+  for index, marks in [first] + others {
+    note = "a{marks.map(mark => [",", ";", "\t", "|", "\"", "\n"][mark]).join("b")}c"
+    sheet.write_row(["{day(index)}", "{index}", note])
+    meant.push(Draft {
+      date: day(index),
+      amount: Amount(index),
+      note: note.words().list().join(" "),
+    })
+  }
+
+  expect parse(sheet.take_text()) == meant
+}
