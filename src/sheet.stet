@@ -7,6 +7,9 @@ import unicode
 import ./amounts
 import ./logbook { Draft, Refusal }
 
+const separators: [Separator; 4] = [',', ';', '\t', '|']
+const padding = ascii_set(" \"")
+
 // The name comes from the person at the keyboard, who may name any file of theirs.
 pub fn read_file(name: Str) -> List<Draft> {
   path = if name.strip_prefix("~/") is some(rest) and Env.get("HOME") is some(home) {
@@ -25,7 +28,7 @@ data Row { line: Int, cells: List<Text> }
 
 // One bad row refuses them all, so that a file is never half logged.
 pub fn parse(text: Str) -> List<Draft> {
-  separator = csv.guess_separator(text)
+  separator = separator_of(text)
   var rows = read_rows(text, separator)
   has_header = rows.first() is some(first) and not first.cells.any(cell => has_digit(cell))
 
@@ -36,6 +39,19 @@ pub fn parse(text: Str) -> List<Draft> {
   rows.map(row => parse_row(row.cells, separator, has_note_column) catch problem {
     fail Refusal { reason: "Nothing was logged: line {row.line} {problem.reason}" }
   })
+}
+
+// The separator is whatever follows the first row's date. With no date to go by, the sheet will be
+// refused, and a guess is good enough to say why.
+fn separator_of(text: Str) -> Separator {
+  for line in text.trim_prefix("\u{feff}").split('\n') {
+    for separator in separators {
+      (first, rest) = line.cut(separator)
+      if rest is not none and Date.parse(first.trim_chars(padding)) is not none { return separator }
+    }
+  }
+
+  csv.guess_separator(text)
 }
 
 fn has_digit(text: Str) -> Bool { text.bytes.any(byte => byte.is_digit()) }
