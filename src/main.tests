@@ -451,3 +451,27 @@ test "after any commands, every saved entry matches a plain model" (commands: Co
     expect json.decode_saved<Logbook>(saved).voyages == fleet.ships.map(ship => ship.saved())
   })
 }
+
+test "after a refused line that names another voyage, an entry doesn't land in the one before"
+    with scenarios {
+  line: List<u8> = each(
+    concat(["forecast Walk"]),
+    concat(["log Walk 1,5"]),
+    concat(["Wlak"]),
+    concat(["new Caf", [u8(0xe9)], " 5"]),
+  )
+  with_tool(() => {
+    _ = run_command(options, input: concat([
+      "new Walk 80 km\nnew Novel 99 pages\n",
+      line,
+      "\nlog 7",
+    ]))
+    expect reply("list").contains("Novel 0 99 pages")
+  })
+}
+
+test "an erased voyage isn't left open" with scenarios {
+  with_tool(() => {
+    expect reply("new Saga 9 km\nerase saga\nlog 1").starts_with("No voyage is open.")
+  })
+}
