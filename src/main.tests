@@ -329,6 +329,10 @@ type Command =
   | goal(Name?, Few)
   | abandon(Name?, Few)
   | raise(Name?)
+  | name_alone(Name)
+  | stone(Name?)
+  | bad_amount(Name?)
+  | mistyped
 
 type Commands = List<Command> where it.size <= 20
 
@@ -344,17 +348,24 @@ data Fleet { ships: List<Ship> = [], open: Name? = none }
 // Returns false if the command has to be refused.
 fn Fleet.obey(edit self, command: Command) -> Bool {
   named = match command {
-    :launch(name) | :show(name) | :erase(name) => some(name)
+    :launch(name) | :show(name) | :erase(name) | :name_alone(name) => some(name)
     :log(name, _) | :strike(name, _, _) | :goal(name, _) | :abandon(name, _) | :raise(name) => name
+    :stone(name) | :bad_amount(name) => name
     :import_rows(_) => none
+    :mistyped => {
+      @open = none
+      return false
+    }
   }
 
+  // Whoever names a voyage has left the one before, whether or not they get to the new one.
   name = named else @open else return false
-  if command is :launch(_) | :show(_) { @open = none }
+  if named is not none and command is not :erase(_) { @open = none }
   if @ships.find_where(ship => ship.name == name) is some(index) {
     if not @ships[index].obey(command) { return false }
     if command is :erase(_) {
       _ = @ships.remove(index)
+      if @open == name { @open = none }
       return true
     }
   } else {
@@ -369,8 +380,9 @@ fn Fleet.obey(edit self, command: Command) -> Bool {
 fn Ship.obey(edit self, command: Command) -> Bool {
   is_sunk = @sunk_on is not none
   match command {
-    :launch(_) => return false
-    :show(_) => {}
+    :launch(_) | :bad_amount(_) | :mistyped => return false
+    :show(_) | :name_alone(_) => {}
+    :stone(_) => return if is_sunk { @total() > 0 } else { @total() >= @goal }
     :erase(_) => return @log.is_empty()
     :log(_, row) => if is_sunk { return false } else { @add(row) }
     :import_rows(rows) => {
@@ -388,7 +400,7 @@ fn Ship.obey(edit self, command: Command) -> Bool {
     }
     :goal(_, tens) => if tens == 0 { return false } else { @goal = tens * 10 }
     :abandon(_, offset) => {
-      if is_sunk or @log.sum(((_, row)) => row.amount()) >= @goal { return false }
+      if is_sunk or @total() >= @goal { return false }
       @sunk_on = offset
     }
     :raise(_) => if is_sunk { @sunk_on = none } else { return false }
@@ -396,6 +408,8 @@ fn Ship.obey(edit self, command: Command) -> Bool {
 
   true
 }
+
+fn Ship.total(self) -> Int { @log.sum(((_, row)) => row.amount()) }
 
 fn Ship.add(edit self, row: Row) { @log.push(((@log.last()?.0 else 0) + 1, row)) }
 
@@ -434,6 +448,10 @@ fn Command.line(self, file: Str) -> Text {
     :goal(name, tens) => "goal {typed(name)} {tens * 10}"
     :abandon(name, offset) => "abandon {typed(name)} {helpers.day(offset)}"
     :raise(name) => "raise {typed(name)}"
+    :name_alone(name) => name.name
+    :stone(name) => "stone {typed(name)}"
+    :bad_amount(name) => "log {typed(name)} 1,5"
+    :mistyped => "atn"
   }
 }
 
@@ -446,7 +464,14 @@ test "after any commands, every saved entry matches a plain model" (commands: Co
       if not fleet.obey(command) { exit_code = 1 }
     }
 
-    expect run_command("{options} --width 20", input: lines.join("\n")).exit_code == exit_code
+    // The last line shows which voyage was left open.
+    if fleet.open is none { exit_code = 1 }
+    result = run_command("{options} --width 20", input: "{lines.join("\n")}\nwidth 80\nentries")
+    expect result.exit_code == exit_code
+    expect result.stdout.contains(
+      "> entries\n {fleet.open.map(name => name.name.upper_ascii()) else "No voyage is open"}"
+    )
+
     saved = read_file("stone-logbook.json") else panic("the logbook was saved")
     expect json.decode_saved<Logbook>(saved).voyages == fleet.ships.map(ship => ship.saved())
   })
