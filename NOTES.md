@@ -47,7 +47,8 @@
   that cell is always a note.
 - A name is one or more words that aren't numbers or dates. Case doesn't matter, and its start will
   do, except for `erase`.
-- The voyage with the latest entry is open at the start, with abandoned ones last. After a refused
-  `new` or `show`, none is open, so that later entries can't land in the wrong one.
+- The voyage with the latest entry is open at the start, with abandoned ones last. None is open
+  after a refused line that would have opened a voyage or that's no command at all, or once the open
+  one is erased, so that later entries can't land in the wrong one.
 - Examples are never saved, or counted with the user's own, and a voyage of the same name hides one.
   Once the user has a voyage, a command only changes an example if it names it.

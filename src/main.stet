@@ -62,12 +62,6 @@ fn prompt(session: Session) -> Page {
   page
 }
 
-// Returns false if the line asks to quit.
-fn answer(edit session: Session, line: [u8], edit page: Page) -> Bool {
-  text = line.utf8() else fail Refusal { reason: "That line isn't UTF-8." }
-  session.answer(text, edit page)
-}
-
 // Returns how many lines were refused.
 fn converse(edit session: Session, options: Options, is_typed: Bool) -> Int {
   support = color_support(options.color)
@@ -87,7 +81,7 @@ fn converse(edit session: Session, options: Options, is_typed: Bool) -> Int {
 
     // Commands from a pipe are echoed, so that the output reads as the same conversation.
     if not is_typed { page.say("> {line.utf8_lossy()}", :faint) }
-    goes_on = answer(edit session, line, edit page) catch refusal {
+    goes_on = session.answer(line, edit page) catch refusal {
       page.say(refusal.reason, :storm)
       refusals += 1
       true

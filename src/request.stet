@@ -29,67 +29,127 @@ pub type Request =
   | change(name: Text, change: Change)
   | view(name: Text, view: View)
 
-pub fn parse(line: Str, today: Date) -> Request {
-  text = unicode.trim(line)
-  if text.is_empty() or text.starts_with("#") { return :nothing }
+// The commands that act on the open voyage, or open the one that's named right after them.
+type VoyageVerb = log | strike | goal | abandon | raise | zoom | view(View)
 
-  // A row that's pasted from a sheet is an entry too.
-  if text.cut(',') is (first, some(_)) and Date.parse(first) is not none {
-    return :change("", :log(sheet.parse(text)))
-  }
+type Verb =
+  | help
+  | quit
+  | list
+  | examples
+  | shore
+  | compare
+  | width
+  | launch
+  | import_file
+  | erase
+  | on_voyage(VoyageVerb)
 
-  words = unicode.words(text)
-  if is_value(words[0]) { return :change("", :log([parse_draft(words, today)])) }
-
-  name_end = 1 + (words[1..].find_where(word => is_value(word)) else (words.size - 1))
-  name = words[1..name_end].join(" ").replace("\"", "")
-  values = words[name_end..]
-  match words[0].lower_ascii() {
+fn verb_of(word: Str) -> Verb? {
+  match word.lower_ascii() {
     "help" | "?" => :help
     "quit" | "exit" | "q" => :quit
     "list" | "voyages" => :list
     "examples" | "example" | "demo" => :examples
-    "shore" | "seabed" | "stones" => if name.lower_ascii() == "examples" {
-      :examples
-    } else {
-      :shore
-    }
-    "compare" => :compare(name.words().map(word => Text(word)))
-    "width" => :width(parse_width(words[1..]))
-    "new" => parse_launch(name, values)
-    "log" | "add" => :change(name, :log([parse_draft(values, today)]))
-    "import" => {
+    "shore" | "seabed" | "stones" => :shore
+    "compare" => :compare
+    "width" => :width
+    "new" => :launch
+    "import" => :import_file
+    "erase" => :erase
+    "log" | "add" => :on_voyage(:log)
+    "strike" => :on_voyage(:strike)
+    "goal" => :on_voyage(:goal)
+    "abandon" => :on_voyage(:abandon)
+    "raise" | "resume" => :on_voyage(:raise)
+    "zoom" | "storm" => :on_voyage(:zoom)
+    "show" | "open" => :on_voyage(:view(:whole))
+    "chart" | "crossing" => :on_voyage(:view(:chart))
+    "stone" | "disc" => :on_voyage(:view(:stone))
+    "forecast" | "landfall" => :on_voyage(:view(:forecast))
+    "storms" => :on_voyage(:view(:storms))
+    "waves" | "weeks" => :on_voyage(:view(:waves))
+    "entries" => :on_voyage(:view(:entries))
+    else => none
+  }
+}
+
+pub fn parse(line: Str, today: Date) -> Request {
+  text = unicode.trim(line)
+  if is_silent(text) { return :nothing }
+  if is_pasted_row(text) { return :change("", :log(sheet.parse(text))) }
+
+  words = unicode.words(text)
+  if is_value(words[0]) { return :change("", :log([parse_draft(words, today)])) }
+
+  verb = verb_of(words[0]) else return :other(words.join(" "))
+  (name, values) = name_and_values(words[1..])
+  match verb {
+    :help => :help
+    :quit => :quit
+    :list => :list
+    :examples => :examples
+    :shore => if name.lower_ascii() == "examples" { :examples } else { :shore }
+    :compare => :compare(name.words().map(word => Text(word)))
+    :width => :width(parse_width(words[1..]))
+    :launch => parse_launch(name, values)
+    :import_file => {
       file = unicode.trim(text[words[0].size..]).trim_chars(quotes)
       if file.is_empty() { fail usage("import pages.csv") }
       :import_file(file)
     }
-    "strike" => :change(name, parse_strike(values))
-    "goal" => {
+    :erase => if name.is_empty() { fail usage("erase Novel") } else { :erase(name) }
+    :on_voyage(action) => parse_on_voyage(action, name, values, today)
+  }
+}
+
+fn parse_on_voyage(verb: VoyageVerb, name: Str, values: [Str], today: Date) -> Request {
+  match verb {
+    :log => :change(name, :log([parse_draft(values, today)]))
+    :strike => :change(name, parse_strike(values))
+    :goal => {
       [goal] = values else fail usage("goal 500")
       :change(name, :goal(parse_goal(goal)))
     }
-    "abandon" => match values {
+    :abandon => match values {
       [] => :change(name, :abandon(today))
       [date] => :change(name, :abandon(parse_date(date, today)))
       else => fail usage("abandon Novel {today}")
     }
-    "raise" | "resume" => :change(name, :raise)
-    "erase" => if name.is_empty() { fail usage("erase Novel") } else { :erase(name) }
-    "show" | "open" => :view(name, :whole)
-    "chart" | "crossing" => :view(name, :chart)
-    "stone" | "disc" => :view(name, :stone)
-    "forecast" | "landfall" => :view(name, :forecast)
-    "storms" => :view(name, :storms)
-    "waves" | "weeks" => :view(name, :waves)
-    "zoom" | "storm" => :view(without_storm(name), :zoom(parse_target(values, today)))
-    "entries" => :view(name, :entries)
-    else => :other(words.join(" "))
+    :raise => :change(name, :raise)
+    :zoom => :view(without_storm(name), :zoom(parse_target(values, today)))
+    :view(view) => :view(name, view)
   }
 }
 
-// Says whether the line means to open another voyage, even if it's malformed.
+// Says whether the line may mean to open another voyage, even if it's malformed. A line that's no
+// command may be a mistyped name.
 pub fn switches_voyage(line: Str) -> Bool {
-  unicode.words(line) is [verb, _, ..] and verb.lower_ascii() is "new" | "show" | "open"
+  text = unicode.trim(line)
+  if is_silent(text) or is_pasted_row(text) { return false }
+
+  words = unicode.words(text)
+  verb = verb_of(words[0]) else return not is_value(words[0])
+  name = name_and_values(words[1..]).0
+  match verb {
+    :launch => true
+    :on_voyage(:view(:whole)) => words.size > 1
+    :on_voyage(:zoom) => not without_storm(name).is_empty()
+    :on_voyage(_) => not name.is_empty()
+    :help | :quit | :list | :examples | :shore | :compare | :width | :import_file | :erase => false
+  }
+}
+
+fn is_silent(text: Str) -> Bool { text.is_empty() or text.starts_with("#") }
+
+// A row that's pasted from a sheet is an entry too.
+fn is_pasted_row(text: Str) -> Bool {
+  text.cut(',') is (first, some(_)) and Date.parse(first) is not none
+}
+
+fn name_and_values(words: [Str]) -> (Text, [Str]) {
+  end = words.find_where(word => is_value(word)) else words.size
+  (words[..end].join(" ").replace("\"", ""), words[end..])
 }
 
 fn usage(example: Str) -> Refusal { Refusal { reason: "Write that as in `{example}`." } }

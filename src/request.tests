@@ -48,5 +48,15 @@ test "a doubtful line is refused" {
 }
 
 test "no line makes the reader panic" (line: Text) {
+  _ = switches_voyage(line)
   _ = typed(line) catch _ { return }
+}
+
+test "only a line that may name a voyage leaves the open one" {
+  expect switches_voyage(
+    each("new", "show 2027", "zoom Walk storm 9", "goal Walk", "Wlak", "lgo 5")
+  )
+  expect not switches_voyage(
+    each("", "# Walk", "1,5", "2026-01-05,x", "log 1,5", "show", "zoom storm 9", "compare Walk")
+  )
 }

@@ -54,11 +54,12 @@ pub fn Session.greet(edit self, edit page: Page) {
 }
 
 // Carries out a typed line, and returns false if it asks to quit.
-pub fn Session.answer(edit self, line: Str, edit page: Page) -> Bool {
+pub fn Session.answer(edit self, line: [u8], edit page: Page) -> Bool {
   // If this line is refused, the entries that follow it mustn't land in the voyage before it.
-  if request.switches_voyage(line) { @open = none }
+  if request.switches_voyage(line.utf8_lossy()) { @open = none }
 
-  asked = request.parse(line, @today)
+  text = line.utf8() else fail Refusal { reason: "That line isn't UTF-8." }
+  asked = request.parse(text, @today)
   @obey(asked, edit page)
   asked is not :quit
 }
@@ -192,8 +193,9 @@ fn Session.launch(edit self, name: Str, goal: Goal, unit: Str, edit page: Page) 
   page.say("Log its entries as in `log 12` or `log {@today} -3 a bad day`.", :faint)
 }
 
-fn Session.erase(self, name: Str, edit page: Page) {
+fn Session.erase(edit self, name: Str, edit page: Page) {
   _ = storage.update(@path, (edit book) => book.erase(name))
+  if @open is some(open) and logbook.is_same_name(open, name) { @open = none }
   page.say("{name} never sailed, and is forgotten.")
 }
 
