@@ -500,3 +500,10 @@ test "an erased voyage isn't left open" with scenarios {
     expect reply("new Saga 9 km\nerase saga\nlog 1").starts_with("No voyage is open.")
   })
 }
+
+test "a voyage called Quit smoking is opened by its name" with scenarios {
+  with_tool(() => {
+    _ = run("new Quit smoking 90 days\nnew Novel 99 pages\nQuit smoking\nlog 1")
+    expect reply("list").contains("Quit smoking 1 90 days")
+  })
+}

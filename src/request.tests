@@ -42,6 +42,8 @@ test "a doubtful line is refused" {
     "strike",
     "strike 1.5",
     "goal -1",
+    "raise today Walk",
+    "erase Novel 2",
     "width 19",
   )
   expect typed(line) fails Refusal { .. }
