@@ -1,6 +1,6 @@
 import ./page { Page, Run }
 
-const commands: List<(Text, Text)> = [
+pub const commands: List<(Text, Text)> = [
   ("new NAME GOAL UNIT", "begin a voyage, as in `new Novel 400 pages`"),
   ("log [DATE] AMOUNT [NOTE]", "add an entry; an amount below zero is a setback"),
   ("import FILE", "log a CSV file's rows of date, amount and note"),

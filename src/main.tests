@@ -5,6 +5,7 @@ import server/scenarios {
 }
 import json
 import ./amounts
+import ./help
 import ./helpers
 import ./logbook { Logbook }
 
@@ -505,5 +506,16 @@ test "a voyage called Quit smoking is opened by its name" with scenarios {
   with_tool(() => {
     _ = run("new Quit smoking 90 days\nnew Novel 99 pages\nQuit smoking\nlog 1")
     expect reply("list").contains("Quit smoking 1 90 days")
+  })
+}
+
+test "whatever command it begins with, a name alone opens its voyage and changes nothing"
+    with scenarios {
+  word = each(help.commands.map(((usage, _)) => usage.cut(' ').0.trim_suffix(",")))
+  with_tool(() => {
+    _ = run("new debt 9\nnew {word} debt 9 km")
+    saved = read_file("stone-logbook.json")
+    expect reply("debt\n{word} Debt\nentries").starts_with("{word.upper_ascii()} DEBT")
+    expect read_file("stone-logbook.json") == saved
   })
 }
