@@ -46,7 +46,8 @@
   `1,200 words` between commas. But if there's a header, and it and every row have a third cell,
   that cell is always a note.
 - A name is one or more words that aren't numbers or dates. Case doesn't matter, and its start will
-  do, except for `erase`.
+  do, except for `erase`. Typed alone, a whole name opens its voyage even if it begins with a
+  command, as `Quit smoking` does. A name that's just a command's word needs `show`.
 - The voyage with the latest entry is open at the start, with abandoned ones last. None is open
   after a refused line that would have opened a voyage or that's no command at all, or once the open
   one is erased, so that later entries can't land in the wrong one.

@@ -86,7 +86,7 @@ pub fn parse(line: Str, today: Date) -> Request {
   (name, values) = name_and_values(words[1..])
   match verb {
     :help => :help
-    :quit => :quit
+    :quit => if words.size == 1 { :quit } else { :other(words.join(" ")) }
     :list => :list
     :examples => :examples
     :shore => if name.lower_ascii() == "examples" { :examples } else { :shore }
@@ -98,7 +98,10 @@ pub fn parse(line: Str, today: Date) -> Request {
       if file.is_empty() { fail usage("import pages.csv") }
       :import_file(file)
     }
-    :erase => if name.is_empty() { fail usage("erase Novel") } else { :erase(name) }
+    :erase => {
+      if name.is_empty() or not values.is_empty() { fail usage("erase Novel") }
+      :erase(name)
+    }
     :on_voyage(action) => parse_on_voyage(action, name, values, today)
   }
 }
@@ -116,7 +119,7 @@ fn parse_on_voyage(verb: VoyageVerb, name: Str, values: [Str], today: Date) -> R
       [date] => :change(name, :abandon(parse_date(date, today)))
       else => fail usage("abandon Novel {today}")
     }
-    :raise => :change(name, :raise)
+    :raise => if values.is_empty() { :change(name, :raise) } else { fail usage("raise Novel") }
     :zoom => :view(without_storm(name), :zoom(parse_target(values, today)))
     :view(view) => :view(name, view)
   }
@@ -133,11 +136,18 @@ pub fn switches_voyage(line: Str) -> Bool {
   name = name_and_values(words[1..]).0
   match verb {
     :launch => true
-    :on_voyage(:view(:whole)) => words.size > 1
+    :quit | :on_voyage(:view(:whole)) => words.size > 1
     :on_voyage(:zoom) => not without_storm(name).is_empty()
     :on_voyage(_) => not name.is_empty()
-    :help | :quit | :list | :examples | :shore | :compare | :width | :import_file | :erase => false
+    :help | :list | :examples | :shore | :compare | :width | :import_file | :erase => false
   }
+}
+
+// Returns the line as a name of several words, if it could be one.
+pub fn as_long_name(line: Str) -> Text? {
+  words = unicode.words(line)
+  if words.size < 2 or is_silent(words[0]) or words.any(word => is_value(word)) { return none }
+  words.join(" ")
 }
 
 fn is_silent(text: Str) -> Bool { text.is_empty() or text.starts_with("#") }

@@ -22,6 +22,7 @@ test "a name is the words before the goal" {
 test "the other commands are read" {
   expect typed("  # a comment") == :nothing
   expect typed("strike novel #3-5") == :change("novel", :strike(3, 5))
+  expect typed("quit") == :quit and typed("quit smok") == :other("quit smok")
   expect typed("goal 9") == :change("", :goal(9))
   expect typed("zoom Novel storm 2") == :view("Novel", :zoom(:storm(2)))
   expect typed("zoom today to 2026-01-05") == :view("", :zoom(:days(days(0, 9))))

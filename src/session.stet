@@ -59,9 +59,18 @@ pub fn Session.answer(edit self, line: [u8], edit page: Page) -> Bool {
   if request.switches_voyage(line.utf8_lossy()) { @open = none }
 
   text = line.utf8() else fail Refusal { reason: "That line isn't UTF-8." }
-  asked = request.parse(text, @today)
+  asked = @understand(text)
   @obey(asked, edit page)
   asked is not :quit
+}
+
+// The whole name of one of the user's voyages, such as `Quit smoking`, isn't a command.
+fn Session.understand(self, line: Str) -> Request {
+  if request.as_long_name(line) is some(name) and storage.load(@path).find(name) is not none {
+    return :view(name, :whole)
+  }
+
+  request.parse(line, @today)
 }
 
 fn Session.obey(edit self, asked: Request, edit page: Page) {
