@@ -519,3 +519,10 @@ test "whatever command it begins with, a name alone opens its voyage and changes
     expect read_file("stone-logbook.json") == saved
   })
 }
+
+test "the start of the user's own voyage comes before an example's whole name" with scenarios {
+  with_tool(() => {
+    expect reply("new Overdraft repayment 900 dollars\nlog Overdraft 50")
+      .ends_with("Overdraft repayment stands at 50 of 900 dollars.")
+  })
+}
