@@ -5,6 +5,7 @@ import server/scenarios {
 }
 import json
 import ./amounts
+import ./examples
 import ./help
 import ./helpers
 import ./logbook { Logbook }
@@ -524,5 +525,15 @@ test "the start of the user's own voyage comes before an example's whole name" w
   with_tool(() => {
     expect reply("new Overdraft repayment 900 dollars\nlog Overdraft 50")
       .ends_with("Overdraft repayment stands at 50 of 900 dollars.")
+  })
+}
+
+test "every start of a voyage's name reaches it, whichever example it's like" with scenarios {
+  example = each(examples.made_up(helpers.day(0)).voyages.map(voyage => voyage.name))
+  name = "{example} two"
+  with_tool(() => {
+    lines = List.filled_by(name.size, last => "log {name[..last + 1]} 1")
+    expect run("new {name} 99 km\n{lines.join("\n")}").exit_code == 0
+    expect reply("list").contains("{name} {name.size} 99 km")
   })
 }
