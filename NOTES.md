@@ -51,5 +51,5 @@
 - The voyage with the latest entry is open at the start, with abandoned ones last. None is open
   after a refused line that would have opened a voyage or that's no command at all, or once the open
   one is erased, so that later entries can't land in the wrong one.
-- Examples are never saved, or counted with the user's own, and a voyage of the same name hides one.
-  Once the user has a voyage, a command only changes an example if it names it.
+- Examples are never saved, or counted with the user's own, and a voyage whose name begins with
+  one's name hides it. Once the user has a voyage, a command only changes an example if it names it.

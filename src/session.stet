@@ -116,11 +116,11 @@ fn Session.find(self, own: Logbook, name: Str) -> Found {
     return Found { voyage: own.voyage(wanted), is_example: false }
   }
 
+  if by_start(own, name) is some(voyage) { return Found { voyage, is_example: false } }
   if @examples.find(wanted) is not none {
     return Found { voyage: @examples.voyage(wanted), is_example: true }
   }
 
-  if by_start(own, name) is some(voyage) { return Found { voyage, is_example: false } }
   voyage = by_start(@examples, name) else fail logbook.no_voyage(wanted)
   Found { voyage, is_example: true }
 }
