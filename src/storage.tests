@@ -1,0 +1,21 @@
+import system { FakeDisk }
+
+with Fs, Disk, FileInfo, FileControl = FakeDisk.new()
+
+fn launch(name: Str) {
+  _ = update("book", (edit book) => book.launch(name, 1, "km"))
+}
+
+test "a save that fails once the new file is in place doesn't say that nothing was saved" {
+  launch("Ant")
+
+  // The file's own sync works, and then its folder's fails.
+  Disk.syncs_before_failure = 1
+  launch("Bee") catch refusal {
+    expect load("book").voyages.size == 2
+    expect refusal.reason.contains("may have been saved")
+    return
+  }
+
+  panic("the failure went unreported")
+}
