@@ -19,3 +19,17 @@ test "a save that fails once the new file is in place doesn't say that nothing w
 
   panic("the failure went unreported")
 }
+
+test "however the disk fails, what's said of a save is true" {
+  if each(false, true) { launch("Ant") }
+
+  var refusal: Refusal? = none
+  simulate(() => launch("Bee") catch e { refusal = e })
+
+  is_saved = load("book").find("Bee") is not none
+  if refusal is some(told) {
+    expect not is_saved or told.reason.contains("may have been saved")
+  } else {
+    expect is_saved
+  }
+}
