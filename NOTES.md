@@ -40,6 +40,8 @@
   disc, but is listed and counted.
 - An abandoned voyage takes no entries until it's raised, and an arrived one can't be abandoned.
   Only a voyage with no entries can be erased.
+- If the disk fails so late in a save that the logbook may have changed, the answer says so, and
+  counts as a refusal for the exit code.
 - An import is all or nothing, and skips rows that match entries already logged in date, amount and
   note.
 - A row is refused if its amount could be read in two ways: 42,195 or 1.500 between semicolons, or

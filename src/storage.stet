@@ -23,10 +23,22 @@ pub fn update(path: Path, change: readonly fn(edit Logbook) fails Refusal) -> (L
     book.check_size()
     "{json.pretty(json.encode(book))}\n".into_bytes()
   }) catch io.Error(e) {
+    // A save can still fail after the new file has taken the old one's place.
+    if book != before and not holds(path, before) {
+      fail Refusal {
+        reason: "That may have been saved, so look before you type it again. The disk failed: {e}",
+      }
+    }
+
     fail Refusal { reason: "The logbook can't be saved: {e}" }
   }
 
   (before, book)
+}
+
+// Returns false if it can't tell.
+fn holds(path: Path, book: Logbook) -> Bool {
+  (load(path) catch _ { return false }) == book
 }
 
 fn decode(saved: [u8]) -> Logbook {

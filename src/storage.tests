@@ -33,3 +33,14 @@ test "however the disk fails, what's said of a save is true" {
     expect is_saved
   }
 }
+
+test "a save that never reached the file is plainly refused" {
+  launch("Ant")
+  Fs.free_bytes = 0
+  launch("Bee") catch refusal {
+    expect refusal.reason.starts_with("The logbook can't be saved")
+    return
+  }
+
+  panic("the failure went unreported")
+}
