@@ -65,3 +65,12 @@ test "the forecast gives its dates, and what remains" {
   expect text.contains("╵5 Jan 2026 ╵now 3 Jun 2026╵")
   expect text.contains("From 23 Feb 2026, there are 100 pages to go.")
 }
+
+test "a pace isn't written as slower than the one that gave its date" {
+  // At 23.33 a week, the 39,990 pages that are left would take 11,999 days.
+  expect forecast(survey_of([(0, 10)], goal: 40_000, today: 2))
+    .contains("23.34 12 Nov 2058, in 11,997 days")
+
+  // At 0 a week, they would take for ever.
+  expect forecast(survey_of([(0, 0.001)], goal: 1, today: 27)).contains("the whole voyage 0.001 ")
+}
