@@ -35,7 +35,7 @@ pub fn draw(edit page: Page, voyage: Survey) {
     ],
     outlooks.map(outlook => [
       "{outlook.letter}  {outlook.pace.title}",
-      outlook.pace.weekly(),
+      amounts.exact(outlook.pace.weekly()),
       describe(outlook.landfall, voyage.span.last),
     ]),
   )

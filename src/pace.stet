@@ -69,14 +69,20 @@ pub fn Pace.landfall(self, from: Day, remaining: Amount) -> Landfall {
   :on(Day.of(day) else return :past_the_calendar)
 }
 
-// Writes the distance that's made in a week, to two places unless it's small.
-pub fn Pace.weekly(self) -> Text {
+// Returns the distance that's made in a week, to two places unless it's small.
+pub fn Pace.weekly(self) -> Amount {
+  // Whoever keeps up this much a week has come as far as the pace has, by any day.
+  claim result.units * @days >= 7 * @distance.units
+
+  // It flatters them by less than a hundredth.
+  claim (result.units - 10) * @days < 7 * @distance.units
+
   distance = @distance.mul_div(7, @days, :half_even) else panic("seven times any sum fits")
   rounded = distance.round(2, :half_even) else panic("seven times any sum fits")
-  amounts.exact(if distance.abs() < 1 { distance } else { rounded })
+  if distance.abs() < 1 { distance } else { rounded }
 }
 
 expect Pace { title: "", distance: 10, days: 7 }.landfall(100, 20) == :on(114)
 expect Pace { title: "", distance: 10, days: 7 }.landfall(100, 20.001) == :on(115)
 expect Pace { title: "", distance: 0.001, days: 28 }.landfall(0, amounts.most) == :past_the_calendar
-expect Pace { title: "", distance: 10, days: 3 }.weekly() == "23.33"
+expect Pace { title: "", distance: 10, days: 3 }.weekly() == 23.33
