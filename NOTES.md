@@ -38,6 +38,7 @@
 - Shown alone, a stone with a ninth of the largest one's total or less is enlarged, and says so. On
   the shore, one too small to draw is labeled a pebble. A wreck with a total of zero or less has no
   disc, but is listed and counted.
+- A forecast's pace for a week is rounded up, so that keeping to it is enough for the date beside it.
 - An abandoned voyage takes no entries until it's raised, and an arrived one can't be abandoned.
   Only a voyage with no entries can be erased.
 - If the disk fails so late in a save that the logbook may have changed, the answer says so, and

@@ -77,12 +77,12 @@ pub fn Pace.weekly(self) -> Amount {
   // It flatters them by less than a hundredth.
   claim (result.units - 10) * @days < 7 * @distance.units
 
-  distance = @distance.mul_div(7, @days, :half_even) else panic("seven times any sum fits")
-  rounded = distance.round(2, :half_even) else panic("seven times any sum fits")
+  distance = @distance.mul_div(7, @days, :ceiling) else panic("seven times any sum fits")
+  rounded = distance.round(2, :ceiling) else panic("seven times any sum fits")
   if distance.abs() < 1 { distance } else { rounded }
 }
 
 expect Pace { title: "", distance: 10, days: 7 }.landfall(100, 20) == :on(114)
 expect Pace { title: "", distance: 10, days: 7 }.landfall(100, 20.001) == :on(115)
 expect Pace { title: "", distance: 0.001, days: 28 }.landfall(0, amounts.most) == :past_the_calendar
-expect Pace { title: "", distance: 10, days: 3 }.weekly() == 23.33
+expect Pace { title: "", distance: 10, days: 3 }.weekly() == 23.34
