@@ -105,3 +105,7 @@ test "a cloud stands over each week that lost anything, and no other" {
   clouds = helpers.dots_of(lines[top - 2..top])
   expect Set.of(clouds.map(((x, _)) => (x - 16) / 20)) == Set.of([1, 3])
 }
+
+test "the narrowest sea still has a date under it" {
+  expect words_of(chart(survey_of([(20, 1)], today: 69), 20)).contains("╵2026-01-25")
+}

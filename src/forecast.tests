@@ -74,3 +74,9 @@ test "a pace isn't written as slower than the one that gave its date" {
   // At 0 a week, they would take for ever.
   expect forecast(survey_of([(0, 0.001)], goal: 1, today: 27)).contains("the whole voyage 0.001 ")
 }
+
+test "the narrowest forecast has a date at each end" {
+  var page = Page.new(20)
+  draw(edit page, survey_of([(20, 50)], today: 69))
+  expect words_of(page).contains("╵2026-01-25 4 May 2026╵")
+}
