@@ -80,3 +80,25 @@ test "the narrowest forecast has a date at each end" {
   draw(edit page, survey_of([(20, 50)], today: 69))
   expect words_of(page).contains("╵2026-01-25 4 May 2026╵")
 }
+
+// Returns a voyage that's at sea and has an entry, with its forecast at a drawn width.
+fn drawn(samples: [Sample], short_by: u8, today: u8, extra: u8) -> (Survey, Page) {
+  log = log_of(samples) + [(Int(today) / 2, 1)]
+  goal = max(log.sum(((_, amount)) => amount), 0) + Amount(Int(short_by) + 1)
+  voyage = survey_of(log, goal, today)
+  var page = Page.new(20 + Int(extra) / 4)
+  draw(edit page, voyage)
+  (voyage, page)
+}
+
+test "at any width, both ends of the forecast's time scale are dated" (
+  samples: List<Sample>,
+  short_by: u8,
+  today: u8,
+  extra: u8,
+) {
+  (voyage, page) = drawn(samples, short_by, today, extra)
+  (text, first) = (words_of(page), voyage.span.first)
+  expect text.contains("╵{calendar.in_words(first)}") or text.contains("╵{calendar.iso(first)}")
+  expect text.contains("{calendar.in_words(first + plot_for(voyage, reckon(voyage), 2).days)}╵")
+}

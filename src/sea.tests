@@ -50,8 +50,7 @@ fn expect_sea(text: Str, wanted: Wanted, slots: Int, width: Int) {
     expect own.min() == -depth
   }
 
-  // The narrowest page has no room for a date such as 30 Sep 2026.
-  if width > 18 or text.contains("╵") { expect_dates(text, wanted, edges) }
+  expect_dates(text, wanted, edges)
 }
 
 fn expect_dates(text: Str, wanted: Wanted, edges: [Int]) {
@@ -61,7 +60,12 @@ fn expect_dates(text: Str, wanted: Wanted, edges: [Int]) {
     if index > 0 {
       wave = edges.find_where(edge => edge / 2 == column - 1) else panic("a date is at an edge")
       date = day(max(wanted.start + wave * wanted.stride, wanted.first))
-      expect calendar.in_words(date.day_number()).starts_with(label.trim())
+      in_words = calendar.in_words(date.day_number())
+      if in_words.size < (edges[edges.size - 1] - edges[0]) / 2 {
+        expect in_words.starts_with(label.trim())
+      } else {
+        expect label.trim() == "{date}"
+      }
     }
 
     column += label.size + 1
