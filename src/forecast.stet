@@ -117,7 +117,7 @@ fn plot_for(voyage: Survey, outlooks: [Outlook], dots: Int) -> Plot {
 fn draw_courses(edit page: Page, voyage: Survey, outlooks: [Outlook]) {
   plot = plot_for(voyage, outlooks, (sea.room(page) - 2) * 2)
   date_row = plot.axis.rows_up + plot.axis.rows_down + 1
-  var canvas = Canvas(page.width, date_row + 1)
+  var canvas = Canvas(page.width, date_row + 2)
   sea.draw_axis(edit canvas, plot.axis, plot.axis.rows_up)
   for x in gutter * 2..page.width * 2 {
     if x % 4 < 2 { canvas.dot(x, plot.y(voyage.goal), :palm) }
@@ -130,10 +130,13 @@ fn draw_courses(edit page: Page, voyage: Survey, outlooks: [Outlook]) {
     draw_reckoning(edit canvas, voyage, outlook, plot, date_row * 4 - 1)
   }
 
-  _ = canvas.label(gutter, date_row, "╵{calendar.in_words(voyage.span.first)}", :faint)
+  _ = sea.write_first_date(edit canvas, voyage.span.first, date_row)
   if Day.of(plot.first + plot.days) is some(end) {
     text = "{calendar.in_words(end)}╵"
-    _ = canvas.label(plot.x(end) / 2 + 1 - text.char_count(), date_row, text, :faint)
+    column = plot.x(end) / 2 + 1 - text.char_count()
+    if not canvas.label(column, date_row, text, :faint) {
+      canvas.write(column, date_row + 1, text, :faint)
+    }
   }
 
   _ = canvas.label(plot.x(voyage.span.last) / 2, date_row, "╵now", :bright)

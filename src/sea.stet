@@ -2,7 +2,7 @@
 // and rain.
 import time { Date }
 import ./amounts { Amount }
-import ./calendar { Span }
+import ./calendar { Day }
 import ./canvas { Canvas }
 import ./page { Page }
 import ./scale { Axis }
@@ -162,13 +162,23 @@ fn mark_storms(edit canvas: Canvas, storms: [Storm], worst: Storm?, swell: Swell
   }
 }
 
+// Dates the left end of a time scale, and returns what it wrote. The narrowest page has room for
+// 2026-09-30, but not for 30 Sep 2026.
+pub fn write_first_date(edit canvas: Canvas, day: Day, row: Int) -> Text {
+  in_words = calendar.in_words(day)
+  text = if gutter + in_words.size < canvas.columns { in_words } else { calendar.iso(day) }
+  canvas.write(gutter, row, "╵{text}", :faint)
+  text
+}
+
 // Each date stands at the left edge of the wave that starts on it.
 fn write_dates(edit canvas: Canvas, swell: Swell, frame: Frame, row: Int) {
-  var year: Int? = none, free_from = 0
-  for index in 0..swell.waves.size {
+  var year = Date.from_day_number(swell.span.first).year
+  var free_from = gutter + max(write_first_date(edit canvas, swell.span.first, row).size + 3, 11)
+  for index in 1..swell.waves.size {
     day = swell.span_of(index).first
     column = frame.left_dot(index) / 2
-    this_year = Int(Date.from_day_number(day).year)
+    this_year = Date.from_day_number(day).year
     text = if year == this_year { calendar.day_and_month(day) } else { calendar.in_words(day) }
     if column >= free_from and canvas.label(column, row, "╵{text}", :faint) {
       year = this_year
