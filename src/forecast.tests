@@ -102,3 +102,11 @@ test "at any width, both ends of the forecast's time scale are dated" (
   expect text.contains("╵{calendar.in_words(first)}") or text.contains("╵{calendar.iso(first)}")
   expect text.contains("{calendar.in_words(first + plot_for(voyage, reckon(voyage), 2).days)}╵")
 }
+
+test "the narrowest forecast doesn't hide the worst setback" {
+  // Its fall is just where the goal's label goes.
+  var page = Page.new(20)
+  draw(edit page, survey_of([(0, 99), (7, -5), (8, 5)], today: 94))
+  expect read_sea(page.render(:plain)).worst_column is not none
+  expect words_of(page).contains("which took 5 pages")
+}
