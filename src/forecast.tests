@@ -110,3 +110,29 @@ test "the narrowest forecast doesn't hide the worst setback" {
   expect read_sea(page.render(:plain)).worst_column is not none
   expect words_of(page).contains("which took 5 pages")
 }
+
+test "at any width, the forecast marks the worst setback on its day, and tells it" (
+  samples: List<Sample>,
+  short_by: u8,
+  today: u8,
+  extra: u8,
+) {
+  (voyage, page) = drawn(samples, short_by, today, extra)
+  worst = voyage.worst() else {
+    expect not words_of(page).contains("▲")
+    return
+  }
+
+  expect words_of(page).contains("which took {amounts.exact(worst.loss)} pages")
+  expect read_sea(page.render(:plain)).worst_column == column_of(worst.eye.day(), voyage, page)
+}
+
+// Returns the printed column of a day, going by the ticks at the two ends of the time scale.
+fn column_of(day: Day, voyage: Survey, page: Page) -> Int {
+  lines =
+    page.render(:plain).lines().filter(line => line.contains("╵")).map(line => line.char_list())
+  right = lines.filter_map(line => line.find_last_where(char => char == '╵')).max()
+    else panic("the time scale has ticks")
+  days = plot_for(voyage, reckon(voyage), 2).days
+  8 + (day - voyage.span.first) * ((right - 8) * 2 + 1) / days / 2
+}
