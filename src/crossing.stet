@@ -50,7 +50,7 @@ pub fn tell(edit page: Page, voyage: Survey) {
   })
 
   if voyage.worst() is some(worst) {
-    page.say("▲ The worst setback was {describe(voyage, worst)}.", :storm)
+    tell_worst(edit page, voyage, worst)
 
     // Many small setbacks can make a worse storm than one large one, which is then told too.
     heaviest = voyage.storms.min_by(storm => storm.eye.amount.units) else worst
@@ -68,7 +68,10 @@ pub fn tell(edit page: Page, voyage: Survey) {
   }
 }
 
-fn describe(voyage: Survey, storm: Storm) -> Text {
-  note = if storm.eye.note.is_empty() { "" } else { ": “{storm.eye.note}”" }
-  "storm {storm.number}, which took {voyage.measure(storm.loss)} ({storm.span.text()}){note}"
+pub fn tell_worst(edit page: Page, voyage: Survey, worst: Storm) {
+  note = if worst.eye.note.is_empty() { "" } else { ": “{worst.eye.note}”" }
+  page.say(
+    "▲ The worst setback was storm {worst.number}, which took {voyage.measure(worst.loss)} ({worst.span.text()}){note}.",
+    :storm,
+  )
 }

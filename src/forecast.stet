@@ -2,6 +2,7 @@
 import ./amounts { Amount }
 import ./calendar { Day }
 import ./canvas { Canvas }
+import ./crossing
 import ./ledger
 import ./logbook { Refusal }
 import ./pace { Landfall, Pace }
@@ -41,6 +42,7 @@ pub fn draw(edit page: Page, voyage: Survey) {
   )
 
   page.blank()
+  if voyage.worst() is some(worst) { crossing.tell_worst(edit page, voyage, worst) }
   page.say(
     "From {calendar.in_words(voyage.span.last)}, there are {voyage.measure(remaining)} to go. The solid line is the total so far, and the dotted ones are only reckonings.",
     :faint,
@@ -116,7 +118,8 @@ fn plot_for(voyage: Survey, outlooks: [Outlook], dots: Int) -> Plot {
 
 fn draw_courses(edit page: Page, voyage: Survey, outlooks: [Outlook]) {
   plot = plot_for(voyage, outlooks, (sea.room(page) - 2) * 2)
-  date_row = plot.axis.rows_up + plot.axis.rows_down + 1
+  storm_row = plot.axis.rows_up + plot.axis.rows_down + 1
+  date_row = storm_row + if voyage.storms.is_empty() { 0 } else { 1 }
   var canvas = Canvas(page.width, date_row + 2)
   sea.draw_axis(edit canvas, plot.axis, plot.axis.rows_up)
   for x in gutter * 2..page.width * 2 {
@@ -127,7 +130,12 @@ fn draw_courses(edit page: Page, voyage: Survey, outlooks: [Outlook]) {
   canvas.write(gutter, plot.y(voyage.goal) / 4, "Yap", :palm)
   canvas.write(plot.x(voyage.span.last) / 2, plot.y(voyage.total) / 4, "◆", :bright)
   for outlook in outlooks {
-    draw_reckoning(edit canvas, voyage, outlook, plot, date_row * 4 - 1)
+    draw_reckoning(edit canvas, voyage, outlook, plot, storm_row * 4 - 1)
+  }
+
+  // The fall itself may be less than a dot, or lie under a letter.
+  if voyage.worst() is some(worst) {
+    sea.mark_storm(edit canvas, worst, "▲", plot.x(worst.eye.day()) / 2, storm_row)
   }
 
   _ = sea.write_first_date(edit canvas, voyage.span.first, date_row)
@@ -143,7 +151,7 @@ fn draw_courses(edit page: Page, voyage: Survey, outlooks: [Outlook]) {
   canvas.show(edit page)
 }
 
-// Every entry is a step, so a setback shows however many days share its dot.
+// Every entry is a step, so gains can't cancel a setback however many days share its dot.
 fn draw_wake(edit canvas: Canvas, voyage: Survey, plot: Plot) {
   var x = plot.x(voyage.span.first), total: Amount = 0, falls = List<(Int, Int, Int)>()
   for entry in voyage.entries {

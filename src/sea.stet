@@ -148,18 +148,36 @@ fn mark_storms(edit canvas: Canvas, storms: [Storm], worst: Storm?, swell: Swell
   for storm in storms.sorted_by(storm => -storm.loss.units) {
     column = frame.crest_dot(swell.index_of(storm.eye.day())) / 2
     is_worst = storm.number == worst?.number
-    mark = if is_worst { "▲" } else { "△" }
-    row = frame.storm_row()
-    texts = ["storm {storm.number}: {amounts.exact(-storm.loss)}", "{storm.number}"]
 
     // In a crowded sea, long labels would push the other storms' marks out.
-    is_labeled = texts[if is_worst or storms.size <= 6 { 0 } else { 1 }..].any(text => {
-      canvas.label(column, row, "{mark} {text}", :storm)
-        or canvas.label(column - text.size - 1, row, "{text} {mark}", :storm)
-    })
-
-    if not is_labeled { _ = canvas.label(column, row, mark, :storm) }
+    is_brief = not is_worst and storms.size > 6
+    mark_storm(
+      edit canvas,
+      storm,
+      if is_worst { "▲" } else { "△" },
+      column,
+      frame.storm_row(),
+      is_brief,
+    )
   }
+}
+
+// Writes the mark in this column, with as much of a label as has room on either side.
+pub fn mark_storm(
+  edit canvas: Canvas,
+  storm: Storm,
+  mark: Str,
+  column: Int,
+  row: Int,
+  is_brief: Bool = false,
+) {
+  texts = ["storm {storm.number}: {amounts.exact(-storm.loss)}", "{storm.number}"]
+  is_labeled = texts[if is_brief { 1 } else { 0 }..].any(text => {
+    canvas.label(column, row, "{mark} {text}", :storm)
+      or canvas.label(column - text.size - 1, row, "{text} {mark}", :storm)
+  })
+
+  if not is_labeled { _ = canvas.label(column, row, mark, :storm) }
 }
 
 // Dates the left end of a time scale, and returns what it wrote. The narrowest page has room for
