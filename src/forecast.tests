@@ -136,3 +136,9 @@ fn column_of(day: Day, voyage: Survey, page: Page) -> Int {
   days = plot_for(voyage, reckon(voyage), 2).days
   8 + (day - voyage.span.first) * ((right - 8) * 2 + 1) / days / 2
 }
+
+test "three paces that land at once each keep their letter" {
+  var page = Page.new(30)
+  draw(edit page, survey_of([(0, 99), (28, -5), (29, 5)], today: 94))
+  expect words_of(page).contains("◆ABC")
+}
