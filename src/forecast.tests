@@ -142,3 +142,15 @@ test "three paces that land at once each keep their letter" {
   draw(edit page, survey_of([(0, 99), (28, -5), (29, 5)], today: 94))
   expect words_of(page).contains("◆ABC")
 }
+
+test "at any width, the raft and each pace's letter are in the picture" (
+  samples: List<Sample>,
+  short_by: u8,
+  today: u8,
+  extra: u8,
+) {
+  (voyage, page) = drawn(samples, short_by, today, extra)
+  plotted = page.render(:plain).lines().filter_map(line => line.cut_text("┤").1).join("")
+  expect plotted.count("◆") == 1
+  for outlook in reckon(voyage) { expect plotted.count(outlook.letter) == 1 }
+}
