@@ -117,7 +117,8 @@ fn plot_for(voyage: Survey, outlooks: [Outlook], dots: Int) -> Plot {
 }
 
 fn draw_courses(edit page: Page, voyage: Survey, outlooks: [Outlook]) {
-  plot = plot_for(voyage, outlooks, (sea.room(page) - 2) * 2)
+  // Three letters may follow the raft, even if it's in the last column.
+  plot = plot_for(voyage, outlooks, (sea.room(page) - 3) * 2)
   storm_row = plot.axis.rows_up + plot.axis.rows_down + 1
   date_row = storm_row + if voyage.storms.is_empty() { 0 } else { 1 }
   var canvas = Canvas(page.width, date_row + 2)

@@ -44,7 +44,7 @@ test "the forecast's lines are true to its axis, at any width" {
   expect reading.step == 20
 
   // Each dot upward is then 5 pages, and 149 days take up all but a margin.
-  xs = [7, 14, 21, 40, 49, 119].map(day => 16 + day * (page.width * 2 - 19) / 149)
+  xs = [7, 14, 21, 40, 49, 119].map(day => 16 + day * (page.width * 2 - 21) / 149)
   totals = xs.map(x => reading.dots.filter(dot => dot.0 == x).map(dot => dot.1 * 5).sorted())
   wake = totals.map(column => column.filter(total => total != 150))
   expect wake[0] == [80]
