@@ -154,3 +154,9 @@ test "at any width, the raft and each pace's letter are in the picture" (
   expect plotted.count("◆") == 1
   for outlook in reckon(voyage) { expect plotted.count(outlook.letter) == 1 }
 }
+
+test "an entry that's dated ahead doesn't move today" {
+  // Today is 5 Jan, and the pace lands on 23 Apr, a day after the last entry.
+  text = forecast(survey_of([(0, 49), (107, 50.5)], today: 0))
+  expect text.contains("23 Apr 2026, in 108 days")
+}
