@@ -160,3 +160,24 @@ test "an entry that's dated ahead doesn't move today" {
   text = forecast(survey_of([(0, 49), (107, 50.5)], today: 0))
   expect text.contains("23 Apr 2026, in 108 days")
 }
+
+test "whatever the entries' dates, the forecast counts from today" (
+  samples: List<Sample>,
+  short_by: u8,
+  offset: u8,
+  extra: u8,
+) {
+  (voyage, page) = drawn(samples, short_by, offset, extra)
+  today = helpers.day(offset).day_number()
+  for outlook in reckon(voyage) {
+    :on(day) = outlook.landfall else continue
+    expect words_of(page).contains("{calendar.in_words(day)}, in {(day - today).with_commas()} day")
+  }
+
+  before_now = page.render(:plain).lines().filter_map(line => match line.cut_text("╵now") {
+    (before, some(_)) => some(before.char_count())
+    else => none
+  })
+
+  for column in before_now { expect column == column_of(today, voyage, page) }
+}
