@@ -23,7 +23,7 @@
 - An amount has at most three decimal places, and is never rounded. A goal, or all of a logbook's
   amounts together with their signs ignored, can be at most a quadrillion.
 - An entry's amount is a change, and not a running total. One that's dated after today is logged and
-  counted, with a warning.
+  counted, with a warning. A forecast then goes on from that entry's day.
 - Weeks run from Monday to Sunday. A calm is one or more whole weeks in which nothing moved, and a
   voyage at sea runs on to today.
 - Setbacks at most seven days apart are one storm, whose loss isn't reduced by gains made meanwhile.

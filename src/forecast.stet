@@ -37,7 +37,7 @@ pub fn draw(edit page: Page, voyage: Survey) {
     outlooks.map(outlook => [
       "{outlook.letter}  {outlook.pace.title}",
       amounts.exact(outlook.pace.weekly()),
-      describe(outlook.landfall, voyage.span.last),
+      describe(outlook.landfall, voyage.today),
     ]),
   )
 
@@ -84,9 +84,9 @@ fn reckon(voyage: Survey) -> List<Outlook> {
   })
 }
 
-fn describe(landfall: Landfall, from: Day) -> Text {
+fn describe(landfall: Landfall, today: Day) -> Text {
   match landfall {
-    :on(day) => "{calendar.in_words(day)}, in {(day - from).with_noun("day", "days")}"
+    :on(day) => "{calendar.in_words(day)}, in {(day - today).with_noun("day", "days")}"
     :past_the_calendar => "after the year 9999"
     :no_headway => "never, at this pace"
   }
@@ -103,11 +103,11 @@ fn Plot.y(self, total: Amount) -> Int {
 
 fn plot_for(voyage: Survey, outlooks: [Outlook], dots: Int) -> Plot {
   // A distant landfall runs off the edge, so that it doesn't squeeze the past out of sight.
-  now = voyage.span.last
+  last = voyage.span.last
   latest = outlooks
     .filter_map(outlook => if outlook.landfall is :on(day) { some(Int(day)) } else { none })
     .max()
-  end = min(latest else (now + voyage.span.days()), now + max(3 * voyage.span.days(), 90))
+  end = min(latest else (last + voyage.span.days()), last + max(3 * voyage.span.days(), 90))
   Plot {
     axis: Axis(max(voyage.goal, voyage.farthest()), -voyage.lowest(), 10, 10),
     first: voyage.span.first,
@@ -148,7 +148,10 @@ fn draw_courses(edit page: Page, voyage: Survey, outlooks: [Outlook]) {
     }
   }
 
-  _ = canvas.label(plot.x(voyage.span.last) / 2, date_row, "╵now", :bright)
+  if voyage.span.has(voyage.today) {
+    _ = canvas.label(plot.x(voyage.today) / 2, date_row, "╵now", :bright)
+  }
+
   canvas.show(edit page)
 }
 

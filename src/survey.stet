@@ -28,6 +28,7 @@ pub type Survey {
   pub readonly storms: List<Storm>,
   pub readonly calms: List<Span>,
   pub readonly fate: Fate,
+  pub readonly today: Day,  // Entries may be dated after it.
 }
   claim is_by_date(@entries)
   claim every entry in @entries { @span.first <= entry.day() <= @span.last }
@@ -85,6 +86,7 @@ pub fn of(voyage: Voyage, today: Day) -> Survey {
   claim result.total == voyage.entries.sum(entry => entry.amount)
   claim is_permutation(result.entries, voyage.entries)
   claim result.name == voyage.name, result.goal == voyage.goal, result.unit == voyage.unit
+  claim result.today == today
   claim (result.fate is :abandoned(_)) == (voyage.abandoned is not none)
 
   // Silence counts: a voyage at sea runs on to today.
@@ -103,6 +105,7 @@ pub fn of(voyage: Voyage, today: Day) -> Survey {
     storms: find_storms(entries),
     calms: find_calms(entries, span),
     fate,
+    today,
   }
 }
 
