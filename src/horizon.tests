@@ -29,3 +29,12 @@ test "the raft and each mark stand where their numbers say, even behind the star
   here = water.char_list().find('◆') else panic("the total is marked")
   expect across.min() == here * 2 - 8 and across.max() == here * 2 + 11
 }
+
+test "the course ends at the goal, however far the raft once went" {
+  [.., water, numbers] = view([(0, 200), (1, -110)], goal: 100) else panic("there's a course")
+  expect water.ends_with("◆×××┬") and numbers.ends_with("100")
+
+  // It has arrived, so it's at the end.
+  [.., landed, _] = view([(0, 200), (1, -80)], goal: 100) else panic("there's a course")
+  expect landed.ends_with("◆")
+}
