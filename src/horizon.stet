@@ -73,16 +73,21 @@ fn Course.column(self, total: Amount) -> Int {
   @left + scale.position(total, @low, @high, @right - @left)
 }
 
+fn Course.new(voyage: Survey, left: Int, right: Int) -> Course {
+  require left < right
+
+  // The raft touches land just when it has made its goal, and until then Yap stands at the goal.
+  claim (result.column(voyage.total) == right) == (voyage.total >= voyage.goal)
+  claim if voyage.total < voyage.goal { result.column(voyage.goal) == right }
+
+  Course { low: min(voyage.total, 0), high: max(voyage.farthest(), voyage.goal), left, right }
+}
+
 pub fn draw(edit page: Page, voyage: Survey) {
   has_islands = page.width >= 50
   margin = if has_islands { 13 } else { 5 }
   farthest = voyage.farthest()
-  course = Course {
-    low: min(voyage.total, 0),
-    high: max(farthest, voyage.goal),
-    left: margin - 1,
-    right: page.width - margin - 1,
-  }
+  course = Course(voyage, left: margin - 1, right: page.width - margin - 1)
 
   var canvas = Canvas(page.width, water_row + 2)
   keel = water_row * 4 - 1
