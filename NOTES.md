@@ -26,6 +26,8 @@
   counted, with a warning. A forecast then goes on from that entry's day.
 - Weeks run from Monday to Sunday. A calm is one or more whole weeks in which nothing moved, and a
   voyage at sea runs on to today.
+- The raft's course ends at the goal, or at the total if that's more. Ground that was lost beyond
+  that end isn't marked on it.
 - Setbacks at most seven days apart are one storm, whose loss isn't reduced by gains made meanwhile.
   The worst setback is the storm that lost most, or the earliest of those that tie. If the heaviest
   single entry is in another storm, the caption tells that too.

@@ -29,7 +29,7 @@ pub fn draw(edit page: Page, voyage: Survey, is_told: Bool = true) {
   sea.draw(edit page, voyage, weeks, Frame(page, [weeks]))
   page.blank()
   if is_told { tell(edit page, voyage) }
-  ground = if voyage.farthest() > voyage.total {
+  ground = if voyage.total < min(voyage.farthest(), voyage.goal) {
     " × is distance that a storm took back."
   } else {
     ""

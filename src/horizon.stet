@@ -80,13 +80,12 @@ fn Course.new(voyage: Survey, left: Int, right: Int) -> Course {
   claim (result.column(voyage.total) == right) == (voyage.total >= voyage.goal)
   claim if voyage.total < voyage.goal { result.column(voyage.goal) == right }
 
-  Course { low: min(voyage.total, 0), high: max(voyage.farthest(), voyage.goal), left, right }
+  Course { low: min(voyage.total, 0), high: max(voyage.total, voyage.goal), left, right }
 }
 
 pub fn draw(edit page: Page, voyage: Survey) {
   has_islands = page.width >= 50
   margin = if has_islands { 13 } else { 5 }
-  farthest = voyage.farthest()
   course = Course(voyage, left: margin - 1, right: page.width - margin - 1)
 
   var canvas = Canvas(page.width, water_row + 2)
@@ -99,6 +98,7 @@ pub fn draw(edit page: Page, voyage: Survey) {
   }
 
   here = course.column(voyage.total)
+  farthest = min(voyage.farthest(), course.high)
   for column in course.left..=course.right {
     if course.column(0) <= column < here {
       canvas.write(column, water_row, "≈", :water)
