@@ -105,5 +105,6 @@ test "the caption says when the disc's weeks are merged" {
   // A radius of 14 dots has room for 14 waves, and this voyage lasts 15 weeks.
   var page = Page.new(20)
   draw(edit page, helpers.landed("Novel", [(0, 30), (7, 30), (98, 40)]), 100)
-  expect words_of(page).contains("one to each 2 weeks, and the tallest is 60 pages.")
+  expect words_of(page)
+    .contains("one to each 2 weeks, apart from a shorter last one, and the tallest is 60 pages.")
 }
