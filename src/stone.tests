@@ -108,3 +108,12 @@ test "the caption says when the disc's weeks are merged" {
   expect words_of(page)
     .contains("one to each 2 weeks, apart from a shorter last one, and the tallest is 60 pages.")
 }
+
+test "at any width, the caption's waves account for every week" (last: u8, extra: u8) {
+  var page = Page.new(20 + Int(extra) / 8)
+  draw(edit page, helpers.landed("Novel", [(0, 1), (Int(last) * 2, 99)]), 100)
+
+  caption = words_of(page)
+  (weeks, in_each) = (Int(last) * 2 / 7 + 1, number_after(caption, "one to each ") else 1)
+  expect caption.contains("a shorter last one") == (weeks % in_each != 0)
+}
