@@ -207,8 +207,7 @@ fn write_dates(edit canvas: Canvas, swell: Swell, frame: Frame, row: Int) {
 
 // Says how to read these seas, which have the same stride.
 pub fn legend(swells: [Swell], unit: Str) -> Text {
-  swell = swells[0]
-  period = if swell.stride is 1 | 7 { "one {swell.period()}" } else { swell.period() }
-  is_cut_short = swells.any(each => each.is_cut_short())
-  "Each wave is {period}{if is_cut_short { ", apart from a shorter last one" } else { "" }}: {unit} won rise above the line, and {unit} lost sink below it."
+  first = swells[0]
+  period = if first.stride is 1 | 7 { "one {first.period()}" } else { first.period() }
+  "Each wave is {period}{swell.exception(swells)}: {unit} won rise above the line, and {unit} lost sink below it."
 }

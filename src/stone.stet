@@ -9,6 +9,7 @@ import ./disc { Disc }
 import ./ledger
 import ./page { Ink, Page }
 import ./survey { Survey }
+import ./swell
 
 const largest_radius = 56
 
@@ -68,8 +69,9 @@ fn enlarge(total: Amount, largest: Amount) -> (Int, Amount) {
 
 fn explain(edit page: Page, voyage: Survey, radius: F64) {
   waves = disc.waves(voyage, radius)
+  period = "{waves.period()}{swell.exception([waves])}"
   page.say(
-    "Time runs clockwise from the top, through the weeks of {voyage.span.text()}. The waves curl around the hole, one to each {waves.period()}, and the tallest is {voyage.measure(waves.highest())}.",
+    "Time runs clockwise from the top, through the weeks of {voyage.span.text()}. The waves curl around the hole, one to each {period}, and the tallest is {voyage.measure(waves.highest())}.",
     :faint,
   )
 

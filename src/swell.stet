@@ -163,8 +163,11 @@ pub fn Swell.highest(self) -> Amount { @waves.map(wave => wave.gain).max() else 
 pub fn Swell.deepest(self) -> Amount { @waves.map(wave => wave.loss).max() else 0 }
 
 // Says whether the last wave lacks a whole day or week that the others have.
-pub fn Swell.is_cut_short(self) -> Bool {
-  @span_of(@waves.size - 1).days() <= @stride - @grain.days
+fn Swell.is_cut_short(self) -> Bool { @span_of(@waves.size - 1).days() <= @stride - @grain.days }
+
+// Returns what has to be said after the period of these swells' waves, if anything.
+pub fn exception(swells: [Swell]) -> Str {
+  if swells.any(swell => swell.is_cut_short()) { ", apart from a shorter last one" } else { "" }
 }
 
 // Says how long each wave is, as in "week" or "3 days".
