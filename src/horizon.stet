@@ -70,11 +70,14 @@ const water_row = 4
 data Course { low: Amount, high: Amount, left: Int, right: Int }
 
 fn Course.column(self, total: Amount) -> Int {
+  require @low <= total <= @high, @low < @high, 0 <= @left < @right
+  claim (result == @right) == (total == @high)
+
   @left + scale.position(total, @low, @high, @right - @left)
 }
 
 fn Course.new(voyage: Survey, left: Int, right: Int) -> Course {
-  require left < right
+  require 0 <= left < right
 
   // The raft touches land just when it has made its goal, and until then Yap stands at the goal.
   claim (result.column(voyage.total) == right) == (voyage.total >= voyage.goal)
