@@ -29,6 +29,8 @@ pub data Session {
 data Found { voyage: Voyage, is_example: Bool }
 
 pub fn Session.greet(edit self, edit page: Page) {
+  claim storage.update never called
+
   book = storage.load(@path)
   page.heading("What the Stone Cost", "{@today}")
   page.say("On Yap, a stone is worth the story of its crossing. Type `help` for the commands.")
@@ -55,6 +57,8 @@ pub fn Session.greet(edit self, edit page: Page) {
 
 // Carries out a typed line, and returns false if it asks to quit.
 pub fn Session.answer(edit self, line: [u8], edit page: Page) -> Bool {
+  claim storage.update.calls.size <= 1
+
   // If this line is refused, the entries that follow it mustn't land in the voyage before it.
   if request.switches_voyage(line.utf8_lossy()) { @open = none }
 
@@ -209,6 +213,8 @@ fn Session.erase(edit self, name: Str, edit page: Page) {
 }
 
 fn Session.change(edit self, name: Str, change: Change, edit page: Page) {
+  claim before storage.update(_, _) { last Session.find returned found and not found.is_example }
+
   own = storage.load(@path)
   found = @find(own, name)
   if found.is_example and name.is_empty() and not own.voyages.is_empty() {

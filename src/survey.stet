@@ -32,6 +32,12 @@ pub type Survey {
 }
   claim is_by_date(@entries)
   claim every entry in @entries { @span.first <= entry.day() <= @span.last }
+
+  // A pace is measured over the span, so it has no days to spare at either end.
+  claim if @entries.first() is some(first) {
+    @span.first == first.day()
+      and @span.last == max(@fate.day(@today), @entries[@entries.size - 1].day())
+  }
   claim @total == @entries.sum(entry => entry.amount)
   claim if @fate is not :abandoned(_) { (@fate is :arrived(_)) == (@total >= @goal) }
   claim @storms.sum(storm => storm.loss) == @entries.sum(entry => entry.loss())
@@ -39,7 +45,14 @@ pub type Survey {
     is_true_to(storm, @entries) and is_unbroken(storm.span, @entries)
   }
   claim are_apart(@storms)
-  claim every calm in @calms { is_idle(calm, @entries) }
+  claim every calm in @calms { is_idle(calm, @entries) and is_whole_weeks_of(calm, @span) }
+
+spec fn Fate.day(self, today: Day) -> Day {
+  match self {
+    :at_sea => today
+    :arrived(day) | :abandoned(day) => day
+  }
+}
 
 spec fn is_by_date(entries: [Entry]) -> Bool {
   every later in 0..entries.size {
@@ -80,6 +93,14 @@ spec fn is_idle(calm: Span, entries: [Entry]) -> Bool {
   every entry in entries {
     if calm.has(entry.day()) { entry.amount == 0 }
   }
+}
+
+// Day 4 was a Monday.
+spec fn is_whole_weeks_of(calm: Span, span: Span) -> Bool {
+  span.first <= calm.first
+    and calm.last <= span.last
+    and (calm.first - 4) % 7 == 0
+    and (calm.last - 3) % 7 == 0
 }
 
 pub fn of(voyage: Voyage, today: Day) -> Survey {
@@ -187,7 +208,9 @@ fn find_storms(entries: [Entry]) -> List<Storm> {
 // A calm is one or more whole weeks, from Monday to Sunday, in which nothing moved.
 fn find_calms(entries: [Entry], span: Span) -> List<Span> {
   proved require is_by_date(entries)
+  proved require every entry in entries { span.first <= entry.day() <= span.last }
   claim every calm in result { is_idle(calm, entries) }
+  claim every calm in result { is_whole_weeks_of(calm, span) }
 
   var calms = List<Span>(), idle_from = monday(span.first)
   if idle_from < span.first { idle_from += 7 }
