@@ -8,6 +8,15 @@
   any idle spell. A week of great effort counts as a tall wave, and not as hardship.
 - **Is arrival final?** Here it isn't. A voyage has arrived while its total is at or above its goal,
   so a later setback, or a higher goal, puts it back to sea.
+- **Should a line that's no command close the open voyage?** Here it does, since it may be a mistyped
+  name. The cost is that after a slip such as `hepl`, or a pasted header row, the voyage has to be
+  named again. The alternative lets the next entries land in the voyage before.
+- **Should dates after today be refused?** Here an entry is logged with a warning, and `abandon`
+  takes any date without one. The weeks until then count as idle, though they haven't happened.
+- **Should a typed amount be read more strictly?** Here `log 1 200` logs 1 with the note "200", and
+  `log €40` adds 40 to a voyage in dollars. The answer shows what was logged.
+- **Should the open voyage be remembered between runs?** Here it isn't, so `new Walk 80 km` in one
+  run and `log 3` in the next logs to whichever voyage has the latest entry.
 
 ## Rules that must always hold
 1. Nothing that I log is lost or counted twice, and a command that's refused changes nothing.

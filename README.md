@@ -77,7 +77,8 @@ trace each mark to its entries, `abandon` sends a voyage to the seabed, and `hel
 Each entry is saved at once in stone-logbook.json, in the current folder, or in the file that
 `--logbook FILE` names. The other options are `--width N`, `--today DATE` and
 `--color auto|always|off`. Commands can be piped in, as in `echo shore | out/stone --width 120`.
-The exit code is then 1 if any was refused. It's 2 if the program can't start.
+The exit code is then 1 if any was refused. It's 2 if the program can't start, or can't read its
+input or write its output.
 
 ## What's proved
 The proofs cover the logbook's changes and the numbers behind the pictures. They start once a
@@ -98,7 +99,9 @@ command has been read, and stop before anything is drawn or written out.
   at or above its goal.
 - Setbacks at most a week apart are one storm, and each storm's loss is that of its own days.
   Together they hold every setback. The worst lost most, and is the earliest of any that tie.
-- Nothing moved during a calm.
+- Its days run from its first entry to its last, or on to the day that it ended, which is today for
+  one at sea.
+- A calm is whole weeks of those days, and nothing moved during it.
 
 **Waves**
 - At any width, the waves of a chart, a disc or a comparison take in all of the voyage's entries,
@@ -107,6 +110,8 @@ command has been read, and stop before anything is drawn or written out.
 - A chart's waves fit the page, and a comparison's two seas get waves of the same length.
 - An axis holds the amounts that it's made for. An amount's length on it is true within a dot, and
   no loss rounds to nothing. A total's place on a given course is true within a column.
+- The raft is at the end of its course just when its total has reached the goal, and until then the
+  goal is that end.
 
 **Stones**
 - A disc's squared radius is in proportion to the total that it's given, rounded down. An enlarged
@@ -121,18 +126,20 @@ command has been read, and stop before anything is drawn or written out.
 **Forecasts**
 - Each pace is one that the voyage made, over the days that its title names. Its landfall is the
   first day on which that pace covers what remains, and is never before the goal would be reached.
+- The amount for a week is never less than the pace, and less than a hundredth more.
 
 ## What's only tested
 - That the pictures show those numbers. The tests read the dots and labels back: every wave, trough
   and date of a chart, a zoom and a comparison at many widths; a disc's area, waves, cuts and dates,
-  and where on the rim a day falls; the raft's course; and the forecast's lines.
+  and where on the rim a day falls; the raft's course; and the forecast's lines, dates, letters
+  and worst setback.
 - That the captions and tables give the right sums.
 - Reading commands, amounts and CSV, and choosing the voyage and the book that a command means.
   Whole sessions are compared with a plain model, down to each saved entry.
 - That every idle week is found, which day a voyage arrived on, and which names or units count as
   the same.
-- Saving and loading, with crashes and with several terminals at once, and that a refusal leaves the
-  file as it was.
+- Saving and loading, with crashes and with several terminals at once. A refusal leaves the file as
+  it was, or else, if the disk failed late in the save, says that it may have been saved.
 
 ## What's checked as it runs
 The limit that keeps sums from overflowing is checked whenever the logbook is read or changed. The

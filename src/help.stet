@@ -3,7 +3,7 @@ import ./page { Page, Run }
 pub const commands: List<(Text, Text)> = [
   ("new NAME GOAL UNIT", "begin a voyage, as in `new Novel 400 pages`"),
   ("log [DATE] AMOUNT [NOTE]", "add an entry; an amount below zero is a setback"),
-  ("import FILE", "log a CSV file's rows of date, amount and note"),
+  ("import FILE", "log a CSV of date, amount and note in the open voyage"),
   ("strike N", "take out a mistaken entry, or a range such as 7-12"),
   ("goal AMOUNT", "move the goal"),
   ("abandon [DATE]", "let a voyage sink, still counted; `raise` undoes it"),
