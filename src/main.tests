@@ -537,3 +537,56 @@ test "every start of a voyage's name reaches it, whichever example it's like" wi
     expect reply("list").contains("{name} {name.size} 99 km")
   })
 }
+
+const june = "--today 2026-06-01"
+
+// Writes a logbook of one voyage, with no word of which was changed last, as older ones have none.
+fn write_logbook(name: Str, goal: Int, unit: Str, log: [(Str, Int)] = []) {
+  var entries = List<Text>()
+  for index, (date, amount) in log {
+    entries.push(
+      "\{\"number\": {index + 1}, \"date\": \"{date}\", \"amount\": {amount}, \"note\": \"\"}"
+    )
+  }
+
+  write_file(
+    "stone-logbook.json",
+    "\{\"voyages\": [\{\"name\": \"{name}\", \"goal\": {goal}, \"unit\": \"{unit}\", \"entries\": [{entries.join(", ")}]}]}\n",
+  )
+}
+
+// Types each line in one run, checks its answer, and returns the run's greeting.
+fn converse_in_june(exit_code: Int, turns: [(Str, Str)]) -> Text {
+  result = run_command(june, input: turns.map(((line, _)) => "{line}\n").join(""))
+  parts =
+    result.stdout.split_text("\n > ").map(part => part.replace("─", "").words().list().join(" "))
+  expect parts[1..] == turns.map(((line, answer)) => "{line} {answer}")
+  expect result.exit_code == exit_code
+  parts[0]
+}
+
+test "a run opens on the voyage that was last begun or changed" with scenarios {
+  with_tool(() => {
+    write_logbook("Novel", 400, "pages", [("2026-05-01", 30)])
+    first = converse_in_june(0, [
+      (
+        "new Walk 80 km",
+        "Walk puts to sea, with 80 km to go. Log its entries as in `log 12` or `log 2026-06-01 -3 a bad day`.",
+      ),
+    ])
+    expect first.contains("NOVEL 30 of 400 pages · at sea")
+
+    second = converse_in_june(1, [
+      ("log 3", "Entry #1: +3 on 2026-06-01. Walk stands at 3 of 80 km."),
+      ("log Novel 2026-05-02 10", "Entry #2: +10 on 2026-05-02. Novel stands at 40 of 400 pages."),
+      ("storms Walk", "THE STORMS OF WALK 0 km lost No storm has touched it."),
+      ("strike Walk 9", "Walk has no such entry. Type `entries` to see their numbers."),
+    ])
+    expect second.contains("WALK 0 of 80 km · at sea")
+
+    third = converse_in_june(0, [
+      ("log 5", "Entry #3: +5 on 2026-06-01. Novel stands at 45 of 400 pages."),
+    ])
+    expect third.contains("NOVEL 40 of 400 pages · at sea")
+  })
+}
