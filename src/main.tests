@@ -345,7 +345,17 @@ fn Row.note(self) -> Str {
 }
 
 data Ship { name: Name, goal: Int, sunk_on: Few? = none, log: List<(Int, Row)> = [] }
-data Fleet { ships: List<Ship> = [], open: Name? = none }
+data Fleet { ships: List<Ship> = [], open: Name? = none, last_changed: Name? = none }
+
+// Opens the voyage that a new run does. Without one that was changed last, that's the one with the
+// latest entry, with abandoned ones last.
+fn Fleet.restart(edit self) {
+  likeliest = @ships.max_by(ship => {
+    (ship.sunk_on is none, ship.log.map(((_, row)) => Int(row.offset)).max() else -1)
+  })
+
+  @open = @last_changed else likeliest?.name
+}
 
 // Returns false if the command has to be refused.
 fn Fleet.obey(edit self, command: Command) -> Bool {
@@ -368,6 +378,7 @@ fn Fleet.obey(edit self, command: Command) -> Bool {
     if command is :erase(_) {
       _ = @ships.remove(index)
       if @open == name { @open = none }
+      if @last_changed == name { @last_changed = none }
       return true
     }
   } else {
@@ -376,6 +387,7 @@ fn Fleet.obey(edit self, command: Command) -> Bool {
   }
 
   @open = name
+  if command is not :show(_) | :name_alone(_) | :stone(_) { @last_changed = name }
   true
 }
 
@@ -457,25 +469,39 @@ fn Command.line(self, file: Str) -> Text {
   }
 }
 
-test "after any commands, every saved entry matches a plain model" (commands: Commands)
-    with scenarios {
+// Gives the commands to one run and to the model, and compares what they leave open and saved.
+fn Fleet.check_run(edit self, commands: [Command]) {
+  var lines = List<Text>(), exit_code = 0
+  for index, command in commands {
+    lines.push(command.line("{index}.csv"))
+    if not @obey(command) { exit_code = 1 }
+  }
+
+  // The last line shows which voyage was left open.
+  if @open is none { exit_code = 1 }
+  result = run_command("{options} --width 20", input: "{lines.join("\n")}\nwidth 80\nentries")
+  expect result.exit_code == exit_code
+  expect result.stdout.contains(
+    "> entries\n {@open.map(name => name.name.upper_ascii()) else "No voyage is open"}"
+  )
+
+  saved = read_file("stone-logbook.json") else panic("the logbook was saved")
+  expect json.decode_saved<Logbook>(saved).voyages == @ships.map(ship => ship.saved())
+}
+
+test "after any commands, in any runs, every saved entry matches a plain model" (
+  first: Commands,
+  second: Commands,
+) with scenarios {
   with_tool(() => {
-    var fleet = Fleet {}, lines = List<Text>(), exit_code = 0
-    for index, command in [Command.launch(:ant), :launch(:bee)] + commands {
-      lines.push(command.line("{index}.csv"))
-      if not fleet.obey(command) { exit_code = 1 }
+    var fleet = Fleet {}
+    fleet.check_run([Command.launch(:ant), :launch(:bee)] + first)
+    for commands in [second, []] {
+      // With no voyages left, a run opens on an example, which the model doesn't have.
+      if fleet.ships.is_empty() { return }
+      fleet.restart()
+      fleet.check_run(commands)
     }
-
-    // The last line shows which voyage was left open.
-    if fleet.open is none { exit_code = 1 }
-    result = run_command("{options} --width 20", input: "{lines.join("\n")}\nwidth 80\nentries")
-    expect result.exit_code == exit_code
-    expect result.stdout.contains(
-      "> entries\n {fleet.open.map(name => name.name.upper_ascii()) else "No voyage is open"}"
-    )
-
-    saved = read_file("stone-logbook.json") else panic("the logbook was saved")
-    expect json.decode_saved<Logbook>(saved).voyages == fleet.ships.map(ship => ship.saved())
   })
 }
 
@@ -588,5 +614,32 @@ test "a run opens on the voyage that was last begun or changed" with scenarios {
       ("log 5", "Entry #3: +5 on 2026-06-01. Novel stands at 45 of 400 pages."),
     ])
     expect third.contains("NOVEL 40 of 400 pages · at sea")
+  })
+}
+
+test "whatever I change is open next time, though I look elsewhere or am refused" with scenarios {
+  change = each(
+    "new Cat 9",
+    "log Cat 2026-01-01 1",
+    "Cat\n2026-01-01,1",
+    "Cat\nimport new.csv",
+    "Cat\nimport old.csv",
+    "strike Cat 1",
+    "goal Cat 9",
+    "abandon Cat",
+    "raise Cat",
+  )
+  with_tool(() => {
+    write_file("new.csv", "2026-01-02,1")
+    write_file("old.csv", "2026-01-01,1")
+    if change != "new Cat 9" { _ = run("new Cat 9\n2026-01-01 1") }
+    if change == "raise Cat" { _ = run("abandon") }
+    expect run("new Bee 9\nnew Ant 9\nlog 1\n{change}").exit_code == 0
+
+    saved = read_file("stone-logbook.json")
+    _ = run("log Saga 1\nabandon Saga\nnew Ant 9\nstrike Ant 7\nraise Ant\nerase Ant\nshow Ant")
+    expect read_file("stone-logbook.json") == saved
+    expect run("erase Bee").exit_code == 0
+    expect reply("entries").starts_with("CAT")
   })
 }
