@@ -15,11 +15,10 @@
   takes any date without one. The weeks until then count as idle, though they haven't happened.
 - **Should a typed amount be read more strictly?** Here `log 1 200` logs 1 with the note "200", and
   `log €40` adds 40 to a voyage in dollars. The answer shows what was logged.
-- **Should the open voyage be remembered between runs?** Here it isn't, so `new Walk 80 km` in one
-  run and `log 3` in the next logs to whichever voyage has the latest entry.
 
 ## Rules that must always hold
-1. Nothing that I log is lost or counted twice, and a command that's refused changes nothing.
+1. Nothing that I log is lost or counted twice, and a command that's refused, or that only
+   looks, changes nothing that's saved.
 2. Narrowing the terminal never changes a sum.
 3. Narrowing the terminal never hides my worst setback, and good days never cancel it out of the
    picture.
@@ -62,8 +61,11 @@
 - A name is one or more words that aren't numbers or dates. Case doesn't matter, and its start will
   do, except for `erase`. Typed alone, a whole name opens its voyage even if it begins with a
   command, as `Quit smoking` does. A name that's just a command's word needs `show`.
-- The voyage with the latest entry is open at the start, with abandoned ones last. None is open
-  after a refused line that would have opened a voyage or that's no command at all, or once the open
-  one is erased, so that later entries can't land in the wrong one.
+- A run opens on my voyage that was last begun or changed, in any run on that logbook. An accepted
+  `new`, entry, `import`, `strike`, `goal`, `abandon` or `raise` counts, even an import that adds
+  nothing. If that voyage was erased, or the logbook doesn't name one, the voyage with the latest
+  entry is open, with abandoned ones last.
+- No voyage is open after a refused line that would have opened one or that's no command at all, or
+  once the open one is erased, so that later entries can't land in the wrong one.
 - Examples are never saved, or counted with the user's own, and a voyage whose name begins with
   one's name hides it. Once the user has a voyage, a command only changes an example if it names it.

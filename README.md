@@ -75,10 +75,11 @@ To keep your own, where an amount below zero is a setback:
 trace each mark to its entries, `abandon` sends a voyage to the seabed, and `help` lists the rest.
 
 Each entry is saved at once in stone-logbook.json, in the current folder, or in the file that
-`--logbook FILE` names. The other options are `--width N`, `--today DATE` and
-`--color auto|always|off`. Commands can be piped in, as in `echo shore | out/stone --width 120`.
-The exit code is then 1 if any was refused. It's 2 if the program can't start, or can't read its
-input or write its output.
+`--logbook FILE` names. The next run opens on the voyage that you last began or changed.
+
+The other options are `--width N`, `--today DATE` and `--color auto|always|off`. Commands can be
+piped in, as in `echo shore | out/stone --width 120`. The exit code is then 1 if any was refused.
+It's 2 if the program can't start, or can't read its input or write its output.
 
 ## What's proved
 The proofs cover the logbook's changes and the numbers behind the pictures. They start once a

@@ -20,7 +20,11 @@ pub data Voyage {
   entries: List<Entry> = [],  // These are in the order that they were logged.
 }
 
-pub data Logbook { voyages: List<Voyage> = [] }
+pub data Logbook {
+  voyages: List<Voyage> = [],
+  last_changed: Text? = none,  // This names the voyage that was last begun or changed.
+}
+
 pub Logbook is Json { is_saved = true }
 
 // Why a command wasn't carried out, as a sentence for the person who typed it.
@@ -238,16 +242,18 @@ pub fn Logbook.voyage(self, name: Str) -> Voyage { @voyages[@find(name) else fai
 pub fn Logbook.launch(edit self, name: Str, goal: Goal, unit: Str) {
   claim fails == any voyage in old @voyages { is_same_name(voyage.name, name) }
   claim @voyages == if fails { old @voyages } else { old @voyages + [Voyage { name, goal, unit }] }
+  claim if fails { self == old self } else { @last_changed == name }
 
   if @find(name) is not none {
     fail Refusal { reason: "There's already a voyage called {name}." }
   }
 
   @voyages.push(Voyage { name, goal, unit })
+  @last_changed = name
 }
 
 pub fn Logbook.apply(edit self, name: Str, change: Change) {
-  claim if fails { self == old self }
+  claim if fails { self == old self } else { @last_changed == name }
   claim if (old self).find(name) is some(index) {
     before = (old @voyages)[index]
     @voyages.size == (old @voyages).size
@@ -263,6 +269,7 @@ pub fn Logbook.apply(edit self, name: Str, change: Change) {
 
   index = @find(name) else fail no_voyage(name)
   @voyages[index].apply(change)
+  @last_changed = name
 }
 
 // Removes a voyage that was begun by mistake. One with entries can only be abandoned.
@@ -273,12 +280,18 @@ pub fn Logbook.erase(edit self, name: Str) {
     fails and self == old self
   }
 
+  claim if succeeds {
+    is_gone = old @last_changed is some(last) and is_same_name(last, name)
+    @last_changed == if is_gone { none } else { old @last_changed }
+  }
+
   index = @find(name) else fail Refusal { reason: "You have no voyage called exactly {name}." }
   if not @voyages[index].entries.is_empty() {
     fail Refusal { reason: "{name} has entries, so it can't be erased. It can be abandoned." }
   }
 
   _ = @voyages.remove(index)
+  if @last_changed is some(last) and is_same_name(last, name) { @last_changed = none }
 }
 
 pub fn no_voyage(name: Str) -> Refusal {

@@ -76,6 +76,13 @@ test "two terminals can log at once" with scenarios {
   })
 }
 
+test "two terminals can change different voyages at once" with scenarios {
+  with_tool(() => {
+    _ = run("new Ant 9\nnew Bee 9\nnew Cat 9")
+    check_concurrent(options, options, first_input: "log Ant 1", second_input: "log Bee 2")
+  })
+}
+
 test "whatever fails, an entry is saved whole or not at all" with scenarios {
   with_tool(() => {
     _ = run("new Novel 400 pages")
@@ -203,11 +210,13 @@ test "at a terminal, every line is whole, and the prompt names the open voyage" 
   })
 }
 
-test "the voyage with the latest entry is open at the start, unless it's abandoned" with scenarios {
+test "with none changed last, the voyage with the latest entry is open, unless it's abandoned"
+    with scenarios {
   with_tool(() => {
     _ = run("new Ant 99\n2026-01-01 1\nnew Bee 99\n2026-02-01 2\nnew Cat 99\n2026-01-15 3")
+    _ = run("new Dog 9\nerase dog")
     expect reply("entries").starts_with("BEE")
-    _ = run("abandon Bee")
+    _ = run("abandon Bee\nnew Dog 9\nerase dog")
     expect reply("entries").starts_with("CAT")
   })
 }

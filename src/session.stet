@@ -35,7 +35,24 @@ pub fn Session.greet(edit self, edit page: Page) {
   page.heading("What the Stone Cost", "{@today}")
   page.say("On Yap, a stone is worth the story of its crossing. Type `help` for the commands.")
 
-  // The voyage that moved last is the likeliest to be wanted.
+  own = first_open(book)
+  if own is not none { @open = own }
+
+  page.blank()
+  @view("", :chart, edit page)
+  if own is none {
+    page.blank()
+    page.say(
+      "That voyage is made up, and `examples` lists more. To begin your own, type something like `new Novel 400 pages`."
+    )
+  }
+}
+
+// Names the voyage that was last begun or changed. If the logbook doesn't say, the one that moved
+// last is the likeliest to be wanted.
+fn first_open(book: Logbook) -> Text? {
+  if book.last_changed is some(name) and book.find(name) is not none { return name }
+
   latest = book.voyages.max_by(voyage => {
     (
       voyage.abandoned is none,
@@ -43,16 +60,7 @@ pub fn Session.greet(edit self, edit page: Page) {
     )
   })
 
-  if latest is some(voyage) { @open = voyage.name }
-
-  page.blank()
-  @view("", :chart, edit page)
-  if latest is none {
-    page.blank()
-    page.say(
-      "That voyage is made up, and `examples` lists more. To begin your own, type something like `new Novel 400 pages`."
-    )
-  }
+  latest?.name
 }
 
 // Carries out a typed line, and returns false if it asks to quit.
