@@ -652,3 +652,23 @@ test "whatever I change is open next time, though I look elsewhere or am refused
     expect reply("entries").starts_with("CAT")
   })
 }
+
+test "part of an amount or a date isn't taken for the note" with scenarios {
+  doubt = "That could be read in two ways. Write it as in `log 2026-06-01 1,200 a note`."
+  with_tool(() => {
+    write_logbook("Card", 9000, "dollars")
+    _ = converse_in_june(1, [
+      ("log 1 200", doubt),
+      ("2026-05-03 -1 200,50 car repair", doubt),
+      ("log 3 Jan 2026 40", doubt),
+      ("log 31 january 40", doubt),
+      (
+        "log 300 March 2026 payment",
+        "Entry #1: +300 on 2026-06-01. Card stands at 300 of 9,000 dollars.",
+      ),
+      ("log 5 may be refunded", "Entry #2: +5 on 2026-06-01. Card stands at 305 of 9,000 dollars."),
+      ("log 20 3rd payment", "Entry #3: +20 on 2026-06-01. Card stands at 325 of 9,000 dollars."),
+      ("log 40 2026-05-03", "Entry #4: +40 on 2026-05-03. Card stands at 365 of 9,000 dollars."),
+    ])
+  })
+}
