@@ -1,3 +1,4 @@
+import ./amounts { Amount }
 import ./helpers { day, days }
 
 fn typed(line: Str) -> Request { parse(line, day(9)) }
@@ -62,4 +63,64 @@ test "only a line that may name a voyage leaves the open one" {
   expect not switches_voyage(
     each("", "# Walk", "1,5", "2026-01-05,x", "log 1,5", "show", "zoom storm 9", "compare Walk")
   )
+}
+
+type Cents = Int where -2_000_000_000 <= it <= 2_000_000_000
+
+test "an amount with spaces between its thousands is refused, and never cut short" (
+  cents: Cents,
+  is_whole: Bool,
+) {
+  (start, end) = (each("log ", "", "log Novel ", "today "), each("", " car repair", " today"))
+  meant = Amount.units(if is_whole { cents / 100 * 1000 } else { cents * 10 })
+  written = amounts.exact(meant).replace(",", each(" ", "\u{a0}", "\u{202f}"))
+  if meant.abs() >= 1000 {
+    expect typed("{start}{written.replace(".", each(".", ","))}{end}") fails Refusal { .. }
+  } else {
+    expect typed("{start}{written}{end}") is :change(_, :log(drafts)) and drafts[0].amount == meant
+  }
+}
+
+test "a date in words is refused, and its day is never logged as the amount" (
+  date: Date,
+  amount: u16,
+) {
+  month = time.month_names[date.month - 1]
+  written = each(
+    calendar.in_words(date.day_number()),
+    calendar.day_and_month(date.day_number()),
+    "{date.day.zero_pad(2)} {month.upper_ascii()}",
+    "{date.day} {month.lower_ascii()} {date.year}",
+  )
+  expect typed("{each("log ", "", "log Novel ")}{written} {amount}") fails Refusal { .. }
+}
+
+test "any other note is kept, though it has a number or a month" {
+  (amount, note) = each(
+    ("1", "3rd"),
+    ("1", "#200"),
+    ("1", "-200"),
+    ("1", "$200"),
+    ("1", "10:30"),
+    ("1", "... 200"),
+    ("1", "of 200"),
+    ("3", "Jan"),
+    ("3", "Jan 5th"),
+    ("3", "Sept 2026"),
+    ("3", "Janet 2026"),
+    ("0", "Jan 2026"),
+    ("32", "Jan 2026"),
+    ("+3", "Jan 2026"),
+    ("-3", "Jan 2026"),
+    ("$3", "Jan 2026"),
+    ("3.0", "Jan 2026"),
+  )
+  :change("", :log(drafts)) =
+    typed(each("log {amount} {note}", "today {amount} {note}")) else panic("it's an entry")
+  expect drafts.map(draft => (draft.amount, draft.note[..])) == [(parse_amount(amount), note)]
+}
+
+test "a date after the amount sets it apart from any note" {
+  note = each("200", "Jan 2026")
+  expect typed("log 3 yesterday {note}") == logged("", 8, 3, note)
 }
