@@ -13,8 +13,7 @@
   named again. The alternative lets the next entries land in the voyage before.
 - **Should dates after today be refused?** Here an entry is logged with a warning, and `abandon`
   takes any date without one. The weeks until then count as idle, though they haven't happened.
-- **Should a typed amount be read more strictly?** Here `log 1 200` logs 1 with the note "200", and
-  `log €40` adds 40 to a voyage in dollars. The answer shows what was logged.
+- **Should a currency sign be checked?** Here `log €40` adds 40 to a voyage in dollars.
 
 ## Rules that must always hold
 1. Nothing that I log is lost or counted twice, and a command that's refused, or that only

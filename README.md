@@ -71,6 +71,15 @@ To keep your own, where an amount below zero is a setback:
     chart
     log 45
 
+A typed entry is refused in two cases where part of its amount or its date could be taken for the
+note. A bare number here is digits, perhaps with commas or points.
+- The word right after the amount is a bare number, as in `log 1 200`.
+- The amount is digits alone, from 1 to 31, and is followed by a month and a bare number, as in
+  `log 3 Jan 2026 40`. A month is its English name or the first three letters, in any case.
+
+Nothing else is caught, so `log 3 Sept 2026 40` logs 3 today, with the rest as its note. To begin a
+note with a number, put the date before it, as in `log 3 today 200 words`.
+
 `import FILE` logs a CSV file of date, amount and an optional note. `waves`, `storms` and `entries`
 trace each mark to its entries, `abandon` sends a voyage to the seabed, and `help` lists the rest.
 

@@ -14,8 +14,7 @@ pub fn read(text: Str) -> Bounded? {
   is_negative = text.starts_with("-")
   unsigned = text.strip_prefix("-") else text.trim_prefix("+")
   digits = unsigned.strip_prefix("$") else unsigned.strip_prefix("€") else unsigned.trim_prefix("£")
-  if not digits.bytes.all(byte => byte.is_digit() or byte is ',' | '.') { return none }
-  if not digits.bytes.any(byte => byte.is_digit()) { return none }
+  if not is_bare_number(digits) { return none }
 
   (whole, fraction) = digits.cut('.')
   if whole.has(',') and not is_grouped(whole) { return none }
@@ -28,6 +27,12 @@ pub fn read(text: Str) -> Bounded? {
 
   size = try Bounded.of(try Amount.read(plain))
   if is_negative { -size } else { size }
+}
+
+// Says whether the text is digits, perhaps with commas or points.
+pub fn is_bare_number(text: Str) -> Bool {
+  text.bytes.all(byte => byte.is_digit() or byte is ',' | '.')
+    and text.bytes.any(byte => byte.is_digit())
 }
 
 fn is_grouped(whole: Str) -> Bool {

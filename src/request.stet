@@ -2,7 +2,7 @@
 // before the first number or date, and an empty name means the voyage that's open.
 import time { Date }
 import unicode
-import ./amounts { Bounded }
+import ./amounts { Bounded, is_bare_number }
 import ./calendar { Span }
 import ./logbook { Change, Draft, Goal, Refusal }
 import ./page { Columns }
@@ -198,14 +198,39 @@ fn parse_goal(word: Str) -> Goal {
 
 // The date may come before the amount or after it, and is today if it's left out.
 fn parse_draft(words: [Str], today: Date) -> Draft {
-  (date, amount, used) = match words {
-    [first, second, ..] if is_date(first) => (parse_date(first, today), second, 2)
-    [first, second, ..] if is_date(second) => (parse_date(second, today), first, 2)
-    [first, ..] if not is_date(first) => (today, first, 1)
+  (date, amount_at, note_at) = match words {
+    [first, _, ..] if is_date(first) => (parse_date(first, today), 1, 2)
+    [_, second, ..] if is_date(second) => (parse_date(second, today), 0, 2)
+    [first, ..] if not is_date(first) => (today, 0, 1)
     else => fail usage("log {today} 12 a note")
   }
 
-  Draft { date, amount: parse_amount(amount), note: words[used..].join(" ") }
+  amount = parse_amount(words[amount_at])
+  if is_ambiguous(words[amount_at..]) {
+    fail Refusal {
+      reason: "That could be read in two ways. Write it as in `log {today} 1,200 a note`.",
+    }
+  }
+
+  Draft { date, amount, note: words[note_at..].join(" ") }
+}
+
+// Says whether the first word could be just the start of an amount, as in `1 200`, or of a date, as
+// in `3 Jan 2026`.
+fn is_ambiguous(words: [Str]) -> Bool {
+  match words {
+    [_, next, ..] if is_bare_number(next) => true
+    [day, month, next, ..] => {
+      day.parse_digits(10) is some(1..=31) and is_month(month) and is_bare_number(next)
+    }
+    else => false
+  }
+}
+
+fn is_month(word: Str) -> Bool {
+  time.month_names.any(name => {
+    word.equals_no_case_ascii(name) or word.equals_no_case_ascii(name.first_bytes(3))
+  })
 }
 
 fn parse_launch(name: Str, values: [Str]) -> Request {
