@@ -672,3 +672,22 @@ test "part of an amount or a date isn't taken for the note" with scenarios {
     ])
   })
 }
+
+test "euros aren't added to dollars" with scenarios {
+  with_tool(() => {
+    write_logbook("Card", 9000, "dollars")
+    write_file("mixed.csv", "date,amount\n2026-01-05,$40\n2026-01-06,-£3\n2026-01-07,€40\n")
+    _ = converse_in_june(1, [
+      ("log €40", "`€40` is in euros, but Card is in dollars."),
+      ("import mixed.csv", "Nothing was logged: line 3 is in pounds, but Card is in dollars."),
+      ("goal £8,000", "`£8,000` is in pounds, but Card is in dollars."),
+      ("log $40", "Entry #1: +40 on 2026-06-01. Card stands at 40 of 9,000 dollars."),
+      ("new Trip $500 Euros", "`$500` is in dollars, but Trip is in Euros."),
+      (
+        "new Trip $500 pesos",
+        "Trip puts to sea, with 500 pesos to go. Log its entries as in `log 12` or `log 2026-06-01 -3 a bad day`.",
+      ),
+      ("log -$5", "Entry #1: -5 on 2026-06-01. Trip stands at -5 of 500 pesos."),
+    ])
+  })
+}
