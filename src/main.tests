@@ -691,3 +691,43 @@ test "euros aren't added to dollars" with scenarios {
     ])
   })
 }
+
+test "however an amount comes in, it's refused just when it's in another currency" with scenarios {
+  (unit, own_sign) =
+    each(("dollars", "$"), ("Euros", "€"), ("POUNDS", "£"), ("pesos", ""), ("US dollars", ""))
+  sign = each("$", "€", "£")
+
+  // Each _ is where the sign goes. A row in old.csv has been logged already.
+  line = each(
+    "log _5",
+    "yesterday -_5 a fee",
+    "2026-01-06,+_5",
+    "import new.csv",
+    "import old.csv",
+    "goal _50",
+    "new Trip _50 {unit}",
+  )
+  with_tool(() => {
+    _ = run("new Card 90 {unit}\n2026-01-05 5")
+    before = read_file("stone-logbook.json") else panic("the logbook was saved")
+    outcomes = ["", sign].map(written => {
+      write_file("stone-logbook.json", before)
+      write_file("new.csv", "2026-01-06,1\n2026-01-07,-{written}5\n2026-01-08,1")
+      write_file("old.csv", "2026-01-05,{written}5")
+      (run(line.replace("_", written)).exit_code, read_file("stone-logbook.json"))
+    })
+
+    // An amount that's accepted does just what it would with no sign.
+    expect outcomes[0].0 == 0
+    expect outcomes[1]
+      == if own_sign is "" or own_sign == sign { outcomes[0] } else { (1, some(before)) }
+  })
+}
+
+test "a pasted row or an example's entry is refused for its sign too" with scenarios {
+  with_tool(() => {
+    expect reply("log Overdraft £5") == "`£5` is in pounds, but Overdraft is in dollars."
+    expect reply("new Card €90\n2026-01-05,$5")
+      == "Nothing was logged: line 1 is in dollars, but Card is in euros."
+  })
+}
