@@ -13,7 +13,6 @@
   named again. The alternative lets the next entries land in the voyage before.
 - **Should dates after today be refused?** Here an entry is logged with a warning, and `abandon`
   takes any date without one. The weeks until then count as idle, though they haven't happened.
-- **Should a currency sign be checked?** Here `log €40` adds 40 to a voyage in dollars.
 
 ## Rules that must always hold
 1. Nothing that I log is lost or counted twice, and a command that's refused, or that only
@@ -53,7 +52,8 @@
 - If the disk fails so late in a save that the logbook may have changed, the answer says so, and
   counts as a refusal for the exit code.
 - An import is all or nothing, and skips rows that match entries already logged in date, amount and
-  note.
+  note. A row in another currency refuses it even if it would be skipped. A malformed row is named
+  before any that's in another currency.
 - A row is refused if its amount could be read in two ways: 42,195 or 1.500 between semicolons, or
   `1,200 words` between commas. But if there's a header, and it and every row have a third cell,
   that cell is always a note.

@@ -80,6 +80,10 @@ note. A bare number here is digits, perhaps with commas or points.
 Nothing else is caught, so `log 3 Sept 2026 40` logs 3 today, with the rest as its note. To begin a
 note with a number, put the date before it, as in `log 3 today 200 words`.
 
+Nothing is ever converted. If a voyage's unit is `dollars`, `euros` or `pounds`, in any case, an
+entry, a row or a goal that bears one of the other two signs ($, € or £) is refused. With any other
+unit, the sign is ignored.
+
 `import FILE` logs a CSV file of date, amount and an optional note. `waves`, `storms` and `entries`
 trace each mark to its entries, `abandon` sends a voyage to the seabed, and `help` lists the rest.
 

@@ -8,12 +8,24 @@ pub const most: Amount = 1_000_000_000_000_000
 
 pub type Bounded = Amount where -most <= it <= most
 
+// Each is named as a voyage's unit is.
+pub table Currency | sign: Str {
+  dollars          | "$"
+  euros            | "€"
+  pounds           | "£"
+}
+
+// Returns the currency whose sign a written amount bears.
+pub fn currency_of(text: Str) -> Currency? {
+  Currency.all.first_where(currency => text.contains(currency.sign))
+}
+
 // Reads an amount such as 12, -3.5, +1,200 or -$40. It never rounds, and a comma can only set off
 // thousands, so that 1,5 is refused and not taken for 15.
 pub fn read(text: Str) -> Bounded? {
   is_negative = text.starts_with("-")
   unsigned = text.strip_prefix("-") else text.trim_prefix("+")
-  digits = unsigned.strip_prefix("$") else unsigned.strip_prefix("€") else unsigned.trim_prefix("£")
+  digits = unsigned.trim_prefix(currency_of(text)?.sign else "")
   if not is_bare_number(digits) { return none }
 
   (whole, fraction) = digits.cut('.')
@@ -64,7 +76,7 @@ expect signed(3) == "+3"
 test "a doubtful amount is refused" {
   text = each("", "-", ".", "1,5", "0,500", "12,34,567", "1.2345", "--1", "1e3", "1.2.3", "1.000,5")
   expect read(text) is none
-  expect read("1000000000000001") is none
+  expect read(each("1000000000000001", "$€1", "€$1", "$$1", "$-1", "1€")) is none
 }
 
 test "what's written reads back the same" (amount: Bounded) {

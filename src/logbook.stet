@@ -2,13 +2,20 @@
 import json { Json }
 import time { Date }
 import unicode
-import ./amounts { Amount, Bounded }
+import ./amounts { Amount, Bounded, Currency }
 
 pub type Goal = Amount where 0 < it <= amounts.most
 pub type EntryNumber = Int where 1 <= it <= 1 << 48
 
+// The currency sign that an amount was written with. It's checked against the voyage's unit, and
+// isn't saved.
+pub data Sign {
+  currency: Currency,
+  subject: Text,  // A refusal begins with this, to say which amount is meant.
+}
+
 // A dated amount. One below zero is a setback.
-pub data Draft { date: Date, amount: Bounded, note: Text = "" }
+pub data Draft { date: Date, amount: Bounded, note: Text = "", sign: Sign? = none }
 
 pub data Entry { number: EntryNumber, date: Date, amount: Bounded, note: Text = "" }
 
@@ -42,15 +49,23 @@ pub fn Entry.day(self) -> time.DayNumber { @date.day_number() }
 
 pub fn Voyage.total(self) -> Amount { @entries.sum(entry => entry.amount) }
 
-spec fn Entry.is_like(self, draft: Draft) -> Bool {
-  @date == draft.date and @amount == draft.amount and @note == draft.note
+// All that an entry keeps of a draft. Two that agree in this are the same row to an import.
+data Row { date: Date, amount: Bounded, note: Text }
+
+fn Entry.row(self) -> Row { Row { date: @date, amount: @amount, note: @note } }
+fn Draft.row(self) -> Row { Row { date: @date, amount: @amount, note: @note } }
+
+// The claims about logging and importing compare rows, so this says when two are the same.
+claim every entry: Entry, draft: Draft {
+  (entry.row() == draft.row())
+    == (entry.date == draft.date and entry.amount == draft.amount and entry.note == draft.note)
 }
 
 // Says that `after` is `before`, untouched, and then an entry for each draft.
 spec fn is_logged(before: [Entry], drafts: [Draft], after: [Entry]) -> Bool {
   after.size == before.size + drafts.size
     and after[..before.size] == before
-    and every index, draft in drafts { after[before.size + index].is_like(draft) }
+    and every index, draft in drafts { after[before.size + index].row() == draft.row() }
 }
 
 // Adds the drafts as new entries, numbered on from the highest.
@@ -62,9 +77,10 @@ fn Voyage.log(edit self, drafts: [Draft]) {
 
   claim if succeeds { is_logged(old @entries, drafts, @entries) }
   claim if succeeds {
-    every draft: Draft {
-      @entries.count(entry => entry.is_like(draft))
-        == (old @entries).count(entry => entry.is_like(draft)) + drafts.count_of(draft)
+    every row: Row {
+      @entries.count(entry => entry.row() == row)
+        == (old @entries).count(entry => entry.row() == row)
+          + drafts.count(draft => draft.row() == row)
     }
   }
 
@@ -103,7 +119,7 @@ pub type Change =
   | log(List<Draft>)
   | merge(List<Draft>)
   | strike(first: Int, last: Int)
-  | goal(Goal)
+  | goal(Goal, Sign?)
   | abandon(Date)
   | raise
 
@@ -117,7 +133,7 @@ spec fn is_changed(before: Voyage, change: Change, after: Voyage) -> Bool {
       after == Voyage { ..before, entries: has }
         and has == had.filter(entry => entry.number < first or entry.number > last)
     }
-    :goal(goal) => after == Voyage { ..before, goal }
+    :goal(goal, _) => after == Voyage { ..before, goal }
     :abandon(date) => after == Voyage { ..before, abandoned: date }
     :raise => after == Voyage { ..before, abandoned: none }
   }
@@ -126,9 +142,9 @@ spec fn is_changed(before: Voyage, change: Change, after: Voyage) -> Bool {
 // Says that `after` is `before`, untouched, and then what it lacked: each row ends up there as
 // often as it's in the drafts, or as often as it was already, whichever is more.
 spec fn is_merged(before: [Entry], drafts: [Draft], after: [Entry]) -> Bool {
-  before.is_prefix_of(after) and every draft: Draft {
-    after.count(entry => entry.is_like(draft))
-      == max(before.count(entry => entry.is_like(draft)), drafts.count_of(draft))
+  before.is_prefix_of(after) and every row: Row {
+    after.count(entry => entry.row() == row)
+      == max(before.count(entry => entry.row() == row), drafts.count(draft => draft.row() == row))
   }
 }
 
@@ -136,11 +152,20 @@ spec fn is_merged(before: [Entry], drafts: [Draft], after: [Entry]) -> Bool {
 // then.
 spec fn is_allowed(voyage: Voyage, change: Change) -> Bool {
   match change {
-    :log(_) | :merge(_) => voyage.abandoned is none
+    :log(drafts) | :merge(drafts) => {
+      voyage.abandoned is none and every draft in drafts { not is_foreign(draft.sign, voyage.unit) }
+    }
     :strike(first, last) => any entry in voyage.entries { first <= entry.number <= last }
-    :goal(_) => true
+    :goal(_, sign) => not is_foreign(sign, voyage.unit)
     :abandon(_) => voyage.abandoned is none and voyage.entries.sum(e => e.amount) < voyage.goal
     :raise => voyage.abandoned is not none
+  }
+}
+
+// Says that the sign is one currency's, and the unit is another.
+spec fn is_foreign(sign: Sign?, unit: Str) -> Bool {
+  sign is some(written) and any other in Currency.all {
+    other != written.currency and other.name == unit.lower_ascii()
   }
 }
 
@@ -158,13 +183,18 @@ fn Voyage.apply(edit self, change: Change) {
   claim if fails { self == old self }
 
   // Abandoning a voyage loses none of its entries.
-  claim if change is :goal(_) | :abandon(_) | :raise { @entries == old @entries }
+  claim if change is :goal(_, _) | :abandon(_) | :raise { @entries == old @entries }
 
   match change {
-    :log(drafts) => @log(drafts)
-    :merge(drafts) => @log(@not_yet_logged(drafts))
+    :log(drafts) | :merge(drafts) => {
+      for draft in drafts { @check_sign(draft.sign) }
+      if change is :merge(_) { @log(@not_yet_logged(drafts)) } else { @log(drafts) }
+    }
     :strike(first, last) => @strike(first, last)
-    :goal(goal) => @goal = goal
+    :goal(goal, sign) => {
+      @check_sign(sign)
+      @goal = goal
+    }
     :abandon(date) => @abandon(date)
     :raise => {
       if @abandoned is none { fail Refusal { reason: "{@name} isn't on the seabed." } }
@@ -173,31 +203,46 @@ fn Voyage.apply(edit self, change: Change) {
   }
 }
 
+// Nothing is ever converted, so a voyage that's in one currency can't take another.
+fn Voyage.check_sign(self, sign: Sign?) {
+  claim fails == is_foreign(sign, @unit)
+
+  written = sign else return
+  if Currency.from_name(@unit.lower_ascii()) is some(own) and own != written.currency {
+    fail Refusal {
+      reason: "{written.subject} is in {written.currency.name}, but {@name} is in {@unit}.",
+    }
+  }
+}
+
 // Leaves out one draft for each entry that's just like it, so that a file can be imported again
 // after it has grown.
 fn Voyage.not_yet_logged(self, drafts: [Draft]) -> List<Draft> {
   claim result.size <= drafts.size
-  claim every draft: Draft {
-    result.count_of(draft)
-      == max(drafts.count_of(draft) - @entries.count(entry => entry.is_like(draft)), 0)
+  claim every row: Row {
+    surplus =
+      drafts.count(draft => draft.row() == row) - @entries.count(entry => entry.row() == row)
+    result.count(draft => draft.row() == row) == max(surplus, 0)
   }
 
-  var logged = Map<Draft, Int>(), fresh = List<Draft>()
+  var logged = Map<Row, Int>(), fresh = List<Draft>()
   for index, entry in @entries {
-    invariant every draft: Draft {
-      (logged.get(draft) else 0) == @entries[..index].count(each => each.is_like(draft))
+    invariant every row: Row {
+      (logged.get(row) else 0) == @entries[..index].count(each => each.row() == row)
     }
 
-    logged.increment(Draft { date: entry.date, amount: entry.amount, note: entry.note })
+    logged.increment(entry.row())
   }
 
   for index, draft in drafts {
-    invariant every other: Draft {
-      surplus = drafts[..index].count_of(other) - @entries.count(entry => entry.is_like(other))
-      fresh.count_of(other) == max(surplus, 0) and (logged.get(other) else 0) == max(-surplus, 0)
+    invariant every row: Row {
+      surplus = drafts[..index].count(each => each.row() == row)
+        - @entries.count(entry => entry.row() == row)
+      fresh.count(each => each.row() == row) == max(surplus, 0)
+        and (logged.get(row) else 0) == max(-surplus, 0)
     }
 
-    edit left = logged.get_or_insert(draft, 0)
+    edit left = logged.get_or_insert(draft.row(), 0)
     if left > 0 { left -= 1 } else { fresh.push(draft) }
   }
 
@@ -239,8 +284,9 @@ pub fn Logbook.find(self, name: Str) -> Size? {
 
 pub fn Logbook.voyage(self, name: Str) -> Voyage { @voyages[@find(name) else fail no_voyage(name)] }
 
-pub fn Logbook.launch(edit self, name: Str, goal: Goal, unit: Str) {
-  claim fails == any voyage in old @voyages { is_same_name(voyage.name, name) }
+pub fn Logbook.launch(edit self, name: Str, goal: Goal, sign: Sign?, unit: Str) {
+  claim fails
+    == (is_foreign(sign, unit) or any voyage in old @voyages { is_same_name(voyage.name, name) })
   claim @voyages == if fails { old @voyages } else { old @voyages + [Voyage { name, goal, unit }] }
   claim if fails { self == old self } else { @last_changed == name }
 
@@ -248,7 +294,9 @@ pub fn Logbook.launch(edit self, name: Str, goal: Goal, unit: Str) {
     fail Refusal { reason: "There's already a voyage called {name}." }
   }
 
-  @voyages.push(Voyage { name, goal, unit })
+  voyage = Voyage { name, goal, unit }
+  voyage.check_sign(sign)
+  @voyages.push(voyage)
   @last_changed = name
 }
 

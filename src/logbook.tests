@@ -11,7 +11,7 @@ test "entries are numbered as they're logged, whatever their dates" {
 
 test "a name can't be used twice, however it's capitalized" {
   var book = Logbook { voyages: [novel()] }
-  expect book.launch("NOVEL", 5, "km") fails Refusal { .. }
+  expect book.launch("NOVEL", 5, none, "km") fails Refusal { .. }
   expect book.voyages == [novel()]
 }
 

@@ -2,9 +2,9 @@
 // before the first number or date, and an empty name means the voyage that's open.
 import time { Date }
 import unicode
-import ./amounts { Bounded, is_bare_number }
+import ./amounts { Bounded, Currency, is_bare_number }
 import ./calendar { Span }
-import ./logbook { Change, Draft, Goal, Refusal }
+import ./logbook { Change, Draft, Goal, Refusal, Sign }
 import ./page { Columns }
 import ./sheet
 import ./zoom { Target }
@@ -23,7 +23,7 @@ pub type Request =
   | shore
   | compare(words: List<Text>)  // Only the logbook can tell where one name ends.
   | width(Columns?)
-  | launch(name: Text, goal: Goal, unit: Text)
+  | launch(name: Text, goal: Goal, sign: Sign?, unit: Text)
   | import_file(Text)
   | erase(name: Text)
   | change(name: Text, change: Change)
@@ -112,7 +112,7 @@ fn parse_on_voyage(verb: VoyageVerb, name: Str, values: [Str], today: Date) -> R
     :strike => :change(name, parse_strike(values))
     :goal => {
       [goal] = values else fail usage("goal 500")
-      :change(name, :goal(parse_goal(goal)))
+      :change(name, :goal(parse_goal(goal), sign_of(goal)))
     }
     :abandon => match values {
       [] => :change(name, :abandon(today))
@@ -192,6 +192,10 @@ pub fn parse_amount(word: Str) -> Bounded {
   }
 }
 
+fn sign_of(amount: Str) -> Sign? {
+  amounts.currency_of(amount).map(currency => Sign { currency, subject: "`{amount}`" })
+}
+
 fn parse_goal(word: Str) -> Goal {
   Goal.of(parse_amount(word)) else fail Refusal { reason: "A goal has to be above zero." }
 }
@@ -212,7 +216,7 @@ fn parse_draft(words: [Str], today: Date) -> Draft {
     }
   }
 
-  Draft { date, amount, note: words[note_at..].join(" ") }
+  Draft { date, amount, note: words[note_at..].join(" "), sign: sign_of(words[amount_at]) }
 }
 
 // Says whether the first word could be just the start of an amount, as in `1 200`, or of a date, as
@@ -242,16 +246,11 @@ fn parse_launch(name: Str, values: [Str]) -> Request {
   }
 
   unit = if values.size > 1 { values[1..].join(" ") } else { Text(implied_unit(values[0])) }
-  :launch(name.trim(), parse_goal(values[0]), unit)
+  :launch(name.trim(), parse_goal(values[0]), sign_of(values[0]), unit)
 }
 
 fn implied_unit(goal: Str) -> Str {
-  match goal.char_list().first() {
-    some('$') => "dollars"
-    some('€') => "euros"
-    some('£') => "pounds"
-    else => "units"
-  }
+  Currency.all.first_where(currency => goal.starts_with(currency.sign))?.name else "units"
 }
 
 fn parse_strike(values: [Str]) -> Change {

@@ -16,15 +16,16 @@ test "an entry can be typed in several ways" {
 }
 
 test "a name is the words before the goal" {
-  expect typed("new \"Car loan\" $9,000") == :launch("Car loan", 9000, "dollars")
-  expect typed("new Walk 80 nautical miles") == :launch("Walk", 80, "nautical miles")
+  sign = Sign { currency: :dollars, subject: "`$9,000`" }
+  expect typed("new \"Car loan\" $9,000") == :launch("Car loan", 9000, sign, "dollars")
+  expect typed("new Walk 80 nautical miles") == :launch("Walk", 80, none, "nautical miles")
 }
 
 test "the other commands are read" {
   expect typed("  # a comment") == :nothing
   expect typed("strike novel #3-5") == :change("novel", :strike(3, 5))
   expect typed("quit") == :quit and typed("quit smok") == :other("quit smok")
-  expect typed("goal 9") == :change("", :goal(9))
+  expect typed("goal 9") == :change("", :goal(9, none))
   expect typed("zoom Novel storm 2") == :view("Novel", :zoom(:storm(2)))
   expect typed("zoom today to 2026-01-05") == :view("", :zoom(:days(days(0, 9))))
   expect typed("width 40") == :width(40)

@@ -8,7 +8,7 @@ import ./examples
 import ./forecast
 import ./help
 import ./ledger
-import ./logbook { Change, Goal, Logbook, Refusal, Voyage }
+import ./logbook { Change, Goal, Logbook, Refusal, Sign, Voyage }
 import ./page { Columns, Page }
 import ./request { Request, View }
 import ./sheet
@@ -88,7 +88,7 @@ fn Session.understand(self, line: Str) -> Request {
 fn Session.obey(edit self, asked: Request, edit page: Page) {
   // A command never saves twice, and one that only looks never saves.
   claim storage.update.calls.size <= 1
-  claim if asked is not :launch(_, _, _) | :import_file(_) | :erase(_) | :change(_, _) {
+  claim if asked is not :launch(_, _, _, _) | :import_file(_) | :erase(_) | :change(_, _) {
     storage.update never called
   }
 
@@ -101,7 +101,7 @@ fn Session.obey(edit self, asked: Request, edit page: Page) {
     :compare(words) => @compare(words, edit page)
     :shore => @show_shore(edit page)
     :width(columns) => @columns = columns
-    :launch(name, goal, unit) => @launch(name, goal, unit, edit page)
+    :launch(name, goal, sign, unit) => @launch(name, goal, sign, unit, edit page)
     :import_file(file) => @change("", :merge(sheet.read_file(file)), edit page)
     :erase(name) => @erase(name, edit page)
     :change(name, change) => @change(name, change, edit page)
@@ -207,8 +207,8 @@ fn Session.find_pair(self, own: Logbook, words: [Text]) -> (Voyage, Voyage)? {
   none
 }
 
-fn Session.launch(edit self, name: Str, goal: Goal, unit: Str, edit page: Page) {
-  _ = storage.update(@path, (edit book) => book.launch(name, goal, unit))
+fn Session.launch(edit self, name: Str, goal: Goal, sign: Sign?, unit: Str, edit page: Page) {
+  _ = storage.update(@path, (edit book) => book.launch(name, goal, sign, unit))
   @open = name
   page.say("{name} puts to sea, with {amounts.exact(goal)} {unit} to go.", :bright)
   page.say("Log its entries as in `log 12` or `log {@today} -3 a bad day`.", :faint)
@@ -281,7 +281,7 @@ fn receipt(change: Change, before: Voyage, after: Voyage) -> Text {
       "Imported {added.with_noun("entry", "entries")}, and skipped {skipped} that the log already had."
     }
     :strike(_, _) => "Struck {(-added).with_noun("entry", "entries")} from the log."
-    :goal(_) => "The goal has moved."
+    :goal(_, _) => "The goal has moved."
     :abandon(_) => "The lashings are cut, and the stone goes down. On Yap, it would still count."
     :raise => "The stone is raised, and the raft sails on."
   }

@@ -5,7 +5,7 @@ import system
 import time { Date }
 import unicode
 import ./amounts
-import ./logbook { Draft, Refusal }
+import ./logbook { Draft, Refusal, Sign }
 
 const separators: [Separator; 4] = [',', ';', '\t', '|']
 const padding = ascii_set(" \"")
@@ -26,6 +26,9 @@ pub fn read_file(name: Str) -> List<Draft> {
 
 data Row { line: Int, cells: List<Text> }
 
+// How a refusal of this row begins.
+fn Row.subject(self) -> Text { "Nothing was logged: line {@line}" }
+
 // One bad row refuses them all, so that a file is never half logged.
 pub fn parse(text: Str) -> List<Draft> {
   separator = separator_of(text)
@@ -36,8 +39,8 @@ pub fn parse(text: Str) -> List<Draft> {
   has_note_column = has_header and rows.all(row => row.cells.size > 2)
   if has_header { _ = rows.remove(0) }
 
-  rows.map(row => parse_row(row.cells, separator, has_note_column) catch problem {
-    fail Refusal { reason: "Nothing was logged: line {row.line} {problem.reason}" }
+  rows.map(row => parse_row(row, separator, has_note_column) catch problem {
+    fail Refusal { reason: "{row.subject()} {problem.reason}" }
   })
 }
 
@@ -68,7 +71,8 @@ fn read_rows(text: Str, separator: Separator) -> List<Row> {
   }
 }
 
-fn parse_row(cells: [Text], separator: Separator, has_note_column: Bool) -> Draft {
+fn parse_row(row: Row, separator: Separator, has_note_column: Bool) -> Draft {
+  cells = row.cells
   if not (2 <= cells.size <= 3) {
     fail Refusal { reason: "should have a date, an amount and perhaps a note." }
   }
@@ -98,7 +102,8 @@ fn parse_row(cells: [Text], separator: Separator, has_note_column: Bool) -> Draf
     }
   }
 
-  Draft { date, amount, note: unicode.words(note).join(" ") }
+  sign = amounts.currency_of(written).map(currency => Sign { currency, subject: row.subject() })
+  Draft { date, amount, note: unicode.words(note).join(" "), sign }
 }
 
 fn with_marks_swapped(amount: Str) -> Text {

@@ -3,7 +3,7 @@ import system { FakeDisk }
 with Fs, Disk, FileInfo, FileControl = FakeDisk.new()
 
 fn launch(name: Str) {
-  _ = update("book", (edit book) => book.launch(name, 1, "km"))
+  _ = update("book", (edit book) => book.launch(name, 1, none, "km"))
 }
 
 test "a save that fails once the new file is in place doesn't say that nothing was saved" {
