@@ -731,3 +731,34 @@ test "a pasted row or an example's entry is refused for its sign too" with scena
       == "Nothing was logged: line 1 is in dollars, but Card is in euros."
   })
 }
+
+test "a voyage can't sink on an impossible day" with scenarios {
+  too_early = "Walk has an entry on 2026-05-26, and can't be abandoned before then."
+  sunk = "The lashings are cut, and the stone goes down. On Yap, it would still count."
+  with_tool(() => {
+    write_logbook("Walk", 80, "km", [("2026-05-18", 5), ("2026-05-26", 5)])
+    _ = converse_in_june(1, [
+      ("abandon 2026-06-02", "Walk can't be abandoned on a day that hasn't come."),
+      ("abandon 2020-01-01", too_early),
+      ("abandon 2026-05-25", too_early),
+      ("abandon 2026-05-26", "{sunk} Walk stands at 10 of 80 km."),
+      ("raise", "The stone is raised, and the raft sails on. Walk stands at 10 of 80 km."),
+      (
+        "log 2026-06-10 5",
+        "Entry #3: +5 on 2026-06-10. Walk stands at 15 of 80 km. Entry #3 is dated after today. If it's a slip, `strike` it out.",
+      ),
+      ("abandon", "{sunk} Walk stands at 15 of 80 km."),
+    ])
+  })
+}
+
+test "a logbook that has an impossible day already still opens" with scenarios {
+  date = each("2062-01-01", "2020-01-01")
+  with_tool(() => {
+    _ = run("new Walk 80 km\nlog 2026-02-02 5\nabandon")
+    saved = read_file("stone-logbook.json") else panic("the logbook was saved")
+    write_file("stone-logbook.json", saved.replace("2026-03-01", date))
+    expect reply("stone").contains("5 km · abandoned {date}")
+    expect run("goal 90\nraise").exit_code == 0
+  })
+}
