@@ -120,7 +120,7 @@ pub type Change =
   | merge(List<Draft>)
   | strike(first: Int, last: Int)
   | goal(Goal, Sign?)
-  | abandon(Date)
+  | abandon(date: Date, today: Date)
   | raise
 
 // Says that the change, and nothing else, makes `after` of `before`.
@@ -134,7 +134,7 @@ spec fn is_changed(before: Voyage, change: Change, after: Voyage) -> Bool {
         and has == had.filter(entry => entry.number < first or entry.number > last)
     }
     :goal(goal, _) => after == Voyage { ..before, goal }
-    :abandon(date) => after == Voyage { ..before, abandoned: date }
+    :abandon(date, _) => after == Voyage { ..before, abandoned: date }
     :raise => after == Voyage { ..before, abandoned: none }
   }
 }
@@ -157,9 +157,19 @@ spec fn is_allowed(voyage: Voyage, change: Change) -> Bool {
     }
     :strike(first, last) => any entry in voyage.entries { first <= entry.number <= last }
     :goal(_, sign) => not is_foreign(sign, voyage.unit)
-    :abandon(_) => voyage.abandoned is none and voyage.entries.sum(e => e.amount) < voyage.goal
+    :abandon(date, today) => {
+      voyage.abandoned is none
+        and voyage.entries.sum(entry => entry.amount) < voyage.goal
+        and could_end_on(voyage, date.day_number(), today.day_number())
+    }
     :raise => voyage.abandoned is not none
   }
+}
+
+// Says that the day has come, and that nothing has happened since. An entry that's dated after today
+// hasn't happened.
+spec fn could_end_on(voyage: Voyage, day: Int, today: Int) -> Bool {
+  day <= today and every entry in voyage.entries { entry.day() <= day or entry.day() > today }
 }
 
 // Says that the sign is one currency's, and the unit is another.
@@ -182,8 +192,13 @@ fn Voyage.apply(edit self, change: Change) {
   claim if is_allowed(old self, change) and has_numbers_for(old self, change) { succeeds }
   claim if fails { self == old self }
 
+  // Whatever the dates of its entries, a voyage that's at sea can be given up today.
+  claim if change is :abandon(date, today) and date == today {
+    succeeds == (old @abandoned is none and (old @entries).sum(entry => entry.amount) < old @goal)
+  }
+
   // Abandoning a voyage loses none of its entries.
-  claim if change is :goal(_, _) | :abandon(_) | :raise { @entries == old @entries }
+  claim if change is :goal(_, _) | :abandon(_, _) | :raise { @entries == old @entries }
 
   match change {
     :log(drafts) | :merge(drafts) => {
@@ -195,7 +210,7 @@ fn Voyage.apply(edit self, change: Change) {
       @check_sign(sign)
       @goal = goal
     }
-    :abandon(date) => @abandon(date)
+    :abandon(date, _) => @abandon(date)
     :raise => {
       if @abandoned is none { fail Refusal { reason: "{@name} isn't on the seabed." } }
       @abandoned = none

@@ -327,6 +327,7 @@ test "after any commands, the next run's total matches a plain model" (steps: St
 // There are few names, days and amounts, so that steps often meet.
 type Name = ant | bee
 type Few = Int where 0 <= it <= 2
+const model_today = 1  // So an offset is yesterday, today or tomorrow.
 data Row { offset: Few, size: Few, has_note: Bool }
 type Rows = List<Row> where 1 <= it.size <= 4
 
@@ -423,7 +424,8 @@ fn Ship.obey(edit self, command: Command) -> Bool {
     }
     :goal(_, tens) => if tens == 0 { return false } else { @goal = tens * 10 }
     :abandon(_, offset) => {
-      if is_sunk or @total() >= @goal { return false }
+      if is_sunk or @total() >= @goal or offset > model_today { return false }
+      if @log.any(((_, row)) => offset < row.offset <= model_today) { return false }
       @sunk_on = offset
     }
     :raise(_) => if is_sunk { @sunk_on = none } else { return false }
@@ -488,7 +490,10 @@ fn Fleet.check_run(edit self, commands: [Command]) {
 
   // The last line shows which voyage was left open.
   if @open is none { exit_code = 1 }
-  result = run_command("{options} --width 20", input: "{lines.join("\n")}\nwidth 80\nentries")
+  result = run_command(
+    "--today {helpers.day(model_today)} --width 20",
+    input: "{lines.join("\n")}\nwidth 80\nentries",
+  )
   expect result.exit_code == exit_code
   expect result.stdout.contains(
     "> entries\n {@open.map(name => name.name.upper_ascii()) else "No voyage is open"}"

@@ -115,8 +115,8 @@ fn parse_on_voyage(verb: VoyageVerb, name: Str, values: [Str], today: Date) -> R
       :change(name, :goal(parse_goal(goal), sign_of(goal)))
     }
     :abandon => match values {
-      [] => :change(name, :abandon(today))
-      [date] => :change(name, :abandon(parse_date(date, today)))
+      [] => :change(name, :abandon(today, today))
+      [date] => :change(name, :abandon(parse_date(date, today), today))
       else => fail usage("abandon Novel {today}")
     }
     :raise => if values.is_empty() { :change(name, :raise) } else { fail usage("raise Novel") }

@@ -282,7 +282,7 @@ fn receipt(change: Change, before: Voyage, after: Voyage) -> Text {
     }
     :strike(_, _) => "Struck {(-added).with_noun("entry", "entries")} from the log."
     :goal(_, _) => "The goal has moved."
-    :abandon(_) => "The lashings are cut, and the stone goes down. On Yap, it would still count."
+    :abandon(_, _) => "The lashings are cut, and the stone goes down. On Yap, it would still count."
     :raise => "The stone is raised, and the raft sails on."
   }
 }
