@@ -11,8 +11,7 @@
 - **Should a line that's no command close the open voyage?** Here it does, since it may be a mistyped
   name. The cost is that after a slip such as `hepl`, or a pasted header row, the voyage has to be
   named again. The alternative lets the next entries land in the voyage before.
-- **Should dates after today be refused?** Here an entry is logged with a warning, and `abandon`
-  takes any date without one. The weeks until then count as idle, though they haven't happened.
+- **Should weeks after today count as idle?** Here they do, up to an entry that's dated ahead.
 
 ## Rules that must always hold
 1. Nothing that I log is lost or counted twice, and a command that's refused, or that only
@@ -49,6 +48,8 @@
 - A forecast's pace for a week is rounded up, so that keeping to it is enough for the date beside it.
 - An abandoned voyage takes no entries until it's raised, and an arrived one can't be abandoned.
   Only a voyage with no entries can be erased.
+- A voyage can't be abandoned on a day after today, or before one of its entries, leaving out those
+  that are dated after today. A logbook that already has such a date still opens.
 - If the disk fails so late in a save that the logbook may have changed, the answer says so, and
   counts as a refusal for the exit code.
 - An import is all or nothing, and skips rows that match entries already logged in date, amount and

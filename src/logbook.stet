@@ -166,8 +166,8 @@ spec fn is_allowed(voyage: Voyage, change: Change) -> Bool {
   }
 }
 
-// Says that the day has come, and that nothing has happened since. An entry that's dated after today
-// hasn't happened.
+// Says that the day has come, and that nothing has happened since. An entry that's dated after
+// today hasn't happened.
 spec fn could_end_on(voyage: Voyage, day: Int, today: Int) -> Bool {
   day <= today and every entry in voyage.entries { entry.day() <= day or entry.day() > today }
 }
@@ -210,7 +210,7 @@ fn Voyage.apply(edit self, change: Change) {
       @check_sign(sign)
       @goal = goal
     }
-    :abandon(date, _) => @abandon(date)
+    :abandon(date, today) => @abandon(date, today)
     :raise => {
       if @abandoned is none { fail Refusal { reason: "{@name} isn't on the seabed." } }
       @abandoned = none
@@ -264,10 +264,21 @@ fn Voyage.not_yet_logged(self, drafts: [Draft]) -> List<Draft> {
   fresh
 }
 
-fn Voyage.abandon(edit self, date: Date) {
+fn Voyage.abandon(edit self, date: Date, today: Date) {
   if @abandoned is not none { fail Refusal { reason: "{@name} is on the seabed already." } }
   if @total() >= @goal {
     fail Refusal { reason: "{@name} has arrived, and can't be lost now." }
+  }
+
+  if date > today {
+    fail Refusal { reason: "{@name} can't be abandoned on a day that hasn't come." }
+  }
+
+  since = @entries.filter(entry => date < entry.date <= today)
+  if since.max_by(entry => entry.day()) is some(latest) {
+    fail Refusal {
+      reason: "{@name} has an entry on {latest.date}, and can't be abandoned before then.",
+    }
   }
 
   @abandoned = date

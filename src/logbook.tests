@@ -40,3 +40,10 @@ test "merging skips what's there, but keeps a true repeat" {
   voyage.apply(:merge([same, same, same, Draft { ..same, note: "again" }]))
   expect voyage.total() == 20
 }
+
+test "a day that's too early is refused for the latest entry that isn't dated ahead" {
+  var voyage = helpers.voyage_of([(3, 1), (30, 1), (9, 0), (5, -1)])
+  expect voyage.apply(:abandon(day(1), day(each(9, 29)))) fails Refusal {
+    reason: "Novel has an entry on 2026-01-14, and can't be abandoned before then.",
+  }
+}
