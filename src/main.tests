@@ -767,3 +767,20 @@ test "a logbook that has an impossible day already still opens" with scenarios {
     expect run("goal 90\nraise").exit_code == 0
   })
 }
+
+test "weeks that haven't happened aren't called idle" with scenarios {
+  with_tool(() => {
+    write_logbook("Walk", 80, "km", [("2026-05-04", 5), ("2026-05-11", 5), ("2026-08-03", 5)])
+    expect run_command("--today 2026-06-03").stdout
+      .words()
+      .list()
+      .join(" ")
+      .contains(
+        [
+          "Out of harbor 14 weeks, with 15 km won and 0 lost. Yap lies 65 ahead.",
+          "No storm has touched it.",
+          "The water lay flat for 2 weeks in all. The longest calm was 2026-05-18 to 2026-05-31.",
+        ].join(" ")
+      )
+  })
+}
