@@ -46,6 +46,7 @@ pub type Survey {
   }
   claim are_apart(@storms)
   claim every calm in @calms { is_idle(calm, @entries) and is_whole_weeks_of(calm, @span) }
+  claim every calm in @calms { calm.last <= @today }
 
 spec fn Fate.day(self, today: Day) -> Day {
   match self {

@@ -31,15 +31,16 @@ test "an empty voyage, or one that's dated ahead, still has a span" {
   expect survey_of([(50, 1)], today: 3).span == days(50, 50)
 }
 
-test "storms and calms match the entries, day by day" (samples: List<Sample>) {
-  found = survey_of(log_of(samples), today: 260)
+test "storms and calms match the entries, day by day" (samples: List<Sample>, earlier: u8) {
+  today = each(260, Int(earlier))
+  found = survey_of(log_of(samples), today: today)
   for storm in found.storms {
     expect storm.loss == found.entries.filter(e => storm.span.has(e.day())).sum(e => e.loss())
   }
 
   for week in 0..38 {
     span = days(week * 7, week * 7 + 6)
-    is_inside = found.span.has(span.first) and found.span.has(span.last)
+    is_inside = found.span.has(span.first) and found.span.has(span.last) and week * 7 + 6 <= today
     has_moved = found.entries.any(entry => span.has(entry.day()) and entry.amount != 0)
     expect found.calms.any(calm => calm.has(span.first)) == (is_inside and not has_moved)
   }
@@ -49,4 +50,12 @@ test "the lowest and the farthest are running totals, from zero" {
   found = survey_of([(0, 30), (1, -50), (2, 65), (3, -4)])
   expect found.lowest() == -20 and found.farthest() == 45
   expect survey_of([(0, -3)]).farthest() == 0 and survey_of([(0, 3)]).lowest() == 0
+}
+
+test "a calm stops at the last week that's over, however late the voyage ends" {
+  today = each(-9, 12, 13, 19)
+  calms: List<Span> = if today >= 13 { [days(7, 13)] } else { [] }
+  sunk_ahead = Voyage { ..helpers.voyage_of([(0, 1)]), abandoned: day(900) }
+  expect of(sunk_ahead, day(today).day_number()).calms == calms
+  expect survey_of([(0, 1), (50, 1), (90, each(1, 98))], today: today).calms == calms
 }
