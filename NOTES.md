@@ -1,17 +1,7 @@
 # Notes
 
 ## Open questions
-- **Can a stone of pages be compared with a stone of dollars?** The spec says that a disc's area
-  follows its total. Totals in different units have no honest common scale, so each unit gets its
-  own beach and its own labeled scale.
-- **What is a hard stretch?** Here it's a storm or an idle spell, and any storm is cut deeper than
-  any idle spell. A week of great effort counts as a tall wave, and not as hardship.
-- **Is arrival final?** Here it isn't. A voyage has arrived while its total is at or above its goal,
-  so a later setback, or a higher goal, puts it back to sea.
-- **Should a line that's no command close the open voyage?** Here it does, since it may be a mistyped
-  name. The cost is that after a slip such as `hepl`, or a pasted header row, the voyage has to be
-  named again. The alternative lets the next entries land in the voyage before.
-- **Should weeks after today count as idle?** Here they do, up to an entry that's dated ahead.
+None.
 
 ## Rules that must always hold
 1. Nothing that I log is lost or counted twice, and a command that's refused, or that only
@@ -23,6 +13,7 @@
 5. A disc's area follows its total, and my hardest stretch is cut deepest.
 6. What I abandoned is still counted.
 7. A forecast never promises landfall sooner than the pace that it names would bring it.
+8. No calm holds a day after today.
 
 ## Other rules
 - An amount has at most three decimal places, and is never rounded. A goal, or all of a logbook's
@@ -30,7 +21,14 @@
 - An entry's amount is a change, and not a running total. One that's dated after today is logged and
   counted, with a warning. A forecast then goes on from that entry's day.
 - Weeks run from Monday to Sunday. A calm is one or more whole weeks in which nothing moved, and a
-  voyage at sea runs on to today.
+  voyage at sea runs on to today. A week that has a day after today is never part of a calm, though
+  it has its wave.
+- Hard stretches are storms and calms, and any storm is cut deeper than any calm. A week of great
+  effort is a tall wave, and not a hardship.
+- Arrival isn't final. A voyage has arrived while its total is at or above its goal, so a later
+  setback, or a higher goal, puts it back to sea.
+- Totals in different units have no common scale, so each unit gets its own beach and its own
+  labeled scale.
 - The raft's course ends at the goal, or at the total if that's more. Ground that was lost beyond
   that end isn't marked on it.
 - Setbacks at most seven days apart are one storm, whose loss isn't reduced by gains made meanwhile.
@@ -66,6 +64,7 @@
   nothing. If that voyage was erased, or the logbook doesn't name one, the voyage with the latest
   entry is open, with abandoned ones last.
 - No voyage is open after a refused line that would have opened one or that's no command at all, or
-  once the open one is erased, so that later entries can't land in the wrong one.
+  once the open one is erased, so that later entries can't land in the wrong one. So after a slip
+  such as `hepl`, or a pasted header row, the voyage has to be named again.
 - Examples are never saved, or counted with the user's own, and a voyage whose name begins with
   one's name hides it. Once the user has a voyage, a command only changes an example if it names it.

@@ -23,7 +23,7 @@ test "only a voyage that's under way has a forecast" {
 }
 
 test "any voyage at sea has a forecast that fits" (samples: List<Sample>, extra: u8) {
-  voyage = survey_of(log_of(samples), goal: 50_000)
+  voyage = survey_of(log_of(samples), goal: 50_000, today: 0)
   if voyage.entries.is_empty() or voyage.fate is not :at_sea { return }
   var page = Page.new(20 + Int(extra))
   draw(edit page, voyage)

@@ -26,14 +26,17 @@ pub fn voyage_of(log: [(Int, Amount)], goal: Goal = 100) -> Voyage {
   voyage
 }
 
-pub fn survey_of(log: [(Int, Amount)], goal: Goal = 100, today: Int = 0) -> Survey {
-  survey.of(voyage_of(log, goal), day(today).day_number())
+fn last_day(log: [(Int, Amount)]) -> Int { log.map(((offset, _)) => offset).max() else 0 }
+
+// Unless it's given, today is the day of the last entry.
+pub fn survey_of(log: [(Int, Amount)], goal: Goal = 100, today: Int? = none) -> Survey {
+  survey.of(voyage_of(log, goal), day(today else last_day(log)).day_number())
 }
 
 // Returns a voyage that ended with its last entry, whatever its total above zero.
 pub fn landed(name: Str, log: [(Int, Amount)], unit: Str = "pages") -> Survey {
   goal = Goal.of(log.sum(((_, amount)) => amount)) else panic("a stone's total is above zero")
-  survey.of(Voyage { ..voyage_of(log, goal), name, unit }, day(0).day_number())
+  survey.of(Voyage { ..voyage_of(log, goal), name, unit }, day(last_day(log)).day_number())
 }
 
 // A log in which no two sums agree, so that a caption can't give the wrong one unnoticed. In 10

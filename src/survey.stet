@@ -125,7 +125,7 @@ pub fn of(voyage: Voyage, today: Day) -> Survey {
     span,
     total: voyage.total(),
     storms: find_storms(entries),
-    calms: find_calms(entries, span),
+    calms: find_calms(entries, span, today),
     fate,
     today,
   }
@@ -206,13 +206,16 @@ fn find_storms(entries: [Entry]) -> List<Storm> {
   storms
 }
 
-// A calm is one or more whole weeks, from Monday to Sunday, in which nothing moved.
-fn find_calms(entries: [Entry], span: Span) -> List<Span> {
+// A calm is one or more whole weeks, from Monday to Sunday, in which nothing moved. A week that has
+// a day after today isn't one yet.
+fn find_calms(entries: [Entry], span: Span, today: Day) -> List<Span> {
   proved require is_by_date(entries)
   proved require every entry in entries { span.first <= entry.day() <= span.last }
   claim every calm in result { is_idle(calm, entries) }
-  claim every calm in result { is_whole_weeks_of(calm, span) }
+  claim every calm in result { is_whole_weeks_of(calm, span) and calm.last <= today }
 
+  last = min(span.last, today)
+  unfinished_week = monday(last) + if last == monday(last) + 6 { 7 } else { 0 }
   var calms = List<Span>(), idle_from = monday(span.first)
   if idle_from < span.first { idle_from += 7 }
 
@@ -221,11 +224,11 @@ fn find_calms(entries: [Entry], span: Span) -> List<Span> {
 
     if entry.amount == 0 { continue }
     week = monday(entry.day())
-    if idle_from < week { calms.push(Span { first: idle_from, last: week - 1 }) }
+    idle_until = min(week, unfinished_week)
+    if idle_from < idle_until { calms.push(Span { first: idle_from, last: idle_until - 1 }) }
     idle_from = week + 7
   }
 
-  unfinished_week = monday(span.last) + if span.last == monday(span.last) + 6 { 7 } else { 0 }
   if idle_from < unfinished_week {
     calms.push(Span { first: idle_from, last: unfinished_week - 1 })
   }
