@@ -62,7 +62,8 @@ None.
 - A run opens on my voyage that was last begun or changed, in any run on that logbook. An accepted
   `new`, entry, `import`, `strike`, `goal`, `abandon` or `raise` counts, even an import that adds
   nothing. If that voyage was erased, or the logbook doesn't name one, the voyage with the latest
-  entry is open, with abandoned ones last.
+  entry is open, with abandoned ones last. A build from before this rule won't open a logbook that
+  names one, and leaves it as it is.
 - No voyage is open after a refused line that would have opened one or that's no command at all, or
   once the open one is erased, so that later entries can't land in the wrong one. So after a slip
   such as `hepl`, or a pasted header row, the voyage has to be named again.

@@ -78,7 +78,7 @@ note. A bare number here is digits, perhaps with commas or points.
   `log 3 Jan 2026 40`. A month is its English name or the first three letters, in any case.
 
 Nothing else is caught, so `log 3 Sept 2026 40` logs 3 today, with the rest as its note. To begin a
-note with a number, put the date before it, as in `log 3 today 200 words`.
+note with a number, put the date between the amount and the note, as in `log 3 today 200 words`.
 
 Nothing is ever converted. If a voyage's unit is `dollars`, `euros` or `pounds`, in any case, an
 entry, a row or a goal that bears one of the other two signs ($, € or £) is refused. With any other
@@ -105,6 +105,11 @@ command has been read, and stop before anything is drawn or written out.
 - A change touches only the voyage that's named, and is accepted whenever the rules allow it, unless
   entry numbers run out. If it's refused, the logbook in memory is as it was. Abandoning keeps every
   entry, and only an empty voyage can be erased.
+- The logbook names the voyage that was last begun or changed, until that one is erased.
+- An amount that was read with one currency's sign is refused by a voyage in another, as an entry, a
+  row or a goal.
+- A voyage is never abandoned on a day after today, or before an entry that's dated today or
+  earlier. One that's at sea can always be abandoned today.
 - No file is changed except by updating the logbook, which a command does at most once. One that
   only looks, or that changes an example, never does.
 
@@ -115,7 +120,7 @@ command has been read, and stop before anything is drawn or written out.
   Together they hold every setback. The worst lost most, and is the earliest of any that tie.
 - Its days run from its first entry to its last, or on to the day that it ended, which is today for
   one at sea.
-- A calm is whole weeks of those days, and nothing moved during it.
+- A calm is whole weeks of those days, nothing moved during it, and it holds no day after today.
 
 **Waves**
 - At any width, the waves of a chart, a disc or a comparison take in all of the voyage's entries,
@@ -148,8 +153,11 @@ command has been read, and stop before anything is drawn or written out.
   and where on the rim a day falls; the raft's course; and the forecast's lines, dates, letters
   and worst setback.
 - That the captions and tables give the right sums.
-- Reading commands, amounts and CSV, and choosing the voyage and the book that a command means.
-  Whole sessions are compared with a plain model, down to each saved entry.
+- Reading commands, amounts, their signs and CSV, and refusing an entry that could be read in two
+  ways.
+- Choosing the voyage that a run opens on, and the voyage and the book that a command means. Several
+  runs in a row are compared with a plain model, down to each saved entry.
+- Which line or entry a refusal names.
 - That every idle week is found, which day a voyage arrived on, and which names or units count as
   the same.
 - Saving and loading, with crashes and with several terminals at once. A refusal leaves the file as
