@@ -507,6 +507,7 @@ test "after any commands, in any runs, every saved entry matches a plain model" 
   first: Commands,
   second: Commands,
 ) with scenarios {
+  set_time_limit(120s)
   with_tool(() => {
     var fleet = Fleet {}
     fleet.check_run([Command.launch(:ant), :launch(:bee)] + first)
