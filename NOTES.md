@@ -14,15 +14,25 @@ None.
 6. What I abandoned is still counted.
 7. A forecast never promises landfall sooner than the pace that it names would bring it.
 8. No calm holds a day after today.
+9. The running total at each reading is the one that it set, whatever else I log, import or strike,
+   and in whatever order.
+10. No reading changes the amount of a plain entry.
+11. A rhythm never changes a sum or hides a setback.
 
 ## Other rules
 - An amount has at most three decimal places, and is never rounded. A goal, or all of a logbook's
-  amounts together with their signs ignored, can be at most a quadrillion.
-- An entry's amount is a change, and not a running total. One that's dated after today is logged and
-  counted, with a warning. A forecast then goes on from that entry's day.
-- Weeks run from Monday to Sunday. A calm is one or more whole weeks in which nothing moved, and a
-  voyage at sea runs on to today. A week that has a day after today is never part of a calm, though
-  it has its wave.
+  amounts together with their signs ignored, can be at most a quadrillion. A reading counts toward
+  that by its amount, and not by its figure.
+- A plain entry's amount is a change, and not a running total. One that's dated after today is
+  logged and counted, with a warning. A forecast then goes on from that entry's day.
+- A reading's amount is whatever brings the total to the one that it set, with entries going by date
+  and then by number. A `left` reading keeps the goal that stood when it was logged, whatever its
+  date. One that's dated after today is refused, though a foreign sign is named first.
+- Weeks run from Monday to Sunday. A calm is a run of whole weeks in which nothing moved, at least
+  as long as the voyage's rhythm. A reading that counts as 0 moves nothing. A voyage at sea runs on
+  to today. A week that has a day after today is never part of a calm, though it has its wave.
+- A comparison's "Idle weeks" are those of the calms. A voyage with no entries has no story, so its
+  chart doesn't tell its rhythm.
 - Hard stretches are storms and calms, and any storm is cut deeper than any calm. A week of great
   effort is a tall wave, and not a hardship.
 - Arrival isn't final. A voyage has arrived while its total is at or above its goal, so a later
@@ -51,8 +61,12 @@ None.
 - If the disk fails so late in a save that the logbook may have changed, the answer says so, and
   counts as a refusal for the exit code.
 - An import is all or nothing, and skips rows that match entries already logged in date, amount and
-  note. A row in another currency refuses it even if it would be skipped. A malformed row is named
-  before any that's in another currency.
+  note. A row of readings only matches a reading of its own kind, by its figure, and a plain row
+  never matches a reading. A row in another currency, or a reading that's dated after today, refuses
+  the import even if it would be skipped. A malformed row is named first, then one in another
+  currency, and then a reading that's dated after today.
+- After `import`, the word `totals` or `left`, in any case, asks for readings if more follows it. So
+  a file whose name begins with that word and a space needs quotes.
 - A row is refused if its amount could be read in two ways: 42,195 or 1.500 between semicolons, or
   `1,200 words` between commas. But if there's a header, and it and every row have a third cell,
   that cell is always a note.
@@ -60,10 +74,12 @@ None.
   do, except for `erase`. Typed alone, a whole name opens its voyage even if it begins with a
   command, as `Quit smoking` does. A name that's just a command's word needs `show`.
 - A run opens on my voyage that was last begun or changed, in any run on that logbook. An accepted
-  `new`, entry, `import`, `strike`, `goal`, `abandon` or `raise` counts, even an import that adds
-  nothing. If that voyage was erased, or the logbook doesn't name one, the voyage with the latest
-  entry is open, with abandoned ones last. A build from before this rule won't open a logbook that
-  names one, and leaves it as it is.
+  `new`, entry, reading, `import`, `strike`, `goal`, `rhythm`, `abandon` or `raise` counts, even an
+  import that adds nothing. If that voyage was erased, or the logbook doesn't name one, the voyage
+  with the latest entry is open, with abandoned ones last. A build from before this rule won't open
+  a logbook that names one, and leaves it as it is.
+- A build from before readings and rhythms won't open a logbook that has either, and leaves it as it
+  is.
 - No voyage is open after a refused line that would have opened one or that's no command at all, or
   once the open one is erased, so that later entries can't land in the wrong one. So after a slip
   such as `hepl`, or a pasted header row, the voyage has to be named again.
