@@ -2,7 +2,7 @@
 import time { Date }
 import ./amounts { Amount }
 import ./calendar { Day, monday }
-import ./logbook { Entry, Goal, Logbook, Voyage }
+import ./logbook { Goal, Logbook, Record, Voyage }
 
 data Tale {
   name: Text,
@@ -109,7 +109,7 @@ fn tell(tale: Tale, start: Int) -> Voyage {
   var voyage = Voyage { name: tale.name, goal: tale.goal, unit: tale.unit }
   for index, (day, amount, note) in log {
     date = Date.from_day_number(start + day)
-    voyage.entries.push(Entry { number: index + 1, date, amount: Amount(amount), note })
+    voyage.entries.push(Record { number: index + 1, date, figure: Amount(amount), note })
   }
 
   if tale.is_abandoned {

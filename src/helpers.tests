@@ -3,7 +3,7 @@ import time { Date }
 import unicode
 import ./amounts { Amount }
 import ./calendar { Span }
-import ./logbook { Entry, Goal, Voyage }
+import ./logbook { Goal, Record, Voyage }
 import ./page { Page }
 import ./survey { Survey }
 
@@ -20,7 +20,7 @@ pub fn days(first: Int, last: Int) -> Span {
 pub fn voyage_of(log: [(Int, Amount)], goal: Goal = 100) -> Voyage {
   var voyage = Voyage { name: "Novel", goal, unit: "pages" }
   for index, (offset, amount) in log {
-    voyage.entries.push(Entry { number: index + 1, date: day(offset), amount })
+    voyage.entries.push(Record { number: index + 1, date: day(offset), figure: amount })
   }
 
   voyage

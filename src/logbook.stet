@@ -3,6 +3,7 @@ import json { Json }
 import time { Date }
 import unicode
 import ./amounts { Amount, Bounded, Currency }
+import ./tally
 
 pub type Goal = Amount where 0 < it <= amounts.most
 pub type EntryNumber = Int where 1 <= it <= 1 << 48
@@ -17,14 +18,17 @@ pub data Sign {
 // A dated amount. One below zero is a setback.
 pub data Draft { date: Date, amount: Bounded, note: Text = "", sign: Sign? = none }
 
-pub data Entry { number: EntryNumber, date: Date, amount: Bounded, note: Text = "" }
+// An entry as it was given, which is all that's saved of it.
+pub data Record { number: EntryNumber, date: Date, figure: Bounded, note: Text = "" }
+
+pub Record is Json { figure as "amount" }
 
 pub data Voyage {
   name: Text,
   goal: Goal,
   unit: Text,
   abandoned: Date? = none,
-  entries: List<Entry> = [],  // These are in the order that they were logged.
+  entries: List<Record> = [],  // These are in the order that they were logged.
 }
 
 pub data Logbook {
@@ -37,32 +41,24 @@ pub Logbook is Json { is_saved = true }
 // Why a command wasn't carried out, as a sentence for the person who typed it.
 pub data Refusal { reason: Text }
 
-pub fn Entry.gain(self) -> Amount { max(@amount, 0) }
-pub fn Entry.loss(self) -> Amount { max(-@amount, 0) }
+pub fn Record.day(self) -> time.DayNumber { @date.day_number() }
 
-// The other claims speak of gains and losses, so this ties those to the amount that was logged.
-claim every entry: Entry {
-  entry.gain() - entry.loss() == entry.amount and min(entry.gain(), entry.loss()) == 0
-}
-
-pub fn Entry.day(self) -> time.DayNumber { @date.day_number() }
-
-pub fn Voyage.total(self) -> Amount { @entries.sum(entry => entry.amount) }
+pub fn Voyage.total(self) -> Amount { tally.entries_of(@entries).sum(entry => entry.amount) }
 
 // All that an entry keeps of a draft. Two that agree in this are the same row to an import.
-data Row { date: Date, amount: Bounded, note: Text }
+data Row { date: Date, figure: Bounded, note: Text }
 
-fn Entry.row(self) -> Row { Row { date: @date, amount: @amount, note: @note } }
-fn Draft.row(self) -> Row { Row { date: @date, amount: @amount, note: @note } }
+fn Record.row(self) -> Row { Row { date: @date, figure: @figure, note: @note } }
+fn Draft.row(self) -> Row { Row { date: @date, figure: @amount, note: @note } }
 
 // The claims about logging and importing compare rows, so this says when two are the same.
-claim every entry: Entry, draft: Draft {
+claim every entry: Record, draft: Draft {
   (entry.row() == draft.row())
-    == (entry.date == draft.date and entry.amount == draft.amount and entry.note == draft.note)
+    == (entry.date == draft.date and entry.figure == draft.amount and entry.note == draft.note)
 }
 
 // Says that `after` is `before`, untouched, and then an entry for each draft.
-spec fn is_logged(before: [Entry], drafts: [Draft], after: [Entry]) -> Bool {
+spec fn is_logged(before: [Record], drafts: [Draft], after: [Record]) -> Bool {
   after.size == before.size + drafts.size
     and after[..before.size] == before
     and every index, draft in drafts { after[before.size + index].row() == draft.row() }
@@ -71,8 +67,8 @@ spec fn is_logged(before: [Entry], drafts: [Draft], after: [Entry]) -> Bool {
 // Adds the drafts as new entries, numbered on from the highest.
 fn Voyage.log(edit self, drafts: [Draft]) {
   claim if succeeds {
-    @entries.sum(entry => entry.amount)
-      == (old @entries).sum(entry => entry.amount) + drafts.sum(draft => draft.amount)
+    @entries.sum(entry => entry.figure)
+      == (old @entries).sum(entry => entry.figure) + drafts.sum(draft => draft.amount)
   }
 
   claim if succeeds { is_logged(old @entries, drafts, @entries) }
@@ -104,7 +100,7 @@ fn Voyage.log(edit self, drafts: [Draft]) {
 
   for index, draft in drafts {
     number = last + index + 1
-    @entries.push(Entry { number, date: draft.date, amount: draft.amount, note: draft.note })
+    @entries.push(Record { number, date: draft.date, figure: draft.amount, note: draft.note })
   }
 }
 
@@ -141,7 +137,7 @@ spec fn is_changed(before: Voyage, change: Change, after: Voyage) -> Bool {
 
 // Says that `after` is `before`, untouched, and then what it lacked: each row ends up there as
 // often as it's in the drafts, or as often as it was already, whichever is more.
-spec fn is_merged(before: [Entry], drafts: [Draft], after: [Entry]) -> Bool {
+spec fn is_merged(before: [Record], drafts: [Draft], after: [Record]) -> Bool {
   before.is_prefix_of(after) and every row: Row {
     after.count(entry => entry.row() == row)
       == max(before.count(entry => entry.row() == row), drafts.count(draft => draft.row() == row))
@@ -159,7 +155,7 @@ spec fn is_allowed(voyage: Voyage, change: Change) -> Bool {
     :goal(_, sign) => not is_foreign(sign, voyage.unit)
     :abandon(date, today) => {
       voyage.abandoned is none
-        and voyage.entries.sum(entry => entry.amount) < voyage.goal
+        and voyage.entries.sum(entry => entry.figure) < voyage.goal
         and could_end_on(voyage, date.day_number(), today.day_number())
     }
     :raise => voyage.abandoned is not none
@@ -194,7 +190,7 @@ fn Voyage.apply(edit self, change: Change) {
 
   // Whatever the dates of its entries, a voyage that's at sea can be given up today.
   claim if change is :abandon(date, today) and date == today {
-    succeeds == (old @abandoned is none and (old @entries).sum(entry => entry.amount) < old @goal)
+    succeeds == (old @abandoned is none and (old @entries).sum(entry => entry.figure) < old @goal)
   }
 
   // Abandoning a voyage loses none of its entries.
@@ -373,10 +369,10 @@ pub fn no_voyage(name: Str) -> Refusal {
 }
 
 // The entries' amounts in thousandths, with their signs ignored.
-spec fn bulk(entries: [Entry]) -> Int {
+spec fn bulk(entries: [Record]) -> Int {
   claim result >= 0
 
-  entries.sum(entry => entry.amount.units.abs())
+  entries.sum(entry => entry.figure.units.abs())
 }
 
 // Refuses a logbook whose sums could overflow. Every sum in the program is of some of these
@@ -392,7 +388,7 @@ pub fn Logbook.check_size(self) {
     for index, entry in voyage.entries {
       invariant 0 <= room.units == at_start - bulk(voyage.entries[..index])
 
-      room -= entry.amount.abs()
+      room -= entry.figure.abs()
       if room < 0 {
         fail Refusal { reason: "A logbook's amounts can't come to more than a quadrillion." }
       }

@@ -444,10 +444,10 @@ fn Ship.saved(self) -> logbook.Voyage {
     goal: amounts.Amount(@goal),
     unit: "km",
     abandoned: @sunk_on.map(offset => helpers.day(offset)),
-    entries: @log.map(((number, row)) => logbook.Entry {
+    entries: @log.map(((number, row)) => logbook.Record {
       number,
       date: helpers.day(row.offset),
-      amount: amounts.Amount(row.amount()),
+      figure: amounts.Amount(row.amount()),
       note: row.note(),
     }),
   }

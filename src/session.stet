@@ -235,7 +235,7 @@ fn Session.change(edit self, name: Str, change: Change, edit page: Page) {
   @open = after.name
 
   voyage = @survey(after)
-  page.say("{receipt(change, before, after)} {voyage.name} stands at {ledger.progress(voyage)}.")
+  page.say("{receipt(change, before, voyage)} {voyage.name} stands at {ledger.progress(voyage)}.")
   if found.is_example {
     page.say("{voyage.name} is made up, so this isn't saved. `new` begins your own.", :storm)
   }
@@ -269,11 +269,11 @@ fn Session.apply(edit self, found: Found, change: Change) -> (Voyage, Voyage) {
   (found.voyage, @examples.voyage(name))
 }
 
-fn receipt(change: Change, before: Voyage, after: Voyage) -> Text {
+fn receipt(change: Change, before: Voyage, after: Survey) -> Text {
   added = after.entries.size - before.entries.size
   match change {
     :log(_) => {
-      entry = after.entries.last() else panic("an entry was just logged")
+      entry = after.entries.max_by(each => each.number) else panic("an entry was just logged")
       "Entry #{entry.number}: {amounts.signed(entry.amount)} on {entry.date}."
     }
     :merge(drafts) => {

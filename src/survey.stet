@@ -2,7 +2,8 @@
 // how wide the terminal is.
 import ./amounts { Amount }
 import ./calendar { Day, Span, monday }
-import ./logbook { Entry, Goal, Voyage, is_same_name }
+import ./logbook { Goal, Voyage, is_same_name }
+import ./tally { Entry }
 
 // Setbacks that are at most this many days apart belong to one storm.
 const storm_gap = 7
@@ -105,8 +106,8 @@ spec fn is_whole_weeks_of(calm: Span, span: Span) -> Bool {
 }
 
 pub fn of(voyage: Voyage, today: Day) -> Survey {
-  claim result.total == voyage.entries.sum(entry => entry.amount)
-  claim is_permutation(result.entries, voyage.entries)
+  claim result.total == voyage.entries.sum(entry => entry.figure)
+  claim is_permutation(result.entries.map(entry => entry.record()), voyage.entries)
   claim result.name == voyage.name, result.goal == voyage.goal, result.unit == voyage.unit
   claim result.today == today
   claim (result.fate is :abandoned(_)) == (voyage.abandoned is not none)
@@ -114,7 +115,7 @@ pub fn of(voyage: Voyage, today: Day) -> Survey {
   // Silence counts: a voyage at sea runs on to today.
   claim if result.fate is :at_sea { result.span.last >= today }
 
-  entries = voyage.entries.sorted_by(entry => entry.day())
+  entries = tally.entries_of(voyage.entries)
   fate = fate_of(voyage, entries)
   span = span_of(entries, fate, today)
   Survey {
@@ -123,7 +124,7 @@ pub fn of(voyage: Voyage, today: Day) -> Survey {
     unit: voyage.unit,
     entries,
     span,
-    total: voyage.total(),
+    total: entries.sum(entry => entry.amount),
     storms: find_storms(entries),
     calms: find_calms(entries, span, today),
     fate,

@@ -1,8 +1,8 @@
 // Gathers entries into waves. This is the only place where the terminal's width touches a sum.
 import ./amounts { Amount }
 import ./calendar { Span }
-import ./logbook { Entry }
 import ./survey { Survey }
+import ./tally { Entry }
 
 // Gains and losses are kept apart, so that good days can't cancel a setback out of the picture.
 pub data Wave { gain: Amount = 0, loss: Amount = 0 }
