@@ -3,6 +3,8 @@ import ./page { Page, Run }
 pub const commands: List<(Text, Text)> = [
   ("new NAME GOAL UNIT", "begin a voyage, as in `new Novel 400 pages`"),
   ("log [DATE] AMOUNT [NOTE]", "add an entry; an amount below zero is a setback"),
+  ("total [DATE] N [NOTE]", "add a reading, which says that the total stood at N"),
+  ("left [DATE] N [NOTE]", "add a reading, which says that N was left to go"),
   ("import FILE", "log a CSV of date, amount and note in the open voyage"),
   ("strike N", "take out a mistaken entry, or a range such as 7-12"),
   ("goal AMOUNT", "move the goal"),

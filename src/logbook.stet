@@ -15,11 +15,34 @@ pub data Sign {
   subject: Text,  // A refusal begins with this, to say which amount is meant.
 }
 
-// A dated amount. One below zero is a setback.
-pub data Draft { date: Date, amount: Bounded, note: Text = "", sign: Sign? = none }
+// A reading's figure says where the total stood, or how much was left.
+pub type ReadingKind = total | left
 
-// An entry as it was given, which is all that's saved of it.
-pub data Record { number: EntryNumber, date: Date, figure: Bounded, note: Text = "" }
+// What makes a draft a reading, which can't be dated after today.
+pub data AsReading { kind: ReadingKind, today: Date }
+
+// A dated amount, or a reading's figure. An amount below zero is a setback.
+pub data Draft {
+  date: Date,
+  amount: Bounded,
+  note: Text = "",
+  sign: Sign? = none,
+  reading: AsReading? = none,
+}
+
+pub data Reading {
+  kind: ReadingKind,
+  goal: Goal,  // This is the goal as it stood when the reading was logged.
+}
+
+// An entry as it was given, which is all that's saved of it. A plain entry's figure is its amount.
+pub data Record {
+  number: EntryNumber,
+  date: Date,
+  figure: Bounded,
+  note: Text = "",
+  reading: Reading? = none,
+}
 
 pub Record is Json { figure as "amount" }
 
@@ -46,15 +69,23 @@ pub fn Record.day(self) -> time.DayNumber { @date.day_number() }
 pub fn Voyage.total(self) -> Amount { tally.entries_of(@entries).sum(entry => entry.amount) }
 
 // All that an entry keeps of a draft. Two that agree in this are the same row to an import.
-data Row { date: Date, figure: Bounded, note: Text }
+data Row { date: Date, figure: Bounded, note: Text, kind: ReadingKind? }
 
-fn Record.row(self) -> Row { Row { date: @date, figure: @figure, note: @note } }
-fn Draft.row(self) -> Row { Row { date: @date, figure: @amount, note: @note } }
+fn Record.row(self) -> Row {
+  Row { date: @date, figure: @figure, note: @note, kind: @reading?.kind }
+}
+
+fn Draft.row(self) -> Row {
+  Row { date: @date, figure: @amount, note: @note, kind: @reading?.kind }
+}
 
 // The claims about logging and importing compare rows, so this says when two are the same.
 claim every entry: Record, draft: Draft {
   (entry.row() == draft.row())
-    == (entry.date == draft.date and entry.figure == draft.amount and entry.note == draft.note)
+    == (entry.date == draft.date
+      and entry.figure == draft.amount
+      and entry.note == draft.note
+      and entry.reading?.kind == draft.reading?.kind)
 }
 
 // Says that `after` is `before`, untouched, and then an entry for each draft.
@@ -62,6 +93,12 @@ spec fn is_logged(before: [Record], drafts: [Draft], after: [Record]) -> Bool {
   after.size == before.size + drafts.size
     and after[..before.size] == before
     and every index, draft in drafts { after[before.size + index].row() == draft.row() }
+}
+
+spec fn are_read_against(entries: [Record], goal: Goal) -> Bool {
+  every entry in entries {
+    if entry.reading is some(reading) { reading.goal == goal }
+  }
 }
 
 // Adds the drafts as new entries, numbered on from the highest.
@@ -72,6 +109,7 @@ fn Voyage.log(edit self, drafts: [Draft]) {
   }
 
   claim if succeeds { is_logged(old @entries, drafts, @entries) }
+  claim if succeeds { are_read_against(@entries[(old @entries).size..], @goal) }
   claim if succeeds {
     every row: Row {
       @entries.count(entry => entry.row() == row)
@@ -100,7 +138,14 @@ fn Voyage.log(edit self, drafts: [Draft]) {
 
   for index, draft in drafts {
     number = last + index + 1
-    @entries.push(Record { number, date: draft.date, figure: draft.amount, note: draft.note })
+    reading = draft.reading.map(given => Reading { kind: given.kind, goal: @goal })
+    @entries.push(Record {
+      number,
+      date: draft.date,
+      figure: draft.amount,
+      note: draft.note,
+      reading,
+    })
   }
 }
 
@@ -123,8 +168,15 @@ pub type Change =
 spec fn is_changed(before: Voyage, change: Change, after: Voyage) -> Bool {
   (had, has) = (before.entries, after.entries)
   match change {
-    :log(drafts) => after == Voyage { ..before, entries: has } and is_logged(had, drafts, has)
-    :merge(drafts) => after == Voyage { ..before, entries: has } and is_merged(had, drafts, has)
+    :log(drafts) | :merge(drafts) => {
+      after == Voyage { ..before, entries: has }
+        and (if change is :log(_) {
+          is_logged(had, drafts, has)
+        } else {
+          is_merged(had, drafts, has)
+        })
+        and are_read_against(has[had.size..], before.goal)
+    }
     :strike(first, last) => {
       after == Voyage { ..before, entries: has }
         and has == had.filter(entry => entry.number < first or entry.number > last)
@@ -149,13 +201,15 @@ spec fn is_merged(before: [Record], drafts: [Draft], after: [Record]) -> Bool {
 spec fn is_allowed(voyage: Voyage, change: Change) -> Bool {
   match change {
     :log(drafts) | :merge(drafts) => {
-      voyage.abandoned is none and every draft in drafts { not is_foreign(draft.sign, voyage.unit) }
+      voyage.abandoned is none and every draft in drafts {
+        not is_foreign(draft.sign, voyage.unit) and not is_read_ahead(draft)
+      }
     }
     :strike(first, last) => any entry in voyage.entries { first <= entry.number <= last }
     :goal(_, sign) => not is_foreign(sign, voyage.unit)
     :abandon(date, today) => {
       voyage.abandoned is none
-        and voyage.entries.sum(entry => entry.figure) < voyage.goal
+        and tally.total_of(voyage.entries) < voyage.goal.units
         and could_end_on(voyage, date.day_number(), today.day_number())
     }
     :raise => voyage.abandoned is not none
@@ -175,6 +229,10 @@ spec fn is_foreign(sign: Sign?, unit: Str) -> Bool {
   }
 }
 
+spec fn is_read_ahead(draft: Draft) -> Bool {
+  draft.reading is some(reading) and draft.date.day_number() > reading.today.day_number()
+}
+
 spec fn has_numbers_for(voyage: Voyage, change: Change) -> Bool {
   :log(drafts) | :merge(drafts) = change else return true
   drafts.size <= 1 << 48 and every entry in voyage.entries { entry.number + drafts.size <= 1 << 48 }
@@ -190,7 +248,7 @@ fn Voyage.apply(edit self, change: Change) {
 
   // Whatever the dates of its entries, a voyage that's at sea can be given up today.
   claim if change is :abandon(date, today) and date == today {
-    succeeds == (old @abandoned is none and (old @entries).sum(entry => entry.figure) < old @goal)
+    succeeds == (old @abandoned is none and tally.total_of(old @entries) < (old @goal).units)
   }
 
   // Abandoning a voyage loses none of its entries.
@@ -199,6 +257,7 @@ fn Voyage.apply(edit self, change: Change) {
   match change {
     :log(drafts) | :merge(drafts) => {
       for draft in drafts { @check_sign(draft.sign) }
+      for draft in drafts { draft.check_date() }
       if change is :merge(_) { @log(@not_yet_logged(drafts)) } else { @log(drafts) }
     }
     :strike(first, last) => @strike(first, last)
@@ -223,6 +282,14 @@ fn Voyage.check_sign(self, sign: Sign?) {
     fail Refusal {
       reason: "{written.subject} is in {written.currency.name}, but {@name} is in {@unit}.",
     }
+  }
+}
+
+fn Draft.check_date(self) {
+  claim fails == is_read_ahead(self)
+
+  if @reading is some(reading) and @date > reading.today {
+    fail Refusal { reason: "A reading can't be dated after today." }
   }
 }
 
@@ -368,30 +435,18 @@ pub fn no_voyage(name: Str) -> Refusal {
   Refusal { reason: "There's no voyage called {name}. Type `list` to see them all." }
 }
 
-// The entries' amounts in thousandths, with their signs ignored.
-spec fn bulk(entries: [Record]) -> Int {
-  claim result >= 0
-
-  entries.sum(entry => entry.figure.units.abs())
-}
-
 // Refuses a logbook whose sums could overflow. Every sum in the program is of some of these
 // entries, so this one check keeps them all exact.
 pub fn Logbook.check_size(self) {
-  claim fails == (@voyages.sum(voyage => bulk(voyage.entries)) > amounts.most.units)
+  claim fails == (@voyages.sum(voyage => tally.bulk(voyage.entries)) > amounts.most.units)
 
   var room = amounts.most
   for done, voyage in @voyages {
-    invariant 0 <= room.units == amounts.most.units - @voyages[..done].sum(v => bulk(v.entries))
+    invariant 0
+      <= room.units
+      == amounts.most.units - @voyages[..done].sum(v => tally.bulk(v.entries))
 
-    spec at_start = room.units
-    for index, entry in voyage.entries {
-      invariant 0 <= room.units == at_start - bulk(voyage.entries[..index])
-
-      room -= entry.figure.abs()
-      if room < 0 {
-        fail Refusal { reason: "A logbook's amounts can't come to more than a quadrillion." }
-      }
-    }
+    room = tally.room_after(voyage.entries, room)
+      else fail Refusal { reason: "A logbook's amounts can't come to more than a quadrillion." }
   }
 }

@@ -639,6 +639,8 @@ test "whatever I change is open next time, though I look elsewhere or am refused
     "Cat\n2026-01-01,1",
     "Cat\nimport new.csv",
     "Cat\nimport old.csv",
+    "total Cat 1",
+    "left Cat 5",
     "strike Cat 1",
     "goal Cat 9",
     "abandon Cat",
@@ -710,6 +712,8 @@ test "however an amount comes in, it's refused just when it's in another currenc
     "2026-01-06,+_5",
     "import new.csv",
     "import old.csv",
+    "total _5",
+    "left _5",
     "goal _50",
     "new Trip _50 {unit}",
   )
@@ -783,5 +787,87 @@ test "weeks that haven't happened aren't called idle" with scenarios {
           "The water lay flat for 2 weeks in all. The longest calm was 2026-05-18 to 2026-05-31.",
         ].join(" ")
       )
+  })
+}
+
+test "a reading counts as whatever brings the total there" with scenarios {
+  with_tool(() => {
+    write_logbook("Novel", 80_000, "words")
+    _ = converse_in_june(0, [
+      (
+        "total 2026-05-04 1,200 chapter one",
+        "Reading #1: +1,200 on 2026-05-04. Novel stands at 1,200 of 80,000 words.",
+      ),
+      (
+        "total 3,000 2026-05-11",
+        "Reading #2: +1,800 on 2026-05-11. Novel stands at 3,000 of 80,000 words.",
+      ),
+      (
+        "log 2026-05-11 100 that evening",
+        "Entry #3: +100 on 2026-05-11. Novel stands at 3,100 of 80,000 words.",
+      ),
+      (
+        "total Novel 2026-05-20 2,600 cut the prologue",
+        "Reading #4: -500 on 2026-05-20. Novel stands at 2,600 of 80,000 words.",
+      ),
+      ("total 2,600", "Reading #5: 0 on 2026-06-01. Novel stands at 2,600 of 80,000 words."),
+    ])
+  })
+}
+
+test "a reading is refused as an entry is, or if it's dated ahead" with scenarios {
+  with_tool(() => {
+    write_logbook("Card", 9000, "dollars")
+    _ = converse_in_june(1, [
+      ("left 2026-06-02 8,000", "A reading can't be dated after today."),
+      ("left €8,000", "`€8,000` is in euros, but Card is in dollars."),
+      (
+        "left 8 000",
+        "That could be read in two ways. Write it as in `left 2026-06-01 1,200 a note`.",
+      ),
+      ("total", "Write that as in `total 2026-06-01 12 a note`."),
+      (
+        "total 2026-05-01 -600,000,000,000,000",
+        "Reading #1: -600,000,000,000,000 on 2026-05-01. Card stands at -600,000,000,000,000 of 9,000 dollars.",
+      ),
+      ("total 0", "A logbook's amounts can't come to more than a quadrillion."),
+      ("strike 1", "Struck 1 entry from the log. Card stands at 0 of 9,000 dollars."),
+      ("left 9,100", "Reading #1: -100 on 2026-06-01. Card stands at -100 of 9,000 dollars."),
+      (
+        "abandon",
+        "The lashings are cut, and the stone goes down. On Yap, it would still count. Card stands at -100 of 9,000 dollars.",
+      ),
+      ("left 8,000", "Card rests on the seabed. Type `raise` to sail it again."),
+    ])
+  })
+}
+
+test "the limit goes by what readings count as, and not by their figures" with scenarios {
+  most = "1,000,000,000,000,000"
+  with_tool(() => {
+    expect reply("left -{most}").contains("quadrillion")
+    expect run("new Vast {most}\n{"total {most}\n".repeat(10)}").exit_code == 0
+
+    saved = read_file("stone-logbook.json")
+    expect reply(each("left -{most}", "log yesterday -0.001", "total yesterday -1"))
+      .contains("quadrillion")
+    expect read_file("stone-logbook.json") == saved
+    expect run("log yesterday 5\nstrike 1").exit_code == 0
+  })
+}
+
+test "a reading can bring a voyage ashore, or put it back to sea" with scenarios {
+  with_tool(() => {
+    expect reply("new Card 90 dollars\nleft yesterday 0").contains("THE STONE OF CARD")
+    expect reply("abandon").contains("has arrived")
+    expect reply("left 95\nlist").ends_with("Card -5 90 dollars 1 1 at sea")
+    expect run("abandon").exit_code == 0
+  })
+}
+
+test "one terminal can log a reading while another logs an earlier entry" with scenarios {
+  with_tool(() => {
+    _ = run("new Novel 400 pages")
+    check_concurrent(options, options, first_input: "total 9", second_input: "log yesterday 2")
   })
 }

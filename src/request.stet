@@ -4,7 +4,7 @@ import time { Date }
 import unicode
 import ./amounts { Bounded, Currency, is_bare_number }
 import ./calendar { Span }
-import ./logbook { Change, Draft, Goal, Refusal, Sign }
+import ./logbook { AsReading, Change, Draft, Goal, ReadingKind, Refusal, Sign }
 import ./page { Columns }
 import ./sheet
 import ./zoom { Target }
@@ -30,7 +30,7 @@ pub type Request =
   | view(name: Text, view: View)
 
 // The commands that act on the open voyage, or open the one that's named right after them.
-type VoyageVerb = log | strike | goal | abandon | raise | zoom | view(View)
+type VoyageVerb = log | reading(ReadingKind) | strike | goal | abandon | raise | zoom | view(View)
 
 type Verb =
   | help
@@ -58,6 +58,8 @@ fn verb_of(word: Str) -> Verb? {
     "import" => :import_file
     "erase" => :erase
     "log" | "add" => :on_voyage(:log)
+    "total" => :on_voyage(:reading(:total))
+    "left" => :on_voyage(:reading(:left))
     "strike" => :on_voyage(:strike)
     "goal" => :on_voyage(:goal)
     "abandon" => :on_voyage(:abandon)
@@ -109,6 +111,7 @@ pub fn parse(line: Str, today: Date) -> Request {
 fn parse_on_voyage(verb: VoyageVerb, name: Str, values: [Str], today: Date) -> Request {
   match verb {
     :log => :change(name, :log([parse_draft(values, today)]))
+    :reading(kind) => :change(name, :log([parse_draft(values, today, kind)]))
     :strike => :change(name, parse_strike(values))
     :goal => {
       [goal] = values else fail usage("goal 500")
@@ -201,22 +204,29 @@ fn parse_goal(word: Str) -> Goal {
 }
 
 // The date may come before the amount or after it, and is today if it's left out.
-fn parse_draft(words: [Str], today: Date) -> Draft {
+fn parse_draft(words: [Str], today: Date, kind: ReadingKind? = none) -> Draft {
+  command = kind?.name else "log"
   (date, amount_at, note_at) = match words {
     [first, _, ..] if is_date(first) => (parse_date(first, today), 1, 2)
     [_, second, ..] if is_date(second) => (parse_date(second, today), 0, 2)
     [first, ..] if not is_date(first) => (today, 0, 1)
-    else => fail usage("log {today} 12 a note")
+    else => fail usage("{command} {today} 12 a note")
   }
 
   amount = parse_amount(words[amount_at])
   if is_ambiguous(words[amount_at..]) {
     fail Refusal {
-      reason: "That could be read in two ways. Write it as in `log {today} 1,200 a note`.",
+      reason: "That could be read in two ways. Write it as in `{command} {today} 1,200 a note`.",
     }
   }
 
-  Draft { date, amount, note: words[note_at..].join(" "), sign: sign_of(words[amount_at]) }
+  Draft {
+    date,
+    amount,
+    note: words[note_at..].join(" "),
+    sign: sign_of(words[amount_at]),
+    reading: kind.map(given => AsReading { kind: given, today }),
+  }
 }
 
 // Says whether the first word could be just the start of an amount, as in `1 200`, or of a date, as

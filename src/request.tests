@@ -125,3 +125,35 @@ test "a date after the amount sets it apart from any note" {
   note = each("200", "Jan 2026")
   expect typed("log 3 yesterday {note}") == logged("", 8, 3, note)
 }
+
+test "a reading is read and refused just as an entry is" {
+  kind = each(ReadingKind.all)
+  rest = each(
+    "0",
+    "my novel -1,200 2026-01-06 a note",
+    "yesterday $2.5 wet",
+    "3 today 200 words",
+    "",
+    "Novel",
+    "2026-01-05",
+    "2026-02-30 1",
+    "1,5",
+    "8 000",
+    "3 Jan 2026 40",
+  )
+  line = "{each(kind.name, kind.name.upper_ascii())} {rest}"
+  expect switches_voyage(line) == switches_voyage("log {rest}")
+
+  plain = typed("log {rest}") catch refusal {
+    _ = typed(line) catch own {
+      expect own.reason == refusal.reason.replace("`log ", "`{kind.name} ")
+      return
+    }
+
+    panic("only the entry was refused")
+  }
+
+  :change(name, :log(drafts)) = plain else panic("it's an entry")
+  reading = AsReading { kind, today: day(9) }
+  expect typed(line) == :change(name, :log([Draft { ..drafts[0], reading }]))
+}

@@ -274,7 +274,8 @@ fn receipt(change: Change, before: Voyage, after: Survey) -> Text {
   match change {
     :log(_) => {
       entry = after.entries.max_by(each => each.number) else panic("an entry was just logged")
-      "Entry #{entry.number}: {amounts.signed(entry.amount)} on {entry.date}."
+      title = if entry.reading is none { "Entry" } else { "Reading" }
+      "{title} #{entry.number}: {amounts.signed(entry.amount)} on {entry.date}."
     }
     :merge(drafts) => {
       skipped = drafts.size - added

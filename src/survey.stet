@@ -106,7 +106,7 @@ spec fn is_whole_weeks_of(calm: Span, span: Span) -> Bool {
 }
 
 pub fn of(voyage: Voyage, today: Day) -> Survey {
-  claim result.total == voyage.entries.sum(entry => entry.figure)
+  claim result.total.units == tally.total_of(voyage.entries)
   claim is_permutation(result.entries.map(entry => entry.record()), voyage.entries)
   claim result.name == voyage.name, result.goal == voyage.goal, result.unit == voyage.unit
   claim result.today == today
