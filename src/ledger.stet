@@ -4,6 +4,7 @@ import ./calendar { Span, iso }
 import ./page { Column, Page }
 import ./survey { Survey }
 import ./swell { Swell }
+import ./tally { Entry }
 
 pub fn standing(voyage: Survey) -> Text {
   match voyage.fate {
@@ -38,19 +39,23 @@ pub fn list_voyages(edit page: Page, voyages: [Survey]) {
   )
 }
 
-// Lists the entries of these days, each with the total that it left.
+// Lists the entries of these days, each with the total that it left. The column of readings is
+// only there if one is listed.
 pub fn list_entries(edit page: Page, voyage: Survey, span: Span) {
+  has_reading = voyage.entries.any(entry => entry.reading is not none and span.has(entry.day()))
   var total = voyage.total_before(span.first), rows = List<List<Text>>()
   for entry in voyage.entries {
     if not span.has(entry.day()) { continue }
     total += entry.amount
-    rows.push([
+    var row: List<Text> = [
       "#{entry.number}",
       "{entry.date}",
       amounts.signed(entry.amount),
       amounts.exact(total),
       entry.note,
-    ])
+    ]
+    if has_reading { row.insert(row.size - 1, reading_as_given(entry)) }
+    rows.push(row)
   }
 
   if rows.is_empty() {
@@ -58,16 +63,23 @@ pub fn list_entries(edit page: Page, voyage: Survey, span: Span) {
     return
   }
 
-  page.tabulate(
-    [
-      Column { title: "Entry", align: :right },
-      Column { title: "Date" },
-      Column { title: "Amount", align: :right },
-      Column { title: "Total", align: :right },
-      Column { title: "Note" },
-    ],
-    rows,
-  )
+  var columns: List<Column> = [
+    Column { title: "Entry", align: :right },
+    Column { title: "Date" },
+    Column { title: "Amount", align: :right },
+    Column { title: "Total", align: :right },
+    Column { title: "Note" },
+  ]
+  if has_reading {
+    columns.insert(columns.size - 1, Column { title: "Reading" })
+  }
+
+  page.tabulate(columns, rows)
+}
+
+fn reading_as_given(entry: Entry) -> Text {
+  reading = entry.reading else return ""
+  "{reading.kind.name} {amounts.exact(entry.figure)}"
 }
 
 pub fn list_storms(edit page: Page, voyage: Survey) {

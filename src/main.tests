@@ -871,3 +871,79 @@ test "one terminal can log a reading while another logs an earlier entry" with s
     check_concurrent(options, options, first_input: "total 9", second_input: "log yesterday 2")
   })
 }
+
+const word_counts = """
+  new Novel 80,000 words
+  total 2026-05-04 1,200 chapter one
+  total 3,000 2026-05-11
+  log 2026-05-11 100 that evening
+  total Novel 2026-05-20 2,600 cut the prologue
+  total 2,600
+  """
+
+fn prints_in_june(input: Str, lines: [Str]) -> Bool {
+  run_command(june, input: input).stdout.contains("\n {lines.join("\n ")}\n")
+}
+
+test "a table has a column of readings just when it lists one" with scenarios {
+  with_tool(() => {
+    _ = run_command(june, input: word_counts)
+    expect prints_in_june("entries", [
+      "Entry  Date        Amount  Total  Reading      Note",
+      "   #1  2026-05-04  +1,200  1,200  total 1,200  chapter one",
+      "   #2  2026-05-11  +1,800  3,000  total 3,000",
+      "   #3  2026-05-11    +100  3,100               that evening",
+      "   #4  2026-05-20    -500  2,600  total 2,600  cut the prologue",
+      "   #5  2026-06-01       0  2,600  total 2,600",
+    ])
+    expect prints_in_june("zoom", [
+      "Entry  Date        Amount  Total  Reading      Note",
+      "   #4  2026-05-20    -500  2,600  total 2,600  cut the prologue",
+    ])
+    expect prints_in_june("zoom", [
+      "The storm found the raft at 3,100, and took 500 words in 1 day. That ground",
+      "has not been regained.",
+    ])
+    expect prints_in_june("log 2026-05-25 7\nzoom 2026-05-21 2026-05-31", [
+      "Entry  Date        Amount  Total  Note",
+      "   #6  2026-05-25      +7  2,607",
+    ])
+  })
+}
+
+test "the next reading takes up the difference, and the answer says so" with scenarios {
+  stands = "Novel stands at 2,600 of 80,000 words."
+  with_tool(() => {
+    _ = run_command(june, input: word_counts)
+    greeting = converse_in_june(0, [
+      (
+        "log 2026-05-08 -400 lost a scene",
+        "Entry #6: -400 on 2026-05-08. {stands} Reading #2 now counts as +2,200.",
+      ),
+      (
+        "total 2026-05-15 2,450",
+        "Reading #7: -650 on 2026-05-15. {stands} Reading #4 now counts as +150.",
+      ),
+      ("strike 2", "Struck 1 entry from the log. {stands} Reading #7 now counts as +1,550."),
+      ("strike 3", "Struck 1 entry from the log. {stands} Reading #7 now counts as +1,650."),
+      (
+        "storms",
+        "THE STORMS OF NOVEL 400 words lost Storm Days Lost Heaviest ▲ 1 2026-05-08 400 #6 lost a scene",
+      ),
+      ("strike 1-4", "Struck 2 entries from the log. {stands} 2 readings now count differently."),
+      ("log 2026-05-01 0", "Entry #8: 0 on 2026-05-01. {stands}"),
+    ])
+    expect greeting.contains("Out of harbor 5 weeks, with 3,100 words won and 500 lost.")
+    expect greeting.contains("The longest calm was 2026-05-25 to 2026-05-31.")
+  })
+}
+
+test "a changed reading is told before any warning" with scenarios {
+  with_tool(() => {
+    write_file("both.csv", "2026-02-01,1\n2026-04-01,1")
+    expect reply("total 250\nimport both.csv")
+      .contains("400 pages. Reading #39 now counts as +4. Saga is made up")
+    expect reply("new Walk 80 km\ntotal 1\nimport both.csv")
+      .contains("2 of 80 km. Reading #1 now counts as 0. Entry #3 is dated after today.")
+  })
+}

@@ -16,6 +16,7 @@ import ./shore
 import ./stone
 import ./storage
 import ./survey { Survey }
+import ./tally
 import ./zoom
 
 pub data Session {
@@ -236,6 +237,7 @@ fn Session.change(edit self, name: Str, change: Change, edit page: Page) {
 
   voyage = @survey(after)
   page.say("{receipt(change, before, voyage)} {voyage.name} stands at {ledger.progress(voyage)}.")
+  if recount(before, voyage) is some(line) { page.say(line) }
   if found.is_example {
     page.say("{voyage.name} is made up, so this isn't saved. `new` begins your own.", :storm)
   }
@@ -285,6 +287,21 @@ fn receipt(change: Change, before: Voyage, after: Survey) -> Text {
     :goal(_, _) => "The goal has moved."
     :abandon(_, _) => "The lashings are cut, and the stone goes down. On Yap, it would still count."
     :raise => "The stone is raised, and the raft sails on."
+  }
+}
+
+// Tells of the readings that were already there, and whose amounts have changed.
+fn recount(before: Voyage, after: Survey) -> Text? {
+  if before.entries.all(entry => entry.reading is none) { return none }
+
+  readings = tally.entries_of(before.entries).filter(entry => entry.reading is not none)
+  had = Map.of(readings, entry => (entry.number, entry.amount))
+  changed =
+    after.entries.filter(entry => had.get(entry.number) is some(amount) and amount != entry.amount)
+  match changed[..] {
+    [] => none
+    [entry] => "Reading #{entry.number} now counts as {amounts.signed(entry.amount)}."
+    else => "{changed.size.with_noun("reading", "readings")} now count differently."
   }
 }
 
