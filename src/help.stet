@@ -6,6 +6,8 @@ pub const commands: List<(Text, Text)> = [
   ("total [DATE] N [NOTE]", "add a reading, which says that the total stood at N"),
   ("left [DATE] N [NOTE]", "add a reading, which says that N was left to go"),
   ("import FILE", "log a CSV of date, amount and note in the open voyage"),
+  ("import totals FILE", "log each row of a CSV as a `total` reading"),
+  ("import left FILE", "log each row of a CSV as a `left` reading"),
   ("strike N", "take out a mistaken entry, or a range such as 7-12"),
   ("goal AMOUNT", "move the goal"),
   ("abandon [DATE]", "let a voyage sink, still counted; `raise` undoes it"),

@@ -19,7 +19,11 @@ pub data Sign {
 pub type ReadingKind = total | left
 
 // What makes a draft a reading, which can't be dated after today.
-pub data AsReading { kind: ReadingKind, today: Date }
+pub data AsReading {
+  kind: ReadingKind,
+  today: Date,
+  subject: Text? = none,  // A refusal of a sheet's row begins with this.
+}
 
 // A dated amount, or a reading's figure. An amount below zero is a setback.
 pub data Draft {
@@ -289,7 +293,8 @@ fn Draft.check_date(self) {
   claim fails == is_read_ahead(self)
 
   if @reading is some(reading) and @date > reading.today {
-    fail Refusal { reason: "A reading can't be dated after today." }
+    subject = reading.subject else fail Refusal { reason: "A reading can't be dated after today." }
+    fail Refusal { reason: "{subject} is dated after today." }
   }
 }
 

@@ -639,6 +639,7 @@ test "whatever I change is open next time, though I look elsewhere or am refused
     "Cat\n2026-01-01,1",
     "Cat\nimport new.csv",
     "Cat\nimport old.csv",
+    "Cat\nimport left new.csv",
     "total Cat 1",
     "left Cat 5",
     "strike Cat 1",
@@ -712,6 +713,7 @@ test "however an amount comes in, it's refused just when it's in another currenc
     "2026-01-06,+_5",
     "import new.csv",
     "import old.csv",
+    "import totals new.csv",
     "total _5",
     "left _5",
     "goal _50",
@@ -945,5 +947,98 @@ test "a changed reading is told before any warning" with scenarios {
       .contains("400 pages. Reading #39 now counts as +4. Saga is made up")
     expect reply("new Walk 80 km\ntotal 1\nimport both.csv")
       .contains("2 of 80 km. Reading #1 now counts as 0. Entry #3 is dated after today.")
+  })
+}
+
+test "statements are imported once, though the goal moves between them" with scenarios {
+  march = "2026-03-25,8200.5,\n2026-02-25,8470,\n2026-01-25,8735,\n"
+  with_tool(() => {
+    write_logbook("Card", 9000, "dollars")
+    write_file("march.csv", "date,figure,note\n{march}")
+    write_file("april.csv", "date,figure,note\n2026-04-25,8400,\n{march}")
+    write_file("left out.csv", "date,figure,note\n2026-02-10,-35,late fee\n2026-03-25,269.5,\n")
+    _ = converse_in_june(0, [
+      (
+        "import left march.csv",
+        "Imported 3 entries, and skipped 0 that the log already had. Card stands at 799.50 of 9,000 dollars.",
+      ),
+      ("goal 9,500", "The goal has moved. Card stands at 799.50 of 9,500 dollars."),
+      (
+        "import left april.csv",
+        "Imported 1 entry, and skipped 3 that the log already had. Card stands at 1,100 of 9,500 dollars.",
+      ),
+      (
+        "import \"left out.csv\"",
+        "Imported 2 entries, and skipped 0 that the log already had. Card stands at 1,100 of 9,500 dollars. 2 readings now count differently.",
+      ),
+      (
+        "left $8,100 paid early",
+        "Reading #7: +300 on 2026-06-01. Card stands at 1,400 of 9,500 dollars.",
+      ),
+    ])
+    expect prints_in_june("entries", [
+      "Entry  Date         Amount   Total  Reading        Note",
+      "   #3  2026-01-25     +265     265  left 8,735",
+      "   #5  2026-02-10      -35     230                 late fee",
+      "   #2  2026-02-25     +300     530  left 8,470",
+      "   #1  2026-03-25  +269.50  799.50  left 8,200.50",
+      "   #6  2026-03-25  +269.50   1,069",
+      "   #4  2026-04-25      +31   1,100  left 8,400",
+      "   #7  2026-06-01     +300   1,400  left 8,100     paid early",
+    ])
+  })
+}
+
+test "a reading never matches a plain entry, or one of the other kind" with scenarios {
+  stands = "that the log already had. Saga stands at"
+  with_tool(() => {
+    write_logbook("Saga", 400, "pages")
+    write_file("totals", "date,figure,note\n2026-05-04,40,\n")
+    write_file(
+      "counts.csv",
+      "date,figure,note\n2026-05-04,40,\n2026-05-11,70,\n2026-05-11,65,recount\n",
+    )
+    _ = converse_in_june(0, [
+      ("import totals", "Imported 1 entry, and skipped 0 {stands} 40 of 400 pages."),
+      ("entries", "SAGA 40 of 400 pages Entry Date Amount Total Note #1 2026-05-04 +40 40"),
+      ("import totals counts.csv", "Imported 3 entries, and skipped 0 {stands} 65 of 400 pages."),
+      ("import totals counts.csv", "Imported 0 entries, and skipped 3 {stands} 65 of 400 pages."),
+      (
+        "strike 1",
+        "Struck 1 entry from the log. Saga stands at 65 of 400 pages. Reading #2 now counts as +40.",
+      ),
+    ])
+    expect prints_in_june("entries", [
+      "Entry  Date        Amount  Total  Reading   Note",
+      "   #2  2026-05-04     +40     40  total 40",
+      "   #3  2026-05-11     +30     70  total 70",
+      "   #4  2026-05-11      -5     65  total 65  recount",
+    ])
+    _ = converse_in_june(0, [
+      (
+        "import left counts.csv",
+        "Imported 3 entries, and skipped 0 {stands} 335 of 400 pages. Reading #3 now counts as -290.",
+      ),
+    ])
+  })
+}
+
+test "a sheet of readings is refused for a malformed row, then a sign, then a date" with scenarios {
+  mixed = "date,balance\n2026-06-25,7700\n2026-05-25,€8000\n"
+  with_tool(() => {
+    write_logbook("Card", 9000, "dollars")
+    write_file("ahead.csv", "date,balance\n2026-05-25,8000\n2026-06-25,7700\n2026-07-25,7400\n")
+    write_file("mixed.csv", mixed)
+    write_file("torn.csv", "{mixed}2026-04-25\n")
+    saved = read_file("stone-logbook.json")
+    _ = converse_in_june(1, [
+      ("import left ahead.csv", "Nothing was logged: line 3 is dated after today."),
+      ("import left mixed.csv", "Nothing was logged: line 3 is in euros, but Card is in dollars."),
+      (
+        "import totals torn.csv",
+        "Nothing was logged: line 4 should have a date, an amount and perhaps a note.",
+      ),
+    ])
+    expect read_file("stone-logbook.json") == saved
   })
 }

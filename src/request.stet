@@ -24,7 +24,7 @@ pub type Request =
   | compare(words: List<Text>)  // Only the logbook can tell where one name ends.
   | width(Columns?)
   | launch(name: Text, goal: Goal, sign: Sign?, unit: Text)
-  | import_file(Text)
+  | import_file(Text, ReadingKind?)
   | erase(name: Text)
   | change(name: Text, change: Change)
   | view(name: Text, view: View)
@@ -95,17 +95,28 @@ pub fn parse(line: Str, today: Date) -> Request {
     :compare => :compare(name.words().map(word => Text(word)))
     :width => :width(parse_width(words[1..]))
     :launch => parse_launch(name, values)
-    :import_file => {
-      file = unicode.trim(text[words[0].size..]).trim_chars(quotes)
-      if file.is_empty() { fail usage("import pages.csv") }
-      :import_file(file)
-    }
+    :import_file => parse_import(unicode.trim(text[words[0].size..]))
     :erase => {
       if name.is_empty() or not values.is_empty() { fail usage("erase Novel") }
       :erase(name)
     }
     :on_voyage(action) => parse_on_voyage(action, name, values, today)
   }
+}
+
+// With nothing after it, `totals` or `left` is a file's name.
+fn parse_import(rest: Str) -> Request {
+  words = unicode.words(rest)
+  kind: ReadingKind? = match words[..] {
+    [first, _, ..] if first.equals_no_case_ascii("totals") => :total
+    [first, _, ..] if first.equals_no_case_ascii("left") => :left
+    else => none
+  }
+
+  start = if kind is none { 0 } else { words[0].size }
+  file = unicode.trim(rest[start..]).trim_chars(quotes)
+  if file.is_empty() { fail usage("import pages.csv") }
+  :import_file(file, kind)
 }
 
 fn parse_on_voyage(verb: VoyageVerb, name: Str, values: [Str], today: Date) -> Request {

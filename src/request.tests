@@ -157,3 +157,14 @@ test "a reading is read and refused just as an entry is" {
   reading = AsReading { kind, today: day(9) }
   expect typed(line) == :change(name, :log([Draft { ..drafts[0], reading }]))
 }
+
+test "an import is of readings only if a file's name follows the word" {
+  expect typed("import left out.csv") == :import_file("out.csv", :left)
+  expect typed("Import  TOTALS\t'my  counts.csv'") == :import_file("my  counts.csv", :total)
+  expect typed("import totals left") == :import_file("left", :total)
+  expect typed("import \"left out.csv\"") == :import_file("left out.csv", none)
+  expect typed("import left \"\"") fails Refusal { .. }
+
+  file = each("totals", "left", "left.csv", "leftover days.csv", "total pages.csv")
+  expect typed("import {file}") == :import_file(file, none)
+}

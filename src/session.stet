@@ -8,7 +8,7 @@ import ./examples
 import ./forecast
 import ./help
 import ./ledger
-import ./logbook { Change, Goal, Logbook, Refusal, Sign, Voyage }
+import ./logbook { AsReading, Change, Goal, Logbook, Refusal, Sign, Voyage }
 import ./page { Columns, Page }
 import ./request { Request, View }
 import ./sheet
@@ -89,7 +89,7 @@ fn Session.understand(self, line: Str) -> Request {
 fn Session.obey(edit self, asked: Request, edit page: Page) {
   // A command never saves twice, and one that only looks never saves.
   claim storage.update.calls.size <= 1
-  claim if asked is not :launch(_, _, _, _) | :import_file(_) | :erase(_) | :change(_, _) {
+  claim if asked is not :launch(_, _, _, _) | :import_file(_, _) | :erase(_) | :change(_, _) {
     storage.update never called
   }
 
@@ -103,7 +103,10 @@ fn Session.obey(edit self, asked: Request, edit page: Page) {
     :shore => @show_shore(edit page)
     :width(columns) => @columns = columns
     :launch(name, goal, sign, unit) => @launch(name, goal, sign, unit, edit page)
-    :import_file(file) => @change("", :merge(sheet.read_file(file)), edit page)
+    :import_file(file, kind) => {
+      reading = kind.map(given => AsReading { kind: given, today: @today })
+      @change("", :merge(sheet.read_file(file, reading)), edit page)
+    }
     :erase(name) => @erase(name, edit page)
     :change(name, change) => @change(name, change, edit page)
     :view(name, view) => @view(name, view, edit page)

@@ -5,13 +5,13 @@ import system
 import time { Date }
 import unicode
 import ./amounts
-import ./logbook { Draft, Refusal, Sign }
+import ./logbook { AsReading, Draft, Refusal, Sign }
 
 const separators: [Separator; 4] = [',', ';', '\t', '|']
 const padding = ascii_set(" \"")
 
 // The name comes from the person at the keyboard, who may name any file of theirs.
-pub fn read_file(name: Str) -> List<Draft> {
+pub fn read_file(name: Str, reading: AsReading?) -> List<Draft> {
   path = if name.strip_prefix("~/") is some(rest) and Env.get("HOME") is some(home) {
     system.any_path("{home}/{rest}")
   } else {
@@ -19,7 +19,7 @@ pub fn read_file(name: Str) -> List<Draft> {
   }
 
   text = io.read_text(path) catch e { fail Refusal { reason: "That file can't be read: {e}" } }
-  drafts = parse(text)
+  drafts = parse(text, reading)
   if drafts.is_empty() { fail Refusal { reason: "That file has no entries." } }
   drafts
 }
@@ -29,8 +29,9 @@ data Row { line: Int, cells: List<Text> }
 // How a refusal of this row begins.
 fn Row.subject(self) -> Text { "Nothing was logged: line {@line}" }
 
-// One bad row refuses them all, so that a file is never half logged.
-pub fn parse(text: Str) -> List<Draft> {
+// One bad row refuses them all, so that a file is never half logged. With `reading`, each row is
+// a reading of that kind.
+pub fn parse(text: Str, reading: AsReading? = none) -> List<Draft> {
   separator = separator_of(text)
   var rows = read_rows(text, separator)
   has_header = rows.first() is some(first) and not first.cells.any(cell => has_digit(cell))
@@ -39,7 +40,7 @@ pub fn parse(text: Str) -> List<Draft> {
   has_note_column = has_header and rows.all(row => row.cells.size > 2)
   if has_header { _ = rows.remove(0) }
 
-  rows.map(row => parse_row(row, separator, has_note_column) catch problem {
+  rows.map(row => parse_row(row, separator, has_note_column, reading) catch problem {
     fail Refusal { reason: "{row.subject()} {problem.reason}" }
   })
 }
@@ -71,7 +72,7 @@ fn read_rows(text: Str, separator: Separator) -> List<Row> {
   }
 }
 
-fn parse_row(row: Row, separator: Separator, has_note_column: Bool) -> Draft {
+fn parse_row(row: Row, separator: Separator, has_note_column: Bool, reading: AsReading?) -> Draft {
   cells = row.cells
   if not (2 <= cells.size <= 3) {
     fail Refusal { reason: "should have a date, an amount and perhaps a note." }
@@ -103,7 +104,13 @@ fn parse_row(row: Row, separator: Separator, has_note_column: Bool) -> Draft {
   }
 
   sign = amounts.currency_of(written).map(currency => Sign { currency, subject: row.subject() })
-  Draft { date, amount, note: unicode.words(note).join(" "), sign }
+  Draft {
+    date,
+    amount,
+    note: unicode.words(note).join(" "),
+    sign,
+    reading: reading.map(given => AsReading { ..given, subject: row.subject() }),
+  }
 }
 
 fn with_marks_swapped(amount: Str) -> Text {
