@@ -66,6 +66,10 @@ pub fn tell(edit page: Page, voyage: Survey) {
     idle = voyage.idle_weeks().with_noun("week", "weeks")
     page.say("The water lay flat for {idle} in all. The longest calm was {calm.text()}.", :water)
   }
+
+  if voyage.rhythm > 1 {
+    page.say("Its rhythm is {voyage.rhythm} weeks, so shorter lulls aren't calms.", :water)
+  }
 }
 
 pub fn tell_worst(edit page: Page, voyage: Survey, worst: Storm) {

@@ -181,3 +181,10 @@ test "whatever the entries' dates, the forecast counts from today" (
 
   for column in before_now { expect column == column_of(today, voyage, page) }
 }
+
+test "the recent pace covers four times the rhythm, once the voyage is longer than that" {
+  log: List<(Int, Amount)> = [(0, 30), (1, 12)]
+  expect not forecast(survey_of(log, today: 83, rhythm: 3)).contains("the last")
+  expect forecast(survey_of(log, today: 84, rhythm: 3)).contains("B the last 12 weeks 1 ")
+  expect forecast(survey_of(log, today: 85, rhythm: 3)).contains("B the last 12 weeks 0 never")
+}

@@ -10,6 +10,7 @@ pub const commands: List<(Text, Text)> = [
   ("import left FILE", "log each row of a CSV as a `left` reading"),
   ("strike N", "take out a mistaken entry, or a range such as 7-12"),
   ("goal AMOUNT", "move the goal"),
+  ("rhythm N", "log about every N weeks; shorter lulls aren't calms"),
   ("abandon [DATE]", "let a voyage sink, still counted; `raise` undoes it"),
   ("erase NAME", "remove a voyage that has no entries"),
   ("show NAME", "open a voyage and show it; so does its name alone"),

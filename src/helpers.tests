@@ -3,7 +3,7 @@ import time { Date }
 import unicode
 import ./amounts { Amount }
 import ./calendar { Span }
-import ./logbook { Goal, Record, Voyage }
+import ./logbook { Goal, Record, Rhythm, Voyage }
 import ./page { Page }
 import ./survey { Survey }
 
@@ -29,8 +29,13 @@ pub fn voyage_of(log: [(Int, Amount)], goal: Goal = 100) -> Voyage {
 fn last_day(log: [(Int, Amount)]) -> Int { log.map(((offset, _)) => offset).max() else 0 }
 
 // Unless it's given, today is the day of the last entry.
-pub fn survey_of(log: [(Int, Amount)], goal: Goal = 100, today: Int? = none) -> Survey {
-  survey.of(voyage_of(log, goal), day(today else last_day(log)).day_number())
+pub fn survey_of(
+  log: [(Int, Amount)],
+  goal: Goal = 100,
+  today: Int? = none,
+  rhythm: Rhythm? = none,
+) -> Survey {
+  survey.of(Voyage { ..voyage_of(log, goal), rhythm }, day(today else last_day(log)).day_number())
 }
 
 // Returns a voyage that ended with its last entry, whatever its total above zero.

@@ -8,6 +8,9 @@ import ./tally
 pub type Goal = Amount where 0 < it <= amounts.most
 pub type EntryNumber = Int where 1 <= it <= 1 << 48
 
+// About how many weeks pass between a voyage's entries.
+pub type Rhythm = Int where 1 <= it <= 52
+
 // The currency sign that an amount was written with. It's checked against the voyage's unit, and
 // isn't saved.
 pub data Sign {
@@ -55,6 +58,7 @@ pub data Voyage {
   goal: Goal,
   unit: Text,
   abandoned: Date? = none,
+  rhythm: Rhythm? = none,      // Until it's set, it counts as 1 and isn't saved.
   entries: List<Record> = [],  // These are in the order that they were logged.
 }
 
@@ -165,6 +169,7 @@ pub type Change =
   | merge(List<Draft>)
   | strike(first: Int, last: Int)
   | goal(Goal, Sign?)
+  | rhythm(Rhythm)
   | abandon(date: Date, today: Date)
   | raise
 
@@ -186,6 +191,7 @@ spec fn is_changed(before: Voyage, change: Change, after: Voyage) -> Bool {
         and has == had.filter(entry => entry.number < first or entry.number > last)
     }
     :goal(goal, _) => after == Voyage { ..before, goal }
+    :rhythm(rhythm) => after == Voyage { ..before, rhythm }
     :abandon(date, _) => after == Voyage { ..before, abandoned: date }
     :raise => after == Voyage { ..before, abandoned: none }
   }
@@ -211,6 +217,7 @@ spec fn is_allowed(voyage: Voyage, change: Change) -> Bool {
     }
     :strike(first, last) => any entry in voyage.entries { first <= entry.number <= last }
     :goal(_, sign) => not is_foreign(sign, voyage.unit)
+    :rhythm(_) => true
     :abandon(date, today) => {
       voyage.abandoned is none
         and tally.total_of(voyage.entries) < voyage.goal.units
@@ -256,7 +263,7 @@ fn Voyage.apply(edit self, change: Change) {
   }
 
   // Abandoning a voyage loses none of its entries.
-  claim if change is :goal(_, _) | :abandon(_, _) | :raise { @entries == old @entries }
+  claim if change is :goal(_, _) | :rhythm(_) | :abandon(_, _) | :raise { @entries == old @entries }
 
   match change {
     :log(drafts) | :merge(drafts) => {
@@ -269,6 +276,7 @@ fn Voyage.apply(edit self, change: Change) {
       @check_sign(sign)
       @goal = goal
     }
+    :rhythm(rhythm) => @rhythm = rhythm
     :abandon(date, today) => @abandon(date, today)
     :raise => {
       if @abandoned is none { fail Refusal { reason: "{@name} isn't on the seabed." } }

@@ -3,7 +3,8 @@ import ./amounts { Amount }
 import ./calendar { Day }
 import ./survey { Survey }
 
-const recent_days = 28
+// The recent pace covers this many times the voyage's rhythm.
+const recent_rhythms = 4
 
 pub data Pace { title: Text, distance: Amount, days: Int } where days >= 1
 
@@ -15,10 +16,11 @@ pub spec fn Pace.was_made_by(self, voyage: Survey) -> Bool {
   all_days = last - voyage.span.first + 1
   if @title == "the whole voyage" {
     @days == all_days and @distance == entries.sum(entry => entry.amount)
-  } else if @title == "the last 4 weeks" {
-    @days == 28
-      and all_days > 28
-      and @distance == entries.sum(entry => if entry.day() > last - 28 { entry.amount } else { 0 })
+  } else if @title == "the last {4 * voyage.rhythm} weeks" {
+    @days == 28 * voyage.rhythm
+      and all_days > @days
+      and @distance
+        == entries.sum(entry => if entry.day() > last - @days { entry.amount } else { 0 })
   } else {
     @title == "with no more storms"
       and @days == all_days
@@ -33,9 +35,11 @@ pub fn paces(voyage: Survey) -> List<Pace> {
 
   days = voyage.span.days()
   var found: List<Pace> = [Pace { title: "the whole voyage", distance: voyage.total, days }]
+  recent_weeks = recent_rhythms * voyage.rhythm
+  recent_days = 7 * recent_weeks
   if days > recent_days {
     distance = voyage.total - voyage.total_before(voyage.span.last - recent_days + 1)
-    found.push(Pace { title: "the last 4 weeks", distance, days: recent_days })
+    found.push(Pace { title: "the last {recent_weeks} weeks", distance, days: recent_days })
   }
 
   if not voyage.storms.is_empty() {

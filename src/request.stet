@@ -4,7 +4,7 @@ import time { Date }
 import unicode
 import ./amounts { Bounded, Currency, is_bare_number }
 import ./calendar { Span }
-import ./logbook { AsReading, Change, Draft, Goal, ReadingKind, Refusal, Sign }
+import ./logbook { AsReading, Change, Draft, Goal, ReadingKind, Refusal, Rhythm, Sign }
 import ./page { Columns }
 import ./sheet
 import ./zoom { Target }
@@ -30,7 +30,16 @@ pub type Request =
   | view(name: Text, view: View)
 
 // The commands that act on the open voyage, or open the one that's named right after them.
-type VoyageVerb = log | reading(ReadingKind) | strike | goal | abandon | raise | zoom | view(View)
+type VoyageVerb =
+  | log
+  | reading(ReadingKind)
+  | strike
+  | goal
+  | rhythm
+  | abandon
+  | raise
+  | zoom
+  | view(View)
 
 type Verb =
   | help
@@ -62,6 +71,7 @@ fn verb_of(word: Str) -> Verb? {
     "left" => :on_voyage(:reading(:left))
     "strike" => :on_voyage(:strike)
     "goal" => :on_voyage(:goal)
+    "rhythm" => :on_voyage(:rhythm)
     "abandon" => :on_voyage(:abandon)
     "raise" | "resume" => :on_voyage(:raise)
     "zoom" | "storm" => :on_voyage(:zoom)
@@ -128,6 +138,7 @@ fn parse_on_voyage(verb: VoyageVerb, name: Str, values: [Str], today: Date) -> R
       [goal] = values else fail usage("goal 500")
       :change(name, :goal(parse_goal(goal), sign_of(goal)))
     }
+    :rhythm => :change(name, :rhythm(parse_rhythm(values)))
     :abandon => match values {
       [] => :change(name, :abandon(today, today))
       [date] => :change(name, :abandon(parse_date(date, today), today))
@@ -280,6 +291,14 @@ fn parse_strike(values: [Str]) -> Change {
   first = from.to_int() else fail usage("strike 7")
   last = (to else from).to_int() else fail usage("strike 7-12")
   :strike(first, last)
+}
+
+fn parse_rhythm(values: [Str]) -> Rhythm {
+  if values is [word] and word.to_int() is some(weeks) and Rhythm.of(weeks) is some(rhythm) {
+    return rhythm
+  }
+
+  fail Refusal { reason: "Give a rhythm from 1 to 52 weeks, as in `rhythm 5`." }
 }
 
 // `zoom Novel storm 2` means the same as `zoom Novel 2`.

@@ -288,6 +288,7 @@ fn receipt(change: Change, before: Voyage, after: Survey) -> Text {
     }
     :strike(_, _) => "Struck {(-added).with_noun("entry", "entries")} from the log."
     :goal(_, _) => "The goal has moved."
+    :rhythm(weeks) => "The rhythm is now {weeks.with_noun("week", "weeks")}."
     :abandon(_, _) => "The lashings are cut, and the stone goes down. On Yap, it would still count."
     :raise => "The stone is raised, and the raft sails on."
   }

@@ -2,7 +2,7 @@
 // how wide the terminal is.
 import ./amounts { Amount }
 import ./calendar { Day, Span, monday }
-import ./logbook { Goal, Voyage, is_same_name }
+import ./logbook { Goal, Rhythm, Voyage, is_same_name }
 import ./tally { Entry }
 
 // Setbacks that are at most this many days apart belong to one storm.
@@ -23,6 +23,7 @@ pub type Survey {
   pub readonly name: Text,
   pub readonly goal: Goal,
   pub readonly unit: Text,
+  pub readonly rhythm: Rhythm,
   pub readonly entries: List<Entry>,
   pub readonly span: Span,
   pub readonly total: Amount,
@@ -48,6 +49,7 @@ pub type Survey {
   claim are_apart(@storms)
   claim every calm in @calms { is_idle(calm, @entries) and is_whole_weeks_of(calm, @span) }
   claim every calm in @calms { calm.last <= @today }
+  claim every calm in @calms { calm.days() >= 7 * @rhythm }
 
 spec fn Fate.day(self, today: Day) -> Day {
   match self {
@@ -109,7 +111,7 @@ pub fn of(voyage: Voyage, today: Day) -> Survey {
   claim result.total.units == tally.total_of(voyage.entries)
   claim is_permutation(result.entries.map(entry => entry.record()), voyage.entries)
   claim result.name == voyage.name, result.goal == voyage.goal, result.unit == voyage.unit
-  claim result.today == today
+  claim result.today == today, result.rhythm == (voyage.rhythm else 1)
   claim (result.fate is :abandoned(_)) == (voyage.abandoned is not none)
 
   // Silence counts: a voyage at sea runs on to today.
@@ -118,15 +120,17 @@ pub fn of(voyage: Voyage, today: Day) -> Survey {
   entries = tally.entries_of(voyage.entries)
   fate = fate_of(voyage, entries)
   span = span_of(entries, fate, today)
+  rhythm = voyage.rhythm else 1
   Survey {
     name: voyage.name,
     goal: voyage.goal,
     unit: voyage.unit,
+    rhythm,
     entries,
     span,
     total: entries.sum(entry => entry.amount),
     storms: find_storms(entries),
-    calms: find_calms(entries, span, today),
+    calms: find_lulls(entries, span, today).filter(lull => lull.days() >= 7 * rhythm),
     fate,
     today,
   }
@@ -207,17 +211,17 @@ fn find_storms(entries: [Entry]) -> List<Storm> {
   storms
 }
 
-// A calm is one or more whole weeks, from Monday to Sunday, in which nothing moved. A week that has
-// a day after today isn't one yet.
-fn find_calms(entries: [Entry], span: Span, today: Day) -> List<Span> {
+// A lull is one or more whole weeks, from Monday to Sunday, in which nothing moved. A week that has
+// a day after today isn't one yet. It's a calm if it's at least as long as the voyage's rhythm.
+fn find_lulls(entries: [Entry], span: Span, today: Day) -> List<Span> {
   proved require is_by_date(entries)
   proved require every entry in entries { span.first <= entry.day() <= span.last }
-  claim every calm in result { is_idle(calm, entries) }
-  claim every calm in result { is_whole_weeks_of(calm, span) and calm.last <= today }
+  claim every lull in result { is_idle(lull, entries) }
+  claim every lull in result { is_whole_weeks_of(lull, span) and lull.last <= today }
 
   last = min(span.last, today)
   unfinished_week = monday(last) + if last == monday(last) + 6 { 7 } else { 0 }
-  var calms = List<Span>(), idle_from = monday(span.first)
+  var lulls = List<Span>(), idle_from = monday(span.first)
   if idle_from < span.first { idle_from += 7 }
 
   for done, entry in entries {
@@ -226,15 +230,15 @@ fn find_calms(entries: [Entry], span: Span, today: Day) -> List<Span> {
     if entry.amount == 0 { continue }
     week = monday(entry.day())
     idle_until = min(week, unfinished_week)
-    if idle_from < idle_until { calms.push(Span { first: idle_from, last: idle_until - 1 }) }
+    if idle_from < idle_until { lulls.push(Span { first: idle_from, last: idle_until - 1 }) }
     idle_from = week + 7
   }
 
   if idle_from < unfinished_week {
-    calms.push(Span { first: idle_from, last: unfinished_week - 1 })
+    lulls.push(Span { first: idle_from, last: unfinished_week - 1 })
   }
 
-  calms
+  lulls
 }
 
 // The worst setback is the storm that lost the most, or the earliest of those that tie.

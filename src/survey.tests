@@ -59,3 +59,25 @@ test "a calm stops at the last week that's over, however late the voyage ends" {
   expect of(sunk_ahead, day(today).day_number()).calms == calms
   expect survey_of([(0, 1), (50, 1), (90, each(1, 98))], today: today).calms == calms
 }
+
+test "the calms are just the runs of idle weeks that are as long as the rhythm" (
+  samples: List<Sample>,
+  drawn: Rhythm,
+) {
+  rhythm: Rhythm = each(1, 2, 3, drawn)
+  found = survey_of([(0, 1)] + log_of(samples), goal: amounts.most, today: 38 * 7, rhythm: rhythm)
+
+  // Week 38 has only begun, so it ends the last run.
+  var calms = List<Span>(), idle = 0
+  for week in 1..=38 {
+    if week < 38 and samples.all(sample => sample.offset / 7 != week or sample.amount == 0) {
+      idle += 1
+      continue
+    }
+
+    if idle >= rhythm { calms.push(days((week - idle) * 7, week * 7 - 1)) }
+    idle = 0
+  }
+
+  expect found.calms == calms
+}
