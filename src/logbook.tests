@@ -47,3 +47,11 @@ test "a day that's too early is refused for the latest entry that isn't dated ah
     reason: "Novel has an entry on 2026-01-14, and can't be abandoned before then.",
   }
 }
+
+test "amounts that would overflow before a reading are refused, and never added up" {
+  var book = Logbook { voyages: [novel()] }
+  reading = AsReading { kind: each(ReadingKind.all), today: day(1) }
+  book.apply("Novel", :log([Draft { date: day(1), amount: 0, reading }]))
+  book.apply("Novel", :merge(List.filled(20, Draft { date: day(0), amount: amounts.most })))
+  expect book.check_size() fails Refusal { .. }
+}

@@ -8,7 +8,7 @@ import ./amounts
 import ./examples
 import ./help
 import ./helpers
-import ./logbook { Logbook }
+import ./logbook { Logbook, ReadingKind }
 
 const options = "--today 2026-03-01"
 
@@ -335,10 +335,11 @@ type Command =
   | launch(Name)
   | show(Name)
   | erase(Name)
-  | import_rows(Rows)
-  | log(Name?, Row)
+  | import_rows(Rows, ReadingKind?)
+  | log(Name?, Row, ReadingKind?)
   | strike(Name?, Few, Few)
   | goal(Name?, Few)
+  | rhythm(Name?, Few)
   | abandon(Name?, Few)
   | raise(Name?)
   | name_alone(Name)
@@ -354,14 +355,26 @@ fn Row.note(self) -> Str {
   if @has_note { "a note" } else { "" }
 }
 
-data Ship { name: Name, goal: Int, sunk_on: Few? = none, log: List<(Int, Row)> = [] }
+// The goal is the one that stood when the row was logged.
+data Line { number: Int, row: Row, kind: ReadingKind?, goal: Int }
+
+fn Line.place(self) -> (Int, Int) { (@row.offset, @number) }
+
+data Ship {
+  name: Name,
+  goal: Int,
+  sunk_on: Few? = none,
+  rhythm: logbook.Rhythm? = none,
+  log: List<Line> = [],
+}
+
 data Fleet { ships: List<Ship> = [], open: Name? = none, last_changed: Name? = none }
 
 // Opens the voyage that a new run does. Without one that was changed last, that's the one with the
 // latest entry, with abandoned ones last.
 fn Fleet.restart(edit self) {
   likeliest = @ships.max_by(ship => {
-    (ship.sunk_on is none, ship.log.map(((_, row)) => Int(row.offset)).max() else -1)
+    (ship.sunk_on is none, ship.log.map(line => Int(line.row.offset)).max() else -1)
   })
 
   @open = @last_changed else likeliest?.name
@@ -371,9 +384,9 @@ fn Fleet.restart(edit self) {
 fn Fleet.obey(edit self, command: Command) -> Bool {
   named = match command {
     :launch(name) | :show(name) | :erase(name) | :name_alone(name) => some(name)
-    :log(name, _) | :strike(name, _, _) | :goal(name, _) | :abandon(name, _) | :raise(name) => name
-    :stone(name) | :bad_amount(name) => name
-    :import_rows(_) => none
+    :log(name, _, _) | :strike(name, _, _) | :goal(name, _) | :rhythm(name, _) => name
+    :abandon(name, _) | :raise(name) | :stone(name) | :bad_amount(name) => name
+    :import_rows(_, _) => none
     :mistyped => {
       @open = none
       return false
@@ -408,24 +421,24 @@ fn Ship.obey(edit self, command: Command) -> Bool {
     :show(_) | :name_alone(_) => {}
     :stone(_) => return if is_sunk { @total() > 0 } else { @total() >= @goal }
     :erase(_) => return @log.is_empty()
-    :log(_, row) => if is_sunk { return false } else { @add(row) }
-    :import_rows(rows) => {
-      if is_sunk { return false }
+    :log(_, row, kind) => if @takes(row, kind) { @add(row, kind) } else { return false }
+    :import_rows(rows, kind) => {
+      if not rows.all(row => @takes(row, kind)) { return false }
       for index, row in rows {
-        if rows[..index + 1].count(each => each == row) > @log.count(each => each.1 == row) {
-          @add(row)
-        }
+        had = @log.count(line => line.row == row and line.kind == kind)
+        if rows[..index + 1].count(each => each == row) > had { @add(row, kind) }
       }
     }
     :strike(_, from, to) => {
-      kept = @log.filter(((number, _)) => number < from + 1 or number > to + 1)
+      kept = @log.filter(line => line.number < from + 1 or line.number > to + 1)
       if kept.size == @log.size { return false }
       @log = kept
     }
     :goal(_, tens) => if tens == 0 { return false } else { @goal = tens * 10 }
+    :rhythm(_, weeks) => if weeks == 0 { return false } else { @rhythm = weeks }
     :abandon(_, offset) => {
       if is_sunk or @total() >= @goal or offset > model_today { return false }
-      if @log.any(((_, row)) => offset < row.offset <= model_today) { return false }
+      if @log.any(line => offset < line.row.offset <= model_today) { return false }
       @sunk_on = offset
     }
     :raise(_) => if is_sunk { @sunk_on = none } else { return false }
@@ -434,9 +447,37 @@ fn Ship.obey(edit self, command: Command) -> Bool {
   true
 }
 
-fn Ship.total(self) -> Int { @log.sum(((_, row)) => row.amount()) }
+fn Ship.total(self) -> Int { total_of(@log) }
 
-fn Ship.add(edit self, row: Row) { @log.push(((@log.last()?.0 else 0) + 1, row)) }
+// That's what the latest reading set, and the plain entries since.
+fn total_of(log: [Line]) -> Int {
+  latest = log.filter(line => line.kind is not none).max_by(line => line.place())
+    else return log.sum(line => line.row.amount())
+  figure = latest.row.amount()
+  since = log.filter(line => line.place() > latest.place()).sum(line => line.row.amount())
+  since + if latest.kind is some(:left) { latest.goal - figure } else { figure }
+}
+
+fn Ship.takes(self, row: Row, kind: ReadingKind?) -> Bool {
+  @sunk_on is none and (kind is none or row.offset <= model_today)
+}
+
+fn Ship.add(edit self, row: Row, kind: ReadingKind?) {
+  @log.push(Line { number: (@log.last()?.number else 0) + 1, row, kind, goal: @goal })
+}
+
+// Returns the words of the rows that `entries` lists.
+fn Ship.listed(self) -> Text {
+  rows = @log.sorted_by(line => line.place()).map(line => {
+    before = total_of(@log.filter(other => other.place() < line.place()))
+    total = total_of(@log.filter(other => other.place() <= line.place()))
+    amount = amounts.signed(amounts.Amount(total - before))
+    given = if line.kind is some(kind) { "{kind.name} {line.row.amount()}" } else { "" }
+    "#{line.number} {helpers.day(line.row.offset)} {amount} {total} {given} {line.row.note()}"
+  })
+
+  rows.join(" ").words().list().join(" ")
+}
 
 fn Ship.saved(self) -> logbook.Voyage {
   logbook.Voyage {
@@ -444,11 +485,13 @@ fn Ship.saved(self) -> logbook.Voyage {
     goal: amounts.Amount(@goal),
     unit: "km",
     abandoned: @sunk_on.map(offset => helpers.day(offset)),
-    entries: @log.map(((number, row)) => logbook.Record {
-      number,
-      date: helpers.day(row.offset),
-      figure: amounts.Amount(row.amount()),
-      note: row.note(),
+    rhythm: @rhythm,
+    entries: @log.map(line => logbook.Record {
+      number: line.number,
+      date: helpers.day(line.row.offset),
+      figure: amounts.Amount(line.row.amount()),
+      note: line.row.note(),
+      reading: line.kind.map(kind => logbook.Reading { kind, goal: amounts.Amount(line.goal) }),
     }),
   }
 }
@@ -463,14 +506,22 @@ fn Command.line(self, file: Str) -> Text {
     :launch(name) => "new {name.name} 10 km"
     :show(name) => "show {name.name}"
     :erase(name) => "erase {name.name}"
-    :import_rows(rows) => {
+    :import_rows(rows, kind) => {
       lines = rows.map(row => "{helpers.day(row.offset)},{row.amount()},{row.note()}")
       write_file(file, lines.join("\n"))
-      "import {file}"
+      match kind {
+        none => "import {file}"
+        some(:total) => "import totals {file}"
+        some(:left) => "import left {file}"
+      }
     }
-    :log(name, row) => "log {typed(name)} {helpers.day(row.offset)} {row.amount()} {row.note()}"
+    :log(name, row, kind) => {
+      verb = kind?.name else "log"
+      "{verb} {typed(name)} {helpers.day(row.offset)} {row.amount()} {row.note()}"
+    }
     :strike(name, from, to) => "strike {typed(name)} {from + 1}-{to + 1}"
     :goal(name, tens) => "goal {typed(name)} {tens * 10}"
+    :rhythm(name, weeks) => "rhythm {typed(name)} {weeks}"
     :abandon(name, offset) => "abandon {typed(name)} {helpers.day(offset)}"
     :raise(name) => "raise {typed(name)}"
     :name_alone(name) => name.name
@@ -498,6 +549,9 @@ fn Fleet.check_run(edit self, commands: [Command]) {
   expect result.stdout.contains(
     "> entries\n {@open.map(name => name.name.upper_ascii()) else "No voyage is open"}"
   )
+  if @ships.first_where(ship => ship.name == @open) is some(open) {
+    expect result.stdout.words().list().join(" ").ends_with(open.listed())
+  }
 
   saved = read_file("stone-logbook.json") else panic("the logbook was saved")
   expect json.decode_saved<Logbook>(saved).voyages == @ships.map(ship => ship.saved())

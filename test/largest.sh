@@ -35,3 +35,25 @@ for width in 20 1000; do
   expect_text Vast 'which took 499,999,999,000,000 steps'
   expect_text Vast '= 250,000.002 steps'
 done
+
+# The same rows, as 100,000 readings of each kind. The last row's figure is -2. Each day's readings
+# come after its plain entries, and once those are struck, its first reading counts differently.
+# They need a logbook of their own, since Vast has used up the first one's quadrillion.
+"$PROGRAM" --today 2027-01-06 --logbook readings.json > out <<'END'
+new Long 300000 steps
+import long.csv
+rhythm 52
+import totals long.csv
+import left long.csv
+goal 400000
+import left long.csv
+strike 1-100000
+chart
+forecast
+entries
+END
+
+expect_text out 'skipped 0 that the log already had. Long stands at -2 of 300,000 steps.'
+expect_text out 'skipped 100000 that the log already had. Long stands at 300,002 of 400,000 steps.'
+expect_text out '300,002 of 400,000 steps. 16,667 readings now count differently.'
+expect_text out 'the last 208 weeks'
