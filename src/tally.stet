@@ -72,6 +72,7 @@ pub spec fn bulk(records: [Record]) -> Int {
 // The records have to be from a logbook whose size was checked.
 pub fn entries_of(records: [Record]) -> List<Entry> {
   var entries = List<Entry>(), total: Amount = 0
+  entries.reserve(records.size)
   for record in take by_date(records) {
     amount = amount_after(total, record)
     total += amount
@@ -85,9 +86,15 @@ pub fn entries_of(records: [Record]) -> List<Entry> {
 // Takes the records' amounts out of `room`, with their signs ignored, or returns none if they don't
 // fit. It stops before any sum could overflow.
 pub fn room_after(records: [Record], room: Amount) -> Amount? {
-  // Only a reading's amount depends on the order.
-  if records.all(record => record.reading is none) { return room_along(records, room) }
-  room_along(by_date(records), room)
+  var left = room
+  for record in records {
+    // Only a reading's amount depends on the order, so nothing is sorted until there is one.
+    if record.reading is not none { return room_along(by_date(records), room) }
+    left -= record.figure.abs()
+    if left < 0 { return none }
+  }
+
+  left
 }
 
 fn room_along(records: [Record], room: Amount) -> Amount? {
