@@ -33,6 +33,7 @@ pub type Survey {
   pub readonly today: Day,  // Entries may be dated after it.
 }
   claim is_by_date(@entries)
+  claim tally.are_true_to_figures(@entries)
   claim every entry in @entries { @span.first <= entry.day() <= @span.last }
 
   // A pace is measured over the span, so it has no days to spare at either end.
@@ -109,7 +110,11 @@ spec fn is_whole_weeks_of(calm: Span, span: Span) -> Bool {
 
 pub fn of(voyage: Voyage, today: Day) -> Survey {
   claim result.total.units == tally.total_of(voyage.entries)
-  claim is_permutation(result.entries.map(entry => entry.record()), voyage.entries)
+  claim if tally.are_plain(voyage.entries) {
+    result.total == voyage.entries.sum(entry => entry.figure)
+  }
+
+  claim tally.is_ordering(result.entries.map(entry => entry.record()), voyage.entries)
   claim result.name == voyage.name, result.goal == voyage.goal, result.unit == voyage.unit
   claim result.today == today, result.rhythm == (voyage.rhythm else 1)
   claim (result.fate is :abandoned(_)) == (voyage.abandoned is not none)
@@ -133,6 +138,21 @@ pub fn of(voyage: Voyage, today: Day) -> Survey {
     calms: find_lulls(entries, span, today).filter(lull => lull.days() >= 7 * rhythm),
     fate,
     today,
+  }
+}
+
+// A rhythm never changes a sum or hides a setback. It only drops the calms that are too short, and
+// keeps the others whole.
+pub proof fn rhythm_only_drops_short_calms(voyage: Voyage, rhythm: Rhythm, today: Day) {
+  claim if of(Voyage { ..voyage, rhythm: none }, today) returns weekly {
+    if of(Voyage { ..voyage, rhythm }, today) returns slower {
+      slower.entries == weekly.entries
+        and slower.total == weekly.total
+        and slower.storms == weekly.storms
+        and slower.span == weekly.span
+        and slower.fate == weekly.fate
+        and slower.calms == weekly.calms.filter(calm => calm.days() >= 7 * rhythm)
+    }
   }
 }
 

@@ -28,7 +28,27 @@ claim every entry: Entry {
 pub fn Entry.day(self) -> time.DayNumber { @date.day_number() }
 
 // A day's records stay in the order that they were logged, which is that of their numbers.
-fn by_date(records: [Record]) -> List<Record> { records.sorted_by(record => record.day()) }
+fn by_date(records: [Record]) -> List<Record> {
+  claim is_ordering(result, records)
+
+  records.sorted_by(record => record.day())
+}
+
+// Says that these are the same records, by date, and within a day by number. Only a logbook that
+// was edited by hand can have numbers that don't rise.
+pub spec fn is_ordering(ordered: [Record], logged: [Record]) -> Bool {
+  numbers_rise = every later in 0..logged.size {
+    every earlier in 0..later { logged[earlier].number < logged[later].number }
+  }
+
+  is_permutation(ordered, logged) and every later in 0..ordered.size {
+    every earlier in 0..later {
+      (first, second) = (ordered[earlier], ordered[later])
+      first.day() <= second.day()
+        and if numbers_rise and first.day() == second.day() { first.number < second.number }
+    }
+  }
+}
 
 // Returns what the record counts as, if the entries before it come to `total`.
 fn amount_after(total: Amount, record: Record) -> Amount {
@@ -44,16 +64,29 @@ spec fn total_set(reading: Reading, figure: Bounded) -> Int {
   if reading.kind is :left { reading.goal.units - figure.units } else { figure.units }
 }
 
+pub spec fn are_plain(records: [Record]) -> Bool {
+  every record in records { record.reading is none }
+}
+
 // The total after these records, taken in this order, in thousandths.
 spec fn running_total(records: [Record]) -> Int {
+  claim if are_plain(records) { result == records.sum(record => record.figure.units) }
+
   last = records.last() else return 0
   if last.reading is some(reading) { return total_set(reading, last.figure) }
   running_total(records[..records.size - 1]) + last.figure.units
 }
 
+spec fn plain_bulk(records: [Record]) -> Int {
+  claim result >= 0
+
+  records.sum(record => if record.reading is none { record.figure.units.abs() } else { 0 })
+}
+
 // How far the total moves along these records, up and down together, in thousandths.
 spec fn distance(records: [Record]) -> Int {
-  claim result >= 0
+  claim result >= plain_bulk(records)
+  claim if are_plain(records) { result == plain_bulk(records) }
 
   if records.is_empty() { return 0 }
   earlier = records[..records.size - 1]
@@ -64,16 +97,42 @@ pub spec fn total_of(records: [Record]) -> Int { running_total(by_date(records))
 
 // The entries' amounts in thousandths, with their signs ignored.
 pub spec fn bulk(records: [Record]) -> Int {
-  claim result >= 0
+  claim result >= plain_bulk(records)
+  claim if are_plain(records) { result == plain_bulk(records) }
 
   distance(by_date(records))
 }
 
+// Says that each plain entry counts as it was given, and that the running total at each reading is
+// the one that it set.
+pub spec fn are_true_to_figures(entries: [Entry]) -> Bool {
+  every index, entry in entries {
+    match entry.reading {
+      none => entry.amount == entry.figure
+      some(reading) =>
+        entries[..index + 1].sum(each => each.amount.units) == total_set(reading, entry.figure)
+    }
+  }
+}
+
 // The records have to be from a logbook whose size was checked.
 pub fn entries_of(records: [Record]) -> List<Entry> {
+  claim is_ordering(result.map(entry => entry.record()), records)
+  claim are_true_to_figures(result)
+  claim result.sum(entry => entry.amount.units) == total_of(records)
+  claim result.sum(entry => entry.amount.units.abs()) == bulk(records)
+
+  spec ordered = by_date(records)
   var entries = List<Entry>(), total: Amount = 0
   entries.reserve(records.size)
-  for record in take by_date(records) {
+  for done, record in take by_date(records) {
+    invariant entries.map(entry => entry.record()) == ordered[..done]
+    invariant total.units
+      == entries.sum(entry => entry.amount.units)
+      == running_total(ordered[..done])
+    invariant entries.sum(entry => entry.amount.units.abs()) == distance(ordered[..done])
+    invariant are_true_to_figures(entries)
+
     amount = amount_after(total, record)
     total += amount
     Record { number, date, figure, note, reading } = take record
@@ -86,8 +145,18 @@ pub fn entries_of(records: [Record]) -> List<Entry> {
 // Takes the records' amounts out of `room`, with their signs ignored, or returns none if they don't
 // fit. It stops before any sum could overflow.
 pub fn room_after(records: [Record], room: Amount) -> Amount? {
+  require room >= 0
+  claim if result is some(rest) {
+    0 <= rest.units == room.units - bulk(records)
+  } else {
+    bulk(records) > room.units
+  }
+
   var left = room
-  for record in records {
+  for done, record in records {
+    invariant are_plain(records[..done])
+    invariant 0 <= left.units == room.units - plain_bulk(records[..done])
+
     // Only a reading's amount depends on the order, so nothing is sorted until there is one.
     if record.reading is not none { return room_along(by_date(records), room) }
     left -= record.figure.abs()
@@ -98,8 +167,18 @@ pub fn room_after(records: [Record], room: Amount) -> Amount? {
 }
 
 fn room_along(records: [Record], room: Amount) -> Amount? {
+  require room >= 0
+  claim if result is some(rest) {
+    0 <= rest.units == room.units - distance(records)
+  } else {
+    distance(records) > room.units
+  }
+
   var left = room, total: Amount = 0
-  for record in records {
+  for done, record in records {
+    invariant total.units == running_total(records[..done])
+    invariant 0 <= left.units == room.units - distance(records[..done])
+
     amount = amount_after(total, record)
     total += amount
     left -= amount.abs()
