@@ -94,6 +94,40 @@ The other options are `--width N`, `--today DATE` and `--color auto|always|off`.
 piped in, as in `echo shore | out/stone --width 120`. The exit code is then 1 if any was refused.
 It's 2 if the program can't start, or can't read its input or write its output.
 
+## Readings and rhythm
+If you have a word count or a balance, and not a change, log a reading. `total 1,200` says where the
+total stood, and `left 8,735` says how much remained. Each takes a name, a date and a note as `log`
+does, but can't be dated after today. Here is a debt that's kept from its statements:
+
+    new Card 9,000 dollars
+    rhythm 5
+    left 2026-01-25 8,735
+    left 2026-02-25 8,470
+    left 2026-03-25 8,900 car repair
+    entries
+
+A reading counts as whatever brings the total there from the entries before it:
+
+```text
+ Entry  Date        Amount  Total  Reading     Note
+    #1  2026-01-25    +265    265  left 8,735
+    #2  2026-02-25    +265    530  left 8,470
+    #3  2026-03-25    -430    100  left 8,900  car repair
+```
+
+Entries go by date, and within a day by number. So if you log, import or strike an earlier one, the
+next reading takes up the difference. **An entry that's logged after its own day's reading adds to
+it,** so don't log what that reading already includes. A `left` reading is taken from the goal as it
+stands when you log it, and no later `goal` moves it.
+
+`import totals FILE` and `import left FILE` log each row of a CSV file as a reading, and skip those
+that are logged already. If a plain file's name begins with one of those words, put it in quotes, as
+in `import "left out.csv"`.
+
+`rhythm 5` says that you log about every five weeks. Fewer idle weeks in a row than that are then no
+calm, and the forecast's recent pace covers four times as many. It can be from 1 to 52, and is 1
+until you set it.
+
 ## What's proved
 The proofs cover the logbook's changes and the numbers behind the pictures. They start once a
 command has been read, and stop before anything is drawn or written out.
@@ -108,6 +142,8 @@ command has been read, and stop before anything is drawn or written out.
 - The logbook names the voyage that was last begun or changed, until that one is erased.
 - An amount that was read with one currency's sign is refused by a voyage in another, as an entry, a
   row or a goal.
+- A reading that's dated after today is refused. One that's logged keeps the goal that stood at the
+  time. To an import, a row is only the same as a reading of its own kind, date, figure and note.
 - A voyage is never abandoned on a day after today, or before an entry that's dated today or
   earlier. One that's at sea can always be abandoned today.
 - No file is changed except by updating the logbook, which a command does at most once. One that
@@ -116,11 +152,17 @@ command has been read, and stop before anything is drawn or written out.
 **A voyage**
 - Its total is the sum of its entries. Unless it's abandoned, it has arrived just when that total is
   at or above its goal.
+- The running total at each reading is the one that it set, whatever else is in the logbook, and a
+  plain entry counts as just what was given. Entries go by date, and within a day by number, unless
+  the file's numbers were put out of order by hand.
 - Setbacks at most a week apart are one storm, and each storm's loss is that of its own days.
   Together they hold every setback. The worst lost most, and is the earliest of any that tie.
 - Its days run from its first entry to its last, or on to the day that it ended, which is today for
   one at sea.
-- A calm is whole weeks of those days, nothing moved during it, and it holds no day after today.
+- A calm is whole weeks of those days, nothing moved during it, and it holds no day after today. It's
+  at least as long as the rhythm.
+- A rhythm leaves the entries, the total, the storms, the days and the fate as they were. It drops
+  just the calms that are shorter than itself, and keeps the others whole.
 
 **Waves**
 - At any width, the waves of a chart, a disc or a comparison take in all of the voyage's entries,
@@ -157,7 +199,7 @@ command has been read, and stop before anything is drawn or written out.
   ways.
 - Choosing the voyage that a run opens on, and the voyage and the book that a command means. Several
   runs in a row are compared with a plain model, down to each saved entry.
-- Which line or entry a refusal names.
+- Which line or entry a refusal names, and which readings are said to count differently.
 - That every idle week is found, which day a voyage arrived on, and which names or units count as
   the same.
 - Saving and loading, with crashes and with several terminals at once. A refusal leaves the file as
@@ -166,4 +208,5 @@ command has been read, and stop before anything is drawn or written out.
 ## What's checked as it runs
 The limit that keeps sums from overflowing is checked whenever the logbook is read or changed. The
 check is proved to refuse just the logbooks that are over it. It isn't proved that nothing panics,
-but a script puts 100,000 entries and amounts near that limit through every view.
+but a script puts 100,000 entries and amounts near that limit through every view, and 200,000
+readings through an import, a strike, a chart and a forecast.

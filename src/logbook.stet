@@ -103,6 +103,7 @@ spec fn is_logged(before: [Record], drafts: [Draft], after: [Record]) -> Bool {
     and every index, draft in drafts { after[before.size + index].row() == draft.row() }
 }
 
+// Says that each reading among these keeps this goal, so that a later one can't move its total.
 spec fn are_read_against(entries: [Record], goal: Goal) -> Bool {
   every entry in entries {
     if entry.reading is some(reading) { reading.goal == goal }
