@@ -14,10 +14,13 @@ None.
 6. What I abandoned is still counted.
 7. A forecast never promises landfall sooner than the pace that it names would bring it.
 8. No calm holds a day after today.
-9. The running total at each reading is the one that it set, whatever else I log, import or strike,
-   and in whatever order.
+9. The running total at each reading is the one that it set, whatever else I log, import, amend or
+   strike, and in whatever order.
 10. No reading changes the amount of a plain entry.
 11. A rhythm never changes a sum or hides a setback.
+12. Amending touches only the entry that I name. Every other keeps the date, figure and note that I
+    gave it.
+13. An amended entry keeps its number and its kind.
 
 ## Other rules
 - An amount has at most three decimal places, and is never rounded. A goal, or all of a logbook's
@@ -28,6 +31,11 @@ None.
 - A reading's amount is whatever brings the total to the one that it set, with entries going by date
   and then by number. A `left` reading keeps the goal that stood when it was logged, whatever its
   date. One that's dated after today is refused, though a foreign sign is named first.
+- An amendment is refused for how it's written, then for a number that the voyage lacks, and then as
+  an entry is: for its sign, a reading's date, the seabed and the limit, in that order. The entry's
+  number is digits alone, perhaps after `#`.
+- A reading that's already dated after today, as when the clock was set back, can be amended on the
+  day that it has, with no warning. It can't be moved to another day after today.
 - Weeks run from Monday to Sunday. A calm is a run of whole weeks in which nothing moved, at least
   as long as the voyage's rhythm. A reading that counts as 0 moves nothing. A voyage at sea runs on
   to today. A week that has a day after today is never part of a calm, though it has its wave.
@@ -74,10 +82,10 @@ None.
   do, except for `erase`. Typed alone, a whole name opens its voyage even if it begins with a
   command, as `Quit smoking` does. A name that's just a command's word needs `show`.
 - A run opens on my voyage that was last begun or changed, in any run on that logbook. An accepted
-  `new`, entry, reading, `import`, `strike`, `goal`, `rhythm`, `abandon` or `raise` counts, even an
-  import that adds nothing. If that voyage was erased, or the logbook doesn't name one, the voyage
-  with the latest entry is open, with abandoned ones last. A build from before this rule won't open
-  a logbook that names one, and leaves it as it is.
+  `new`, entry, reading, `import`, `amend`, `strike`, `goal`, `rhythm`, `abandon` or `raise` counts,
+  even an import or an amendment that changes nothing. If that voyage was erased, or the logbook
+  doesn't name one, the voyage with the latest entry is open, with abandoned ones last. A build from
+  before this rule won't open a logbook that names one, and leaves it as it is.
 - A build from before readings and rhythms won't open a logbook that has either, and leaves it as it
   is.
 - No voyage is open after a refused line that would have opened one or that's no command at all, or
