@@ -28,6 +28,9 @@ pub data AsReading {
   subject: Text? = none,  // A refusal of a sheet's row begins with this.
 }
 
+// What a typed line says of an entry. A date or a note that was left out is none.
+pub data Given { date: Date? = none, figure: Bounded, note: Text? = none, sign: Sign? = none }
+
 // A dated amount, or a reading's figure. An amount below zero is a setback.
 pub data Draft {
   date: Date,

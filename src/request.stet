@@ -4,7 +4,7 @@ import time { Date }
 import unicode
 import ./amounts { Bounded, Currency, is_bare_number }
 import ./calendar { Span }
-import ./logbook { AsReading, Change, Draft, Goal, ReadingKind, Refusal, Rhythm, Sign }
+import ./logbook { AsReading, Change, Draft, Given, Goal, ReadingKind, Refusal, Rhythm, Sign }
 import ./page { Columns }
 import ./sheet
 import ./zoom { Target }
@@ -225,13 +225,23 @@ fn parse_goal(word: Str) -> Goal {
   Goal.of(parse_amount(word)) else fail Refusal { reason: "A goal has to be above zero." }
 }
 
-// The date may come before the amount or after it, and is today if it's left out.
 fn parse_draft(words: [Str], today: Date, kind: ReadingKind? = none) -> Draft {
-  command = kind?.name else "log"
+  given = parse_given(words, today, kind?.name else "log")
+  Draft {
+    date: given.date else today,
+    amount: given.figure,
+    note: given.note else "",
+    sign: given.sign,
+    reading: kind.map(chosen => AsReading { kind: chosen, today }),
+  }
+}
+
+// The date may come before the amount or after it. A refusal's example begins with `command`.
+fn parse_given(words: [Str], today: Date, command: Str) -> Given {
   (date, amount_at, note_at) = match words {
-    [first, _, ..] if is_date(first) => (parse_date(first, today), 1, 2)
-    [_, second, ..] if is_date(second) => (parse_date(second, today), 0, 2)
-    [first, ..] if not is_date(first) => (today, 0, 1)
+    [first, _, ..] if is_date(first) => (some(parse_date(first, today)), 1, 2)
+    [_, second, ..] if is_date(second) => (some(parse_date(second, today)), 0, 2)
+    [first, ..] if not is_date(first) => (none, 0, 1)
     else => fail usage("{command} {today} 12 a note")
   }
 
@@ -242,12 +252,11 @@ fn parse_draft(words: [Str], today: Date, kind: ReadingKind? = none) -> Draft {
     }
   }
 
-  Draft {
+  Given {
     date,
-    amount,
-    note: words[note_at..].join(" "),
+    figure: amount,
+    note: if note_at < words.size { words[note_at..].join(" ") } else { none },
     sign: sign_of(words[amount_at]),
-    reading: kind.map(given => AsReading { kind: given, today }),
   }
 }
 
