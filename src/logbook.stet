@@ -139,10 +139,7 @@ fn Voyage.log(edit self, drafts: [Draft]) {
     every earlier in 0..later { @entries[earlier].number < @entries[later].number }
   }
 
-  if @abandoned is not none {
-    fail Refusal { reason: "{@name} rests on the seabed. Type `raise` to sail it again." }
-  }
-
+  @check_afloat()
   last = @last_number()
   if last + drafts.size > 1 << 48 {
     fail Refusal { reason: "{@name} has run out of entry numbers." }
@@ -171,6 +168,7 @@ fn Voyage.last_number(self) -> Int {
 pub type Change =
   | log(List<Draft>)
   | merge(List<Draft>)
+  | amend(number: Int, given: Given, today: Date)
   | strike(first: Int, last: Int)
   | goal(Goal, Sign?)
   | rhythm(Rhythm)
@@ -189,6 +187,13 @@ spec fn is_changed(before: Voyage, change: Change, after: Voyage) -> Bool {
           is_merged(had, drafts, has)
         })
         and are_read_against(has[had.size..], before.goal)
+    }
+    :amend(number, given, _) => {
+      after == Voyage { ..before, entries: has }
+        and before.find(number) is some(index)
+        and has.size == had.size
+        and has == had.with_item_at(index, has[index])
+        and is_amended(had[index], given, has[index])
     }
     :strike(first, last) => {
       after == Voyage { ..before, entries: has }
@@ -210,6 +215,16 @@ spec fn is_merged(before: [Record], drafts: [Draft], after: [Record]) -> Bool {
   }
 }
 
+// Says that the entry has what was given, and is otherwise as it was. Its `reading` holds both its
+// kind and the goal that it was first logged under.
+spec fn is_amended(before: Record, given: Given, after: Record) -> Bool {
+  after.number == before.number
+    and after.reading == before.reading
+    and after.figure == given.figure
+    and after.date == (given.date else before.date)
+    and after.note == (given.note else before.note)
+}
+
 // Says whether the voyage has to accept the change. Only entry numbers running out can stop it
 // then.
 spec fn is_allowed(voyage: Voyage, change: Change) -> Bool {
@@ -218,6 +233,12 @@ spec fn is_allowed(voyage: Voyage, change: Change) -> Bool {
       voyage.abandoned is none and every draft in drafts {
         not is_foreign(draft.sign, voyage.unit) and not is_read_ahead(draft)
       }
+    }
+    :amend(number, given, today) => {
+      voyage.abandoned is none
+        and not is_foreign(given.sign, voyage.unit)
+        and voyage.find(number) is some(index)
+        and not moves_reading_ahead(voyage.entries[index], given, today)
     }
     :strike(first, last) => any entry in voyage.entries { first <= entry.number <= last }
     :goal(_, sign) => not is_foreign(sign, voyage.unit)
@@ -248,6 +269,13 @@ spec fn is_read_ahead(draft: Draft) -> Bool {
   draft.reading is some(reading) and draft.date.day_number() > reading.today.day_number()
 }
 
+spec fn moves_reading_ahead(entry: Record, given: Given, today: Date) -> Bool {
+  entry.reading is not none
+    and given.date is some(date)
+    and date != entry.date
+    and date.day_number() > today.day_number()
+}
+
 spec fn has_numbers_for(voyage: Voyage, change: Change) -> Bool {
   :log(drafts) | :merge(drafts) = change else return true
   drafts.size <= 1 << 48 and every entry in voyage.entries { entry.number + drafts.size <= 1 << 48 }
@@ -275,6 +303,7 @@ fn Voyage.apply(edit self, change: Change) {
       for draft in drafts { draft.check_date() }
       if change is :merge(_) { @log(@not_yet_logged(drafts)) } else { @log(drafts) }
     }
+    :amend(number, given, today) => @amend(number, given, today)
     :strike(first, last) => @strike(first, last)
     :goal(goal, sign) => {
       @check_sign(sign)
@@ -286,6 +315,12 @@ fn Voyage.apply(edit self, change: Change) {
       if @abandoned is none { fail Refusal { reason: "{@name} isn't on the seabed." } }
       @abandoned = none
     }
+  }
+}
+
+fn Voyage.check_afloat(self) {
+  if @abandoned is not none {
+    fail Refusal { reason: "{@name} rests on the seabed. Type `raise` to sail it again." }
   }
 }
 
@@ -305,10 +340,12 @@ fn Draft.check_date(self) {
   claim fails == is_read_ahead(self)
 
   if @reading is some(reading) and @date > reading.today {
-    subject = reading.subject else fail Refusal { reason: "A reading can't be dated after today." }
+    subject = reading.subject else fail reading_ahead()
     fail Refusal { reason: "{subject} is dated after today." }
   }
 }
+
+fn reading_ahead() -> Refusal { Refusal { reason: "A reading can't be dated after today." } }
 
 // Leaves out one draft for each entry that's just like it, so that a file can be imported again
 // after it has grown.
@@ -364,16 +401,34 @@ fn Voyage.abandon(edit self, date: Date, today: Date) {
   @abandoned = date
 }
 
+pub fn Voyage.find(self, number: Int) -> Size? {
+  @entries.find_where(entry => entry.number == number)
+}
+
+fn Voyage.no_such_entry(self) -> Refusal {
+  Refusal { reason: "{@name} has no such entry. Type `entries` to see their numbers." }
+}
+
+// Corrects an entry where it stands in the list, so that a day's entries still go by number.
+fn Voyage.amend(edit self, number: Int, given: Given, today: Date) {
+  index = @find(number) else fail @no_such_entry()
+  entry = @entries[index]
+  date = given.date else entry.date
+
+  @check_sign(given.sign)
+  if entry.reading is not none and date != entry.date and date > today { fail reading_ahead() }
+  @check_afloat()
+
+  @entries[index] = Record { ..entry, date, figure: given.figure, note: given.note else entry.note }
+}
+
 // Takes out the entries with these numbers, as if they had never been logged.
 fn Voyage.strike(edit self, first: Int, last: Int) {
   claim @entries == (old @entries).filter(entry => entry.number < first or entry.number > last)
   claim self == Voyage { ..old self, entries: @entries }
   claim fails == every entry in old @entries { entry.number < first or entry.number > last }
 
-  if not @entries.any(entry => first <= entry.number <= last) {
-    fail Refusal { reason: "{@name} has no such entry. Type `entries` to see their numbers." }
-  }
-
+  if not @entries.any(entry => first <= entry.number <= last) { fail @no_such_entry() }
   @entries.retain(entry => not (first <= entry.number <= last))
 }
 

@@ -33,6 +33,7 @@ pub type Request =
 type VoyageVerb =
   | log
   | reading(ReadingKind)
+  | amend
   | strike
   | goal
   | rhythm
@@ -69,6 +70,7 @@ fn verb_of(word: Str) -> Verb? {
     "log" | "add" => :on_voyage(:log)
     "total" => :on_voyage(:reading(:total))
     "left" => :on_voyage(:reading(:left))
+    "amend" => :on_voyage(:amend)
     "strike" => :on_voyage(:strike)
     "goal" => :on_voyage(:goal)
     "rhythm" => :on_voyage(:rhythm)
@@ -133,6 +135,7 @@ fn parse_on_voyage(verb: VoyageVerb, name: Str, values: [Str], today: Date) -> R
   match verb {
     :log => :change(name, :log([parse_draft(values, today)]))
     :reading(kind) => :change(name, :log([parse_draft(values, today, kind)]))
+    :amend => :change(name, parse_amend(values, today))
     :strike => :change(name, parse_strike(values))
     :goal => {
       [goal] = values else fail usage("goal 500")
@@ -292,6 +295,14 @@ fn parse_launch(name: Str, values: [Str]) -> Request {
 
 fn implied_unit(goal: Str) -> Str {
   Currency.all.first_where(currency => goal.starts_with(currency.sign))?.name else "units"
+}
+
+fn parse_amend(values: [Str], today: Date) -> Change {
+  if values is [word, ..] and word.trim_prefix("#").parse_digits(10) is some(number) {
+    return :amend(number, parse_given(values[1..], today, "amend 7"), today)
+  }
+
+  fail usage("amend 7 {today} 12 a note")
 }
 
 fn parse_strike(values: [Str]) -> Change {

@@ -8,7 +8,7 @@ import ./examples
 import ./forecast
 import ./help
 import ./ledger
-import ./logbook { AsReading, Change, Goal, Logbook, Refusal, Sign, Voyage }
+import ./logbook { AsReading, Change, Goal, Logbook, Record, Refusal, Sign, Voyage }
 import ./page { Columns, Page }
 import ./request { Request, View }
 import ./sheet
@@ -16,7 +16,7 @@ import ./shore
 import ./stone
 import ./storage
 import ./survey { Survey }
-import ./tally
+import ./tally { Entry }
 import ./zoom
 
 pub data Session {
@@ -240,13 +240,13 @@ fn Session.change(edit self, name: Str, change: Change, edit page: Page) {
 
   voyage = @survey(after)
   page.say("{receipt(change, before, voyage)} {voyage.name} stands at {ledger.progress(voyage)}.")
-  if recount(before, voyage) is some(line) { page.say(line) }
+  if recount(change, before, voyage) is some(line) { page.say(line) }
   if found.is_example {
     page.say("{voyage.name} is made up, so this isn't saved. `new` begins your own.", :storm)
   }
 
-  added = after.entries.last_items(max(after.entries.size - before.entries.size, 0))
-  if added.first_where(entry => entry.date > @today) is some(entry) {
+  written = written_by(change, before, after)
+  if written.first_where(entry => entry.reading is none and entry.date > @today) is some(entry) {
     page.say("Entry #{entry.number} is dated after today. If it's a slip, `strike` it out.", :storm)
   }
 
@@ -274,17 +274,35 @@ fn Session.apply(edit self, found: Found, change: Change) -> (Voyage, Voyage) {
   (found.voyage, @examples.voyage(name))
 }
 
+// Returns the entries that the change added or amended.
+fn written_by(change: Change, before: Voyage, after: Voyage) -> [Record] {
+  if change is :amend(number, _, _) {
+    index = after.find(number) else panic("an amended entry keeps its number")
+    return after.entries[index..index + 1]
+  }
+
+  after.entries.last_items(max(after.entries.size - before.entries.size, 0))
+}
+
+fn title(entry: Entry) -> Str {
+  if entry.reading is none { "Entry" } else { "Reading" }
+}
+
 fn receipt(change: Change, before: Voyage, after: Survey) -> Text {
   added = after.entries.size - before.entries.size
   match change {
     :log(_) => {
       entry = after.entries.max_by(each => each.number) else panic("an entry was just logged")
-      title = if entry.reading is none { "Entry" } else { "Reading" }
-      "{title} #{entry.number}: {amounts.signed(entry.amount)} on {entry.date}."
+      "{title(entry)} #{entry.number}: {amounts.signed(entry.amount)} on {entry.date}."
     }
     :merge(drafts) => {
       skipped = drafts.size - added
       "Imported {added.with_noun("entry", "entries")}, and skipped {skipped} that the log already had."
+    }
+    :amend(number, _, _) => {
+      entry = after.entries.first_where(each => each.number == number)
+        else panic("an amended entry keeps its number")
+      "{title(entry)} #{number} is now {amounts.signed(entry.amount)} on {entry.date}."
     }
     :strike(_, _) => "Struck {(-added).with_noun("entry", "entries")} from the log."
     :goal(_, _) => "The goal has moved."
@@ -294,12 +312,15 @@ fn receipt(change: Change, before: Voyage, after: Survey) -> Text {
   }
 }
 
-// Tells of the readings that were already there, and whose amounts have changed.
-fn recount(before: Voyage, after: Survey) -> Text? {
+// Tells of the readings that were already there, and whose amounts have changed. One that was
+// amended is left to its receipt.
+fn recount(change: Change, before: Voyage, after: Survey) -> Text? {
   if before.entries.all(entry => entry.reading is none) { return none }
 
   readings = tally.entries_of(before.entries).filter(entry => entry.reading is not none)
-  had = Map.of(readings, entry => (entry.number, entry.amount))
+  var had = Map.of(readings, entry => (Int(entry.number), entry.amount))
+  if change is :amend(number, _, _) { _ = had.swap_remove(number) }
+
   changed =
     after.entries.filter(entry => had.get(entry.number) is some(amount) and amount != entry.amount)
   match changed[..] {
