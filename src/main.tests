@@ -337,6 +337,7 @@ type Command =
   | erase(Name)
   | import_rows(Rows, ReadingKind?)
   | log(Name?, Row, ReadingKind?)
+  | amend(Name?, Few, Row, has_date: Bool)
   | strike(Name?, Few, Few)
   | goal(Name?, Few)
   | rhythm(Name?, Few)
@@ -386,6 +387,7 @@ fn Fleet.obey(edit self, command: Command) -> Bool {
     :launch(name) | :show(name) | :erase(name) | :name_alone(name) => some(name)
     :log(name, _, _) | :strike(name, _, _) | :goal(name, _) | :rhythm(name, _) => name
     :abandon(name, _) | :raise(name) | :stone(name) | :bad_amount(name) => name
+    :amend(name, _, _, _) => name
     :import_rows(_, _) => none
     :mistyped => {
       @open = none
@@ -428,6 +430,12 @@ fn Ship.obey(edit self, command: Command) -> Bool {
         had = @log.count(line => line.row == row and line.kind == kind)
         if rows[..index + 1].count(each => each == row) > had { @add(row, kind) }
       }
+    }
+    :amend(_, which, row, has_date) => {
+      edit line = @log.first_where(each => each.number == which + 1) else return false
+      offset = if has_date { row.offset } else { line.row.offset }
+      if is_sunk or (line.kind is not none and offset > model_today) { return false }
+      line.row = Row { offset, size: row.size, has_note: row.has_note or line.row.has_note }
     }
     :strike(_, from, to) => {
       kept = @log.filter(line => line.number < from + 1 or line.number > to + 1)
@@ -519,6 +527,10 @@ fn Command.line(self, file: Str) -> Text {
       verb = kind?.name else "log"
       "{verb} {typed(name)} {helpers.day(row.offset)} {row.amount()} {row.note()}"
     }
+    :amend(name, which, row, has_date) => {
+      date = if has_date { "{helpers.day(row.offset)}" } else { "" }
+      "amend {typed(name)} {which + 1} {date} {row.amount()} {row.note()}"
+    }
     :strike(name, from, to) => "strike {typed(name)} {from + 1}-{to + 1}"
     :goal(name, tens) => "goal {typed(name)} {tens * 10}"
     :rhythm(name, weeks) => "rhythm {typed(name)} {weeks}"
@@ -574,11 +586,33 @@ test "after any commands, in any runs, every saved entry matches a plain model" 
   })
 }
 
+data Logged { row: Row, kind: ReadingKind? }
+data Amended { which: Few, row: Row, has_date: Bool }
+
+// Among any commands, an amendment seldom finds its entry. Here it mostly does, under a new goal.
+test "after any amendments, every saved entry matches the plain model" (
+  log: [Logged; 3],
+  amendments: [Amended; 4],
+) with scenarios {
+  var commands: List<Command> = [:launch(:ant)]
+  for entry in log { commands.push(:log(none, entry.row, entry.kind)) }
+  commands.push(:goal(none, 2))
+  for change in amendments {
+    commands.push(:amend(none, change.which, change.row, change.has_date))
+  }
+
+  with_tool(() => {
+    var fleet = Fleet {}
+    fleet.check_run(commands)
+  })
+}
+
 test "after a refused line that names another voyage, an entry doesn't land in the one before"
     with scenarios {
   line: List<u8> = each(
     concat(["forecast Walk"]),
     concat(["log Walk 1,5"]),
+    concat(["amend Walk 1 5"]),
     concat(["Wlak"]),
     concat(["new Caf", [u8(0xe9)], " 5"]),
   )
@@ -696,6 +730,8 @@ test "whatever I change is open next time, though I look elsewhere or am refused
     "Cat\nimport left new.csv",
     "total Cat 1",
     "left Cat 5",
+    "amend Cat 1 2",
+    "amend Cat 1 1",
     "strike Cat 1",
     "goal Cat 9",
     "rhythm Cat 1",
@@ -771,6 +807,7 @@ test "however an amount comes in, it's refused just when it's in another currenc
     "import totals new.csv",
     "total _5",
     "left _5",
+    "amend 1 _6",
     "goal _50",
     "new Trip _50 {unit}",
   )
@@ -1318,5 +1355,38 @@ test "an amended entry that ends up ahead is warned of, and its voyage is open n
     expect greeting.contains("Out of harbor 5 weeks, with 12 pages won and 5 lost.")
     expect greeting.contains("which took 5 pages (2026-05-31): “lost a scene”.")
     expect greeting.contains("The longest calm was 2026-05-11 to 2026-05-24.")
+  })
+}
+
+test "an amendment can bring a voyage ashore, or put it back to sea" with scenarios {
+  with_tool(() => {
+    expect reply("new Novel 90 pages\nlog 9\namend 1 90").contains("THE STONE OF NOVEL")
+    expect not reply("amend 1 95").contains("THE STONE OF NOVEL")
+    expect reply("amend 1 9\nlist").ends_with("Novel 9 90 pages 1 0 at sea")
+  })
+}
+
+test "a reading that's ahead of a clock that was set back can be amended, but not moved ahead"
+    with scenarios {
+  receipt = "Reading #1 is now +6 on 2026-06-01. Walk stands at 6 of 80 km."
+  with_tool(() => {
+    _ = run_command(june, input: "new Walk 80 km\ntotal 5")
+    expect reply(each("amend 1 6", "amend 1 2026-06-01 6")) == receipt
+    expect reply("amend 1 2026-05-31 6") == "A reading can't be dated after today."
+  })
+}
+
+test "an example's entry can be amended, but isn't saved" with scenarios {
+  with_tool(() => {
+    expect reply("log 5\namend 39 6").contains("Saga stands at 251 of 400 pages. Saga is made up")
+    expect read_file("stone-logbook.json") is none
+  })
+}
+
+test "one terminal can amend an entry while another amends or strikes it" with scenarios {
+  other = each("amend 1 yesterday 8 recounted", "strike 1")
+  with_tool(() => {
+    _ = run("new Novel 400 pages\nlog 90 a start\ntotal 100")
+    check_concurrent(options, options, first_input: "amend 1 9", second_input: other)
   })
 }

@@ -44,6 +44,12 @@ test "a doubtful line is refused" {
     "new Run 2027 500 km",
     "strike",
     "strike 1.5",
+    "amend -1 5",
+    "amend +9 2",
+    "amend 1.5 5",
+    "amend #1-2 5",
+    "amend today 5",
+    "amend 99999999999999999999 5",
     "goal -1",
     "raise today Walk",
     "erase Novel 2",
@@ -167,4 +173,16 @@ test "an import is of readings only if a file's name follows the word" {
 
   file = each("totals", "left", "left.csv", "leftover days.csv", "total pages.csv")
   expect typed("import {file}") == :import_file(file, none)
+}
+
+test "an amendment has just the date and the note that were typed" {
+  (rest, given) = each(
+    ("9", Given { figure: 9 }),
+    ("200 a note", Given { figure: 200, note: "a note" }),
+    ("today -9", Given { date: day(9), figure: -9 }),
+    ("3 yesterday 200 words", Given { date: day(8), figure: 3, note: "200 words" }),
+  )
+  expect typed("Amend my novel {each("1", "#1")} {rest}")
+    == :change("my novel", :amend(1, given, day(9)))
+  expect typed("amend 1 {each("3 Jan 2026 40", "1,5", "2026-02-30 1")}") fails Refusal { .. }
 }

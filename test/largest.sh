@@ -38,6 +38,7 @@ done
 
 # The same rows, as 100,000 readings of each kind. The last row's figure is -2. Each day's readings
 # come after its plain entries, and once those are struck, its first reading counts differently.
+# Then the last reading is amended to come first, which leaves one with a figure of 3 at the end.
 # They need a logbook of their own, since Vast has used up the first one's quadrillion.
 "$PROGRAM" --today 2027-01-06 --logbook readings.json > out <<'END'
 new Long 300000 steps
@@ -48,6 +49,7 @@ import left long.csv
 goal 400000
 import left long.csv
 strike 1-100000
+amend 300000 1969-12-31 7
 chart
 forecast
 entries
@@ -56,4 +58,6 @@ END
 expect_text out 'skipped 0 that the log already had. Long stands at -2 of 300,000 steps.'
 expect_text out 'skipped 100000 that the log already had. Long stands at 300,002 of 400,000 steps.'
 expect_text out '300,002 of 400,000 steps. 16,667 readings now count differently.'
+expect_text out '#300000 is now +299,993 on 1969-12-31. Long stands at 299,997 of 400,000 steps.'
+expect_text out 'Reading #100001 now counts as -299,990.'
 expect_text out 'the last 208 weeks'
