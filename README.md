@@ -115,10 +115,10 @@ A reading counts as whatever brings the total there from the entries before it:
     #3  2026-03-25    -430    100  left 8,900  car repair
 ```
 
-Entries go by date, and within a day by number. So if you log, import or strike an earlier one, the
-next reading takes up the difference. **An entry that's logged after its own day's reading adds to
-it,** so don't log what that reading already includes. A `left` reading is taken from the goal as it
-stands when you log it, and no later `goal` moves it.
+Entries go by date, and within a day by number. So if you log, import, amend or strike an earlier
+one, the next reading takes up the difference. **An entry that's logged after its own day's reading
+adds to it,** so don't log what that reading already includes. A `left` reading is taken from the
+goal as it stands when you log it, and no later `goal` moves it.
 
 `import totals FILE` and `import left FILE` log each row of a CSV file as a reading, and skip those
 that are logged already. If a plain file's name begins with one of those words, put it in quotes, as
@@ -127,6 +127,21 @@ in `import "left out.csv"`.
 `rhythm 5` says that you log about every five weeks. Fewer idle weeks in a row than that are then no
 calm, and the forecast's recent pace covers four times as many. It can be from 1 to 52, and is 1
 until you set it.
+
+## Putting an entry right
+`amend [NAME] N [DATE] AMOUNT [NOTE]` corrects entry N, which you can also write as `#N`. `entries`
+lists the numbers. What follows N is read and refused as it is for `log`, but a date or a note that
+you leave out stays as it was:
+
+    amend 2 9
+    amend #3 -7 cut the prologue
+    amend Novel 1 2026-05-12 12
+
+The entry keeps its number, and takes its place by date and then by number. A note can be replaced,
+but to be rid of one, `strike` the entry and log it again.
+
+A reading stays a reading of its own kind, with AMOUNT as its new figure, and can't be moved to
+after today. A `left` reading keeps the goal that it was first logged under.
 
 ## What's proved
 The proofs cover the logbook's changes and the numbers behind the pictures. They start once a

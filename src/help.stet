@@ -8,6 +8,7 @@ pub const commands: List<(Text, Text)> = [
   ("import FILE", "log a CSV of date, amount and note in the open voyage"),
   ("import totals FILE", "log each row of a CSV as a `total` reading"),
   ("import left FILE", "log each row of a CSV as a `left` reading"),
+  ("amend N [DATE] AMOUNT [NOTE]", "correct an entry; a date or note left out stays"),
   ("strike N", "take out a mistaken entry, or a range such as 7-12"),
   ("goal AMOUNT", "move the goal"),
   ("rhythm N", "log about every N weeks; shorter lulls aren't calms"),
@@ -32,12 +33,13 @@ const usage_width = 26
 
 pub fn write(edit page: Page) {
   page.heading("Commands", "")
+  has_columns = page.width - usage_width >= 30
   for (usage, meaning) in commands {
-    if page.width - usage_width >= 30 {
+    if has_columns and usage.size < usage_width {
       page.hang(Run { text: usage.pad_end(usage_width), ink: :bright }, meaning)
     } else {
       page.say(usage, :bright)
-      page.say(meaning, indent: 2)
+      page.say(meaning, indent: if has_columns { usage_width } else { 2 })
     }
   }
 

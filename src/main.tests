@@ -1390,3 +1390,13 @@ test "one terminal can amend an entry while another amends or strikes it" with s
     check_concurrent(options, options, first_input: "amend 1 9", second_input: other)
   })
 }
+
+test "in the help, a command that's too long for its column has its meaning below" with scenarios {
+  with_tool(() => {
+    expect prints_in_june("help", [
+      "amend N [DATE] AMOUNT [NOTE]",
+      "                          correct an entry; a date or note left out stays",
+      "strike N                  take out a mistaken entry, or a range such as 7-12",
+    ])
+  })
+}
