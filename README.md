@@ -151,13 +151,16 @@ command has been read, and stop before anything is drawn or written out.
 - Logging adds just the entries that it's given, and leaves the old ones as they were. Striking
   takes out just the numbers named. After an import, each row is there as often as it's in the file,
   or as often as it was already, whichever is more.
+- Amending touches only the entry that's named. That one gets the figure, and any date or note, that
+  it's given, and keeps the rest: its number, its kind and a reading's goal. A reading is never moved
+  to after today, and nothing is amended on the seabed.
 - A change touches only the voyage that's named, and is accepted whenever the rules allow it, unless
   entry numbers run out. If it's refused, the logbook in memory is as it was. Abandoning keeps every
   entry, and only an empty voyage can be erased.
 - The logbook names the voyage that was last begun or changed, until that one is erased.
-- An amount that was read with one currency's sign is refused by a voyage in another, as an entry, a
-  row or a goal.
-- A reading that's dated after today is refused. One that's logged keeps the goal that stood at the
+- An amount that was read with one currency's sign is refused by a voyage in another, as an entry, an
+  amendment, a row or a goal.
+- A new reading that's dated after today is refused. One that's logged keeps the goal that stood at the
   time. To an import, a row is only the same as a reading of its own kind, date, figure and note.
 - A voyage is never abandoned on a day after today, or before an entry that's dated today or
   earlier. One that's at sea can always be abandoned today.
@@ -214,7 +217,8 @@ command has been read, and stop before anything is drawn or written out.
   ways.
 - Choosing the voyage that a run opens on, and the voyage and the book that a command means. Several
   runs in a row are compared with a plain model, down to each saved entry.
-- Which line or entry a refusal names, and which readings are said to count differently.
+- Receipts and their warnings, which refusal comes first and which line or entry it names, and which
+  readings are said to count differently.
 - That every idle week is found, which day a voyage arrived on, and which names or units count as
   the same.
 - Saving and loading, with crashes and with several terminals at once. A refusal leaves the file as
@@ -224,4 +228,4 @@ command has been read, and stop before anything is drawn or written out.
 The limit that keeps sums from overflowing is checked whenever the logbook is read or changed. The
 check is proved to refuse just the logbooks that are over it. It isn't proved that nothing panics,
 but a script puts 100,000 entries and amounts near that limit through every view, and 200,000
-readings through an import, a strike, a chart and a forecast.
+readings through an import, a strike, an amendment, a chart and a forecast.

@@ -294,6 +294,15 @@ fn Voyage.apply(edit self, change: Change) {
     succeeds == (old @abandoned is none and tally.total_of(old @entries) < (old @goal).units)
   }
 
+  // Amending touches only the entry that's named, and no entry changes its number or its kind.
+  claim if change is :amend(number, _, _) {
+    @entries.size == (old @entries).size and every index, entry in old @entries {
+      @entries[index].number == entry.number
+        and @entries[index].reading == entry.reading
+        and if entry.number != number { @entries[index] == entry }
+    }
+  }
+
   // Abandoning a voyage loses none of its entries.
   claim if change is :goal(_, _) | :rhythm(_) | :abandon(_, _) | :raise { @entries == old @entries }
 
@@ -402,6 +411,9 @@ fn Voyage.abandon(edit self, date: Date, today: Date) {
 }
 
 pub fn Voyage.find(self, number: Int) -> Size? {
+  claim (result is none) == every entry in @entries { entry.number != number }
+  claim if result is some(index) { index < @entries.size and @entries[index].number == number }
+
   @entries.find_where(entry => entry.number == number)
 }
 
