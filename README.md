@@ -151,17 +151,20 @@ command has been read, and stop before anything is drawn or written out.
 - Logging adds just the entries that it's given, and leaves the old ones as they were. Striking
   takes out just the numbers named. After an import, each row is there as often as it's in the file,
   or as often as it was already, whichever is more.
+- To an import, a row is the same as an entry just when their kind, date, figure and note all match.
+  So once you amend an imported entry, importing its old row again logs that row a second time.
 - Amending touches only the entry that's named. That one gets the figure, and any date or note, that
   it's given, and keeps the rest: its number, its kind and a reading's goal. A reading is never moved
   to after today, and nothing is amended on the seabed.
-- A change touches only the voyage that's named, and is accepted whenever the rules allow it, unless
-  entry numbers run out. If it's refused, the logbook in memory is as it was. Abandoning keeps every
-  entry, and only an empty voyage can be erased.
+- A change touches only the voyage that's named. The voyage accepts it whenever the rules allow,
+  unless entry numbers run out, and is left as it was if it refuses. The quadrillion limit or a failed
+  save can still refuse it after that.
+- Abandoning keeps every entry, and only an empty voyage can be erased.
 - The logbook names the voyage that was last begun or changed, until that one is erased.
-- An amount that was read with one currency's sign is refused by a voyage in another, as an entry, an
-  amendment, a row or a goal.
+- An amount with one currency's sign is refused by a voyage in another, as an entry, an amendment, a
+  row or a goal. Finding the sign is only tested, and in `log 50 €` it's taken for the note.
 - A new reading that's dated after today is refused. One that's logged keeps the goal that stood at the
-  time. To an import, a row is only the same as a reading of its own kind, date, figure and note.
+  time.
 - A voyage is never abandoned on a day after today, or before an entry that's dated today or
   earlier. One that's at sea can always be abandoned today.
 - No file is changed except by updating the logbook, which a command does at most once. One that
@@ -175,8 +178,8 @@ command has been read, and stop before anything is drawn or written out.
   the file's numbers were put out of order by hand.
 - Setbacks at most a week apart are one storm, and each storm's loss is that of its own days.
   Together they hold every setback. The worst lost most, and is the earliest of any that tie.
-- Its days run from its first entry to its last, or on to the day that it ended, which is today for
-  one at sea.
+- Its days run from its first entry to the day that it ended, or to today if it's at sea. If its last
+  entry is later than that, they run on to that entry.
 - A calm is whole weeks of those days, nothing moved during it, and it holds no day after today. It's
   at least as long as the rhythm.
 - A rhythm leaves the entries, the total, the storms, the days and the fate as they were. It drops
@@ -187,31 +190,34 @@ command has been read, and stop before anything is drawn or written out.
   and a zoom's take in all of its days'. Each holds just its own days' gains and losses, kept apart,
   so the wave that holds a setback has lost at least that much.
 - A chart's waves fit the page, and a comparison's two seas get waves of the same length.
-- An axis holds the amounts that it's made for. An amount's length on it is true within a dot, and
-  no loss rounds to nothing. A total's place on a given course is true within a column.
+- A scale has room for the amounts that it's made for. It measures a wave to within a dot, and a
+  place on the raft's course to within a column. No loss rounds to nothing.
 - The raft is at the end of its course just when its total has reached the goal, and until then the
   goal is that end.
 
 **Stones**
-- A disc's squared radius is in proportion to the total that it's given, rounded down. An enlarged
-  stone's total is multiplied by the square of its enlargement, and the largest stone is found among
-  those of the same unit.
+- A disc's area is in proportion to its total, rounded down. The largest stone, which sets the scale,
+  is found among those of the same unit. A stone that's enlarged to twice its width gets four times
+  the area, and so on.
 - Each calm and each storm has one cut. A storm's depth follows its whole loss on the stated scale,
   and is deeper than a calm's. Nothing is deeper than the worst storm, which reaches the hole if it
-  took a tenth of the total.
+  took at least a tenth of the total.
 - Each unit's beach has all of its voyages and no others, and its tally counts each once: ashore, on
   the seabed or at sea.
 
 **Forecasts**
-- Each pace is one that the voyage made, over the days that its title names. Its landfall is the
-  first day on which that pace covers what remains, and is never before the goal would be reached.
-- The amount for a week is never less than the pace, and less than a hundredth more.
+- Each pace comes from the voyage's own entries: all of them, those of its last weeks, or just its
+  gains for "with no more storms". Its landfall is the first day on which that pace covers what
+  remains.
+- The last weeks end today, and landfall is reckoned from today. But if any entry is dated after
+  today, both go by the latest entry's day.
+- The amount for a week is rounded up, by less than 0.01.
 
 ## What's only tested
-- That the pictures show those numbers. The tests read the dots and labels back: every wave, trough
-  and date of a chart, a zoom and a comparison at many widths; a disc's area, waves, cuts and dates,
-  and where on the rim a day falls; the raft's course; and the forecast's lines, dates, letters
-  and worst setback.
+- That each picture measures the right amounts on the right scale, and shows those numbers. The tests
+  read the dots and labels back: every wave, trough and date of a chart, a zoom and a comparison at
+  many widths; a disc's area, waves, cuts and dates, and where on the rim a day falls; the raft's
+  course; and the forecast's lines, dates, letters and worst setback.
 - That the captions and tables give the right sums.
 - Reading commands, amounts, their signs and CSV, and refusing an entry that could be read in two
   ways.
@@ -219,8 +225,9 @@ command has been read, and stop before anything is drawn or written out.
   runs in a row are compared with a plain model, down to each saved entry.
 - Receipts and their warnings, which refusal comes first and which line or entry it names, and which
   readings are said to count differently.
-- That every idle week is found, which day a voyage arrived on, and which names or units count as
-  the same.
+- That every idle week is found, which day a voyage is shown to have arrived or sunk on, and which
+  names or units count as the same.
+- That an import logs its rows in the file's order, which decides between one day's readings.
 - Saving and loading, with crashes and with several terminals at once. A refusal leaves the file as
   it was, or else, if the disk failed late in the save, says that it may have been saved.
 
