@@ -82,3 +82,70 @@ These follow the rules as they're written, or no rule covers them, but each coul
   width 1000. Pasting 3,650 rows, a line at a time, took 19 s.
 
 The pictures were only looked at, and not measured dot by dot.
+
+## 2027-01-06, at e56c806
+A second look at the same code, mostly at the pictures, the terminal and files. Each input starts
+from an empty logbook, with `--today 2027-01-06 --width 80`. The findings above aren't repeated.
+
+### Bugs
+**1. A one-day storm can wipe out a disc's tallest wave, which makes the disc's scale false.**
+
+    new Novel 300 pages
+    log 2024-01-01 50
+    log 2024-10-09 -100
+    log 2024-10-10 300
+    log 2026-12-28 50
+    stone
+
+- Right: the wave that the caption gives the scale by can be seen on the disc. SPEC.md asks for
+  "honest labeled scales", and rule 4 of NOTES.md says that every wave is as large as its scale says.
+- Seen: "the tallest is 300 pages", but that wave isn't there, only the gash. The tallest that's
+  drawn is of 50 pages, so a reader takes it for six times what it is. The sums in words are right.
+- With 150 for each of the three gains, and a goal of 350, the disc is the same, dot for dot, as that
+  of a 200-page voyage with no entry on 2024-10-10. A width of 200 doesn't help.
+
+### For the owner to decide
+These follow the rules as they're written, or no rule covers them, but each could hurt a user.
+1. **Some command words aren't in `help` or README.md, and they win over a voyage's name.** With a
+   voyage called Resume, and an abandoned Novel open, typing `Resume` raises Novel, and saves that.
+   With one called Demo, `Demo` shows the examples, and the next entry lands in the voyage that was
+   open before. NOTES.md says that such a name needs `show`, but `new` gives no warning.
+2. **A second sheet loses any row that's like one in the first.** If two accounts' sheets each have
+   `2026-01-01,100`, importing both counts 100, and not 200. The receipt says that the log "already
+   had" it. A row that was struck, on the other hand, comes back with the next import.
+3. **A late statement, after the goal has moved, makes a storm that never happened.** With a goal of
+   9,000, log `left 2026-01-25 8,735` and `left 2026-03-25 8,200`, and then `goal 12,000` and
+   `left 2026-02-25 8,470`. The balance only ever fell, but the worst setback is now 2,730.
+4. **A balance that's written below zero, as banks write a debt, pays it off.** With a goal of 9,000,
+   `left -8,735` brings the voyage ashore at 17,735.
+5. **The shore can add unlike things.** 5 logged in `new Weight 20 pounds` and 1,000 in
+   `new Debt £5,000` make "1,005 pounds in all". `new A $500 saved` and `new B €500 saved` are summed
+   too, and A accepts `log €7`.
+6. **A sheet's third column of numbers is taken for notes.** Under `date,written,cut`, the rows
+   `2026-01-01,500,200` and `2026-01-02,0,300` come to 500, with no setback and no warning.
+7. **A stray word can choose the voyage.** With Novel open, `log on 2026-05-11 12` goes to Online
+   course, as do the entries after it. With Book and Book-2, `show Book 2` opens Book.
+8. **Daily readings that wobble make storms that last for months.** Losing 20 kg steadily over 200
+   days, on scales that are off by up to 0.6, gave a "worst setback" of 15.30 kg over 99 days. Two
+   gashes took away much of the disc.
+9. **A zoom that cuts through a storm labels it oddly.** With -50 on 2026-11-28 and -40 on 2026-12-03,
+   November's trough of 50 is labeled "storm 1: -90", and December's has no mark at all.
+10. **A struck entry's number can be given out again,** if it was the highest. So `strike 2`, `log 3`
+    and `strike 2` again takes out the new entry, and the receipt doesn't say what went.
+11. **An import warns of only its first row that's dated after today.** Striking that one, as the
+    warning suggests, leaves the others in the total.
+
+### What else was tried, and held
+- 2,000 random voyages at widths from 20 to 200, with the output read back and compared with a
+  separate model: the dots of each wave and trough of the chart, each disc's width and height, and the
+  reach of its worst gash. The worst storm was marked on every chart, forecast and disc, and each
+  forecast had its letters. 21 narrow discs had no date on the rim, though the caption gives the span.
+- A terminal that was resized between commands, down to 10 columns, and a dozen settings of TZ.
+- 21 kinds of space and invisible character in commands, names and notes. Nothing panicked.
+- Sheets with a byte-order mark and CRLF were read. Those with bare CRs, stray or unclosed quotes,
+  UTF-16 or Latin-1 were refused whole.
+- A logbook that's moved or replaced during a run, a folder, another program's JSON or a dangling
+  link, and output to a full disk. A save keeps the file's permissions, but not its hard links.
+- 500 voyages, 20,000 storms on one disc, and a note of 900 KB: each run took under 3 s.
+
+The colors weren't checked. The raft's course, the shore and the forecast's lines weren't measured.
