@@ -1400,3 +1400,79 @@ test "in the help, a command that's too long for its column has its meaning belo
     ])
   })
 }
+
+fn imported(added: Str, skipped: Int, stands: Str) -> Text {
+  "Imported {added}, and skipped {skipped} that the log already had. {stands}"
+}
+
+test "an amended row isn't imported again, in this run or a later one, until it's struck"
+    with scenarios {
+  stands = "Novel stands at 38 of 400 pages."
+  with_tool(() => {
+    write_logbook("Novel", 400, "pages")
+    write_file("first.csv", "2026-05-04,12,one\n2026-05-11,90,two\n")
+    write_file("grown.csv", "2026-05-04,12,one\n2026-05-11,90,two\n2026-05-18,7,three\n")
+    write_file("half.csv", "2026-05-04,12,one\n2026-05-11,9,two\n2026-05-18,7,three\n")
+    write_file("right.csv", "2026-05-04,12,the opening\n2026-05-11,19,two\n2026-05-18,7,three\n")
+    _ = converse_in_june(0, [
+      ("import first.csv", imported("2 entries", 0, "Novel stands at 102 of 400 pages.")),
+      ("amend 2 9", "Entry #2 is now +9 on 2026-05-11. Novel stands at 21 of 400 pages."),
+      (
+        "amend 1 12 the opening",
+        "Entry #1 is now +12 on 2026-05-04. Novel stands at 21 of 400 pages.",
+      ),
+      ("import grown.csv", imported("1 entry", 2, "Novel stands at 28 of 400 pages.")),
+    ])
+    _ = converse_in_june(0, [
+      ("amend 2 19", "Entry #2 is now +19 on 2026-05-11. {stands}"),
+      ("import grown.csv", imported("0 entries", 3, stands)),
+      ("import half.csv", imported("0 entries", 3, stands)),
+      ("import right.csv", imported("0 entries", 3, stands)),
+      ("strike 2", "Struck 1 entry from the log. Novel stands at 19 of 400 pages."),
+      ("import grown.csv", imported("1 entry", 2, "Novel stands at 109 of 400 pages.")),
+    ])
+    expect prints_in_june("entries", [
+      "Entry  Date        Amount  Total  Note",
+      "   #1  2026-05-04     +12     12  the opening",
+      "   #4  2026-05-11     +90    102  two",
+      "   #3  2026-05-18      +7    109  three",
+    ])
+  })
+}
+
+test "an entry that was amended to be like another stands for just one row" with scenarios {
+  first = "2026-05-04,10\n2026-05-05,10\n2026-05-11,10\n2026-05-11,10\n"
+  stands = "Walk stands at 40 of 500 km."
+  with_tool(() => {
+    write_logbook("Walk", 500, "km")
+    write_file("first.csv", first)
+    write_file("right.csv", "2026-05-05,10\n2026-05-06,10\n2026-05-11,10\n2026-05-12,10\n")
+    write_file("grown.csv", "{first}2026-05-12,10\n")
+    _ = converse_in_june(0, [
+      ("import first.csv", imported("4 entries", 0, stands)),
+      ("amend 2 2026-05-06 10", "Entry #2 is now +10 on 2026-05-06. {stands}"),
+      ("amend 1 2026-05-05 10", "Entry #1 is now +10 on 2026-05-05. {stands}"),
+      ("amend 3 2026-05-12 10", "Entry #3 is now +10 on 2026-05-12. {stands}"),
+      ("import first.csv", imported("0 entries", 4, stands)),
+      ("import right.csv", imported("0 entries", 4, stands)),
+      ("import grown.csv", imported("1 entry", 4, "Walk stands at 50 of 500 km.")),
+    ])
+    expect prints_in_june("entries", [
+      "Entry  Date        Amount  Total  Note",
+      "   #1  2026-05-05     +10     10",
+      "   #2  2026-05-06     +10     20",
+      "   #4  2026-05-11     +10     30",
+      "   #3  2026-05-12     +10     40",
+      "   #5  2026-05-12     +10     50",
+    ])
+  })
+}
+
+test "an amended reading isn't overridden by its old figure" with scenarios {
+  with_tool(() => {
+    write_file("counts.csv", "2026-02-02,1500")
+    expect reply(
+      "new Novel 9,000 words\nimport totals counts.csv\namend 1 150\nimport totals counts.csv"
+    ) == imported("0 entries", 1, "Novel stands at 150 of 9,000 words.")
+  })
+}
