@@ -67,6 +67,20 @@ pub fn log_of(samples: [Sample]) -> List<(Int, Amount)> {
   samples.map(sample => (Int(sample.offset), Amount(Int(sample.amount))))
 }
 
+// Says which rows an import skips, given all that each entry has ever held. It tries every way to
+// pair them, and goes by the one with the most pairs, and then by the one with the earliest rows.
+pub fn are_skipped<T: Equal + Copy>(rows: [T], entries: [List<T>]) -> List<Bool> {
+  row = rows.first() else return []
+  var ways: List<List<Bool>> = [[false] + are_skipped(rows[1..], entries)]
+  for index, held in entries {
+    if held.has(row) {
+      ways.push([true] + are_skipped(rows[1..], entries[..index] + entries[index + 1..]))
+    }
+  }
+
+  ways.max_by(way => (way.count(is_paired => is_paired), way[..])) else panic("there's always one")
+}
+
 // Returns the page's words, with one space between each and the next.
 pub fn words_of(page: Page) -> Text { page.render(:plain).words().list().join(" ") }
 

@@ -41,6 +41,32 @@ test "merging skips what's there, but keeps a true repeat" {
   expect voyage.total() == 20
 }
 
+// There are few figures, so that entries often vie for a row.
+type Figure = Int where 0 <= it <= 4
+type Figures = List<Figure> where it.size <= 6
+type History = List<Figure> where 1 <= it.size <= 3
+
+test "an import skips as many rows as can be paired with entries, and the earliest that can" (
+  histories: [History; 5],
+  rows: Figures,
+) {
+  var voyage = novel()
+  for index, history in histories {
+    voyage.apply(:log([Draft { date: day(0), amount: Amount(history[0]) }]))
+    for figure in history[1..] {
+      voyage.apply(:amend(index + 1, Given { figure: Amount(figure) }, day(0)))
+    }
+  }
+
+  var wanted = List<Amount>()
+  for index, is_skipped in helpers.are_skipped(rows, histories) {
+    if not is_skipped { wanted.push(Amount(rows[index])) }
+  }
+
+  voyage.apply(:merge(rows.map(figure => Draft { date: day(0), amount: Amount(figure) })))
+  expect voyage.entries[histories.size..].map(entry => Amount(entry.figure)) == wanted
+}
+
 test "a day that's too early is refused for the latest entry that isn't dated ahead" {
   var voyage = helpers.voyage_of([(3, 1), (30, 1), (9, 0), (5, -1)])
   expect voyage.apply(:abandon(day(1), day(each(9, 29)))) fails Refusal {

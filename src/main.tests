@@ -357,7 +357,7 @@ fn Row.note(self) -> Str {
 }
 
 // The goal is the one that stood when the row was logged.
-data Line { number: Int, row: Row, kind: ReadingKind?, goal: Int }
+data Line { number: Int, row: Row, kind: ReadingKind?, goal: Int, earlier: List<Row> = [] }
 
 fn Line.place(self) -> (Int, Int) { (@row.offset, @number) }
 
@@ -426,15 +426,16 @@ fn Ship.obey(edit self, command: Command) -> Bool {
     :log(_, row, kind) => if @takes(row, kind) { @add(row, kind) } else { return false }
     :import_rows(rows, kind) => {
       if not rows.all(row => @takes(row, kind)) { return false }
-      for index, row in rows {
-        had = @log.count(line => line.row == row and line.kind == kind)
-        if rows[..index + 1].count(each => each == row) > had { @add(row, kind) }
+      held = @log.filter(line => line.kind == kind).map(line => line.earlier + [line.row])
+      for index, is_skipped in helpers.are_skipped(rows, held) {
+        if not is_skipped { @add(rows[index], kind) }
       }
     }
     :amend(_, which, row, has_date) => {
       edit line = @log.first_where(each => each.number == which + 1) else return false
       offset = if has_date { row.offset } else { line.row.offset }
       if is_sunk or (line.kind is not none and offset > model_today) { return false }
+      line.earlier.push(line.row)
       line.row = Row { offset, size: row.size, has_note: row.has_note or line.row.has_note }
     }
     :strike(_, from, to) => {
@@ -604,6 +605,25 @@ test "after any amendments, every saved entry matches the plain model" (
   with_tool(() => {
     var fleet = Fleet {}
     fleet.check_run(commands)
+  })
+}
+
+test "after any amendments, importing a sheet again adds nothing, even in a later run" (
+  rows: Rows,
+  kind: ReadingKind?,
+  amendments: [Amended; 4],
+) with scenarios {
+  var commands: List<Command> = [:launch(:ant), :import_rows(rows, kind)]
+  for change in amendments {
+    commands.push(:amend(none, change.which, change.row, change.has_date))
+  }
+
+  with_tool(() => {
+    var fleet = Fleet {}
+    fleet.check_run(commands)
+    saved = read_file("stone-logbook.json")
+    fleet.check_run([:import_rows(rows, kind)])
+    expect read_file("stone-logbook.json") == saved
   })
 }
 
