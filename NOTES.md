@@ -21,6 +21,8 @@ None.
 12. Amending touches only the entry that I name. Every other keeps the date, figure and note that I
     gave it.
 13. An amended entry keeps its number and its kind.
+14. Importing a sheet again never counts an amended row twice, and never skips a row that no entry
+    stands for.
 
 ## Other rules
 - An amount has at most three decimal places, and is never rounded. A goal, or all of a logbook's
@@ -68,11 +70,10 @@ None.
   that are dated after today. A logbook that already has such a date still opens.
 - If the disk fails so late in a save that the logbook may have changed, the answer says so, and
   counts as a refusal for the exit code.
-- An import is all or nothing, and skips rows that match entries already logged in date, amount and
-  note. A row of readings only matches a reading of its own kind, by its figure, and a plain row
-  never matches a reading. A row in another currency, or a reading that's dated after today, refuses
-  the import even if it would be skipped. A malformed row is named first, then one in another
-  currency, and then a reading that's dated after today.
+- An import is all or nothing. A row of readings only matches a reading of its own kind, by its
+  figure, and a plain row never matches a reading. A row in another currency, or a reading that's
+  dated after today, refuses the import even if it would be skipped. A malformed row is named first,
+  then one in another currency, and then a reading that's dated after today.
 - After `import`, the word `totals` or `left`, in any case, asks for readings if more follows it. So
   a file whose name begins with that word and a space needs quotes.
 - A row is refused if its amount could be read in two ways: 42,195 or 1.500 between semicolons, or
@@ -87,7 +88,7 @@ None.
   doesn't name one, the voyage with the latest entry is open, with abandoned ones last. A build from
   before this rule won't open a logbook that names one, and leaves it as it is.
 - A build from before readings and rhythms won't open a logbook that has either, and leaves it as it
-  is.
+  is. The same goes for a build from before amendments were remembered, once one has changed an entry.
 - No voyage is open after a refused line that would have opened one or that's no command at all, or
   once the open one is erased, so that later entries can't land in the wrong one. So after a slip
   such as `hepl`, or a pasted header row, the voyage has to be named again.

@@ -143,19 +143,33 @@ but to be rid of one, `strike` the entry and log it again.
 A reading stays a reading of its own kind, with AMOUNT as its new figure, and can't be moved to
 after today. A `left` reading keeps the goal that it was first logged under.
 
+## Importing a sheet again
+An import skips the rows that your entries stand for, so you can import a sheet again once it has
+grown. An entry matches a row whose date, figure and note it holds now, or held before any of its
+amendments. Each entry stands for one row at most, and as many rows are skipped as can be paired so.
+If that leaves a choice, the rows that are taken first are skipped.
+
+This goes only by what entries have held, and not by the sheet that they came from, which has limits:
+- A struck entry matches nothing, so its row comes back unless you take it out of the sheet.
+- A row that you change in the sheet is a new row, unless you amend its entry to agree.
+- A row of another sheet is skipped if it's just like one that an entry holds or held, even an entry
+  that you typed.
+- An older logbook still opens, but what was amended before amendments were remembered can't be
+  known. Such an entry doesn't match its old row. To make it, amend it to that row and back again.
+
 ## What's proved
 The proofs cover the logbook's changes and the numbers behind the pictures. They start once a
 command has been read, and stop before anything is drawn or written out.
 
 **The logbook**
 - Logging adds just the entries that it's given, and leaves the old ones as they were. Striking
-  takes out just the numbers named. After an import, each row is there as often as it's in the file,
-  or as often as it was already, whichever is more.
-- To an import, a row is the same as an entry just when their kind, date, figure and note all match.
-  So once you amend an imported entry, importing its old row again logs that row a second time.
+  takes out just the numbers named.
+- An import skips a row only for an entry of its own that has held that row's kind, date, figure and
+  note. No other pairing would skip more rows, and the rest are all logged.
 - Amending touches only the entry that's named. That one gets the figure, and any date or note, that
-  it's given, and keeps the rest: its number, its kind and a reading's goal. A reading is never moved
-  to after today, and nothing is amended on the seabed.
+  it's given, and keeps the rest: its number, its kind and a reading's goal. It goes on
+  matching each row that it has held. A reading is never moved to after today, and nothing is amended
+  on the seabed.
 - A change touches only the voyage that's named. The voyage accepts it whenever the rules allow,
   unless entry numbers run out, and is left as it was if it refuses. The quadrillion limit or a failed
   save can still refuse it after that.
@@ -227,7 +241,8 @@ command has been read, and stop before anything is drawn or written out.
   readings are said to count differently.
 - That every idle week is found, which day a voyage is shown to have arrived or sunk on, and which
   names or units count as the same.
-- That an import logs its rows in the file's order, which decides between one day's readings.
+- That an import logs its rows in the file's order, which decides between one day's readings, and
+  that it skips the earliest rows when it has a choice.
 - Saving and loading, with crashes and with several terminals at once. A refusal leaves the file as
   it was, or else, if the disk failed late in the save, says that it may have been saved.
 

@@ -3,6 +3,7 @@ import json { Json }
 import time { Date }
 import unicode
 import ./amounts { Amount, Bounded, Currency }
+import ./pairing
 import ./tally
 
 pub type Goal = Amount where 0 < it <= amounts.most
@@ -45,6 +46,11 @@ pub data Reading {
   goal: Goal,  // This is the goal as it stood when the reading was logged.
 }
 
+// What an entry held until it was amended.
+pub data Version { date: Date, figure: Bounded, note: Text }
+
+pub Version is Json { figure as "amount" }
+
 // An entry as it was given, which is all that's saved of it. A plain entry's figure is its amount.
 pub data Record {
   number: EntryNumber,
@@ -52,6 +58,7 @@ pub data Record {
   figure: Bounded,
   note: Text = "",
   reading: Reading? = none,
+  earlier: List<Version>? = none,  // Until an amendment changes the entry, this isn't saved.
 }
 
 pub Record is Json { figure as "amount" }
@@ -80,13 +87,26 @@ pub fn Record.day(self) -> time.DayNumber { @date.day_number() }
 pub fn Voyage.total(self) -> Amount { tally.entries_of(@entries).sum(entry => entry.amount) }
 
 // All that an entry keeps of a draft. Two that agree in this are the same row to an import.
-data Row { date: Date, figure: Bounded, note: Text, kind: ReadingKind? }
+pub data Row { date: Date, figure: Bounded, note: Text, kind: ReadingKind? }
 
 fn Record.row(self) -> Row {
   Row { date: @date, figure: @figure, note: @note, kind: @reading?.kind }
 }
 
-fn Draft.row(self) -> Row {
+// Returns the rows that the entry matches: those that it has held, and the one that it holds.
+pub fn Record.rows(self) -> List<Row> {
+  claim every row: Row { result.has(row) == @has_held(row) }
+
+  earlier = @earlier else return [@row()]
+  earlier.map(was => Row {
+    date: was.date,
+    figure: was.figure,
+    note: was.note,
+    kind: @reading?.kind,
+  }) + [@row()]
+}
+
+pub fn Draft.row(self) -> Row {
   Row { date: @date, figure: @amount, note: @note, kind: @reading?.kind }
 }
 
@@ -97,6 +117,14 @@ claim every entry: Record, draft: Draft {
       and entry.figure == draft.amount
       and entry.note == draft.note
       and entry.reading?.kind == draft.reading?.kind)
+}
+
+// Says that the entry holds this row now, or held it before one of its amendments.
+pub spec fn Record.has_held(self, row: Row) -> Bool {
+  row == @row()
+    or (row.kind == @reading?.kind and any was in @earlier else [] {
+      was.date == row.date and was.figure == row.figure and was.note == row.note
+    })
 }
 
 // Says that `after` is `before`, untouched, and then an entry for each draft.
@@ -122,6 +150,7 @@ fn Voyage.log(edit self, drafts: [Draft]) {
 
   claim if succeeds { is_logged(old @entries, drafts, @entries) }
   claim if succeeds { are_read_against(@entries[(old @entries).size..], @goal) }
+  claim every entry in @entries[(old @entries).size..] { entry.earlier is none }
   claim if succeeds {
     every row: Row {
       @entries.count(entry => entry.row() == row)
@@ -187,6 +216,7 @@ spec fn is_changed(before: Voyage, change: Change, after: Voyage) -> Bool {
           is_merged(had, drafts, has)
         })
         and are_read_against(has[had.size..], before.goal)
+        and every entry in has[had.size..] { entry.earlier is none }
     }
     :amend(number, given, _) => {
       after == Voyage { ..before, entries: has }
@@ -206,23 +236,30 @@ spec fn is_changed(before: Voyage, change: Change, after: Voyage) -> Bool {
   }
 }
 
-// Says that `after` is `before`, untouched, and then what it lacked: each row ends up there as
-// often as it's in the drafts, or as often as it was already, whichever is more.
+// Says that `after` is `before`, untouched, and then the drafts that are left over once as many as
+// can be are paired with its entries.
 spec fn is_merged(before: [Record], drafts: [Draft], after: [Record]) -> Bool {
-  before.is_prefix_of(after) and every row: Row {
-    after.count(entry => entry.row() == row)
-      == max(before.count(entry => entry.row() == row), drafts.count(draft => draft.row() == row))
+  before.is_prefix_of(after) and any skipped: List<Row?> {
+    pairing.is_largest(skipped, before, drafts) and every row: Row {
+      after.count(entry => entry.row() == row)
+        == before.count(entry => entry.row() == row)
+          + drafts.count(draft => draft.row() == row)
+          - skipped.count(each => each == row)
+    }
   }
 }
 
 // Says that the entry has what was given, and is otherwise as it was. Its `reading` holds both its
-// kind and the goal that it was first logged under.
+// kind and the goal that it was first logged under. It still matches every row that it did.
 spec fn is_amended(before: Record, given: Given, after: Record) -> Bool {
   after.number == before.number
     and after.reading == before.reading
     and after.figure == given.figure
     and after.date == (given.date else before.date)
     and after.note == (given.note else before.note)
+    and every row: Row {
+      after.has_held(row) == (before.has_held(row) or row == after.row())
+    }
 }
 
 // Says whether the voyage has to accept the change. Only entry numbers running out can stop it
@@ -310,7 +347,11 @@ fn Voyage.apply(edit self, change: Change) {
     :log(drafts) | :merge(drafts) => {
       for draft in drafts { @check_sign(draft.sign) }
       for draft in drafts { draft.check_date() }
-      if change is :merge(_) { @log(@not_yet_logged(drafts)) } else { @log(drafts) }
+      if change is :merge(_) {
+        @log(pairing.not_yet_logged(@entries, drafts))
+      } else {
+        @log(drafts)
+      }
     }
     :amend(number, given, today) => @amend(number, given, today)
     :strike(first, last) => @strike(first, last)
@@ -356,40 +397,6 @@ fn Draft.check_date(self) {
 
 fn reading_ahead() -> Refusal { Refusal { reason: "A reading can't be dated after today." } }
 
-// Leaves out one draft for each entry that's just like it, so that a file can be imported again
-// after it has grown.
-fn Voyage.not_yet_logged(self, drafts: [Draft]) -> List<Draft> {
-  claim result.size <= drafts.size
-  claim every row: Row {
-    surplus =
-      drafts.count(draft => draft.row() == row) - @entries.count(entry => entry.row() == row)
-    result.count(draft => draft.row() == row) == max(surplus, 0)
-  }
-
-  var logged = Map<Row, Int>(), fresh = List<Draft>()
-  for index, entry in @entries {
-    invariant every row: Row {
-      (logged.get(row) else 0) == @entries[..index].count(each => each.row() == row)
-    }
-
-    logged.increment(entry.row())
-  }
-
-  for index, draft in drafts {
-    invariant every row: Row {
-      surplus = drafts[..index].count(each => each.row() == row)
-        - @entries.count(entry => entry.row() == row)
-      fresh.count(each => each.row() == row) == max(surplus, 0)
-        and (logged.get(row) else 0) == max(-surplus, 0)
-    }
-
-    edit left = logged.get_or_insert(draft.row(), 0)
-    if left > 0 { left -= 1 } else { fresh.push(draft) }
-  }
-
-  fresh
-}
-
 fn Voyage.abandon(edit self, date: Date, today: Date) {
   if @abandoned is not none { fail Refusal { reason: "{@name} is on the seabed already." } }
   if @total() >= @goal {
@@ -431,7 +438,13 @@ fn Voyage.amend(edit self, number: Int, given: Given, today: Date) {
   if entry.reading is not none and date != entry.date and date > today { fail reading_ahead() }
   @check_afloat()
 
-  @entries[index] = Record { ..entry, date, figure: given.figure, note: given.note else entry.note }
+  var amended = Record { ..entry, date, figure: given.figure, note: given.note else entry.note }
+  if amended != entry {
+    was = Version { date: entry.date, figure: entry.figure, note: entry.note }
+    amended.earlier = (entry.earlier else []) + [was]
+  }
+
+  @entries[index] = amended
 }
 
 // Takes out the entries with these numbers, as if they had never been logged.

@@ -67,6 +67,19 @@ test "an import skips as many rows as can be paired with entries, and the earlie
   expect voyage.entries[histories.size..].map(entry => Amount(entry.figure)) == wanted
 }
 
+test "room is made for a row along a chain of any length" {
+  // Each entry was moved back a day, so each has to move on to let the first day's row in.
+  var voyage = novel()
+  for index in 0..100_000 {
+    earlier: List<Version> = [Version { date: day(index + 1), figure: 1, note: "" }]
+    voyage.entries.push(Record { number: index + 1, date: day(index), figure: 1, earlier })
+  }
+
+  offsets = List.filled_by(99_999, index => index + 1) + [0, 100_000]
+  voyage.apply(:merge(offsets.map(offset => Draft { date: day(offset), amount: 1 })))
+  expect voyage.entries[100_000..].map(entry => entry.date) == [day(100_000)]
+}
+
 test "a day that's too early is refused for the latest entry that isn't dated ahead" {
   var voyage = helpers.voyage_of([(3, 1), (30, 1), (9, 0), (5, -1)])
   expect voyage.apply(:abandon(day(1), day(each(9, 29)))) fails Refusal {

@@ -356,6 +356,10 @@ fn Row.note(self) -> Str {
   if @has_note { "a note" } else { "" }
 }
 
+fn Row.saved(self) -> logbook.Version {
+  logbook.Version { date: helpers.day(@offset), figure: amounts.Amount(@amount()), note: @note() }
+}
+
 // The goal is the one that stood when the row was logged.
 data Line { number: Int, row: Row, kind: ReadingKind?, goal: Int, earlier: List<Row> = [] }
 
@@ -435,8 +439,9 @@ fn Ship.obey(edit self, command: Command) -> Bool {
       edit line = @log.first_where(each => each.number == which + 1) else return false
       offset = if has_date { row.offset } else { line.row.offset }
       if is_sunk or (line.kind is not none and offset > model_today) { return false }
-      line.earlier.push(line.row)
-      line.row = Row { offset, size: row.size, has_note: row.has_note or line.row.has_note }
+      amended = Row { offset, size: row.size, has_note: row.has_note or line.row.has_note }
+      if amended != line.row { line.earlier.push(line.row) }
+      line.row = amended
     }
     :strike(_, from, to) => {
       kept = @log.filter(line => line.number < from + 1 or line.number > to + 1)
@@ -501,6 +506,7 @@ fn Ship.saved(self) -> logbook.Voyage {
       figure: amounts.Amount(line.row.amount()),
       note: line.row.note(),
       reading: line.kind.map(kind => logbook.Reading { kind, goal: amounts.Amount(line.goal) }),
+      earlier: if line.earlier.is_empty() { none } else { line.earlier.map(row => row.saved()) },
     }),
   }
 }
@@ -1494,5 +1500,13 @@ test "an amended reading isn't overridden by its old figure" with scenarios {
     expect reply(
       "new Novel 9,000 words\nimport totals counts.csv\namend 1 150\nimport totals counts.csv"
     ) == imported("0 entries", 1, "Novel stands at 150 of 9,000 words.")
+  })
+}
+
+test "a logbook has nothing new in it until an amendment changes an entry" with scenarios {
+  with_tool(() => {
+    write_logbook("Novel", 400, "pages", [("2026-02-02", 12)])
+    expect run("log 5\namend 1 12").exit_code == 0
+    expect read_file("stone-logbook.json") is some(saved) and not saved.contains("earlier")
   })
 }

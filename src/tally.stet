@@ -1,7 +1,7 @@
 // Puts a voyage's records in order, and works out the amount that each one counts as.
 import time { Date }
 import ./amounts { Amount, Bounded }
-import ./logbook { EntryNumber, Reading, Record }
+import ./logbook { EntryNumber, Reading, Record, Version }
 
 // A record, with the amount by which it moved the total.
 pub data Entry {
@@ -11,10 +11,18 @@ pub data Entry {
   note: Text,
   figure: Bounded,
   reading: Reading?,
+  earlier: List<Version>?,
 }
 
 pub spec fn Entry.record(self) -> Record {
-  Record { number: @number, date: @date, figure: @figure, note: @note, reading: @reading }
+  Record {
+    number: @number,
+    date: @date,
+    figure: @figure,
+    note: @note,
+    reading: @reading,
+    earlier: @earlier,
+  }
 }
 
 pub fn Entry.gain(self) -> Amount { max(@amount, 0) }
@@ -135,8 +143,8 @@ pub fn entries_of(records: [Record]) -> List<Entry> {
 
     amount = amount_after(total, record)
     total += amount
-    Record { number, date, figure, note, reading } = take record
-    entries.push(Entry { number, date, amount, note, figure, reading })
+    Record { number, date, figure, note, reading, earlier } = take record
+    entries.push(Entry { number, date, amount, note, figure, reading, earlier })
   }
 
   entries
