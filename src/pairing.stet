@@ -3,11 +3,43 @@
 // may have to change, to make room for a later row.
 import ./logbook { Draft, Record, Row }
 
-data Pairing {
+type Pairing {
   matches: Map<Row, List<Size>>,   // These are the positions of the entries that match each row.
   rows: List<Row?>,                // This is the row that each entry stands for.
   passed: Map<Row, Size> = Map(),  // So many of a row's first matches are known to be taken.
   full: Set<Row> = Set(),          // No room can be made for another of any of these.
+}
+  claim every row: Row, entry: Int {
+    if is_match(@matches, row, entry) { entry < @rows.size }
+  }
+  claim are_matched(@rows, @matches)
+  claim are_spent(@full, @rows, @matches)
+
+spec fn is_match(matches: Map<Row, List<Size>>, row: Row, entry: Int) -> Bool {
+  matches.get(row) is some(entries) and any each in entries { each == entry }
+}
+
+spec fn are_matched(rows: [Row?], matches: Map<Row, List<Size>>) -> Bool {
+  every entry, held in rows {
+    if held is some(row) { is_match(matches, row, entry) }
+  }
+}
+
+spec fn is_among(held: Row?, rows: Set<Row>) -> Bool { held is some(row) and rows.has(row) }
+
+// Says that every entry that matches one of the full rows already stands for one of them.
+spec fn are_spent(full: Set<Row>, rows: [Row?], matches: Map<Row, List<Size>>) -> Bool {
+  every row: Row {
+    every entry, held in rows {
+      if full.has(row) and is_match(matches, row, entry) { is_among(held, full) }
+    }
+  }
+}
+
+spec fn has_one_more(before: [Row?], row: Row, after: [Row?]) -> Bool {
+  every other: Row {
+    after.count(each => each == other) == before.count(each => each == other) + Int(other == row)
+  }
 }
 
 // `entry` stands for `row`, and would take the row of the step at `from` if another took this one.
@@ -46,17 +78,60 @@ pub fn not_yet_logged(entries: [Record], drafts: [Draft]) -> List<Draft> {
 
   var pairing = Pairing { matches: matches_of(entries), rows: List.filled(entries.size, none) }
   var fresh = List<Draft>()
-  for draft in drafts {
+  for index, draft in drafts {
+    invariant pairing.rows.size == entries.size and lists_matches(pairing.matches, entries)
+    invariant fresh.size <= index
+    invariant every row: Row {
+      fresh.count(each => each.row() == row) + pairing.rows.count(each => each == row)
+        == drafts[..index].count(each => each.row() == row)
+    }
+
+    invariant every row: Row {
+      if fresh.count(each => each.row() == row) > 0 { pairing.has_no_room(row) }
+    }
+
     if not pairing.add(draft.row()) { fresh.push(draft) }
   }
+
+  prove is_pairing(pairing.rows, entries, drafts)
+  prove every other: List<Row?> {
+    if is_pairing(other, entries, drafts) {
+      other.count(each => each is not none) <= pairing.rows.count(each => each is not none)
+    }
+  } by {
+    none_is_larger(pairing, other, entries, drafts)
+  }
+
+  prove is_largest(pairing.rows, entries, drafts)
 
   fresh
 }
 
+spec fn lists_matches(matches: Map<Row, List<Size>>, entries: [Record]) -> Bool {
+  every row: Row, index: Int {
+    is_match(matches, row, index) == (0 <= index < entries.size and entries[index].has_held(row))
+  }
+}
+
+spec fn Pairing.has_no_room(self, row: Row) -> Bool { @full.has(row) or not @matches.has(row) }
+
 fn matches_of(entries: [Record]) -> Map<Row, List<Size>> {
+  claim lists_matches(result, entries)
+
   var matches = Map<Row, List<Size>>()
   for index, entry in entries {
-    for row in entry.rows() { matches.get_or_insert(row, []).push(index) }
+    invariant lists_matches(matches, entries[..index])
+
+    rows = entry.rows()
+    for done, row in rows {
+      invariant every each: Row, at: Int {
+        is_match(matches, each, at)
+          == ((0 <= at < index and entries[at].has_held(each))
+            or (at == index and rows[..done].has(each)))
+      }
+
+      matches.get_or_insert(row, []).push(index)
+    }
   }
 
   matches
@@ -64,6 +139,17 @@ fn matches_of(entries: [Record]) -> Map<Row, List<Size>> {
 
 // Returns false if the row can't be paired unless an earlier one loses its entry.
 fn Pairing.add(edit self, row: Row) -> Bool {
+  claim if result {
+    has_one_more(old @rows, row, @rows)
+  } else {
+    @rows == old @rows and @has_no_room(row)
+  }
+
+  claim @rows.size == (old @rows).size, identical(@matches, old @matches)
+  claim every other: Row {
+    if (old @full).has(other) { @full.has(other) }
+  }
+
   entries = @matches.get(row) else return false
   edit passed = @passed.get_or_insert(row, 0)
   while passed < entries.size {
@@ -78,15 +164,65 @@ fn Pairing.add(edit self, row: Row) -> Bool {
   not @full.has(row) and @make_room(row)
 }
 
+// Says that each step after the first has a row of its own, and leads back to an earlier step.
+spec fn Pairing.are_linked(self, steps: [Step]) -> Bool {
+  (every step in steps { not @full.has(step.row) }) and every at in 1..steps.size {
+    step = steps[at]
+    step.from < at
+      and step.entry < @rows.size
+      and @rows[step.entry] == step.row
+      and is_match(@matches, steps[step.from].row, step.entry)
+      and every before in 0..at { steps[before].row != step.row }
+  }
+}
+
+// Says that the search has seen what each of these entries stands for.
+spec fn Pairing.are_seen(self, entries: [Size], reached: Set<Row>) -> Bool {
+  every entry in entries {
+    entry < @rows.size and (is_among(@rows[entry], @full) or is_among(@rows[entry], reached))
+  }
+}
+
+spec fn are_rows_of(reached: Set<Row>, steps: [Step]) -> Bool {
+  every row: Row {
+    reached.has(row) == any step in steps { step.row == row }
+  }
+}
+
 // Searches for a chain of entries that ends at a free one, each of which can take the row of the
 // one before.
 fn Pairing.make_room(edit self, row: Row) -> Bool {
+  proved require not @full.has(row)
+  claim if result {
+    has_one_more(old @rows, row, @rows)
+  } else {
+    @rows == old @rows and @full.has(row)
+  }
+
+  claim @rows.size == (old @rows).size, identical(@matches, old @matches)
+  claim every other: Row {
+    if (old @full).has(other) { @full.has(other) }
+  }
+
   var steps: List<Step> = [Step { row, entry: 0, from: 0 }]  // The first has no entry yet.
   var reached = Set.of([row]), at = 0
   while at < steps.size {
-    for entry in @matches.get(steps[at].row) else [] {
+    invariant 0 <= at <= steps.size and steps.size > 0 and steps[0].row == row
+    invariant @are_linked(steps)
+    invariant are_rows_of(reached, steps)
+    invariant every done in 0..at { @are_seen(@matches.get(steps[done].row) else [], reached) }
+
+    spec wanted = steps[at].row
+    entries = @matches.get(steps[at].row) else []
+    for index, entry in entries {
+      invariant at < steps.size and steps[0].row == row and steps[at].row == wanted
+      invariant @are_linked(steps)
+      invariant are_rows_of(reached, steps)
+      invariant every done in 0..at { @are_seen(@matches.get(steps[done].row) else [], reached) }
+      invariant @are_seen(entries[..index], reached)
+
       held = @rows[entry] else {
-        hand_on(edit @rows, steps, at, entry)
+        @hand_on(steps, at, entry)
         return true
       }
 
@@ -103,13 +239,87 @@ fn Pairing.make_room(edit self, row: Row) -> Bool {
 }
 
 // Gives the free entry the row of the step at `last`, and so on back to the first step.
-fn hand_on(edit rows: List<Row?>, steps: [Step], last: Size, free: Size) {
+fn Pairing.hand_on(edit self, steps: [Step], last: Size, free: Size) {
+  proved require last < steps.size, free < @rows.size, @rows[free] is none
+  proved require @are_linked(steps), is_match(@matches, steps[last].row, free)
+  claim has_one_more(old @rows, steps[0].row, @rows)
+  claim @rows.size == (old @rows).size,
+    identical(@matches, old @matches),
+    identical(@full, old @full)
+
   var at = last, entry = free
   while at > 0 {
-    rows[entry] = steps[at].row
+    invariant 0 <= at < steps.size and entry < @rows.size == (old @rows).size
+    invariant are_matched(@rows, @matches)
+    invariant are_spent(@full, @rows, @matches)
+    invariant is_match(@matches, steps[at].row, entry) and not is_among(@rows[entry], @full)
+    invariant every before in 1..=at {
+      steps[before].entry != entry and @rows[steps[before].entry] == steps[before].row
+    }
+
+    @rows[entry] = steps[at].row
     entry = steps[at].entry
     at = steps[at].from
   }
 
-  rows[entry] = steps[0].row
+  @rows[entry] = steps[0].row
+}
+
+// No pairing has more of the full rows, whose entries are all spent on them, or of the other rows,
+// whose drafts are all paired.
+proof fn none_is_larger(pairing: Pairing, other: [Row?], entries: [Record], drafts: [Draft]) {
+  require pairing.rows.size == entries.size, lists_matches(pairing.matches, entries)
+  require is_pairing(other, entries, drafts)
+  require every row: Row {
+    pairing.has_no_room(row)
+      or pairing.rows.count(each => each == row) == drafts.count(draft => draft.row() == row)
+  }
+
+  claim other.count(each => each is not none) <= pairing.rows.count(each => each is not none)
+
+  fewer_by_place(other, pairing.rows, pairing.full)
+  prove every row: Row {
+    if not pairing.matches.has(row) { other.count(each => each == row) == 0 }
+  }
+
+  fewer_by_row(other, pairing.rows, pairing.full)
+  count_apart(other, pairing.full)
+  count_apart(pairing.rows, pairing.full)
+}
+
+spec fn is_outside(held: Row?, rows: Set<Row>) -> Bool { held is some(row) and not rows.has(row) }
+
+proof fn count_apart(rows: [Row?], full: Set<Row>) {
+  claim rows.count(each => each is not none)
+    == rows.count(each => is_among(each, full)) + rows.count(each => is_outside(each, full))
+}
+
+proof fn fewer_by_place(a: [Row?], b: [Row?], full: Set<Row>) {
+  require a.size == b.size,
+    every index, held in a {
+      if is_among(held, full) { is_among(b[index], full) }
+    }
+
+  claim a.count(each => is_among(each, full)) <= b.count(each => is_among(each, full))
+
+  if a.size > 0 { fewer_by_place(a[..a.size - 1], b[..b.size - 1], full) }
+}
+
+proof fn fewer_by_row(a: [Row?], b: [Row?], full: Set<Row>) {
+  require every row: Row {
+    full.has(row) or a.count(each => each == row) <= b.count(each => each == row)
+  }
+
+  claim a.count(each => is_outside(each, full)) <= b.count(each => is_outside(each, full))
+
+  if a.last() is some(held) {
+    if held is some(row) and not full.has(row) {
+      prove b.count(each => each == row) > 0
+      if b.find_where(each => each == row) is some(index) {
+        fewer_by_row(a[..a.size - 1], b.with_item_at(index, none), full)
+      }
+    } else {
+      fewer_by_row(a[..a.size - 1], b, full)
+    }
+  }
 }
