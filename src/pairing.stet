@@ -1,6 +1,8 @@
 // Pairs an import's rows with the entries that stand for them, so that a sheet can be imported
 // again after it has grown. An amended entry matches several rows, so the one that it stands for
 // may have to change, to make room for a later row.
+part proofs/pairing
+
 import ./logbook { Draft, Record, Row }
 
 type Pairing {
@@ -14,36 +16,6 @@ type Pairing {
   }
   claim are_matched(@rows, @matches)
   claim are_spent(@full, @rows, @matches)
-
-spec fn is_match(matches: Map<Row, List<Size>>, row: Row, entry: Int) -> Bool {
-  matches.get(row) is some(entries) and any each in entries { each == entry }
-}
-
-spec fn are_matched(rows: [Row?], matches: Map<Row, List<Size>>) -> Bool {
-  every entry, held in rows {
-    if held is some(row) { is_match(matches, row, entry) }
-  }
-}
-
-spec fn is_among(held: Row?, rows: Set<Row>) -> Bool { held is some(row) and rows.has(row) }
-
-// Says that every entry that matches one of the full rows already stands for one of them.
-spec fn are_spent(full: Set<Row>, rows: [Row?], matches: Map<Row, List<Size>>) -> Bool {
-  every row: Row {
-    every entry, held in rows {
-      if full.has(row) and is_match(matches, row, entry) { is_among(held, full) }
-    }
-  }
-}
-
-spec fn has_one_more(before: [Row?], row: Row, after: [Row?]) -> Bool {
-  every other: Row {
-    after.count(each => each == other) == before.count(each => each == other) + Int(other == row)
-  }
-}
-
-// `entry` stands for `row`, and would take the row of the step at `from` if another took this one.
-data Step { row: Row, entry: Size, from: Size }
 
 // Says that each entry stands for at most one row, which it has held, and that no row has more
 // entries than drafts.
@@ -79,7 +51,6 @@ pub fn not_yet_logged(entries: [Record], drafts: [Draft]) -> List<Draft> {
   var pairing = Pairing { matches: matches_of(entries), rows: List.filled(entries.size, none) }
   var fresh = List<Draft>()
   for index, draft in drafts {
-    invariant pairing.rows.size == entries.size and lists_matches(pairing.matches, entries)
     invariant fresh.size <= index
     invariant every row: Row {
       fresh.count(each => each.row() == row) + pairing.rows.count(each => each == row)
@@ -106,14 +77,6 @@ pub fn not_yet_logged(entries: [Record], drafts: [Draft]) -> List<Draft> {
 
   fresh
 }
-
-spec fn lists_matches(matches: Map<Row, List<Size>>, entries: [Record]) -> Bool {
-  every row: Row, index: Int {
-    is_match(matches, row, index) == (0 <= index < entries.size and entries[index].has_held(row))
-  }
-}
-
-spec fn Pairing.has_no_room(self, row: Row) -> Bool { @full.has(row) or not @matches.has(row) }
 
 fn matches_of(entries: [Record]) -> Map<Row, List<Size>> {
   claim lists_matches(result, entries)
@@ -164,30 +127,8 @@ fn Pairing.add(edit self, row: Row) -> Bool {
   not @full.has(row) and @make_room(row)
 }
 
-// Says that each step after the first has a row of its own, and leads back to an earlier step.
-spec fn Pairing.are_linked(self, steps: [Step]) -> Bool {
-  (every step in steps { not @full.has(step.row) }) and every at in 1..steps.size {
-    step = steps[at]
-    step.from < at
-      and step.entry < @rows.size
-      and @rows[step.entry] == step.row
-      and is_match(@matches, steps[step.from].row, step.entry)
-      and every before in 0..at { steps[before].row != step.row }
-  }
-}
-
-// Says that the search has seen what each of these entries stands for.
-spec fn Pairing.are_seen(self, entries: [Size], reached: Set<Row>) -> Bool {
-  every entry in entries {
-    entry < @rows.size and (is_among(@rows[entry], @full) or is_among(@rows[entry], reached))
-  }
-}
-
-spec fn are_rows_of(reached: Set<Row>, steps: [Step]) -> Bool {
-  every row: Row {
-    reached.has(row) == any step in steps { step.row == row }
-  }
-}
+// `entry` stands for `row`, and would take the row of the step at `from` if another took this one.
+data Step { row: Row, entry: Size, from: Size }
 
 // Searches for a chain of entries that ends at a free one, each of which can take the row of the
 // one before.
@@ -249,9 +190,6 @@ fn Pairing.hand_on(edit self, steps: [Step], last: Size, free: Size) {
 
   var at = last, entry = free
   while at > 0 {
-    invariant 0 <= at < steps.size and entry < @rows.size == (old @rows).size
-    invariant are_matched(@rows, @matches)
-    invariant are_spent(@full, @rows, @matches)
     invariant is_match(@matches, steps[at].row, entry) and not is_among(@rows[entry], @full)
     invariant every before in 1..=at {
       steps[before].entry != entry and @rows[steps[before].entry] == steps[before].row
@@ -263,63 +201,4 @@ fn Pairing.hand_on(edit self, steps: [Step], last: Size, free: Size) {
   }
 
   @rows[entry] = steps[0].row
-}
-
-// No pairing has more of the full rows, whose entries are all spent on them, or of the other rows,
-// whose drafts are all paired.
-proof fn none_is_larger(pairing: Pairing, other: [Row?], entries: [Record], drafts: [Draft]) {
-  require pairing.rows.size == entries.size, lists_matches(pairing.matches, entries)
-  require is_pairing(other, entries, drafts)
-  require every row: Row {
-    pairing.has_no_room(row)
-      or pairing.rows.count(each => each == row) == drafts.count(draft => draft.row() == row)
-  }
-
-  claim other.count(each => each is not none) <= pairing.rows.count(each => each is not none)
-
-  fewer_by_place(other, pairing.rows, pairing.full)
-  prove every row: Row {
-    if not pairing.matches.has(row) { other.count(each => each == row) == 0 }
-  }
-
-  fewer_by_row(other, pairing.rows, pairing.full)
-  count_apart(other, pairing.full)
-  count_apart(pairing.rows, pairing.full)
-}
-
-spec fn is_outside(held: Row?, rows: Set<Row>) -> Bool { held is some(row) and not rows.has(row) }
-
-proof fn count_apart(rows: [Row?], full: Set<Row>) {
-  claim rows.count(each => each is not none)
-    == rows.count(each => is_among(each, full)) + rows.count(each => is_outside(each, full))
-}
-
-proof fn fewer_by_place(a: [Row?], b: [Row?], full: Set<Row>) {
-  require a.size == b.size,
-    every index, held in a {
-      if is_among(held, full) { is_among(b[index], full) }
-    }
-
-  claim a.count(each => is_among(each, full)) <= b.count(each => is_among(each, full))
-
-  if a.size > 0 { fewer_by_place(a[..a.size - 1], b[..b.size - 1], full) }
-}
-
-proof fn fewer_by_row(a: [Row?], b: [Row?], full: Set<Row>) {
-  require every row: Row {
-    full.has(row) or a.count(each => each == row) <= b.count(each => each == row)
-  }
-
-  claim a.count(each => is_outside(each, full)) <= b.count(each => is_outside(each, full))
-
-  if a.last() is some(held) {
-    if held is some(row) and not full.has(row) {
-      prove b.count(each => each == row) > 0
-      if b.find_where(each => each == row) is some(index) {
-        fewer_by_row(a[..a.size - 1], b.with_item_at(index, none), full)
-      }
-    } else {
-      fewer_by_row(a[..a.size - 1], b, full)
-    }
-  }
 }
