@@ -1096,10 +1096,10 @@ test "statements are imported once, though the goal moves between them" with sce
     ])
     expect prints_in_june("entries", [
       "Entry  Date         Amount   Total  Reading        Note",
-      "   #3  2026-01-25     +265     265  left 8,735",
+      "   #1  2026-01-25     +265     265  left 8,735",
       "   #5  2026-02-10      -35     230                 late fee",
       "   #2  2026-02-25     +300     530  left 8,470",
-      "   #1  2026-03-25  +269.50  799.50  left 8,200.50",
+      "   #3  2026-03-25  +269.50  799.50  left 8,200.50",
       "   #6  2026-03-25  +269.50   1,069",
       "   #4  2026-04-25      +31   1,100  left 8,400",
       "   #7  2026-06-01     +300   1,400  left 8,100     paid early",
@@ -1508,5 +1508,43 @@ test "a logbook has nothing new in it until an amendment changes an entry" with 
     write_logbook("Novel", 400, "pages", [("2026-02-02", 12)])
     expect run("log 5\namend 1 12").exit_code == 0
     expect read_file("stone-logbook.json") is some(saved) and not saved.contains("earlier")
+  })
+}
+
+test "a newest-first sheet of readings is taken from the bottom up, but refused from the top"
+    with scenarios {
+  may = "2026-05-11,8000\n2026-05-11,8500\n2026-05-04,8800\n"
+  with_tool(() => {
+    write_logbook("Card", 9000, "dollars")
+    write_file("bank.csv", "date,balance\n{may}")
+    write_file("next.csv", "date,balance\n2026-05-18,7600\n2026-05-18,7900\n{may}")
+    write_file("one day.csv", "date,balance\n2026-05-25,7500\n2026-05-25,7400\n")
+    write_file("ahead.csv", "date,balance\n2026-07-25,7000\n2026-06-25,7200\n2026-05-25,7400\n")
+    write_file("mixed.csv", "2026-05-27,€7000\n2026-05-26,£7200\n")
+    _ = converse_in_june(1, [
+      ("import left bank.csv", imported("3 entries", 0, "Card stands at 1,000 of 9,000 dollars.")),
+      ("storms", "THE STORMS OF CARD 0 dollars lost No storm has touched it."),
+      (
+        "amend 3 8,050",
+        "Reading #3 is now +450 on 2026-05-11. Card stands at 950 of 9,000 dollars.",
+      ),
+      ("import left next.csv", imported("2 entries", 3, "Card stands at 1,400 of 9,000 dollars.")),
+      (
+        "import left one day.csv",
+        imported("2 entries", 0, "Card stands at 1,600 of 9,000 dollars."),
+      ),
+      ("import left ahead.csv", "Nothing was logged: line 2 is dated after today."),
+      ("import left mixed.csv", "Nothing was logged: line 1 is in euros, but Card is in dollars."),
+    ])
+    expect prints_in_june("entries", [
+      "Entry  Date        Amount  Total  Reading     Note",
+      "   #1  2026-05-04    +200    200  left 8,800",
+      "   #2  2026-05-11    +300    500  left 8,500",
+      "   #3  2026-05-11    +450    950  left 8,050",
+      "   #4  2026-05-18    +150  1,100  left 7,900",
+      "   #5  2026-05-18    +300  1,400  left 7,600",
+      "   #6  2026-05-25    +100  1,500  left 7,500",
+      "   #7  2026-05-25    +100  1,600  left 7,400",
+    ])
   })
 }
