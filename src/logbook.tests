@@ -67,6 +67,50 @@ test "an import skips as many rows as can be paired with entries, and the earlie
   expect voyage.entries[histories.size..].map(entry => Amount(entry.figure)) == wanted
 }
 
+data Balance { offset: Figure, figure: Figure }
+
+fn Balance.draft(self, reading: AsReading?) -> Draft {
+  Draft { date: day(@offset), amount: Amount(@figure), reading }
+}
+
+test "readings over several days give the same entries, newest first or oldest first" (
+  logged: List<Balance>,
+  amended: Figures,
+  balances: List<Balance>,
+  kind: ReadingKind,
+) {
+  reading = AsReading { kind, today: day(9) }
+  var before = novel()
+  before.apply(:log(logged.map(each => each.draft(reading))))
+  for index, figure in amended.first_items(logged.size) {
+    before.apply(:amend(index + 1, Given { figure: Amount(figure) }, day(9)))
+  }
+
+  // The two rows that are added make sure of several days.
+  rows = [Balance { offset: 0, figure: 0 }] + balances + [Balance { offset: 1, figure: 0 }]
+  sheet = rows.sorted_by(row => row.offset).map(row => row.draft(reading))
+  var oldest_first = copy before, newest_first = copy before
+  oldest_first.apply(:merge(sheet))
+  newest_first.apply(:merge(sheet.reversed()))
+  expect newest_first == oldest_first
+}
+
+test "only a sheet of readings that ends before it begins is taken from the bottom up" (
+  first: Balance,
+  between: List<Balance>,
+  last: Balance,
+  kind: ReadingKind?,
+) {
+  reading = kind.map(chosen => AsReading { kind: chosen, today: day(9) })
+  sheet = ([first] + between + [last]).map(row => row.draft(reading))
+  var imported = novel(), typed = novel()
+  imported.apply(:merge(sheet))
+  typed.apply(
+    :log(if kind is not none and last.offset < first.offset { sheet.reversed() } else { sheet })
+  )
+  expect imported == typed
+}
+
 test "room is made for a row along a chain of any length" {
   // Each entry was moved back a day, so each has to move on to let the first day's row in.
   var voyage = novel()

@@ -431,8 +431,10 @@ fn Ship.obey(edit self, command: Command) -> Bool {
     :import_rows(rows, kind) => {
       if not rows.all(row => @takes(row, kind)) { return false }
       held = @log.filter(line => line.kind == kind).map(line => line.earlier + [line.row])
-      for index, is_skipped in helpers.are_skipped(rows, held) {
-        if not is_skipped { @add(rows[index], kind) }
+      is_newest_first = kind is not none and rows[0].offset > rows[rows.size - 1].offset
+      taken = if is_newest_first { rows.reversed() } else { rows }
+      for index, is_skipped in helpers.are_skipped(taken, held) {
+        if not is_skipped { @add(taken[index], kind) }
       }
     }
     :amend(_, which, row, has_date) => {
