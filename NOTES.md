@@ -23,6 +23,7 @@ None.
 13. An amended entry keeps its number and its kind.
 14. Importing a sheet again never counts an amended row twice, and never skips a row that no entry
     stands for.
+15. A sheet of readings over several days gives the same entries, newest first or oldest first.
 
 ## Other rules
 - An amount has at most three decimal places, and is never rounded. A goal, or all of a logbook's
@@ -73,7 +74,8 @@ None.
 - An import is all or nothing. A row of readings only matches a reading of its own kind, by its
   figure, and a plain row never matches a reading. A row in another currency, or a reading that's
   dated after today, refuses the import even if it would be skipped. A malformed row is named first,
-  then one in another currency, and then a reading that's dated after today.
+  then one in another currency, and then a reading that's dated after today. Of several that are
+  alike in that, the one nearest the top is named, whichever way up the sheet is taken.
 - After `import`, the word `totals` or `left`, in any case, asks for readings if more follows it. So
   a file whose name begins with that word and a space needs quotes.
 - A row is refused if its amount could be read in two ways: 42,195 or 1.500 between semicolons, or

@@ -124,6 +124,10 @@ goal as it stands when you log it, and no later `goal` moves it.
 that are logged already. If a plain file's name begins with one of those words, put it in quotes, as
 in `import "left out.csv"`.
 
+A sheet of readings whose first row is dated later than its last is taken from the bottom up, and
+numbered so. Any other sheet, and every plain one, is taken from the top. **The program can't tell
+the order of a sheet of one day,** so put that day's latest reading last.
+
 `rhythm 5` says that you log about every five weeks. Fewer idle weeks in a row than that are then no
 calm, and the forecast's recent pace covers four times as many. It can be from 1 to 52, and is 1
 until you set it.
@@ -241,8 +245,8 @@ command has been read, and stop before anything is drawn or written out.
   readings are said to count differently.
 - That every idle week is found, which day a voyage is shown to have arrived or sunk on, and which
   names or units count as the same.
-- That an import logs its rows in the file's order, which decides between one day's readings, and
-  that it skips the earliest rows when it has a choice.
+- The order in which an import takes and numbers its rows, which decides between one day's readings,
+  and that it skips the earliest rows when it has a choice.
 - Saving and loading, with crashes and with several terminals at once. A refusal leaves the file as
   it was, or else, if the disk failed late in the save, says that it may have been saved.
 

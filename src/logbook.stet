@@ -347,10 +347,12 @@ fn Voyage.apply(edit self, change: Change) {
     :log(drafts) | :merge(drafts) => {
       for draft in drafts { @check_sign(draft.sign) }
       for draft in drafts { draft.check_date() }
-      if change is :merge(_) {
-        @log(pairing.not_yet_logged(@entries, drafts))
-      } else {
+      if change is :log(_) {
         @log(drafts)
+      } else if is_newest_first(drafts) {
+        @log(pairing.not_yet_logged(@entries, drafts.reversed()))
+      } else {
+        @log(pairing.not_yet_logged(@entries, drafts))
       }
     }
     :amend(number, given, today) => @amend(number, given, today)
@@ -396,6 +398,11 @@ fn Draft.check_date(self) {
 }
 
 fn reading_ahead() -> Refusal { Refusal { reason: "A reading can't be dated after today." } }
+
+// A day's readings go by their numbers, so such a sheet has to be taken from the bottom up.
+fn is_newest_first(sheet: [Draft]) -> Bool {
+  sheet is [first, .., last] and first.reading is not none and first.date > last.date
+}
 
 fn Voyage.abandon(edit self, date: Date, today: Date) {
   if @abandoned is not none { fail Refusal { reason: "{@name} is on the seabed already." } }
