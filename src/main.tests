@@ -1550,3 +1550,20 @@ test "a newest-first sheet of readings is taken from the bottom up, but refused 
     ])
   })
 }
+
+test "a name that begins with # opens its voyage, and any other such line is passed over"
+    with scenarios {
+  with_tool(() => {
+    write_logbook("Novel", 400, "pages")
+    input =
+      "new #100DaysOfCode 100 days\nlog Novel 5\n#100\n# a remark\nlog 2\n#100daysofcode\nlog 1"
+    result = run_command(june, input: input)
+    expect result.exit_code == 0
+    expect result.stdout.contains("> #100\n\n > # a remark\n\n > log 2\n Entry #2")
+    expect result.stdout.contains("> #100daysofcode\n #100DAYSOFCODE")
+    expect prints_in_june("list", [
+      "Novel               7  400 pages      1       0  at sea",
+      "#100DaysOfCode      1  100 days       1       0  at sea",
+    ])
+  })
+}
