@@ -83,7 +83,8 @@ None.
   that cell is always a note.
 - A name is one or more words that aren't numbers or dates. Case doesn't matter, and its start will
   do, except for `erase`. Typed alone, a whole name opens its voyage even if it begins with a
-  command, as `Quit smoking` does. A name that's just a command's word needs `show`.
+  command, as `Quit smoking` does, or with `#`. Any other line that begins with `#` is passed over. A
+  name that's just a command's word needs `show`.
 - A run opens on my voyage that was last begun or changed, in any run on that logbook. An accepted
   `new`, entry, reading, `import`, `amend`, `strike`, `goal`, `rhythm`, `abandon` or `raise` counts,
   even an import or an amendment that changes nothing. If that voyage was erased, or the logbook
@@ -93,6 +94,7 @@ None.
   is. The same goes for a build from before amendments were remembered, once one has changed an entry.
 - No voyage is open after a refused line that would have opened one or that's no command at all, or
   once the open one is erased, so that later entries can't land in the wrong one. So after a slip
-  such as `hepl`, or a pasted header row, the voyage has to be named again.
+  such as `hepl`, or a pasted header row, the voyage has to be named again. The same goes for a line
+  that could be a name, if the logbook can't be read just then.
 - Examples are never saved, or counted with the user's own, and a voyage whose name begins with
   one's name hides it. Once the user has a voyage, a command only changes an example if it names it.

@@ -171,11 +171,11 @@ pub fn switches_voyage(line: Str) -> Bool {
   }
 }
 
-// Returns the line as a name of several words, if it could be one.
-pub fn as_long_name(line: Str) -> Text? {
+// Returns the line as a name, if it could be one that would pass for a command or a remark.
+pub fn as_name(line: Str) -> Text? {
   words = unicode.words(line)
-  if words.size < 2 or is_silent(words[0]) or words.any(word => is_value(word)) { return none }
-  words.join(" ")
+  is_long = words.size > 1 and not words.any(word => is_value(word))
+  if is_long or is_silent(try words.first()) { words.join(" ") } else { none }
 }
 
 fn is_silent(text: Str) -> Bool { text.is_empty() or text.starts_with("#") }

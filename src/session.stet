@@ -77,13 +77,21 @@ pub fn Session.answer(edit self, line: [u8], edit page: Page) -> Bool {
   asked is not :quit
 }
 
-// The whole name of one of the user's voyages, such as `Quit smoking`, isn't a command.
-fn Session.understand(self, line: Str) -> Request {
-  if request.as_long_name(line) is some(name) and storage.load(@path).find(name) is not none {
-    return :view(name, :whole)
-  }
+// The whole name of one of the user's voyages, such as `Quit smoking` or `#100DaysOfCode`, isn't a
+// command or a remark.
+fn Session.understand(edit self, line: Str) -> Request {
+  if request.as_name(line) is some(name) and @leave_for(name) { return :view(name, :whole) }
 
   request.parse(line, @today)
+}
+
+// Says whether this is the whole name of one of the user's voyages. If it is, or if the logbook
+// can't be read to tell, no voyage is left open.
+fn Session.leave_for(edit self, name: Str) -> Bool {
+  open = @open.take()
+  is_named = storage.load(@path).find(name) is not none
+  if not is_named { @open = open }
+  is_named
 }
 
 fn Session.obey(edit self, asked: Request, edit page: Page) {

@@ -53,3 +53,10 @@ test "a line that begins with # and is no whole name is passed over" (
   if names.any(name => text_of(name) == line) { return }
   expect session.reply(line) == "" and session.open == "Other"
 }
+
+test "if the logbook can't say whether a line is a name, no voyage is left open" {
+  var session = session_with([[:tag]])
+  Fs.files["book"] = concat(["damaged"])
+  expect session.reply("#Roof") fails Refusal { .. }
+  expect session.open is none
+}
