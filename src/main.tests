@@ -1567,3 +1567,24 @@ test "a name that begins with # opens its voyage, and any other such line is pas
     ])
   })
 }
+
+test "`zoom` shows the voyage that's named, though its name ends in storm" with scenarios {
+  voyages = """
+    new Roof 100 dollars
+    log 2026-01-04 -1
+    new Roof storm 100 dollars
+    log 2026-01-11 -50
+    new Perfect pitch 50 lessons
+    log 2026-01-20 -2
+    new Perfect storm 400 pages
+    log 2026-01-18 -8
+    """
+  with_tool(() => {
+    _ = run(voyages)
+    expect reply("zoom Roof storm").starts_with("ROOF STORM, STORM 1 OF 1")
+    expect reply("zoom Roof storm\nlog 7").ends_with("Roof storm stands at -43 of 100 dollars.")
+    expect reply("zoom Perfect storm").starts_with("PERFECT STORM, STORM 1 OF 1")
+    expect reply("zoom Perfect storm 1").starts_with("PERFECT STORM, STORM 1 OF 1")
+    expect reply("zoom Perfect pitch storm 1").starts_with("PERFECT PITCH, STORM 1 OF 1")
+  })
+}
