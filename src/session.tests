@@ -60,3 +60,47 @@ test "if the logbook can't say whether a line is a name, no voyage is left open"
   expect session.reply("#Roof") fails Refusal { .. }
   expect session.open is none
 }
+
+// Each _ is where the name goes. In this order, a new voyage accepts them all.
+const commands_with_a_name: List<Text> = [
+  "log _ -1",
+  "total _ 5",
+  "left _ 90",
+  "amend _ 1 -2",
+  "goal _ 50",
+  "rhythm _ 2",
+  "show _",
+  "chart _",
+  "forecast _",
+  "storms _",
+  "waves _",
+  "entries _",
+  "zoom _",
+  "zoom _ 1",
+  "storm _ 1",
+  "zoom _ yesterday today",
+  "abandon _",
+  "stone _",
+  "raise _",
+  "strike _ 1-3",
+]
+
+test "wherever a command takes a name, a whole name means its voyage" (names: [Name; 4]) {
+  var session = session_with(names)
+  name = text_of(names[0])
+  for command in commands_with_a_name {
+    session.open = "Other"
+    _ = session.reply(command.replace("_", name))
+    expect session.open == name
+  }
+
+  _ = session.reply("erase {name}")
+  expect storage.load("book").find(name) is none
+}
+
+test "a refused `zoom` leaves no voyage open just when it names one" {
+  word = each(Word.storm, Word.roof)
+  var session = session_with([[word]])
+  expect session.reply(each("zoom storm 9", "zoom storm 1 2 3")) fails Refusal { .. }
+  expect (session.open is none) == (word is :storm)
+}
