@@ -24,6 +24,7 @@ None.
 14. Importing a sheet again never counts an amended row twice, and never skips a row that no entry
     stands for.
 15. A sheet of readings over several days gives the same entries, newest first or oldest first.
+16. Wherever a command takes a name, a voyage's whole name means that voyage.
 
 ## Other rules
 - An amount has at most three decimal places, and is never rounded. A goal, or all of a logbook's
@@ -85,6 +86,7 @@ None.
   do, except for `erase`. Typed alone, a whole name opens its voyage even if it begins with a
   command, as `Quit smoking` does, or with `#`. Any other line that begins with `#` is passed over. A
   name that's just a command's word needs `show`.
+- `zoom Novel storm 2` means `zoom Novel 2`, unless a voyage's whole name is Novel storm.
 - A run opens on my voyage that was last begun or changed, in any run on that logbook. An accepted
   `new`, entry, reading, `import`, `amend`, `strike`, `goal`, `rhythm`, `abandon` or `raise` counts,
   even an import or an amendment that changes nothing. If that voyage was erased, or the logbook

@@ -88,7 +88,8 @@ fn verb_of(word: Str) -> Verb? {
   }
 }
 
-pub fn parse(line: Str, today: Date) -> Request {
+// `is_name` says whether some words are a voyage's whole name. It's only asked if that matters.
+pub fn parse(line: Str, today: Date, is_name: fn(Str) -> Bool fails Refusal) -> Request {
   text = unicode.trim(line)
   if is_silent(text) { return :nothing }
   if is_pasted_row(text) { return :change("", :log(sheet.parse(text))) }
@@ -112,6 +113,8 @@ pub fn parse(line: Str, today: Date) -> Request {
       if name.is_empty() or not values.is_empty() { fail usage("erase Novel") }
       :erase(name)
     }
+    :on_voyage(:zoom) if without_storm(name) != name and not is_name(name) =>
+      parse_on_voyage(:zoom, without_storm(name), values, today)
     :on_voyage(action) => parse_on_voyage(action, name, values, today)
   }
 }
@@ -148,7 +151,7 @@ fn parse_on_voyage(verb: VoyageVerb, name: Str, values: [Str], today: Date) -> R
       else => fail usage("abandon Novel {today}")
     }
     :raise => if values.is_empty() { :change(name, :raise) } else { fail usage("raise Novel") }
-    :zoom => :view(without_storm(name), :zoom(parse_target(values, today)))
+    :zoom => :view(name, :zoom(parse_target(values, today)))
     :view(view) => :view(name, view)
   }
 }
@@ -321,7 +324,7 @@ fn parse_rhythm(values: [Str]) -> Rhythm {
   fail Refusal { reason: "Give a rhythm from 1 to 52 weeks, as in `rhythm 5`." }
 }
 
-// `zoom Novel storm 2` means the same as `zoom Novel 2`.
+// `zoom Novel storm 2` means the same as `zoom Novel 2`, unless a voyage is called Novel storm.
 fn without_storm(name: Str) -> Str {
   if name == "storm" { "" } else { name.trim_suffix(" storm") }
 }

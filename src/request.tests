@@ -1,7 +1,7 @@
 import ./amounts { Amount }
 import ./helpers { day, days }
 
-fn typed(line: Str) -> Request { parse(line, day(9)) }
+fn typed(line: Str) -> Request { parse(line, day(9), _ => false) }
 
 fn logged(name: Str, offset: Int, amount: Bounded, note: Str = "") -> Request {
   :change(name, :log([Draft { date: day(offset), amount, note }]))

@@ -82,7 +82,7 @@ pub fn Session.answer(edit self, line: [u8], edit page: Page) -> Bool {
 fn Session.understand(edit self, line: Str) -> Request {
   if request.as_name(line) is some(name) and @leave_for(name) { return :view(name, :whole) }
 
-  request.parse(line, @today)
+  request.parse(line, copy @today, name => @leave_for(name))
 }
 
 // Says whether this is the whole name of one of the user's voyages. If it is, or if the logbook
