@@ -1588,3 +1588,14 @@ test "`zoom` shows the voyage that's named, though its name ends in storm" with 
     expect reply("zoom Perfect pitch storm 1").starts_with("PERFECT PITCH, STORM 1 OF 1")
   })
 }
+
+test "`compare` takes whole names before the starts of others" with scenarios {
+  with_tool(() => {
+    _ = run("new Debt 5\nnew Debt card 5\nnew Car loan 5\nnew Loan 5\nnew With love 5\nnew Novel 5")
+    expect reply("compare Debt Car loan").starts_with("DEBT AND CAR LOAN")
+    expect reply("compare Debt Car lo").starts_with("DEBT AND CAR LOAN")
+    expect reply("compare Car loan").starts_with("NOVEL AND CAR LOAN")
+    expect reply("compare Debt with love").starts_with("DEBT AND WITH LOVE")
+    expect reply("compare car lo").starts_with("CAR LOAN AND LOAN")
+  })
+}
