@@ -104,3 +104,21 @@ test "a refused `zoom` leaves no voyage open just when it names one" {
   expect session.reply(each("zoom storm 9", "zoom storm 1 2 3")) fails Refusal { .. }
   expect (session.open is none) == (word is :storm)
 }
+
+// Several pairs can have the same words, so this asks for one that reads back as what was typed.
+test "whole names are compared as they're typed, and never as the starts of others" (
+  names: [Name; 6],
+) {
+  (first, second) = (text_of(names[0]), text_of(names[1]))
+  if first == second { return }
+
+  session = session_with(names)
+  joiners = [" ", ", ", " and ", ", and "]
+  for typed in joiners.map(joiner => "{first}{joiner}{second}") + [second] {
+    (one, other) = session.find_pair(storage.load("book"), typed.words().map(word => Text(word)))
+      else panic("`compare {typed}` was refused")
+    expect joiners.any(joiner => "{one.name}{joiner}{other.name}" == typed)
+      or (one.name == "Other" and typed.trim_prefix("and ") == other.name)
+      or (one.name == "Other" and typed == other.name)
+  }
+}
