@@ -87,6 +87,9 @@ None.
   command, as `Quit smoking` does, or with `#`. Any other line that begins with `#` is passed over. A
   name that's just a command's word needs `show`.
 - `zoom Novel storm 2` means `zoom Novel 2`, unless a voyage's whole name is Novel storm.
+- If the words after `compare` can name two different voyages in several ways, a way with only whole
+  names comes first, then one with a whole name and a start, and then the one whose first name is
+  longest. A comma, `and`, `with` or `vs` between them is dropped, unless it's part of a whole name.
 - A run opens on my voyage that was last begun or changed, in any run on that logbook. An accepted
   `new`, entry, reading, `import`, `amend`, `strike`, `goal`, `rhythm`, `abandon` or `raise` counts,
   even an import or an amendment that changes nothing. If that voyage was erased, or the logbook

@@ -204,19 +204,42 @@ fn Session.compare(self, words: [Text], edit page: Page) {
   compare.draw(edit page, @survey(first), @survey(second))
 }
 
-// Tries each place where the first name could end. A single name is compared with the open voyage.
+// Tries each place where the first name could end, and takes the one that leaves the most whole
+// names. A single name is compared with the open voyage.
 fn Session.find_pair(self, own: Logbook, words: [Text]) -> (Voyage, Voyage)? {
+  var best: (Voyage, Voyage)? = none, most_whole = -1
   for split in reverse 0..words.size {
-    has_joiner = words[split] is "and" | "with" | "vs" and split + 1 < words.size
-    first = @find(own, words[..split].join(" ").trim_suffix(",")) catch _ { continue }
-    second = @find(own, words[split + if has_joiner { 1 } else { 0 }..].join(" ")) catch _ {
-      continue
+    (left, right) = two_names(own, words, split)
+    first = @find(own, left) catch _ { continue }
+    second = @find(own, right) catch _ { continue }
+
+    // A single name that's whole is as good as two.
+    is_right_whole = logbook.is_same_name(second.voyage.name, right)
+    is_left_whole = if left.is_empty() {
+      is_right_whole
+    } else {
+      logbook.is_same_name(first.voyage.name, left)
     }
 
-    if first.voyage.name != second.voyage.name { return (first.voyage, second.voyage) }
+    whole = Int(is_left_whole) + Int(is_right_whole)
+    if first.voyage.name != second.voyage.name and whole > most_whole {
+      best = (first.voyage, second.voyage)
+      most_whole = whole
+    }
   }
 
-  none
+  best
+}
+
+// Drops a comma or a joining word from between the names, unless it's part of a whole one.
+fn two_names(own: Logbook, words: [Text], split: Size) -> (Text, Text) {
+  var left = words[..split].join(" "), right = words[split..].join(" ")
+  if own.find(left) is none { left = left.trim_suffix(",") }
+  if words[split..] is ["and" | "with" | "vs", _, ..] and own.find(right) is none {
+    right = words[split + 1..].join(" ")
+  }
+
+  (left, right)
 }
 
 fn Session.launch(edit self, name: Str, goal: Goal, sign: Sign?, unit: Str, edit page: Page) {
