@@ -88,6 +88,19 @@ test "each storm's label stands at its eye" {
   expect turn_of(page, "▲ 2: -33") is some(turn) and is_on_day(turn, 50, weeks: 11)
 }
 
+const uncut = "A gash cuts away any wave in its path. Uncut, the tallest reaches about two thirds of the way from the hole to the rim."
+
+test "a stone whose gash has taken its tallest wave says how far that would reach" {
+  var page = Page.new(80)
+  draw(edit page, helpers.landed("Novel", [(0, 50), (282, -100), (283, 300), (1092, 50)]), 300)
+  expect words_of(page).contains("the tallest is 300 pages.")
+  expect page.render(:plain).lines().last_items(3) == [
+    " 100 pages.",
+    " A gash cuts away any wave in its path. Uncut, the tallest reaches about two",
+    " thirds of the way from the hole to the rim.",
+  ]
+}
+
 test "the caption gives the scales of the waves and the cuts" {
   var page = Page.new(80)
   draw(edit page, helpers.landed("Novel", helpers.eventful), 112)
@@ -97,6 +110,7 @@ test "the caption gives the scales of the waves and the cuts" {
       "The waves curl around the hole, one to each week, and the tallest is 40 pages.",
       "Each calm is a flat notch, 20% of the way to the hole.",
       "Each storm is a gash, 30% of the way for the least loss, and all the way for 17 pages.",
+      uncut,
     ].join(" ")
   )
 }
