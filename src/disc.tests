@@ -112,6 +112,16 @@ test "each wave is as tall as its gains, whatever was lost that week" (
   }
 }
 
+// A stone's caption gives this share, for when a gash has taken that wave.
+test "the tallest wave reaches about two thirds of the way from the hole to the rim" {
+  bare = gaps(survey_of([(0, 10), (7, 70), (14, 10), (21, 10)], today: 27)).map(((_, far)) => far)
+  hole_edge = bare.filter(far => far < 7.5).max() else panic("there's a hole")
+
+  // A bare line of 1.2 dots lies on the wave.
+  crest = (bare.filter(far => far < 33.0).max() else panic("there's a wave")) - 1.2
+  expect ((crest - hole_edge) / (33.0 - hole_edge) - 2.0 / 3.0).abs() <= 0.03
+}
+
 test "merged waves keep their place on the rim, and so does a shorter last one" {
   // These 35 weeks make 17 waves of two weeks, and one of a single week.
   bare = gaps(survey_of([(0, 1), (140, 30), (147, 30), (244, 30)]))

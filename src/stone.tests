@@ -101,6 +101,17 @@ test "a stone whose gash has taken its tallest wave says how far that would reac
   ]
 }
 
+test "at any width, just the stones that have a storm give the waves' scale by the rim" (
+  samples: List<Sample>,
+  extra: u8,
+) {
+  log = log_of(samples)
+  whole = log + [(100, 100 - log.sum(((_, amount)) => amount))]
+  var page = Page.new(20 + Int(extra) / 3)
+  draw(edit page, survey_of(whole), 100)
+  expect words_of(page).ends_with(uncut) == whole.any(((_, amount)) => amount < 0)
+}
+
 test "the caption gives the scales of the waves and the cuts" {
   var page = Page.new(80)
   draw(edit page, helpers.landed("Novel", helpers.eventful), 112)
