@@ -60,7 +60,8 @@ None.
   last one is shorter. Pictures are 20 to 1000 columns wide. Without a terminal, the width is
   COLUMNS, or else 80.
 - A disc's area is that of its outline, which cuts never break. Its waves and cuts are on its own
-  scale: a storm reaches the hole if it's the worst and took at least a tenth of the total.
+  scale: a storm reaches the hole if it's the worst and took at least a tenth of the total. A gash
+  cuts away any wave in its path, so a stone with a storm says how far the tallest would reach.
 - A disc's rim holds whole weeks, so the date at its top is the Monday of the first one.
 - Shown alone, a stone with a ninth of the largest one's total or less is enlarged, and says so. On
   the shore, one too small to draw is labeled a pebble. A wreck with a total of zero or less has no

@@ -87,6 +87,10 @@ fn explain(edit page: Page, voyage: Survey, radius: F64) {
       "Each storm is a gash, {carving.storm_depth / 10}% of the way for the least loss, and all the way for {voyage.measure(carving.full_loss(voyage))}.",
       :faint,
     )
+    page.say(
+      "A gash cuts away any wave in its path. Uncut, the tallest reaches about two thirds of the way from the hole to the rim.",
+      :faint,
+    )
   }
 }
 
