@@ -1599,3 +1599,18 @@ test "`compare` takes whole names before the starts of others" with scenarios {
     expect reply("compare car lo").starts_with("CAR LOAN AND LOAN")
   })
 }
+
+test "a view refuses a number or a date, and the voyage stays open unless one was named"
+    with scenarios {
+  refusal = "takes no number or date. To look closer, use `zoom`."
+  with_tool(() => {
+    write_logbook("Novel", 400, "pages")
+    _ = converse_in_june(1, [
+      ("chart 2026-03-01 2026-03-10", "`chart` {refusal}"),
+      ("weeks 3", "`weeks` {refusal}"),
+      ("log 4", "Entry #1: +4 on 2026-06-01. Novel stands at 4 of 400 pages."),
+      ("entries Novel today", "`entries` {refusal}"),
+      ("log 4", "No voyage is open. Type one's name, or `list` to see them."),
+    ])
+  })
+}
