@@ -186,3 +186,32 @@ test "an amendment has just the date and the note that were typed" {
     == :change("my novel", :amend(1, given, day(9)))
   expect typed("amend 1 {each("3 Jan 2026 40", "1,5", "2026-02-30 1")}") fails Refusal { .. }
 }
+
+test "no view ignores a number or a date, however it's spelled" {
+  word = each(
+    "show",
+    "open",
+    "chart",
+    "crossing",
+    "stone",
+    "disc",
+    "forecast",
+    "landfall",
+    "storms",
+    "waves",
+    "weeks",
+    "entries",
+    "Chart",
+    "WEEKS",
+  )
+  start = "{word}{each("", " my novel")}"
+  expect typed(start) is :view(_, _)
+
+  value = each("3", "#3", "-1,5", "$5", "2026-01-05 2026-01-09", "Today", "yesterday", "2 weeks")
+  _ = typed("{start} {value}") catch refusal {
+    expect refusal.reason == "`{word}` takes no number or date. To look closer, use `zoom`."
+    return
+  }
+
+  panic("`{value}` was ignored")
+}
