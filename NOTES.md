@@ -87,6 +87,8 @@ None.
   do, except for `erase`. Typed alone, a whole name opens its voyage even if it begins with a
   command, as `Quit smoking` does, or with `#`. Any other line that begins with `#` is passed over. A
   name that's just a command's word needs `show`.
+- `show`, `chart`, `stone`, `forecast`, `storms`, `waves` and `entries`, however they're spelled, are
+  refused if they're given a number or a date.
 - `zoom Novel storm 2` means `zoom Novel 2`, unless a voyage's whole name is Novel storm.
 - If the words after `compare` can name two different voyages in several ways, a way with only whole
   names comes first, then one with a whole name and a start, and then the one whose first name is

@@ -115,6 +115,9 @@ pub fn parse(line: Str, today: Date, is_name: fn(Str) -> Bool fails Refusal) -> 
     }
     :on_voyage(:zoom) if without_storm(name) != name and not is_name(name) =>
       parse_on_voyage(:zoom, without_storm(name), values, today)
+    :on_voyage(:view(_)) if not values.is_empty() => fail Refusal {
+      reason: "`{words[0]}` takes no number or date. To look closer, use `zoom`.",
+    }
     :on_voyage(action) => parse_on_voyage(action, name, values, today)
   }
 }
