@@ -1614,3 +1614,12 @@ test "a view refuses a number or a date, and the voyage stays open unless one wa
     ])
   })
 }
+
+test "a goal's currency sign gives the unit, even after a plus" with scenarios {
+  (sign, unit, other) = each(("$", "dollars", "€"), ("€", "euros", "£"), ("£", "pounds", "$"))
+  with_tool(() => {
+    expect reply("new Trip {each("", "+")}{sign}5,000")
+      .starts_with("Trip puts to sea, with 5,000 {unit} to go.")
+    expect reply("log {other}5").ends_with("but Trip is in {unit}.")
+  })
+}
