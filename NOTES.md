@@ -30,6 +30,7 @@ None.
 - An amount has at most three decimal places, and is never rounded. A goal, or all of a logbook's
   amounts together with their signs ignored, can be at most a quadrillion. A reading counts toward
   that by its amount, and not by its figure.
+- A new voyage with no unit is in the currency whose sign its goal bears, or else in "units".
 - A plain entry's amount is a change, and not a running total. One that's dated after today is
   logged and counted, with a warning. A forecast then goes on from that entry's day.
 - A reading's amount is whatever brings the total to the one that it set, with entries going by date

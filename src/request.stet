@@ -2,7 +2,7 @@
 // before the first number or date, and an empty name means the voyage that's open.
 import time { Date }
 import unicode
-import ./amounts { Bounded, Currency, is_bare_number }
+import ./amounts { Bounded, is_bare_number }
 import ./calendar { Span }
 import ./logbook { AsReading, Change, Draft, Given, Goal, ReadingKind, Refusal, Rhythm, Sign }
 import ./page { Columns }
@@ -299,9 +299,7 @@ fn parse_launch(name: Str, values: [Str]) -> Request {
   :launch(name.trim(), parse_goal(values[0]), sign_of(values[0]), unit)
 }
 
-fn implied_unit(goal: Str) -> Str {
-  Currency.all.first_where(currency => goal.starts_with(currency.sign))?.name else "units"
-}
+fn implied_unit(goal: Str) -> Str { amounts.currency_of(goal)?.name else "units" }
 
 fn parse_amend(values: [Str], today: Date) -> Change {
   if values is [word, ..] and word.trim_prefix("#").parse_digits(10) is some(number) {
