@@ -1623,3 +1623,13 @@ test "a goal's currency sign gives the unit, even after a plus" with scenarios {
     expect reply("log {other}5").ends_with("but Trip is in {unit}.")
   })
 }
+
+test "an import's receipt sets off the thousands in both of its counts" with scenarios {
+  stands = "that the log already had. Trip stands at 1,000 of 5,000 km."
+  with_tool(() => {
+    write_file("days.csv", List.filled_by(1000, back => "{helpers.day(-back)},1\n").join(""))
+    expect reply("new Trip 5,000 km\nimport days.csv")
+      == "Imported 1,000 entries, and skipped 0 {stands}"
+    expect reply("import days.csv") == "Imported 0 entries, and skipped 1,000 {stands}"
+  })
+}

@@ -56,7 +56,7 @@ entries
 END
 
 expect_text out 'skipped 0 that the log already had. Long stands at -2 of 300,000 steps.'
-expect_text out 'skipped 100000 that the log already had. Long stands at 300,002 of 400,000 steps.'
+expect_text out 'skipped 100,000 that the log already had. Long stands at 300,002 of 400,000 steps.'
 expect_text out '300,002 of 400,000 steps. 16,667 readings now count differently.'
 expect_text out '#300000 is now +299,993 on 1969-12-31. Long stands at 299,997 of 400,000 steps.'
 expect_text out 'Reading #100001 now counts as -299,990.'
