@@ -327,7 +327,7 @@ fn receipt(change: Change, before: Voyage, after: Survey) -> Text {
       "{title(entry)} #{entry.number}: {amounts.signed(entry.amount)} on {entry.date}."
     }
     :merge(drafts) => {
-      skipped = drafts.size - added
+      skipped = (drafts.size - added).with_commas()
       "Imported {added.with_noun("entry", "entries")}, and skipped {skipped} that the log already had."
     }
     :amend(number, _, _) => {
