@@ -1419,6 +1419,16 @@ test "one terminal can amend an entry while another amends or strikes it" with s
   })
 }
 
+test "one terminal can amend an imported entry while another imports its sheet again"
+    with scenarios {
+  with_tool(() => {
+    write_file("pages.csv", "2026-02-02,90\n")
+    _ = run("new Novel 400 pages\nimport pages.csv")
+    write_file("pages.csv", "2026-02-02,90\n2026-02-09,7\n")
+    check_concurrent(options, options, first_input: "amend 1 9", second_input: "import pages.csv")
+  })
+}
+
 test "in the help, a command that's too long for its column has its meaning below" with scenarios {
   with_tool(() => {
     expect prints_in_june("help", [

@@ -61,3 +61,19 @@ expect_text out '300,002 of 400,000 steps. 16,667 readings now count differently
 expect_text out '#300000 is now +299,993 on 1969-12-31. Long stands at 299,997 of 400,000 steps.'
 expect_text out 'Reading #100001 now counts as -299,990.'
 expect_text out 'the last 208 weeks'
+
+# The same readings, newest first, are numbered from the bottom. Either way up, none is counted twice
+# after an amendment.
+awk '{ rows[NR] = $0 } END { for (i = NR; i > 0; i--) print rows[i] }' long.csv > newest.csv
+"$PROGRAM" --today 2027-01-06 --logbook newest.json > out <<'END'
+new Long 300000 steps
+import totals newest.csv
+amend 100000 5
+import totals newest.csv
+import totals long.csv
+END
+
+expect_text out 'skipped 0 that the log already had. Long stands at -2 of 300,000 steps.'
+expect_text out 'skipped 100,000 that the log already had. Long stands at 5 of 300,000 steps. >'
+tail -n 3 out > last
+expect_text last 'skipped 100,000 that the log already had. Long stands at 5 of 300,000 steps.'
