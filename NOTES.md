@@ -1,7 +1,11 @@
 # Notes
 
 ## Open questions
-None.
+- Should a voyage whose name is just a command's word, such as List or Quit, be opened by that word
+  alone? For now the command wins, since it would otherwise be out of reach, and the name needs
+  `show`.
+- Should `list`, `shore`, `compare`, `examples` and `help` refuse a number or a date, as `chart`
+  does? For now they ignore it.
 
 ## Rules that must always hold
 1. Nothing that I log is lost or counted twice, and a command that's refused, or that only
@@ -86,10 +90,11 @@ None.
   that cell is always a note.
 - A name is one or more words that aren't numbers or dates. Case doesn't matter, and its start will
   do, except for `erase`. Typed alone, a whole name opens its voyage even if it begins with a
-  command, as `Quit smoking` does, or with `#`. Any other line that begins with `#` is passed over. A
-  name that's just a command's word needs `show`.
-- `show`, `chart`, `stone`, `forecast`, `storms`, `waves` and `entries`, however they're spelled, are
-  refused if they're given a number or a date.
+  command, as `Quit smoking` does, or with `#`. Any other line that begins with `#` is passed over.
+  A name that's just a command's word needs `show`. With quotes, a name can have `today` or
+  `yesterday` in it, and it then needs them after any command.
+- `show`, `chart`, `stone`, `forecast`, `storms`, `waves` and `entries`, however they're spelled,
+  are refused if they're given a number or a date.
 - `zoom Novel storm 2` means `zoom Novel 2`, unless a voyage's whole name is Novel storm.
 - If the words after `compare` can name two different voyages in several ways, a way with only whole
   names comes first, then one with a whole name and a start, and then the one whose first name is
@@ -100,7 +105,8 @@ None.
   doesn't name one, the voyage with the latest entry is open, with abandoned ones last. A build from
   before this rule won't open a logbook that names one, and leaves it as it is.
 - A build from before readings and rhythms won't open a logbook that has either, and leaves it as it
-  is. The same goes for a build from before amendments were remembered, once one has changed an entry.
+  is. The same goes for a build from before amendments were remembered, once one has changed an
+  entry.
 - No voyage is open after a refused line that would have opened one or that's no command at all, or
   once the open one is erased, so that later entries can't land in the wrong one. So after a slip
   such as `hepl`, or a pasted header row, the voyage has to be named again. The same goes for a line

@@ -153,13 +153,15 @@ grown. An entry matches a row whose date, figure and note it holds now, or held 
 amendments. Each entry stands for one row at most, and as many rows are skipped as can be paired so.
 If that leaves a choice, the rows that are taken first are skipped.
 
-This goes only by what entries have held, and not by the sheet that they came from, which has limits:
+This goes only by what entries have held, and not by which sheet they came from, so it has limits:
 - A struck entry matches nothing, so its row comes back unless you take it out of the sheet.
 - A row that you change in the sheet is a new row, unless you amend its entry to agree.
-- A row of another sheet is skipped if it's just like one that an entry holds or held, even an entry
-  that you typed.
+- If a sheet has both an entry's old row and its new one, that entry stands for just one of them,
+  and the other is logged.
+- A row of another sheet can be skipped if it's just like one that an entry holds or held, even an
+  entry that you typed.
 - An older logbook still opens, but what was amended before amendments were remembered can't be
-  known. Such an entry doesn't match its old row. To make it, amend it to that row and back again.
+  known. Such an entry doesn't match its old row, so put that row right in the sheet.
 
 ## What's proved
 The proofs cover the logbook's changes and the numbers behind the pictures. They start once a
@@ -171,9 +173,9 @@ command has been read, and stop before anything is drawn or written out.
 - An import skips a row only for an entry of its own that has held that row's kind, date, figure and
   note. No other pairing would skip more rows, and the rest are all logged.
 - Amending touches only the entry that's named. That one gets the figure, and any date or note, that
-  it's given, and keeps the rest: its number, its kind and a reading's goal. It goes on
-  matching each row that it has held. A reading is never moved to after today, and nothing is amended
-  on the seabed.
+  it's given, and keeps the rest: its number, its kind and a reading's goal. It goes on matching
+  each row that it has held. A reading is never moved to after today, and nothing is amended on the
+  seabed.
 - A change touches only the voyage that's named. The voyage accepts it whenever the rules allow,
   unless entry numbers run out, and is left as it was if it refuses. The quadrillion limit or a failed
   save can still refuse it after that.
@@ -238,9 +240,10 @@ command has been read, and stop before anything is drawn or written out.
   course; and the forecast's lines, dates, letters and worst setback.
 - That the captions and tables give the right sums.
 - Reading commands, amounts, their signs and CSV, and refusing an entry that could be read in two
-  ways.
+  ways, or a number or a date that a view has no use for.
 - Choosing the voyage that a run opens on, and the voyage and the book that a command means. Several
-  runs in a row are compared with a plain model, down to each saved entry.
+  runs in a row are compared with a plain model, down to each saved entry. Names that overlap, or
+  that have `#`, `storm` or `and` in them, are given to each command that takes one.
 - Receipts and their warnings, which refusal comes first and which line or entry it names, and which
   readings are said to count differently.
 - That every idle week is found, which day a voyage is shown to have arrived or sunk on, and which

@@ -62,8 +62,8 @@ expect_text out '#300000 is now +299,993 on 1969-12-31. Long stands at 299,997 o
 expect_text out 'Reading #100001 now counts as -299,990.'
 expect_text out 'the last 208 weeks'
 
-# The same readings, newest first, are numbered from the bottom. Either way up, none is counted twice
-# after an amendment.
+# The same readings, newest first, are numbered from the bottom. Either way up, none is counted
+# twice after an amendment.
 awk '{ rows[NR] = $0 } END { for (i = NR; i > 0; i--) print rows[i] }' long.csv > newest.csv
 "$PROGRAM" --today 2027-01-06 --logbook newest.json > out <<'END'
 new Long 300000 steps
