@@ -114,11 +114,22 @@ test "whole names are compared as they're typed, and never as the starts of othe
 
   session = session_with(names)
   joiners = [" ", ", ", " and ", ", and "]
-  for typed in joiners.map(joiner => "{first}{joiner}{second}") + [second] {
+
+  // A joiner can turn one name into the other, as in the next test.
+  doubles = names.flat_map(name => joiners.map(joiner => "{text_of(name)}{joiner}{text_of(name)}"))
+  joined =
+    joiners[1..].map(joiner => "{first}{joiner}{second}").filter(line => not doubles.has(line))
+  for typed in joined + ["{first} {second}", second] {
     (one, other) = session.find_pair(storage.load("book"), typed.words().map(word => Text(word)))
       else panic("`compare {typed}` was refused")
     expect joiners.any(joiner => "{one.name}{joiner}{other.name}" == typed)
       or (one.name == "Other" and typed.trim_prefix("and ") == other.name)
       or (one.name == "Other" and typed == other.name)
   }
+}
+
+test "a comma that makes a whole name is part of it, even if that names one voyage twice" {
+  var session = session_with([[:roof], [:listed]])
+  expect session.reply("compare Roof, Roof,") fails Refusal { .. }
+  expect session.reply("compare Roof Roof,").starts_with("ROOF AND ROOF, ")
 }
