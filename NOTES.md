@@ -1,12 +1,5 @@
 # Notes
 
-## Open questions
-- Should a voyage whose name is just a command's word, such as List or Quit, be opened by that word
-  alone? For now the command wins, since it would otherwise be out of reach, and the name needs
-  `show`.
-- Should `list`, `shore`, `compare`, `examples` and `help` refuse a number or a date, as `chart`
-  does? For now they ignore it.
-
 ## Rules that must always hold
 1. Nothing that I log is lost or counted twice, and a command that's refused, or that only
    looks, changes nothing that's saved.
@@ -91,10 +84,11 @@
 - A name is one or more words that aren't numbers or dates. Case doesn't matter, and its start will
   do, except for `erase`. Typed alone, a whole name opens its voyage even if it begins with a
   command, as `Quit smoking` does, or with `#`. Any other line that begins with `#` is passed over.
-  A name that's just a command's word needs `show`. With quotes, a name can have `today` or
-  `yesterday` in it, and it then needs them after any command.
+  A command's word wins over a name that's just that word, so such a name needs `show`. With quotes,
+  a name can have `today` or `yesterday` in it, and it then needs them after any command.
 - `show`, `chart`, `stone`, `forecast`, `storms`, `waves` and `entries`, however they're spelled,
-  are refused if they're given a number or a date.
+  are refused if they're given a number or a date. `list`, `shore`, `compare`, `examples` and `help`
+  ignore one.
 - `zoom Novel storm 2` means `zoom Novel 2`, unless a voyage's whole name is Novel storm.
 - If the words after `compare` can name two different voyages in several ways, a way with only whole
   names comes first, then one with a whole name and a start, and then the one whose first name is
