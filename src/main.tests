@@ -1643,3 +1643,63 @@ test "an import's receipt sets off the thousands in both of its counts" with sce
     expect reply("import days.csv") == "Imported 0 entries, and skipped 1,000 {stands}"
   })
 }
+
+test "a refused line leaves no voyage open just when it may have meant another" with scenarios {
+  closed = "No voyage is open. Type one's name, or `list` to see them."
+  with_tool(() => {
+    _ = run_command(june, input: "new Walk 80 km\nnew Quit smoking 90 days\nnew Novel 400 pages")
+    _ = converse_in_june(1, [
+      ("zoom storm 9", "Novel has no storm 9. Type `storms` to list them."),
+      (
+        "log 1,5",
+        "`1,5` isn't an amount. Write one as in 12, -3.5 or 1,200, with up to three places.",
+      ),
+      (
+        "compare Wlak",
+        "Name two different voyages, as in `compare Almanac Odyssey`. `list` shows yours.",
+      ),
+      ("erase Wlak", "You have no voyage called exactly Wlak."),
+      ("log 1", "Entry #1: +1 on 2026-06-01. Novel stands at 1 of 400 pages."),
+      ("zoom Walk storm 9", "Walk has no storm 9. Type `storms` to list them."),
+      ("log 1", closed),
+      ("log Novel 2", "Entry #2: +2 on 2026-06-01. Novel stands at 3 of 400 pages."),
+      ("hepl", "`hepl` isn't a command, or one voyage's name. Try `help` or `list`."),
+      ("log 1", closed),
+      ("log Novel 3", "Entry #3: +3 on 2026-06-01. Novel stands at 6 of 400 pages."),
+      ("new Walk 5", "There's already a voyage called Walk."),
+      ("log 1", closed),
+      ("erase Walk", "Walk never sailed, and is forgotten."),
+      ("log Novel 4", "Entry #4: +4 on 2026-06-01. Novel stands at 10 of 400 pages."),
+      ("erase Novel", "Novel has entries, so it can't be erased. It can be abandoned."),
+    ])
+  })
+}
+
+test "`quit` ends the run, unless more words make it the start of a name" with scenarios {
+  with_tool(() => {
+    _ = run("new Quit smoking 90 days\nnew Novel 400 pages")
+    expect reply("quit smok\nlog 1").ends_with("Quit smoking stands at 1 of 90 days.")
+
+    saved = read_file("stone-logbook.json")
+    expect run("{each("quit", "exit", "q")}\nlog 9").exit_code == 0
+    expect read_file("stone-logbook.json") == saved
+  })
+}
+
+test "a command's word wins over a name that's just that word, and `show` reaches the name"
+    with scenarios {
+  with_tool(() => {
+    _ = run("new List 5 lists\nnew Novel 400 pages")
+    expect reply("List").starts_with("YOUR VOYAGES")
+    expect reply("List\nlog 1").ends_with("Novel stands at 1 of 400 pages.")
+    expect reply("show List\nlog 1").ends_with("List stands at 1 of 5 lists.")
+  })
+}
+
+test "`list`, `shore`, `compare`, `examples` and `help` ignore a number or a date" with scenarios {
+  line = each("list", "voyages", "shore", "compare Almanac", "examples", "help")
+  with_tool(() => {
+    expect run(line).exit_code == 0
+    expect reply("{line} {each("3", "2026-05-04")}") == reply(line)
+  })
+}

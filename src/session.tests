@@ -61,6 +61,17 @@ test "if the logbook can't say whether a line is a name, no voyage is left open"
   expect session.open is none
 }
 
+test "a line that isn't UTF-8 is refused before the logbook is asked about it" {
+  (start, stays_open) = each(("# Roof", true), ("compare Roof", true), ("show Roof", false))
+  var session = session_with([[:roof]]), page = Page.new(80)
+  Fs.files["book"] = concat(["damaged"])
+  expect session.answer(concat([start, [u8(0xe9)]]), edit page) fails Refusal {
+    reason: "That line isn't UTF-8.",
+  }
+
+  expect (session.open == "Other") == stays_open
+}
+
 // Each _ is where the name goes. In this order, a new voyage accepts them all.
 const commands_with_a_name: List<Text> = [
   "log _ -1",
