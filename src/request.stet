@@ -1,5 +1,8 @@
 // Reads a typed line. Most have the form COMMAND [NAME] [VALUES], where the name is all the words
 // before the first number or date, and an empty name means the voyage that's open.
+//
+// `classify` alone splits a line and decides what kind it is. Both what it asks for, and whether it
+// leaves the open voyage, follow from that.
 import time { Date }
 import unicode
 import ./amounts { Bounded, is_bare_number }
@@ -15,6 +18,7 @@ pub type View = whole | chart | stone | entries | storms | waves | forecast | zo
 
 pub type Request =
   | nothing
+  | refused(Refusal)
   | other(Text)  // This isn't a command, but it may be a voyage's name.
   | help
   | quit
@@ -28,6 +32,30 @@ pub type Request =
   | erase(name: Text)
   | change(name: Text, change: Change)
   | view(name: Text, view: View)
+
+pub data Meaning {
+  request: Request,
+
+  // The line may mean to open another voyage. So if it's refused, none is left open, and the
+  // entries that follow can't land in the wrong one. After any other refusal, the open one stays.
+  leaves_voyage: Bool,
+}
+
+// A line whose kind is known, but whose numbers and dates haven't been read.
+type Line =
+  | silent            // It's blank, or a remark.
+  | whole_name(Text)  // It's one of the user's voyages, though it may look like another kind.
+  | pasted_row(Str)
+  | other(Text)
+  | command(Command)
+
+data Command {
+  verb: Verb,
+  word: Str,  // This is the verb as it was typed.
+  rest: Str,  // This is all that follows it, which makes up the name and the values.
+  name: Text,
+  values: List<Str>,
+}
 
 // The commands that act on the open voyage, or open the one that's named right after them.
 type VoyageVerb =
@@ -88,37 +116,118 @@ fn verb_of(word: Str) -> Verb? {
   }
 }
 
-// `is_name` says whether some words are a voyage's whole name. It's only asked if that matters.
-pub fn parse(line: Str, today: Date, is_name: fn(Str) -> Bool fails Refusal) -> Request {
-  text = unicode.trim(line)
-  if is_silent(text) { return :nothing }
-  if is_pasted_row(text) { return :change("", :log(sheet.parse(text))) }
+// `is_name` says whether some words are the whole name of one of the user's voyages. It's only
+// asked if that matters, and fails if the logbook can't be read.
+pub fn parse(typed: [u8], today: Date, is_name: fn(Str) -> Bool fails Refusal) -> Meaning {
+  // Even a line that isn't UTF-8 shows whether it was meant for another voyage.
+  is_utf8 = typed.utf8() is not none
+  text = typed.utf8_lossy()
+  line = classify(unicode.trim(text), name => is_utf8 and is_name(name)) catch refusal {
+    // For all that can be told, the line named a voyage.
+    return Meaning { request: :refused(refusal), leaves_voyage: true }
+  }
 
+  request: Request = if is_utf8 {
+    line.request(today) catch refusal { :refused(refusal) }
+  } else {
+    :refused(Refusal { reason: "That line isn't UTF-8." })
+  }
+
+  Meaning { request, leaves_voyage: line.leaves_voyage() }
+}
+
+// The first kind that fits is the one that's meant.
+fn classify(text: Str, is_name: fn(Str) -> Bool fails Refusal) -> Line {
   words = unicode.words(text)
-  if is_value(words[0]) { return :change("", :log([parse_draft(words, today)])) }
+  [first, ..] = words else return :silent
+  spaced = words.join(" ")
 
-  verb = verb_of(words[0]) else return :other(words.join(" "))
-  (name, values) = name_and_values(words[1..])
-  match verb {
+  // A whole name, such as `#100DaysOfCode` or `Quit smoking`, isn't a remark or a command.
+  is_remark = first.starts_with("#")
+  is_phrase = words.size > 1 and not words.any(word => is_value(word))
+  if (is_remark or is_phrase) and is_name(spaced) { return :whole_name(spaced) }
+  if is_remark { return :silent }
+  if is_pasted_row(text) { return :pasted_row(text) }
+
+  // A bare amount is an entry, as if `log` came before it.
+  if is_value(first) {
+    return :command(Command {
+      verb: :on_voyage(:log),
+      word: "",
+      rest: text,
+      name: "",
+      values: words,
+    })
+  }
+
+  verb = verb_of(first) else return :other(spaced)
+  if verb is :quit and words.size > 1 { return :other(spaced) }
+
+  name_end = words.find_where(word => is_value(word)) else words.size
+  var name = words[1..name_end].join(" ").replace("\"", "")
+
+  // `zoom Novel storm 2` means `zoom Novel 2`, unless a voyage is called Novel storm.
+  if verb is :on_voyage(:zoom) and before_storm(name) is some(start) and not is_name(name) {
+    name = start
+  }
+
+  rest = unicode.trim(text[first.size..])
+  :command(Command { verb, word: first, rest, name, values: words[name_end..] })
+}
+
+fn is_pasted_row(text: Str) -> Bool {
+  text.cut(',') is (first, some(_)) and Date.parse(first) is not none
+}
+
+// Returns what comes before the last word, if that's "storm".
+fn before_storm(name: Str) -> Text? {
+  if name == "storm" { "" } else { name.strip_suffix(" storm") }
+}
+
+fn Line.leaves_voyage(self) -> Bool {
+  match self {
+    :silent | :pasted_row(_) => false
+    :whole_name(_) | :other(_) => true  // A line that's no command may be a mistyped name.
+    :command(command) => match command.verb {
+      :launch => true
+      :on_voyage(:view(:whole)) => not command.rest.is_empty()
+      :on_voyage(_) => not command.name.is_empty()
+      :help | :quit | :list | :examples | :shore | :compare | :width | :import_file | :erase =>
+        false
+    }
+  }
+}
+
+fn Line.request(self, today: Date) -> Request {
+  match self {
+    :silent => :nothing
+    :whole_name(name) => :view(name, :whole)
+    :pasted_row(row) => :change("", :log(sheet.parse(row)))
+    :other(words) => :other(words)
+    :command(command) => parse_command(command, today)
+  }
+}
+
+fn parse_command(command: Command, today: Date) -> Request {
+  (name, values) = (command.name[..], command.values[..])
+  match command.verb {
     :help => :help
-    :quit => if words.size == 1 { :quit } else { :other(words.join(" ")) }
+    :quit => :quit
     :list => :list
     :examples => :examples
     :shore => if name.lower_ascii() == "examples" { :examples } else { :shore }
     :compare => :compare(name.words().map(word => Text(word)))
-    :width => :width(parse_width(words[1..]))
+    :width => :width(parse_width(command.rest))
     :launch => parse_launch(name, values)
-    :import_file => parse_import(unicode.trim(text[words[0].size..]))
+    :import_file => parse_import(command.rest)
     :erase => {
       if name.is_empty() or not values.is_empty() { fail usage("erase Novel") }
       :erase(name)
     }
-    :on_voyage(:zoom) if without_storm(name) != name and not is_name(name) =>
-      parse_on_voyage(:zoom, without_storm(name), values, today)
     :on_voyage(:view(_)) if not values.is_empty() => fail Refusal {
-      reason: "`{words[0]}` takes no number or date. To look closer, use `zoom`.",
+      reason: "`{command.word}` takes no number or date. To look closer, use `zoom`.",
     }
-    :on_voyage(action) => parse_on_voyage(action, name, values, today)
+    :on_voyage(verb) => parse_on_voyage(verb, name, values, today)
   }
 }
 
@@ -157,43 +266,6 @@ fn parse_on_voyage(verb: VoyageVerb, name: Str, values: [Str], today: Date) -> R
     :zoom => :view(name, :zoom(parse_target(values, today)))
     :view(view) => :view(name, view)
   }
-}
-
-// Says whether the line may mean to open another voyage, even if it's malformed. A line that's no
-// command may be a mistyped name.
-pub fn switches_voyage(line: Str) -> Bool {
-  text = unicode.trim(line)
-  if is_silent(text) or is_pasted_row(text) { return false }
-
-  words = unicode.words(text)
-  verb = verb_of(words[0]) else return not is_value(words[0])
-  name = name_and_values(words[1..]).0
-  match verb {
-    :launch => true
-    :quit | :on_voyage(:view(:whole)) => words.size > 1
-    :on_voyage(:zoom) => not without_storm(name).is_empty()
-    :on_voyage(_) => not name.is_empty()
-    :help | :list | :examples | :shore | :compare | :width | :import_file | :erase => false
-  }
-}
-
-// Returns the line as a name, if it could be one that would pass for a command or a remark.
-pub fn as_name(line: Str) -> Text? {
-  words = unicode.words(line)
-  is_long = words.size > 1 and not words.any(word => is_value(word))
-  if is_long or is_silent(try words.first()) { words.join(" ") } else { none }
-}
-
-fn is_silent(text: Str) -> Bool { text.is_empty() or text.starts_with("#") }
-
-// A row that's pasted from a sheet is an entry too.
-fn is_pasted_row(text: Str) -> Bool {
-  text.cut(',') is (first, some(_)) and Date.parse(first) is not none
-}
-
-fn name_and_values(words: [Str]) -> (Text, [Str]) {
-  end = words.find_where(word => is_value(word)) else words.size
-  (words[..end].join(" ").replace("\"", ""), words[end..])
 }
 
 fn usage(example: Str) -> Refusal { Refusal { reason: "Write that as in `{example}`." } }
@@ -325,11 +397,6 @@ fn parse_rhythm(values: [Str]) -> Rhythm {
   fail Refusal { reason: "Give a rhythm from 1 to 52 weeks, as in `rhythm 5`." }
 }
 
-// `zoom Novel storm 2` means the same as `zoom Novel 2`, unless a voyage is called Novel storm.
-fn without_storm(name: Str) -> Str {
-  if name == "storm" { "" } else { name.trim_suffix(" storm") }
-}
-
 fn parse_target(values: [Str], today: Date) -> Target {
   match values.filter(word => word != "to")[..] {
     [] => :worst
@@ -342,11 +409,9 @@ fn parse_target(values: [Str], today: Date) -> Target {
   }
 }
 
-fn parse_width(words: [Str]) -> Columns? {
-  if words is ["auto"] { return none }
-  if words is [word] and word.to_int() is some(number) and Columns.of(number) is some(columns) {
-    return columns
-  }
+fn parse_width(rest: Str) -> Columns? {
+  if rest == "auto" { return none }
+  if rest.to_int() is some(number) and Columns.of(number) is some(columns) { return columns }
 
   fail Refusal { reason: "Give a width from 20 to 1000, or `auto` to follow the terminal." }
 }

@@ -1,7 +1,13 @@
 import ./amounts { Amount }
 import ./helpers { day, days }
 
-fn typed(line: Str) -> Request { parse(line, day(9), _ => false) }
+fn meaning_of(line: Str) -> Meaning { parse(line, day(9), _ => false) }
+
+fn typed(line: Str) -> Request {
+  request = meaning_of(line).request
+  if request is :refused(refusal) { fail refusal }
+  request
+}
 
 fn logged(name: Str, offset: Int, amount: Bounded, note: Str = "") -> Request {
   :change(name, :log([Draft { date: day(offset), amount, note }]))
@@ -58,18 +64,15 @@ test "a doubtful line is refused" {
   expect typed(line) fails Refusal { .. }
 }
 
-test "no line makes the reader panic" (line: Text) {
-  _ = switches_voyage(line)
-  _ = typed(line) catch _ { return }
-}
+test "no line makes the reader panic" (line: Text) { _ = meaning_of(line) }
 
 test "only a line that may name a voyage leaves the open one" {
-  expect switches_voyage(
-    each("new", "show 2027", "zoom Walk storm 9", "goal Walk", "Wlak", "lgo 5")
-  )
-  expect not switches_voyage(
+  leaving = each("new", "show 2027", "zoom Walk storm 9", "goal Walk", "Wlak", "lgo 5")
+  expect meaning_of(leaving).leaves_voyage
+
+  staying =
     each("", "# Walk", "1,5", "2026-01-05,x", "log 1,5", "show", "zoom storm 9", "compare Walk")
-  )
+  expect not meaning_of(staying).leaves_voyage
 }
 
 type Cents = Int where -2_000_000_000 <= it <= 2_000_000_000
@@ -148,7 +151,7 @@ test "a reading is read and refused just as an entry is" {
     "3 Jan 2026 40",
   )
   line = "{each(kind.name, kind.name.upper_ascii())} {rest}"
-  expect switches_voyage(line) == switches_voyage("log {rest}")
+  expect meaning_of(line).leaves_voyage == meaning_of("log {rest}").leaves_voyage
 
   plain = typed("log {rest}") catch refusal {
     _ = typed(line) catch own {

@@ -68,30 +68,11 @@ fn first_open(book: Logbook) -> Text? {
 pub fn Session.answer(edit self, line: [u8], edit page: Page) -> Bool {
   claim storage.update.calls.size <= 1
 
-  // If this line is refused, the entries that follow it mustn't land in the voyage before it.
-  if request.switches_voyage(line.utf8_lossy()) { @open = none }
+  meaning = request.parse(line, @today, name => storage.load(@path).find(name) is not none)
+  if meaning.leaves_voyage { @open = none }
 
-  text = line.utf8() else fail Refusal { reason: "That line isn't UTF-8." }
-  asked = @understand(text)
-  @obey(asked, edit page)
-  asked is not :quit
-}
-
-// The whole name of one of the user's voyages, such as `Quit smoking` or `#100DaysOfCode`, isn't a
-// command or a remark.
-fn Session.understand(edit self, line: Str) -> Request {
-  if request.as_name(line) is some(name) and @leave_for(name) { return :view(name, :whole) }
-
-  request.parse(line, copy @today, name => @leave_for(name))
-}
-
-// Says whether this is the whole name of one of the user's voyages. If it is, or if the logbook
-// can't be read to tell, no voyage is left open.
-fn Session.leave_for(edit self, name: Str) -> Bool {
-  open = @open.take()
-  is_named = storage.load(@path).find(name) is not none
-  if not is_named { @open = open }
-  is_named
+  @obey(meaning.request, edit page)
+  meaning.request is not :quit
 }
 
 fn Session.obey(edit self, asked: Request, edit page: Page) {
@@ -103,6 +84,7 @@ fn Session.obey(edit self, asked: Request, edit page: Page) {
 
   match asked {
     :nothing | :quit => {}
+    :refused(refusal) => fail refusal
     :other(words) => @open_by_name(words, edit page)
     :help => help.write(edit page)
     :list => @list(edit page)
