@@ -81,8 +81,10 @@ pub fn are_skipped<T: Equal + Copy>(rows: [T], entries: [List<T>]) -> List<Bool>
   ways.max_by(way => (way.count(is_paired => is_paired), way[..])) else panic("there's always one")
 }
 
-// Returns the page's words, with one space between each and the next.
-pub fn words_of(page: Page) -> Text { page.render(:plain).words().list().join(" ") }
+// Returns the text's words, with one space between each and the next.
+pub fn squeeze(text: Str) -> Text { text.words().list().join(" ") }
+
+pub fn words_of(page: Page) -> Text { squeeze(page.render(:plain)) }
 
 pub fn fits(page: Page) -> Bool {
   page.render(:plain).lines().all(line => unicode.display_width(line) <= page.width + 1)

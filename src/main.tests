@@ -4,35 +4,63 @@ import server/scenarios {
   wait, write_file,
 }
 import json
+import time { Date }
 import ./amounts
 import ./examples
 import ./help
-import ./helpers
+import ./helpers { squeeze }
 import ./logbook { Logbook, ReadingKind }
 
-const options = "--today 2026-03-01"
+// Today is a Monday. A test that needs another day says why.
+const options = "--today 2026-06-01"
 
 fn with_tool(scene: fn()) { scenarios.run(main, autostart: false, scene) }
 
-fn run(input: Str) -> CommandResult { run_command(options, input: input) }
+// All that came of one run. Its greeting and its answers are squeezed, and have no rules in their
+// headings, so that it doesn't matter where their lines break.
+data Transcript {
+  exit_code: Int,
+  stdout: Text,
+  stderr: Text,
+  greeting: Text,
+  turns: List<(Text, Text)>,  // These are the lines as they were echoed, each with its answer.
+  answer: Text,               // This is the last line's.
+}
 
-// Returns the answer to the last line, with each run of spaces and line breaks as one space.
-fn reply(input: Str) -> Text {
-  output = run(input).stdout
-  last_line = input.cut_last('\n').1 else input
-  answer = output.split_text("> {last_line}\n").list().last() else panic("there's always a part")
-  answer.words().list().join(" ")
+// Starts the tool, pipes these lines in, and waits for it to end.
+fn run(input: [u8], arguments: Str = options) -> Transcript {
+  CommandResult { exit_code, stdout, stderr } = run_command(arguments, input: input)
+  parts = stdout.split_text("\n > ").map(part => part.replace("─", ""))
+  turns = parts[1..].map(part => {
+    (line, answer) = part.cut('\n')
+    (Text(line), squeeze(answer else ""))
+  })
+
+  answer = if turns.last() is some((_, last)) { last } else { "" }
+  Transcript { exit_code, stdout, stderr, greeting: squeeze(parts[0]), turns, answer }
+}
+
+// Says whether these lines were printed together, space for space.
+fn Transcript.has_lines(self, lines: [Str]) -> Bool { @stdout.contains("\n {lines.join("\n ")}\n") }
+
+// Runs the lines of these turns, and expects just their answers.
+fn expect_turns(exit_code: Int, turns: [(Text, Text)]) {
+  transcript = run(turns.map(((line, _)) => line).join("\n"))
+  expect transcript.turns == turns
+  expect transcript.exit_code == exit_code
 }
 
 test "entries are kept from one run to the next" with scenarios {
   with_tool(() => {
-    expect reply("new Novel 400 pages\nlog 2026-02-02 12.5 a start")
-      == "Entry #1: +12.50 on 2026-02-02. Novel stands at 12.50 of 400 pages."
-    expect reply("log 2026-02-01 -2")
-      == "Entry #2: -2 on 2026-02-01. Novel stands at 10.50 of 400 pages."
-    expect reply("entries nov").ends_with("#2 2026-02-01 -2 -2 #1 2026-02-02 +12.50 10.50 a start")
-    expect reply("strike 2") == "Struck 1 entry from the log. Novel stands at 12.50 of 400 pages."
-    expect reply("goal 50\nlist").ends_with("Novel 12.50 50 pages 4 0 at sea")
+    expect run("new Novel 400 pages\nlog 2026-05-11 12.5 a start").answer
+      == "Entry #1: +12.50 on 2026-05-11. Novel stands at 12.50 of 400 pages."
+    expect run("log 2026-05-10 -2").answer
+      == "Entry #2: -2 on 2026-05-10. Novel stands at 10.50 of 400 pages."
+    expect run("entries nov").answer
+      .ends_with("#2 2026-05-10 -2 -2 #1 2026-05-11 +12.50 10.50 a start")
+    expect run("strike 2").answer
+      == "Struck 1 entry from the log. Novel stands at 12.50 of 400 pages."
+    expect run("goal 50\nlist").answer.ends_with("Novel 12.50 50 pages 4 0 at sea")
   })
 }
 
@@ -65,7 +93,7 @@ test "a damaged logbook is reported and left alone" with scenarios {
 
 test "an entry that's dated ahead is logged with a warning" with scenarios {
   with_tool(() => {
-    expect reply("new Novel 9\nlog 2062-03-01 1").contains("after today")
+    expect run("new Novel 9\nlog 2062-03-01 1").answer.contains("after today")
   })
 }
 
@@ -101,71 +129,73 @@ test "a reader that goes away ends the tool with 141" with scenarios {
 
 test "an example can be played with, but isn't saved" with scenarios {
   with_tool(() => {
-    expect reply("log 5").contains("Saga stands at 250 of 400 pages. Saga is made up")
+    expect run("log 5").answer.contains("Saga stands at 250 of 400 pages. Saga is made up")
     expect read_file("stone-logbook.json") is none
-    expect reply("list").contains("Saga 245 400 pages")
+    expect run("list").answer.contains("Saga 245 400 pages")
   })
 }
 
 test "a voyage of the user's own hides an example of the same name" with scenarios {
   with_tool(() => {
-    expect reply("new Saga 9 km\nlog saga 1").ends_with("Saga stands at 1 of 9 km.")
-    expect not reply("list").contains("Odyssey")
+    expect run("new Saga 9 km\nlog saga 1").answer.ends_with("Saga stands at 1 of 9 km.")
+    expect not run("list").answer.contains("Odyssey")
   })
 }
 
 test "on arrival the record curls into a stone" with scenarios {
   with_tool(() => {
-    expect reply("new Novel 10 pages\nlog 9\nstone").contains("no stone yet")
-    expect reply("log 1").contains("THE STONE OF NOVEL")
-    expect not reply("log 1").contains("THE STONE OF NOVEL")
-    expect reply("novel").contains("THE STONE OF NOVEL")
+    expect run("new Novel 10 pages\nlog 9\nstone").answer.contains("no stone yet")
+    expect run("log 1").answer.contains("THE STONE OF NOVEL")
+    expect not run("log 1").answer.contains("THE STONE OF NOVEL")
+    expect run("novel").answer.contains("THE STONE OF NOVEL")
   })
 }
 
 test "waves and storms trace back to their entries" with scenarios {
   with_tool(() => {
-    _ = run("new Novel 99 pages\n2026-02-10 20\n2026-02-24 5\n2026-02-12 -3 a fire")
-    expect reply("storms").ends_with("▲ 1 2026-02-12 3 #3 a fire")
-    expect reply("waves").ends_with(
-      "2026-02-10 to 2026-02-15 20 3 17 #1 #3 2026-02-16 to 2026-02-22 0 0 17 2026-02-23 to 2026-03-01 5 0 22 #2"
+    _ = run("new Novel 99 pages\n2026-05-12 20\n2026-05-26 5\n2026-05-14 -3 a fire")
+    expect run("storms").answer.ends_with("▲ 1 2026-05-14 3 #3 a fire")
+    expect run("waves").answer.ends_with(
+      "2026-05-12 to 2026-05-17 20 3 17 #1 #3 2026-05-18 to 2026-05-24 0 0 17 2026-05-25 to 2026-05-31 5 0 22 #2 2026-06-01 0 0 22"
     )
   })
 }
 
 test "an abandoned voyage keeps its entries, and can be raised" with scenarios {
   with_tool(() => {
-    expect reply("new Novel 99 pages\nlog 40\nabandon").ends_with("stands at 40 of 99 pages.")
+    expect run("new Novel 99 pages\nlog 40\nabandon").answer.ends_with("stands at 40 of 99 pages.")
     expect run(each("log 1", "abandon", "erase Novel", "forecast")).exit_code == 1
-    expect reply("stone").contains("40 pages · abandoned 2026-03-01")
-    expect reply("raise\nlog 1").ends_with("stands at 41 of 99 pages.")
+    expect run("stone").answer.contains("40 pages · abandoned 2026-06-01")
+    expect run("raise\nlog 1").answer.ends_with("stands at 41 of 99 pages.")
   })
 }
 
 test "only an empty voyage can be erased, and an arrived one can't be abandoned" with scenarios {
   with_tool(() => {
     expect run("new Nvoel 9\nerase Nvoel\nnew Novel 9\nlog 9").exit_code == 0
-    expect not reply("list").contains("Nvoel")
-    expect reply("abandon").contains("has arrived")
+    expect not run("list").answer.contains("Nvoel")
+    expect run("abandon").answer.contains("has arrived")
   })
 }
 
 test "made-up stones aren't counted with the user's own" with scenarios {
   with_tool(() => {
-    expect reply("shore").contains("900 ashore + 130 on the seabed + 245 at sea = 1,275 pages.")
-    expect reply("new Novel 9 pages\nlog 4\nabandon\nshore").contains("0 at sea = 4 pages.")
-    expect reply("examples").contains("= 1,275 pages.")
+    expect run("shore").answer
+      .contains("900 ashore + 130 on the seabed + 245 at sea = 1,275 pages.")
+    expect run("new Novel 9 pages\nlog 4\nabandon\nshore").answer.contains("0 at sea = 4 pages.")
+    expect run("examples").answer.contains("= 1,275 pages.")
   })
 }
 
 test "a stone is sized against the others of its own unit and its own book" with scenarios {
   with_tool(() => {
     _ = run("new Loan 9000 dollars\nlog 9000\nnew Epic 9000 pages\nlog 5000\nnew Tale 10 pages\n10")
-    expect reply("stone Tale").contains("10 pages would be 54 columns across. Time")
-    expect reply("stone Sonnets").contains("400 pages would be 54 columns across. Time")
+    expect run("stone Tale").answer.contains("10 pages would be 54 columns across. Time")
+    expect run("stone Sonnets").answer.contains("400 pages would be 54 columns across. Time")
 
     _ = run("new Memoir 999 Pages\nlog 90\nabandon")
-    expect reply("stone Tale").contains("90 pages would be 54 columns across. This one is enlarged")
+    expect run("stone Tale").answer
+      .contains("90 pages would be 54 columns across. This one is enlarged")
   })
 }
 
@@ -173,8 +203,8 @@ test "names of several words can be compared" with scenarios {
   with_tool(() => {
     _ = run("new Car loan 9\nnew Long walk home 9")
     line = each("compare car loan long walk home", "compare car and long", "compare Car loan, Long")
-    expect reply(line).starts_with("CAR LOAN AND LONG WALK HOME")
-    expect reply("car\ncompare Odyssey").starts_with("CAR LOAN AND ODYSSEY")
+    expect run(line).answer.starts_with("CAR LOAN AND LONG WALK HOME")
+    expect run("car\ncompare Odyssey").answer.starts_with("CAR LOAN AND ODYSSEY")
     expect run(each("compare", "compare car car", "compare car boat")).exit_code == 1
   })
 }
@@ -183,9 +213,9 @@ test "a file is imported whole, and only once" with scenarios {
   with_tool(() => {
     write_file("my pages.csv", "date,pages\n2026-01-05,7\n2026-01-09,-2\n")
     write_file("bad.csv", "2026-01-10,1\n2026-01-11,many\n")
-    expect reply("new Novel 99 pages\nimport my pages.csv").starts_with("Imported 2 entries")
+    expect run("new Novel 99 pages\nimport my pages.csv").answer.starts_with("Imported 2 entries")
     expect run(each("import bad.csv", "import missing.csv", "import")).exit_code == 1
-    expect reply("import 'my pages.csv'")
+    expect run("import 'my pages.csv'").answer
       == "Imported 0 entries, and skipped 2 that the log already had. Novel stands at 5 of 99 pages."
   })
 }
@@ -196,7 +226,7 @@ test "entries that were meant for one voyage never land in another" with scenari
     _ = run("new Novel 99 pages")
     result = run("{switch}\nlog 7")
     expect result.exit_code == 1 and not result.stdout.contains("Entry #")
-    expect reply("list").contains("Novel 0 99 pages")
+    expect run("list").answer.contains("Novel 0 99 pages")
   })
 }
 
@@ -215,9 +245,9 @@ test "with none changed last, the voyage with the latest entry is open, unless i
   with_tool(() => {
     _ = run("new Ant 99\n2026-01-01 1\nnew Bee 99\n2026-02-01 2\nnew Cat 99\n2026-01-15 3")
     _ = run("new Dog 9\nerase dog")
-    expect reply("entries").starts_with("BEE")
+    expect run("entries").answer.starts_with("BEE")
     _ = run("abandon Bee\nnew Dog 9\nerase dog")
-    expect reply("entries").starts_with("CAT")
+    expect run("entries").answer.starts_with("CAT")
   })
 }
 
@@ -231,15 +261,15 @@ test "a logbook that can't be read, or is too large to add up, isn't taken for e
     expect oversized.exit_code == 2 and oversized.stderr.contains("quadrillion")
 
     write_file("folder/file", "")
-    unreadable = run_command("--logbook folder", input: "shore")
+    unreadable = run("shore", "--logbook folder")
     expect unreadable.exit_code == 2 and unreadable.stderr.contains("can't be read")
   })
 }
 
 test "a refusal leaves an example as it was too" with scenarios {
   with_tool(() => {
-    expect reply("log 1000000000000000").contains("quadrillion")
-    expect reply("log 1000000000000000\nlist").contains("Saga 245 400 pages")
+    expect run("log 1000000000000000").answer.contains("quadrillion")
+    expect run("log 1000000000000000\nlist").answer.contains("Saga 245 400 pages")
   })
 }
 
@@ -257,9 +287,7 @@ test "the width is the one that was asked for, or else COLUMNS, or else 80" with
     ("--width 33", "width 57\nshore", 57),
     ("COLUMNS=44 --width 33", "width auto\nshore", 44),
   )
-  with_tool(() => {
-    expect shore_width(run_command(arguments, input: input).stdout) == columns
-  })
+  with_tool(() => { expect shore_width(run(input, arguments).stdout) == columns })
 }
 
 test "a terminal that's narrowed gets narrower pictures of the same sums" with scenarios {
@@ -271,7 +299,7 @@ test "a terminal that's narrowed gets narrower pictures of the same sums" with s
     expect process.wait_for_exit(1m) == 0
     output = process.terminal_output()
     expect shore_width(output) == 30
-    expect output.words().list().join(" ").contains("245 at sea = 1,275 pages.")
+    expect squeeze(output).contains("245 at sea = 1,275 pages.")
   })
 }
 
@@ -319,8 +347,8 @@ test "after any commands, the next run's total matches a plain model" (steps: St
   with_tool(() => {
     _ = run(lines.join("\n"))
     total = logged.sum().with_commas()
-    expect reply("shore").contains("+ {if is_sunk { total[..] } else { "0" }} on the seabed")
-    expect reply("shore").contains("= {total} pages.")
+    expect run("shore").answer.contains("+ {if is_sunk { total[..] } else { "0" }} on the seabed")
+    expect run("shore").answer.contains("= {total} pages.")
   })
 }
 
@@ -328,6 +356,8 @@ test "after any commands, the next run's total matches a plain model" (steps: St
 type Name = ant | bee
 type Few = Int where 0 <= it <= 2
 const model_today = 1  // So an offset is yesterday, today or tomorrow.
+fn date_of(offset: Few) -> Date { helpers.day(146 + offset) }
+expect options == "--today {date_of(model_today)}"
 data Row { offset: Few, size: Few, has_note: Bool }
 type Rows = List<Row> where 1 <= it.size <= 4
 
@@ -357,7 +387,7 @@ fn Row.note(self) -> Str {
 }
 
 fn Row.saved(self) -> logbook.Version {
-  logbook.Version { date: helpers.day(@offset), figure: amounts.Amount(@amount()), note: @note() }
+  logbook.Version { date: date_of(@offset), figure: amounts.Amount(@amount()), note: @note() }
 }
 
 // The goal is the one that stood when the row was logged.
@@ -489,10 +519,10 @@ fn Ship.listed(self) -> Text {
     total = total_of(@log.filter(other => other.place() <= line.place()))
     amount = amounts.signed(amounts.Amount(total - before))
     given = if line.kind is some(kind) { "{kind.name} {line.row.amount()}" } else { "" }
-    "#{line.number} {helpers.day(line.row.offset)} {amount} {total} {given} {line.row.note()}"
+    "#{line.number} {date_of(line.row.offset)} {amount} {total} {given} {line.row.note()}"
   })
 
-  rows.join(" ").words().list().join(" ")
+  squeeze(rows.join(" "))
 }
 
 fn Ship.saved(self) -> logbook.Voyage {
@@ -500,11 +530,11 @@ fn Ship.saved(self) -> logbook.Voyage {
     name: @name.name,
     goal: amounts.Amount(@goal),
     unit: "km",
-    abandoned: @sunk_on.map(offset => helpers.day(offset)),
+    abandoned: @sunk_on.map(offset => date_of(offset)),
     rhythm: @rhythm,
     entries: @log.map(line => logbook.Record {
       number: line.number,
-      date: helpers.day(line.row.offset),
+      date: date_of(line.row.offset),
       figure: amounts.Amount(line.row.amount()),
       note: line.row.note(),
       reading: line.kind.map(kind => logbook.Reading { kind, goal: amounts.Amount(line.goal) }),
@@ -524,7 +554,7 @@ fn Command.line(self, file: Str) -> Text {
     :show(name) => "show {name.name}"
     :erase(name) => "erase {name.name}"
     :import_rows(rows, kind) => {
-      lines = rows.map(row => "{helpers.day(row.offset)},{row.amount()},{row.note()}")
+      lines = rows.map(row => "{date_of(row.offset)},{row.amount()},{row.note()}")
       write_file(file, lines.join("\n"))
       match kind {
         none => "import {file}"
@@ -534,16 +564,16 @@ fn Command.line(self, file: Str) -> Text {
     }
     :log(name, row, kind) => {
       verb = kind?.name else "log"
-      "{verb} {typed(name)} {helpers.day(row.offset)} {row.amount()} {row.note()}"
+      "{verb} {typed(name)} {date_of(row.offset)} {row.amount()} {row.note()}"
     }
     :amend(name, which, row, has_date) => {
-      date = if has_date { "{helpers.day(row.offset)}" } else { "" }
+      date = if has_date { "{date_of(row.offset)}" } else { "" }
       "amend {typed(name)} {which + 1} {date} {row.amount()} {row.note()}"
     }
     :strike(name, from, to) => "strike {typed(name)} {from + 1}-{to + 1}"
     :goal(name, tens) => "goal {typed(name)} {tens * 10}"
     :rhythm(name, weeks) => "rhythm {typed(name)} {weeks}"
-    :abandon(name, offset) => "abandon {typed(name)} {helpers.day(offset)}"
+    :abandon(name, offset) => "abandon {typed(name)} {date_of(offset)}"
     :raise(name) => "raise {typed(name)}"
     :name_alone(name) => name.name
     :stone(name) => "stone {typed(name)}"
@@ -562,16 +592,13 @@ fn Fleet.check_run(edit self, commands: [Command]) {
 
   // The last line shows which voyage was left open.
   if @open is none { exit_code = 1 }
-  result = run_command(
-    "--today {helpers.day(model_today)} --width 20",
-    input: "{lines.join("\n")}\nwidth 80\nentries",
-  )
+  result = run("{lines.join("\n")}\nwidth 80\nentries", "{options} --width 20")
   expect result.exit_code == exit_code
   expect result.stdout.contains(
     "> entries\n {@open.map(name => name.name.upper_ascii()) else "No voyage is open"}"
   )
   if @ships.first_where(ship => ship.name == @open) is some(open) {
-    expect result.stdout.words().list().join(" ").ends_with(open.listed())
+    expect result.answer.ends_with(open.listed())
   }
 
   saved = read_file("stone-logbook.json") else panic("the logbook was saved")
@@ -645,25 +672,21 @@ test "after a refused line that names another voyage, an entry doesn't land in t
     concat(["new Caf", [u8(0xe9)], " 5"]),
   )
   with_tool(() => {
-    _ = run_command(options, input: concat([
-      "new Walk 80 km\nnew Novel 99 pages\n",
-      line,
-      "\nlog 7",
-    ]))
-    expect reply("list").contains("Novel 0 99 pages")
+    _ = run(concat(["new Walk 80 km\nnew Novel 99 pages\n", line, "\nlog 7"]))
+    expect run("list").answer.contains("Novel 0 99 pages")
   })
 }
 
 test "an erased voyage isn't left open" with scenarios {
   with_tool(() => {
-    expect reply("new Saga 9 km\nerase saga\nlog 1").starts_with("No voyage is open.")
+    expect run("new Saga 9 km\nerase saga\nlog 1").answer.starts_with("No voyage is open.")
   })
 }
 
 test "a voyage called Quit smoking is opened by its name" with scenarios {
   with_tool(() => {
     _ = run("new Quit smoking 90 days\nnew Novel 99 pages\nQuit smoking\nlog 1")
-    expect reply("list").contains("Quit smoking 1 90 days")
+    expect run("list").answer.contains("Quit smoking 1 90 days")
   })
 }
 
@@ -673,14 +696,14 @@ test "whatever command it begins with, a name alone opens its voyage and changes
   with_tool(() => {
     _ = run("new debt 9\nnew {word} debt 9 km")
     saved = read_file("stone-logbook.json")
-    expect reply("debt\n{word} Debt\nentries").starts_with("{word.upper_ascii()} DEBT")
+    expect run("debt\n{word} Debt\nentries").answer.starts_with("{word.upper_ascii()} DEBT")
     expect read_file("stone-logbook.json") == saved
   })
 }
 
 test "the start of the user's own voyage comes before an example's whole name" with scenarios {
   with_tool(() => {
-    expect reply("new Overdraft repayment 900 dollars\nlog Overdraft 50")
+    expect run("new Overdraft repayment 900 dollars\nlog Overdraft 50").answer
       .ends_with("Overdraft repayment stands at 50 of 900 dollars.")
   })
 }
@@ -691,11 +714,9 @@ test "every start of a voyage's name reaches it, whichever example it's like" wi
   with_tool(() => {
     lines = List.filled_by(name.size, last => "log {name[..last + 1]} 1")
     expect run("new {name} 99 km\n{lines.join("\n")}").exit_code == 0
-    expect reply("list").contains("{name} {name.size} 99 km")
+    expect run("list").answer.contains("{name} {name.size} 99 km")
   })
 }
-
-const june = "--today 2026-06-01"
 
 // Writes a logbook of one voyage, with no word of which was changed last, as older ones have none.
 fn write_logbook(name: Str, goal: Int, unit: Str, log: [(Str, Int)] = []) {
@@ -712,39 +733,27 @@ fn write_logbook(name: Str, goal: Int, unit: Str, log: [(Str, Int)] = []) {
   )
 }
 
-// Types each line in one run, checks its answer, and returns the run's greeting.
-fn converse_in_june(exit_code: Int, turns: [(Str, Str)]) -> Text {
-  result = run_command(june, input: turns.map(((line, _)) => "{line}\n").join(""))
-  parts =
-    result.stdout.split_text("\n > ").map(part => part.replace("─", "").words().list().join(" "))
-  expect parts[1..] == turns.map(((line, answer)) => "{line} {answer}")
-  expect result.exit_code == exit_code
-  parts[0]
-}
-
 test "a run opens on the voyage that was last begun or changed" with scenarios {
   with_tool(() => {
     write_logbook("Novel", 400, "pages", [("2026-05-01", 30)])
-    first = converse_in_june(0, [
+    expect run("").greeting.contains("NOVEL 30 of 400 pages · at sea")
+    expect_turns(0, [
       (
         "new Walk 80 km",
         "Walk puts to sea, with 80 km to go. Log its entries as in `log 12` or `log 2026-06-01 -3 a bad day`.",
       ),
     ])
-    expect first.contains("NOVEL 30 of 400 pages · at sea")
 
-    second = converse_in_june(1, [
+    expect run("").greeting.contains("WALK 0 of 80 km · at sea")
+    expect_turns(1, [
       ("log 3", "Entry #1: +3 on 2026-06-01. Walk stands at 3 of 80 km."),
       ("log Novel 2026-05-02 10", "Entry #2: +10 on 2026-05-02. Novel stands at 40 of 400 pages."),
       ("storms Walk", "THE STORMS OF WALK 0 km lost No storm has touched it."),
       ("strike Walk 9", "Walk has no such entry. Type `entries` to see their numbers."),
     ])
-    expect second.contains("WALK 0 of 80 km · at sea")
 
-    third = converse_in_june(0, [
-      ("log 5", "Entry #3: +5 on 2026-06-01. Novel stands at 45 of 400 pages."),
-    ])
-    expect third.contains("NOVEL 40 of 400 pages · at sea")
+    expect run("").greeting.contains("NOVEL 40 of 400 pages · at sea")
+    expect_turns(0, [("log 5", "Entry #3: +5 on 2026-06-01. Novel stands at 45 of 400 pages.")])
   })
 }
 
@@ -777,7 +786,7 @@ test "whatever I change is open next time, though I look elsewhere or am refused
     _ = run("log Saga 1\nabandon Saga\nnew Ant 9\nstrike Ant 7\nraise Ant\nerase Ant\nshow Ant")
     expect read_file("stone-logbook.json") == saved
     expect run("erase Bee").exit_code == 0
-    expect reply("entries").starts_with("CAT")
+    expect run("entries").answer.starts_with("CAT")
   })
 }
 
@@ -785,7 +794,7 @@ test "part of an amount or a date isn't taken for the note" with scenarios {
   doubt = "That could be read in two ways. Write it as in `log 2026-06-01 1,200 a note`."
   with_tool(() => {
     write_logbook("Card", 9000, "dollars")
-    _ = converse_in_june(1, [
+    expect_turns(1, [
       ("log 1 200", doubt),
       ("2026-05-03 -1 200,50 car repair", doubt),
       ("log 3 Jan 2026 40", doubt),
@@ -805,7 +814,7 @@ test "euros aren't added to dollars" with scenarios {
   with_tool(() => {
     write_logbook("Card", 9000, "dollars")
     write_file("mixed.csv", "date,amount\n2026-01-05,$40\n2026-01-06,-£3\n2026-01-07,€40\n")
-    _ = converse_in_june(1, [
+    expect_turns(1, [
       ("log €40", "`€40` is in euros, but Card is in dollars."),
       ("import mixed.csv", "Nothing was logged: line 3 is in pounds, but Card is in dollars."),
       ("goal £8,000", "`£8,000` is in pounds, but Card is in dollars."),
@@ -858,8 +867,8 @@ test "however an amount comes in, it's refused just when it's in another currenc
 
 test "a pasted row or an example's entry is refused for its sign too" with scenarios {
   with_tool(() => {
-    expect reply("log Overdraft £5") == "`£5` is in pounds, but Overdraft is in dollars."
-    expect reply("new Card €90\n2026-01-05,$5")
+    expect run("log Overdraft £5").answer == "`£5` is in pounds, but Overdraft is in dollars."
+    expect run("new Card €90\n2026-01-05,$5").answer
       == "Nothing was logged: line 1 is in dollars, but Card is in euros."
   })
 }
@@ -869,7 +878,7 @@ test "a voyage can't sink on an impossible day" with scenarios {
   sunk = "The lashings are cut, and the stone goes down. On Yap, it would still count."
   with_tool(() => {
     write_logbook("Walk", 80, "km", [("2026-05-18", 5), ("2026-05-26", 5)])
-    _ = converse_in_june(1, [
+    expect_turns(1, [
       ("abandon 2026-06-02", "Walk can't be abandoned on a day that hasn't come."),
       ("abandon 2020-01-01", too_early),
       ("abandon 2026-05-25", too_early),
@@ -889,8 +898,8 @@ test "a logbook that has an impossible day already still opens" with scenarios {
   with_tool(() => {
     _ = run("new Walk 80 km\nlog 2026-02-02 5\nabandon")
     saved = read_file("stone-logbook.json") else panic("the logbook was saved")
-    write_file("stone-logbook.json", saved.replace("2026-03-01", date))
-    expect reply("stone").contains("5 km · abandoned {date}")
+    write_file("stone-logbook.json", saved.replace("2026-06-01", date))
+    expect run("stone").answer.contains("5 km · abandoned {date}")
     expect run("goal 90\nraise").exit_code == 0
   })
 }
@@ -898,24 +907,22 @@ test "a logbook that has an impossible day already still opens" with scenarios {
 test "weeks that haven't happened aren't called idle" with scenarios {
   with_tool(() => {
     write_logbook("Walk", 80, "km", [("2026-05-04", 5), ("2026-05-11", 5), ("2026-08-03", 5)])
-    expect run_command("--today 2026-06-03").stdout
-      .words()
-      .list()
-      .join(" ")
-      .contains(
-        [
-          "Out of harbor 14 weeks, with 15 km won and 0 lost. Yap lies 65 ahead.",
-          "No storm has touched it.",
-          "The water lay flat for 2 weeks in all. The longest calm was 2026-05-18 to 2026-05-31.",
-        ].join(" ")
-      )
+
+    // This needs a today in the middle of its week.
+    expect run("", "--today 2026-06-03").greeting.contains(
+      [
+        "Out of harbor 14 weeks, with 15 km won and 0 lost. Yap lies 65 ahead.",
+        "No storm has touched it.",
+        "The water lay flat for 2 weeks in all. The longest calm was 2026-05-18 to 2026-05-31.",
+      ].join(" ")
+    )
   })
 }
 
 test "a reading counts as whatever brings the total there" with scenarios {
   with_tool(() => {
     write_logbook("Novel", 80_000, "words")
-    _ = converse_in_june(0, [
+    expect_turns(0, [
       (
         "total 2026-05-04 1,200 chapter one",
         "Reading #1: +1,200 on 2026-05-04. Novel stands at 1,200 of 80,000 words.",
@@ -940,7 +947,7 @@ test "a reading counts as whatever brings the total there" with scenarios {
 test "a reading is refused as an entry is, or if it's dated ahead" with scenarios {
   with_tool(() => {
     write_logbook("Card", 9000, "dollars")
-    _ = converse_in_june(1, [
+    expect_turns(1, [
       ("left 2026-06-02 8,000", "A reading can't be dated after today."),
       ("left €8,000", "`€8,000` is in euros, but Card is in dollars."),
       (
@@ -967,11 +974,11 @@ test "a reading is refused as an entry is, or if it's dated ahead" with scenario
 test "the limit goes by what readings count as, and not by their figures" with scenarios {
   most = "1,000,000,000,000,000"
   with_tool(() => {
-    expect reply("left -{most}").contains("quadrillion")
+    expect run("left -{most}").answer.contains("quadrillion")
     expect run("new Vast {most}\n{"total {most}\n".repeat(10)}").exit_code == 0
 
     saved = read_file("stone-logbook.json")
-    expect reply(each("left -{most}", "log yesterday -0.001", "total yesterday -1"))
+    expect run(each("left -{most}", "log yesterday -0.001", "total yesterday -1")).answer
       .contains("quadrillion")
     expect read_file("stone-logbook.json") == saved
     expect run("log yesterday 5\nstrike 1").exit_code == 0
@@ -980,9 +987,9 @@ test "the limit goes by what readings count as, and not by their figures" with s
 
 test "a reading can bring a voyage ashore, or put it back to sea" with scenarios {
   with_tool(() => {
-    expect reply("new Card 90 dollars\nleft yesterday 0").contains("THE STONE OF CARD")
-    expect reply("abandon").contains("has arrived")
-    expect reply("left 95\nlist").ends_with("Card -5 90 dollars 1 1 at sea")
+    expect run("new Card 90 dollars\nleft yesterday 0").answer.contains("THE STONE OF CARD")
+    expect run("abandon").answer.contains("has arrived")
+    expect run("left 95\nlist").answer.ends_with("Card -5 90 dollars 2 1 at sea")
     expect run("abandon").exit_code == 0
   })
 }
@@ -1003,14 +1010,10 @@ const word_counts = """
   total 2,600
   """
 
-fn prints_in_june(input: Str, lines: [Str]) -> Bool {
-  run_command(june, input: input).stdout.contains("\n {lines.join("\n ")}\n")
-}
-
 test "a table has a column of readings just when it lists one" with scenarios {
   with_tool(() => {
-    _ = run_command(june, input: word_counts)
-    expect prints_in_june("entries", [
+    _ = run(word_counts)
+    expect run("entries").has_lines([
       "Entry  Date        Amount  Total  Reading      Note",
       "   #1  2026-05-04  +1,200  1,200  total 1,200  chapter one",
       "   #2  2026-05-11  +1,800  3,000  total 3,000",
@@ -1018,26 +1021,28 @@ test "a table has a column of readings just when it lists one" with scenarios {
       "   #4  2026-05-20    -500  2,600  total 2,600  cut the prologue",
       "   #5  2026-06-01       0  2,600  total 2,600",
     ])
-    expect prints_in_june("zoom", [
+    expect run("zoom").has_lines([
       "Entry  Date        Amount  Total  Reading      Note",
       "   #4  2026-05-20    -500  2,600  total 2,600  cut the prologue",
     ])
-    expect prints_in_june("zoom", [
+    expect run("zoom").has_lines([
       "The storm found the raft at 3,100, and took 500 words in 1 day. That ground",
       "has not been regained.",
     ])
-    expect prints_in_june("log 2026-05-25 7\nzoom 2026-05-21 2026-05-31", [
-      "Entry  Date        Amount  Total  Note",
-      "   #6  2026-05-25      +7  2,607",
-    ])
+    expect run("log 2026-05-25 7\nzoom 2026-05-21 2026-05-31")
+      .has_lines(["Entry  Date        Amount  Total  Note", "   #6  2026-05-25      +7  2,607"])
   })
 }
 
 test "the next reading takes up the difference, and the answer says so" with scenarios {
   stands = "Novel stands at 2,600 of 80,000 words."
   with_tool(() => {
-    _ = run_command(june, input: word_counts)
-    greeting = converse_in_june(0, [
+    _ = run(word_counts)
+
+    greeting = run("").greeting
+    expect greeting.contains("Out of harbor 5 weeks, with 3,100 words won and 500 lost.")
+    expect greeting.contains("The longest calm was 2026-05-25 to 2026-05-31.")
+    expect_turns(0, [
       (
         "log 2026-05-08 -400 lost a scene",
         "Entry #6: -400 on 2026-05-08. {stands} Reading #2 now counts as +2,200.",
@@ -1055,17 +1060,15 @@ test "the next reading takes up the difference, and the answer says so" with sce
       ("strike 1-4", "Struck 2 entries from the log. {stands} 2 readings now count differently."),
       ("log 2026-05-01 0", "Entry #8: 0 on 2026-05-01. {stands}"),
     ])
-    expect greeting.contains("Out of harbor 5 weeks, with 3,100 words won and 500 lost.")
-    expect greeting.contains("The longest calm was 2026-05-25 to 2026-05-31.")
   })
 }
 
 test "a changed reading is told before any warning" with scenarios {
   with_tool(() => {
-    write_file("both.csv", "2026-02-01,1\n2026-04-01,1")
-    expect reply("total 250\nimport both.csv")
+    write_file("both.csv", "2026-05-01,1\n2026-07-01,1")
+    expect run("total 250\nimport both.csv").answer
       .contains("400 pages. Reading #39 now counts as +4. Saga is made up")
-    expect reply("new Walk 80 km\ntotal 1\nimport both.csv")
+    expect run("new Walk 80 km\ntotal 1\nimport both.csv").answer
       .contains("2 of 80 km. Reading #1 now counts as 0. Entry #3 is dated after today.")
   })
 }
@@ -1077,7 +1080,7 @@ test "statements are imported once, though the goal moves between them" with sce
     write_file("march.csv", "date,figure,note\n{march}")
     write_file("april.csv", "date,figure,note\n2026-04-25,8400,\n{march}")
     write_file("left out.csv", "date,figure,note\n2026-02-10,-35,late fee\n2026-03-25,269.5,\n")
-    _ = converse_in_june(0, [
+    expect_turns(0, [
       (
         "import left march.csv",
         "Imported 3 entries, and skipped 0 that the log already had. Card stands at 799.50 of 9,000 dollars.",
@@ -1096,7 +1099,7 @@ test "statements are imported once, though the goal moves between them" with sce
         "Reading #7: +300 on 2026-06-01. Card stands at 1,400 of 9,500 dollars.",
       ),
     ])
-    expect prints_in_june("entries", [
+    expect run("entries").has_lines([
       "Entry  Date         Amount   Total  Reading        Note",
       "   #1  2026-01-25     +265     265  left 8,735",
       "   #5  2026-02-10      -35     230                 late fee",
@@ -1118,7 +1121,7 @@ test "a reading never matches a plain entry, or one of the other kind" with scen
       "counts.csv",
       "date,figure,note\n2026-05-04,40,\n2026-05-11,70,\n2026-05-11,65,recount\n",
     )
-    _ = converse_in_june(0, [
+    expect_turns(0, [
       ("import totals", "Imported 1 entry, and skipped 0 {stands} 40 of 400 pages."),
       ("entries", "SAGA 40 of 400 pages Entry Date Amount Total Note #1 2026-05-04 +40 40"),
       ("import totals counts.csv", "Imported 3 entries, and skipped 0 {stands} 65 of 400 pages."),
@@ -1128,13 +1131,13 @@ test "a reading never matches a plain entry, or one of the other kind" with scen
         "Struck 1 entry from the log. Saga stands at 65 of 400 pages. Reading #2 now counts as +40.",
       ),
     ])
-    expect prints_in_june("entries", [
+    expect run("entries").has_lines([
       "Entry  Date        Amount  Total  Reading   Note",
       "   #2  2026-05-04     +40     40  total 40",
       "   #3  2026-05-11     +30     70  total 70",
       "   #4  2026-05-11      -5     65  total 65  recount",
     ])
-    _ = converse_in_june(0, [
+    expect_turns(0, [
       (
         "import left counts.csv",
         "Imported 3 entries, and skipped 0 {stands} 335 of 400 pages. Reading #3 now counts as -290.",
@@ -1151,7 +1154,7 @@ test "a sheet of readings is refused for a malformed row, then a sign, then a da
     write_file("mixed.csv", mixed)
     write_file("torn.csv", "{mixed}2026-04-25\n")
     saved = read_file("stone-logbook.json")
-    _ = converse_in_june(1, [
+    expect_turns(1, [
       ("import left ahead.csv", "Nothing was logged: line 3 is dated after today."),
       ("import left mixed.csv", "Nothing was logged: line 3 is in euros, but Card is in dollars."),
       (
@@ -1167,7 +1170,7 @@ test "a rhythm is from 1 to 52 weeks, and can be set on a voyage that has ended"
   usage = "Give a rhythm from 1 to 52 weeks, as in `rhythm 5`."
   with_tool(() => {
     expect run("new Card 9,000 dollars\nleft 9,100\nabandon").exit_code == 0
-    _ = converse_in_june(1, [
+    expect_turns(1, [
       ("rhythm 0", usage),
       ("rhythm 53", usage),
       ("rhythm 1.5", usage),
@@ -1196,25 +1199,25 @@ test "a monthly card's only calm is its late payment, and its rhythm is saved" w
   with_tool(() => {
     write_logbook("Card", 9000, "dollars")
     write_file("statements.csv", statements)
-    _ = converse_in_june(0, [
+    expect_turns(0, [
       (
         "import left statements.csv",
         "Imported 9 entries, and skipped 0 that the log already had. Card stands at 2,200 of 9,000 dollars.",
       ),
       ("rhythm Card 5", "The rhythm is now 5 weeks. Card stands at 2,200 of 9,000 dollars."),
     ])
-    expect prints_in_june("forecast", [
+    expect run("forecast").has_lines([
       "A  the whole voyage      61.60  13 Jul 2028, in 773 days",
       "B  the last 20 weeks       105  29 Aug 2027, in 454 days",
       "C  with no more storms   86.80  2 Dec 2027, in 549 days",
     ])
-    expect prints_in_june("chart", [
+    expect run("chart").has_lines([
       "The water lay flat for 5 weeks in all. The longest calm was 2025-12-29 to",
       "2026-02-01.",
       "Its rhythm is 5 weeks, so shorter lulls aren't calms.",
       "Each wave is one week: dollars won rise above the line, and dollars lost sink",
     ])
-    expect prints_in_june("rhythm 6\nchart", [
+    expect run("rhythm 6\nchart").has_lines([
       "Out of harbor 37 weeks, with 3,100 dollars won and 900 lost. Yap lies 6,800",
       "ahead.",
       "▲ The worst setback was storm 1, which took 900 dollars (2025-11-25): “car",
@@ -1227,14 +1230,14 @@ test "a monthly card's only calm is its late payment, and its rhythm is saved" w
 test "a short lull is no calm on a stone or in a comparison" with scenarios {
   with_tool(() => {
     _ = run("new Walk 9 km\n2026-01-05 4\n2026-01-26 5")
-    expect not reply("rhythm 1\nstone").contains("rhythm")
-    expect reply("rhythm 2\nstone").contains("Each calm is a flat notch")
-    expect reply("compare Almanac").contains("Idle weeks 2 0")
+    expect not run("rhythm 1\nstone").answer.contains("rhythm")
+    expect run("rhythm 2\nstone").answer.contains("Each calm is a flat notch")
+    expect run("compare Almanac").answer.contains("Idle weeks 2 0")
 
-    stone = reply("rhythm 3\nstone")
+    stone = run("rhythm 3\nstone").answer
     expect stone.contains("touched it. Its rhythm is 3 weeks, so shorter lulls aren't calms. Area")
     expect not stone.contains("notch")
-    expect reply("compare Almanac").contains("Idle weeks 0 0")
+    expect run("compare Almanac").answer.contains("Idle weeks 0 0")
   })
 }
 
@@ -1243,19 +1246,19 @@ test "an amended entry keeps its number, and the date or the note that's left ou
   with_tool(() => {
     write_logbook("Novel", 400, "pages")
     _ = run("2026-05-04 12 chapter one\n2026-05-11 90 chapter two\n2026-05-18 7 chapter three")
-    _ = converse_in_june(0, [
+    expect_turns(0, [
       ("amend 2 9", "Entry #2 is now +9 on 2026-05-11. Novel stands at 28 of 400 pages."),
       ("amend #3 -7 cut the prologue", "Entry #3 is now -7 on 2026-05-18. {stands}"),
       ("amend Novel 1 12 2026-05-12", "Entry #1 is now +12 on 2026-05-12. {stands}"),
       ("amend 2 9", "Entry #2 is now +9 on 2026-05-11. {stands}"),
     ])
-    expect prints_in_june("entries", [
+    expect run("entries").has_lines([
       "Entry  Date        Amount  Total  Note",
       "   #2  2026-05-11      +9      9  chapter two",
       "   #1  2026-05-12     +12     21  chapter one",
       "   #3  2026-05-18      -7     14  cut the prologue",
     ])
-    expect prints_in_june("storms", ["▲ 1    2026-05-18     7  #3 cut the prologue"])
+    expect run("storms").has_lines(["▲ 1    2026-05-18     7  #3 cut the prologue"])
   })
 }
 
@@ -1270,8 +1273,8 @@ test "an amended reading stays one, and only the others are said to count differ
     total 2026-05-27 4,000
     """
   with_tool(() => {
-    _ = run_command(june, input: counts)
-    _ = converse_in_june(0, [
+    _ = run(counts)
+    expect_turns(0, [
       (
         "amend 1 800",
         "Entry #1 is now +800 on 2026-05-11. {stands} Reading #2 now counts as +2,200.",
@@ -1289,7 +1292,7 @@ test "an amended reading stays one, and only the others are said to count differ
         "Reading #4 is now +1,100 on 2026-05-27. Novel stands at 4,100 of 80,000 words.",
       ),
     ])
-    expect prints_in_june("entries", [
+    expect run("entries").has_lines([
       "Entry  Date        Amount  Total  Reading      Note",
       "   #3  2026-05-04  +2,600  2,600  total 2,600  the first draft",
       "   #1  2026-05-11    +800  3,400               that morning",
@@ -1303,14 +1306,14 @@ test "an amended `left` reading keeps the goal that it was first logged under" w
   with_tool(() => {
     write_file("card.csv", "date,figure,note\n2026-01-25,8735,January\n2026-02-25,8740,February\n")
     _ = run("new Card 9,000 dollars\nimport left card.csv\ngoal 9,500")
-    _ = converse_in_june(0, [
+    expect_turns(0, [
       (
         "amend 2 $8,470",
         "Reading #2 is now +265 on 2026-02-25. Card stands at 530 of 9,500 dollars.",
       ),
       ("storms", "THE STORMS OF CARD 0 dollars lost No storm has touched it."),
     ])
-    expect prints_in_june("entries", [
+    expect run("entries").has_lines([
       "Entry  Date        Amount  Total  Reading     Note",
       "   #1  2026-01-25    +265    265  left 8,735  January",
       "   #2  2026-02-25    +265    530  left 8,470  February",
@@ -1327,7 +1330,7 @@ test "an amendment is refused as an entry is, but first for a number that's not 
   with_tool(() => {
     _ = run("new Card 9,000 dollars\nleft 2026-01-25 8,735\nlog 2026-02-10 -35 late fee")
     saved = read_file("stone-logbook.json")
-    _ = converse_in_june(1, [
+    expect_turns(1, [
       ("amend", usage),
       ("amend 2", usage),
       ("amend 2 2026-02-11", usage),
@@ -1348,7 +1351,7 @@ test "an amendment is refused as an entry is, but first for a number that's not 
     expect read_file("stone-logbook.json") == saved
 
     _ = run("abandon")
-    _ = converse_in_june(1, [
+    expect_turns(1, [
       ("amend 3 -30", missing),
       ("amend 1 2026-06-02 €40", foreign),
       ("amend 1 2026-06-02 40", ahead),
@@ -1364,7 +1367,7 @@ test "an amended entry that ends up ahead is warned of, and its voyage is open n
   with_tool(() => {
     write_logbook("Novel", 400, "pages", [("2026-05-04", 12), ("2026-05-11", 9)])
     _ = run("new Walk 500 km")
-    _ = converse_in_june(0, [
+    expect_turns(0, [
       (
         "amend Nov 2 2026-06-03 9",
         "Entry #2 is now +9 on 2026-06-03. Novel stands at 21 of 400 pages. {warning}",
@@ -1377,36 +1380,38 @@ test "an amended entry that ends up ahead is warned of, and its voyage is open n
         "Entry #2 is now -5 on 2026-05-31. Novel stands at 7 of 400 pages.",
       ),
     ])
-    greeting = converse_in_june(0, [
-      ("log 3", "Entry #3: +3 on 2026-06-01. Novel stands at 10 of 400 pages."),
-    ])
+
+    greeting = run("").greeting
     expect greeting.contains("Out of harbor 5 weeks, with 12 pages won and 5 lost.")
     expect greeting.contains("which took 5 pages (2026-05-31): “lost a scene”.")
     expect greeting.contains("The longest calm was 2026-05-11 to 2026-05-24.")
+    expect_turns(0, [("log 3", "Entry #3: +3 on 2026-06-01. Novel stands at 10 of 400 pages.")])
   })
 }
 
 test "an amendment can bring a voyage ashore, or put it back to sea" with scenarios {
   with_tool(() => {
-    expect reply("new Novel 90 pages\nlog 9\namend 1 90").contains("THE STONE OF NOVEL")
-    expect not reply("amend 1 95").contains("THE STONE OF NOVEL")
-    expect reply("amend 1 9\nlist").ends_with("Novel 9 90 pages 1 0 at sea")
+    expect run("new Novel 90 pages\nlog 9\namend 1 90").answer.contains("THE STONE OF NOVEL")
+    expect not run("amend 1 95").answer.contains("THE STONE OF NOVEL")
+    expect run("amend 1 9\nlist").answer.ends_with("Novel 9 90 pages 1 0 at sea")
   })
 }
 
 test "a reading that's ahead of a clock that was set back can be amended, but not moved ahead"
     with scenarios {
+  set_back = "--today 2026-03-01"
   receipt = "Reading #1 is now +6 on 2026-06-01. Walk stands at 6 of 80 km."
   with_tool(() => {
-    _ = run_command(june, input: "new Walk 80 km\ntotal 5")
-    expect reply(each("amend 1 6", "amend 1 2026-06-01 6")) == receipt
-    expect reply("amend 1 2026-05-31 6") == "A reading can't be dated after today."
+    _ = run("new Walk 80 km\ntotal 5")
+    expect run(each("amend 1 6", "amend 1 2026-06-01 6"), set_back).answer == receipt
+    expect run("amend 1 2026-05-31 6", set_back).answer == "A reading can't be dated after today."
   })
 }
 
 test "an example's entry can be amended, but isn't saved" with scenarios {
   with_tool(() => {
-    expect reply("log 5\namend 39 6").contains("Saga stands at 251 of 400 pages. Saga is made up")
+    expect run("log 5\namend 39 6").answer
+      .contains("Saga stands at 251 of 400 pages. Saga is made up")
     expect read_file("stone-logbook.json") is none
   })
 }
@@ -1431,7 +1436,7 @@ test "one terminal can amend an imported entry while another imports its sheet a
 
 test "in the help, a command that's too long for its column has its meaning below" with scenarios {
   with_tool(() => {
-    expect prints_in_june("help", [
+    expect run("help").has_lines([
       "amend N [DATE] AMOUNT [NOTE]",
       "                          correct an entry; a date or note left out stays",
       "strike N                  take out a mistaken entry, or a range such as 7-12",
@@ -1452,7 +1457,7 @@ test "an amended row isn't imported again, in this run or a later one, until it'
     write_file("grown.csv", "2026-05-04,12,one\n2026-05-11,90,two\n2026-05-18,7,three\n")
     write_file("half.csv", "2026-05-04,12,one\n2026-05-11,9,two\n2026-05-18,7,three\n")
     write_file("right.csv", "2026-05-04,12,the opening\n2026-05-11,19,two\n2026-05-18,7,three\n")
-    _ = converse_in_june(0, [
+    expect_turns(0, [
       ("import first.csv", imported("2 entries", 0, "Novel stands at 102 of 400 pages.")),
       ("amend 2 9", "Entry #2 is now +9 on 2026-05-11. Novel stands at 21 of 400 pages."),
       (
@@ -1461,7 +1466,7 @@ test "an amended row isn't imported again, in this run or a later one, until it'
       ),
       ("import grown.csv", imported("1 entry", 2, "Novel stands at 28 of 400 pages.")),
     ])
-    _ = converse_in_june(0, [
+    expect_turns(0, [
       ("amend 2 19", "Entry #2 is now +19 on 2026-05-11. {stands}"),
       ("import grown.csv", imported("0 entries", 3, stands)),
       ("import half.csv", imported("0 entries", 3, stands)),
@@ -1469,7 +1474,7 @@ test "an amended row isn't imported again, in this run or a later one, until it'
       ("strike 2", "Struck 1 entry from the log. Novel stands at 19 of 400 pages."),
       ("import grown.csv", imported("1 entry", 2, "Novel stands at 109 of 400 pages.")),
     ])
-    expect prints_in_june("entries", [
+    expect run("entries").has_lines([
       "Entry  Date        Amount  Total  Note",
       "   #1  2026-05-04     +12     12  the opening",
       "   #4  2026-05-11     +90    102  two",
@@ -1486,7 +1491,7 @@ test "an entry that was amended to be like another stands for just one row" with
     write_file("first.csv", first)
     write_file("right.csv", "2026-05-05,10\n2026-05-06,10\n2026-05-11,10\n2026-05-12,10\n")
     write_file("grown.csv", "{first}2026-05-12,10\n")
-    _ = converse_in_june(0, [
+    expect_turns(0, [
       ("import first.csv", imported("4 entries", 0, stands)),
       ("amend 2 2026-05-06 10", "Entry #2 is now +10 on 2026-05-06. {stands}"),
       ("amend 1 2026-05-05 10", "Entry #1 is now +10 on 2026-05-05. {stands}"),
@@ -1495,7 +1500,7 @@ test "an entry that was amended to be like another stands for just one row" with
       ("import right.csv", imported("0 entries", 4, stands)),
       ("import grown.csv", imported("1 entry", 4, "Walk stands at 50 of 500 km.")),
     ])
-    expect prints_in_june("entries", [
+    expect run("entries").has_lines([
       "Entry  Date        Amount  Total  Note",
       "   #1  2026-05-05     +10     10",
       "   #2  2026-05-06     +10     20",
@@ -1509,9 +1514,9 @@ test "an entry that was amended to be like another stands for just one row" with
 test "an amended reading isn't overridden by its old figure" with scenarios {
   with_tool(() => {
     write_file("counts.csv", "2026-02-02,1500")
-    expect reply(
+    expect run(
       "new Novel 9,000 words\nimport totals counts.csv\namend 1 150\nimport totals counts.csv"
-    ) == imported("0 entries", 1, "Novel stands at 150 of 9,000 words.")
+    ).answer == imported("0 entries", 1, "Novel stands at 150 of 9,000 words.")
   })
 }
 
@@ -1533,7 +1538,7 @@ test "a newest-first sheet of readings is taken from the bottom up, but refused 
     write_file("one day.csv", "date,balance\n2026-05-25,7500\n2026-05-25,7400\n")
     write_file("ahead.csv", "date,balance\n2026-07-25,7000\n2026-06-25,7200\n2026-05-25,7400\n")
     write_file("mixed.csv", "2026-05-27,€7000\n2026-05-26,£7200\n")
-    _ = converse_in_june(1, [
+    expect_turns(1, [
       ("import left bank.csv", imported("3 entries", 0, "Card stands at 1,000 of 9,000 dollars.")),
       ("storms", "THE STORMS OF CARD 0 dollars lost No storm has touched it."),
       (
@@ -1548,7 +1553,7 @@ test "a newest-first sheet of readings is taken from the bottom up, but refused 
       ("import left ahead.csv", "Nothing was logged: line 2 is dated after today."),
       ("import left mixed.csv", "Nothing was logged: line 1 is in euros, but Card is in dollars."),
     ])
-    expect prints_in_june("entries", [
+    expect run("entries").has_lines([
       "Entry  Date        Amount  Total  Reading     Note",
       "   #1  2026-05-04    +200    200  left 8,800",
       "   #2  2026-05-11    +300    500  left 8,500",
@@ -1567,11 +1572,11 @@ test "a name that begins with # opens its voyage, and any other such line is pas
     write_logbook("Novel", 400, "pages")
     input =
       "new #100DaysOfCode 100 days\nlog Novel 5\n#100\n# a remark\nlog 2\n#100daysofcode\nlog 1"
-    result = run_command(june, input: input)
+    result = run(input)
     expect result.exit_code == 0
     expect result.stdout.contains("> #100\n\n > # a remark\n\n > log 2\n Entry #2")
     expect result.stdout.contains("> #100daysofcode\n #100DAYSOFCODE")
-    expect prints_in_june("list", [
+    expect run("list").has_lines([
       "Novel               7  400 pages      1       0  at sea",
       "#100DaysOfCode      1  100 days       1       0  at sea",
     ])
@@ -1591,22 +1596,23 @@ test "`zoom` shows the voyage that's named, though its name ends in storm" with 
     """
   with_tool(() => {
     _ = run(voyages)
-    expect reply("zoom Roof storm").starts_with("ROOF STORM, STORM 1 OF 1")
-    expect reply("zoom Roof storm\nlog 7").ends_with("Roof storm stands at -43 of 100 dollars.")
-    expect reply("zoom Perfect storm").starts_with("PERFECT STORM, STORM 1 OF 1")
-    expect reply("zoom Perfect storm 1").starts_with("PERFECT STORM, STORM 1 OF 1")
-    expect reply("zoom Perfect pitch storm 1").starts_with("PERFECT PITCH, STORM 1 OF 1")
+    expect run("zoom Roof storm").answer.starts_with("ROOF STORM, STORM 1 OF 1")
+    expect run("zoom Roof storm\nlog 7").answer
+      .ends_with("Roof storm stands at -43 of 100 dollars.")
+    expect run("zoom Perfect storm").answer.starts_with("PERFECT STORM, STORM 1 OF 1")
+    expect run("zoom Perfect storm 1").answer.starts_with("PERFECT STORM, STORM 1 OF 1")
+    expect run("zoom Perfect pitch storm 1").answer.starts_with("PERFECT PITCH, STORM 1 OF 1")
   })
 }
 
 test "`compare` takes whole names before the starts of others" with scenarios {
   with_tool(() => {
     _ = run("new Debt 5\nnew Debt card 5\nnew Car loan 5\nnew Loan 5\nnew With love 5\nnew Novel 5")
-    expect reply("compare Debt Car loan").starts_with("DEBT AND CAR LOAN")
-    expect reply("compare Debt Car lo").starts_with("DEBT AND CAR LOAN")
-    expect reply("compare Car loan").starts_with("NOVEL AND CAR LOAN")
-    expect reply("compare Debt with love").starts_with("DEBT AND WITH LOVE")
-    expect reply("compare car lo").starts_with("CAR LOAN AND LOAN")
+    expect run("compare Debt Car loan").answer.starts_with("DEBT AND CAR LOAN")
+    expect run("compare Debt Car lo").answer.starts_with("DEBT AND CAR LOAN")
+    expect run("compare Car loan").answer.starts_with("NOVEL AND CAR LOAN")
+    expect run("compare Debt with love").answer.starts_with("DEBT AND WITH LOVE")
+    expect run("compare car lo").answer.starts_with("CAR LOAN AND LOAN")
   })
 }
 
@@ -1615,7 +1621,7 @@ test "a view refuses a number or a date, and the voyage stays open unless one wa
   refusal = "takes no number or date. To look closer, use `zoom`."
   with_tool(() => {
     write_logbook("Novel", 400, "pages")
-    _ = converse_in_june(1, [
+    expect_turns(1, [
       ("chart 2026-03-01 2026-03-10", "`chart` {refusal}"),
       ("weeks 3", "`weeks` {refusal}"),
       ("log 4", "Entry #1: +4 on 2026-06-01. Novel stands at 4 of 400 pages."),
@@ -1628,9 +1634,9 @@ test "a view refuses a number or a date, and the voyage stays open unless one wa
 test "a goal's currency sign gives the unit, even after a plus" with scenarios {
   (sign, unit, other) = each(("$", "dollars", "€"), ("€", "euros", "£"), ("£", "pounds", "$"))
   with_tool(() => {
-    expect reply("new Trip {each("", "+")}{sign}5,000")
+    expect run("new Trip {each("", "+")}{sign}5,000").answer
       .starts_with("Trip puts to sea, with 5,000 {unit} to go.")
-    expect reply("log {other}5").ends_with("but Trip is in {unit}.")
+    expect run("log {other}5").answer.ends_with("but Trip is in {unit}.")
   })
 }
 
@@ -1638,17 +1644,17 @@ test "an import's receipt sets off the thousands in both of its counts" with sce
   stands = "that the log already had. Trip stands at 1,000 of 5,000 km."
   with_tool(() => {
     write_file("days.csv", List.filled_by(1000, back => "{helpers.day(-back)},1\n").join(""))
-    expect reply("new Trip 5,000 km\nimport days.csv")
+    expect run("new Trip 5,000 km\nimport days.csv").answer
       == "Imported 1,000 entries, and skipped 0 {stands}"
-    expect reply("import days.csv") == "Imported 0 entries, and skipped 1,000 {stands}"
+    expect run("import days.csv").answer == "Imported 0 entries, and skipped 1,000 {stands}"
   })
 }
 
 test "a refused line leaves no voyage open just when it may have meant another" with scenarios {
   closed = "No voyage is open. Type one's name, or `list` to see them."
   with_tool(() => {
-    _ = run_command(june, input: "new Walk 80 km\nnew Quit smoking 90 days\nnew Novel 400 pages")
-    _ = converse_in_june(1, [
+    _ = run("new Walk 80 km\nnew Quit smoking 90 days\nnew Novel 400 pages")
+    expect_turns(1, [
       ("zoom storm 9", "Novel has no storm 9. Type `storms` to list them."),
       (
         "log 1,5",
@@ -1678,7 +1684,7 @@ test "a refused line leaves no voyage open just when it may have meant another" 
 test "`quit` ends the run, unless more words make it the start of a name" with scenarios {
   with_tool(() => {
     _ = run("new Quit smoking 90 days\nnew Novel 400 pages")
-    expect reply("quit smok\nlog 1").ends_with("Quit smoking stands at 1 of 90 days.")
+    expect run("quit smok\nlog 1").answer.ends_with("Quit smoking stands at 1 of 90 days.")
 
     saved = read_file("stone-logbook.json")
     expect run("{each("quit", "exit", "q")}\nlog 9").exit_code == 0
@@ -1690,9 +1696,9 @@ test "a command's word wins over a name that's just that word, and `show` reache
     with scenarios {
   with_tool(() => {
     _ = run("new List 5 lists\nnew Novel 400 pages")
-    expect reply("List").starts_with("YOUR VOYAGES")
-    expect reply("List\nlog 1").ends_with("Novel stands at 1 of 400 pages.")
-    expect reply("show List\nlog 1").ends_with("List stands at 1 of 5 lists.")
+    expect run("List").answer.starts_with("YOUR VOYAGES")
+    expect run("List\nlog 1").answer.ends_with("Novel stands at 1 of 400 pages.")
+    expect run("show List\nlog 1").answer.ends_with("List stands at 1 of 5 lists.")
   })
 }
 
@@ -1700,6 +1706,6 @@ test "`list`, `shore`, `compare`, `examples` and `help` ignore a number or a dat
   line = each("list", "voyages", "shore", "compare Almanac", "examples", "help")
   with_tool(() => {
     expect run(line).exit_code == 0
-    expect reply("{line} {each("3", "2026-05-04")}") == reply(line)
+    expect run("{line} {each("3", "2026-05-04")}").answer == run(line).answer
   })
 }

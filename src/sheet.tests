@@ -101,11 +101,7 @@ test "whatever its notes hold, a well-formed sheet is read in full" (
   for index, marks in [first] + others {
     note = "a{marks.map(mark => [",", ";", "\t", "|", "\"", "\n"][mark]).join("b")}c"
     sheet.write_row(["{day(index)}", "{index}", note])
-    meant.push(Draft {
-      date: day(index),
-      amount: Amount(index),
-      note: note.words().list().join(" "),
-    })
+    meant.push(Draft { date: day(index), amount: Amount(index), note: helpers.squeeze(note) })
   }
 
   expect parse(sheet.take_text()) == meant
