@@ -3,22 +3,18 @@ import server/scenarios {
   CommandResult, check_all_or_nothing, check_concurrent, read_file, run_command, start_command,
   wait, write_file,
 }
-import json
-import time { Date }
-import ./amounts
 import ./examples
 import ./help
 import ./helpers { squeeze }
-import ./logbook { Logbook, ReadingKind }
 
 // Today is a Monday. A test that needs another day says why.
-const options = "--today 2026-06-01"
+pub const options = "--today 2026-06-01"
 
-fn with_tool(scene: fn()) { scenarios.run(main, autostart: false, scene) }
+pub fn with_tool(scene: fn()) { scenarios.run(main, autostart: false, scene) }
 
 // All that came of one run. Its greeting and its answers are squeezed, and have no rules in their
 // headings, so that it doesn't matter where their lines break.
-data Transcript {
+pub data Transcript {
   exit_code: Int,
   stdout: Text,
   stderr: Text,
@@ -28,7 +24,7 @@ data Transcript {
 }
 
 // Starts the tool, pipes these lines in, and waits for it to end.
-fn run(input: [u8], arguments: Str = options) -> Transcript {
+pub fn run(input: [u8], arguments: Str = options) -> Transcript {
   CommandResult { exit_code, stdout, stderr } = run_command(arguments, input: input)
   parts = stdout.split_text("\n > ").map(part => part.replace("─", ""))
   turns = parts[1..].map(part => {
@@ -41,13 +37,30 @@ fn run(input: [u8], arguments: Str = options) -> Transcript {
 }
 
 // Says whether these lines were printed together, space for space.
-fn Transcript.has_lines(self, lines: [Str]) -> Bool { @stdout.contains("\n {lines.join("\n ")}\n") }
+pub fn Transcript.has_lines(self, lines: [Str]) -> Bool {
+  @stdout.contains("\n {lines.join("\n ")}\n")
+}
 
 // Runs the lines of these turns, and expects just their answers.
-fn expect_turns(exit_code: Int, turns: [(Text, Text)]) {
+pub fn expect_turns(exit_code: Int, turns: [(Text, Text)]) {
   transcript = run(turns.map(((line, _)) => line).join("\n"))
   expect transcript.turns == turns
   expect transcript.exit_code == exit_code
+}
+
+// Writes a logbook of one voyage, with no word of which was changed last, as older ones have none.
+pub fn write_logbook(name: Str, goal: Int, unit: Str, log: [(Str, Int)] = []) {
+  var entries = List<Text>()
+  for index, (date, amount) in log {
+    entries.push(
+      "\{\"number\": {index + 1}, \"date\": \"{date}\", \"amount\": {amount}, \"note\": \"\"}"
+    )
+  }
+
+  write_file(
+    "stone-logbook.json",
+    "\{\"voyages\": [\{\"name\": \"{name}\", \"goal\": {goal}, \"unit\": \"{unit}\", \"entries\": [{entries.join(", ")}]}]}\n",
+  )
 }
 
 test "entries are kept from one run to the next" with scenarios {
@@ -315,353 +328,6 @@ test "an entry gets the day that it's typed on, in a session that's left open" w
   })
 }
 
-type Step = log(offset: u8, amount: i8) | strike_newest | abandon | raise | narrow(u8) | nonsense
-type Steps = List<Step> where it.size <= 12
-
-test "after any commands, the next run's total matches a plain model" (steps: Steps)
-    with scenarios {
-  var lines: List<Text> = ["new Novel 100 pages"], logged = List<Int>(), is_sunk = false
-  for step in steps {
-    match step {
-      :log(offset, amount) => {
-        lines.push("log {helpers.day(offset)} {amount}")
-        if not is_sunk { logged.push(amount) }
-      }
-      :strike_newest => {
-        lines.push("strike {logged.size}")
-        _ = logged.pop()
-      }
-      :abandon => {
-        lines.push("abandon")
-        if logged.sum() < 100 { is_sunk = true }
-      }
-      :raise => {
-        lines.push("raise")
-        is_sunk = false
-      }
-      :narrow(extra) => lines.push("width {20 + Int(extra) / 4}\nshow")
-      :nonsense => lines.push("log 1,5")
-    }
-  }
-
-  with_tool(() => {
-    _ = run(lines.join("\n"))
-    total = logged.sum().with_commas()
-    expect run("shore").answer.contains("+ {if is_sunk { total[..] } else { "0" }} on the seabed")
-    expect run("shore").answer.contains("= {total} pages.")
-  })
-}
-
-// There are few names, days and amounts, so that steps often meet.
-type Name = ant | bee
-type Few = Int where 0 <= it <= 2
-const model_today = 1  // So an offset is yesterday, today or tomorrow.
-fn date_of(offset: Few) -> Date { helpers.day(146 + offset) }
-expect options == "--today {date_of(model_today)}"
-data Row { offset: Few, size: Few, has_note: Bool }
-type Rows = List<Row> where 1 <= it.size <= 4
-
-type Command =
-  | launch(Name)
-  | show(Name)
-  | erase(Name)
-  | import_rows(Rows, ReadingKind?)
-  | log(Name?, Row, ReadingKind?)
-  | amend(Name?, Few, Row, has_date: Bool)
-  | strike(Name?, Few, Few)
-  | goal(Name?, Few)
-  | rhythm(Name?, Few)
-  | abandon(Name?, Few)
-  | raise(Name?)
-  | name_alone(Name)
-  | stone(Name?)
-  | bad_amount(Name?)
-  | mistyped
-
-type Commands = List<Command> where it.size <= 20
-
-fn Row.amount(self) -> Int { [-2, 3, 7][@size] }
-
-fn Row.note(self) -> Str {
-  if @has_note { "a note" } else { "" }
-}
-
-fn Row.saved(self) -> logbook.Version {
-  logbook.Version { date: date_of(@offset), figure: amounts.Amount(@amount()), note: @note() }
-}
-
-// The goal is the one that stood when the row was logged.
-data Line { number: Int, row: Row, kind: ReadingKind?, goal: Int, earlier: List<Row> = [] }
-
-fn Line.place(self) -> (Int, Int) { (@row.offset, @number) }
-
-data Ship {
-  name: Name,
-  goal: Int,
-  sunk_on: Few? = none,
-  rhythm: logbook.Rhythm? = none,
-  log: List<Line> = [],
-}
-
-data Fleet { ships: List<Ship> = [], open: Name? = none, last_changed: Name? = none }
-
-// Opens the voyage that a new run does. Without one that was changed last, that's the one with the
-// latest entry, with abandoned ones last.
-fn Fleet.restart(edit self) {
-  likeliest = @ships.max_by(ship => {
-    (ship.sunk_on is none, ship.log.map(line => Int(line.row.offset)).max() else -1)
-  })
-
-  @open = @last_changed else likeliest?.name
-}
-
-// Returns false if the command has to be refused.
-fn Fleet.obey(edit self, command: Command) -> Bool {
-  named = match command {
-    :launch(name) | :show(name) | :erase(name) | :name_alone(name) => some(name)
-    :log(name, _, _) | :strike(name, _, _) | :goal(name, _) | :rhythm(name, _) => name
-    :abandon(name, _) | :raise(name) | :stone(name) | :bad_amount(name) => name
-    :amend(name, _, _, _) => name
-    :import_rows(_, _) => none
-    :mistyped => {
-      @open = none
-      return false
-    }
-  }
-
-  // Whoever names a voyage has left the one before, whether or not they get to the new one.
-  name = named else @open else return false
-  if named is not none and command is not :erase(_) { @open = none }
-  if @ships.find_where(ship => ship.name == name) is some(index) {
-    if not @ships[index].obey(command) { return false }
-    if command is :erase(_) {
-      _ = @ships.remove(index)
-      if @open == name { @open = none }
-      if @last_changed == name { @last_changed = none }
-      return true
-    }
-  } else {
-    if command is not :launch(_) { return false }
-    @ships.push(Ship { name, goal: 10 })
-  }
-
-  @open = name
-  if command is not :show(_) | :name_alone(_) | :stone(_) { @last_changed = name }
-  true
-}
-
-fn Ship.obey(edit self, command: Command) -> Bool {
-  is_sunk = @sunk_on is not none
-  match command {
-    :launch(_) | :bad_amount(_) | :mistyped => return false
-    :show(_) | :name_alone(_) => {}
-    :stone(_) => return if is_sunk { @total() > 0 } else { @total() >= @goal }
-    :erase(_) => return @log.is_empty()
-    :log(_, row, kind) => if @takes(row, kind) { @add(row, kind) } else { return false }
-    :import_rows(rows, kind) => {
-      if not rows.all(row => @takes(row, kind)) { return false }
-      held = @log.filter(line => line.kind == kind).map(line => line.earlier + [line.row])
-      is_newest_first = kind is not none and rows[0].offset > rows[rows.size - 1].offset
-      taken = if is_newest_first { rows.reversed() } else { rows }
-      for index, is_skipped in helpers.are_skipped(taken, held) {
-        if not is_skipped { @add(taken[index], kind) }
-      }
-    }
-    :amend(_, which, row, has_date) => {
-      edit line = @log.first_where(each => each.number == which + 1) else return false
-      offset = if has_date { row.offset } else { line.row.offset }
-      if is_sunk or (line.kind is not none and offset > model_today) { return false }
-      amended = Row { offset, size: row.size, has_note: row.has_note or line.row.has_note }
-      if amended != line.row { line.earlier.push(line.row) }
-      line.row = amended
-    }
-    :strike(_, from, to) => {
-      kept = @log.filter(line => line.number < from + 1 or line.number > to + 1)
-      if kept.size == @log.size { return false }
-      @log = kept
-    }
-    :goal(_, tens) => if tens == 0 { return false } else { @goal = tens * 10 }
-    :rhythm(_, weeks) => if weeks == 0 { return false } else { @rhythm = weeks }
-    :abandon(_, offset) => {
-      if is_sunk or @total() >= @goal or offset > model_today { return false }
-      if @log.any(line => offset < line.row.offset <= model_today) { return false }
-      @sunk_on = offset
-    }
-    :raise(_) => if is_sunk { @sunk_on = none } else { return false }
-  }
-
-  true
-}
-
-fn Ship.total(self) -> Int { total_of(@log) }
-
-// That's what the latest reading set, and the plain entries since.
-fn total_of(log: [Line]) -> Int {
-  latest = log.filter(line => line.kind is not none).max_by(line => line.place())
-    else return log.sum(line => line.row.amount())
-  figure = latest.row.amount()
-  since = log.filter(line => line.place() > latest.place()).sum(line => line.row.amount())
-  since + if latest.kind is some(:left) { latest.goal - figure } else { figure }
-}
-
-fn Ship.takes(self, row: Row, kind: ReadingKind?) -> Bool {
-  @sunk_on is none and (kind is none or row.offset <= model_today)
-}
-
-fn Ship.add(edit self, row: Row, kind: ReadingKind?) {
-  @log.push(Line { number: (@log.last()?.number else 0) + 1, row, kind, goal: @goal })
-}
-
-// Returns the words of the rows that `entries` lists.
-fn Ship.listed(self) -> Text {
-  rows = @log.sorted_by(line => line.place()).map(line => {
-    before = total_of(@log.filter(other => other.place() < line.place()))
-    total = total_of(@log.filter(other => other.place() <= line.place()))
-    amount = amounts.signed(amounts.Amount(total - before))
-    given = if line.kind is some(kind) { "{kind.name} {line.row.amount()}" } else { "" }
-    "#{line.number} {date_of(line.row.offset)} {amount} {total} {given} {line.row.note()}"
-  })
-
-  squeeze(rows.join(" "))
-}
-
-fn Ship.saved(self) -> logbook.Voyage {
-  logbook.Voyage {
-    name: @name.name,
-    goal: amounts.Amount(@goal),
-    unit: "km",
-    abandoned: @sunk_on.map(offset => date_of(offset)),
-    rhythm: @rhythm,
-    entries: @log.map(line => logbook.Record {
-      number: line.number,
-      date: date_of(line.row.offset),
-      figure: amounts.Amount(line.row.amount()),
-      note: line.row.note(),
-      reading: line.kind.map(kind => logbook.Reading { kind, goal: amounts.Amount(line.goal) }),
-      earlier: if line.earlier.is_empty() { none } else { line.earlier.map(row => row.saved()) },
-    }),
-  }
-}
-
-fn typed(name: Name?) -> Str {
-  if name is some(named) { named.name } else { "" }
-}
-
-// An import's rows are first written to this file.
-fn Command.line(self, file: Str) -> Text {
-  match self {
-    :launch(name) => "new {name.name} 10 km"
-    :show(name) => "show {name.name}"
-    :erase(name) => "erase {name.name}"
-    :import_rows(rows, kind) => {
-      lines = rows.map(row => "{date_of(row.offset)},{row.amount()},{row.note()}")
-      write_file(file, lines.join("\n"))
-      match kind {
-        none => "import {file}"
-        some(:total) => "import totals {file}"
-        some(:left) => "import left {file}"
-      }
-    }
-    :log(name, row, kind) => {
-      verb = kind?.name else "log"
-      "{verb} {typed(name)} {date_of(row.offset)} {row.amount()} {row.note()}"
-    }
-    :amend(name, which, row, has_date) => {
-      date = if has_date { "{date_of(row.offset)}" } else { "" }
-      "amend {typed(name)} {which + 1} {date} {row.amount()} {row.note()}"
-    }
-    :strike(name, from, to) => "strike {typed(name)} {from + 1}-{to + 1}"
-    :goal(name, tens) => "goal {typed(name)} {tens * 10}"
-    :rhythm(name, weeks) => "rhythm {typed(name)} {weeks}"
-    :abandon(name, offset) => "abandon {typed(name)} {date_of(offset)}"
-    :raise(name) => "raise {typed(name)}"
-    :name_alone(name) => name.name
-    :stone(name) => "stone {typed(name)}"
-    :bad_amount(name) => "log {typed(name)} 1,5"
-    :mistyped => "atn"
-  }
-}
-
-// Gives the commands to one run and to the model, and compares what they leave open and saved.
-fn Fleet.check_run(edit self, commands: [Command]) {
-  var lines = List<Text>(), exit_code = 0
-  for index, command in commands {
-    lines.push(command.line("{index}.csv"))
-    if not @obey(command) { exit_code = 1 }
-  }
-
-  // The last line shows which voyage was left open.
-  if @open is none { exit_code = 1 }
-  result = run("{lines.join("\n")}\nwidth 80\nentries", "{options} --width 20")
-  expect result.exit_code == exit_code
-  expect result.stdout.contains(
-    "> entries\n {@open.map(name => name.name.upper_ascii()) else "No voyage is open"}"
-  )
-  if @ships.first_where(ship => ship.name == @open) is some(open) {
-    expect result.answer.ends_with(open.listed())
-  }
-
-  saved = read_file("stone-logbook.json") else panic("the logbook was saved")
-  expect json.decode_saved<Logbook>(saved).voyages == @ships.map(ship => ship.saved())
-}
-
-test "after any commands, in any runs, every saved entry matches a plain model" (
-  first: Commands,
-  second: Commands,
-) with scenarios {
-  set_time_limit(120s)
-  with_tool(() => {
-    var fleet = Fleet {}
-    fleet.check_run([Command.launch(:ant), :launch(:bee)] + first)
-    for commands in [second, []] {
-      // With no voyages left, a run opens on an example, which the model doesn't have.
-      if fleet.ships.is_empty() { return }
-      fleet.restart()
-      fleet.check_run(commands)
-    }
-  })
-}
-
-data Logged { row: Row, kind: ReadingKind? }
-data Amended { which: Few, row: Row, has_date: Bool }
-
-// Among any commands, an amendment seldom finds its entry. Here it mostly does, under a new goal.
-test "after any amendments, every saved entry matches the plain model" (
-  log: [Logged; 3],
-  amendments: [Amended; 4],
-) with scenarios {
-  var commands: List<Command> = [:launch(:ant)]
-  for entry in log { commands.push(:log(none, entry.row, entry.kind)) }
-  commands.push(:goal(none, 2))
-  for change in amendments {
-    commands.push(:amend(none, change.which, change.row, change.has_date))
-  }
-
-  with_tool(() => {
-    var fleet = Fleet {}
-    fleet.check_run(commands)
-  })
-}
-
-test "after any amendments, importing a sheet again adds nothing, even in a later run" (
-  rows: Rows,
-  kind: ReadingKind?,
-  amendments: [Amended; 4],
-) with scenarios {
-  var commands: List<Command> = [:launch(:ant), :import_rows(rows, kind)]
-  for change in amendments {
-    commands.push(:amend(none, change.which, change.row, change.has_date))
-  }
-
-  with_tool(() => {
-    var fleet = Fleet {}
-    fleet.check_run(commands)
-    saved = read_file("stone-logbook.json")
-    fleet.check_run([:import_rows(rows, kind)])
-    expect read_file("stone-logbook.json") == saved
-  })
-}
-
 test "after a refused line that names another voyage, an entry doesn't land in the one before"
     with scenarios {
   line: List<u8> = each(
@@ -716,21 +382,6 @@ test "every start of a voyage's name reaches it, whichever example it's like" wi
     expect run("new {name} 99 km\n{lines.join("\n")}").exit_code == 0
     expect run("list").answer.contains("{name} {name.size} 99 km")
   })
-}
-
-// Writes a logbook of one voyage, with no word of which was changed last, as older ones have none.
-fn write_logbook(name: Str, goal: Int, unit: Str, log: [(Str, Int)] = []) {
-  var entries = List<Text>()
-  for index, (date, amount) in log {
-    entries.push(
-      "\{\"number\": {index + 1}, \"date\": \"{date}\", \"amount\": {amount}, \"note\": \"\"}"
-    )
-  }
-
-  write_file(
-    "stone-logbook.json",
-    "\{\"voyages\": [\{\"name\": \"{name}\", \"goal\": {goal}, \"unit\": \"{unit}\", \"entries\": [{entries.join(", ")}]}]}\n",
-  )
 }
 
 test "a run opens on the voyage that was last begun or changed" with scenarios {
