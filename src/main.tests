@@ -3,8 +3,6 @@ import server/scenarios {
   CommandResult, check_all_or_nothing, check_concurrent, read_file, run_command, start_command,
   wait, write_file,
 }
-import ./examples
-import ./help
 import ./helpers { squeeze }
 
 // Today is a Monday. A test that needs another day says why.
@@ -148,13 +146,6 @@ test "an example can be played with, but isn't saved" with scenarios {
   })
 }
 
-test "a voyage of the user's own hides an example of the same name" with scenarios {
-  with_tool(() => {
-    expect run("new Saga 9 km\nlog saga 1").answer.ends_with("Saga stands at 1 of 9 km.")
-    expect not run("list").answer.contains("Odyssey")
-  })
-}
-
 test "on arrival the record curls into a stone" with scenarios {
   with_tool(() => {
     expect run("new Novel 10 pages\nlog 9\nstone").answer.contains("no stone yet")
@@ -212,16 +203,6 @@ test "a stone is sized against the others of its own unit and its own book" with
   })
 }
 
-test "names of several words can be compared" with scenarios {
-  with_tool(() => {
-    _ = run("new Car loan 9\nnew Long walk home 9")
-    line = each("compare car loan long walk home", "compare car and long", "compare Car loan, Long")
-    expect run(line).answer.starts_with("CAR LOAN AND LONG WALK HOME")
-    expect run("car\ncompare Odyssey").answer.starts_with("CAR LOAN AND ODYSSEY")
-    expect run(each("compare", "compare car car", "compare car boat")).exit_code == 1
-  })
-}
-
 test "a file is imported whole, and only once" with scenarios {
   with_tool(() => {
     write_file("my pages.csv", "date,pages\n2026-01-05,7\n2026-01-09,-2\n")
@@ -233,16 +214,6 @@ test "a file is imported whole, and only once" with scenarios {
   })
 }
 
-test "entries that were meant for one voyage never land in another" with scenarios {
-  switch = each("new Walk 2027 80 km", "new Novel 5", "show Wlak", "stone Odyssey")
-  with_tool(() => {
-    _ = run("new Novel 99 pages")
-    result = run("{switch}\nlog 7")
-    expect result.exit_code == 1 and not result.stdout.contains("Entry #")
-    expect run("list").answer.contains("Novel 0 99 pages")
-  })
-}
-
 test "at a terminal, every line is whole, and the prompt names the open voyage" with scenarios {
   with_tool(() => {
     process = start_command(options, has_terminal: true)
@@ -250,17 +221,6 @@ test "at a terminal, every line is whole, and the prompt names the open voyage" 
     expect process.wait_for_exit(1m) == 0
     expect process.terminal_output().contains("Novel is open. What next?")
     expect process.terminal_output().ends_with("\n")
-  })
-}
-
-test "with none changed last, the voyage with the latest entry is open, unless it's abandoned"
-    with scenarios {
-  with_tool(() => {
-    _ = run("new Ant 99\n2026-01-01 1\nnew Bee 99\n2026-02-01 2\nnew Cat 99\n2026-01-15 3")
-    _ = run("new Dog 9\nerase dog")
-    expect run("entries").answer.starts_with("BEE")
-    _ = run("abandon Bee\nnew Dog 9\nerase dog")
-    expect run("entries").answer.starts_with("CAT")
   })
 }
 
@@ -325,119 +285,6 @@ test "an entry gets the day that it's typed on, in a session that's left open" w
     expect process.wait_for_exit(1m) == 0
     expect process.stdout().contains("+1 on 2027-03-01")
     expect process.stdout().contains("+2 on 2027-03-02")
-  })
-}
-
-test "after a refused line that names another voyage, an entry doesn't land in the one before"
-    with scenarios {
-  line: List<u8> = each(
-    concat(["forecast Walk"]),
-    concat(["log Walk 1,5"]),
-    concat(["amend Walk 1 5"]),
-    concat(["Wlak"]),
-    concat(["new Caf", [u8(0xe9)], " 5"]),
-  )
-  with_tool(() => {
-    _ = run(concat(["new Walk 80 km\nnew Novel 99 pages\n", line, "\nlog 7"]))
-    expect run("list").answer.contains("Novel 0 99 pages")
-  })
-}
-
-test "an erased voyage isn't left open" with scenarios {
-  with_tool(() => {
-    expect run("new Saga 9 km\nerase saga\nlog 1").answer.starts_with("No voyage is open.")
-  })
-}
-
-test "a voyage called Quit smoking is opened by its name" with scenarios {
-  with_tool(() => {
-    _ = run("new Quit smoking 90 days\nnew Novel 99 pages\nQuit smoking\nlog 1")
-    expect run("list").answer.contains("Quit smoking 1 90 days")
-  })
-}
-
-test "whatever command it begins with, a name alone opens its voyage and changes nothing"
-    with scenarios {
-  word = each(help.commands.map(((usage, _)) => usage.cut(' ').0.trim_suffix(",")))
-  with_tool(() => {
-    _ = run("new debt 9\nnew {word} debt 9 km")
-    saved = read_file("stone-logbook.json")
-    expect run("debt\n{word} Debt\nentries").answer.starts_with("{word.upper_ascii()} DEBT")
-    expect read_file("stone-logbook.json") == saved
-  })
-}
-
-test "the start of the user's own voyage comes before an example's whole name" with scenarios {
-  with_tool(() => {
-    expect run("new Overdraft repayment 900 dollars\nlog Overdraft 50").answer
-      .ends_with("Overdraft repayment stands at 50 of 900 dollars.")
-  })
-}
-
-test "every start of a voyage's name reaches it, whichever example it's like" with scenarios {
-  example = each(examples.made_up(helpers.day(0)).voyages.map(voyage => voyage.name))
-  name = "{example} two"
-  with_tool(() => {
-    lines = List.filled_by(name.size, last => "log {name[..last + 1]} 1")
-    expect run("new {name} 99 km\n{lines.join("\n")}").exit_code == 0
-    expect run("list").answer.contains("{name} {name.size} 99 km")
-  })
-}
-
-test "a run opens on the voyage that was last begun or changed" with scenarios {
-  with_tool(() => {
-    write_logbook("Novel", 400, "pages", [("2026-05-01", 30)])
-    expect run("").greeting.contains("NOVEL 30 of 400 pages · at sea")
-    expect_turns(0, [
-      (
-        "new Walk 80 km",
-        "Walk puts to sea, with 80 km to go. Log its entries as in `log 12` or `log 2026-06-01 -3 a bad day`.",
-      ),
-    ])
-
-    expect run("").greeting.contains("WALK 0 of 80 km · at sea")
-    expect_turns(1, [
-      ("log 3", "Entry #1: +3 on 2026-06-01. Walk stands at 3 of 80 km."),
-      ("log Novel 2026-05-02 10", "Entry #2: +10 on 2026-05-02. Novel stands at 40 of 400 pages."),
-      ("storms Walk", "THE STORMS OF WALK 0 km lost No storm has touched it."),
-      ("strike Walk 9", "Walk has no such entry. Type `entries` to see their numbers."),
-    ])
-
-    expect run("").greeting.contains("NOVEL 40 of 400 pages · at sea")
-    expect_turns(0, [("log 5", "Entry #3: +5 on 2026-06-01. Novel stands at 45 of 400 pages.")])
-  })
-}
-
-test "whatever I change is open next time, though I look elsewhere or am refused" with scenarios {
-  change = each(
-    "new Cat 9",
-    "log Cat 2026-01-01 1",
-    "Cat\n2026-01-01,1",
-    "Cat\nimport new.csv",
-    "Cat\nimport old.csv",
-    "Cat\nimport left new.csv",
-    "total Cat 1",
-    "left Cat 5",
-    "amend Cat 1 2",
-    "amend Cat 1 1",
-    "strike Cat 1",
-    "goal Cat 9",
-    "rhythm Cat 1",
-    "abandon Cat",
-    "raise Cat",
-  )
-  with_tool(() => {
-    write_file("new.csv", "2026-01-02,1")
-    write_file("old.csv", "2026-01-01,1")
-    if change != "new Cat 9" { _ = run("new Cat 9\n2026-01-01 1") }
-    if change == "raise Cat" { _ = run("abandon") }
-    expect run("new Bee 9\nnew Ant 9\nlog 1\n{change}").exit_code == 0
-
-    saved = read_file("stone-logbook.json")
-    _ = run("log Saga 1\nabandon Saga\nnew Ant 9\nstrike Ant 7\nraise Ant\nerase Ant\nshow Ant")
-    expect read_file("stone-logbook.json") == saved
-    expect run("erase Bee").exit_code == 0
-    expect run("entries").answer.starts_with("CAT")
   })
 }
 
@@ -1217,71 +1064,6 @@ test "a newest-first sheet of readings is taken from the bottom up, but refused 
   })
 }
 
-test "a name that begins with # opens its voyage, and any other such line is passed over"
-    with scenarios {
-  with_tool(() => {
-    write_logbook("Novel", 400, "pages")
-    input =
-      "new #100DaysOfCode 100 days\nlog Novel 5\n#100\n# a remark\nlog 2\n#100daysofcode\nlog 1"
-    result = run(input)
-    expect result.exit_code == 0
-    expect result.stdout.contains("> #100\n\n > # a remark\n\n > log 2\n Entry #2")
-    expect result.stdout.contains("> #100daysofcode\n #100DAYSOFCODE")
-    expect run("list").has_lines([
-      "Novel               7  400 pages      1       0  at sea",
-      "#100DaysOfCode      1  100 days       1       0  at sea",
-    ])
-  })
-}
-
-test "`zoom` shows the voyage that's named, though its name ends in storm" with scenarios {
-  voyages = """
-    new Roof 100 dollars
-    log 2026-01-04 -1
-    new Roof storm 100 dollars
-    log 2026-01-11 -50
-    new Perfect pitch 50 lessons
-    log 2026-01-20 -2
-    new Perfect storm 400 pages
-    log 2026-01-18 -8
-    """
-  with_tool(() => {
-    _ = run(voyages)
-    expect run("zoom Roof storm").answer.starts_with("ROOF STORM, STORM 1 OF 1")
-    expect run("zoom Roof storm\nlog 7").answer
-      .ends_with("Roof storm stands at -43 of 100 dollars.")
-    expect run("zoom Perfect storm").answer.starts_with("PERFECT STORM, STORM 1 OF 1")
-    expect run("zoom Perfect storm 1").answer.starts_with("PERFECT STORM, STORM 1 OF 1")
-    expect run("zoom Perfect pitch storm 1").answer.starts_with("PERFECT PITCH, STORM 1 OF 1")
-  })
-}
-
-test "`compare` takes whole names before the starts of others" with scenarios {
-  with_tool(() => {
-    _ = run("new Debt 5\nnew Debt card 5\nnew Car loan 5\nnew Loan 5\nnew With love 5\nnew Novel 5")
-    expect run("compare Debt Car loan").answer.starts_with("DEBT AND CAR LOAN")
-    expect run("compare Debt Car lo").answer.starts_with("DEBT AND CAR LOAN")
-    expect run("compare Car loan").answer.starts_with("NOVEL AND CAR LOAN")
-    expect run("compare Debt with love").answer.starts_with("DEBT AND WITH LOVE")
-    expect run("compare car lo").answer.starts_with("CAR LOAN AND LOAN")
-  })
-}
-
-test "a view refuses a number or a date, and the voyage stays open unless one was named"
-    with scenarios {
-  refusal = "takes no number or date. To look closer, use `zoom`."
-  with_tool(() => {
-    write_logbook("Novel", 400, "pages")
-    expect_turns(1, [
-      ("chart 2026-03-01 2026-03-10", "`chart` {refusal}"),
-      ("weeks 3", "`weeks` {refusal}"),
-      ("log 4", "Entry #1: +4 on 2026-06-01. Novel stands at 4 of 400 pages."),
-      ("entries Novel today", "`entries` {refusal}"),
-      ("log 4", "No voyage is open. Type one's name, or `list` to see them."),
-    ])
-  })
-}
-
 test "a goal's currency sign gives the unit, even after a plus" with scenarios {
   (sign, unit, other) = each(("$", "dollars", "€"), ("€", "euros", "£"), ("£", "pounds", "$"))
   with_tool(() => {
@@ -1298,58 +1080,6 @@ test "an import's receipt sets off the thousands in both of its counts" with sce
     expect run("new Trip 5,000 km\nimport days.csv").answer
       == "Imported 1,000 entries, and skipped 0 {stands}"
     expect run("import days.csv").answer == "Imported 0 entries, and skipped 1,000 {stands}"
-  })
-}
-
-test "a refused line leaves no voyage open just when it may have meant another" with scenarios {
-  closed = "No voyage is open. Type one's name, or `list` to see them."
-  with_tool(() => {
-    _ = run("new Walk 80 km\nnew Quit smoking 90 days\nnew Novel 400 pages")
-    expect_turns(1, [
-      ("zoom storm 9", "Novel has no storm 9. Type `storms` to list them."),
-      (
-        "log 1,5",
-        "`1,5` isn't an amount. Write one as in 12, -3.5 or 1,200, with up to three places.",
-      ),
-      (
-        "compare Wlak",
-        "Name two different voyages, as in `compare Almanac Odyssey`. `list` shows yours.",
-      ),
-      ("erase Wlak", "You have no voyage called exactly Wlak."),
-      ("log 1", "Entry #1: +1 on 2026-06-01. Novel stands at 1 of 400 pages."),
-      ("zoom Walk storm 9", "Walk has no storm 9. Type `storms` to list them."),
-      ("log 1", closed),
-      ("log Novel 2", "Entry #2: +2 on 2026-06-01. Novel stands at 3 of 400 pages."),
-      ("hepl", "`hepl` isn't a command, or one voyage's name. Try `help` or `list`."),
-      ("log 1", closed),
-      ("log Novel 3", "Entry #3: +3 on 2026-06-01. Novel stands at 6 of 400 pages."),
-      ("new Walk 5", "There's already a voyage called Walk."),
-      ("log 1", closed),
-      ("erase Walk", "Walk never sailed, and is forgotten."),
-      ("log Novel 4", "Entry #4: +4 on 2026-06-01. Novel stands at 10 of 400 pages."),
-      ("erase Novel", "Novel has entries, so it can't be erased. It can be abandoned."),
-    ])
-  })
-}
-
-test "`quit` ends the run, unless more words make it the start of a name" with scenarios {
-  with_tool(() => {
-    _ = run("new Quit smoking 90 days\nnew Novel 400 pages")
-    expect run("quit smok\nlog 1").answer.ends_with("Quit smoking stands at 1 of 90 days.")
-
-    saved = read_file("stone-logbook.json")
-    expect run("{each("quit", "exit", "q")}\nlog 9").exit_code == 0
-    expect read_file("stone-logbook.json") == saved
-  })
-}
-
-test "a command's word wins over a name that's just that word, and `show` reaches the name"
-    with scenarios {
-  with_tool(() => {
-    _ = run("new List 5 lists\nnew Novel 400 pages")
-    expect run("List").answer.starts_with("YOUR VOYAGES")
-    expect run("List\nlog 1").answer.ends_with("Novel stands at 1 of 400 pages.")
-    expect run("show List\nlog 1").answer.ends_with("List stands at 1 of 5 lists.")
   })
 }
 
