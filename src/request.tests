@@ -218,3 +218,26 @@ test "no view ignores a number or a date, however it's spelled" {
 
   panic("`{value}` was ignored")
 }
+
+test "a command's other spellings mean the same" {
+  (spelling, command) = each(
+    ("?", "help"),
+    ("exit", "quit"),
+    ("q", "quit"),
+    ("voyages", "list"),
+    ("example", "examples"),
+    ("demo", "examples"),
+    ("shore examples", "examples"),
+    ("seabed", "shore"),
+    ("stones", "shore"),
+    ("add 1", "log 1"),
+    ("resume", "raise"),
+    ("storm", "zoom"),
+    ("open", "show"),
+    ("crossing", "chart"),
+    ("disc", "stone"),
+    ("landfall", "forecast"),
+    ("weeks", "waves"),
+  )
+  expect typed(spelling) == typed(command)
+}

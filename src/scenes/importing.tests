@@ -19,6 +19,27 @@ test "a file is imported whole, and only once" with scenarios {
   })
 }
 
+test "a sheet that leaves room for doubt, or has no rows, is refused with the reason"
+    with scenarios {
+  with_tool(() => {
+    write_logbook("Card", 9000, "dollars")
+    write_file("euro.csv", "Datum;Euro\n2026-04-25;1.500\n")
+    write_file("cut.csv", "2026-04-25,1,200 car repair\n")
+    write_file("empty.csv", "date,amount\n")
+    expect_turns(1, [
+      (
+        "import euro.csv",
+        "Nothing was logged: line 2 has `1.500`, whose mark could set off thousands or decimals. Save the sheet with commas between its cells, and a decimal point.",
+      ),
+      (
+        "import cut.csv",
+        "Nothing was logged: line 1 could have an amount that's cut at its comma. Drop that comma, or put a space before the note.",
+      ),
+      ("import empty.csv", "That file has no entries."),
+    ])
+  })
+}
+
 test "an import's receipt sets off the thousands in both of its counts" with scenarios {
   stands = "Trip stands at 1,000 of 5,000 km."
   with_tool(() => {

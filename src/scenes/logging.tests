@@ -53,3 +53,23 @@ test "an entry gets the day that it's typed on, in a session that's left open" w
     expect process.stdout().contains("+2 on 2027-03-02")
   })
 }
+
+test "a bare amount or a pasted row is an entry, as one after `add` is" with scenarios {
+  with_tool(() => {
+    write_logbook("Novel", 400, "pages")
+    expect_turns(0, [
+      ("12 a start", "Entry #1: +12 on 2026-06-01. Novel stands at 12 of 400 pages."),
+      ("2026-05-04 -3 cut a scene", "Entry #2: -3 on 2026-05-04. Novel stands at 9 of 400 pages."),
+      ("2026-05-11,7,pasted", "Entry #3: +7 on 2026-05-11. Novel stands at 16 of 400 pages."),
+      ("add yesterday 4", "Entry #4: +4 on 2026-05-31. Novel stands at 20 of 400 pages."),
+    ])
+    expect run("weeks").has_lines([
+      "Days                      Won  Lost  Total  Entries",
+      "2026-05-04 to 2026-05-10    0     3     -3  #2",
+      "2026-05-11 to 2026-05-17    7     0      4  #3",
+      "2026-05-18 to 2026-05-24    0     0      4",
+      "2026-05-25 to 2026-05-31    4     0      8  #4",
+      "2026-06-01                 12     0     20  #1",
+    ])
+  })
+}
