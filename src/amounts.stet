@@ -15,8 +15,14 @@ pub table Currency | sign: Str {
   pounds           | "£"
 }
 
-// Returns the currency whose sign a written amount bears.
-pub fn currency_of(text: Str) -> Currency? {
+// A currency's sign, and the whole amount that bore it, such as -$40.
+pub data Sign { currency: Currency, written: Text }
+
+pub fn sign_of(written: Str) -> Sign? {
+  currency_of(written).map(currency => Sign { currency, written })
+}
+
+fn currency_of(text: Str) -> Currency? {
   Currency.all.first_where(currency => text.contains(currency.sign))
 }
 

@@ -2,7 +2,7 @@
 import json { Json }
 import time { Date }
 import unicode
-import ./amounts { Amount, Bounded, Currency }
+import ./amounts { Amount, Bounded, Currency, Sign }
 import ./pairing
 import ./tally
 
@@ -12,22 +12,8 @@ pub type EntryNumber = Int where 1 <= it <= 1 << 48
 // About how many weeks pass between a voyage's entries.
 pub type Rhythm = Int where 1 <= it <= 52
 
-// The currency sign that an amount was written with. It's checked against the voyage's unit, and
-// isn't saved.
-pub data Sign {
-  currency: Currency,
-  subject: Text,  // A refusal begins with this, to say which amount is meant.
-}
-
 // A reading's figure says where the total stood, or how much was left.
 pub type ReadingKind = total | left
-
-// What makes a draft a reading, which can't be dated after today.
-pub data AsReading {
-  kind: ReadingKind,
-  today: Date,
-  subject: Text? = none,  // A refusal of a sheet's row begins with this.
-}
 
 // What a typed line says of an entry. A date or a note that was left out is none.
 pub data Given { date: Date? = none, figure: Bounded, note: Text? = none, sign: Sign? = none }
@@ -37,8 +23,9 @@ pub data Draft {
   date: Date,
   amount: Bounded,
   note: Text = "",
-  sign: Sign? = none,
-  reading: AsReading? = none,
+  kind: ReadingKind? = none,
+  sign: Sign? = none,  // This is checked against the voyage's unit, and isn't saved.
+  line: Int? = none,   // If it came from a sheet, a refusal names this line.
 }
 
 pub data Reading {
@@ -82,6 +69,11 @@ pub Logbook is Json { is_saved = true }
 // Why a command wasn't carried out, as a sentence for the person who typed it.
 pub data Refusal { reason: Text }
 
+// One bad line refuses a whole sheet, so that it's never half logged.
+pub fn refusal_of_sheet(line: Int, problem: Str) -> Refusal {
+  Refusal { reason: "Nothing was logged: line {line} {problem}" }
+}
+
 pub fn Record.day(self) -> time.DayNumber { @date.day_number() }
 
 pub fn Voyage.total(self) -> Amount { tally.entries_of(@entries).sum(entry => entry.amount) }
@@ -107,7 +99,7 @@ pub fn Record.rows(self) -> List<Row> {
 }
 
 pub fn Draft.row(self) -> Row {
-  Row { date: @date, figure: @amount, note: @note, kind: @reading?.kind }
+  Row { date: @date, figure: @amount, note: @note, kind: @kind }
 }
 
 // The claims about logging and importing compare rows, so this says when two are the same.
@@ -116,7 +108,7 @@ claim every entry: Record, draft: Draft {
     == (entry.date == draft.date
       and entry.figure == draft.amount
       and entry.note == draft.note
-      and entry.reading?.kind == draft.reading?.kind)
+      and entry.reading?.kind == draft.kind)
 }
 
 // Says that the entry holds this row now, or held it before one of its amendments.
@@ -176,7 +168,7 @@ fn Voyage.log(edit self, drafts: [Draft]) {
 
   for index, draft in drafts {
     number = last + index + 1
-    reading = draft.reading.map(given => Reading { kind: given.kind, goal: @goal })
+    reading = draft.kind.map(kind => Reading { kind, goal: @goal })
     @entries.push(Record {
       number,
       date: draft.date,
@@ -197,11 +189,11 @@ fn Voyage.last_number(self) -> Int {
 pub type Change =
   | log(List<Draft>)
   | merge(List<Draft>)
-  | amend(number: Int, given: Given, today: Date)
+  | amend(number: Int, given: Given)
   | strike(first: Int, last: Int)
   | goal(Goal, Sign?)
   | rhythm(Rhythm)
-  | abandon(date: Date, today: Date)
+  | abandon(Date)
   | raise
 
 // Says that the change, and nothing else, makes `after` of `before`.
@@ -218,7 +210,7 @@ spec fn is_changed(before: Voyage, change: Change, after: Voyage) -> Bool {
         and are_read_against(has[had.size..], before.goal)
         and every entry in has[had.size..] { entry.earlier is none }
     }
-    :amend(number, given, _) => {
+    :amend(number, given) => {
       after == Voyage { ..before, entries: has }
         and before.find(number) is some(index)
         and has.size == had.size
@@ -231,7 +223,7 @@ spec fn is_changed(before: Voyage, change: Change, after: Voyage) -> Bool {
     }
     :goal(goal, _) => after == Voyage { ..before, goal }
     :rhythm(rhythm) => after == Voyage { ..before, rhythm }
-    :abandon(date, _) => after == Voyage { ..before, abandoned: date }
+    :abandon(date) => after == Voyage { ..before, abandoned: date }
     :raise => after == Voyage { ..before, abandoned: none }
   }
 }
@@ -264,14 +256,14 @@ spec fn is_amended(before: Record, given: Given, after: Record) -> Bool {
 
 // Says whether the voyage has to accept the change. Only entry numbers running out can stop it
 // then.
-spec fn is_allowed(voyage: Voyage, change: Change) -> Bool {
+spec fn is_allowed(voyage: Voyage, change: Change, today: Date) -> Bool {
   match change {
     :log(drafts) | :merge(drafts) => {
       voyage.abandoned is none and every draft in drafts {
-        not is_foreign(draft.sign, voyage.unit) and not is_read_ahead(draft)
+        not is_foreign(draft.sign, voyage.unit) and not is_read_ahead(draft, today)
       }
     }
-    :amend(number, given, today) => {
+    :amend(number, given) => {
       voyage.abandoned is none
         and not is_foreign(given.sign, voyage.unit)
         and voyage.find(number) is some(index)
@@ -280,7 +272,7 @@ spec fn is_allowed(voyage: Voyage, change: Change) -> Bool {
     :strike(first, last) => any entry in voyage.entries { first <= entry.number <= last }
     :goal(_, sign) => not is_foreign(sign, voyage.unit)
     :rhythm(_) => true
-    :abandon(date, today) => {
+    :abandon(date) => {
       voyage.abandoned is none
         and tally.total_of(voyage.entries) < voyage.goal.units
         and could_end_on(voyage, date.day_number(), today.day_number())
@@ -302,8 +294,8 @@ spec fn is_foreign(sign: Sign?, unit: Str) -> Bool {
   }
 }
 
-spec fn is_read_ahead(draft: Draft) -> Bool {
-  draft.reading is some(reading) and draft.date.day_number() > reading.today.day_number()
+spec fn is_read_ahead(draft: Draft, today: Date) -> Bool {
+  draft.kind is not none and draft.date.day_number() > today.day_number()
 }
 
 spec fn moves_reading_ahead(entry: Record, given: Given, today: Date) -> Bool {
@@ -318,21 +310,21 @@ spec fn has_numbers_for(voyage: Voyage, change: Change) -> Bool {
   drafts.size <= 1 << 48 and every entry in voyage.entries { entry.number + drafts.size <= 1 << 48 }
 }
 
-fn Voyage.apply(edit self, change: Change) {
+fn Voyage.apply(edit self, change: Change, today: Date) {
   claim if succeeds {
-    is_allowed(old self, change) and is_changed(old self, change, self)
+    is_allowed(old self, change, today) and is_changed(old self, change, self)
   }
 
-  claim if is_allowed(old self, change) and has_numbers_for(old self, change) { succeeds }
+  claim if is_allowed(old self, change, today) and has_numbers_for(old self, change) { succeeds }
   claim if fails { self == old self }
 
   // Whatever the dates of its entries, a voyage that's at sea can be given up today.
-  claim if change is :abandon(date, today) and date == today {
+  claim if change is :abandon(date) and date == today {
     succeeds == (old @abandoned is none and tally.total_of(old @entries) < (old @goal).units)
   }
 
   // Amending touches only the entry that's named, and no entry changes its number or its kind.
-  claim if change is :amend(number, _, _) {
+  claim if change is :amend(number, _) {
     @entries.size == (old @entries).size and every index, entry in old @entries {
       @entries[index].number == entry.number
         and @entries[index].reading == entry.reading
@@ -341,12 +333,12 @@ fn Voyage.apply(edit self, change: Change) {
   }
 
   // Abandoning a voyage loses none of its entries.
-  claim if change is :goal(_, _) | :rhythm(_) | :abandon(_, _) | :raise { @entries == old @entries }
+  claim if change is :goal(_, _) | :rhythm(_) | :abandon(_) | :raise { @entries == old @entries }
 
   match change {
     :log(drafts) | :merge(drafts) => {
-      for draft in drafts { @check_sign(draft.sign) }
-      for draft in drafts { draft.check_date() }
+      for draft in drafts { @check_sign(draft.sign, draft.line) }
+      for draft in drafts { draft.check_date(today) }
       if change is :log(_) {
         @log(drafts)
       } else if is_newest_first(drafts) {
@@ -355,14 +347,14 @@ fn Voyage.apply(edit self, change: Change) {
         @log(pairing.not_yet_logged(@entries, drafts))
       }
     }
-    :amend(number, given, today) => @amend(number, given, today)
+    :amend(number, given) => @amend(number, given, today)
     :strike(first, last) => @strike(first, last)
     :goal(goal, sign) => {
       @check_sign(sign)
       @goal = goal
     }
     :rhythm(rhythm) => @rhythm = rhythm
-    :abandon(date, today) => @abandon(date, today)
+    :abandon(date) => @abandon(date, today)
     :raise => {
       if @abandoned is none { fail Refusal { reason: "{@name} isn't on the seabed." } }
       @abandoned = none
@@ -377,23 +369,23 @@ fn Voyage.check_afloat(self) {
 }
 
 // Nothing is ever converted, so a voyage that's in one currency can't take another.
-fn Voyage.check_sign(self, sign: Sign?) {
+fn Voyage.check_sign(self, sign: Sign?, line: Int? = none) {
   claim fails == is_foreign(sign, @unit)
 
-  written = sign else return
-  if Currency.from_name(@unit.lower_ascii()) is some(own) and own != written.currency {
-    fail Refusal {
-      reason: "{written.subject} is in {written.currency.name}, but {@name} is in {@unit}.",
-    }
+  given = sign else return
+  if Currency.from_name(@unit.lower_ascii()) is some(own) and own != given.currency {
+    problem = "is in {given.currency.name}, but {@name} is in {@unit}."
+    if line is some(number) { fail refusal_of_sheet(number, problem) }
+    fail Refusal { reason: "`{given.written}` {problem}" }
   }
 }
 
-fn Draft.check_date(self) {
-  claim fails == is_read_ahead(self)
+fn Draft.check_date(self, today: Date) {
+  claim fails == is_read_ahead(self, today)
 
-  if @reading is some(reading) and @date > reading.today {
-    subject = reading.subject else fail reading_ahead()
-    fail Refusal { reason: "{subject} is dated after today." }
+  if @kind is not none and @date > today {
+    if @line is some(number) { fail refusal_of_sheet(number, "is dated after today.") }
+    fail reading_ahead()
   }
 }
 
@@ -401,7 +393,7 @@ fn reading_ahead() -> Refusal { Refusal { reason: "A reading can't be dated afte
 
 // A day's readings go by their numbers, so such a sheet has to be taken from the bottom up.
 fn is_newest_first(sheet: [Draft]) -> Bool {
-  sheet is [first, .., last] and first.reading is not none and first.date > last.date
+  sheet is [first, .., last] and first.kind is not none and first.date > last.date
 }
 
 fn Voyage.abandon(edit self, date: Date, today: Date) {
@@ -493,23 +485,23 @@ pub fn Logbook.launch(edit self, name: Str, goal: Goal, sign: Sign?, unit: Str) 
   @last_changed = name
 }
 
-pub fn Logbook.apply(edit self, name: Str, change: Change) {
+pub fn Logbook.apply(edit self, name: Str, change: Change, today: Date) {
   claim if fails { self == old self } else { @last_changed == name }
   claim if (old self).find(name) is some(index) {
     before = (old @voyages)[index]
     @voyages.size == (old @voyages).size
       and @voyages == (old @voyages).with_item_at(index, @voyages[index])
       and if succeeds {
-        is_allowed(before, change) and is_changed(before, change, @voyages[index])
+        is_allowed(before, change, today) and is_changed(before, change, @voyages[index])
       } else {
-        not (is_allowed(before, change) and has_numbers_for(before, change))
+        not (is_allowed(before, change, today) and has_numbers_for(before, change))
       }
   } else {
     fails
   }
 
   index = @find(name) else fail no_voyage(name)
-  @voyages[index].apply(change)
+  @voyages[index].apply(change, today)
   @last_changed = name
 }
 

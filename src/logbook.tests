@@ -1,5 +1,7 @@
 import ./helpers { day }
 
+fn today() -> Date { day(9) }
+
 fn novel() -> Voyage { Voyage { name: "Novel", goal: 100, unit: "pages" } }
 
 test "entries are numbered as they're logged, whatever their dates" {
@@ -25,19 +27,19 @@ test "amounts that cancel out still count toward the limit" {
 
 test "striking entries leaves the others and their numbers alone" {
   var voyage = novel()
-  voyage.apply(:log(List.filled(4, Draft { date: day(0), amount: 1 })))
-  voyage.apply(:strike(2, 3))
+  voyage.apply(:log(List.filled(4, Draft { date: day(0), amount: 1 })), today())
+  voyage.apply(:strike(2, 3), today())
   expect voyage.entries.map(entry => entry.number) == [1, 4]
-  expect voyage.apply(:strike(2, 3)) fails Refusal { .. }
+  expect voyage.apply(:strike(2, 3), today()) fails Refusal { .. }
 }
 
 test "merging skips what's there, but keeps a true repeat" {
   var voyage = novel()
   same = Draft { date: day(0), amount: 5 }
-  voyage.apply(:merge([same, same]))
-  voyage.apply(:merge([same, same]))
+  voyage.apply(:merge([same, same]), today())
+  voyage.apply(:merge([same, same]), today())
   expect voyage.total() == 10
-  voyage.apply(:merge([same, same, same, Draft { ..same, note: "again" }]))
+  voyage.apply(:merge([same, same, same, Draft { ..same, note: "again" }]), today())
   expect voyage.total() == 20
 }
 
@@ -52,9 +54,9 @@ test "an import skips as many rows as can be paired with entries, and the earlie
 ) {
   var voyage = novel()
   for index, history in histories {
-    voyage.apply(:log([Draft { date: day(0), amount: Amount(history[0]) }]))
+    voyage.apply(:log([Draft { date: day(0), amount: Amount(history[0]) }]), today())
     for figure in history[1..] {
-      voyage.apply(:amend(index + 1, Given { figure: Amount(figure) }, day(0)))
+      voyage.apply(:amend(index + 1, Given { figure: Amount(figure) }), today())
     }
   }
 
@@ -63,14 +65,14 @@ test "an import skips as many rows as can be paired with entries, and the earlie
     if not is_skipped { wanted.push(Amount(rows[index])) }
   }
 
-  voyage.apply(:merge(rows.map(figure => Draft { date: day(0), amount: Amount(figure) })))
+  voyage.apply(:merge(rows.map(figure => Draft { date: day(0), amount: Amount(figure) })), today())
   expect voyage.entries[histories.size..].map(entry => Amount(entry.figure)) == wanted
 }
 
 data Balance { offset: Figure, figure: Figure }
 
-fn Balance.draft(self, reading: AsReading?) -> Draft {
-  Draft { date: day(@offset), amount: Amount(@figure), reading }
+fn Balance.draft(self, kind: ReadingKind?) -> Draft {
+  Draft { date: day(@offset), amount: Amount(@figure), kind }
 }
 
 test "readings over several days give the same entries, newest first or oldest first" (
@@ -79,19 +81,18 @@ test "readings over several days give the same entries, newest first or oldest f
   balances: List<Balance>,
   kind: ReadingKind,
 ) {
-  reading = AsReading { kind, today: day(9) }
   var before = novel()
-  before.apply(:log(logged.map(each => each.draft(reading))))
+  before.apply(:log(logged.map(each => each.draft(kind))), today())
   for index, figure in amended.first_items(logged.size) {
-    before.apply(:amend(index + 1, Given { figure: Amount(figure) }, day(9)))
+    before.apply(:amend(index + 1, Given { figure: Amount(figure) }), today())
   }
 
   // The two rows that are added make sure of several days.
   rows = [Balance { offset: 0, figure: 0 }] + balances + [Balance { offset: 1, figure: 0 }]
-  sheet = rows.sorted_by(row => row.offset).map(row => row.draft(reading))
+  sheet = rows.sorted_by(row => row.offset).map(row => row.draft(kind))
   var oldest_first = copy before, newest_first = copy before
-  oldest_first.apply(:merge(sheet))
-  newest_first.apply(:merge(sheet.reversed()))
+  oldest_first.apply(:merge(sheet), today())
+  newest_first.apply(:merge(sheet.reversed()), today())
   expect newest_first == oldest_first
 }
 
@@ -101,12 +102,12 @@ test "only a sheet of readings that ends before it begins is taken from the bott
   last: Balance,
   kind: ReadingKind?,
 ) {
-  reading = kind.map(chosen => AsReading { kind: chosen, today: day(9) })
-  sheet = ([first] + between + [last]).map(row => row.draft(reading))
+  sheet = ([first] + between + [last]).map(row => row.draft(kind))
   var imported = novel(), typed = novel()
-  imported.apply(:merge(sheet))
+  imported.apply(:merge(sheet), today())
   typed.apply(
-    :log(if kind is not none and last.offset < first.offset { sheet.reversed() } else { sheet })
+    :log(if kind is not none and last.offset < first.offset { sheet.reversed() } else { sheet }),
+    today(),
   )
   expect imported == typed
 }
@@ -120,21 +121,28 @@ test "room is made for a row along a chain of any length" {
   }
 
   offsets = List.filled_by(99_999, index => index + 1) + [0, 100_000]
-  voyage.apply(:merge(offsets.map(offset => Draft { date: day(offset), amount: 1 })))
+  voyage.apply(:merge(offsets.map(offset => Draft { date: day(offset), amount: 1 })), today())
   expect voyage.entries[100_000..].map(entry => entry.date) == [day(100_000)]
 }
 
 test "a day that's too early is refused for the latest entry that isn't dated ahead" {
   var voyage = helpers.voyage_of([(3, 1), (30, 1), (9, 0), (5, -1)])
-  expect voyage.apply(:abandon(day(1), day(each(9, 29)))) fails Refusal {
+  expect voyage.apply(:abandon(day(1)), day(each(9, 29))) fails Refusal {
     reason: "Novel has an entry on 2026-01-14, and can't be abandoned before then.",
   }
 }
 
 test "amounts that would overflow before a reading are refused, and never added up" {
   var book = Logbook { voyages: [novel()] }
-  reading = AsReading { kind: each(ReadingKind.all), today: day(1) }
-  book.apply("Novel", :log([Draft { date: day(1), amount: 0, reading }]))
-  book.apply("Novel", :merge(List.filled(20, Draft { date: day(0), amount: amounts.most })))
+  book.apply(
+    "Novel",
+    :log([Draft { date: day(1), amount: 0, kind: each(ReadingKind.all) }]),
+    today(),
+  )
+  book.apply(
+    "Novel",
+    :merge(List.filled(20, Draft { date: day(0), amount: amounts.most })),
+    today(),
+  )
   expect book.check_size() fails Refusal { .. }
 }

@@ -5,9 +5,9 @@
 // leaves the open voyage, follow from that.
 import time { Date }
 import unicode
-import ./amounts { Bounded, is_bare_number }
+import ./amounts { Bounded, Sign, is_bare_number, sign_of }
 import ./calendar { Span }
-import ./logbook { AsReading, Change, Draft, Given, Goal, ReadingKind, Refusal, Rhythm, Sign }
+import ./logbook { Change, Draft, Given, Goal, ReadingKind, Refusal, Rhythm }
 import ./page { Columns }
 import ./sheet
 import ./zoom { Target }
@@ -258,8 +258,8 @@ fn parse_on_voyage(verb: VoyageVerb, name: Str, values: [Str], today: Date) -> R
     }
     :rhythm => :change(name, :rhythm(parse_rhythm(values)))
     :abandon => match values {
-      [] => :change(name, :abandon(today, today))
-      [date] => :change(name, :abandon(parse_date(date, today), today))
+      [] => :change(name, :abandon(today))
+      [date] => :change(name, :abandon(parse_date(date, today)))
       else => fail usage("abandon Novel {today}")
     }
     :raise => if values.is_empty() { :change(name, :raise) } else { fail usage("raise Novel") }
@@ -298,10 +298,6 @@ pub fn parse_amount(word: Str) -> Bounded {
   }
 }
 
-fn sign_of(amount: Str) -> Sign? {
-  amounts.currency_of(amount).map(currency => Sign { currency, subject: "`{amount}`" })
-}
-
 fn parse_goal(word: Str) -> Goal {
   Goal.of(parse_amount(word)) else fail Refusal { reason: "A goal has to be above zero." }
 }
@@ -312,8 +308,8 @@ fn parse_draft(words: [Str], today: Date, kind: ReadingKind? = none) -> Draft {
     date: given.date else today,
     amount: given.figure,
     note: given.note else "",
+    kind,
     sign: given.sign,
-    reading: kind.map(chosen => AsReading { kind: chosen, today }),
   }
 }
 
@@ -367,15 +363,19 @@ fn parse_launch(name: Str, values: [Str]) -> Request {
     }
   }
 
-  unit = if values.size > 1 { values[1..].join(" ") } else { Text(implied_unit(values[0])) }
-  :launch(name.trim(), parse_goal(values[0]), sign_of(values[0]), unit)
-}
+  sign = sign_of(values[0])
+  unit = if values.size > 1 {
+    values[1..].join(" ")
+  } else {
+    Text(sign?.currency.name else "units")
+  }
 
-fn implied_unit(goal: Str) -> Str { amounts.currency_of(goal)?.name else "units" }
+  :launch(name.trim(), parse_goal(values[0]), sign, unit)
+}
 
 fn parse_amend(values: [Str], today: Date) -> Change {
   if values is [word, ..] and word.trim_prefix("#").parse_digits(10) is some(number) {
-    return :amend(number, parse_given(values[1..], today, "amend 7"), today)
+    return :amend(number, parse_given(values[1..], today, "amend 7"))
   }
 
   fail usage("amend 7 {today} 12 a note")

@@ -9,20 +9,20 @@ fn typed(line: Str) -> Request {
   request
 }
 
-fn logged(name: Str, offset: Int, amount: Bounded, note: Str = "") -> Request {
-  :change(name, :log([Draft { date: day(offset), amount, note }]))
+fn logged(name: Str, offset: Int, amount: Bounded, note: Str = "", line: Int? = none) -> Request {
+  :change(name, :log([Draft { date: day(offset), amount, note, line }]))
 }
 
 test "an entry can be typed in several ways" {
   expect typed("log 12") == logged("", 9, 12)
   expect typed("2026-01-05 -3 cut Ann's scene") == logged("", 0, -3, "cut Ann's scene")
   expect typed("LOG my novel 1,200 2026-01-06") == logged("my novel", 1, 1200)
-  expect typed("2026-01-06,4,a note") == logged("", 1, 4, "a note")
+  expect typed("2026-01-06,4,a note") == logged("", 1, 4, "a note", line: 1)
   expect typed("add 5k yesterday 2.5 wet") == logged("5k", 8, 2.5, "wet")
 }
 
 test "a name is the words before the goal" {
-  sign = Sign { currency: :dollars, subject: "`$9,000`" }
+  sign = Sign { currency: :dollars, written: "$9,000" }
   expect typed("new \"Car loan\" $9,000") == :launch("Car loan", 9000, sign, "dollars")
   expect typed("new Walk 80 nautical miles") == :launch("Walk", 80, none, "nautical miles")
 }
@@ -163,8 +163,7 @@ test "a reading is read and refused just as an entry is" {
   }
 
   :change(name, :log(drafts)) = plain else panic("it's an entry")
-  reading = AsReading { kind, today: day(9) }
-  expect typed(line) == :change(name, :log([Draft { ..drafts[0], reading }]))
+  expect typed(line) == :change(name, :log([Draft { ..drafts[0], kind }]))
 }
 
 test "an import is of readings only if a file's name follows the word" {
@@ -185,8 +184,7 @@ test "an amendment has just the date and the note that were typed" {
     ("today -9", Given { date: day(9), figure: -9 }),
     ("3 yesterday 200 words", Given { date: day(8), figure: 3, note: "200 words" }),
   )
-  expect typed("Amend my novel {each("1", "#1")} {rest}")
-    == :change("my novel", :amend(1, given, day(9)))
+  expect typed("Amend my novel {each("1", "#1")} {rest}") == :change("my novel", :amend(1, given))
   expect typed("amend 1 {each("3 Jan 2026 40", "1,5", "2026-02-30 1")}") fails Refusal { .. }
 }
 

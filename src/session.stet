@@ -1,14 +1,14 @@
 // Carries out requests, and remembers which voyage is open.
 import time { Date }
 import unicode
-import ./amounts
+import ./amounts { Sign }
 import ./compare
 import ./crossing
 import ./examples
 import ./forecast
 import ./help
 import ./ledger
-import ./logbook { AsReading, Change, Goal, Logbook, Record, Refusal, Sign, Voyage }
+import ./logbook { Change, Goal, Logbook, Record, Refusal, Voyage }
 import ./page { Columns, Page }
 import ./request { Request, View }
 import ./sheet
@@ -93,10 +93,7 @@ fn Session.obey(edit self, asked: Request, edit page: Page) {
     :shore => @show_shore(edit page)
     :width(columns) => @columns = columns
     :launch(name, goal, sign, unit) => @launch(name, goal, sign, unit, edit page)
-    :import_file(file, kind) => {
-      reading = kind.map(given => AsReading { kind: given, today: @today })
-      @change("", :merge(sheet.read_file(file, reading)), edit page)
-    }
+    :import_file(file, kind) => @change("", :merge(sheet.read_file(file, kind)), edit page)
     :erase(name) => @erase(name, edit page)
     :change(name, change) => @change(name, change, edit page)
     :view(name, view) => @view(name, view, edit page)
@@ -276,12 +273,12 @@ fn Session.apply(edit self, found: Found, change: Change) -> (Voyage, Voyage) {
 
   name = found.voyage.name
   if not found.is_example {
-    (before, after) = storage.update(@path, (edit book) => book.apply(name, change))
+    (before, after) = storage.update(@path, (edit book) => book.apply(name, change, @today))
     return (before.voyage(name), after.voyage(name))
   }
 
   var changed = @examples
-  changed.apply(name, change)
+  changed.apply(name, change, @today)
   changed.check_size()
   @examples = changed
   (found.voyage, @examples.voyage(name))
@@ -289,7 +286,7 @@ fn Session.apply(edit self, found: Found, change: Change) -> (Voyage, Voyage) {
 
 // Returns the entries that the change added or amended.
 fn written_by(change: Change, before: Voyage, after: Voyage) -> [Record] {
-  if change is :amend(number, _, _) {
+  if change is :amend(number, _) {
     index = after.find(number) else panic("an amended entry keeps its number")
     return after.entries[index..index + 1]
   }
@@ -312,7 +309,7 @@ fn receipt(change: Change, before: Voyage, after: Survey) -> Text {
       skipped = (drafts.size - added).with_commas()
       "Imported {added.with_noun("entry", "entries")}, and skipped {skipped} that the log already had."
     }
-    :amend(number, _, _) => {
+    :amend(number, _) => {
       entry = after.entries.first_where(each => each.number == number)
         else panic("an amended entry keeps its number")
       "{title(entry)} #{number} is now {amounts.signed(entry.amount)} on {entry.date}."
@@ -320,7 +317,7 @@ fn receipt(change: Change, before: Voyage, after: Survey) -> Text {
     :strike(_, _) => "Struck {(-added).with_noun("entry", "entries")} from the log."
     :goal(_, _) => "The goal has moved."
     :rhythm(weeks) => "The rhythm is now {weeks.with_noun("week", "weeks")}."
-    :abandon(_, _) => "The lashings are cut, and the stone goes down. On Yap, it would still count."
+    :abandon(_) => "The lashings are cut, and the stone goes down. On Yap, it would still count."
     :raise => "The stone is raised, and the raft sails on."
   }
 }
@@ -332,7 +329,7 @@ fn recount(change: Change, before: Voyage, after: Survey) -> Text? {
 
   readings = tally.entries_of(before.entries).filter(entry => entry.reading is not none)
   var had = Map.of(readings, entry => (Int(entry.number), entry.amount))
-  if change is :amend(number, _, _) { _ = had.swap_remove(number) }
+  if change is :amend(number, _) { _ = had.swap_remove(number) }
 
   changed =
     after.entries.filter(entry => had.get(entry.number) is some(amount) and amount != entry.amount)

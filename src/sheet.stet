@@ -5,13 +5,13 @@ import system
 import time { Date }
 import unicode
 import ./amounts
-import ./logbook { AsReading, Draft, Refusal, Sign }
+import ./logbook { Draft, ReadingKind, Refusal }
 
 const separators: [Separator; 4] = [',', ';', '\t', '|']
 const padding = ascii_set(" \"")
 
 // The name comes from the person at the keyboard, who may name any file of theirs.
-pub fn read_file(name: Str, reading: AsReading?) -> List<Draft> {
+pub fn read_file(name: Str, kind: ReadingKind?) -> List<Draft> {
   path = if name.strip_prefix("~/") is some(rest) and Env.get("HOME") is some(home) {
     system.any_path("{home}/{rest}")
   } else {
@@ -19,19 +19,15 @@ pub fn read_file(name: Str, reading: AsReading?) -> List<Draft> {
   }
 
   text = io.read_text(path) catch e { fail Refusal { reason: "That file can't be read: {e}" } }
-  drafts = parse(text, reading)
+  drafts = parse(text, kind)
   if drafts.is_empty() { fail Refusal { reason: "That file has no entries." } }
   drafts
 }
 
 data Row { line: Int, cells: List<Text> }
 
-// How a refusal of this row begins.
-fn Row.subject(self) -> Text { "Nothing was logged: line {@line}" }
-
-// One bad row refuses them all, so that a file is never half logged. With `reading`, each row is
-// a reading of that kind.
-pub fn parse(text: Str, reading: AsReading? = none) -> List<Draft> {
+// With `kind`, each row is a reading of that kind.
+pub fn parse(text: Str, kind: ReadingKind? = none) -> List<Draft> {
   separator = separator_of(text)
   var rows = read_rows(text, separator)
   has_header = rows.first() is some(first) and not first.cells.any(cell => has_digit(cell))
@@ -40,8 +36,8 @@ pub fn parse(text: Str, reading: AsReading? = none) -> List<Draft> {
   has_note_column = has_header and rows.all(row => row.cells.size > 2)
   if has_header { _ = rows.remove(0) }
 
-  rows.map(row => parse_row(row, separator, has_note_column, reading) catch problem {
-    fail Refusal { reason: "{row.subject()} {problem.reason}" }
+  rows.map(row => parse_row(row, separator, has_note_column, kind) catch problem {
+    fail logbook.refusal_of_sheet(row.line, problem.reason)
   })
 }
 
@@ -72,7 +68,7 @@ fn read_rows(text: Str, separator: Separator) -> List<Row> {
   }
 }
 
-fn parse_row(row: Row, separator: Separator, has_note_column: Bool, reading: AsReading?) -> Draft {
+fn parse_row(row: Row, separator: Separator, has_note_column: Bool, kind: ReadingKind?) -> Draft {
   cells = row.cells
   if not (2 <= cells.size <= 3) {
     fail Refusal { reason: "should have a date, an amount and perhaps a note." }
@@ -103,13 +99,13 @@ fn parse_row(row: Row, separator: Separator, has_note_column: Bool, reading: AsR
     }
   }
 
-  sign = amounts.currency_of(written).map(currency => Sign { currency, subject: row.subject() })
   Draft {
     date,
     amount,
     note: unicode.words(note).join(" "),
-    sign,
-    reading: reading.map(given => AsReading { ..given, subject: row.subject() }),
+    kind,
+    sign: amounts.sign_of(written),
+    line: row.line,
   }
 }
 

@@ -4,8 +4,12 @@ import ./helpers { day }
 test "a sheet may have a header, quotes, notes and blank rows" {
   expect parse(
     "\u{feff}Date,Pages,Note\r\n2026-01-05,\"1,200\"\r\n,,\r\n2026-01-06, -3 ,\"a,\nb\"\r\n"
-  ) == [Draft { date: day(0), amount: 1200 }, Draft { date: day(1), amount: -3, note: "a, b" }]
-  expect parse("2026-01-05\t2.5\n") == [Draft { date: day(0), amount: 2.5 }]
+  )
+    == [
+      Draft { date: day(0), amount: 1200, line: 2 },
+      Draft { date: day(1), amount: -3, note: "a, b", line: 4 },
+    ]
+  expect parse("2026-01-05\t2.5\n") == [Draft { date: day(0), amount: 2.5, line: 1 }]
 }
 
 test "a doubtful row refuses the sheet, and is named by its line" {
@@ -85,7 +89,7 @@ test "however it's written, an amount is read as it was meant or else refused" (
 
 test "a note may hold another sheet's separator" {
   note = each("cut a; kept b", "a|b")
-  expect parse("2026-01-05,4,{note}") == [Draft { date: day(0), amount: 4, note }]
+  expect parse("2026-01-05,4,{note}") == [Draft { date: day(0), amount: 4, note, line: 1 }]
 }
 
 type Mark = Int where 0 <= it <= 5
@@ -98,10 +102,13 @@ test "whatever its notes hold, a well-formed sheet is read in full" (
 ) {
   var sheet = csv.Writer.for_programs(each(',', ';', '\t', '|')), meant = List<Draft>()
   if has_header { sheet.write_row(["date", "amount", "note"]) }
+
+  var line = 1 + Int(has_header)
   for index, marks in [first] + others {
     note = "a{marks.map(mark => [",", ";", "\t", "|", "\"", "\n"][mark]).join("b")}c"
     sheet.write_row(["{day(index)}", "{index}", note])
-    meant.push(Draft { date: day(index), amount: Amount(index), note: helpers.squeeze(note) })
+    meant.push(Draft { date: day(index), amount: Amount(index), note: helpers.squeeze(note), line })
+    line += 1 + note.count("\n")
   }
 
   expect parse(sheet.take_text()) == meant
