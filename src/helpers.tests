@@ -3,7 +3,7 @@ import time { Date }
 import unicode
 import ./amounts { Amount }
 import ./calendar { Span }
-import ./logbook { Goal, Record, Rhythm, Voyage }
+import ./logbook { Draft, Goal, Record, Rhythm, Row, Voyage }
 import ./page { Page }
 import ./survey { Survey }
 
@@ -14,6 +14,10 @@ pub fn day(offset: Int) -> Date {
 
 pub fn days(first: Int, last: Int) -> Span {
   Span { first: day(first).day_number(), last: day(last).day_number() }
+}
+
+pub fn draft(offset: Int, figure: Amount, note: Str = "", line: Int? = none) -> Draft {
+  Draft { row: Row { date: day(offset), figure, note }, line }
 }
 
 // Returns a voyage with an entry for each pair of a day and an amount.

@@ -15,17 +15,26 @@ pub type Rhythm = Int where 1 <= it <= 52
 // A reading's figure says where the total stood, or how much was left.
 pub type ReadingKind = total | left
 
+// What an entry holds, and what a sheet's line says. A figure is a number as it was given: the
+// change itself for a plain entry, where one below zero is a setback, or a balance for a reading.
+// What it moved the total by is its amount, which tally works out.
+pub data Row { date: Date, figure: Bounded, note: Text }
+
+pub Row is Json { figure as "amount" }
+
+// A row that's yet to be logged. The rest is for checking it, and isn't saved.
+pub data Draft {
+  row: Row,
+  sign: Sign? = none,
+  line: Int? = none,  // If it came from a sheet, a refusal names this line.
+}
+
 // What a typed line says of an entry. A date or a note that was left out is none.
 pub data Given { date: Date? = none, figure: Bounded, note: Text? = none, sign: Sign? = none }
 
-// A dated amount, or a reading's figure. An amount below zero is a setback.
-pub data Draft {
-  date: Date,
-  amount: Bounded,
-  note: Text = "",
-  kind: ReadingKind? = none,
-  sign: Sign? = none,  // This is checked against the voyage's unit, and isn't saved.
-  line: Int? = none,   // If it came from a sheet, a refusal names this line.
+// Returns the row, with this date and this note in place of any that were left out.
+pub fn Given.row(self, date: Date, note: Str) -> Row {
+  Row { date: @date else date, figure: @figure, note: @note else note }
 }
 
 pub data Reading {
@@ -33,19 +42,14 @@ pub data Reading {
   goal: Goal,  // This is the goal as it stood when the reading was logged.
 }
 
-// What an entry held until it was amended.
-pub data Version { date: Date, figure: Bounded, note: Text }
-
-pub Version is Json { figure as "amount" }
-
-// An entry as it was given, which is all that's saved of it. A plain entry's figure is its amount.
+// An entry as it's saved. Its row's fields stand beside the others, as they do in the file.
 pub data Record {
   number: EntryNumber,
   date: Date,
   figure: Bounded,
   note: Text = "",
   reading: Reading? = none,
-  earlier: List<Version>? = none,  // Until an amendment changes the entry, this isn't saved.
+  earlier: List<Row>? = none,  // It held these before amendments. Until then, this isn't saved.
 }
 
 pub Record is Json { figure as "amount" }
@@ -78,76 +82,64 @@ pub fn Record.day(self) -> time.DayNumber { @date.day_number() }
 
 pub fn Voyage.total(self) -> Amount { tally.entries_of(@entries).sum(entry => entry.amount) }
 
-// All that an entry keeps of a draft. Two that agree in this are the same row to an import.
-pub data Row { date: Date, figure: Bounded, note: Text, kind: ReadingKind? }
+fn Record.row(self) -> Row { Row { date: @date, figure: @figure, note: @note } }
 
-fn Record.row(self) -> Row {
-  Row { date: @date, figure: @figure, note: @note, kind: @reading?.kind }
+// The claims about logging and importing compare rows, so this says when an entry holds one.
+claim every entry: Record, row: Row {
+  (entry.row() == row)
+    == (entry.date == row.date and entry.figure == row.figure and entry.note == row.note)
 }
 
-// Returns the rows that the entry matches: those that it has held, and the one that it holds.
-pub fn Record.rows(self) -> List<Row> {
-  claim every row: Row { result.has(row) == @has_held(row) }
+// Returns the rows that the entry matches in a sheet of this kind.
+pub fn Record.rows(self, kind: ReadingKind?) -> List<Row> {
+  claim every row: Row { result.has(row) == @matches(row, kind) }
 
+  if @reading?.kind != kind { return [] }
   earlier = @earlier else return [@row()]
-  earlier.map(was => Row {
-    date: was.date,
-    figure: was.figure,
-    note: was.note,
-    kind: @reading?.kind,
-  }) + [@row()]
-}
-
-pub fn Draft.row(self) -> Row {
-  Row { date: @date, figure: @amount, note: @note, kind: @kind }
-}
-
-// The claims about logging and importing compare rows, so this says when two are the same.
-claim every entry: Record, draft: Draft {
-  (entry.row() == draft.row())
-    == (entry.date == draft.date
-      and entry.figure == draft.amount
-      and entry.note == draft.note
-      and entry.reading?.kind == draft.kind)
+  earlier + [@row()]
 }
 
 // Says that the entry holds this row now, or held it before one of its amendments.
-pub spec fn Record.has_held(self, row: Row) -> Bool {
-  row == @row()
-    or (row.kind == @reading?.kind and any was in @earlier else [] {
-      was.date == row.date and was.figure == row.figure and was.note == row.note
-    })
+spec fn Record.has_held(self, row: Row) -> Bool {
+  row == @row() or any was in @earlier else [] { was == row }
+}
+
+// A plain row only matches a plain entry, and a row of readings only a reading of its own kind.
+pub spec fn Record.matches(self, row: Row, kind: ReadingKind?) -> Bool {
+  @reading?.kind == kind and @has_held(row)
 }
 
 // Says that `after` is `before`, untouched, and then an entry for each draft.
 spec fn is_logged(before: [Record], drafts: [Draft], after: [Record]) -> Bool {
   after.size == before.size + drafts.size
     and after[..before.size] == before
-    and every index, draft in drafts { after[before.size + index].row() == draft.row() }
+    and every index, draft in drafts { after[before.size + index].row() == draft.row }
 }
 
-// Says that each reading among these keeps this goal, so that a later one can't move its total.
-spec fn are_read_against(entries: [Record], goal: Goal) -> Bool {
+// Says that these entries are all of this kind, and have held nothing else. Each reading keeps this
+// goal, so that a later one can't move its total.
+spec fn are_new(entries: [Record], kind: ReadingKind?, goal: Goal) -> Bool {
   every entry in entries {
-    if entry.reading is some(reading) { reading.goal == goal }
+    entry.reading?.kind == kind
+      and entry.earlier is none
+      and if entry.reading is some(reading) { reading.goal == goal }
   }
 }
 
 // Adds the drafts as new entries, numbered on from the highest.
-fn Voyage.log(edit self, drafts: [Draft]) {
+fn Voyage.log(edit self, drafts: [Draft], kind: ReadingKind?) {
   claim if succeeds {
     @entries.sum(entry => entry.figure)
-      == (old @entries).sum(entry => entry.figure) + drafts.sum(draft => draft.amount)
+      == (old @entries).sum(entry => entry.figure) + drafts.sum(draft => draft.row.figure)
   }
 
   claim if succeeds { is_logged(old @entries, drafts, @entries) }
-  claim if succeeds { are_read_against(@entries[(old @entries).size..], @goal) }
-  claim every entry in @entries[(old @entries).size..] { entry.earlier is none }
+  claim if succeeds { are_new(@entries[(old @entries).size..], kind, @goal) }
   claim if succeeds {
     every row: Row {
       @entries.count(entry => entry.row() == row)
         == (old @entries).count(entry => entry.row() == row)
-          + drafts.count(draft => draft.row() == row)
+          + drafts.count(draft => draft.row == row)
     }
   }
 
@@ -166,16 +158,10 @@ fn Voyage.log(edit self, drafts: [Draft]) {
     fail Refusal { reason: "{@name} has run out of entry numbers." }
   }
 
+  reading = kind.map(given => Reading { kind: given, goal: @goal })
   for index, draft in drafts {
-    number = last + index + 1
-    reading = draft.kind.map(kind => Reading { kind, goal: @goal })
-    @entries.push(Record {
-      number,
-      date: draft.date,
-      figure: draft.amount,
-      note: draft.note,
-      reading,
-    })
+    Row { date, figure, note } = draft.row
+    @entries.push(Record { number: last + index + 1, date, figure, note, reading })
   }
 }
 
@@ -186,9 +172,10 @@ fn Voyage.last_number(self) -> Int {
   @entries.map(entry => Int(entry.number)).max() else 0
 }
 
+// Drafts with a kind are readings, and those with none are plain entries.
 pub type Change =
-  | log(List<Draft>)
-  | merge(List<Draft>)
+  | log(List<Draft>, ReadingKind?)
+  | merge(List<Draft>, ReadingKind?)
   | amend(number: Int, given: Given)
   | strike(first: Int, last: Int)
   | goal(Goal, Sign?)
@@ -200,15 +187,14 @@ pub type Change =
 spec fn is_changed(before: Voyage, change: Change, after: Voyage) -> Bool {
   (had, has) = (before.entries, after.entries)
   match change {
-    :log(drafts) | :merge(drafts) => {
+    :log(drafts, kind) | :merge(drafts, kind) => {
       after == Voyage { ..before, entries: has }
-        and (if change is :log(_) {
+        and (if change is :log(_, _) {
           is_logged(had, drafts, has)
         } else {
-          is_merged(had, drafts, has)
+          is_merged(had, drafts, kind, has)
         })
-        and are_read_against(has[had.size..], before.goal)
-        and every entry in has[had.size..] { entry.earlier is none }
+        and are_new(has[had.size..], kind, before.goal)
     }
     :amend(number, given) => {
       after == Voyage { ..before, entries: has }
@@ -230,12 +216,12 @@ spec fn is_changed(before: Voyage, change: Change, after: Voyage) -> Bool {
 
 // Says that `after` is `before`, untouched, and then the drafts that are left over once as many as
 // can be are paired with its entries.
-spec fn is_merged(before: [Record], drafts: [Draft], after: [Record]) -> Bool {
+spec fn is_merged(before: [Record], drafts: [Draft], kind: ReadingKind?, after: [Record]) -> Bool {
   before.is_prefix_of(after) and any skipped: List<Row?> {
-    pairing.is_largest(skipped, before, drafts) and every row: Row {
+    pairing.is_largest(skipped, before, drafts, kind) and every row: Row {
       after.count(entry => entry.row() == row)
         == before.count(entry => entry.row() == row)
-          + drafts.count(draft => draft.row() == row)
+          + drafts.count(draft => draft.row == row)
           - skipped.count(each => each == row)
     }
   }
@@ -258,9 +244,9 @@ spec fn is_amended(before: Record, given: Given, after: Record) -> Bool {
 // then.
 spec fn is_allowed(voyage: Voyage, change: Change, today: Date) -> Bool {
   match change {
-    :log(drafts) | :merge(drafts) => {
+    :log(drafts, kind) | :merge(drafts, kind) => {
       voyage.abandoned is none and every draft in drafts {
-        not is_foreign(draft.sign, voyage.unit) and not is_read_ahead(draft, today)
+        not is_foreign(draft.sign, voyage.unit) and not is_read_ahead(draft, kind, today)
       }
     }
     :amend(number, given) => {
@@ -294,8 +280,8 @@ spec fn is_foreign(sign: Sign?, unit: Str) -> Bool {
   }
 }
 
-spec fn is_read_ahead(draft: Draft, today: Date) -> Bool {
-  draft.kind is not none and draft.date.day_number() > today.day_number()
+spec fn is_read_ahead(draft: Draft, kind: ReadingKind?, today: Date) -> Bool {
+  kind is not none and draft.row.date.day_number() > today.day_number()
 }
 
 spec fn moves_reading_ahead(entry: Record, given: Given, today: Date) -> Bool {
@@ -306,7 +292,7 @@ spec fn moves_reading_ahead(entry: Record, given: Given, today: Date) -> Bool {
 }
 
 spec fn has_numbers_for(voyage: Voyage, change: Change) -> Bool {
-  :log(drafts) | :merge(drafts) = change else return true
+  :log(drafts, _) | :merge(drafts, _) = change else return true
   drafts.size <= 1 << 48 and every entry in voyage.entries { entry.number + drafts.size <= 1 << 48 }
 }
 
@@ -336,15 +322,15 @@ fn Voyage.apply(edit self, change: Change, today: Date) {
   claim if change is :goal(_, _) | :rhythm(_) | :abandon(_) | :raise { @entries == old @entries }
 
   match change {
-    :log(drafts) | :merge(drafts) => {
+    :log(drafts, kind) | :merge(drafts, kind) => {
       for draft in drafts { @check_sign(draft.sign, draft.line) }
-      for draft in drafts { draft.check_date(today) }
-      if change is :log(_) {
-        @log(drafts)
-      } else if is_newest_first(drafts) {
-        @log(pairing.not_yet_logged(@entries, drafts.reversed()))
+      for draft in drafts { draft.check_date(kind, today) }
+      if change is :log(_, _) {
+        @log(drafts, kind)
+      } else if kind is not none and is_newest_first(drafts) {
+        @log(pairing.not_yet_logged(@entries, drafts.reversed(), kind), kind)
       } else {
-        @log(pairing.not_yet_logged(@entries, drafts))
+        @log(pairing.not_yet_logged(@entries, drafts, kind), kind)
       }
     }
     :amend(number, given) => @amend(number, given, today)
@@ -380,10 +366,10 @@ fn Voyage.check_sign(self, sign: Sign?, line: Int? = none) {
   }
 }
 
-fn Draft.check_date(self, today: Date) {
-  claim fails == is_read_ahead(self, today)
+fn Draft.check_date(self, kind: ReadingKind?, today: Date) {
+  claim fails == is_read_ahead(self, kind, today)
 
-  if @kind is not none and @date > today {
+  if kind is not none and @row.date > today {
     if @line is some(number) { fail refusal_of_sheet(number, "is dated after today.") }
     fail reading_ahead()
   }
@@ -393,7 +379,7 @@ fn reading_ahead() -> Refusal { Refusal { reason: "A reading can't be dated afte
 
 // A day's readings go by their numbers, so such a sheet has to be taken from the bottom up.
 fn is_newest_first(sheet: [Draft]) -> Bool {
-  sheet is [first, .., last] and first.kind is not none and first.date > last.date
+  sheet is [first, .., last] and first.row.date > last.row.date
 }
 
 fn Voyage.abandon(edit self, date: Date, today: Date) {
@@ -431,18 +417,14 @@ fn Voyage.no_such_entry(self) -> Refusal {
 fn Voyage.amend(edit self, number: Int, given: Given, today: Date) {
   index = @find(number) else fail @no_such_entry()
   entry = @entries[index]
-  date = given.date else entry.date
+  Row { date, figure, note } = given.row(entry.date, entry.note)
 
   @check_sign(given.sign)
   if entry.reading is not none and date != entry.date and date > today { fail reading_ahead() }
   @check_afloat()
 
-  var amended = Record { ..entry, date, figure: given.figure, note: given.note else entry.note }
-  if amended != entry {
-    was = Version { date: entry.date, figure: entry.figure, note: entry.note }
-    amended.earlier = (entry.earlier else []) + [was]
-  }
-
+  var amended = Record { ..entry, date, figure, note }
+  if amended != entry { amended.earlier = (entry.earlier else []) + [entry.row()] }
   @entries[index] = amended
 }
 

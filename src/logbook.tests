@@ -1,4 +1,4 @@
-import ./helpers { day }
+import ./helpers { day, draft }
 
 fn today() -> Date { day(9) }
 
@@ -6,7 +6,7 @@ fn novel() -> Voyage { Voyage { name: "Novel", goal: 100, unit: "pages" } }
 
 test "entries are numbered as they're logged, whatever their dates" {
   var voyage = novel()
-  voyage.log([Draft { date: day(5), amount: 10 }, Draft { date: day(1), amount: -2.5 }])
+  voyage.log([draft(5, 10), draft(1, -2.5)], none)
   expect voyage.entries.map(entry => entry.number) == [1, 2]
   expect voyage.total() == 7.5
 }
@@ -19,15 +19,15 @@ test "a name can't be used twice, however it's capitalized" {
 
 test "amounts that cancel out still count toward the limit" {
   var book = Logbook { voyages: [novel()] }
-  book.voyages[0].log([Draft { date: day(0), amount: amounts.most }])
+  book.voyages[0].log([draft(0, amounts.most)], none)
   book.check_size()
-  book.voyages[0].log([Draft { date: day(0), amount: -0.001 }])
+  book.voyages[0].log([draft(0, -0.001)], none)
   expect book.check_size() fails Refusal { .. }
 }
 
 test "striking entries leaves the others and their numbers alone" {
   var voyage = novel()
-  voyage.apply(:log(List.filled(4, Draft { date: day(0), amount: 1 })), today())
+  voyage.apply(:log(List.filled(4, draft(0, 1)), none), today())
   voyage.apply(:strike(2, 3), today())
   expect voyage.entries.map(entry => entry.number) == [1, 4]
   expect voyage.apply(:strike(2, 3), today()) fails Refusal { .. }
@@ -35,11 +35,11 @@ test "striking entries leaves the others and their numbers alone" {
 
 test "merging skips what's there, but keeps a true repeat" {
   var voyage = novel()
-  same = Draft { date: day(0), amount: 5 }
-  voyage.apply(:merge([same, same]), today())
-  voyage.apply(:merge([same, same]), today())
+  same = draft(0, 5)
+  voyage.apply(:merge([same, same], none), today())
+  voyage.apply(:merge([same, same], none), today())
   expect voyage.total() == 10
-  voyage.apply(:merge([same, same, same, Draft { ..same, note: "again" }]), today())
+  voyage.apply(:merge([same, same, same, draft(0, 5, "again")], none), today())
   expect voyage.total() == 20
 }
 
@@ -54,7 +54,7 @@ test "an import skips as many rows as can be paired with entries, and the earlie
 ) {
   var voyage = novel()
   for index, history in histories {
-    voyage.apply(:log([Draft { date: day(0), amount: Amount(history[0]) }]), today())
+    voyage.apply(:log([draft(0, Amount(history[0]))], none), today())
     for figure in history[1..] {
       voyage.apply(:amend(index + 1, Given { figure: Amount(figure) }), today())
     }
@@ -65,15 +65,13 @@ test "an import skips as many rows as can be paired with entries, and the earlie
     if not is_skipped { wanted.push(Amount(rows[index])) }
   }
 
-  voyage.apply(:merge(rows.map(figure => Draft { date: day(0), amount: Amount(figure) })), today())
+  voyage.apply(:merge(rows.map(figure => draft(0, Amount(figure))), none), today())
   expect voyage.entries[histories.size..].map(entry => Amount(entry.figure)) == wanted
 }
 
 data Balance { offset: Figure, figure: Figure }
 
-fn Balance.draft(self, kind: ReadingKind?) -> Draft {
-  Draft { date: day(@offset), amount: Amount(@figure), kind }
-}
+fn Balance.draft(self) -> Draft { draft(@offset, Amount(@figure)) }
 
 test "readings over several days give the same entries, newest first or oldest first" (
   logged: List<Balance>,
@@ -82,17 +80,17 @@ test "readings over several days give the same entries, newest first or oldest f
   kind: ReadingKind,
 ) {
   var before = novel()
-  before.apply(:log(logged.map(each => each.draft(kind))), today())
+  before.apply(:log(logged.map(each => each.draft()), kind), today())
   for index, figure in amended.first_items(logged.size) {
     before.apply(:amend(index + 1, Given { figure: Amount(figure) }), today())
   }
 
   // The two rows that are added make sure of several days.
   rows = [Balance { offset: 0, figure: 0 }] + balances + [Balance { offset: 1, figure: 0 }]
-  sheet = rows.sorted_by(row => row.offset).map(row => row.draft(kind))
+  sheet = rows.sorted_by(row => row.offset).map(row => row.draft())
   var oldest_first = copy before, newest_first = copy before
-  oldest_first.apply(:merge(sheet), today())
-  newest_first.apply(:merge(sheet.reversed()), today())
+  oldest_first.apply(:merge(sheet, kind), today())
+  newest_first.apply(:merge(sheet.reversed(), kind), today())
   expect newest_first == oldest_first
 }
 
@@ -102,11 +100,14 @@ test "only a sheet of readings that ends before it begins is taken from the bott
   last: Balance,
   kind: ReadingKind?,
 ) {
-  sheet = ([first] + between + [last]).map(row => row.draft(kind))
+  sheet = ([first] + between + [last]).map(row => row.draft())
   var imported = novel(), typed = novel()
-  imported.apply(:merge(sheet), today())
+  imported.apply(:merge(sheet, kind), today())
   typed.apply(
-    :log(if kind is not none and last.offset < first.offset { sheet.reversed() } else { sheet }),
+    :log(
+      if kind is not none and last.offset < first.offset { sheet.reversed() } else { sheet },
+      kind,
+    ),
     today(),
   )
   expect imported == typed
@@ -116,12 +117,12 @@ test "room is made for a row along a chain of any length" {
   // Each entry was moved back a day, so each has to move on to let the first day's row in.
   var voyage = novel()
   for index in 0..100_000 {
-    earlier: List<Version> = [Version { date: day(index + 1), figure: 1, note: "" }]
+    earlier: List<Row> = [Row { date: day(index + 1), figure: 1, note: "" }]
     voyage.entries.push(Record { number: index + 1, date: day(index), figure: 1, earlier })
   }
 
   offsets = List.filled_by(99_999, index => index + 1) + [0, 100_000]
-  voyage.apply(:merge(offsets.map(offset => Draft { date: day(offset), amount: 1 })), today())
+  voyage.apply(:merge(offsets.map(offset => draft(offset, 1)), none), today())
   expect voyage.entries[100_000..].map(entry => entry.date) == [day(100_000)]
 }
 
@@ -134,15 +135,7 @@ test "a day that's too early is refused for the latest entry that isn't dated ah
 
 test "amounts that would overflow before a reading are refused, and never added up" {
   var book = Logbook { voyages: [novel()] }
-  book.apply(
-    "Novel",
-    :log([Draft { date: day(1), amount: 0, kind: each(ReadingKind.all) }]),
-    today(),
-  )
-  book.apply(
-    "Novel",
-    :merge(List.filled(20, Draft { date: day(0), amount: amounts.most })),
-    today(),
-  )
+  book.apply("Novel", :log([draft(1, 0)], each(ReadingKind.all)), today())
+  book.apply("Novel", :merge(List.filled(20, draft(0, amounts.most)), none), today())
   expect book.check_size() fails Refusal { .. }
 }

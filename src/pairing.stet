@@ -3,7 +3,7 @@
 // may have to change, to make room for a later row.
 part proofs/pairing
 
-import ./logbook { Draft, Record, Row }
+import ./logbook { Draft, ReadingKind, Record, Row }
 
 type Pairing {
   matches: Map<Row, List<Size>>,   // These are the positions of the entries that match each row.
@@ -17,21 +17,26 @@ type Pairing {
   claim are_matched(@rows, @matches)
   claim are_spent(@full, @rows, @matches)
 
-// Says that each entry stands for at most one row, which it has held, and that no row has more
+// Says that each entry stands for at most one row, which it matches, and that no row has more
 // entries than drafts.
-spec fn is_pairing(rows: [Row?], entries: [Record], drafts: [Draft]) -> Bool {
+spec fn is_pairing(rows: [Row?], entries: [Record], drafts: [Draft], kind: ReadingKind?) -> Bool {
   rows.size == entries.size
     and (every index, entry in entries {
-      if rows[index] is some(row) { entry.has_held(row) }
+      if rows[index] is some(row) { entry.matches(row, kind) }
     })
     and every row: Row {
-      rows.count(each => each == row) <= drafts.count(draft => draft.row() == row)
+      rows.count(each => each == row) <= drafts.count(draft => draft.row == row)
     }
 }
 
-pub spec fn is_largest(rows: [Row?], entries: [Record], drafts: [Draft]) -> Bool {
-  is_pairing(rows, entries, drafts) and every other: List<Row?> {
-    if is_pairing(other, entries, drafts) {
+pub spec fn is_largest(
+  rows: [Row?],
+  entries: [Record],
+  drafts: [Draft],
+  kind: ReadingKind?,
+) -> Bool {
+  is_pairing(rows, entries, drafts, kind) and every other: List<Row?> {
+    if is_pairing(other, entries, drafts, kind) {
       other.count(each => each is not none) <= rows.count(each => each is not none)
     }
   }
@@ -39,57 +44,61 @@ pub spec fn is_largest(rows: [Row?], entries: [Record], drafts: [Draft]) -> Bool
 
 // Leaves out as many drafts as can each be paired with an entry of its own, and the earliest that
 // can.
-pub fn not_yet_logged(entries: [Record], drafts: [Draft]) -> List<Draft> {
+pub fn not_yet_logged(entries: [Record], drafts: [Draft], kind: ReadingKind?) -> List<Draft> {
   claim result.size <= drafts.size
   claim any skipped: List<Row?> {
-    is_largest(skipped, entries, drafts) and every row: Row {
-      result.count(draft => draft.row() == row)
-        == drafts.count(draft => draft.row() == row) - skipped.count(each => each == row)
+    is_largest(skipped, entries, drafts, kind) and every row: Row {
+      result.count(draft => draft.row == row)
+        == drafts.count(draft => draft.row == row) - skipped.count(each => each == row)
     }
   }
 
-  var pairing = Pairing { matches: matches_of(entries), rows: List.filled(entries.size, none) }
+  var pairing = Pairing {
+    matches: matches_of(entries, kind),
+    rows: List.filled(entries.size, none),
+  }
+
   var fresh = List<Draft>()
   for index, draft in drafts {
     invariant fresh.size <= index
     invariant every row: Row {
-      fresh.count(each => each.row() == row) + pairing.rows.count(each => each == row)
-        == drafts[..index].count(each => each.row() == row)
+      fresh.count(each => each.row == row) + pairing.rows.count(each => each == row)
+        == drafts[..index].count(each => each.row == row)
     }
 
     invariant every row: Row {
-      if fresh.count(each => each.row() == row) > 0 { pairing.has_no_room(row) }
+      if fresh.count(each => each.row == row) > 0 { pairing.has_no_room(row) }
     }
 
-    if not pairing.add(draft.row()) { fresh.push(draft) }
+    if not pairing.add(draft.row) { fresh.push(draft) }
   }
 
-  prove is_pairing(pairing.rows, entries, drafts)
+  prove is_pairing(pairing.rows, entries, drafts, kind)
   prove every other: List<Row?> {
-    if is_pairing(other, entries, drafts) {
+    if is_pairing(other, entries, drafts, kind) {
       other.count(each => each is not none) <= pairing.rows.count(each => each is not none)
     }
   } by {
-    none_is_larger(pairing, other, entries, drafts)
+    none_is_larger(pairing, other, entries, drafts, kind)
   }
 
-  prove is_largest(pairing.rows, entries, drafts)
+  prove is_largest(pairing.rows, entries, drafts, kind)
 
   fresh
 }
 
-fn matches_of(entries: [Record]) -> Map<Row, List<Size>> {
-  claim lists_matches(result, entries)
+fn matches_of(entries: [Record], kind: ReadingKind?) -> Map<Row, List<Size>> {
+  claim lists_matches(result, entries, kind)
 
   var matches = Map<Row, List<Size>>()
   for index, entry in entries {
-    invariant lists_matches(matches, entries[..index])
+    invariant lists_matches(matches, entries[..index], kind)
 
-    rows = entry.rows()
+    rows = entry.rows(kind)
     for done, row in rows {
       invariant every each: Row, at: Int {
         is_match(matches, each, at)
-          == ((0 <= at < index and entries[at].has_held(each))
+          == ((0 <= at < index and entries[at].matches(each, kind))
             or (at == index and rows[..done].has(each)))
       }
 

@@ -202,7 +202,7 @@ fn Line.request(self, today: Date) -> Request {
   match self {
     :silent => :nothing
     :whole_name(name) => :view(name, :whole)
-    :pasted_row(row) => :change("", :log(sheet.parse(row)))
+    :pasted_row(row) => :change("", :log(sheet.parse(row), none))
     :other(words) => :other(words)
     :command(command) => parse_command(command, today)
   }
@@ -248,8 +248,8 @@ fn parse_import(rest: Str) -> Request {
 
 fn parse_on_voyage(verb: VoyageVerb, name: Str, values: [Str], today: Date) -> Request {
   match verb {
-    :log => :change(name, :log([parse_draft(values, today)]))
-    :reading(kind) => :change(name, :log([parse_draft(values, today, kind)]))
+    :log => :change(name, parse_log(values, today, none))
+    :reading(kind) => :change(name, parse_log(values, today, kind))
     :amend => :change(name, parse_amend(values, today))
     :strike => :change(name, parse_strike(values))
     :goal => {
@@ -302,28 +302,22 @@ fn parse_goal(word: Str) -> Goal {
   Goal.of(parse_amount(word)) else fail Refusal { reason: "A goal has to be above zero." }
 }
 
-fn parse_draft(words: [Str], today: Date, kind: ReadingKind? = none) -> Draft {
+fn parse_log(words: [Str], today: Date, kind: ReadingKind?) -> Change {
   given = parse_given(words, today, kind?.name else "log")
-  Draft {
-    date: given.date else today,
-    amount: given.figure,
-    note: given.note else "",
-    kind,
-    sign: given.sign,
-  }
+  :log([Draft { row: given.row(today, ""), sign: given.sign }], kind)
 }
 
 // The date may come before the amount or after it. A refusal's example begins with `command`.
 fn parse_given(words: [Str], today: Date, command: Str) -> Given {
-  (date, amount_at, note_at) = match words {
+  (date, figure_at, note_at) = match words {
     [first, _, ..] if is_date(first) => (some(parse_date(first, today)), 1, 2)
     [_, second, ..] if is_date(second) => (some(parse_date(second, today)), 0, 2)
     [first, ..] if not is_date(first) => (none, 0, 1)
     else => fail usage("{command} {today} 12 a note")
   }
 
-  amount = parse_amount(words[amount_at])
-  if is_ambiguous(words[amount_at..]) {
+  figure = parse_amount(words[figure_at])
+  if is_ambiguous(words[figure_at..]) {
     fail Refusal {
       reason: "That could be read in two ways. Write it as in `{command} {today} 1,200 a note`.",
     }
@@ -331,9 +325,9 @@ fn parse_given(words: [Str], today: Date, command: Str) -> Given {
 
   Given {
     date,
-    figure: amount,
+    figure,
     note: if note_at < words.size { words[note_at..].join(" ") } else { none },
-    sign: sign_of(words[amount_at]),
+    sign: sign_of(words[figure_at]),
   }
 }
 

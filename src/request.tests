@@ -1,5 +1,5 @@
 import ./amounts { Amount }
-import ./helpers { day, days }
+import ./helpers { day, days, draft }
 
 fn meaning_of(line: Str) -> Meaning { parse(line, day(9), _ => false) }
 
@@ -10,7 +10,7 @@ fn typed(line: Str) -> Request {
 }
 
 fn logged(name: Str, offset: Int, amount: Bounded, note: Str = "", line: Int? = none) -> Request {
-  :change(name, :log([Draft { date: day(offset), amount, note, line }]))
+  :change(name, :log([draft(offset, amount, note, line)], none))
 }
 
 test "an entry can be typed in several ways" {
@@ -87,7 +87,8 @@ test "an amount with spaces between its thousands is refused, and never cut shor
   if meant.abs() >= 1000 {
     expect typed("{start}{written.replace(".", each(".", ","))}{end}") fails Refusal { .. }
   } else {
-    expect typed("{start}{written}{end}") is :change(_, :log(drafts)) and drafts[0].amount == meant
+    expect typed("{start}{written}{end}") is :change(_, :log(drafts, none))
+      and drafts[0].row.figure == meant
   }
 }
 
@@ -125,9 +126,9 @@ test "any other note is kept, though it has a number or a month" {
     ("$3", "Jan 2026"),
     ("3.0", "Jan 2026"),
   )
-  :change("", :log(drafts)) =
+  :change("", :log(drafts, none)) =
     typed(each("log {amount} {note}", "today {amount} {note}")) else panic("it's an entry")
-  expect drafts.map(draft => (draft.amount, draft.note[..])) == [(parse_amount(amount), note)]
+  expect drafts.map(each => (each.row.figure, each.row.note[..])) == [(parse_amount(amount), note)]
 }
 
 test "a date after the amount sets it apart from any note" {
@@ -162,8 +163,8 @@ test "a reading is read and refused just as an entry is" {
     panic("only the entry was refused")
   }
 
-  :change(name, :log(drafts)) = plain else panic("it's an entry")
-  expect typed(line) == :change(name, :log([Draft { ..drafts[0], kind }]))
+  :change(name, :log(drafts, none)) = plain else panic("it's an entry")
+  expect typed(line) == :change(name, :log(drafts, kind))
 }
 
 test "an import is of readings only if a file's name follows the word" {

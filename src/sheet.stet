@@ -5,13 +5,13 @@ import system
 import time { Date }
 import unicode
 import ./amounts
-import ./logbook { Draft, ReadingKind, Refusal }
+import ./logbook { Draft, Refusal, Row }
 
 const separators: [Separator; 4] = [',', ';', '\t', '|']
 const padding = ascii_set(" \"")
 
 // The name comes from the person at the keyboard, who may name any file of theirs.
-pub fn read_file(name: Str, kind: ReadingKind?) -> List<Draft> {
+pub fn read_file(name: Str) -> List<Draft> {
   path = if name.strip_prefix("~/") is some(rest) and Env.get("HOME") is some(home) {
     system.any_path("{home}/{rest}")
   } else {
@@ -19,15 +19,15 @@ pub fn read_file(name: Str, kind: ReadingKind?) -> List<Draft> {
   }
 
   text = io.read_text(path) catch e { fail Refusal { reason: "That file can't be read: {e}" } }
-  drafts = parse(text, kind)
+  drafts = parse(text)
   if drafts.is_empty() { fail Refusal { reason: "That file has no entries." } }
   drafts
 }
 
-data Row { line: Int, cells: List<Text> }
+// A row's cells, before they're read.
+data RawRow { line: Int, cells: List<Text> }
 
-// With `kind`, each row is a reading of that kind.
-pub fn parse(text: Str, kind: ReadingKind? = none) -> List<Draft> {
+pub fn parse(text: Str) -> List<Draft> {
   separator = separator_of(text)
   var rows = read_rows(text, separator)
   has_header = rows.first() is some(first) and not first.cells.any(cell => has_digit(cell))
@@ -36,7 +36,7 @@ pub fn parse(text: Str, kind: ReadingKind? = none) -> List<Draft> {
   has_note_column = has_header and rows.all(row => row.cells.size > 2)
   if has_header { _ = rows.remove(0) }
 
-  rows.map(row => parse_row(row, separator, has_note_column, kind) catch problem {
+  rows.map(row => parse_row(row, separator, has_note_column) catch problem {
     fail logbook.refusal_of_sheet(row.line, problem.reason)
   })
 }
@@ -57,18 +57,18 @@ fn separator_of(text: Str) -> Separator {
 fn has_digit(text: Str) -> Bool { text.bytes.any(byte => byte.is_digit()) }
 
 // Returns the rows that aren't blank.
-fn read_rows(text: Str, separator: Separator) -> List<Row> {
-  var reader = csv.reader(text, separator), rows = List<Row>()
+fn read_rows(text: Str, separator: Separator) -> List<RawRow> {
+  var reader = csv.reader(text, separator), rows = List<RawRow>()
   loop {
     has_row = reader.next() catch e { fail Refusal { reason: "Nothing was logged: {e}" } }
     if not has_row { return rows }
     if reader.row.any(cell => not unicode.trim(cell).is_empty()) {
-      rows.push(Row { line: reader.line, cells: reader.row })
+      rows.push(RawRow { line: reader.line, cells: reader.row })
     }
   }
 }
 
-fn parse_row(row: Row, separator: Separator, has_note_column: Bool, kind: ReadingKind?) -> Draft {
+fn parse_row(row: RawRow, separator: Separator, has_note_column: Bool) -> Draft {
   cells = row.cells
   if not (2 <= cells.size <= 3) {
     fail Refusal { reason: "should have a date, an amount and perhaps a note." }
@@ -77,13 +77,13 @@ fn parse_row(row: Row, separator: Separator, has_note_column: Bool, kind: Readin
   (day, written, note) = (unicode.trim(cells[0]), unicode.trim(cells[1]), cells.get(2) else "")
   date = Date.parse(day)
     else fail Refusal { reason: "has `{day}` where a date such as 2027-01-31 should be." }
-  amount = amounts.read(written)
+  figure = amounts.read(written)
     else fail Refusal { reason: "has `{written}` where an amount such as 12.5 should be." }
 
   // Sheets use semicolons where the comma is the decimal mark.
   if separator == ';'
       and amounts.read(with_marks_swapped(written)) is some(other)
-      and other != amount {
+      and other != figure {
     fail Refusal {
       reason: "has `{written}`, whose mark could set off thousands or decimals. Save the sheet with commas between its cells, and a decimal point.",
     }
@@ -100,10 +100,7 @@ fn parse_row(row: Row, separator: Separator, has_note_column: Bool, kind: Readin
   }
 
   Draft {
-    date,
-    amount,
-    note: unicode.words(note).join(" "),
-    kind,
+    row: Row { date, figure, note: unicode.words(note).join(" ") },
     sign: amounts.sign_of(written),
     line: row.line,
   }

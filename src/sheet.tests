@@ -1,15 +1,11 @@
 import ./amounts { Amount }
-import ./helpers { day }
+import ./helpers { day, draft }
 
 test "a sheet may have a header, quotes, notes and blank rows" {
   expect parse(
     "\u{feff}Date,Pages,Note\r\n2026-01-05,\"1,200\"\r\n,,\r\n2026-01-06, -3 ,\"a,\nb\"\r\n"
-  )
-    == [
-      Draft { date: day(0), amount: 1200, line: 2 },
-      Draft { date: day(1), amount: -3, note: "a, b", line: 4 },
-    ]
-  expect parse("2026-01-05\t2.5\n") == [Draft { date: day(0), amount: 2.5, line: 1 }]
+  ) == [draft(0, 1200, line: 2), draft(1, -3, "a, b", line: 4)]
+  expect parse("2026-01-05\t2.5\n") == [draft(0, 2.5, line: 1)]
 }
 
 test "a doubtful row refuses the sheet, and is named by its line" {
@@ -84,12 +80,12 @@ test "however it's written, an amount is read as it was meant or else refused" (
     return
   }
 
-  expect drafts.map(draft => draft.amount) == [5, meant]
+  expect drafts.map(each => each.row.figure) == [5, meant]
 }
 
 test "a note may hold another sheet's separator" {
   note = each("cut a; kept b", "a|b")
-  expect parse("2026-01-05,4,{note}") == [Draft { date: day(0), amount: 4, note, line: 1 }]
+  expect parse("2026-01-05,4,{note}") == [draft(0, 4, note, line: 1)]
 }
 
 type Mark = Int where 0 <= it <= 5
@@ -107,7 +103,7 @@ test "whatever its notes hold, a well-formed sheet is read in full" (
   for index, marks in [first] + others {
     note = "a{marks.map(mark => [",", ";", "\t", "|", "\"", "\n"][mark]).join("b")}c"
     sheet.write_row(["{day(index)}", "{index}", note])
-    meant.push(Draft { date: day(index), amount: Amount(index), note: helpers.squeeze(note), line })
+    meant.push(draft(index, Amount(index), helpers.squeeze(note), line: line))
     line += 1 + note.count("\n")
   }
 

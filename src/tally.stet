@@ -1,7 +1,7 @@
 // Puts a voyage's records in order, and works out the amount that each one counts as.
 import time { Date }
 import ./amounts { Amount, Bounded }
-import ./logbook { EntryNumber, Reading, Record, Version }
+import ./logbook { EntryNumber, Reading, Record, Row }
 
 // A record, with the amount by which it moved the total.
 pub data Entry {
@@ -11,7 +11,7 @@ pub data Entry {
   note: Text,
   figure: Bounded,
   reading: Reading?,
-  earlier: List<Version>?,
+  earlier: List<Row>?,
 }
 
 pub spec fn Entry.record(self) -> Record {

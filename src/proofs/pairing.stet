@@ -28,9 +28,14 @@ spec fn has_one_more(before: [Row?], row: Row, after: [Row?]) -> Bool {
   }
 }
 
-spec fn lists_matches(matches: Map<Row, List<Size>>, entries: [Record]) -> Bool {
+spec fn lists_matches(
+  matches: Map<Row, List<Size>>,
+  entries: [Record],
+  kind: ReadingKind?,
+) -> Bool {
   every row: Row, index: Int {
-    is_match(matches, row, index) == (0 <= index < entries.size and entries[index].has_held(row))
+    is_match(matches, row, index)
+      == (0 <= index < entries.size and entries[index].matches(row, kind))
   }
 }
 
@@ -63,12 +68,18 @@ spec fn are_rows_of(reached: Set<Row>, steps: [Step]) -> Bool {
 
 // No pairing has more of the full rows, whose entries are all spent on them, or of the other rows,
 // whose drafts are all paired.
-proof fn none_is_larger(pairing: Pairing, other: [Row?], entries: [Record], drafts: [Draft]) {
-  require pairing.rows.size == entries.size, lists_matches(pairing.matches, entries)
-  require is_pairing(other, entries, drafts)
+proof fn none_is_larger(
+  pairing: Pairing,
+  other: [Row?],
+  entries: [Record],
+  drafts: [Draft],
+  kind: ReadingKind?,
+) {
+  require pairing.rows.size == entries.size, lists_matches(pairing.matches, entries, kind)
+  require is_pairing(other, entries, drafts, kind)
   require every row: Row {
     pairing.has_no_room(row)
-      or pairing.rows.count(each => each == row) == drafts.count(draft => draft.row() == row)
+      or pairing.rows.count(each => each == row) == drafts.count(draft => draft.row == row)
   }
 
   claim other.count(each => each is not none) <= pairing.rows.count(each => each is not none)

@@ -42,8 +42,8 @@ fn Row.note(self) -> Str {
   if @has_note { "a note" } else { "" }
 }
 
-fn Row.saved(self) -> logbook.Version {
-  logbook.Version { date: date_of(@offset), figure: amounts.Amount(@amount()), note: @note() }
+fn Row.saved(self) -> logbook.Row {
+  logbook.Row { date: date_of(@offset), figure: amounts.Amount(@amount()), note: @note() }
 }
 
 // The goal is the one that stood when the row was logged.
