@@ -126,56 +126,10 @@ spec fn are_new(entries: [Record], kind: ReadingKind?, goal: Goal) -> Bool {
   }
 }
 
-// Adds the drafts as new entries, numbered on from the highest.
-fn Voyage.log(edit self, drafts: [Draft], kind: ReadingKind?) {
-  claim if succeeds {
-    @entries.sum(entry => entry.figure)
-      == (old @entries).sum(entry => entry.figure) + drafts.sum(draft => draft.row.figure)
-  }
-
-  claim if succeeds { is_logged(old @entries, drafts, @entries) }
-  claim if succeeds { are_new(@entries[(old @entries).size..], kind, @goal) }
-  claim if succeeds {
-    every row: Row {
-      @entries.count(entry => entry.row() == row)
-        == (old @entries).count(entry => entry.row() == row)
-          + drafts.count(draft => draft.row == row)
-    }
-  }
-
-  claim self == Voyage { ..old self, entries: @entries }
-  claim if fails { self == old self }
-  claim fails == (@abandoned is not none or (old self).last_number() + drafts.size > 1 << 48)
-
-  // A new entry never shares a number with another, so `strike` can't take the wrong one.
-  claim every later in (old @entries).size..@entries.size {
-    every earlier in 0..later { @entries[earlier].number < @entries[later].number }
-  }
-
-  @check_afloat()
-  last = @last_number()
-  if last + drafts.size > 1 << 48 {
-    fail Refusal { reason: "{@name} has run out of entry numbers." }
-  }
-
-  reading = kind.map(given => Reading { kind: given, goal: @goal })
-  for index, draft in drafts {
-    Row { date, figure, note } = draft.row
-    @entries.push(Record { number: last + index + 1, date, figure, note, reading })
-  }
-}
-
-fn Voyage.last_number(self) -> Int {
-  claim every entry in @entries { entry.number <= result }
-  claim result == 0 or any entry in @entries { entry.number == result }
-
-  @entries.map(entry => Int(entry.number)).max() else 0
-}
-
 // Drafts with a kind are readings, and those with none are plain entries.
 pub type Change =
   | log(List<Draft>, ReadingKind?)
-  | merge(List<Draft>, ReadingKind?)
+  | import_sheet(List<Draft>, ReadingKind?)
   | amend(number: Int, given: Given)
   | strike(first: Int, last: Int)
   | goal(Goal, Sign?)
@@ -187,13 +141,14 @@ pub type Change =
 spec fn is_changed(before: Voyage, change: Change, after: Voyage) -> Bool {
   (had, has) = (before.entries, after.entries)
   match change {
-    :log(drafts, kind) | :merge(drafts, kind) => {
+    :log(drafts, kind) => {
       after == Voyage { ..before, entries: has }
-        and (if change is :log(_, _) {
-          is_logged(had, drafts, has)
-        } else {
-          is_merged(had, drafts, kind, has)
-        })
+        and is_logged(had, drafts, has)
+        and are_new(has[had.size..], kind, before.goal)
+    }
+    :import_sheet(drafts, kind) => {
+      after == Voyage { ..before, entries: has }
+        and is_imported(had, drafts, kind, has)
         and are_new(has[had.size..], kind, before.goal)
     }
     :amend(number, given) => {
@@ -216,7 +171,12 @@ spec fn is_changed(before: Voyage, change: Change, after: Voyage) -> Bool {
 
 // Says that `after` is `before`, untouched, and then the drafts that are left over once as many as
 // can be are paired with its entries.
-spec fn is_merged(before: [Record], drafts: [Draft], kind: ReadingKind?, after: [Record]) -> Bool {
+spec fn is_imported(
+  before: [Record],
+  drafts: [Draft],
+  kind: ReadingKind?,
+  after: [Record],
+) -> Bool {
   before.is_prefix_of(after) and any skipped: List<Row?> {
     pairing.is_largest(skipped, before, drafts, kind) and every row: Row {
       after.count(entry => entry.row() == row)
@@ -244,7 +204,7 @@ spec fn is_amended(before: Record, given: Given, after: Record) -> Bool {
 // then.
 spec fn is_allowed(voyage: Voyage, change: Change, today: Date) -> Bool {
   match change {
-    :log(drafts, kind) | :merge(drafts, kind) => {
+    :log(drafts, kind) | :import_sheet(drafts, kind) => {
       voyage.abandoned is none and every draft in drafts {
         not is_foreign(draft.sign, voyage.unit) and not is_read_ahead(draft, kind, today)
       }
@@ -292,7 +252,7 @@ spec fn moves_reading_ahead(entry: Record, given: Given, today: Date) -> Bool {
 }
 
 spec fn has_numbers_for(voyage: Voyage, change: Change) -> Bool {
-  :log(drafts, _) | :merge(drafts, _) = change else return true
+  :log(drafts, _) | :import_sheet(drafts, _) = change else return true
   drafts.size <= 1 << 48 and every entry in voyage.entries { entry.number + drafts.size <= 1 << 48 }
 }
 
@@ -322,17 +282,8 @@ fn Voyage.apply(edit self, change: Change, today: Date) {
   claim if change is :goal(_, _) | :rhythm(_) | :abandon(_) | :raise { @entries == old @entries }
 
   match change {
-    :log(drafts, kind) | :merge(drafts, kind) => {
-      for draft in drafts { @check_sign(draft.sign, draft.line) }
-      for draft in drafts { draft.check_date(kind, today) }
-      if change is :log(_, _) {
-        @log(drafts, kind)
-      } else if kind is not none and is_newest_first(drafts) {
-        @log(pairing.not_yet_logged(@entries, drafts.reversed(), kind), kind)
-      } else {
-        @log(pairing.not_yet_logged(@entries, drafts, kind), kind)
-      }
-    }
+    :log(drafts, kind) => @log(drafts, kind, today)
+    :import_sheet(drafts, kind) => @import_sheet(drafts, kind, today)
     :amend(number, given) => @amend(number, given, today)
     :strike(first, last) => @strike(first, last)
     :goal(goal, sign) => {
@@ -366,20 +317,87 @@ fn Voyage.check_sign(self, sign: Sign?, line: Int? = none) {
   }
 }
 
-fn Draft.check_date(self, kind: ReadingKind?, today: Date) {
-  claim fails == is_read_ahead(self, kind, today)
+fn check_reading_date(date: Date, today: Date, line: Int? = none) {
+  claim fails == (date.day_number() > today.day_number())
 
-  if kind is not none and @row.date > today {
-    if @line is some(number) { fail refusal_of_sheet(number, "is dated after today.") }
-    fail reading_ahead()
+  if date <= today { return }
+  if line is some(number) { fail refusal_of_sheet(number, "is dated after today.") }
+  fail Refusal { reason: "A reading can't be dated after today." }
+}
+
+// A foreign sign is named before a date, and of several the first.
+fn Voyage.check_drafts(self, drafts: [Draft], kind: ReadingKind?, today: Date) {
+  claim fails == any draft in drafts {
+    is_foreign(draft.sign, @unit) or is_read_ahead(draft, kind, today)
+  }
+
+  for draft in drafts { @check_sign(draft.sign, draft.line) }
+  if kind is none { return }
+  for draft in drafts { check_reading_date(draft.row.date, today, draft.line) }
+}
+
+fn Voyage.log(edit self, drafts: [Draft], kind: ReadingKind?, today: Date) {
+  @check_drafts(drafts, kind, today)
+  @append(drafts, kind)
+}
+
+// Logs the rows that no entry stands for yet. Even a row that would be skipped is checked.
+fn Voyage.import_sheet(edit self, sheet: [Draft], kind: ReadingKind?, today: Date) {
+  @check_drafts(sheet, kind, today)
+
+  // A day's readings go by their numbers, so a newest-first sheet is taken from the bottom up.
+  fresh = if kind is not none and is_newest_first(sheet) {
+    pairing.not_yet_logged(@entries, sheet.reversed(), kind)
+  } else {
+    pairing.not_yet_logged(@entries, sheet, kind)
+  }
+
+  @append(fresh, kind)
+}
+
+fn is_newest_first(sheet: [Draft]) -> Bool {
+  sheet is [first, .., last] and first.row.date > last.row.date
+}
+
+// Adds the drafts as new entries, numbered on from the highest.
+fn Voyage.append(edit self, drafts: [Draft], kind: ReadingKind?) {
+  claim if succeeds { is_logged(old @entries, drafts, @entries) }
+  claim if succeeds { are_new(@entries[(old @entries).size..], kind, @goal) }
+  claim if succeeds {
+    every row: Row {
+      @entries.count(entry => entry.row() == row)
+        == (old @entries).count(entry => entry.row() == row)
+          + drafts.count(draft => draft.row == row)
+    }
+  }
+
+  claim self == Voyage { ..old self, entries: @entries }
+  claim if fails { self == old self }
+  claim fails == (@abandoned is not none or (old self).last_number() + drafts.size > 1 << 48)
+
+  // A new entry never shares a number with another, so `strike` can't take the wrong one.
+  claim every later in (old @entries).size..@entries.size {
+    every earlier in 0..later { @entries[earlier].number < @entries[later].number }
+  }
+
+  @check_afloat()
+  last = @last_number()
+  if last + drafts.size > 1 << 48 {
+    fail Refusal { reason: "{@name} has run out of entry numbers." }
+  }
+
+  reading = kind.map(given => Reading { kind: given, goal: @goal })
+  for index, draft in drafts {
+    Row { date, figure, note } = draft.row
+    @entries.push(Record { number: last + index + 1, date, figure, note, reading })
   }
 }
 
-fn reading_ahead() -> Refusal { Refusal { reason: "A reading can't be dated after today." } }
+fn Voyage.last_number(self) -> Int {
+  claim every entry in @entries { entry.number <= result }
+  claim result == 0 or any entry in @entries { entry.number == result }
 
-// A day's readings go by their numbers, so such a sheet has to be taken from the bottom up.
-fn is_newest_first(sheet: [Draft]) -> Bool {
-  sheet is [first, .., last] and first.row.date > last.row.date
+  @entries.map(entry => Int(entry.number)).max() else 0
 }
 
 fn Voyage.abandon(edit self, date: Date, today: Date) {
@@ -420,7 +438,7 @@ fn Voyage.amend(edit self, number: Int, given: Given, today: Date) {
   Row { date, figure, note } = given.row(entry.date, entry.note)
 
   @check_sign(given.sign)
-  if entry.reading is not none and date != entry.date and date > today { fail reading_ahead() }
+  if entry.reading is not none and date != entry.date { check_reading_date(date, today) }
   @check_afloat()
 
   var amended = Record { ..entry, date, figure, note }

@@ -6,7 +6,7 @@ fn novel() -> Voyage { Voyage { name: "Novel", goal: 100, unit: "pages" } }
 
 test "entries are numbered as they're logged, whatever their dates" {
   var voyage = novel()
-  voyage.log([draft(5, 10), draft(1, -2.5)], none)
+  voyage.log([draft(5, 10), draft(1, -2.5)], none, today())
   expect voyage.entries.map(entry => entry.number) == [1, 2]
   expect voyage.total() == 7.5
 }
@@ -19,9 +19,9 @@ test "a name can't be used twice, however it's capitalized" {
 
 test "amounts that cancel out still count toward the limit" {
   var book = Logbook { voyages: [novel()] }
-  book.voyages[0].log([draft(0, amounts.most)], none)
+  book.voyages[0].log([draft(0, amounts.most)], none, today())
   book.check_size()
-  book.voyages[0].log([draft(0, -0.001)], none)
+  book.voyages[0].log([draft(0, -0.001)], none, today())
   expect book.check_size() fails Refusal { .. }
 }
 
@@ -33,13 +33,13 @@ test "striking entries leaves the others and their numbers alone" {
   expect voyage.apply(:strike(2, 3), today()) fails Refusal { .. }
 }
 
-test "merging skips what's there, but keeps a true repeat" {
+test "an import skips what's there, but keeps a true repeat" {
   var voyage = novel()
   same = draft(0, 5)
-  voyage.apply(:merge([same, same], none), today())
-  voyage.apply(:merge([same, same], none), today())
+  voyage.apply(:import_sheet([same, same], none), today())
+  voyage.apply(:import_sheet([same, same], none), today())
   expect voyage.total() == 10
-  voyage.apply(:merge([same, same, same, draft(0, 5, "again")], none), today())
+  voyage.apply(:import_sheet([same, same, same, draft(0, 5, "again")], none), today())
   expect voyage.total() == 20
 }
 
@@ -65,7 +65,7 @@ test "an import skips as many rows as can be paired with entries, and the earlie
     if not is_skipped { wanted.push(Amount(rows[index])) }
   }
 
-  voyage.apply(:merge(rows.map(figure => draft(0, Amount(figure))), none), today())
+  voyage.apply(:import_sheet(rows.map(figure => draft(0, Amount(figure))), none), today())
   expect voyage.entries[histories.size..].map(entry => Amount(entry.figure)) == wanted
 }
 
@@ -89,8 +89,8 @@ test "readings over several days give the same entries, newest first or oldest f
   rows = [Balance { offset: 0, figure: 0 }] + balances + [Balance { offset: 1, figure: 0 }]
   sheet = rows.sorted_by(row => row.offset).map(row => row.draft())
   var oldest_first = copy before, newest_first = copy before
-  oldest_first.apply(:merge(sheet, kind), today())
-  newest_first.apply(:merge(sheet.reversed(), kind), today())
+  oldest_first.apply(:import_sheet(sheet, kind), today())
+  newest_first.apply(:import_sheet(sheet.reversed(), kind), today())
   expect newest_first == oldest_first
 }
 
@@ -102,7 +102,7 @@ test "only a sheet of readings that ends before it begins is taken from the bott
 ) {
   sheet = ([first] + between + [last]).map(row => row.draft())
   var imported = novel(), typed = novel()
-  imported.apply(:merge(sheet, kind), today())
+  imported.apply(:import_sheet(sheet, kind), today())
   typed.apply(
     :log(
       if kind is not none and last.offset < first.offset { sheet.reversed() } else { sheet },
@@ -122,7 +122,7 @@ test "room is made for a row along a chain of any length" {
   }
 
   offsets = List.filled_by(99_999, index => index + 1) + [0, 100_000]
-  voyage.apply(:merge(offsets.map(offset => draft(offset, 1)), none), today())
+  voyage.apply(:import_sheet(offsets.map(offset => draft(offset, 1)), none), today())
   expect voyage.entries[100_000..].map(entry => entry.date) == [day(100_000)]
 }
 
@@ -136,6 +136,6 @@ test "a day that's too early is refused for the latest entry that isn't dated ah
 test "amounts that would overflow before a reading are refused, and never added up" {
   var book = Logbook { voyages: [novel()] }
   book.apply("Novel", :log([draft(1, 0)], each(ReadingKind.all)), today())
-  book.apply("Novel", :merge(List.filled(20, draft(0, amounts.most)), none), today())
+  book.apply("Novel", :import_sheet(List.filled(20, draft(0, amounts.most)), none), today())
   expect book.check_size() fails Refusal { .. }
 }

@@ -93,7 +93,7 @@ fn Session.obey(edit self, asked: Request, edit page: Page) {
     :shore => @show_shore(edit page)
     :width(columns) => @columns = columns
     :launch(name, goal, sign, unit) => @launch(name, goal, sign, unit, edit page)
-    :import_file(file, kind) => @change("", :merge(sheet.read_file(file), kind), edit page)
+    :import_file(file, kind) => @change("", :import_sheet(sheet.read_file(file), kind), edit page)
     :erase(name) => @erase(name, edit page)
     :change(name, change) => @change(name, change, edit page)
     :view(name, view) => @view(name, view, edit page)
@@ -305,7 +305,7 @@ fn receipt(change: Change, before: Voyage, after: Survey) -> Text {
       entry = after.entries.max_by(each => each.number) else panic("an entry was just logged")
       "{title(entry)} #{entry.number}: {amounts.signed(entry.amount)} on {entry.date}."
     }
-    :merge(drafts, _) => {
+    :import_sheet(drafts, _) => {
       skipped = (drafts.size - added).with_commas()
       "Imported {added.with_noun("entry", "entries")}, and skipped {skipped} that the log already had."
     }
