@@ -1,6 +1,5 @@
 // Carries out requests, and remembers which voyage is open.
 import time { Date }
-import unicode
 import ./amounts { Sign }
 import ./compare
 import ./crossing
@@ -9,6 +8,7 @@ import ./forecast
 import ./help
 import ./ledger
 import ./logbook { Change, Goal, Logbook, Record, Refusal, Voyage }
+import ./names { Found, Scope }
 import ./page { Columns, Page }
 import ./request { Request, View }
 import ./sheet
@@ -27,8 +27,6 @@ pub data Session {
   open: Text? = examples.first_shown,
 }
 
-data Found { voyage: Voyage, is_example: Bool }
-
 pub fn Session.greet(edit self, edit page: Page) {
   claim storage.update never called
 
@@ -36,7 +34,7 @@ pub fn Session.greet(edit self, edit page: Page) {
   page.heading("What the Stone Cost", "{@today}")
   page.say("On Yap, a stone is worth the story of its crossing. Type `help` for the commands.")
 
-  own = first_open(book)
+  own = names.first_open(book)
   if own is not none { @open = own }
 
   page.blank()
@@ -47,21 +45,6 @@ pub fn Session.greet(edit self, edit page: Page) {
       "That voyage is made up, and `examples` lists more. To begin your own, type something like `new Novel 400 pages`."
     )
   }
-}
-
-// Names the voyage that was last begun or changed. If the logbook doesn't say, the one that moved
-// last is the likeliest to be wanted.
-fn first_open(book: Logbook) -> Text? {
-  if book.last_changed is some(name) and book.find(name) is not none { return name }
-
-  latest = book.voyages.max_by(voyage => {
-    (
-      voyage.abandoned is none,
-      voyage.entries.map(entry => Int(entry.day())).max() else Int.min_value(),
-    )
-  })
-
-  latest?.name
 }
 
 // Carries out a typed line, and returns false if it asks to quit.
@@ -106,39 +89,7 @@ fn Session.surveys(self, book: Logbook) -> List<Survey> {
   book.voyages.map(voyage => @survey(voyage))
 }
 
-// Finds a voyage by its name or the start of it. No name means the voyage that's open. The user's
-// own come before the examples.
-fn Session.find(self, own: Logbook, name: Str) -> Found {
-  wanted = if not name.is_empty() {
-    Text(name)
-  } else {
-    @open else fail Refusal { reason: "No voyage is open. Type one's name, or `list` to see them." }
-  }
-
-  if own.find(wanted) is not none {
-    return Found { voyage: own.voyage(wanted), is_example: false }
-  }
-
-  if by_start(own, name) is some(voyage) { return Found { voyage, is_example: false } }
-  if @examples.find(wanted) is not none {
-    return Found { voyage: @examples.voyage(wanted), is_example: true }
-  }
-
-  voyage = by_start(@examples, name) else fail logbook.no_voyage(wanted)
-  Found { voyage, is_example: true }
-}
-
-fn by_start(book: Logbook, name: Str) -> Voyage? {
-  start = unicode.name_key(name)
-  if start.is_empty() { return none }
-
-  matches = book.voyages.filter(voyage => unicode.name_key(voyage.name).starts_with(start))
-  if matches.size > 1 {
-    fail Refusal { reason: "`{name}` could be {matches.map(voyage => voyage.name).join(" or ")}." }
-  }
-
-  matches.first()
-}
+fn Session.scope(self, own: Logbook) -> Scope { Scope { own, examples: @examples, open: @open } }
 
 fn Session.list(self, edit page: Page) {
   book = storage.load(@path)
@@ -176,49 +127,12 @@ fn Session.show_shore(self, edit page: Page) {
 }
 
 fn Session.compare(self, words: [Text], edit page: Page) {
-  (first, second) = @find_pair(storage.load(@path), words) else fail Refusal {
+  own = storage.load(@path)
+  (first, second) = @scope(own).find_pair(words) else fail Refusal {
     reason: "Name two different voyages, as in `compare Almanac Odyssey`. `list` shows yours.",
   }
 
   compare.draw(edit page, @survey(first), @survey(second))
-}
-
-// Tries each place where the first name could end, and takes the one that leaves the most whole
-// names. A single name is compared with the open voyage.
-fn Session.find_pair(self, own: Logbook, words: [Text]) -> (Voyage, Voyage)? {
-  var best: (Voyage, Voyage)? = none, most_whole = -1
-  for split in reverse 0..words.size {
-    (left, right) = two_names(own, words, split)
-    first = @find(own, left) catch _ { continue }
-    second = @find(own, right) catch _ { continue }
-
-    // A single name that's whole is as good as two.
-    is_right_whole = logbook.is_same_name(second.voyage.name, right)
-    is_left_whole = if left.is_empty() {
-      is_right_whole
-    } else {
-      logbook.is_same_name(first.voyage.name, left)
-    }
-
-    whole = Int(is_left_whole) + Int(is_right_whole)
-    if first.voyage.name != second.voyage.name and whole > most_whole {
-      best = (first.voyage, second.voyage)
-      most_whole = whole
-    }
-  }
-
-  best
-}
-
-// Drops a comma or a joining word from between the names, unless it's part of a whole one.
-fn two_names(own: Logbook, words: [Text], split: Size) -> (Text, Text) {
-  var left = words[..split].join(" "), right = words[split..].join(" ")
-  if own.find(left) is none { left = left.trim_suffix(",") }
-  if words[split..] is ["and" | "with" | "vs", _, ..] and own.find(right) is none {
-    right = words[split + 1..].join(" ")
-  }
-
-  (left, right)
 }
 
 fn Session.launch(edit self, name: Str, goal: Goal, sign: Sign?, unit: Str, edit page: Page) {
@@ -235,10 +149,10 @@ fn Session.erase(edit self, name: Str, edit page: Page) {
 }
 
 fn Session.change(edit self, name: Str, change: Change, edit page: Page) {
-  claim before storage.update(_, _) { last Session.find returned found and not found.is_example }
+  claim before storage.update(_, _) { last Scope.find returned found and not found.is_example }
 
   own = storage.load(@path)
-  found = @find(own, name)
+  found = @scope(own).find(name)
   if found.is_example and name.is_empty() and not own.voyages.is_empty() {
     fail Refusal {
       reason: "The open voyage, {found.voyage.name}, is made up. Open one of your own first, as in `show {own.voyages[0].name}`.",
@@ -342,7 +256,7 @@ fn recount(change: Change, before: Voyage, after: Survey) -> Text? {
 
 fn Session.open_by_name(edit self, words: Str, edit page: Page) {
   own = storage.load(@path)
-  _ = @find(own, words) catch _ {
+  _ = @scope(own).find(words) catch _ {
     fail Refusal {
       reason: "`{words}` isn't a command, or one voyage's name. Try `help` or `list`.",
     }
@@ -353,7 +267,7 @@ fn Session.open_by_name(edit self, words: Str, edit page: Page) {
 
 fn Session.view(edit self, name: Str, view: View, edit page: Page) {
   own = storage.load(@path)
-  found = @find(own, name)
+  found = @scope(own).find(name)
   voyage = @survey(found.voyage)
   book = if found.is_example { @examples } else { own }
   match view {

@@ -124,6 +124,7 @@ test "whole names are compared as they're typed, and never as the starts of othe
   if first == second { return }
 
   session = session_with(names)
+  own = storage.load("book")
   joiners = [" ", ", ", " and ", ", and "]
 
   // A joiner can turn one name into the other, as in the next test.
@@ -131,7 +132,7 @@ test "whole names are compared as they're typed, and never as the starts of othe
   joined =
     joiners[1..].map(joiner => "{first}{joiner}{second}").filter(line => not doubles.has(line))
   for typed in joined + ["{first} {second}", second] {
-    (one, other) = session.find_pair(storage.load("book"), typed.words().map(word => Text(word)))
+    (one, other) = session.scope(own).find_pair(typed.words().map(word => Text(word)))
       else panic("`compare {typed}` was refused")
     expect joiners.any(joiner => "{one.name}{joiner}{other.name}" == typed)
       or (one.name == "Other" and typed.trim_prefix("and ") == other.name)
