@@ -7,16 +7,16 @@ import ./examples
 import ./forecast
 import ./help
 import ./ledger
-import ./logbook { Change, Goal, Logbook, Record, Refusal, Voyage }
+import ./logbook { Change, Goal, Logbook, Refusal, Voyage }
 import ./names { Found, Scope }
 import ./page { Columns, Page }
+import ./receipt
 import ./request { Request, View }
 import ./sheet
 import ./shore
 import ./stone
 import ./storage
 import ./survey { Survey }
-import ./tally { Entry }
 import ./zoom
 
 pub data Session {
@@ -163,17 +163,7 @@ fn Session.change(edit self, name: Str, change: Change, edit page: Page) {
   @open = after.name
 
   voyage = @survey(after)
-  page.say("{receipt(change, before, voyage)} {voyage.name} stands at {ledger.progress(voyage)}.")
-  if recount(change, before, voyage) is some(line) { page.say(line) }
-  if found.is_example {
-    page.say("{voyage.name} is made up, so this isn't saved. `new` begins your own.", :storm)
-  }
-
-  written = written_by(change, before, after)
-  if written.first_where(entry => entry.reading is none and entry.date > @today) is some(entry) {
-    page.say("Entry #{entry.number} is dated after today. If it's a slip, `strike` it out.", :storm)
-  }
-
+  receipt.write(edit page, change, before, after, voyage, found.is_example)
   if voyage.fate is :arrived(_) and @survey(before).fate is not :arrived(_) {
     page.blank()
     @view("", :whole, edit page)
@@ -196,62 +186,6 @@ fn Session.apply(edit self, found: Found, change: Change) -> (Voyage, Voyage) {
   changed.check_size()
   @examples = changed
   (found.voyage, @examples.voyage(name))
-}
-
-// Returns the entries that the change added or amended.
-fn written_by(change: Change, before: Voyage, after: Voyage) -> [Record] {
-  if change is :amend(number, _) {
-    index = after.find(number) else panic("an amended entry keeps its number")
-    return after.entries[index..index + 1]
-  }
-
-  after.entries.last_items(max(after.entries.size - before.entries.size, 0))
-}
-
-fn title(entry: Entry) -> Str {
-  if entry.reading is none { "Entry" } else { "Reading" }
-}
-
-fn receipt(change: Change, before: Voyage, after: Survey) -> Text {
-  added = after.entries.size - before.entries.size
-  match change {
-    :log(_, _) => {
-      entry = after.entries.max_by(each => each.number) else panic("an entry was just logged")
-      "{title(entry)} #{entry.number}: {amounts.signed(entry.amount)} on {entry.date}."
-    }
-    :import_sheet(drafts, _) => {
-      skipped = (drafts.size - added).with_commas()
-      "Imported {added.with_noun("entry", "entries")}, and skipped {skipped} that the log already had."
-    }
-    :amend(number, _) => {
-      entry = after.entries.first_where(each => each.number == number)
-        else panic("an amended entry keeps its number")
-      "{title(entry)} #{number} is now {amounts.signed(entry.amount)} on {entry.date}."
-    }
-    :strike(_, _) => "Struck {(-added).with_noun("entry", "entries")} from the log."
-    :goal(_, _) => "The goal has moved."
-    :rhythm(weeks) => "The rhythm is now {weeks.with_noun("week", "weeks")}."
-    :abandon(_) => "The lashings are cut, and the stone goes down. On Yap, it would still count."
-    :raise => "The stone is raised, and the raft sails on."
-  }
-}
-
-// Tells of the readings that were already there, and whose amounts have changed. One that was
-// amended is left to its receipt.
-fn recount(change: Change, before: Voyage, after: Survey) -> Text? {
-  if before.entries.all(entry => entry.reading is none) { return none }
-
-  readings = tally.entries_of(before.entries).filter(entry => entry.reading is not none)
-  var had = Map.of(readings, entry => (Int(entry.number), entry.amount))
-  if change is :amend(number, _) { _ = had.swap_remove(number) }
-
-  changed =
-    after.entries.filter(entry => had.get(entry.number) is some(amount) and amount != entry.amount)
-  match changed[..] {
-    [] => none
-    [entry] => "Reading #{entry.number} now counts as {amounts.signed(entry.amount)}."
-    else => "{changed.size.with_noun("reading", "readings")} now count differently."
-  }
 }
 
 fn Session.open_by_name(edit self, words: Str, edit page: Page) {
