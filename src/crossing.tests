@@ -20,26 +20,26 @@ test "at any width, the worst setback is drawn, marked and told" (
   expect words_of(page).contains("which took {amounts.exact(worst.loss)} pages")
   expect words_of(page).contains("{amounts.exact(voyage.total)} of 100 pages")
 
-  reading = read_sea(page.render(:plain))
-  column = reading.worst_column else panic("the worst storm has no mark")
-  depth = -(reading.dots.filter(((x, _)) => x / 2 == column).map(((_, up)) => up).min() else 0)
-  expect reading.step * depth >= worst.eye.loss() * 4
+  picture = read_sea(page.render(:plain))
+  column = picture.worst_column else panic("the worst storm has no mark")
+  depth = -(picture.dots.filter(((x, _)) => x / 2 == column).map(((_, up)) => up).min() else 0)
+  expect picture.step * depth >= worst.eye.loss() * 4
 }
 
 test "a tiny setback shows beside a huge gain in the same week" {
-  reading = read_sea(
+  picture = read_sea(
     chart(survey_of([(0, 90_000), (1, -0.001), (900, 1)]), each(20, 21, 80)).render(:plain)
   )
-  expect reading.worst_column is not none
-  expect reading.dots.any(((_, up)) => up < 0)
+  expect picture.worst_column is not none
+  expect picture.dots.any(((_, up)) => up < 0)
 }
 
 test "waves are as tall as the axis says, and an idle week is flat" {
   // Each of the four weeks gets 10 columns, after the margin and the gutter.
-  reading = read_sea(chart(survey_of([(0, 50), (7, 10), (9, 10), (21, 40)]), 49).render(:plain))
-  expect reading.step == 10
+  picture = read_sea(chart(survey_of([(0, 50), (7, 10), (9, 10), (21, 40)]), 49).render(:plain))
+  expect picture.step == 10
   for week, height in [20, 8, 0, 16] {
-    expect reading.dots.filter(((x, _)) => (x - 16) / 20 == week).map(((_, up)) => up).max()
+    expect picture.dots.filter(((x, _)) => (x - 16) / 20 == week).map(((_, up)) => up).max()
       == height
   }
 }
@@ -75,8 +75,8 @@ test "merged weeks are labeled, and so is a shorter last wave" {
 }
 
 test "a loss of millions has an axis in millions" {
-  reading = read_sea(chart(survey_of([(35, -8_000_001)]), 20).render(:plain))
-  expect reading.step == 1_000_000 and reading.dots.map(((_, up)) => up).min() == -33
+  picture = read_sea(chart(survey_of([(35, -8_000_001)]), 20).render(:plain))
+  expect picture.step == 1_000_000 and picture.dots.map(((_, up)) => up).min() == -33
 }
 
 test "the story gives each sum its own name" {

@@ -13,6 +13,11 @@ import ./swell { Swell }
 const hole = 0.2
 const highest_wave = 0.74
 
+// A stone's caption gives this as how far the highest wave reaches from the hole to the rim. It
+// follows from the two shares above, so it has to change if they do.
+pub const highest_wave_in_words = "about two thirds"
+expect ((highest_wave - hole) / (1.0 - hole) - 2.0 / 3.0).abs() < 0.01
+
 // A disc with a smaller radius than this, in dots, can't show its hole or its true size.
 pub const least_radius = 3.0
 

@@ -40,23 +40,23 @@ test "the forecast's lines are true to its axis, at any width" {
   var page = Page.new(each(50, 80, 200))
   draw(edit page, wayward())
   text = page.render(:plain)
-  reading = read_sea(text)
-  expect reading.step == 20
+  picture = read_sea(text)
+  expect picture.step == 20
 
   // Each dot upward is then 5 pages, and 149 days take up all but a margin.
   xs = [7, 14, 21, 40, 49, 119].map(day => 16 + day * (page.width * 2 - 21) / 149)
-  totals = xs.map(x => reading.dots.filter(dot => dot.0 == x).map(dot => dot.1 * 5).sorted())
+  totals = xs.map(x => picture.dots.filter(dot => dot.0 == x).map(dot => dot.1 * 5).sorted())
   wake = totals.map(column => column.filter(total => total != 150))
   expect wake[0] == [80]
   expect wake[1] == List.filled_by(21, index => index * 5 - 20)
   expect wake[2] == [-20] and wake[3] == [50]
-  expect reading.dots.count(dot => dot.1 * 5 == 150) >= page.width / 2
+  expect picture.dots.count(dot => dot.1 * 5 == 150) >= page.width / 2
 
   raft = text.lines().first_where(line => line.contains("◆")) else panic("the raft is marked")
   expect raft.contains(" 60┤") and raft.char_list().find('◆') == xs[4] / 2
 
   // By day 119 the other paces have landed, and the whole voyage's has made 70 more.
-  ahead = reading.dots.filter(dot => (dot.0 - xs[5]).abs() <= 1 and dot.1 * 5 != 150)
+  ahead = picture.dots.filter(dot => (dot.0 - xs[5]).abs() <= 1 and dot.1 * 5 != 150)
   expect not ahead.is_empty() and ahead.all(dot => (dot.1 * 5 - 120).abs() <= 5)
 }
 

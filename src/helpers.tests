@@ -111,9 +111,9 @@ pub fn dots_of(lines: [Str]) -> List<(Int, Int)> {
 }
 
 // The sea's dots, as (x, height above the waterline), and the column of the worst storm's mark.
-pub data Reading { dots: List<(Int, Int)>, step: Amount, worst_column: Int? }
+pub data SeaPicture { dots: List<(Int, Int)>, step: Amount, worst_column: Int? }
 
-pub fn read_sea(text: Str) -> Reading {
+pub fn read_sea(text: Str) -> SeaPicture {
   lines = text.lines().filter(line => line.contains("┤"))
   zero = lines.find_where(line => line.contains(" 0┤")) else panic("the axis has a zero")
 
@@ -123,7 +123,7 @@ pub fn read_sea(text: Str) -> Reading {
   digits = label.trim_suffix("k").trim_suffix("M")
   times = if label.ends_with("M") { 1_000_000 } else if label.ends_with("k") { 1000 } else { 1 }
   below = text.cut_text(lines[lines.size - 1]).1 else panic("that line came from the text")
-  Reading {
+  SeaPicture {
     dots: dots_of(lines).map(((x, y)) => (x, zero * 4 + 1 - y)),
     step: (amounts.read(digits) else panic("a label is a number")).abs() * times,
     worst_column: below.lines()[1].char_list().find('▲'),

@@ -209,5 +209,5 @@ fn write_dates(edit canvas: Canvas, swell: Swell, frame: Frame, row: Int) {
 pub fn legend(swells: [Swell], unit: Str) -> Text {
   first = swells[0]
   period = if first.stride is 1 | 7 { "one {first.period()}" } else { first.period() }
-  "Each wave is {period}{swell.exception(swells)}: {unit} won rise above the line, and {unit} lost sink below it."
+  "Each wave is {period}{swell.period_caveat(swells)}: {unit} won rise above the line, and {unit} lost sink below it."
 }

@@ -36,16 +36,16 @@ fn at_sea(log: Log) -> Survey { survey_of(log, goal: amounts.most) }
 
 // The page's width is shared among `slots` waves, after a margin and the axis.
 fn expect_sea(text: Str, wanted: Wanted, slots: Int, width: Int) {
-  reading = read_sea(text)
+  picture = read_sea(text)
   edges = List.filled_by(slots + 1, wave => 16 + wave * (width - 7) * 2 / slots)
   for wave in 0..wanted.count() {
     gain = wanted.amounts(wave).filter(amount => amount > 0).sum()
     loss = -wanted.amounts(wave).filter(amount => amount < 0).sum()
-    [height, depth] = [gain, loss].map(size => (size.units * 4).ceil_div(reading.step.units))
+    [height, depth] = [gain, loss].map(size => (size.units * 4).ceil_div(picture.step.units))
       else panic("there are two")
 
     // Rain falls on a wave that lost something, and stops a row above it.
-    own = reading.dots.filter(((x, _)) => edges[wave] <= x < edges[wave + 1]).map(((_, up)) => up)
+    own = picture.dots.filter(((x, _)) => edges[wave] <= x < edges[wave + 1]).map(((_, up)) => up)
     expect own.filter(up => loss == 0 or up <= height + 4).max() == height
     expect own.min() == -depth
   }

@@ -7,16 +7,16 @@ import ./ledger
 import ./page { Ink, Page }
 import ./survey { Survey }
 
-data Tally { ashore: Amount = 0, seabed: Amount = 0, at_sea: Amount = 0 }
+data Sums { ashore: Amount = 0, seabed: Amount = 0, at_sea: Amount = 0 }
 
-fn tally(voyages: [Survey]) -> Tally {
+fn sums_by_fate(voyages: [Survey]) -> Sums {
   // Every voyage is counted once, and the abandoned ones are counted on the seabed.
   claim result.ashore + result.seabed + result.at_sea == voyages.sum(voyage => voyage.total)
   claim result.seabed == voyages.sum(v => if v.fate is :abandoned(_) { v.total } else { 0 })
   claim result.ashore == voyages.sum(v => if v.fate is :arrived(_) { v.total } else { 0 })
   claim result.at_sea == voyages.sum(v => if v.fate is :at_sea { v.total } else { 0 })
 
-  var sums = Tally {}
+  var sums = Sums {}
   for voyage in voyages {
     match voyage.fate {
       :arrived(_) => sums.ashore += voyage.total
@@ -46,7 +46,7 @@ pub fn draw(edit page: Page, voyages: [Survey]) {
 }
 
 fn draw_beach(edit page: Page, voyages: [Survey]) {
-  sums = tally(voyages)
+  sums = sums_by_fate(voyages)
   in_all = voyages[0].measure(sums.ashore + sums.seabed + sums.at_sea)
   page.heading("The shore of {voyages[0].unit}", "{in_all} in all")
   page.blank()

@@ -69,7 +69,7 @@ fn enlarge(total: Amount, largest: Amount) -> (Int, Amount) {
 
 fn explain(edit page: Page, voyage: Survey, radius: F64) {
   waves = disc.waves(voyage, radius)
-  period = "{waves.period()}{swell.exception([waves])}"
+  period = "{waves.period()}{swell.period_caveat([waves])}"
   page.say(
     "Time runs clockwise from the top, through the weeks of {voyage.span.text()}. The waves curl around the hole, one to each {period}, and the tallest is {voyage.measure(waves.highest())}.",
     :faint,
@@ -88,7 +88,7 @@ fn explain(edit page: Page, voyage: Survey, radius: F64) {
       :faint,
     )
     page.say(
-      "A gash cuts away any wave in its path. Uncut, the tallest reaches about two thirds of the way from the hole to the rim.",
+      "A gash cuts away any wave in its path. Uncut, the tallest reaches {disc.highest_wave_in_words} of the way from the hole to the rim.",
       :faint,
     )
   }

@@ -165,8 +165,8 @@ pub fn Swell.deepest(self) -> Amount { @waves.map(wave => wave.loss).max() else 
 // Says whether the last wave lacks a whole day or week that the others have.
 fn Swell.is_cut_short(self) -> Bool { @span_of(@waves.size - 1).days() <= @stride - @grain.days }
 
-// Returns what has to be said after the period of these swells' waves, if anything.
-pub fn exception(swells: [Swell]) -> Str {
+// Returns what a legend has to add after the period of these swells' waves, if anything.
+pub fn period_caveat(swells: [Swell]) -> Str {
   if swells.any(swell => swell.is_cut_short()) { ", apart from a shorter last one" } else { "" }
 }
 

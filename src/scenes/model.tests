@@ -14,16 +14,18 @@ type Few = Int where 0 <= it <= 2
 const model_today = 1  // So an offset is yesterday, today or tomorrow.
 fn date_of(offset: Few) -> Date { helpers.day(146 + offset) }
 expect options == "--today {date_of(model_today)}"
-data Row { offset: Few, size: Few, has_note: Bool }
-type Rows = List<Row> where 1 <= it.size <= 4
+
+// This stands for a `logbook.Row`.
+data SmallRow { offset: Few, size: Few, has_note: Bool }
+type SmallRows = List<SmallRow> where 1 <= it.size <= 4
 
 type Command =
   | launch(Name)
   | show(Name)
   | erase(Name)
-  | import_rows(Rows, ReadingKind?)
-  | log(Name?, Row, ReadingKind?)
-  | amend(Name?, Few, Row, has_date: Bool)
+  | import_rows(SmallRows, ReadingKind?)
+  | log(Name?, SmallRow, ReadingKind?)
+  | amend(Name?, Few, SmallRow, has_date: Bool)
   | strike(Name?, Few, Few)
   | goal(Name?, Few)
   | rhythm(Name?, Few)
@@ -36,18 +38,24 @@ type Command =
 
 type Commands = List<Command> where it.size <= 20
 
-fn Row.amount(self) -> Int { [-2, 3, 7][@size] }
+fn SmallRow.figure(self) -> Int { [-2, 3, 7][@size] }
 
-fn Row.note(self) -> Str {
+fn SmallRow.note(self) -> Str {
   if @has_note { "a note" } else { "" }
 }
 
-fn Row.saved(self) -> logbook.Row {
-  logbook.Row { date: date_of(@offset), figure: amounts.Amount(@amount()), note: @note() }
+fn SmallRow.saved(self) -> logbook.Row {
+  logbook.Row { date: date_of(@offset), figure: amounts.Amount(@figure()), note: @note() }
 }
 
 // The goal is the one that stood when the row was logged.
-data Line { number: Int, row: Row, kind: ReadingKind?, goal: Int, earlier: List<Row> = [] }
+data Line {
+  number: Int,
+  row: SmallRow,
+  kind: ReadingKind?,
+  goal: Int,
+  earlier: List<SmallRow> = [],
+}
 
 fn Line.place(self) -> (Int, Int) { (@row.offset, @number) }
 
@@ -127,7 +135,7 @@ fn Ship.obey(edit self, command: Command) -> Bool {
       edit line = @log.first_where(each => each.number == which + 1) else return false
       offset = if has_date { row.offset } else { line.row.offset }
       if is_sunk or (line.kind is not none and offset > model_today) { return false }
-      amended = Row { offset, size: row.size, has_note: row.has_note or line.row.has_note }
+      amended = SmallRow { offset, size: row.size, has_note: row.has_note or line.row.has_note }
       if amended != line.row { line.earlier.push(line.row) }
       line.row = amended
     }
@@ -154,17 +162,17 @@ fn Ship.total(self) -> Int { total_of(@log) }
 // That's what the latest reading set, and the plain entries since.
 fn total_of(log: [Line]) -> Int {
   latest = log.filter(line => line.kind is not none).max_by(line => line.place())
-    else return log.sum(line => line.row.amount())
-  figure = latest.row.amount()
-  since = log.filter(line => line.place() > latest.place()).sum(line => line.row.amount())
+    else return log.sum(line => line.row.figure())
+  figure = latest.row.figure()
+  since = log.filter(line => line.place() > latest.place()).sum(line => line.row.figure())
   since + if latest.kind is some(:left) { latest.goal - figure } else { figure }
 }
 
-fn Ship.takes(self, row: Row, kind: ReadingKind?) -> Bool {
+fn Ship.takes(self, row: SmallRow, kind: ReadingKind?) -> Bool {
   @sunk_on is none and (kind is none or row.offset <= model_today)
 }
 
-fn Ship.add(edit self, row: Row, kind: ReadingKind?) {
+fn Ship.add(edit self, row: SmallRow, kind: ReadingKind?) {
   @log.push(Line { number: (@log.last()?.number else 0) + 1, row, kind, goal: @goal })
 }
 
@@ -174,7 +182,7 @@ fn Ship.listed(self) -> Text {
     before = total_of(@log.filter(other => other.place() < line.place()))
     total = total_of(@log.filter(other => other.place() <= line.place()))
     amount = amounts.signed(amounts.Amount(total - before))
-    given = if line.kind is some(kind) { "{kind.name} {line.row.amount()}" } else { "" }
+    given = if line.kind is some(kind) { "{kind.name} {line.row.figure()}" } else { "" }
     "#{line.number} {date_of(line.row.offset)} {amount} {total} {given} {line.row.note()}"
   })
 
@@ -191,7 +199,7 @@ fn Ship.saved(self) -> logbook.Voyage {
     entries: @log.map(line => logbook.Record {
       number: line.number,
       date: date_of(line.row.offset),
-      figure: amounts.Amount(line.row.amount()),
+      figure: amounts.Amount(line.row.figure()),
       note: line.row.note(),
       reading: line.kind.map(kind => logbook.Reading { kind, goal: amounts.Amount(line.goal) }),
       earlier: if line.earlier.is_empty() { none } else { line.earlier.map(row => row.saved()) },
@@ -210,7 +218,7 @@ fn Command.line(self, file: Str) -> Text {
     :show(name) => "show {name.name}"
     :erase(name) => "erase {name.name}"
     :import_rows(rows, kind) => {
-      lines = rows.map(row => "{date_of(row.offset)},{row.amount()},{row.note()}")
+      lines = rows.map(row => "{date_of(row.offset)},{row.figure()},{row.note()}")
       write_file(file, lines.join("\n"))
       match kind {
         none => "import {file}"
@@ -220,11 +228,11 @@ fn Command.line(self, file: Str) -> Text {
     }
     :log(name, row, kind) => {
       verb = kind?.name else "log"
-      "{verb} {typed(name)} {date_of(row.offset)} {row.amount()} {row.note()}"
+      "{verb} {typed(name)} {date_of(row.offset)} {row.figure()} {row.note()}"
     }
     :amend(name, which, row, has_date) => {
       date = if has_date { "{date_of(row.offset)}" } else { "" }
-      "amend {typed(name)} {which + 1} {date} {row.amount()} {row.note()}"
+      "amend {typed(name)} {which + 1} {date} {row.figure()} {row.note()}"
     }
     :strike(name, from, to) => "strike {typed(name)} {from + 1}-{to + 1}"
     :goal(name, tens) => "goal {typed(name)} {tens * 10}"
@@ -278,8 +286,8 @@ test "after any commands, in any runs, every saved entry matches a plain model" 
   })
 }
 
-data Logged { row: Row, kind: ReadingKind? }
-data Amended { which: Few, row: Row, has_date: Bool }
+data Logged { row: SmallRow, kind: ReadingKind? }
+data Amended { which: Few, row: SmallRow, has_date: Bool }
 
 // Among any commands, an amendment seldom finds its entry. Here it mostly does, under a new goal.
 test "after any amendments, every saved entry matches the plain model" (
@@ -300,7 +308,7 @@ test "after any amendments, every saved entry matches the plain model" (
 }
 
 test "after any amendments, importing a sheet again adds nothing, even in a later run" (
-  rows: Rows,
+  rows: SmallRows,
   kind: ReadingKind?,
   amendments: [Amended; 4],
 ) with scenarios {
