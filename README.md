@@ -1,8 +1,12 @@
 # What the Stone Cost
 
-A terminal tool that draws a long effort as a sea crossing, and on arrival carves it into a stone
-disc. Each week is a wave, idle spells are flat water, and setbacks are storms. On the disc, time
-runs clockwise, calms are flat notches and storms are gashes.
+What the Stone Cost is a terminal program for keeping track of a long effort, such as writing a book
+or paying off a debt. You give it a goal and dated amounts, and it draws the effort as a voyage
+across the sea. Each week is a wave, idle spells are calms, and setbacks are storms.
+
+When you reach the goal, the voyage is carved into a stone disc that stands beside your others. Time
+runs clockwise around it, calms are flat notches, and storms are gashes. So two equal totals can
+make very different stones.
 
 ```text
  SAGA ─────────────────────────────────────────────── 245 of 400 pages · at sea
@@ -52,9 +56,39 @@ runs clockwise, calms are flat notches and storms are gashes.
                 no storm                                 ▲ -95
 ```
 
-## Running it
-Build it with `stet release -o out/stone`, and run `out/stone`. It needs a font with Braille
-characters. It opens on a made-up voyage, so you can try these at once:
+## Keeping a voyage
+Build the program and start it. Your terminal needs a font with Braille characters.
+
+    stet release -o out/stone
+    out/stone
+
+Then type these lines, which take a voyage from its start to its stone:
+
+    new Novel 100 pages
+    log 2026-03-02 40 a fine start
+    log 2026-03-20 -15 cut the prologue
+    log 30
+    chart
+    log 45
+    stone
+
+`new` begins a voyage with a name, a goal and a unit, and opens it. Each `log` adds an entry to the
+open voyage, on the date that you give or else today, and an amount below zero is a setback. `chart`
+draws the crossing so far, with the raft at 55 pages. The last entry reaches the goal, so the voyage
+comes ashore and its stone is carved. `stone` shows it again whenever you like.
+
+You can leave out `log`. A bare amount, such as `12` or `yesterday -3 a bad day`, is an entry. So is
+a row that's pasted from a sheet, such as `2026-05-11,7,a note`.
+
+If your entries are in a spreadsheet, `import FILE` logs a CSV file whose columns are a date, an
+amount and an optional note. `help` lists all the commands, and `quit` leaves.
+
+Each entry is saved at once in the logbook, which is stone-logbook.json in the current folder, or
+the file that `--logbook FILE` names. The next run opens on the voyage that you last began or
+changed. To open another, type its name.
+
+## Looking around
+Until you have a voyage, the program opens on a made-up one, so you can try these at once:
 
     stone Odyssey
     zoom
@@ -62,37 +96,35 @@ characters. It opens on a made-up voyage, so you can try these at once:
     forecast Saga
     shore
 
-To keep your own, where an amount below zero is a setback:
-
-    new Novel 100 pages
-    log 2026-11-02 40 a fine start
-    log 2026-11-20 -15 cut the prologue
-    log 30
-    chart
-    log 45
-
-A typed entry is refused in two cases where part of its amount or its date could be taken for the
-note. A bare number here is digits, perhaps with commas or points.
-- The word right after the amount is a bare number, as in `log 1 200`.
-- The amount is digits alone, from 1 to 31, and is followed by a month and a bare number, as in
-  `log 3 Jan 2026 40`. A month is its English name or the first three letters, in any case.
-
-Nothing else is caught, so `log 3 Sept 2026 40` logs 3 today, with the rest as its note. To begin a
-note with a number, put the date between the amount and the note, as in `log 3 today 200 words`.
-
-Nothing is ever converted. If a voyage's unit is `dollars`, `euros` or `pounds`, in any case, an
-entry, a row or a goal that bears one of the other two signs ($, € or £) is refused. With any other
-unit, the sign is ignored.
-
-`import FILE` logs a CSV file of date, amount and an optional note. `waves`, `storms` and `entries`
-trace each mark to its entries, `abandon` sends a voyage to the seabed, and `help` lists the rest.
-
-Each entry is saved at once in stone-logbook.json, in the current folder, or in the file that
-`--logbook FILE` names. The next run opens on the voyage that you last began or changed.
+`zoom` looks into the worst storm, `forecast` reckons the day of landfall, and `shore` lines up
+every stone. `waves`, `storms` and `entries` trace each mark to its entries. If you give up on a
+voyage, `abandon` sends it to the seabed, where it's still counted, and `raise` brings it back.
 
 The other options are `--width N`, `--today DATE` and `--color auto|always|off`. Commands can be
 piped in, as in `echo shore | out/stone --width 120`. The exit code is then 1 if any was refused.
 It's 2 if the program can't start, or can't read its input or write its output.
+
+## Other spellings
+Some commands have spellings that `help` doesn't list.
+
+| Command | Also spelled |
+|-|-|
+| `log` | `add` |
+| `raise` | `resume` |
+| `show` | `open` |
+| `chart` | `crossing` |
+| `stone` | `disc` |
+| `zoom` | `storm` |
+| `forecast` | `landfall` |
+| `waves` | `weeks` |
+| `shore` | `seabed`, `stones` |
+| `list` | `voyages` |
+| `examples` | `example`, `demo`, `shore examples` |
+| `help` | `?` |
+| `quit` | `exit`, `q` |
+
+A command's word, in any spelling, wins over a name that's just that word. So to open a voyage
+that's called List, Resume or Demo, use `show`, as in `show Resume`.
 
 ## Readings and rhythm
 If you have a word count or a balance, and not a change, log a reading. `total 1,200` says where the
@@ -163,98 +195,123 @@ This goes only by what entries have held, and not by which sheet they came from,
 - An older logbook still opens, but what was amended before amendments were remembered can't be
   known. Such an entry doesn't match its old row, so put that row right in the sheet.
 
+## Entries that are refused
+A typed entry is refused in two cases where part of its amount or its date could be taken for the
+note. A bare number here is digits, perhaps with commas or points.
+- The word right after the amount is a bare number, as in `log 1 200`.
+- The amount is digits alone, from 1 to 31, and is followed by a month and a bare number, as in
+  `log 3 Jan 2026 40`. A month is its English name or the first three letters, in any case.
+
+Nothing else is caught, so `log 3 Sept 2026 40` logs 3 today, with the rest as its note. To begin a
+note with a number, put the date between the amount and the note, as in `log 3 today 200 words`.
+
+Nothing is ever converted. If a voyage's unit is `dollars`, `euros` or `pounds`, in any case, an
+entry, a row or a goal that bears one of the other two signs ($, € or £) is refused. With any other
+unit, the sign is ignored.
+
 ## What's proved
-The proofs cover the logbook's changes and the numbers behind the pictures. They start once a
-command has been read, and stop before anything is drawn or written out.
+A proof holds for every input, where a test only tries some. The proofs here cover how the logbook
+changes, and the numbers behind the pictures. They begin once your command has been read, and end
+before anything is drawn or saved.
 
-**The logbook**
-- Logging adds just the entries that it's given, and leaves the old ones as they were. Striking
-  takes out just the numbers named.
-- An import skips a row only for an entry of its own that has held that row's kind, date, figure and
-  note. No other pairing would skip more rows, and the rest are all logged.
-- Amending touches only the entry that's named. That one gets the figure, and any date or note, that
-  it's given, and keeps the rest: its number, its kind and a reading's goal. It goes on matching
-  each row that it has held. A reading is never moved to after today, and nothing is amended on the
-  seabed.
-- A change touches only the voyage that's named. The voyage accepts it whenever the rules allow,
-  unless entry numbers run out, and is left as it was if it refuses. The quadrillion limit or a failed
-  save can still refuse it after that.
-- Abandoning keeps every entry, and only an empty voyage can be erased.
-- The logbook names the voyage that was last begun or changed, until that one is erased.
-- An amount with one currency's sign is refused by a voyage in another, as an entry, an amendment, a
-  row or a goal. Finding the sign is only tested, and in `log 50 €` it's taken for the note.
-- A new reading that's dated after today is refused. One that's logged keeps the goal that stood at the
-  time.
-- A voyage is never abandoned on a day after today, or before an entry that's dated today or
+**Your entries are safe.**
+- Logging adds just the entries that you gave, and leaves the others as they were. Striking takes
+  out just the ones that you numbered.
+- An import skips a row only if an entry of the same kind holds it or once did, and each entry
+  stands for one row at most. It skips as many rows as it can that way, and logs all the rest.
+- Amending changes only the entry that you name, and only in what you gave. The entry keeps its
+  number and its kind, a reading keeps its goal, and an import still knows its old rows.
+- Abandoning a voyage keeps every entry, and only a voyage with no entries can be erased.
+- A change touches only the voyage that it's for, and a voyage that refuses one is left as it was.
+- The logbook remembers which voyage you last began or changed, until you erase that one.
+- The logbook is the only file that the program changes, and a command saves it at most once. A
+  command that only looks, or that changes a made-up voyage, doesn't save it at all.
+
+**A change is refused just when it should be.**
+- A voyage in one currency refuses an entry, an amendment, a row or a goal that bears another's
+  sign. Finding the sign is only tested, and in `log 50 €` it's taken for the note.
+- A reading can't be logged on a day after today, or moved to one.
+- A voyage on the seabed takes no entries and no amendments.
+- A voyage can't be abandoned on a day after today, or before an entry that's dated today or
   earlier. One that's at sea can always be abandoned today.
-- No file is changed except by updating the logbook, which a command does at most once. One that
-  only looks, or that changes an example, never does.
+- A voyage accepts every change that the rules allow, unless it has run out of entry numbers. The
+  limit of a quadrillion, or a save that fails, can still refuse the change after that.
 
-**A voyage**
-- Its total is the sum of its entries. Unless it's abandoned, it has arrived just when that total is
-  at or above its goal.
-- The running total at each reading is the one that it set, whatever else is in the logbook, and a
-  plain entry counts as just what was given. Entries go by date, and within a day by number, unless
-  the file's numbers were put out of order by hand.
-- Setbacks at most a week apart are one storm, and each storm's loss is that of its own days.
-  Together they hold every setback. The worst lost most, and is the earliest of any that tie.
-- Its days run from its first entry to the day that it ended, or to today if it's at sea. If its last
-  entry is later than that, they run on to that entry.
-- A calm is whole weeks of those days, nothing moved during it, and it holds no day after today. It's
-  at least as long as the rhythm.
-- A rhythm leaves the entries, the total, the storms, the days and the fate as they were. It drops
-  just the calms that are shorter than itself, and keeps the others whole.
+**The sums, storms and calms come from your entries.**
+- A voyage's total is the sum of its entries. Unless you've abandoned it, it has arrived just when
+  that total is at or above its goal.
+- A plain entry counts as just what you gave. At each reading, the running total is the one that the
+  reading set, whatever else you've logged. A reading keeps the goal that stood when you logged it.
+- Entries go by date, and within a day by number, unless the file's numbers were put out of order by
+  hand.
+- Every setback is in a storm, and setbacks at most a week apart are in the same one. A storm's loss
+  is all that its days lost. The worst storm is the one that lost most, or the earliest if they tie.
+- A voyage lasts from its first entry to the day that it ended, or to today if it's at sea. If it
+  has a later entry than that, it lasts until that entry.
+- A calm is a run of the voyage's whole weeks in which nothing moved. It's at least as long as the
+  rhythm, and has no day after today.
+- Setting a rhythm only drops the calms that are shorter than it. The other calms, the entries, the
+  total, the storms, the voyage's days and how it ended all stay as they were.
 
-**Waves**
-- At any width, the waves of a chart, a disc or a comparison take in all of the voyage's entries,
-  and a zoom's take in all of its days'. Each holds just its own days' gains and losses, kept apart,
-  so the wave that holds a setback has lost at least that much.
-- A chart's waves fit the page, and a comparison's two seas get waves of the same length.
-- A scale has room for the amounts that it's made for. It measures a wave to within a dot, and a
-  place on the raft's course to within a column. No loss rounds to nothing.
-- The raft is at the end of its course just when its total has reached the goal, and until then the
-  goal is that end.
+**No width loses a gain or hides a setback.**
+- At any width, the waves of a chart, a disc or a comparison take in every entry of the voyage, and
+  those of a zoom take in every entry of its days.
+- A wave holds just its own days' gains and losses, and keeps the two apart. So good days can't
+  cancel a setback out of it.
+- A chart's waves fit the page. In a comparison, a wave covers as many weeks in one sea as in the
+  other.
+- A scale has room for the amounts that it's made for. It measures a wave to within a dot, and the
+  raft's place to within a column, and it never rounds a loss to nothing.
+- The raft is at the end of its course just when the total has reached the goal. Until then, the end
+  of the course stands for the goal.
 
-**Stones**
-- A disc's area is in proportion to its total, rounded down. The largest stone, which sets the scale,
-  is found among those of the same unit. A stone that's enlarged to twice its width gets four times
-  the area, and so on.
-- Each calm and each storm has one cut. A storm's depth follows its whole loss on the stated scale,
-  and is deeper than a calm's. Nothing is deeper than the worst storm, which reaches the hole if it
-  took at least a tenth of the total.
-- Each unit's beach has all of its voyages and no others, and its tally counts each once: ashore, on
-  the seabed or at sea.
+**A stone's size and cuts are true to scale.**
+- A disc's area is in proportion to its total, rounded down, on a scale that's set by the largest
+  stone in the same unit. A stone that's enlarged to twice its width gets four times the area.
+- Each calm and each storm makes one cut. A storm's depth follows its loss on the scale that the
+  caption gives, and any storm is cut deeper than any calm.
+- Nothing is cut deeper than the worst storm, which reaches the hole if it took at least a tenth of
+  the total.
+- On the shore, each unit has a beach with all of its voyages and no others. The beach's sums count
+  each voyage once, as ashore, on the seabed or at sea.
 
-**Forecasts**
-- Each pace comes from the voyage's own entries: all of them, those of its last weeks, or just its
-  gains for "with no more storms". Its landfall is the first day on which that pace covers what
-  remains.
-- The last weeks end today, and landfall is reckoned from today. But if any entry is dated after
+**A forecast promises no more than its pace.**
+- Each pace comes from the voyage's own entries. It takes all of them, or those of the last weeks,
+  or just the gains for "with no more storms".
+- Landfall is the first day on which that pace would cover what remains.
+- The last weeks end today, and landfall is counted from today. But if an entry is dated after
   today, both go by the latest entry's day.
-- The amount for a week is rounded up, by less than 0.01.
+- The amount that's given for a week is rounded up, by less than 0.01.
 
 ## What's only tested
-- That each picture measures the right amounts on the right scale, and shows those numbers. The tests
-  read the dots and labels back: every wave, trough and date of a chart, a zoom and a comparison at
-  many widths; a disc's area, waves, cuts and dates, and where on the rim a day falls; the raft's
-  course; and the forecast's lines, dates, letters and worst setback.
-- That the captions and tables give the right sums.
-- Reading commands, amounts, their signs and CSV, and refusing an entry that could be read in two
-  ways, or a number or a date that a view has no use for.
-- Choosing the voyage that a run opens on, and the voyage and the book that a command means. Several
-  runs in a row are compared with a plain model, down to each saved entry. Names that overlap, or
-  that have `#`, `storm` or `and` in them, are given to each command that takes one.
-- Receipts and their warnings, which refusal comes first and which line or entry it names, and which
-  readings are said to count differently.
-- That every idle week is found, which day a voyage is shown to have arrived or sunk on, and which
-  names or units count as the same.
-- The order in which an import takes and numbers its rows, which decides between one day's readings,
-  and that it skips the earliest rows when it has a choice.
-- Saving and loading, with crashes and with several terminals at once. A refusal leaves the file as
-  it was, or else, if the disk failed late in the save, says that it may have been saved.
+- The pictures are tested to measure the right amounts on the right scale, and to show those
+  numbers. The tests read back every wave, trough and date of a chart, a zoom and a comparison at
+  many widths. They also read a disc's area, waves, cuts and dates, the raft's course, and the
+  forecast's lines, dates, letters and worst setback.
+- The sums in captions and tables are tested, and so is the wording of receipts and warnings. That
+  includes which readings are said to count differently.
+- The reading of commands, amounts, currency signs and CSV files is tested. So is refusing an entry
+  that could be read in two ways, or a number or a date that a view has no use for.
+- Tests check which refusal comes first, and which line or entry it names.
+- Tests check which voyage is open, and which voyage a name means, yours or a made-up one. They give
+  each command names that overlap, or that have `#`, `storm` or `and` in them. They also compare
+  several runs in a row with a plain model, down to each saved entry.
+- Tests check that every idle week is found, which day a voyage is said to have arrived or sunk on,
+  and which names or units count as the same.
+- The order in which an import takes and numbers its rows is tested, and that decides between one
+  day's readings. So is the rule that it skips the earliest rows when it has a choice.
+- Saving and loading are tested with crashes, and with several terminals at once. A refusal leaves
+  the file as it was, or else, if the disk failed late in the save, says that it may have been
+  saved.
 
 ## What's checked as it runs
-The limit that keeps sums from overflowing is checked whenever the logbook is read or changed. The
-check is proved to refuse just the logbooks that are over it. It isn't proved that nothing panics,
-but a script puts 100,000 entries and amounts near that limit through every view, and 200,000
-readings through an import, a strike, an amendment, a chart and a forecast.
+So that no sum can overflow, a logbook's amounts can't come to more than a quadrillion. That's
+checked whenever the logbook is read or changed, and the check is proved to refuse just the logbooks
+that are over the limit.
+
+It isn't proved that the program never crashes. But a script puts 100,000 entries, and amounts near
+that limit, through every view. It also puts 200,000 readings through an import, a strike, an
+amendment, a chart and a forecast.
+
+To run the proofs and the tests, use `stet prove` and `stet test --scripts`. The tests of the whole
+program are in src/scenes, with a file for each subject, and the rest are beside their modules.

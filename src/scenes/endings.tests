@@ -58,3 +58,23 @@ test "a logbook that has an impossible day already still opens" with scenarios {
     expect run("goal 90\nraise").exit_code == 0
   })
 }
+
+test "README's voyage goes from `new` to its stone" with scenarios {
+  lines = """
+    new Novel 100 pages
+    log 2026-03-02 40 a fine start
+    log 2026-03-20 -15 cut the prologue
+    log 30
+    chart
+    log 45
+    stone
+    """
+  with_tool(() => {
+    transcript = run(lines)
+    expect transcript.exit_code == 0
+    expect transcript.turns[4].1.starts_with("NOVEL 55 of 100 pages · at sea")
+    expect transcript.turns[5].1.contains("THE STONE OF NOVEL")
+    expect transcript.answer.starts_with("THE STONE OF NOVEL 100 pages · ashore")
+    expect transcript.answer.contains("▲ 1: -15")
+  })
+}
