@@ -81,11 +81,12 @@ You can leave out `log`. A bare amount, such as `12` or `yesterday -3 a bad day`
 a row that's pasted from a sheet, such as `2026-05-11,7,a note`.
 
 If your entries are in a spreadsheet, `import FILE` logs a CSV file whose columns are a date, an
-amount and an optional note. `help` lists all the commands, and `quit` leaves.
+amount and an optional note. `amend` corrects a mistaken entry, and `strike` takes one out. `help`
+lists all the commands, and `quit` leaves.
 
 Each entry is saved at once in the logbook, which is stone-logbook.json in the current folder, or
 the file that `--logbook FILE` names. The next run opens on the voyage that you last began or
-changed. To open another, type its name.
+changed. To open another, type its name, or put it right after a command, as in `log Novel 3`.
 
 ## Looking around
 Until you have a voyage, the program opens on a made-up one, so you can try these at once:
@@ -150,7 +151,7 @@ A reading counts as whatever brings the total there from the entries before it:
 Entries go by date, and within a day by number. So if you log, import, amend or strike an earlier
 one, the next reading takes up the difference. **An entry that's logged after its own day's reading
 adds to it,** so don't log what that reading already includes. A `left` reading is taken from the
-goal as it stands when you log it, and no later `goal` moves it.
+goal as it stands when you log it, whatever its date, and no later `goal` moves it.
 
 `import totals FILE` and `import left FILE` log each row of a CSV file as a reading, and skip those
 that are logged already. If a plain file's name begins with one of those words, put it in quotes, as
@@ -182,8 +183,9 @@ after today. A `left` reading keeps the goal that it was first logged under.
 ## Importing a sheet again
 An import skips the rows that your entries stand for, so you can import a sheet again once it has
 grown. An entry matches a row whose date, figure and note it holds now, or held before any of its
-amendments. Each entry stands for one row at most, and as many rows are skipped as can be paired so.
-If that leaves a choice, the rows that are taken first are skipped.
+amendments. A plain row only matches a plain entry, and a row of readings only a reading of its own
+kind. Each entry stands for one row at most, and as many rows are skipped as can be paired so. If
+that leaves a choice, the rows that are taken first are skipped.
 
 This goes only by what entries have held, and not by which sheet they came from, so it has limits:
 - A struck entry matches nothing, so its row comes back unless you take it out of the sheet.
@@ -245,7 +247,8 @@ before anything is drawn or saved.
 - Entries go by date, and within a day by number, unless the file's numbers were put out of order by
   hand.
 - Every setback is in a storm, and setbacks at most a week apart are in the same one. A storm's loss
-  is all that its days lost. The worst storm is the one that lost most, or the earliest if they tie.
+  is all that its days lost, whatever was won meanwhile. The worst storm is the one that lost most,
+  or the earliest if they tie.
 - A voyage lasts from its first entry to the day that it ended, or to today if it's at sea. If it
   has a later entry than that, it lasts until that entry.
 - A calm is a run of the voyage's whole weeks in which nothing moved. It's at least as long as the
